@@ -1,0 +1,29 @@
+# Notes
+
+## Open questions
+The brief leaves these open. Each has the answer that the app gives today.
+
+- **Is there one figure for a wall, or one for each band?** One for each of 2.4, 5 and 6 GHz, since a wall absorbs them differently.
+- **Is "the lead" one person?** It's a role, which covers every building. A team can have several leads, and each can demote or disable the others.
+- **May a figure be adopted with no readings?** Yes, since the brief speaks of guesses. It's labelled as an estimate.
+- **Does a wall that's split off inherit a figure?** No. It proved different, so it has none until the lead adopts one.
+- **May a pair be stronger on the far side?** Yes. That can happen at a thin wall, so it's saved and flagged as odd.
+
+## Rules that always hold
+Who may do what:
+- A visitor sees nothing and changes nothing. Nobody joins without a lead's invitation.
+- A surveyor sees every building and all of its history. They add wall types and pairs of readings, and correct the pairs that they took.
+- Only a lead adopts a figure, sets a pair aside or counts it again, splits off a wall, moves a pair, corrects someone else's pair, edits a wall type, adds or edits a building, or manages the team.
+
+What's recorded:
+- An adopted figure changes only when a lead adopts another, and gives a reason.
+- Each figure keeps the exact readings that it rested on, even if they're later corrected, set aside or moved.
+- Nothing is erased. A correction is a new entry, and the earlier value and its author stay.
+- Each entry bears the name of whoever made it, and the time when they did. The only exception is the made-up history that a sample building comes with, and such a building is always labelled as a sample.
+- A past date shows the register as it stood then. Nothing that's done later alters it.
+- An edit made from an outdated view is refused. The person is shown the newer change, and what they typed stays.
+
+## Other rules
+- A pair's loss is its near reading less its far one. Readings are from -120 to 0 dBm, and figures from 0 to 100 dB, both in tenths.
+- A figure rests on all the pairs that count for its wall and band when it's adopted. To leave one out, the lead sets it aside first.
+- Everything but an addition needs a reason.
