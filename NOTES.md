@@ -27,3 +27,4 @@ What's recorded:
 - A pair's loss is its near reading less its far one. Readings are from -120 to 0 dBm, and figures from 0 to 100 dB, both in tenths.
 - A figure rests on all the pairs that count for its wall and band when it's adopted. To leave one out, the lead sets it aside first.
 - Everything but an addition needs a reason.
+- Two wall types in a building can't have the same name, whatever its case.

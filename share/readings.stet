@@ -7,9 +7,9 @@ pub type Db = Decimal(1)
 pub type Level = Db where -120 <= it <= 0, "Enter a level from -120 to 0 dBm, such as -42.5."
 
 pub table Band | label: Str {
-  ghz_2_4 | "2.4 GHz"
-  ghz_5 | "5 GHz"
-  ghz_6 | "6 GHz"
+  ghz_2_4      | "2.4 GHz"
+  ghz_5        | "5 GHz"
+  ghz_6        | "6 GHz"
 }
 
 pub type Place = Text

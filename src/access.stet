@@ -7,15 +7,29 @@ part of state
 
 pub fn State.building_ids(self, _reader: User) -> List<Text> { @buildings.all().keys() }
 
-pub fn State.entries_of(self, _reader: User, building: Str) -> List<Entry> {
+pub fn State.entries_of(self, _reader: User, building: Str) -> List<Entry> { @history(building) }
+
+fn State.history(self, building: Str) -> List<Entry> {
+  if not @buildings.has(building) { fail calls.not_found("There's no such building.") }
   @entries.all().under(building).values()
 }
 
 // ## Writing
 
+// The building that someone was looking at, and the number of the last entry that they were shown.
+pub data Viewed { building: Text, version: Int }
+
+// Every change to an existing building is made here.
+pub fn State.record(edit self, tx: Tx, viewed: Viewed, change: Change) {
+  check_role(tx.role, change)
+  current = Register.after(@history(viewed.building))
+  checks.check_fits(current, change)
+  @append(tx, viewed.building, change)
+}
+
 // Returns the new building's id.
 pub fn State.add_building(edit self, edit tx: Tx, details: BuildingDetails) -> Text {
-  if not roles.is_lead(tx.role) { fail calls.forbidden("Only a lead can add a building.") }
+  check_role(tx.role, :building_added(details))
   id = tx.new_id()
   @buildings.insert(id, Building { is_sample: false })
   @append(tx, id, :building_added(details))
@@ -26,4 +40,19 @@ fn State.append(edit self, tx: Tx, building: Str, change: Change) {
   number = @entries.count_under(building) + 1
   author = Author { id: tx.user_id, name: @name_of(tx.user_id) }
   @entries.insert((building, number), Entry { stamp: Stamp { number, author, at: tx.now }, change })
+}
+
+// ## Permissions
+
+fn check_role(rank: Int, change: Change) {
+  if leads_job(change) is some(job) and not roles.is_lead(rank) {
+    fail calls.forbidden("Only a lead can {job}.")
+  }
+}
+
+// This is none for what a surveyor may do too.
+table leads_job(change: Change) -> Literal? {
+  :wall_added(_)     => none
+  :pair_added(_, _)  => none
+  :building_added(_) => "add a building"
 }

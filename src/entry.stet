@@ -1,21 +1,30 @@
 // A building's register is saved as a list of entries, which only grows. Everything that a screen
 // shows is worked out by going through them in order.
+import ../share/readings { Reading, Remark, has_words }
+
+// Walls and pairs are numbered within their building, in the order that they were added.
+pub type WallId = distinct Int where it >= 1
+pub type PairId = distinct Int where it >= 1
 
 // A form shows the message that follows each `where`.
 pub type Name = Text
-  where it.chars.any(c => not c.is_space()) and it.char_count() <= 80,
-    "Enter a name of up to 80 characters."
-
-pub type Remark = Text where it.char_count() <= 300, "Keep this to 300 characters."
+  where has_words(it) and it.char_count() <= 80, "Enter a name of up to 80 characters."
 
 pub data BuildingDetails { name: Name, client: Remark = "", address: Remark = "" }
+pub data WallDetails { name: Name, construction: Remark = "" }
 
-pub type Change = | building_added(details: BuildingDetails)
+pub type Change =
+  | building_added(details: BuildingDetails)
+  | wall_added(details: WallDetails)
+  | pair_added(wall: WallId, reading: Reading)
 
 // The name is saved with each entry, so that the history doesn't depend on the account.
 pub data Author { id: Text, name: Text }
 
 // Who made an entry, and when. A building's entries are numbered from 1.
 pub data Stamp { number: Int, author: Author, at: Moment }
+
+// A pair as it read at some moment.
+pub data Evidence { key pair: PairId, reading: Reading, taken: Stamp }
 
 pub data Entry { stamp: Stamp, change: Change }

@@ -7,7 +7,9 @@ import server/backend { User }
 import server/members
 import server/saved_state { Tx }
 import server/store
+import ./checks
 import ./entry { Author, BuildingDetails, Change, Entry, Stamp }
+import ./register { Register }
 import ./roles { Role }
 
 pub type UserName = Text
@@ -54,7 +56,11 @@ pub State is saved_state.Stored {
     kept_history = tx.keeps_rule("nothing that's recorded is edited or erased", nothing_erased)
     proved require kept_history
 
-    lead_decides = entries.all_changes(before.entries, (_, _, _) => is_lead)
+    lead_decides = entries.all_changes(before.entries, (_, _, added) => {
+      change = added?.change else return true
+      is_lead or change is :wall_added(_) | :pair_added(_, _)
+    })
+
     kept_to_lead = tx.keeps_rule("only a lead decides", lead_decides)
     proved require kept_to_lead
 

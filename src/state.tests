@@ -1,5 +1,7 @@
 // These tests break each rule in `State.rules` on purpose. The mutations never do, so nothing else
 // would notice if a rule were weakened or removed.
+import ./entry { WallDetails }
+import ./survey { brick, reading }
 
 const mill = BuildingDetails { name: "Mill House" }
 
@@ -9,6 +11,9 @@ fn sample_state() -> State {
   for name in ["lena", "sam"] { sample.names.put(name, name) }
   sample.buildings.put("mill", Building { is_sample: false })
   force(edit sample, "lena", :building_added(mill))
+  force(edit sample, "sam", :wall_added(WallDetails { name: "Brick" }))
+  force(edit sample, "sam", :pair_added(brick, reading(-50)))
+  force(edit sample, "lena", :pair_added(brick, reading(-52)))
   sample
 }
 
@@ -46,6 +51,7 @@ test "not even the lead can edit or erase what's recorded" {
 }
 
 test "only a lead decides" {
+  expect broken_rule("sam", db => force(edit db, "sam", :pair_added(brick, reading(-50)))) is none
   expect broken_rule("sam", db => force(edit db, "sam", :building_added(mill)))
     == "only a lead decides"
 }

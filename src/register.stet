@@ -1,0 +1,47 @@
+// A building's register, as it stands after some of its entries.
+import ../share/readings { Band }
+import ./entry { BuildingDetails, Entry, Evidence, PairId, Stamp, WallDetails, WallId }
+
+pub data Wall { key id: WallId, details: WallDetails }
+
+pub data Pair { key id: PairId, wall: WallId, reading: readings.Reading, taken: Stamp }
+
+pub data Register {
+  version: Int = 0,  // the number of the last entry that's been applied
+  details: BuildingDetails = BuildingDetails { name: "Unnamed" },
+  walls: List<Wall> = [],  // in the order of their ids
+  pairs: List<Pair> = [],  // likewise
+}
+
+pub fn Register.after(entries: [Entry]) -> Register {
+  var register = Register {}
+  for next in entries { register.apply(next) }
+  register
+}
+
+// The entry has to have passed `checks.check_fits`, as every saved one has.
+pub fn Register.apply(edit self, next: Entry) {
+  @version = next.stamp.number
+  match next.change {
+    :building_added(details) => @details = details
+    :wall_added(details) => @walls.push(Wall { id: @next_wall_id(), details })
+    :pair_added(wall, reading) =>
+      @pairs.push(Pair { id: @next_pair_id(), wall, reading, taken: next.stamp })
+  }
+}
+
+pub fn Register.next_wall_id(self) -> WallId { WallId(@walls.size + 1) }
+pub fn Register.next_pair_id(self) -> PairId { PairId(@pairs.size + 1) }
+
+pub fn Register.has_wall(self, id: WallId) -> Bool { id < @next_wall_id() }
+pub fn Register.has_pair(self, id: PairId) -> Bool { id < @next_pair_id() }
+
+pub fn Register.wall(self, id: WallId) -> read Wall { @walls[Int(id) - 1] }
+pub fn Register.pair(self, id: PairId) -> read Pair { @pairs[Int(id) - 1] }
+
+// The pairs that make up a wall's spread, and that a new figure would rest on.
+pub fn Register.counted(self, wall: WallId, band: Band) -> List<Evidence> {
+  @pairs
+    .filter(pair => pair.wall == wall and pair.reading.band == band)
+    .map(pair => Evidence { pair: pair.id, reading: pair.reading, taken: pair.taken })
+}
