@@ -3,6 +3,12 @@
 /* The build works out the page's colors from this one. `stet doc PAGE-PARTS.look` has the other settings, and the classes. */
 @palette { color: #1d5c8f; gray: cool }
 
+:root {
+  --range: color-mix(in srgb, var(--primary-text) 16%, transparent);
+  --odd: light-dark(#d9730d, #f5a44a);
+}
+
+/* Accounts */
 .sign-in { width: 100%; max-width: 24rem; margin-inline: auto }
 .signed-out { visibility: hidden }
 .sign-in-again { width: 26rem; border: 0; background: none; box-shadow: none }
@@ -11,3 +17,19 @@
 .sign-in-again::backdrop { background: var(--background) }
 .sign-in .mark { width: 2.5rem; height: 2.5rem; color: var(--primary-text) }
 .short-form { max-width: 32rem }
+
+/* Forms */
+.form-dialog { width: 36rem }
+
+/* The list of buildings. A card's link covers the whole card. */
+.buildings { display: grid; gap: 1rem; grid-template-columns: repeat(auto-fill, minmax(min(20rem, 100%), 1fr)) }
+.building { position: relative; display: grid; gap: .4rem; align-content: start; overflow-wrap: anywhere }
+.building:hover { border-color: var(--primary) }
+.building h2 a { color: inherit; text-decoration: none }
+.building h2 a::after { content: ""; position: absolute; inset: 0 }
+
+/* The register */
+td small { display: block; color: var(--muted-foreground); font-weight: normal }
+.register td { vertical-align: top; padding-block: .85rem }
+.band-cell { display: grid; gap: .3rem; width: 100% }
+@media (min-width: 48rem) { .register table { table-layout: fixed } }

@@ -1,8 +1,9 @@
-import test_tabs { css }
+import test_tabs { css, in_row }
 import server/scenarios
 import ./account { signed_in }
 import ./main { play }
 import ./people { invited }
+import ./survey { Survey, drywall }
 
 with scenarios
 
@@ -13,6 +14,7 @@ test "the lead adds a building, which a surveyor can see but couldn't have added
     tab.click("Add a building")
     tab.type("Name", "Mill House")
     tab.click("Add building")
+    expect tab.is_visible("No wall types yet")
 
     (sam, _) = invited("Sam")
     sams_tab = sam.open_tab("/")
@@ -20,5 +22,26 @@ test "the lead adds a building, which a surveyor can see but couldn't have added
     expect not sams_tab.is_visible("Add a building")
     expect sam.send(Server.buildings.add(BuildingDetails { name: "Shed" })) fails e
       and e.message == "Only a lead can add a building."
+  })
+}
+
+test "the register shows each wall's spread in each band" with test_tabs {
+  play(() => {
+    mill = Survey()
+    mill.measure(-43, band: :ghz_2_4, wall: drywall)
+    tab = mill.sam.open_tab("/")
+    expect tab.texts(css(".counts")) == ["2 wall types · 4 pairs"]
+    tab.click("Mill House")
+    expect tab.texts(in_row("Brick", css(".spread")))
+      == ["No pairs", "3 pairs: 10.0 to 19.0 dB, median 11.5", "No pairs"]
+    expect tab.texts(in_row("Drywall", css(".spread")))
+      == ["1 pair: 3.0 dB", "No pairs", "No pairs"]
+
+    // Every axis runs from 0 to 20 dB.
+    expect tab.attribute(in_row("Drywall", css("circle")), "cx") == "15%"
+    expect tab.attribute(in_row("Brick", css("circle.odd")), "cx") == "95%"
+    expect tab.attribute(in_row("Brick", css(".median")), "x1") == "57.5%"
+    expect tab.attribute(in_row("Brick", css(".range")), "x") == "50%"
+    expect tab.attribute(in_row("Brick", css(".range")), "width") == "45%"
   })
 }

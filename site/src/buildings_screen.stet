@@ -1,9 +1,10 @@
 // The first screen lists the team's buildings.
 import icons { Icon }
-import widgets/dialog
 import ../../src/account
 import ../../src/buildings { Listing }
-import ./layout { Field, Shell }
+import ./building_forms { NewBuildingDialog }
+import ./layout { Shell }
+import ./words { whose_and_where }
 
 view BuildingsScreen() at "/" in Shell {
   live me = await Server.account.me()
@@ -34,27 +35,11 @@ view BuildingsScreen() at "/" in Shell {
 
 view BuildingCard(listing: Listing) {
   <article class="card building">
-    <h2>{listing.details.name}</h2>
-    <p class="muted">{listing.details.client}</p>
+    <h2><a href="/buildings/{listing.id}">{listing.details.name}</a></h2>
+    <p class="muted">{whose_and_where(listing.details)}</p>
+    <p class="counts">
+      {listing.wall_count.with_noun("wall type", "wall types")}
+      " · {listing.pair_count.with_noun("pair", "pairs")}"
+    </p>
   </article>
-}
-
-view NewBuildingDialog(on.close) {
-  <dialog.AlertDialog aria-label="New building" on.close={on.close()}>
-    <h2>"New building"</h2>
-    <form
-      on.submit={
-        _ = await Server.buildings.add(form)
-        on.close()
-      }
-    >
-      <Field label="Name" name="name" required/>
-      <Field label="Client" name="client"/>
-      <Field label="Address" name="address"/>
-      <footer>
-        <button type="button" on.click={on.close()}>"Cancel"</button>
-        <button class="primary">"Add building"</button>
-      </footer>
-    </form>
-  </dialog.AlertDialog>
 }

@@ -1,0 +1,36 @@
+// A building's wall types, with the spread of each one's readings.
+import icons { Icon }
+import ../../src/buildings
+import ./layout { Shell }
+import ./register_table { RegisterTable }
+import ./wall_forms { NewWallDialog }
+import ./words { whose_and_where }
+
+view RegisterScreen(building: Text) at "/buildings/{building}" in Shell {
+  live overview = await Server.buildings.overview(building)
+  live details = @overview.details
+  var is_adding = false
+
+  <title>{@details.name}</title>
+  <header>
+    <hgroup>
+      <h1>{@details.name}</h1>
+      <p>{whose_and_where(@details)}</p>
+    </hgroup>
+    <button class="primary" on.click={@is_adding = true}>
+      <Icon name={icons.plus}/>"Add a wall type"
+    </button>
+  </header>
+  if @overview.walls.is_empty() {
+    <div class="empty">
+      <Icon name={icons.brick_wall}/>
+      <h2>"No wall types yet"</h2>
+      <p>"Each kind of wall gets a row here, with its readings and its adopted figures."</p>
+    </div>
+  } else {
+    <RegisterTable overview={@overview}/>
+  }
+  if @is_adding {
+    <NewWallDialog viewed={@overview.viewed} on.close={@is_adding = false}/>
+  }
+}
