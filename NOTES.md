@@ -28,3 +28,4 @@ What's recorded:
 - A figure rests on all the pairs that count for its wall and band when it's adopted. To leave one out, the lead sets it aside first.
 - Everything but an addition needs a reason.
 - Two wall types in a building can't have the same name, whatever its case.
+- A pair looks odd if its loss is negative, or over 5 dB from the median of three or more. It counts until the lead sets it aside.

@@ -20,6 +20,13 @@
 
 /* Forms */
 .form-dialog { width: 36rem }
+.field-row { display: grid; grid-template-columns: 2fr 1fr; gap: 1rem }
+.through-wall { grid-template-columns: 1fr .9rem 1fr }
+.through-wall i {
+  border: 1px solid var(--muted-foreground);
+  border-radius: 2px;
+  background: repeating-linear-gradient(135deg, var(--muted-foreground) 0 1px, transparent 1px 5px);
+}
 
 /* The list of buildings. A card's link covers the whole card. */
 .buildings { display: grid; gap: 1rem; grid-template-columns: repeat(auto-fill, minmax(min(20rem, 100%), 1fr)) }
@@ -31,5 +38,14 @@
 /* The register */
 td small { display: block; color: var(--muted-foreground); font-weight: normal }
 .register td { vertical-align: top; padding-block: .85rem }
+.wall-name { font-weight: 600 }
 .band-cell { display: grid; gap: .3rem; width: 100% }
 @media (min-width: 48rem) { .register table { table-layout: fixed } }
+
+/* One wall type */
+.back { display: inline-flex; align-items: center; gap: .3rem; font-size: .875rem; text-decoration: none }
+.band-panel { --gap: 2rem }
+.band-panel > * { --gap: 1rem }
+.facts { display: flex; flex-wrap: wrap; gap: .5rem 2.5rem; margin: 0 }
+.facts dt { font-size: .8125rem; font-weight: normal; color: var(--muted-foreground) }
+.facts dd { margin: 0; font-size: 1.25rem; font-weight: 600; font-variant-numeric: tabular-nums }

@@ -1,5 +1,6 @@
 import tasks
-import server/scenarios { kill, start }
+import test_tabs { css, in_row }
+import server/scenarios { kill, start, wait }
 import ./main { play }
 import ./survey { Survey, brick, drywall, reading }
 
@@ -50,5 +51,53 @@ test "a pair is saved once, even if it's sent again after the server is killed" 
     start([])
     same_call.send(adding)
     expect mill.shown().losses == [10, 11.5, 19, 12]
+  })
+}
+
+// ## Through the page
+
+test "a surveyor enters one pair after another, and sees their spread" with test_tabs {
+  play(() => {
+    mill = Survey()
+    tab = mill.sam.open_tab("/buildings/{mill.building}")
+    tab.click("Brick")
+    tab.click("Add readings")
+    tab.type("Where", "Kitchen")
+    tab.type("Near side, dBm", "-38.5")
+    tab.type("Far side, dBm", "-51")
+    expect tab.is_visible("That's a loss of 12.5 dB.")
+    tab.click("Save pair")
+    expect tab.value("Where") == "Kitchen" and tab.value("Far side, dBm") == ""
+    expect tab.is_focused("Near side, dBm")
+
+    tab.type(css("dialog select"), "6 GHz")
+    tab.type("Near side, dBm", "-41")
+    tab.type("Far side, dBm", "-55")
+    tab.set_network(:lost_reply(1))
+    tab.click("Save pair")
+    wait(45s)
+    tab.click("Close")
+
+    expect tab.texts(css(".facts dd")) == ["4", "10.0 dB", "12.0 dB", "19.0 dB"]
+    expect tab.texts(css(".loss")) == ["12.5", "19.0", "11.5", "10.0"]
+    expect tab.texts(in_row("#4", css("td")))[..5] == ["#4", "Kitchen", "-38.5", "-51.0", "12.5"]
+    expect tab.texts(css(".standing")) == ["Counts", "Counts, but looks odd", "Counts", "Counts"]
+    tab.click("6 GHz")
+    expect tab.texts(css(".loss")) == ["14.0"]
+  })
+}
+
+test "a forgotten minus sign is refused, and swapped sides are pointed out" with test_tabs {
+  play(() => {
+    mill = Survey()
+    tab = mill.sam.open_tab(mill.page_of(drywall))
+    tab.click("Add readings")
+    tab.type("Where", "Kitchen")
+    tab.type("Near side, dBm", "50")
+    tab.type("Far side, dBm", "-40")
+    tab.click("Save pair")
+    expect tab.is_visible("Enter a level from -120 to 0 dBm, such as -42.5.")
+    tab.type("Near side, dBm", "-50")
+    expect tab.has_text(css("output"), "Are the two swapped?")
   })
 }

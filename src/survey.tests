@@ -46,3 +46,5 @@ pub fn Survey.measure(self, far: Level, band: Band = :ghz_5, wall: WallId = bric
 pub fn Survey.shown(self, wall: WallId = brick, band: Band = :ghz_5) -> BandSummary {
   @sam.send(Server.buildings.overview(@building)).walls[Int(wall) - 1].bands[Int(band)]
 }
+
+pub fn Survey.page_of(self, wall: WallId) -> Text { "/buildings/{@building}/walls/{wall}" }

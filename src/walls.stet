@@ -1,7 +1,33 @@
 // A building's wall types.
 import server/backend { Tx, User }
-import ./entry { WallDetails }
+import ./checks
+import ./entry { WallDetails, WallId }
+import ./register { Pair, Register, Wall }
 import ./state { State, Viewed }
+import ./summary { BandSummary }
+
+pub data ListedPair { pair: Pair }
+
+// All that's known about one wall type. `bands` has every band, in order.
+pub data Sheet {
+  viewed: Viewed,
+  building_name: Text,
+  wall: Wall,
+  bands: List<BandSummary>,
+  pairs: List<ListedPair>,
+}
+
+export query sheet(user: User, db: State, building: Text, wall: WallId) -> Sheet {
+  shown = Register.after(db.entries_of(user, building))
+  checks.check_wall(shown, wall)
+  Sheet {
+    viewed: Viewed { building, version: shown.version },
+    building_name: shown.details.name,
+    wall: shown.wall(wall),
+    bands: summary.of_wall(shown, wall).bands,
+    pairs: shown.pairs.filter(pair => pair.wall == wall).map(pair => ListedPair { pair }),
+  }
+}
 
 export mutation add(
   _user: User,

@@ -29,7 +29,9 @@ pub view RegisterTable(overview: Overview) {
       if Band.from_name(field) is some(band) {
         <BandCell band={shown.bands[Int(band)]} axis={@axis}/>
       } else {
-        <strong>{row.name}</strong>
+        <a class="wall-name" href="/buildings/{overview.viewed.building}/walls/{shown.wall.id}">
+          {row.name}
+        </a>
         <small>{shown.wall.details.construction}</small>
       }
     }

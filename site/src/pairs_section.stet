@@ -1,0 +1,93 @@
+// A wall's pairs in one band, and what can be done with each.
+import fields
+import icons { Icon }
+import locale
+import extra/data_table
+import ../../share/readings { Band, Db, Reading }
+import ../../share/spread { Spread }
+import ../../src/walls { ListedPair, Sheet }
+import ./pair_forms { NewPairDialog }
+
+data PairRow { number: Int, reading: Reading, loss: Db, surveyor: Text }
+
+PairRow is fields.Fields
+
+fn PairRow.new(listed: ListedPair) -> PairRow {
+  pair = listed.pair
+  PairRow {
+    number: Int(pair.id),
+    reading: pair.reading,
+    loss: pair.reading.loss(),
+    surveyor: pair.taken.author.name,
+  }
+}
+
+fn columns() -> List<data_table.Column> {
+  [
+    data_table.column("number", "Pair"),
+    data_table.column("reading.place", "Where", cell_class: "wrap"),
+    data_table.column("reading.near", "Near, dBm"),
+    data_table.column("reading.far", "Far, dBm"),
+    data_table.column("loss", "Loss, dB"),
+    data_table.column("standing", "Standing", cell_class: "wrap", has_data: false),
+    data_table.column("surveyor", "Taken by"),
+  ]
+}
+
+pub view PairsSection(sheet: Sheet, band: Band) {
+  live in_band = sheet.pairs.filter(it => it.pair.reading.band == band)
+  live table = data_table.table(
+    @in_band.map(it => PairRow(it)),
+    row => "{row.number}",
+    columns(),
+    default_sort: "-number",
+  )
+  live measured = Spread.of(sheet.bands[Int(band)].losses)
+  var is_adding = false
+
+  <section class="stack">
+    <header class="row">
+      <h2>"Pairs at {band.label}"</h2>
+      <button class="primary end" on.click={@is_adding = true}>
+        <Icon name={icons.plus}/>"Add readings"
+      </button>
+    </header>
+    <data_table.Table
+      table={@table}
+      label="Pairs"
+      class="pairs"
+      empty="Nobody has measured this wall at {band.label} yet."
+    >
+      view cell(row, field) {
+        listed = @in_band.first_where(it => Int(it.pair.id) == row.number) else return
+        match field {
+          "reading.place" => { {row.reading.place} <small>{row.reading.note}</small> }
+          "reading.near" => "{row.reading.near}"
+          "reading.far" => "{row.reading.far}"
+          "loss" => <strong class="loss">"{row.loss}"</strong>
+          "standing" => <Standing listed={listed} measured={@measured}/>
+          "surveyor" => {
+            {row.surveyor} <small>{locale.date_time(listed.pair.taken.at)}</small>
+          }
+          else => "#{row.number}"
+        }
+      }
+    </data_table.Table>
+    if @table.page_count > 1 { <data_table.Footer table={@table}/> }
+  </section>
+  if @is_adding {
+    <NewPairDialog sheet={sheet} band={band} on.close={@is_adding = false}/>
+  }
+}
+
+view Standing(listed: ListedPair, measured: Spread?) {
+  live pair = listed.pair
+
+  <div class="standing">
+    if measured?.is_odd(@pair.reading.loss()) == true {
+      <span class="badge warning">"Counts, but looks odd"</span>
+    } else {
+      <span class="muted">"Counts"</span>
+    }
+  </div>
+}

@@ -1,0 +1,71 @@
+// One wall type, a band at a time. This is where readings are entered and figures are decided.
+import icons { Icon }
+import widgets/tabs
+import ../../share/readings { Band }
+import ../../share/spread { Spread }
+import ../../src/entry { WallId }
+import ../../src/summary { BandSummary }
+import ../../src/walls { Sheet }
+import ./layout { Shell }
+import ./pairs_section { PairsSection }
+import ./plot { Legend, Plot }
+import ./scale { Scale }
+
+view WallScreen(
+  building: Text,
+  wall: WallId,
+  edit band: Band = :ghz_5,
+) at "/buildings/{building}/walls/{wall}" in Shell {
+  live sheet = await Server.walls.sheet(building, wall)
+  live shown = @sheet.bands[Int(@band)]
+
+  <WallHeader sheet={@sheet}/>
+  <tabs.Tabs
+    id="bands"
+    aria-label="Band"
+    items={Band.all}
+    selected={@band}
+    on.select={@band = value}
+  >
+    view label(choice) { {choice.label} }
+  </tabs.Tabs>
+  <tabs.Panel id="bands" class="stack band-panel">
+    <div class="columns">
+      <SpreadCard band={@shown}/>
+    </div>
+    <PairsSection sheet={@sheet} band={@band} key={@band}/>
+  </tabs.Panel>
+}
+
+view WallHeader(sheet: Sheet) {
+  live details = sheet.wall.details
+
+  <title>"{@details.name} · {sheet.building_name}"</title>
+  <header>
+    <hgroup>
+      <a class="back" href="/buildings/{sheet.viewed.building}">
+        <Icon name={icons.arrow_left}/>{sheet.building_name}
+      </a>
+      <h1>{@details.name}</h1>
+      <p>{@details.construction}</p>
+    </hgroup>
+  </header>
+}
+
+view SpreadCard(band: BandSummary) {
+  <section class="card stack wide spread-card">
+    <h2>"Measured loss"</h2>
+    if Spread.of(band.losses) is some(found) {
+      <dl class="facts">
+        <div><dt>"Pairs counted"</dt><dd>"{found.count}"</dd></div>
+        <div><dt>"Lowest"</dt><dd>"{found.low} dB"</dd></div>
+        <div><dt>"Median"</dt><dd>"{found.median} dB"</dd></div>
+        <div><dt>"Highest"</dt><dd>"{found.high} dB"</dd></div>
+      </dl>
+      <Plot band={band} axis={Scale.for_bands([band])} is_large={true}/>
+      <Legend/>
+    } else {
+      <p class="muted">"No pairs count at {band.band.label} yet."</p>
+    }
+  </section>
+}
