@@ -29,3 +29,4 @@ What's recorded:
 - Everything but an addition needs a reason.
 - Two wall types in a building can't have the same name, whatever its case.
 - A pair looks odd if its loss is negative, or over 5 dB from the median of three or more. It counts until the lead sets it aside.
+- A figure is marked for review while the levels of the pairs that count differ from those that it rested on. Adopting it again, even at the same value, clears that.

@@ -55,4 +55,5 @@ table leads_job(change: Change) -> Literal? {
   :wall_added(_)     => none
   :pair_added(_, _)  => none
   :building_added(_) => "add a building"
+  :figure_adopted(_) => "adopt a figure"
 }

@@ -1,6 +1,6 @@
 // A building's register is saved as a list of entries, which only grows. Everything that a screen
 // shows is worked out by going through them in order.
-import ../share/readings { Reading, Remark, has_words }
+import ../share/readings { Band, Db, Reading, Remark, has_words }
 
 // Walls and pairs are numbered within their building, in the order that they were added.
 pub type WallId = distinct Int where it >= 1
@@ -10,6 +10,11 @@ pub type PairId = distinct Int where it >= 1
 pub type Name = Text
   where has_words(it) and it.char_count() <= 80, "Enter a name of up to 80 characters."
 
+pub type Reason = Text
+  where has_words(it) and it.char_count() <= 500, "Give a reason, in up to 500 characters."
+
+pub type Loss = Db where 0 <= it <= 100, "Enter a loss from 0 to 100 dB, such as 11.5."
+
 pub data BuildingDetails { name: Name, client: Remark = "", address: Remark = "" }
 pub data WallDetails { name: Name, construction: Remark = "" }
 
@@ -17,6 +22,10 @@ pub type Change =
   | building_added(details: BuildingDetails)
   | wall_added(details: WallDetails)
   | pair_added(wall: WallId, reading: Reading)
+  | figure_adopted(adoption: Adoption)
+
+// `basis` is a copy of the pairs that counted, so nothing that happens to them later can alter it.
+pub data Adoption { wall: WallId, band: Band, loss: Loss, basis: List<Evidence>, reason: Reason }
 
 // The name is saved with each entry, so that the history doesn't depend on the account.
 pub data Author { id: Text, name: Text }

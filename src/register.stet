@@ -1,16 +1,19 @@
 // A building's register, as it stands after some of its entries.
-import ../share/readings { Band }
-import ./entry { BuildingDetails, Entry, Evidence, PairId, Stamp, WallDetails, WallId }
+import ../share/readings { Band, Reading }
+import ./entry { Adoption, BuildingDetails, Entry, Evidence, PairId, Stamp, WallDetails, WallId }
 
 pub data Wall { key id: WallId, details: WallDetails }
 
-pub data Pair { key id: PairId, wall: WallId, reading: readings.Reading, taken: Stamp }
+pub data Pair { key id: PairId, wall: WallId, reading: Reading, taken: Stamp }
+
+pub data Figure { adoption: Adoption, stamp: Stamp }
 
 pub data Register {
   version: Int = 0,  // the number of the last entry that's been applied
   details: BuildingDetails = BuildingDetails { name: "Unnamed" },
-  walls: List<Wall> = [],  // in the order of their ids
-  pairs: List<Pair> = [],  // likewise
+  walls: List<Wall> = [],      // in the order of their ids
+  pairs: List<Pair> = [],      // likewise
+  figures: List<Figure> = [],  // every one that was ever adopted, oldest first
 }
 
 pub fn Register.after(entries: [Entry]) -> Register {
@@ -27,6 +30,7 @@ pub fn Register.apply(edit self, next: Entry) {
     :wall_added(details) => @walls.push(Wall { id: @next_wall_id(), details })
     :pair_added(wall, reading) =>
       @pairs.push(Pair { id: @next_pair_id(), wall, reading, taken: next.stamp })
+    :figure_adopted(adoption) => @figures.push(Figure { adoption, stamp: next.stamp })
   }
 }
 
@@ -44,4 +48,13 @@ pub fn Register.counted(self, wall: WallId, band: Band) -> List<Evidence> {
   @pairs
     .filter(pair => pair.wall == wall and pair.reading.band == band)
     .map(pair => Evidence { pair: pair.id, reading: pair.reading, taken: pair.taken })
+}
+
+pub fn Figure.is_for(self, wall: WallId, band: Band) -> Bool {
+  @adoption.wall == wall and @adoption.band == band
+}
+
+// The figure that's in force.
+pub fn Register.figure(self, wall: WallId, band: Band) -> read Figure? {
+  @figures.last_where(figure => figure.is_for(wall, band))
 }

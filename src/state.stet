@@ -72,7 +72,18 @@ pub State is saved_state.Stored {
 
     kept_signed = tx.keeps_rule("each entry bears its real author and time", is_signed)
     proved require kept_signed
+
+    has_exact_basis = entries.all_changes(before.entries, (key, _, added) => {
+      some(:figure_adopted(adoption)) = added?.change else return true
+      adoption.basis == after.register_before(key).counted(adoption.wall, adoption.band)
+    })
+
+    tx.guard_rule("a figure rests on exactly the pairs that count", has_exact_basis)
   }
 }
 
 pub fn State.name_of(self, user_id: Str) -> Text { @names.get(user_id) else "" }
+
+fn State.register_before(self, key: (Text, Int)) -> Register {
+  Register.after(@entries.all().under(key.0).before(key).values())
+}

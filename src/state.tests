@@ -1,6 +1,6 @@
 // These tests break each rule in `State.rules` on purpose. The mutations never do, so nothing else
 // would notice if a rule were weakened or removed.
-import ./entry { WallDetails }
+import ./entry { Adoption, Evidence, WallDetails }
 import ./survey { brick, reading }
 
 const mill = BuildingDetails { name: "Mill House" }
@@ -50,7 +50,18 @@ test "not even the lead can edit or erase what's recorded" {
   })
 }
 
+fn counted() -> List<Evidence> {
+  sample_state().register_before(("mill", 5)).counted(brick, :ghz_5)
+}
+
+fn adoption_on(basis: [Evidence]) -> Change {
+  :figure_adopted(Adoption { wall: brick, band: :ghz_5, loss: 11, basis, reason: "The median" })
+}
+
 test "only a lead decides" {
+  expect broken_rule("lena", db => force(edit db, "lena", adoption_on(counted()))) is none
+  expect broken_rule("sam", db => force(edit db, "sam", adoption_on(counted())))
+    == "only a lead decides"
   expect broken_rule("sam", db => force(edit db, "sam", :pair_added(brick, reading(-50)))) is none
   expect broken_rule("sam", db => force(edit db, "sam", :building_added(mill)))
     == "only a lead decides"
@@ -61,4 +72,13 @@ test "nobody can sign for someone else, or backdate an entry" {
   expect broken_rule("lena", db => force(edit db, "lena", change)) is none
   expect broken_rule("lena", db => force(edit db, "sam", change)) == rule
   expect broken_rule("lena", db => force(edit db, "lena", change, at: Moment.epoch() - 24h)) == rule
+}
+
+test "a figure's basis can't leave out a pair, or alter one" {
+  var altered = counted()
+  altered[0].reading.far = -51
+  for basis in [altered, counted().filter(it => it.pair != 1)] {
+    expect broken_rule("lena", db => force(edit db, "lena", adoption_on(basis)))
+      == "a figure rests on exactly the pairs that count"
+  }
 }

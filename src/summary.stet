@@ -1,10 +1,31 @@
 // What a register says about each wall, for the screens.
-import ../share/readings { Band, Db }
-import ./entry { WallId }
-import ./register { Register, Wall }
+import ../share/readings { Band, Db, Level }
+import ./entry { Evidence, PairId, Stamp, WallId }
+import ./register { Figure, Register, Wall }
+
+// How a figure stands with the pairs that count.
+pub type Status =
+  | unmeasured  // There's no figure, and there are no pairs.
+  | undecided   // There are pairs, but there's no figure yet.
+  | estimated   // The figure rests on no pairs, and there still are none.
+  | measured    // The figure rests on just the pairs that count now.
+  | readings_changed
+
+// A figure, without its basis.
+pub data Adopted { loss: Db, reason: Text, stamp: Stamp, pair_count: Int }
+
+pub fn Adopted.new(figure: Figure) -> Adopted {
+  adoption = figure.adoption
+  Adopted {
+    loss: adoption.loss,
+    reason: adoption.reason,
+    stamp: figure.stamp,
+    pair_count: adoption.basis.size,
+  }
+}
 
 // One wall in one band. `losses` are those of the pairs that count.
-pub data BandSummary { key band: Band, losses: List<Db> }
+pub data BandSummary { key band: Band, losses: List<Db>, adopted: Adopted?, status: Status }
 
 // `bands` has every band, in order.
 pub data WallSummary { wall: Wall, bands: List<BandSummary> }
@@ -19,5 +40,26 @@ pub fn of_wall(current: Register, id: WallId) -> WallSummary {
 
 fn of_band(current: Register, wall: WallId, band: Band) -> BandSummary {
   counted = current.counted(wall, band)
-  BandSummary { band, losses: counted.map(it => it.reading.loss()) }
+  losses = counted.map(it => it.reading.loss())
+  figure = current.figure(wall, band) else {
+    status: Status = if counted.is_empty() { :unmeasured } else { :undecided }
+    return BandSummary { band, losses, adopted: none, status }
+  }
+
+  BandSummary {
+    band,
+    losses,
+    adopted: Adopted(figure),
+    status: compare(figure.adoption.basis, counted),
+  }
+}
+
+fn compare(basis: [Evidence], counted: [Evidence]) -> Status {
+  if levels(basis) != levels(counted) { return :readings_changed }
+  if basis.is_empty() { :estimated } else { :measured }
+}
+
+// Correcting a pair's place or its note is no cause to review a figure.
+fn levels(pairs: [Evidence]) -> List<(PairId, Level, Level)> {
+  pairs.map(it => (it.pair, it.reading.near, it.reading.far))
 }

@@ -3,7 +3,8 @@ import server/scenarios { TestClient }
 import ../share/readings { Band, Level, Reading }
 import ./account { signed_in }
 import ./buildings
-import ./entry { BuildingDetails, WallDetails, WallId }
+import ./entry { BuildingDetails, Loss, Reason, WallDetails, WallId }
+import ./figures
 import ./pairs
 import ./people { invited }
 import ./state { Viewed }
@@ -41,6 +42,16 @@ pub fn Survey.now(self) -> Viewed { @lena.send(Server.buildings.overview(@buildi
 
 pub fn Survey.measure(self, far: Level, band: Band = :ghz_5, wall: WallId = brick) {
   @sam.send(Server.pairs.add(@now(), wall, reading(far, band: band)))
+}
+
+pub fn Survey.adopt(
+  self,
+  loss: Loss,
+  reason: Reason = "The median",
+  wall: WallId = brick,
+  band: Band = :ghz_5,
+) {
+  @lena.send(Server.figures.adopt(@now(), wall, band, loss, reason))
 }
 
 pub fn Survey.shown(self, wall: WallId = brick, band: Band = :ghz_5) -> BandSummary {
