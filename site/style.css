@@ -8,6 +8,9 @@
   --odd: light-dark(#d9730d, #f5a44a);
 }
 
+/* Reasons are quoted. */
+q { display: block; white-space: pre-line; overflow-wrap: anywhere }
+
 /* Accounts */
 .sign-in { width: 100%; max-width: 24rem; margin-inline: auto }
 .signed-out { visibility: hidden }
@@ -39,7 +42,10 @@
 td small { display: block; color: var(--muted-foreground); font-weight: normal }
 .register td { vertical-align: top; padding-block: .85rem }
 .wall-name { font-weight: 600 }
-.band-cell { display: grid; gap: .3rem; width: 100% }
+.band-cell { display: grid; gap: .3rem; width: 100%; padding-inline-end: 1rem; color: inherit; text-decoration: none }
+.figure { display: flex; flex-wrap: wrap; align-items: center; gap: 0 .6rem }
+.figure strong { font-size: 1.375rem; font-variant-numeric: tabular-nums; line-height: 1.3 }
+.figure strong span { font-size: max(.875rem, .45em); font-weight: normal; color: var(--muted-foreground) }
 @media (min-width: 48rem) { .register table { table-layout: fixed } }
 
 /* One wall type */
@@ -49,3 +55,9 @@ td small { display: block; color: var(--muted-foreground); font-weight: normal }
 .facts { display: flex; flex-wrap: wrap; gap: .5rem 2.5rem; margin: 0 }
 .facts dt { font-size: .8125rem; font-weight: normal; color: var(--muted-foreground) }
 .facts dd { margin: 0; font-size: 1.25rem; font-weight: 600; font-variant-numeric: tabular-nums }
+.figure-card .figure strong { font-size: 3rem; line-height: 1.1 }
+.revisions { display: grid; gap: 1rem; padding: 0; list-style: none }
+.revisions > li { display: flex; flex-wrap: wrap; gap: .25rem 1.5rem; margin: 0 }
+.revisions > li > strong { width: 8rem; font-variant-numeric: tabular-nums }
+.revisions > li > div { flex: 1 1 20rem; min-width: 0 }
+.revisions small { display: block; color: var(--muted-foreground) }

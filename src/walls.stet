@@ -1,8 +1,11 @@
 // A building's wall types.
 import server/backend { Tx, User }
+import ../share/readings { Band }
 import ./checks
 import ./entry { WallDetails, WallId }
 import ./register { Pair, Register, Wall }
+import ./revisions { Revision }
+import ./roles
 import ./state { State, Viewed }
 import ./summary { BandSummary }
 
@@ -15,6 +18,8 @@ pub data Sheet {
   wall: Wall,
   bands: List<BandSummary>,
   pairs: List<ListedPair>,
+  revisions: List<Revision>,
+  may_decide: Bool,
 }
 
 export query sheet(user: User, db: State, building: Text, wall: WallId) -> Sheet {
@@ -26,6 +31,8 @@ export query sheet(user: User, db: State, building: Text, wall: WallId) -> Sheet
     wall: shown.wall(wall),
     bands: summary.of_wall(shown, wall).bands,
     pairs: shown.pairs.filter(pair => pair.wall == wall).map(pair => ListedPair { pair }),
+    revisions: Band.all.flat_map(band => revisions.of(shown, wall, band)),
+    may_decide: roles.is_lead(user.role),
   }
 }
 

@@ -15,3 +15,7 @@ pub view Buttons(label: Str, on.cancel) {
     <button class="primary">{label}</button>
   </footer>
 }
+
+pub view ReasonField(hint: Str) {
+  <div><label>"Reason" <textarea name="reason" required placeholder={hint}></textarea></label></div>
+}

@@ -3,6 +3,7 @@
 .plot .tick { stroke: var(--border) }
 .plot .range { fill: var(--range) }
 .plot .median { stroke: var(--primary-text); stroke-dasharray: 2 2 }
+.plot .adopted { stroke: var(--foreground); stroke-width: 2.5; stroke-linecap: round }
 .plot circle { fill: var(--primary-text); stroke: var(--background); stroke-width: .75 }
 .plot circle.odd { fill: var(--odd) }
 
@@ -13,3 +14,4 @@
 .legend .odd { background: var(--odd) }
 .legend .range { width: 1.25rem; height: .75rem; border-radius: 3px; background: var(--range) }
 .legend .median { height: .9rem; border-inline-start: 1px dashed var(--primary-text) }
+.legend .adopted { height: 1rem; border-inline-start: 3px solid var(--foreground) }

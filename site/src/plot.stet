@@ -39,6 +39,10 @@ pub view Plot(band: BandSummary, axis: Scale, is_large: Bool = false) {
         <circle class.odd={found.is_odd(loss)} cx="{axis.percent(loss)}%" cy="{y}" r="{@radius}"/>
       }
     }
+    if band.adopted is some(adopted) {
+      x = axis.percent(adopted.loss)
+      <line class="adopted" x1="{x}%" x2="{x}%" y1="-1" y2="{@height + 1}"/>
+    }
   </svg>
 }
 
@@ -50,6 +54,7 @@ pub fn describe(losses: [Db]) -> Text {
 
 pub view Legend() {
   <ul class="legend">
+    <li><i class="adopted"></i>"Adopted figure"</li>
     <li><i class="pair"></i>"One pair's loss, in dB"</li>
     <li><i class="pair odd"></i>"Looks odd"</li>
     <li><i class="range"></i>"Range"</li>

@@ -4,6 +4,7 @@ import extra/data_table
 import ../../share/readings { Band }
 import ../../src/buildings { Overview }
 import ../../src/summary { BandSummary }
+import ./figure_card { Figure }
 import ./plot { Legend, Plot }
 import ./scale { Scale }
 
@@ -27,7 +28,11 @@ pub view RegisterTable(overview: Overview) {
     view cell(row, field) {
       shown = overview.walls.get(row.position) else return
       if Band.from_name(field) is some(band) {
-        <BandCell band={shown.bands[Int(band)]} axis={@axis}/>
+        <BandCell
+          band={shown.bands[Int(band)]}
+          axis={@axis}
+          href="/buildings/{overview.viewed.building}/walls/{shown.wall.id}?band={band.name}"
+        />
       } else {
         <a class="wall-name" href="/buildings/{overview.viewed.building}/walls/{shown.wall.id}">
           {row.name}
@@ -46,9 +51,10 @@ fn columns() -> List<data_table.Column> {
   )
 }
 
-view BandCell(band: BandSummary, axis: Scale) {
-  <div class="band-cell">
-    <Plot band={band} axis={axis}/>
+view BandCell(band: BandSummary, axis: Scale, ...a) {
+  <a class="band-cell" ...>
+    <Figure band={band}/>
+    if band.status is not :unmeasured { <Plot band={band} axis={axis}/> }
     <small class="spread">{plot.describe(band.losses)}</small>
-  </div>
+  </a>
 }

@@ -6,9 +6,11 @@ import ../../share/spread { Spread }
 import ../../src/entry { WallId }
 import ../../src/summary { BandSummary }
 import ../../src/walls { Sheet }
+import ./figure_card { FigureCard }
 import ./layout { Shell }
 import ./pairs_section { PairsSection }
 import ./plot { Legend, Plot }
+import ./revision_list { RevisionList }
 import ./scale { Scale }
 
 view WallScreen(
@@ -18,6 +20,7 @@ view WallScreen(
 ) at "/buildings/{building}/walls/{wall}" in Shell {
   live sheet = await Server.walls.sheet(building, wall)
   live shown = @sheet.bands[Int(@band)]
+  live revisions = @sheet.revisions.filter(it => it.band == @band)
 
   <WallHeader sheet={@sheet}/>
   <tabs.Tabs
@@ -31,9 +34,16 @@ view WallScreen(
   </tabs.Tabs>
   <tabs.Panel id="bands" class="stack band-panel">
     <div class="columns">
+      <FigureCard sheet={@sheet} band={@shown} key={@band}/>
       <SpreadCard band={@shown}/>
     </div>
     <PairsSection sheet={@sheet} band={@band} key={@band}/>
+    if not @revisions.is_empty() {
+      <section class="stack">
+        <h2>"Every figure at {@band.label}"</h2>
+        <RevisionList oldest_first={@revisions}/>
+      </section>
+    }
   </tabs.Panel>
 }
 

@@ -1,0 +1,64 @@
+// A wall's figures over time, each of which opens to show the pairs that it rested on.
+import fields
+import extra/data_table
+import ../../share/readings { Db, Reading }
+import ../../src/entry { Evidence }
+import ../../src/revisions { Revision }
+import ./words
+
+pub view RevisionList(oldest_first: [Revision]) {
+  <ol class="revisions">
+    for revision in oldest_first.reversed() key revision.adopted.stamp.number {
+      <li>
+        <strong>{words.revised(revision.replaced, revision.adopted.loss)}</strong>
+        <div>
+          <q>{revision.adopted.reason}</q>
+          <small>{words.byline(revision.adopted.stamp)}</small>
+          if revision.basis.is_empty() {
+            <small>"An estimate, which rested on no readings"</small>
+          } else {
+            <details>
+              <summary>"Rested on {words.pairs(revision.basis.size)}"</summary>
+              <BasisTable basis={revision.basis}/>
+            </details>
+          }
+        </div>
+      </li>
+    }
+  </ol>
+}
+
+data BasisRow { pair: Text, reading: Reading, loss: Db, taken: Text }
+
+BasisRow is fields.Fields
+
+fn BasisRow.new(evidence: Evidence) -> BasisRow {
+  BasisRow {
+    pair: "#{evidence.pair}",
+    reading: evidence.reading,
+    loss: evidence.reading.loss(),
+    taken: words.byline(evidence.taken),
+  }
+}
+
+pub view BasisTable(basis: [Evidence]) {
+  // All the rows are on one page, so that a printout has every pair.
+  var query = data_table.Query { page_size: basis.size }
+  live columns = [
+    data_table.column("pair", "Pair"),
+    data_table.column("reading.place", "Where", cell_class: "wrap"),
+    data_table.column("reading.near", "Near, dBm"),
+    data_table.column("reading.far", "Far, dBm"),
+    data_table.column("loss", "Loss, dB"),
+    data_table.column("taken", "Taken by", cell_class: "wrap"),
+  ]
+  live table = data_table.table(
+    basis.map(it => BasisRow(it)),
+    row => row.pair,
+    @columns,
+    @query,
+    on.query: @query = value,
+  )
+
+  <data_table.Table table={@table} label="The pairs that it rested on" class="basis"/>
+}
