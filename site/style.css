@@ -61,3 +61,10 @@ td small { display: block; color: var(--muted-foreground); font-weight: normal }
 .revisions > li > strong { width: 8rem; font-variant-numeric: tabular-nums }
 .revisions > li > div { flex: 1 1 20rem; min-width: 0 }
 .revisions small { display: block; color: var(--muted-foreground) }
+
+/* The history */
+.history td { vertical-align: top; padding-block: .6rem }
+.history .deed::first-letter { text-transform: uppercase }
+.differences { display: flex; flex-wrap: wrap; gap: 0 1rem; margin: 0; padding: 0; list-style: none; font-size: .8125rem }
+.differences li { margin: 0; overflow-wrap: anywhere }
+.differences ins { font-weight: 600; text-decoration: none }

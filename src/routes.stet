@@ -5,6 +5,7 @@ import ./account
 import ./account_mail
 import ./buildings
 import ./figures
+import ./history
 import ./pairs
 import ./people
 import ./reset
@@ -23,6 +24,7 @@ pub fn add(edit router: backend.Router) {
   account.add_routes(edit router)
   buildings.add_routes(edit router)
   figures.add_routes(edit router)
+  history.add_routes(edit router)
   pairs.add_routes(edit router)
   people.add_routes(edit router)
   reset.add_routes(edit router)

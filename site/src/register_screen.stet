@@ -17,6 +17,9 @@ view RegisterScreen(building: Text) at "/buildings/{building}" in Shell {
       <h1>{@details.name}</h1>
       <p>{whose_and_where(@details)}</p>
     </hgroup>
+    <a class="button ghost" href="/buildings/{building}/history">
+      <Icon name={icons.scroll_text}/>"History"
+    </a>
     <button class="primary" on.click={@is_adding = true}>
       <Icon name={icons.plus}/>"Add a wall type"
     </button>

@@ -1,5 +1,4 @@
 // One wall type, a band at a time. This is where readings are entered and figures are decided.
-import icons { Icon }
 import widgets/tabs
 import ../../share/readings { Band }
 import ../../share/spread { Spread }
@@ -7,7 +6,7 @@ import ../../src/entry { WallId }
 import ../../src/summary { BandSummary }
 import ../../src/walls { Sheet }
 import ./figure_card { FigureCard }
-import ./layout { Shell }
+import ./layout { BackLink, Shell }
 import ./pairs_section { PairsSection }
 import ./plot { Legend, Plot }
 import ./revision_list { RevisionList }
@@ -53,9 +52,7 @@ view WallHeader(sheet: Sheet) {
   <title>"{@details.name} · {sheet.building_name}"</title>
   <header>
     <hgroup>
-      <a class="back" href="/buildings/{sheet.viewed.building}">
-        <Icon name={icons.arrow_left}/>{sheet.building_name}
-      </a>
+      <BackLink href="/buildings/{sheet.viewed.building}">{sheet.building_name}</BackLink>
       <h1>{@details.name}</h1>
       <p>{@details.construction}</p>
     </hgroup>

@@ -1,0 +1,27 @@
+// Shows entries from the history.
+import ../../src/lines { Difference, Line }
+
+// The values that an entry set, and its reason.
+pub view Particulars(line: Line) {
+  if not line.differences.is_empty() {
+    <ul class="differences">
+      for difference in line.differences { <li><Changed difference={difference}/></li> }
+    </ul>
+  }
+  if not line.reason.is_empty() { <q>{line.reason}</q> }
+}
+
+view Changed(difference: Difference) {
+  <span class="muted">"{difference.label} "</span>
+  if difference.was is some(was) {
+    <del>{or_blank(was)}</del>
+    " → "
+    <ins>{or_blank(difference.now)}</ins>
+  } else {
+    {difference.now}
+  }
+}
+
+fn or_blank(value: Str) -> Text {
+  if value.is_blank() { "(blank)" } else { value }
+}

@@ -1,0 +1,36 @@
+import test_tabs { css, in_row }
+import server/scenarios
+import ./main { play }
+import ./survey { Survey, drywall }
+
+with scenarios
+
+test "the history tells who did what and why, newest first" with test_tabs {
+  play(() => {
+    mill = Survey()
+    mill.adopt(3, reason: "From the catalogue", wall: drywall)
+    mill.adopt(8)
+    mill.adopt(12)
+    mill.adopt(12)
+    tab = mill.sam.open_tab("/buildings/{mill.building}")
+    tab.click("History")
+    expect tab.texts(css(".deed")) == [
+      "confirmed 12.0 dB for “Brick” at 5 GHz, on 3 pairs",
+      "changed “Brick” at 5 GHz from 8.0 to 12.0 dB, on 3 pairs",
+      "adopted 8.0 dB for “Brick” at 5 GHz, on 3 pairs",
+      "adopted 3.0 dB for “Drywall” at 5 GHz, as an estimate",
+      "added pair #3 to “Brick”",
+      "added pair #2 to “Brick”",
+      "added pair #1 to “Brick”",
+      "added the wall type “Drywall”",
+      "added the wall type “Brick”",
+      "added the building",
+    ]
+    expect tab.texts(in_row("added pair #2 to “Brick”", css("li")))
+      == ["Band 5 GHz", "Near -40.0 dBm", "Far -51.5 dBm", "Loss 11.5 dB", "Where Hall"]
+
+    tab.type(css("input[type=search]"), "catalogue")
+    scenarios.wait(1s)
+    expect tab.texts(css("td q")) == ["From the catalogue"] and tab.has_text(css("td"), "Lena")
+  })
+}
