@@ -6,6 +6,7 @@
 :root {
   --range: color-mix(in srgb, var(--primary-text) 16%, transparent);
   --odd: light-dark(#d9730d, #f5a44a);
+  --caution: color-mix(in srgb, var(--odd) 9%, var(--card));
 }
 
 /* Reasons are quoted. */
@@ -23,6 +24,7 @@ q { display: block; white-space: pre-line; overflow-wrap: anywhere }
 
 /* Forms */
 .form-dialog { width: 36rem }
+.newer { --gap: .75rem; padding: 1rem; border: 1px solid var(--odd); border-radius: var(--radius); background: var(--caution) }
 .field-row { display: grid; grid-template-columns: 2fr 1fr; gap: 1rem }
 .through-wall { grid-template-columns: 1fr .9rem 1fr }
 .through-wall i {
@@ -68,3 +70,6 @@ td small { display: block; color: var(--muted-foreground); font-weight: normal }
 .differences { display: flex; flex-wrap: wrap; gap: 0 1rem; margin: 0; padding: 0; list-style: none; font-size: .8125rem }
 .differences li { margin: 0; overflow-wrap: anywhere }
 .differences ins { font-weight: 600; text-decoration: none }
+.timeline { display: grid; gap: .9rem; margin: 0; padding: 0; list-style: none }
+.timeline > li { display: grid; grid-template-columns: auto minmax(0, 1fr); gap: .75rem; align-items: start; margin: 0 }
+.deed { overflow-wrap: anywhere }

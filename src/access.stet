@@ -22,8 +22,9 @@ pub data Viewed { building: Text, version: Int }
 // Every change to an existing building is made here.
 pub fn State.record(edit self, tx: Tx, viewed: Viewed, change: Change) {
   check_role(tx.role, change)
-  current = Register.after(@history(viewed.building))
-  checks.check_fits(current, change)
+  entries = @history(viewed.building)
+  outdated.check_view(entries, viewed.version, change)
+  checks.check_fits(Register.after(entries), change)
   @append(tx, viewed.building, change)
 }
 

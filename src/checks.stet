@@ -12,12 +12,7 @@ pub fn check_fits(current: Register, change: Change) {
     }
     :wall_added(details) => check_name_is_free(current, details.name)
     :pair_added(wall, _) => check_wall(current, wall)
-    :figure_adopted(adoption) => {
-      check_wall(current, adoption.wall)
-      if adoption.basis != current.counted(adoption.wall, adoption.band) {
-        fail calls.invalid("This wall's readings have changed since you saw them.")
-      }
-    }
+    :figure_adopted(adoption) => check_wall(current, adoption.wall)
   }
 }
 

@@ -9,6 +9,7 @@ import server/saved_state { Tx }
 import server/store
 import ./checks
 import ./entry { Author, BuildingDetails, Change, Entry, Stamp }
+import ./outdated
 import ./register { Register }
 import ./roles { Role }
 

@@ -5,6 +5,7 @@ import ../../src/summary { BandSummary, Status }
 import ../../src/walls { Sheet }
 import ./forms { Buttons, FormDialog, ReasonField }
 import ./layout { Field }
+import ./newer_changes { NewerChanges }
 import ./plot { Plot }
 import ./scale { Scale }
 import ./words
@@ -52,6 +53,7 @@ view StatusBadge(status: Status) {
 
 view AdoptDialog(sheet: Sheet, band: BandSummary, on.close) {
   live wall = sheet.wall
+  var viewed = sheet.viewed
 
   <FormDialog
     title="Adopt a figure for {@wall.details.name} at {band.band.label}"
@@ -60,7 +62,7 @@ view AdoptDialog(sheet: Sheet, band: BandSummary, on.close) {
     <form
       key={@wall.id}
       on.submit={
-        await Server.figures.adopt(sheet.viewed, @wall.id, band.band, form)
+        await Server.figures.adopt(@viewed, @wall.id, band.band, form)
         toasts.show("The figure is adopted.", kind: :success)
         on.close()
       }
@@ -80,6 +82,10 @@ view AdoptDialog(sheet: Sheet, band: BandSummary, on.close) {
         placeholder={band.adopted.map(it => "Now {it.loss}")}
       />
       <ReasonField hint="What would you tell a client who asks why?"/>
+      <NewerChanges
+        viewed={edit @viewed}
+        watched={[:wall(@wall.id), :figure(@wall.id, band.band)]}
+      />
       <Buttons label="Adopt" on.cancel={on.close()}/>
     </form>
   </FormDialog>

@@ -1,5 +1,22 @@
 // Shows entries from the history.
+import avatar { Avatar }
+import locale
 import ../../src/lines { Difference, Line }
+
+pub view Timeline(oldest_first: [Line]) {
+  <ol class="timeline">
+    for line in oldest_first.reversed() key line.stamp.number {
+      <li>
+        <Avatar name={line.stamp.author.name}/>
+        <div>
+          <p class="deed"><b>{line.stamp.author.name}</b> " {line.deed}"</p>
+          <Particulars line={line}/>
+          <small class="muted">{locale.date_time(line.stamp.at)}</small>
+        </div>
+      </li>
+    }
+  </ol>
+}
 
 // The values that an entry set, and its reason.
 pub view Particulars(line: Line) {

@@ -6,9 +6,11 @@ import ../../src/pairs
 import ../../src/walls { Sheet }
 import ./forms { FormDialog }
 import ./layout { Field }
+import ./newer_changes { NewerChanges }
 
 // This stays open after a save, since a surveyor usually has several pairs to enter.
 pub view NewPairDialog(sheet: Sheet, band: Band, on.close) {
+  var viewed = sheet.viewed
   var last_band = band
   var last_place = ""
   var draft = Draft<Reading>.blank().preset((edit new) => {
@@ -28,12 +30,13 @@ pub view NewPairDialog(sheet: Sheet, band: Band, on.close) {
       edits={edit @draft}
       key={sheet.wall.id}
       on.submit={
-        await Server.pairs.add(sheet.viewed, sheet.wall.id, form)
+        await Server.pairs.add(@viewed, sheet.wall.id, form)
         prepare_next()
         form.reset()
       }
     >
       <ReadingFields reading={edit @draft}/>
+      <NewerChanges viewed={edit @viewed} watched={[:wall(sheet.wall.id)]}/>
       <footer>
         <button type="button" on.click={on.close()}>"Close"</button>
         <button class="primary">"Save pair"</button>

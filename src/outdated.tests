@@ -1,0 +1,118 @@
+import tasks
+import test_tabs { BrowserTab, css }
+import server/scenarios { becomes_true, wait }
+import ./main { play }
+import ./people { invited }
+import ./state { Viewed }
+import ./survey { Survey, brick, drywall }
+import ./figures
+
+with scenarios
+
+test "a figure isn't adopted over a pair that the lead hasn't seen" {
+  play(() => {
+    mill = Survey()
+    earlier = mill.now()
+    mill.measure(-52)
+    expect mill.lena.send(Server.figures.adopt(earlier, brick, :ghz_5, 11, "The median")) fails e
+      and e.message == "Not saved. Since you opened this, Sam has added pair #4 to “Brick”."
+    expect mill.shown().adopted is none
+  })
+}
+
+test "a change to another wall or band doesn't make a view outdated" {
+  play(() => {
+    mill = Survey()
+    earlier = mill.now()
+    mill.measure(-43, wall: drywall)
+    mill.adopt(6, band: :ghz_2_4)
+    mill.lena.send(Server.figures.adopt(earlier, brick, :ghz_5, 11, "The median"))
+    expect mill.shown().adopted?.loss == 11
+  })
+}
+
+test "a view is outdated even if the figure has been changed back" {
+  play(() => {
+    mill = Survey()
+    mill.adopt(8)
+    earlier = mill.now()
+    mill.adopt(12)
+    mill.adopt(8)
+    expect mill.lena.send(Server.figures.adopt(earlier, brick, :ghz_5, 12, "Late")) fails e
+      and e.code == "outdated_view"
+  })
+}
+
+test "a caller can't claim to have seen entries that haven't been made" {
+  play(() => {
+    mill = Survey()
+    ahead = Viewed { building: mill.building, version: mill.now().version + 1 }
+    expect mill.lena.send(Server.figures.adopt(ahead, brick, :ghz_5, 12, "Early")) fails e
+      and e.message == "This page doesn't match the register. Reload it, and try again."
+  })
+}
+
+test "of two leads who adopt at the same moment, exactly one succeeds" {
+  play(() => {
+    mill = Survey()
+    (leads, viewed) = ([copy mill.lena, invited("Max", :lead).0], mill.now())
+    simulate(only: [], () => {
+      replies = tasks.map_index(2, i => {
+        leads[i].post_call(Server.figures.adopt(viewed, brick, :ghz_5, 11, "Lead {i}"))
+      })
+
+      winners = [0, 1].filter(i => replies[i].status() == 200)
+      expect winners.size == 1 and mill.shown().adopted?.reason == "Lead {winners[0]}"
+    })
+  })
+}
+
+// ## Through the page
+
+fn begin_adopting(tab: BrowserTab) {
+  tab.click("Adopt a figure")
+  tab.type("Loss, dB", "13")
+  tab.type("Reason", "Allowing for damp")
+}
+
+test "a save that's overtaken is refused, shows the newer change, and keeps what was typed"
+    with test_tabs {
+  play(() => {
+    mill = Survey()
+    tab = invited("Max", :lead).0.open_tab(mill.page_of(brick))
+    begin_adopting(tab)
+    tab.set_network(:late_request(2s))
+    tab.click("Adopt")
+    mill.adopt(11, reason: "Lena was quicker")
+
+    expect becomes_true(5s, () => tab.has_text(css("dialog"), "Not saved."))
+    expect tab.texts(css(".newer .deed"))
+      == ["Lena adopted 11.0 dB for “Brick” at 5 GHz, on 3 pairs"]
+    expect tab.texts(css(".newer q")) == ["Lena was quicker"]
+    expect tab.value("Loss, dB") == "13" and tab.value("Reason") == "Allowing for damp"
+    expect mill.shown().adopted?.loss == 11
+
+    wait(1s)
+    tab.click("I've read this")
+    tab.click("Adopt")
+    expect tab.texts(css(".revisions strong")) == ["11.0 → 13.0 dB", "11.0 dB"]
+  })
+}
+
+test "a change that arrives while someone types stops every save until it's read" with test_tabs {
+  play(() => {
+    mill = Survey()
+    tab = mill.lena.open_tab(mill.page_of(brick))
+    begin_adopting(tab)
+    mill.measure(-52)
+    wait(3s)
+    expect tab.texts(css(".newer .deed")) == ["Sam added pair #4 to “Brick”"]
+    for _ in 0..2 { tab.click("Adopt") }
+    expect mill.shown().adopted is none
+
+    tab.click("I've read this")
+    expect tab.count(css(".newer")) == 0
+    tab.click("Adopt")
+    expect mill.shown().adopted?.pair_count == 4
+  })
+}

@@ -1,0 +1,30 @@
+// What each change touches, and what it relies on. A view is outdated for a change if a newer entry
+// has touched something that the change relies on, so people who work on different things never
+// hold each other up.
+import ../share/readings { Band }
+import ./entry { Change, PairId, WallId }
+import ./register { Register }
+
+pub type Subject =
+  | building
+  | wall(id: WallId)                  // which walls the type stands for
+  | figure(wall: WallId, band: Band)  // the figure, and the pairs in its band
+  | pair(id: PairId)
+
+pub fn touched_by(before: Register, change: Change) -> List<Subject> {
+  match change {
+    :building_added(_) => [:building]
+    :wall_added(_) => [:wall(before.next_wall_id())]
+    :pair_added(wall, reading) => [:pair(before.next_pair_id()), :figure(wall, reading.band)]
+    :figure_adopted(adoption) => [:figure(adoption.wall, adoption.band)]
+  }
+}
+
+// Each form on the page watches the same subjects, to show what has changed.
+pub fn relied_on_by(change: Change) -> List<Subject> {
+  match change {
+    :building_added(_) | :wall_added(_) => []
+    :pair_added(wall, _) => [:wall(wall)]
+    :figure_adopted(adoption) => [:wall(adoption.wall), :figure(adoption.wall, adoption.band)]
+  }
+}
