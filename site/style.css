@@ -57,6 +57,8 @@ td small { display: block; color: var(--muted-foreground); font-weight: normal }
 .facts { display: flex; flex-wrap: wrap; gap: .5rem 2.5rem; margin: 0 }
 .facts dt { font-size: .8125rem; font-weight: normal; color: var(--muted-foreground) }
 .facts dd { margin: 0; font-size: 1.25rem; font-weight: 600; font-variant-numeric: tabular-nums }
+.loss.aside { color: var(--muted-foreground); text-decoration: line-through }
+.standing { max-width: 18rem }
 .figure-card .figure strong { font-size: 3rem; line-height: 1.1 }
 .revisions { display: grid; gap: 1rem; padding: 0; list-style: none }
 .revisions > li { display: flex; flex-wrap: wrap; gap: .25rem 1.5rem; margin: 0 }

@@ -24,7 +24,9 @@ pub fn State.record(edit self, tx: Tx, viewed: Viewed, change: Change) {
   check_role(tx.role, change)
   entries = @history(viewed.building)
   outdated.check_view(entries, viewed.version, change)
-  checks.check_fits(Register.after(entries), change)
+  current = Register.after(entries)
+  checks.check_fits(current, change)
+  if change is :pair_corrected(id, _, _) { check_corrector(tx, current.pair(id)) }
   @append(tx, viewed.building, change)
 }
 
@@ -53,8 +55,21 @@ fn check_role(rank: Int, change: Change) {
 
 // This is none for what a surveyor may do too.
 table leads_job(change: Change) -> Literal? {
-  :wall_added(_)     => none
-  :pair_added(_, _)  => none
-  :building_added(_) => "add a building"
-  :figure_adopted(_) => "adopt a figure"
+  :wall_added(_)            => none
+  :pair_added(_, _)         => none
+  :pair_corrected(_, _, _)  => none
+  :pair_set_aside(_, _)     => "set a pair aside"
+  :pair_counted_again(_, _) => "count a pair again"
+  :building_added(_)        => "add a building"
+  :figure_adopted(_)        => "adopt a figure"
+}
+
+pub fn may_correct(user_id: Str, rank: Int, pair: Pair) -> Bool {
+  roles.is_lead(rank) or pair.taken.author.id == user_id
+}
+
+fn check_corrector(tx: Tx, pair: Pair) {
+  if not may_correct(tx.user_id, tx.role, pair) {
+    fail calls.forbidden("Only {pair.taken.author.name} or a lead can correct this pair.")
+  }
 }

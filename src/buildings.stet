@@ -32,6 +32,6 @@ export query overview(user: User, db: State, building: Text) -> Overview {
   }
 }
 
-export mutation add(_user: User, edit db: State, edit tx: Tx, details: BuildingDetails) -> Text {
+export mutation add(edit db: State, edit tx: Tx, details: BuildingDetails) -> Text {
   db.add_building(edit tx, details)
 }

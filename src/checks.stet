@@ -1,8 +1,8 @@
 // Whether a change makes sense in a register, whoever makes it.
 import calls
 import unicode
-import ./entry { Change, WallId }
-import ./register { Register }
+import ./entry { Change, PairId, WallId }
+import ./register { Pair, Register }
 
 // Fails with words for the person if the change can't be made.
 pub fn check_fits(current: Register, change: Change) {
@@ -12,12 +12,28 @@ pub fn check_fits(current: Register, change: Change) {
     }
     :wall_added(details) => check_name_is_free(current, details.name)
     :pair_added(wall, _) => check_wall(current, wall)
+    :pair_corrected(id, reading, _) => check_differs(existing_pair(current, id).reading, reading)
+    :pair_set_aside(id, _) => if not existing_pair(current, id).counts() {
+      fail calls.invalid("This pair is already set aside.")
+    }
+    :pair_counted_again(id, _) => if existing_pair(current, id).counts() {
+      fail calls.invalid("This pair already counts.")
+    }
     :figure_adopted(adoption) => check_wall(current, adoption.wall)
   }
 }
 
 pub fn check_wall(current: Register, id: WallId) {
   if not current.has_wall(id) { fail calls.not_found("This building has no such wall type.") }
+}
+
+fn existing_pair(current: Register, id: PairId) -> Pair {
+  if not current.has_pair(id) { fail calls.not_found("This building has no such pair.") }
+  current.pair(id)
+}
+
+fn check_differs<T: Equal>(was: T, now: T) {
+  if was == now { fail calls.invalid("You haven't changed anything.") }
 }
 
 fn check_name_is_free(current: Register, name: Str) {

@@ -22,6 +22,9 @@ pub type Change =
   | building_added(details: BuildingDetails)
   | wall_added(details: WallDetails)
   | pair_added(wall: WallId, reading: Reading)
+  | pair_corrected(pair: PairId, reading: Reading, reason: Reason)
+  | pair_set_aside(pair: PairId, reason: Reason)
+  | pair_counted_again(pair: PairId, reason: Reason)
   | figure_adopted(adoption: Adoption)
 
 // `basis` is a copy of the pairs that counted, so nothing that happens to them later can alter it.
@@ -34,6 +37,6 @@ pub data Author { id: Text, name: Text }
 pub data Stamp { number: Int, author: Author, at: Moment }
 
 // A pair as it read at some moment.
-pub data Evidence { key pair: PairId, reading: Reading, taken: Stamp }
+pub data Evidence { key pair: PairId, reading: Reading, taken: Stamp, corrected: Stamp? }
 
 pub data Entry { stamp: Stamp, change: Change }

@@ -1,6 +1,6 @@
 // Entries, put into words for people to read.
 import ../share/readings { Reading }
-import ./entry { Adoption, BuildingDetails, Entry, Stamp, WallId }
+import ./entry { Adoption, BuildingDetails, Entry, PairId, Stamp, WallId }
 import ./register { Register }
 
 pub type Kind = figure | reading | wall_type | building
@@ -50,6 +50,25 @@ fn describe(before: Register, next: Entry) -> Line {
       deed: "added pair #{before.next_pair_id()} to {quoted_name(before, wall)}",
       differences: differences([], reading_values(reading)),
     }
+    :pair_corrected(id, reading, reason) => Line {
+      stamp,
+      kind: :reading,
+      deed: "corrected {pair_name(before, id)}",
+      differences: differences(reading_values(before.pair(id).reading), reading_values(reading)),
+      reason,
+    }
+    :pair_set_aside(id, reason) => Line {
+      stamp,
+      kind: :reading,
+      deed: "set aside {pair_name(before, id)}",
+      reason,
+    }
+    :pair_counted_again(id, reason) => Line {
+      stamp,
+      kind: :reading,
+      deed: "counted {pair_name(before, id)} again",
+      reason,
+    }
     :figure_adopted(adoption) => Line {
       stamp,
       kind: :figure,
@@ -60,6 +79,10 @@ fn describe(before: Register, next: Entry) -> Line {
 }
 
 fn quoted_name(before: Register, wall: WallId) -> Text { "“{before.wall(wall).details.name}”" }
+
+fn pair_name(before: Register, id: PairId) -> Text {
+  "pair #{id} of {quoted_name(before, before.pair(id).wall)}"
+}
 
 fn adopted(before: Register, adoption: Adoption) -> Text {
   Adoption { wall, band, loss, basis, .. } = adoption

@@ -4,7 +4,14 @@ import ./entry { Adoption, BuildingDetails, Entry, Evidence, PairId, Stamp, Wall
 
 pub data Wall { key id: WallId, details: WallDetails }
 
-pub data Pair { key id: PairId, wall: WallId, reading: Reading, taken: Stamp }
+pub data Pair {
+  key id: PairId,
+  wall: WallId,
+  reading: Reading,
+  taken: Stamp,
+  corrected: Stamp? = none,    // the latest correction
+  aside_reason: Text? = none,  // none while the pair counts
+}
 
 pub data Figure { adoption: Adoption, stamp: Stamp }
 
@@ -30,6 +37,12 @@ pub fn Register.apply(edit self, next: Entry) {
     :wall_added(details) => @walls.push(Wall { id: @next_wall_id(), details })
     :pair_added(wall, reading) =>
       @pairs.push(Pair { id: @next_pair_id(), wall, reading, taken: next.stamp })
+    :pair_corrected(id, reading, _) => {
+      @pairs[Int(id) - 1].reading = reading
+      @pairs[Int(id) - 1].corrected = next.stamp
+    }
+    :pair_set_aside(id, reason) => @pairs[Int(id) - 1].aside_reason = reason
+    :pair_counted_again(id, _) => @pairs[Int(id) - 1].aside_reason = none
     :figure_adopted(adoption) => @figures.push(Figure { adoption, stamp: next.stamp })
   }
 }
@@ -43,11 +56,20 @@ pub fn Register.has_pair(self, id: PairId) -> Bool { id < @next_pair_id() }
 pub fn Register.wall(self, id: WallId) -> read Wall { @walls[Int(id) - 1] }
 pub fn Register.pair(self, id: PairId) -> read Pair { @pairs[Int(id) - 1] }
 
+pub fn Pair.is_for(self, wall: WallId, band: Band) -> Bool {
+  @wall == wall and @reading.band == band
+}
+
+pub fn Pair.counts(self) -> Bool { @aside_reason is none }
+
 // The pairs that make up a wall's spread, and that a new figure would rest on.
 pub fn Register.counted(self, wall: WallId, band: Band) -> List<Evidence> {
-  @pairs
-    .filter(pair => pair.wall == wall and pair.reading.band == band)
-    .map(pair => Evidence { pair: pair.id, reading: pair.reading, taken: pair.taken })
+  @pairs.filter(pair => pair.is_for(wall, band) and pair.counts()).map(pair => Evidence {
+    pair: pair.id,
+    reading: pair.reading,
+    taken: pair.taken,
+    corrected: pair.corrected,
+  })
 }
 
 pub fn Figure.is_for(self, wall: WallId, band: Band) -> Bool {

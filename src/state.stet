@@ -10,7 +10,7 @@ import server/store
 import ./checks
 import ./entry { Author, BuildingDetails, Change, Entry, Stamp }
 import ./outdated
-import ./register { Register }
+import ./register { Pair, Register }
 import ./roles { Role }
 
 pub type UserName = Text
@@ -59,7 +59,7 @@ pub State is saved_state.Stored {
 
     lead_decides = entries.all_changes(before.entries, (_, _, added) => {
       change = added?.change else return true
-      is_lead or change is :wall_added(_) | :pair_added(_, _)
+      is_lead or change is :wall_added(_) | :pair_added(_, _) | :pair_corrected(_, _, _)
     })
 
     kept_to_lead = tx.keeps_rule("only a lead decides", lead_decides)
@@ -73,6 +73,13 @@ pub State is saved_state.Stored {
 
     kept_signed = tx.keeps_rule("each entry bears its real author and time", is_signed)
     proved require kept_signed
+
+    corrects_own = entries.all_changes(before.entries, (key, _, added) => {
+      some(:pair_corrected(id, _, _)) = added?.change else return true
+      is_lead or after.register_before(key).pair(id).taken.author.id == tx.user_id
+    })
+
+    tx.guard_rule("a surveyor corrects only their own pairs", corrects_own)
 
     has_exact_basis = entries.all_changes(before.entries, (key, _, added) => {
       some(:figure_adopted(adoption)) = added?.change else return true

@@ -1,6 +1,6 @@
 // These tests break each rule in `State.rules` on purpose. The mutations never do, so nothing else
 // would notice if a rule were weakened or removed.
-import ./entry { Adoption, Evidence, WallDetails }
+import ./entry { Adoption, Evidence, PairId, WallDetails }
 import ./survey { brick, reading }
 
 const mill = BuildingDetails { name: "Mill House" }
@@ -81,4 +81,16 @@ test "a figure's basis can't leave out a pair, or alter one" {
     expect broken_rule("lena", db => force(edit db, "lena", adoption_on(basis)))
       == "a figure rests on exactly the pairs that count"
   }
+}
+
+test "a surveyor corrects only their own pairs" {
+  (sams, lenas) = (PairId(1), PairId(2))
+  expect broken_rule(
+    "sam",
+    db => force(edit db, "sam", :pair_corrected(sams, reading(-51), "Typo")),
+  ) is none
+  expect broken_rule(
+    "sam",
+    db => force(edit db, "sam", :pair_corrected(lenas, reading(-51), "Typo")),
+  ) == "a surveyor corrects only their own pairs"
 }

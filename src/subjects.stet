@@ -16,6 +16,9 @@ pub fn touched_by(before: Register, change: Change) -> List<Subject> {
     :building_added(_) => [:building]
     :wall_added(_) => [:wall(before.next_wall_id())]
     :pair_added(wall, reading) => [:pair(before.next_pair_id()), :figure(wall, reading.band)]
+    :pair_corrected(id, reading, _) =>
+      of_pair(before, id) + [:figure(before.pair(id).wall, reading.band)]
+    :pair_set_aside(id, _) | :pair_counted_again(id, _) => of_pair(before, id)
     :figure_adopted(adoption) => [:figure(adoption.wall, adoption.band)]
   }
 }
@@ -25,6 +28,12 @@ pub fn relied_on_by(change: Change) -> List<Subject> {
   match change {
     :building_added(_) | :wall_added(_) => []
     :pair_added(wall, _) => [:wall(wall)]
+    :pair_corrected(id, _, _) | :pair_set_aside(id, _) | :pair_counted_again(id, _) => [:pair(id)]
     :figure_adopted(adoption) => [:wall(adoption.wall), :figure(adoption.wall, adoption.band)]
   }
+}
+
+fn of_pair(before: Register, id: PairId) -> List<Subject> {
+  pair = before.pair(id)
+  [:pair(id), :figure(pair.wall, pair.reading.band)]
 }

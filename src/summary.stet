@@ -25,7 +25,13 @@ pub fn Adopted.new(figure: Figure) -> Adopted {
 }
 
 // One wall in one band. `losses` are those of the pairs that count.
-pub data BandSummary { key band: Band, losses: List<Db>, adopted: Adopted?, status: Status }
+pub data BandSummary {
+  key band: Band,
+  losses: List<Db>,
+  aside_losses: List<Db>,
+  adopted: Adopted?,
+  status: Status,
+}
 
 // `bands` has every band, in order.
 pub data WallSummary { wall: Wall, bands: List<BandSummary> }
@@ -39,24 +45,23 @@ pub fn of_wall(current: Register, id: WallId) -> WallSummary {
 }
 
 fn of_band(current: Register, wall: WallId, band: Band) -> BandSummary {
-  counted = current.counted(wall, band)
-  losses = counted.map(it => it.reading.loss())
-  figure = current.figure(wall, band) else {
-    status: Status = if counted.is_empty() { :unmeasured } else { :undecided }
-    return BandSummary { band, losses, adopted: none, status }
-  }
-
+  (counted, figure) = (current.counted(wall, band), current.figure(wall, band))
+  aside = current.pairs.filter(pair => pair.is_for(wall, band) and not pair.counts())
   BandSummary {
     band,
-    losses,
-    adopted: Adopted(figure),
-    status: compare(figure.adoption.basis, counted),
+    losses: counted.map(it => it.reading.loss()),
+    aside_losses: aside.map(it => it.reading.loss()),
+    adopted: figure.map(it => Adopted(it)),
+    status: status_of(figure, counted),
   }
 }
 
-fn compare(basis: [Evidence], counted: [Evidence]) -> Status {
-  if levels(basis) != levels(counted) { return :readings_changed }
-  if basis.is_empty() { :estimated } else { :measured }
+fn status_of(figure: Figure?, counted: [Evidence]) -> Status {
+  match figure {
+    none => if counted.is_empty() { :unmeasured } else { :undecided }
+    some(it) if levels(it.adoption.basis) != levels(counted) => :readings_changed
+    some(_) => if counted.is_empty() { :estimated } else { :measured }
+  }
 }
 
 // Correcting a pair's place or its note is no cause to review a figure.

@@ -9,7 +9,7 @@ import ./roles
 import ./state { State, Viewed }
 import ./summary { BandSummary }
 
-pub data ListedPair { pair: Pair }
+pub data ListedPair { pair: Pair, may_correct: Bool }
 
 // All that's known about one wall type. `bands` has every band, in order.
 pub data Sheet {
@@ -30,18 +30,14 @@ export query sheet(user: User, db: State, building: Text, wall: WallId) -> Sheet
     building_name: shown.details.name,
     wall: shown.wall(wall),
     bands: summary.of_wall(shown, wall).bands,
-    pairs: shown.pairs.filter(pair => pair.wall == wall).map(pair => ListedPair { pair }),
+    pairs: shown.pairs
+      .filter(pair => pair.wall == wall)
+      .map(pair => ListedPair { pair, may_correct: state.may_correct(user.id, user.role, pair) }),
     revisions: Band.all.flat_map(band => revisions.of(shown, wall, band)),
     may_decide: roles.is_lead(user.role),
   }
 }
 
-export mutation add(
-  _user: User,
-  edit db: State,
-  edit tx: Tx,
-  viewed: Viewed,
-  details: WallDetails,
-) {
+export mutation add(edit db: State, edit tx: Tx, viewed: Viewed, details: WallDetails) {
   db.record(tx, viewed, :wall_added(details))
 }

@@ -46,7 +46,7 @@ pub view NewPairDialog(sheet: Sheet, band: Band, on.close) {
 }
 
 // The levels have no `inputmode`, since a phone's decimal keypad has no minus sign.
-view ReadingFields(edit reading: Draft<Reading>) {
+pub view ReadingFields(edit reading: Draft<Reading>) {
   <div class="field-row">
     <Field label="Where" value={edit @reading.place} required placeholder="Floor 2, room 214"/>
     <div>

@@ -5,7 +5,9 @@ import locale
 import extra/data_table
 import ../../share/readings { Band, Db, Reading }
 import ../../share/spread { Spread }
+import ../../src/register { Pair }
 import ../../src/walls { ListedPair, Sheet }
+import ./pair_actions { PairAction, PairDialog, PairMenu }
 import ./pair_forms { NewPairDialog }
 
 data PairRow { number: Int, reading: Reading, loss: Db, surveyor: Text }
@@ -31,6 +33,7 @@ fn columns() -> List<data_table.Column> {
     data_table.column("loss", "Loss, dB"),
     data_table.column("standing", "Standing", cell_class: "wrap", has_data: false),
     data_table.column("surveyor", "Taken by"),
+    data_table.actions_column("Actions"),
   ]
 }
 
@@ -44,6 +47,7 @@ pub view PairsSection(sheet: Sheet, band: Band) {
   )
   live measured = Spread.of(sheet.bands[Int(band)].losses)
   var is_adding = false
+  var opened: (PairAction, Pair)? = none
 
   <section class="stack">
     <header class="row">
@@ -64,11 +68,22 @@ pub view PairsSection(sheet: Sheet, band: Band) {
           "reading.place" => { {row.reading.place} <small>{row.reading.note}</small> }
           "reading.near" => "{row.reading.near}"
           "reading.far" => "{row.reading.far}"
-          "loss" => <strong class="loss">"{row.loss}"</strong>
-          "standing" => <Standing listed={listed} measured={@measured}/>
+          "loss" => <strong class="loss" class.aside={listed.pair.aside_reason is not none}>
+            "{row.loss}"
+          </strong>
+          "standing" => <Standing
+            pair={listed.pair}
+            measured={@measured}
+            on.trace={@opened = (:show_history, listed.pair)}
+          />
           "surveyor" => {
             {row.surveyor} <small>{locale.date_time(listed.pair.taken.at)}</small>
           }
+          "actions" => <PairMenu
+            sheet={sheet}
+            listed={listed}
+            on.choose={@opened = (value, listed.pair)}
+          />
           else => "#{row.number}"
         }
       }
@@ -78,16 +93,27 @@ pub view PairsSection(sheet: Sheet, band: Band) {
   if @is_adding {
     <NewPairDialog sheet={sheet} band={band} on.close={@is_adding = false}/>
   }
+  if @opened is some((chosen, as_opened)) {
+    // The dialog and its typing stay, even if someone takes the pair off this wall meanwhile.
+    pair = sheet.pairs.first_where(it => it.pair.id == as_opened.id)?.pair else as_opened
+    <PairDialog sheet={sheet} pair={pair} chosen={chosen} on.close={@opened = none}/>
+  }
 }
 
-view Standing(listed: ListedPair, measured: Spread?) {
-  live pair = listed.pair
-
+view Standing(pair: Pair, measured: Spread?, on.trace) {
   <div class="standing">
-    if measured?.is_odd(@pair.reading.loss()) == true {
+    if pair.aside_reason is some(reason) {
+      <span class="badge">"Set aside"</span>
+      <small>{reason}</small>
+    } else if measured?.is_odd(pair.reading.loss()) == true {
       <span class="badge warning">"Counts, but looks odd"</span>
     } else {
       <span class="muted">"Counts"</span>
+    }
+    if pair.corrected is some(stamp) {
+      <small>
+        <button class="link" on.click={on.trace()}>"Corrected by {stamp.author.name}"</button>
+      </small>
     }
   </div>
 }

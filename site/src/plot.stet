@@ -39,6 +39,9 @@ pub view Plot(band: BandSummary, axis: Scale, is_large: Bool = false) {
         <circle class.odd={found.is_odd(loss)} cx="{axis.percent(loss)}%" cy="{y}" r="{@radius}"/>
       }
     }
+    for i, loss in band.aside_losses key i {
+      <circle class="aside" cx="{axis.percent(loss)}%" cy="{@height / 2}" r="{@radius}"/>
+    }
     if band.adopted is some(adopted) {
       x = axis.percent(adopted.loss)
       <line class="adopted" x1="{x}%" x2="{x}%" y1="-1" y2="{@height + 1}"/>
@@ -57,6 +60,7 @@ pub view Legend() {
     <li><i class="adopted"></i>"Adopted figure"</li>
     <li><i class="pair"></i>"One pair's loss, in dB"</li>
     <li><i class="pair odd"></i>"Looks odd"</li>
+    <li><i class="pair aside"></i>"Set aside"</li>
     <li><i class="range"></i>"Range"</li>
     <li><i class="median"></i>"Median"</li>
   </ul>

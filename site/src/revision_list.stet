@@ -2,8 +2,7 @@
 import fields
 import extra/data_table
 import ../../share/readings { Db, Reading }
-import ../../src/entry { Evidence }
-import ../../src/revisions { Revision }
+import ../../src/revisions { Fate, Revision, Support }
 import ./words
 
 pub view RevisionList(oldest_first: [Revision]) {
@@ -28,20 +27,29 @@ pub view RevisionList(oldest_first: [Revision]) {
   </ol>
 }
 
-data BasisRow { pair: Text, reading: Reading, loss: Db, taken: Text }
+data BasisRow { pair: Text, reading: Reading, loss: Db, taken: Text, since: Text }
 
 BasisRow is fields.Fields
 
-fn BasisRow.new(evidence: Evidence) -> BasisRow {
+fn BasisRow.new(support: Support) -> BasisRow {
+  evidence = support.evidence
+  correction = evidence.corrected.map(stamp => ", as corrected by {stamp.author.name}")
   BasisRow {
     pair: "#{evidence.pair}",
     reading: evidence.reading,
     loss: evidence.reading.loss(),
-    taken: words.byline(evidence.taken),
+    taken: words.byline(evidence.taken) + (correction else ""),
+    since: fate_label(support.fate),
   }
 }
 
-pub view BasisTable(basis: [Evidence]) {
+table fate_label(fate: Fate) -> Str {
+  :unchanged => "Unchanged"
+  :corrected => "Corrected"
+  :set_aside => "Set aside"
+}
+
+pub view BasisTable(basis: [Support]) {
   // All the rows are on one page, so that a printout has every pair.
   var query = data_table.Query { page_size: basis.size }
   live columns = [
@@ -51,6 +59,7 @@ pub view BasisTable(basis: [Evidence]) {
     data_table.column("reading.far", "Far, dBm"),
     data_table.column("loss", "Loss, dB"),
     data_table.column("taken", "Taken by", cell_class: "wrap"),
+    data_table.column("since", "Since then"),
   ]
   live table = data_table.table(
     basis.map(it => BasisRow(it)),

@@ -14,7 +14,10 @@ pub fn Scale.around(values: [Db]) -> Scale {
 }
 
 pub fn Scale.for_bands(bands: [BandSummary]) -> Scale {
-  Scale.around(bands.flat_map(band => band.losses) + bands.filter_map(band => band.adopted?.loss))
+  Scale.around(
+    bands.flat_map(band => band.losses + band.aside_losses)
+      + bands.filter_map(band => band.adopted?.loss)
+  )
 }
 
 pub fn Scale.ticks(self) -> List<Int> {

@@ -1,0 +1,120 @@
+// The menu on each pair, and the dialogs that it opens.
+import editing { Draft }
+import icons { Icon }
+import widgets/dialog
+import widgets/menus
+import ../../src/history
+import ../../src/pairs
+import ../../src/register { Pair }
+import ../../src/state { Viewed }
+import ../../src/walls { ListedPair, Sheet }
+import ./forms { Buttons, FormDialog, ReasonField }
+import ./line_views { Timeline }
+import ./newer_changes { NewerChanges }
+import ./pair_forms { ReadingFields }
+
+pub type PairAction = correct | set_aside | count_again | show_history
+
+pub view PairMenu(sheet: Sheet, listed: ListedPair, on.choose: PairAction) {
+  <menus.Menu aria-label="Actions for pair #{listed.pair.id}" class="ghost icon small">
+    view label() { <Icon name={icons.ellipsis}/> }
+    if listed.may_correct {
+      <menus.MenuItem on.click={on.choose(:correct)}>"Correct"</menus.MenuItem>
+    }
+    if sheet.may_decide {
+      if listed.pair.aside_reason is none {
+        <menus.MenuItem on.click={on.choose(:set_aside)}>"Set aside"</menus.MenuItem>
+      } else {
+        <menus.MenuItem on.click={on.choose(:count_again)}>"Count again"</menus.MenuItem>
+      }
+    }
+    <menus.MenuItem on.click={on.choose(:show_history)}>"Show its history"</menus.MenuItem>
+  </menus.Menu>
+}
+
+pub view PairDialog(sheet: Sheet, pair: Pair, chosen: PairAction, on.close) {
+  match chosen {
+    :correct => <CorrectDialog sheet={sheet} pair={pair} on.close={on.close()}/>
+    :set_aside => <SetAsideDialog sheet={sheet} pair={pair} on.close={on.close()}/>
+    :count_again => <CountAgainDialog sheet={sheet} pair={pair} on.close={on.close()}/>
+    :show_history => <HistoryDialog sheet={sheet} pair={pair} on.close={on.close()}/>
+  }
+}
+
+view CorrectDialog(sheet: Sheet, pair: Pair, on.close) {
+  var viewed = sheet.viewed
+  var draft = Draft.of(pair.reading)
+
+  <FormDialog title="Correct pair #{pair.id}" on.close={on.close()}>
+    <form
+      edits={edit @draft}
+      key={pair.id}
+      on.submit={
+        await Server.pairs.correct(@viewed, pair.id, form)
+        on.close()
+      }
+    >
+      <ReadingFields reading={edit @draft}/>
+      <ReasonField hint="The earlier values stay in the history, beside this."/>
+      <NewerChanges viewed={edit @viewed} watched={[:pair(pair.id)]}/>
+      <Buttons label="Save correction" on.cancel={on.close()}/>
+    </form>
+  </FormDialog>
+}
+
+view SetAsideDialog(sheet: Sheet, pair: Pair, on.close) {
+  var viewed = sheet.viewed
+
+  <FormDialog title="Set aside pair #{pair.id}" on.close={on.close()}>
+    <form
+      key={pair.id}
+      on.submit={
+        await Server.pairs.set_aside(@viewed, pair.id, form)
+        on.close()
+      }
+    >
+      <p>
+        "{in_brief(pair)} It will stay in the list, but won't count in the spread or a new figure."
+      </p>
+      <ReasonField hint="What was odd about it?"/>
+      <NewerChanges viewed={edit @viewed} watched={[:pair(pair.id)]}/>
+      <Buttons label="Set it aside" on.cancel={on.close()}/>
+    </form>
+  </FormDialog>
+}
+
+view CountAgainDialog(sheet: Sheet, pair: Pair, on.close) {
+  var viewed = sheet.viewed
+
+  <FormDialog title="Count pair #{pair.id} again" on.close={on.close()}>
+    <form
+      key={pair.id}
+      on.submit={
+        await Server.pairs.count_again(@viewed, pair.id, form)
+        on.close()
+      }
+    >
+      <p>{in_brief(pair)}</p>
+      <ReasonField hint="Why should it count after all?"/>
+      <NewerChanges viewed={edit @viewed} watched={[:pair(pair.id)]}/>
+      <Buttons label="Count it again" on.cancel={on.close()}/>
+    </form>
+  </FormDialog>
+}
+
+view HistoryDialog(sheet: Sheet, pair: Pair, on.close) {
+  live from_start = Viewed { building: sheet.viewed.building, version: 0 }
+  live lines = Server.history.newer(@from_start, [:pair(pair.id)])
+
+  <dialog.Dialog aria-label="History of pair #{pair.id}" class="form-dialog" on.close={on.close()}>
+    <div class="stack">
+      <h2>"History of pair #{pair.id}"</h2>
+      if @lines is some(found) { <Timeline oldest_first={found}/> }
+      <div class="row"><button class="end" on.click={on.close()}>"Close"</button></div>
+    </div>
+  </dialog.Dialog>
+}
+
+fn in_brief(pair: Pair) -> Text {
+  "{pair.taken.author.name} measured {pair.reading.loss()} dB at “{pair.reading.place}”."
+}
