@@ -25,6 +25,9 @@ q { display: block; white-space: pre-line; overflow-wrap: anywhere }
 /* Forms */
 .form-dialog { width: 36rem }
 .newer { --gap: .75rem; padding: 1rem; border: 1px solid var(--odd); border-radius: var(--radius); background: var(--caution) }
+.pair-choices { display: grid; gap: .35rem; width: 100%; max-height: 13rem; padding: .25rem; overflow-y: auto }
+.pair-choices label { display: grid; grid-template-columns: auto 1fr auto 4rem; gap: .75rem; width: 100% }
+.pair-choices b { text-align: end }
 .field-row { display: grid; grid-template-columns: 2fr 1fr; gap: 1rem }
 .through-wall { grid-template-columns: 1fr .9rem 1fr }
 .through-wall i {

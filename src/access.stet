@@ -60,6 +60,8 @@ table leads_job(change: Change) -> Literal? {
   :pair_corrected(_, _, _)  => none
   :pair_set_aside(_, _)     => "set a pair aside"
   :pair_counted_again(_, _) => "count a pair again"
+  :pair_moved(_, _, _)      => "move a pair"
+  :wall_split(_)            => "split off a wall"
   :building_added(_)        => "add a building"
   :figure_adopted(_)        => "adopt a figure"
 }

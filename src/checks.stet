@@ -1,7 +1,7 @@
 // Whether a change makes sense in a register, whoever makes it.
 import calls
 import unicode
-import ./entry { Change, PairId, WallId }
+import ./entry { Change, PairId, Split, WallId }
 import ./register { Pair, Register }
 
 // Fails with words for the person if the change can't be made.
@@ -11,6 +11,7 @@ pub fn check_fits(current: Register, change: Change) {
       fail calls.invalid("This building has already been added.")
     }
     :wall_added(details) => check_name_is_free(current, details.name)
+    :wall_split(split) => check_split(current, split)
     :pair_added(wall, _) => check_wall(current, wall)
     :pair_corrected(id, reading, _) => check_differs(existing_pair(current, id).reading, reading)
     :pair_set_aside(id, _) => if not existing_pair(current, id).counts() {
@@ -19,7 +20,25 @@ pub fn check_fits(current: Register, change: Change) {
     :pair_counted_again(id, _) => if existing_pair(current, id).counts() {
       fail calls.invalid("This pair already counts.")
     }
+    :pair_moved(id, to, _) => {
+      check_wall(current, to)
+      check_differs(existing_pair(current, id).wall, to)
+    }
     :figure_adopted(adoption) => check_wall(current, adoption.wall)
+  }
+}
+
+fn check_split(current: Register, split: Split) {
+  check_name_is_free(current, split.details.name)
+  if split.pairs.is_empty() {
+    fail calls.invalid("Tick the pairs that were taken on the different wall.", field: "pairs")
+  }
+
+  if Set.of(split.pairs).size < split.pairs.size { fail calls.invalid("A pair is listed twice.") }
+  for id in split.pairs {
+    if existing_pair(current, id).wall != split.source {
+      fail calls.invalid("Pair #{id} isn't on this wall type.")
+    }
   }
 }
 

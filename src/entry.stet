@@ -21,11 +21,16 @@ pub data WallDetails { name: Name, construction: Remark = "" }
 pub type Change =
   | building_added(details: BuildingDetails)
   | wall_added(details: WallDetails)
+  | wall_split(split: Split)
   | pair_added(wall: WallId, reading: Reading)
   | pair_corrected(pair: PairId, reading: Reading, reason: Reason)
   | pair_set_aside(pair: PairId, reason: Reason)
   | pair_counted_again(pair: PairId, reason: Reason)
+  | pair_moved(pair: PairId, to: WallId, reason: Reason)
   | figure_adopted(adoption: Adoption)
+
+// A new wall type, which takes some of the pairs of `source`.
+pub data Split { source: WallId, details: WallDetails, pairs: List<PairId>, reason: Reason }
 
 // `basis` is a copy of the pairs that counted, so nothing that happens to them later can alter it.
 pub data Adoption { wall: WallId, band: Band, loss: Loss, basis: List<Evidence>, reason: Reason }

@@ -44,6 +44,19 @@ fn describe(before: Register, next: Entry) -> Line {
       deed: "added the wall type “{details.name}”",
       differences: differences([], [("Construction", details.construction)]),
     }
+    :wall_split(split) => Line {
+      stamp,
+      kind: :wall_type,
+      deed: "split “{split.details.name}” off from {quoted_name(before, split.source)}",
+      differences: differences(
+        [],
+        [
+          ("Construction", split.details.construction),
+          ("Pairs", split.pairs.map(id => "#{id}").join(", ")),
+        ],
+      ),
+      reason: split.reason,
+    }
     :pair_added(wall, reading) => Line {
       stamp,
       kind: :reading,
@@ -67,6 +80,12 @@ fn describe(before: Register, next: Entry) -> Line {
       stamp,
       kind: :reading,
       deed: "counted {pair_name(before, id)} again",
+      reason,
+    }
+    :pair_moved(id, to, reason) => Line {
+      stamp,
+      kind: :reading,
+      deed: "moved {pair_name(before, id)} to {quoted_name(before, to)}",
       reason,
     }
     :figure_adopted(adoption) => Line {

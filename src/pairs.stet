@@ -38,3 +38,14 @@ export mutation count_again(
 ) {
   db.record(tx, viewed, :pair_counted_again(pair, reason))
 }
+
+export mutation move(
+  edit db: State,
+  edit tx: Tx,
+  viewed: Viewed,
+  pair: PairId,
+  to: WallId,
+  reason: Reason,
+) {
+  db.record(tx, viewed, :pair_moved(pair, to, reason))
+}

@@ -2,7 +2,7 @@
 import ../share/readings { Band, Reading }
 import ./entry { Adoption, BuildingDetails, Entry, Evidence, PairId, Stamp, WallDetails, WallId }
 
-pub data Wall { key id: WallId, details: WallDetails }
+pub data Wall { key id: WallId, details: WallDetails, split_from: WallId? = none }
 
 pub data Pair {
   key id: PairId,
@@ -35,6 +35,11 @@ pub fn Register.apply(edit self, next: Entry) {
   match next.change {
     :building_added(details) => @details = details
     :wall_added(details) => @walls.push(Wall { id: @next_wall_id(), details })
+    :wall_split(split) => {
+      wall = Wall { id: @next_wall_id(), details: split.details, split_from: split.source }
+      for id in split.pairs { @pairs[Int(id) - 1].wall = wall.id }
+      @walls.push(wall)
+    }
     :pair_added(wall, reading) =>
       @pairs.push(Pair { id: @next_pair_id(), wall, reading, taken: next.stamp })
     :pair_corrected(id, reading, _) => {
@@ -43,6 +48,7 @@ pub fn Register.apply(edit self, next: Entry) {
     }
     :pair_set_aside(id, reason) => @pairs[Int(id) - 1].aside_reason = reason
     :pair_counted_again(id, _) => @pairs[Int(id) - 1].aside_reason = none
+    :pair_moved(id, to, _) => @pairs[Int(id) - 1].wall = to
     :figure_adopted(adoption) => @figures.push(Figure { adoption, stamp: next.stamp })
   }
 }

@@ -15,10 +15,16 @@ pub fn touched_by(before: Register, change: Change) -> List<Subject> {
   match change {
     :building_added(_) => [:building]
     :wall_added(_) => [:wall(before.next_wall_id())]
+    :wall_split(split) => {
+      new_wall = before.next_wall_id()
+      [:wall(split.source), :wall(new_wall)]
+        + split.pairs.flat_map(id => of_move(before, id, new_wall))
+    }
     :pair_added(wall, reading) => [:pair(before.next_pair_id()), :figure(wall, reading.band)]
     :pair_corrected(id, reading, _) =>
       of_pair(before, id) + [:figure(before.pair(id).wall, reading.band)]
     :pair_set_aside(id, _) | :pair_counted_again(id, _) => of_pair(before, id)
+    :pair_moved(id, to, _) => of_move(before, id, to)
     :figure_adopted(adoption) => [:figure(adoption.wall, adoption.band)]
   }
 }
@@ -27,8 +33,11 @@ pub fn touched_by(before: Register, change: Change) -> List<Subject> {
 pub fn relied_on_by(change: Change) -> List<Subject> {
   match change {
     :building_added(_) | :wall_added(_) => []
+    :wall_split(split) =>
+      [Subject.wall(split.source)] + Band.all.map(band => Subject.figure(split.source, band))
     :pair_added(wall, _) => [:wall(wall)]
     :pair_corrected(id, _, _) | :pair_set_aside(id, _) | :pair_counted_again(id, _) => [:pair(id)]
+    :pair_moved(id, to, _) => [:pair(id), :wall(to)]
     :figure_adopted(adoption) => [:wall(adoption.wall), :figure(adoption.wall, adoption.band)]
   }
 }
@@ -36,4 +45,8 @@ pub fn relied_on_by(change: Change) -> List<Subject> {
 fn of_pair(before: Register, id: PairId) -> List<Subject> {
   pair = before.pair(id)
   [:pair(id), :figure(pair.wall, pair.reading.band)]
+}
+
+fn of_move(before: Register, id: PairId, to: WallId) -> List<Subject> {
+  of_pair(before, id) + [:figure(to, before.pair(id).reading.band)]
 }

@@ -2,7 +2,7 @@
 import server/backend { Tx, User }
 import ../share/readings { Band }
 import ./checks
-import ./entry { WallDetails, WallId }
+import ./entry { PairId, Reason, Split, WallDetails, WallId }
 import ./register { Pair, Register, Wall }
 import ./revisions { Revision }
 import ./roles
@@ -16,6 +16,7 @@ pub data Sheet {
   viewed: Viewed,
   building_name: Text,
   wall: Wall,
+  other_walls: List<Wall>,
   bands: List<BandSummary>,
   pairs: List<ListedPair>,
   revisions: List<Revision>,
@@ -29,6 +30,7 @@ export query sheet(user: User, db: State, building: Text, wall: WallId) -> Sheet
     viewed: Viewed { building, version: shown.version },
     building_name: shown.details.name,
     wall: shown.wall(wall),
+    other_walls: shown.walls.filter(it => it.id != wall),
     bands: summary.of_wall(shown, wall).bands,
     pairs: shown.pairs
       .filter(pair => pair.wall == wall)
@@ -40,4 +42,20 @@ export query sheet(user: User, db: State, building: Text, wall: WallId) -> Sheet
 
 export mutation add(edit db: State, edit tx: Tx, viewed: Viewed, details: WallDetails) {
   db.record(tx, viewed, :wall_added(details))
+}
+
+// Returns the new wall type.
+export mutation split(
+  user: User,
+  edit db: State,
+  edit tx: Tx,
+  viewed: Viewed,
+  source: WallId,
+  details: WallDetails,
+  pairs: List<PairId>,
+  reason: Reason,
+) -> WallId {
+  new_wall = Register.after(db.entries_of(user, viewed.building)).next_wall_id()
+  db.record(tx, viewed, :wall_split(Split { source, details, pairs, reason }))
+  new_wall
 }

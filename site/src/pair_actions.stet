@@ -7,13 +7,14 @@ import ../../src/history
 import ../../src/pairs
 import ../../src/register { Pair }
 import ../../src/state { Viewed }
+import ../../src/subjects { Subject }
 import ../../src/walls { ListedPair, Sheet }
 import ./forms { Buttons, FormDialog, ReasonField }
 import ./line_views { Timeline }
 import ./newer_changes { NewerChanges }
 import ./pair_forms { ReadingFields }
 
-pub type PairAction = correct | set_aside | count_again | show_history
+pub type PairAction = correct | set_aside | count_again | move | show_history
 
 pub view PairMenu(sheet: Sheet, listed: ListedPair, on.choose: PairAction) {
   <menus.Menu aria-label="Actions for pair #{listed.pair.id}" class="ghost icon small">
@@ -27,6 +28,9 @@ pub view PairMenu(sheet: Sheet, listed: ListedPair, on.choose: PairAction) {
       } else {
         <menus.MenuItem on.click={on.choose(:count_again)}>"Count again"</menus.MenuItem>
       }
+      if not sheet.other_walls.is_empty() {
+        <menus.MenuItem on.click={on.choose(:move)}>"Move to another wall type"</menus.MenuItem>
+      }
     }
     <menus.MenuItem on.click={on.choose(:show_history)}>"Show its history"</menus.MenuItem>
   </menus.Menu>
@@ -37,6 +41,7 @@ pub view PairDialog(sheet: Sheet, pair: Pair, chosen: PairAction, on.close) {
     :correct => <CorrectDialog sheet={sheet} pair={pair} on.close={on.close()}/>
     :set_aside => <SetAsideDialog sheet={sheet} pair={pair} on.close={on.close()}/>
     :count_again => <CountAgainDialog sheet={sheet} pair={pair} on.close={on.close()}/>
+    :move => <MoveDialog sheet={sheet} pair={pair} on.close={on.close()}/>
     :show_history => <HistoryDialog sheet={sheet} pair={pair} on.close={on.close()}/>
   }
 }
@@ -98,6 +103,33 @@ view CountAgainDialog(sheet: Sheet, pair: Pair, on.close) {
       <ReasonField hint="Why should it count after all?"/>
       <NewerChanges viewed={edit @viewed} watched={[:pair(pair.id)]}/>
       <Buttons label="Count it again" on.cancel={on.close()}/>
+    </form>
+  </FormDialog>
+}
+
+view MoveDialog(sheet: Sheet, pair: Pair, on.close) {
+  var viewed = sheet.viewed
+  live destinations = sheet.other_walls.map(wall => Subject.wall(wall.id))
+
+  <FormDialog title="Move pair #{pair.id}" on.close={on.close()}>
+    <form
+      key={pair.id}
+      on.submit={
+        await Server.pairs.move(@viewed, pair.id, form)
+        on.close()
+      }
+    >
+      <p>{in_brief(pair)}</p>
+      <label>
+        "Move to"
+        <select name="to" required>
+          <option value="">"Choose a wall type"</option>
+          for wall in sheet.other_walls { <option value="{wall.id}">{wall.details.name}</option> }
+        </select>
+      </label>
+      <ReasonField hint="Why does it belong there?"/>
+      <NewerChanges viewed={edit @viewed} watched={@destinations + [:pair(pair.id)]}/>
+      <Buttons label="Move it" on.cancel={on.close()}/>
     </form>
   </FormDialog>
 }

@@ -43,10 +43,11 @@ fn BasisRow.new(support: Support) -> BasisRow {
   }
 }
 
-table fate_label(fate: Fate) -> Str {
+table fate_label(fate: Fate) -> Text {
   :unchanged => "Unchanged"
   :corrected => "Corrected"
   :set_aside => "Set aside"
+  :moved(to) => "Moved to {to}"
 }
 
 pub view BasisTable(basis: [Support]) {

@@ -1,10 +1,15 @@
 // The forms for wall types.
 import editing { Draft }
+import router
+import ../../share/readings { Band }
 import ../../src/entry { WallDetails }
+import ../../src/register { Pair }
 import ../../src/state { Viewed }
-import ../../src/walls
-import ./forms { Buttons, FormDialog }
+import ../../src/subjects { Subject }
+import ../../src/walls { Sheet }
+import ./forms { Buttons, FormDialog, ReasonField }
 import ./layout { Field }
+import ./newer_changes { NewerChanges }
 
 pub view NewWallDialog(viewed: Viewed, on.close) {
   var draft = Draft<WallDetails>.blank()
@@ -22,6 +27,48 @@ pub view NewWallDialog(viewed: Viewed, on.close) {
       <Buttons label="Add wall type" on.cancel={on.close()}/>
     </form>
   </FormDialog>
+}
+
+// This lists the pairs of every band, since a wall that differs in one differs in all.
+pub view SplitDialog(sheet: Sheet, on.close) {
+  var viewed = sheet.viewed
+  var draft = Draft<WallDetails>.blank()
+  live source = sheet.wall.id
+  live watched = Band.all.map(band => Subject.figure(@source, band)) + [:wall(@source)]
+
+  <FormDialog title="Split a wall off from {sheet.wall.details.name}" on.close={on.close()}>
+    <form
+      edits={edit @draft}
+      key={@source}
+      on.submit={
+        new_wall = await Server.walls.split(@viewed, @source, form)
+        router.push("/buildings/{@viewed.building}/walls/{new_wall}")
+      }
+    >
+      <WallFields details={edit @draft}/>
+      <fieldset name="pairs">
+        <legend>"The pairs that go with it"</legend>
+        <div class="pair-choices">
+          for listed in sheet.pairs key listed.pair.id { <PairChoice pair={listed.pair}/> }
+        </div>
+      </fieldset>
+      <ReasonField hint="How did it prove different?"/>
+      <NewerChanges viewed={edit @viewed} watched={@watched}/>
+      <Buttons label="Split it off" on.cancel={on.close()}/>
+    </form>
+  </FormDialog>
+}
+
+view PairChoice(pair: Pair) {
+  <label>
+    <input type="checkbox" name="pairs" value="{pair.id}"/>
+    <span>
+      "#{pair.id} {pair.reading.place}"
+      if pair.aside_reason is not none { <span class="muted">" (set aside)"</span> }
+    </span>
+    <span class="muted">{pair.reading.band.label}</span>
+    <b class="number">"{pair.reading.loss()} dB"</b>
+  </label>
 }
 
 view WallFields(edit details: Draft<WallDetails>) {

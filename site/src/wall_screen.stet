@@ -1,4 +1,5 @@
 // One wall type, a band at a time. This is where readings are entered and figures are decided.
+import icons { Icon }
 import widgets/tabs
 import ../../share/readings { Band }
 import ../../share/spread { Spread }
@@ -11,6 +12,7 @@ import ./pairs_section { PairsSection }
 import ./plot { Legend, Plot }
 import ./revision_list { RevisionList }
 import ./scale { Scale }
+import ./wall_forms { SplitDialog }
 
 view WallScreen(
   building: Text,
@@ -48,6 +50,8 @@ view WallScreen(
 
 view WallHeader(sheet: Sheet) {
   live details = sheet.wall.details
+  live source = sheet.other_walls.first_where(it => it.id == sheet.wall.split_from)
+  var is_splitting = false
 
   <title>"{@details.name} · {sheet.building_name}"</title>
   <header>
@@ -55,8 +59,22 @@ view WallHeader(sheet: Sheet) {
       <BackLink href="/buildings/{sheet.viewed.building}">{sheet.building_name}</BackLink>
       <h1>{@details.name}</h1>
       <p>{@details.construction}</p>
+      if @source is some(source) {
+        <p>
+          "Split off from "
+          <a href="/buildings/{sheet.viewed.building}/walls/{source.id}">{source.details.name}</a>
+        </p>
+      }
     </hgroup>
+    if sheet.may_decide and not sheet.pairs.is_empty() {
+      <button class="ghost" on.click={@is_splitting = true}>
+        <Icon name={icons.split}/>"Split off a wall"
+      </button>
+    }
   </header>
+  if @is_splitting {
+    <SplitDialog sheet={sheet} on.close={@is_splitting = false}/>
+  }
 }
 
 view SpreadCard(band: BandSummary) {
