@@ -8,6 +8,7 @@ The brief leaves these open. Each has the answer that the app gives today.
 - **May a figure be adopted with no readings?** Yes, since the brief speaks of guesses. It's labelled as an estimate.
 - **Does a wall that's split off inherit a figure?** No. It proved different, so it has none until the lead adopts one.
 - **May a pair be stronger on the far side?** Yes. That can happen at a thin wall, so it's saved and flagged as odd.
+- **Can a building or a wall type be removed?** No, since nothing is erased. One that was added by mistake can be renamed.
 
 ## Rules that always hold
 Who may do what:

@@ -62,6 +62,8 @@ table leads_job(change: Change) -> Literal? {
   :pair_counted_again(_, _) => "count a pair again"
   :pair_moved(_, _, _)      => "move a pair"
   :wall_split(_)            => "split off a wall"
+  :wall_edited(_, _, _)     => "edit a wall type"
+  :building_edited(_, _)    => "edit a building"
   :building_added(_)        => "add a building"
   :figure_adopted(_)        => "adopt a figure"
 }

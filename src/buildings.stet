@@ -1,7 +1,8 @@
 // The team's buildings.
 import server/backend { Tx, User }
-import ./entry { BuildingDetails }
+import ./entry { BuildingDetails, Reason }
 import ./register { Register }
+import ./roles
 import ./state { State, Viewed }
 import ./summary { WallSummary }
 
@@ -21,7 +22,12 @@ fn listing(user: User, db: State, id: Str) -> Listing {
   }
 }
 
-pub data Overview { viewed: Viewed, details: BuildingDetails, walls: List<WallSummary> }
+pub data Overview {
+  viewed: Viewed,
+  details: BuildingDetails,
+  walls: List<WallSummary>,
+  may_decide: Bool,
+}
 
 export query overview(user: User, db: State, building: Text) -> Overview {
   shown = Register.after(db.entries_of(user, building))
@@ -29,9 +35,20 @@ export query overview(user: User, db: State, building: Text) -> Overview {
     viewed: Viewed { building, version: shown.version },
     details: shown.details,
     walls: summary.of_walls(shown),
+    may_decide: roles.is_lead(user.role),
   }
 }
 
 export mutation add(edit db: State, edit tx: Tx, details: BuildingDetails) -> Text {
   db.add_building(edit tx, details)
+}
+
+export mutation update(
+  edit db: State,
+  edit tx: Tx,
+  viewed: Viewed,
+  details: BuildingDetails,
+  reason: Reason,
+) {
+  db.record(tx, viewed, :building_edited(details, reason))
 }

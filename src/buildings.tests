@@ -45,3 +45,28 @@ test "the register shows each wall's spread in each band" with test_tabs {
     expect tab.attribute(in_row("Brick", css(".range")), "width") == "45%"
   })
 }
+
+test "only the lead edits a building, and not over a change that they haven't read" with test_tabs {
+  play(() => {
+    mill = Survey()
+    selling = Server.buildings.update(
+      mill.now(),
+      BuildingDetails { name: "Mill House", client: "Zenith" },
+      "Sold",
+    )
+    expect mill.sam.send(selling) fails e and e.message == "Only a lead can edit a building."
+    expect not mill.sam.open_tab("/buildings/{mill.building}").is_visible("Edit")
+
+    tab = mill.lena.open_tab("/buildings/{mill.building}")
+    tab.click("Edit")
+    tab.type("Address", "1 Weir Lane")
+    tab.type("Reason", "It was missing")
+    mill.lena.send(selling)
+    scenarios.wait(3s)
+    tab.click("Save")
+    expect tab.texts(css(".newer .differences li")) == ["Client Acme → Zenith"]
+    tab.click("I've read this")
+    tab.click("Save")
+    expect tab.texts(css("hgroup p")) == ["Zenith · 1 Weir Lane"]
+  })
+}

@@ -10,7 +10,13 @@ pub fn check_fits(current: Register, change: Change) {
     :building_added(_) => if current.version > 0 {
       fail calls.invalid("This building has already been added.")
     }
+    :building_edited(details, _) => check_differs(current.details, details)
     :wall_added(details) => check_name_is_free(current, details.name)
+    :wall_edited(id, details, _) => {
+      check_wall(current, id)
+      check_differs(current.wall(id).details, details)
+      check_name_is_free(current, details.name, except: id)
+    }
     :wall_split(split) => check_split(current, split)
     :pair_added(wall, _) => check_wall(current, wall)
     :pair_corrected(id, reading, _) => check_differs(existing_pair(current, id).reading, reading)
@@ -55,10 +61,10 @@ fn check_differs<T: Equal>(was: T, now: T) {
   if was == now { fail calls.invalid("You haven't changed anything.") }
 }
 
-fn check_name_is_free(current: Register, name: Str) {
+fn check_name_is_free(current: Register, name: Str, except: WallId? = none) {
   wanted = unicode.name_key(name)
   for wall in current.walls {
-    if unicode.name_key(wall.details.name) == wanted {
+    if wall.id != except and unicode.name_key(wall.details.name) == wanted {
       fail calls.invalid(
         "This building already has a wall type called “{wall.details.name}”.",
         field: "name",

@@ -20,7 +20,9 @@ pub data WallDetails { name: Name, construction: Remark = "" }
 
 pub type Change =
   | building_added(details: BuildingDetails)
+  | building_edited(details: BuildingDetails, reason: Reason)
   | wall_added(details: WallDetails)
+  | wall_edited(wall: WallId, details: WallDetails, reason: Reason)
   | wall_split(split: Split)
   | pair_added(wall: WallId, reading: Reading)
   | pair_corrected(pair: PairId, reading: Reading, reason: Reason)

@@ -1,21 +1,12 @@
 // Entries, put into words for people to read.
-import ../share/readings { Reading }
-import ./entry { Adoption, BuildingDetails, Entry, PairId, Stamp, WallId }
+import ./differences { Difference }
+import ./entry { Adoption, Change, Entry, PairId, Stamp, WallId }
 import ./register { Register }
 
 pub type Kind = figure | reading | wall_type | building
 
-// A value that an entry set. `was` is none if it had no earlier one.
-pub data Difference { key label: Text, was: Text?, now: Text }
-
 // `deed` follows the author's name to make a sentence.
-pub data Line {
-  stamp: Stamp,
-  kind: Kind,
-  deed: Text,
-  differences: List<Difference> = [],
-  reason: Text = "",
-}
+pub data Line { stamp: Stamp, kind: Kind, deed: Text, differences: List<Difference>, reason: Text }
 
 // Returns a line for each entry that `is_wanted`, oldest first. That's given the register as it
 // stood before the entry.
@@ -30,82 +21,61 @@ pub fn of(entries: [Entry], is_wanted: fn(Register, Entry) -> Bool) -> List<Line
 }
 
 fn describe(before: Register, next: Entry) -> Line {
-  stamp = next.stamp
-  match next.change {
-    :building_added(details) => Line {
-      stamp,
-      kind: :building,
-      deed: "added the building",
-      differences: differences([], building_values(details)),
-    }
-    :wall_added(details) => Line {
-      stamp,
-      kind: :wall_type,
-      deed: "added the wall type “{details.name}”",
-      differences: differences([], [("Construction", details.construction)]),
-    }
-    :wall_split(split) => Line {
-      stamp,
-      kind: :wall_type,
-      deed: "split “{split.details.name}” off from {quoted_name(before, split.source)}",
-      differences: differences(
-        [],
-        [
-          ("Construction", split.details.construction),
-          ("Pairs", split.pairs.map(id => "#{id}").join(", ")),
-        ],
-      ),
-      reason: split.reason,
-    }
-    :pair_added(wall, reading) => Line {
-      stamp,
-      kind: :reading,
-      deed: "added pair #{before.next_pair_id()} to {quoted_name(before, wall)}",
-      differences: differences([], reading_values(reading)),
-    }
-    :pair_corrected(id, reading, reason) => Line {
-      stamp,
-      kind: :reading,
-      deed: "corrected {pair_name(before, id)}",
-      differences: differences(reading_values(before.pair(id).reading), reading_values(reading)),
-      reason,
-    }
-    :pair_set_aside(id, reason) => Line {
-      stamp,
-      kind: :reading,
-      deed: "set aside {pair_name(before, id)}",
-      reason,
-    }
-    :pair_counted_again(id, reason) => Line {
-      stamp,
-      kind: :reading,
-      deed: "counted {pair_name(before, id)} again",
-      reason,
-    }
-    :pair_moved(id, to, reason) => Line {
-      stamp,
-      kind: :reading,
-      deed: "moved {pair_name(before, id)} to {quoted_name(before, to)}",
-      reason,
-    }
-    :figure_adopted(adoption) => Line {
-      stamp,
-      kind: :figure,
-      deed: adopted(before, adoption),
-      reason: adoption.reason,
-    }
+  Line {
+    stamp: next.stamp,
+    kind: kind_of(next.change),
+    deed: deed_of(before, next.change),
+    differences: differences.made_by(before, next.change),
+    reason: reason_for(next.change),
   }
 }
 
-fn quoted_name(before: Register, wall: WallId) -> Text { "“{before.wall(wall).details.name}”" }
+fn kind_of(change: Change) -> Kind {
+  match change {
+    :building_added(_) | :building_edited(_, _) => :building
+    :wall_added(_) | :wall_edited(_, _, _) | :wall_split(_) => :wall_type
+    :pair_added(_, _) | :pair_corrected(_, _, _) | :pair_moved(_, _, _) => :reading
+    :pair_set_aside(_, _) | :pair_counted_again(_, _) => :reading
+    :figure_adopted(_) => :figure
+  }
+}
+
+fn reason_for(change: Change) -> Text {
+  match change {
+    :building_added(_) | :wall_added(_) | :pair_added(_, _) => ""
+    :building_edited(_, reason) | :wall_edited(_, _, reason) => reason
+    :pair_corrected(_, _, reason) | :pair_moved(_, _, reason) => reason
+    :pair_set_aside(_, reason) | :pair_counted_again(_, reason) => reason
+    :wall_split(split) => split.reason
+    :figure_adopted(adoption) => adoption.reason
+  }
+}
+
+fn deed_of(before: Register, change: Change) -> Text {
+  match change {
+    :building_added(_) => "added the building"
+    :building_edited(_, _) => "edited the building's details"
+    :wall_added(details) => "added the wall type “{details.name}”"
+    :wall_edited(id, _, _) => "edited the wall type {wall_name(before, id)}"
+    :wall_split(split) => "split “{split.details.name}” off from {wall_name(before, split.source)}"
+    :pair_added(wall, _) => "added pair #{before.next_pair_id()} to {wall_name(before, wall)}"
+    :pair_corrected(id, _, _) => "corrected {pair_name(before, id)}"
+    :pair_set_aside(id, _) => "set aside {pair_name(before, id)}"
+    :pair_counted_again(id, _) => "counted {pair_name(before, id)} again"
+    :pair_moved(id, to, _) => "moved {pair_name(before, id)} to {wall_name(before, to)}"
+    :figure_adopted(adoption) => adopted(before, adoption)
+  }
+}
+
+fn wall_name(before: Register, wall: WallId) -> Text { "“{before.wall(wall).details.name}”" }
 
 fn pair_name(before: Register, id: PairId) -> Text {
-  "pair #{id} of {quoted_name(before, before.pair(id).wall)}"
+  "pair #{id} of {wall_name(before, before.pair(id).wall)}"
 }
 
 fn adopted(before: Register, adoption: Adoption) -> Text {
   Adoption { wall, band, loss, basis, .. } = adoption
-  subject = "{quoted_name(before, wall)} at {band.label}"
+  subject = "{wall_name(before, wall)} at {band.label}"
   grounds = if basis.is_empty() {
     "as an estimate"
   } else {
@@ -117,35 +87,4 @@ fn adopted(before: Register, adoption: Adoption) -> Text {
     some(was) if was == loss => "confirmed {loss} dB for {subject}, {grounds}"
     some(was) => "changed {subject} from {was} to {loss} dB, {grounds}"
   }
-}
-
-// ## Earlier and later values
-
-// Each value has its label.
-type Values = List<(Text, Text)>
-
-// `was` has the same labels as `now`, or is empty for something new.
-fn differences(was: Values, now: Values) -> List<Difference> {
-  var found = List<Difference>()
-  for i, (label, value) in now {
-    earlier = was.get(i).map(it => it.1)
-    if (earlier else "") != value { found.push(Difference { label, was: earlier, now: value }) }
-  }
-
-  found
-}
-
-fn building_values(details: BuildingDetails) -> Values {
-  [("Name", details.name), ("Client", details.client), ("Address", details.address)]
-}
-
-fn reading_values(reading: Reading) -> Values {
-  [
-    ("Band", "{reading.band.label}"),
-    ("Near", "{reading.near} dBm"),
-    ("Far", "{reading.far} dBm"),
-    ("Loss", "{reading.loss()} dB"),
-    ("Where", reading.place),
-    ("Note", reading.note),
-  ]
 }

@@ -33,8 +33,9 @@ pub fn Register.after(entries: [Entry]) -> Register {
 pub fn Register.apply(edit self, next: Entry) {
   @version = next.stamp.number
   match next.change {
-    :building_added(details) => @details = details
+    :building_added(details) | :building_edited(details, _) => @details = details
     :wall_added(details) => @walls.push(Wall { id: @next_wall_id(), details })
+    :wall_edited(id, details, _) => @walls[Int(id) - 1].details = details
     :wall_split(split) => {
       wall = Wall { id: @next_wall_id(), details: split.details, split_from: split.source }
       for id in split.pairs { @pairs[Int(id) - 1].wall = wall.id }

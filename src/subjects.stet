@@ -13,8 +13,9 @@ pub type Subject =
 
 pub fn touched_by(before: Register, change: Change) -> List<Subject> {
   match change {
-    :building_added(_) => [:building]
+    :building_added(_) | :building_edited(_, _) => [:building]
     :wall_added(_) => [:wall(before.next_wall_id())]
+    :wall_edited(id, _, _) => [:wall(id)]
     :wall_split(split) => {
       new_wall = before.next_wall_id()
       [:wall(split.source), :wall(new_wall)]
@@ -33,6 +34,8 @@ pub fn touched_by(before: Register, change: Change) -> List<Subject> {
 pub fn relied_on_by(change: Change) -> List<Subject> {
   match change {
     :building_added(_) | :wall_added(_) => []
+    :building_edited(_, _) => [:building]
+    :wall_edited(id, _, _) => [:wall(id)]
     :wall_split(split) =>
       [Subject.wall(split.source)] + Band.all.map(band => Subject.figure(split.source, band))
     :pair_added(wall, _) => [:wall(wall)]

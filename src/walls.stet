@@ -44,6 +44,17 @@ export mutation add(edit db: State, edit tx: Tx, viewed: Viewed, details: WallDe
   db.record(tx, viewed, :wall_added(details))
 }
 
+export mutation update(
+  edit db: State,
+  edit tx: Tx,
+  viewed: Viewed,
+  wall: WallId,
+  details: WallDetails,
+  reason: Reason,
+) {
+  db.record(tx, viewed, :wall_edited(wall, details, reason))
+}
+
 // Returns the new wall type.
 export mutation split(
   user: User,

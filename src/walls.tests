@@ -1,7 +1,7 @@
 import test_tabs { css }
 import server/scenarios
 import ./main { play }
-import ./survey { Survey }
+import ./survey { Survey, brick }
 
 with scenarios
 
@@ -16,5 +16,35 @@ test "a surveyor adds a wall type, but not under a name that's taken" with test_
     tab.type("Name", "Glass")
     tab.click("Add wall type")
     expect tab.texts(css(".register td:first-child")) == ["Brick", "Drywall", "Glass"]
+  })
+}
+
+test "only the lead edits a wall type, and not over a change that they haven't read"
+    with test_tabs {
+  play(() => {
+    mill = Survey()
+    renaming = Server.walls.update(mill.now(), brick, WallDetails { name: "Old brick" }, "Clearer")
+    expect mill.sam.send(renaming) fails e and e.message == "Only a lead can edit a wall type."
+    expect not mill.sam.open_tab(mill.page_of(brick)).is_visible("Edit")
+
+    tab = mill.lena.open_tab(mill.page_of(brick))
+    tab.click("Edit")
+    tab.type("Construction", "215 mm")
+    tab.type("Reason", "Measured it")
+    mill.lena.send(renaming)
+    scenarios.wait(3s)
+    tab.click("Save")
+    expect tab.texts(css(".newer .differences li")) == ["Name Brick → Old brick"]
+    tab.click("I've read this")
+    tab.click("Save")
+    expect tab.texts(css("h1, hgroup p")) == ["Old brick", "215 mm"]
+  })
+}
+
+test "a wall type can't be given another's name" {
+  play(() => {
+    mill = Survey()
+    renaming = Server.walls.update(mill.now(), brick, WallDetails { name: "drywall" }, "Oops")
+    expect mill.lena.send(renaming) fails e and e.field == "name"
   })
 }

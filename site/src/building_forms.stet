@@ -3,8 +3,10 @@ import editing { Draft }
 import router
 import ../../src/buildings
 import ../../src/entry { BuildingDetails }
-import ./forms { Buttons, FormDialog }
+import ../../src/state { Viewed }
+import ./forms { Buttons, FormDialog, ReasonField }
 import ./layout { Field }
+import ./newer_changes { NewerChanges }
 
 pub view NewBuildingDialog(on.close) {
   var draft = Draft<BuildingDetails>.blank()
@@ -20,6 +22,27 @@ pub view NewBuildingDialog(on.close) {
     >
       <BuildingFields details={edit @draft}/>
       <Buttons label="Add building" on.cancel={on.close()}/>
+    </form>
+  </FormDialog>
+}
+
+pub view EditBuildingDialog(shown: Viewed, details: BuildingDetails, on.close) {
+  var viewed = shown
+  var draft = Draft.of(details)
+
+  <FormDialog title="Edit this building" on.close={on.close()}>
+    <form
+      edits={edit @draft}
+      key={shown.building}
+      on.submit={
+        await Server.buildings.update(@viewed, form)
+        on.close()
+      }
+    >
+      <BuildingFields details={edit @draft}/>
+      <ReasonField hint="The earlier details stay in the history, beside this."/>
+      <NewerChanges viewed={edit @viewed} watched={[:building]}/>
+      <Buttons label="Save" on.cancel={on.close()}/>
     </form>
   </FormDialog>
 }

@@ -1,7 +1,8 @@
 // Shows entries from the history.
 import avatar { Avatar }
 import locale
-import ../../src/lines { Difference, Line }
+import ../../src/differences { Difference }
+import ../../src/lines { Line }
 
 pub view Timeline(oldest_first: [Line]) {
   <ol class="timeline">

@@ -1,6 +1,7 @@
 // A building's wall types, with the spread of each one's readings.
 import icons { Icon }
 import ../../src/buildings
+import ./building_forms { EditBuildingDialog }
 import ./layout { Shell }
 import ./register_table { RegisterTable }
 import ./wall_forms { NewWallDialog }
@@ -10,6 +11,7 @@ view RegisterScreen(building: Text) at "/buildings/{building}" in Shell {
   live overview = await Server.buildings.overview(building)
   live details = @overview.details
   var is_adding = false
+  var is_editing = false
 
   <title>{@details.name}</title>
   <header>
@@ -17,6 +19,9 @@ view RegisterScreen(building: Text) at "/buildings/{building}" in Shell {
       <h1>{@details.name}</h1>
       <p>{whose_and_where(@details)}</p>
     </hgroup>
+    if @overview.may_decide {
+      <button class="ghost" on.click={@is_editing = true}><Icon name={icons.pencil}/>"Edit"</button>
+    }
     <a class="button ghost" href="/buildings/{building}/history">
       <Icon name={icons.scroll_text}/>"History"
     </a>
@@ -32,6 +37,9 @@ view RegisterScreen(building: Text) at "/buildings/{building}" in Shell {
     </div>
   } else {
     <RegisterTable overview={@overview}/>
+  }
+  if @is_editing {
+    <EditBuildingDialog shown={@overview.viewed} details={@details} on.close={@is_editing = false}/>
   }
   if @is_adding {
     <NewWallDialog viewed={@overview.viewed} on.close={@is_adding = false}/>

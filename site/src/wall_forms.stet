@@ -29,6 +29,27 @@ pub view NewWallDialog(viewed: Viewed, on.close) {
   </FormDialog>
 }
 
+pub view EditWallDialog(sheet: Sheet, on.close) {
+  var viewed = sheet.viewed
+  var draft = Draft.of(sheet.wall.details)
+
+  <FormDialog title="Edit this wall type" on.close={on.close()}>
+    <form
+      edits={edit @draft}
+      key={sheet.wall.id}
+      on.submit={
+        await Server.walls.update(@viewed, sheet.wall.id, form)
+        on.close()
+      }
+    >
+      <WallFields details={edit @draft}/>
+      <ReasonField hint="The earlier details stay in the history, beside this."/>
+      <NewerChanges viewed={edit @viewed} watched={[:wall(sheet.wall.id)]}/>
+      <Buttons label="Save" on.cancel={on.close()}/>
+    </form>
+  </FormDialog>
+}
+
 // This lists the pairs of every band, since a wall that differs in one differs in all.
 pub view SplitDialog(sheet: Sheet, on.close) {
   var viewed = sheet.viewed

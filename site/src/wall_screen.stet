@@ -12,7 +12,7 @@ import ./pairs_section { PairsSection }
 import ./plot { Legend, Plot }
 import ./revision_list { RevisionList }
 import ./scale { Scale }
-import ./wall_forms { SplitDialog }
+import ./wall_forms { EditWallDialog, SplitDialog }
 
 view WallScreen(
   building: Text,
@@ -51,6 +51,7 @@ view WallScreen(
 view WallHeader(sheet: Sheet) {
   live details = sheet.wall.details
   live source = sheet.other_walls.first_where(it => it.id == sheet.wall.split_from)
+  var is_editing = false
   var is_splitting = false
 
   <title>"{@details.name} · {sheet.building_name}"</title>
@@ -66,12 +67,18 @@ view WallHeader(sheet: Sheet) {
         </p>
       }
     </hgroup>
+    if sheet.may_decide {
+      <button class="ghost" on.click={@is_editing = true}><Icon name={icons.pencil}/>"Edit"</button>
+    }
     if sheet.may_decide and not sheet.pairs.is_empty() {
       <button class="ghost" on.click={@is_splitting = true}>
         <Icon name={icons.split}/>"Split off a wall"
       </button>
     }
   </header>
+  if @is_editing {
+    <EditWallDialog sheet={sheet} on.close={@is_editing = false}/>
+  }
   if @is_splitting {
     <SplitDialog sheet={sheet} on.close={@is_splitting = false}/>
   }
