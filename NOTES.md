@@ -35,3 +35,4 @@ What's recorded:
 - A pair that's set aside can be corrected, and stays aside.
 - A split takes at least one pair with it. The old wall keeps its figures.
 - A new pair is refused as outdated only if its wall type has been edited or split meanwhile.
+- A past date means the end of that day in the reader's time zone. It goes by when entries were made, and not by when readings were taken.

@@ -78,3 +78,9 @@ td small { display: block; color: var(--muted-foreground); font-weight: normal }
 .timeline { display: grid; gap: .9rem; margin: 0; padding: 0; list-style: none }
 .timeline > li { display: grid; grid-template-columns: auto minmax(0, 1fr); gap: .75rem; align-items: start; margin: 0 }
 .deed { overflow-wrap: anywhere }
+
+/* The past */
+.date-choice { display: flex; align-items: center; gap: .6rem }
+.date-choice input { width: auto }
+.past { padding: .6rem 1rem; border: 1px solid var(--odd); border-radius: var(--radius); background: var(--caution) }
+.past p { flex: 1 1 14rem }

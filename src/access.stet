@@ -47,6 +47,13 @@ fn State.append(edit self, tx: Tx, building: Str, change: Change) {
 
 // ## Permissions
 
+// What a screen offers. The past can't be changed, so it offers nothing.
+pub data May { add: Bool, decide: Bool }
+
+pub fn May.new(user: User, point: AsOf) -> May {
+  May { add: point is :now, decide: point is :now and roles.is_lead(user.role) }
+}
+
 fn check_role(rank: Int, change: Change) {
   if leads_job(change) is some(job) and not roles.is_lead(rank) {
     fail calls.forbidden("Only a lead can {job}.")

@@ -1,9 +1,9 @@
 // The team's buildings.
 import server/backend { Tx, User }
+import ./as_of { AsOf, entries_by }
 import ./entry { BuildingDetails, Reason }
 import ./register { Register }
-import ./roles
-import ./state { State, Viewed }
+import ./state { May, State, Viewed }
 import ./summary { WallSummary }
 
 pub data Listing { key id: Text, details: BuildingDetails, wall_count: Int, pair_count: Int }
@@ -22,20 +22,25 @@ fn listing(user: User, db: State, id: Str) -> Listing {
   }
 }
 
+// `later_count` is how many entries are later than those that are shown.
 pub data Overview {
   viewed: Viewed,
   details: BuildingDetails,
   walls: List<WallSummary>,
-  may_decide: Bool,
+  later_count: Int,
+  may: May,
 }
 
-export query overview(user: User, db: State, building: Text) -> Overview {
-  shown = Register.after(db.entries_of(user, building))
+export query overview(user: User, db: State, building: Text, point: AsOf = :now) -> Overview {
+  entries = db.entries_of(user, building)
+  shown = Register.after(entries_by(entries, point))
   Overview {
     viewed: Viewed { building, version: shown.version },
-    details: shown.details,
+    // Before it was added, a building goes by its first name.
+    details: if shown.version > 0 { shown.details } else { Register.after(entries[..1]).details },
     walls: summary.of_walls(shown),
-    may_decide: roles.is_lead(user.role),
+    later_count: entries.size - shown.version,
+    may: May(user, point),
   }
 }
 

@@ -7,6 +7,7 @@ import server/backend { User }
 import server/members
 import server/saved_state { Tx }
 import server/store
+import ./as_of { AsOf }
 import ./checks
 import ./entry { Author, BuildingDetails, Change, Entry, Stamp }
 import ./outdated

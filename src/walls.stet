@@ -1,12 +1,12 @@
 // A building's wall types.
 import server/backend { Tx, User }
 import ../share/readings { Band }
+import ./as_of { AsOf, entries_by }
 import ./checks
 import ./entry { PairId, Reason, Split, WallDetails, WallId }
 import ./register { Pair, Register, Wall }
 import ./revisions { Revision }
-import ./roles
-import ./state { State, Viewed }
+import ./state { May, State, Viewed }
 import ./summary { BandSummary }
 
 pub data ListedPair { pair: Pair, may_correct: Bool }
@@ -20,11 +20,13 @@ pub data Sheet {
   bands: List<BandSummary>,
   pairs: List<ListedPair>,
   revisions: List<Revision>,
-  may_decide: Bool,
+  later_count: Int,
+  may: May,
 }
 
-export query sheet(user: User, db: State, building: Text, wall: WallId) -> Sheet {
-  shown = Register.after(db.entries_of(user, building))
+export query sheet(user: User, db: State, building: Text, wall: WallId, point: AsOf) -> Sheet {
+  entries = db.entries_of(user, building)
+  (shown, may) = (Register.after(entries_by(entries, point)), May(user, point))
   checks.check_wall(shown, wall)
   Sheet {
     viewed: Viewed { building, version: shown.version },
@@ -32,11 +34,13 @@ export query sheet(user: User, db: State, building: Text, wall: WallId) -> Sheet
     wall: shown.wall(wall),
     other_walls: shown.walls.filter(it => it.id != wall),
     bands: summary.of_wall(shown, wall).bands,
-    pairs: shown.pairs
-      .filter(pair => pair.wall == wall)
-      .map(pair => ListedPair { pair, may_correct: state.may_correct(user.id, user.role, pair) }),
+    pairs: shown.pairs.filter(pair => pair.wall == wall).map(pair => ListedPair {
+      pair,
+      may_correct: may.add and state.may_correct(user.id, user.role, pair),
+    }),
     revisions: Band.all.flat_map(band => revisions.of(shown, wall, band)),
-    may_decide: roles.is_lead(user.role),
+    later_count: entries.size - shown.version,
+    may,
   }
 }
 

@@ -22,7 +22,7 @@ pub view FigureCard(sheet: Sheet, band: BandSummary) {
         "{words.byline(adopted.stamp)}, on {words.pairs(adopted.pair_count)}"
       </small>
     }
-    if sheet.may_decide {
+    if sheet.may.decide {
       <button on.click={@is_adopting = true}>"Adopt a figure"</button>
     }
   </section>

@@ -52,7 +52,9 @@ view HistoryScreen(building: Text) at "/buildings/{building}/history" in Shell {
   <hgroup>
     <BackLink href="/buildings/{building}">{@whole.building_name}</BackLink>
     <h1>"History"</h1>
-    <p>"Every entry in this register. None is ever edited or removed."</p>
+    <p>
+      "No entry is ever edited or removed. Follow one's number to see the register as it then stood."
+    </p>
   </hgroup>
   <DataTable table={@table} label="History" class="history">
     view cell(row, field) {
@@ -65,7 +67,12 @@ view HistoryScreen(building: Text) at "/buildings/{building}/history" in Shell {
           {kind_label(row.kind)}
         </span>
         "text" => <div><p class="deed">{line.deed}</p><Particulars line={line}/></div>
-        else => "{row.number}"
+        else => <a
+          href="/buildings/{building}?entry={row.number}"
+          aria-label="The register after entry {row.number}"
+        >
+          "{row.number}"
+        </a>
       }
     }
   </DataTable>

@@ -22,7 +22,7 @@ pub view PairMenu(sheet: Sheet, listed: ListedPair, on.choose: PairAction) {
     if listed.may_correct {
       <menus.MenuItem on.click={on.choose(:correct)}>"Correct"</menus.MenuItem>
     }
-    if sheet.may_decide {
+    if sheet.may.decide {
       if listed.pair.aside_reason is none {
         <menus.MenuItem on.click={on.choose(:set_aside)}>"Set aside"</menus.MenuItem>
       } else {
@@ -141,7 +141,9 @@ view HistoryDialog(sheet: Sheet, pair: Pair, on.close) {
   <dialog.Dialog aria-label="History of pair #{pair.id}" class="form-dialog" on.close={on.close()}>
     <div class="stack">
       <h2>"History of pair #{pair.id}"</h2>
-      if @lines is some(found) { <Timeline oldest_first={found}/> }
+      if @lines is some(found) {
+        <Timeline oldest_first={found.filter(it => it.stamp.number <= sheet.viewed.version)}/>
+      }
       <div class="row"><button class="end" on.click={on.close()}>"Close"</button></div>
     </div>
   </dialog.Dialog>

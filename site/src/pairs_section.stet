@@ -52,9 +52,11 @@ pub view PairsSection(sheet: Sheet, band: Band) {
   <section class="stack">
     <header class="row">
       <h2>"Pairs at {band.label}"</h2>
-      <button class="primary end" on.click={@is_adding = true}>
-        <Icon name={icons.plus}/>"Add readings"
-      </button>
+      if sheet.may.add {
+        <button class="primary end" on.click={@is_adding = true}>
+          <Icon name={icons.plus}/>"Add readings"
+        </button>
+      }
     </header>
     <data_table.Table
       table={@table}

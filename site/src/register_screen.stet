@@ -1,47 +1,72 @@
-// A building's wall types, with the spread of each one's readings.
+// A building's register, as it stands now or as it stood at some point in the past.
 import icons { Icon }
-import ../../src/buildings
+import time
+import ../../src/buildings { Overview }
 import ./building_forms { EditBuildingDialog }
 import ./layout { Shell }
+import ./past { PastBanner, Point }
 import ./register_table { RegisterTable }
 import ./wall_forms { NewWallDialog }
 import ./words { whose_and_where }
 
-view RegisterScreen(building: Text) at "/buildings/{building}" in Shell {
-  live overview = await Server.buildings.overview(building)
-  live details = @overview.details
-  var is_adding = false
-  var is_editing = false
+view RegisterScreen(
+  building: Text,
+  edit date: time.Date? = none,
+  edit entry: Int? = none,
+) at "/buildings/{building}" in Shell {
+  live overview =
+    await Server.buildings.overview(building, Point { date: @date, entry: @entry }.as_of())
+  live point = Point { date: @date, entry: @entry }
 
-  <title>{@details.name}</title>
-  <header>
-    <hgroup>
-      <h1>{@details.name}</h1>
-      <p>{whose_and_where(@details)}</p>
-    </hgroup>
-    if @overview.may_decide {
-      <button class="ghost" on.click={@is_editing = true}><Icon name={icons.pencil}/>"Edit"</button>
-    }
-    <a class="button ghost" href="/buildings/{building}/history">
-      <Icon name={icons.scroll_text}/>"History"
-    </a>
-    <button class="primary" on.click={@is_adding = true}>
-      <Icon name={icons.plus}/>"Add a wall type"
-    </button>
-  </header>
+  <BuildingHeader overview={@overview}/>
+  <label class="date-choice">
+    "As it stood on"
+    <input type="date" value={edit @date} on.change={@entry = none}/>
+  </label>
+  <PastBanner point={@point} later_count={@overview.later_count} present="/buildings/{building}"/>
   if @overview.walls.is_empty() {
     <div class="empty">
       <Icon name={icons.brick_wall}/>
-      <h2>"No wall types yet"</h2>
+      <h2>
+        if @point.is_past() { "No wall types had been added by then" } else { "No wall types yet" }
+      </h2>
       <p>"Each kind of wall gets a row here, with its readings and its adopted figures."</p>
     </div>
   } else {
-    <RegisterTable overview={@overview}/>
+    <RegisterTable overview={@overview} point={@point}/>
   }
+}
+
+view BuildingHeader(overview: Overview) {
+  var is_adding = false
+  var is_editing = false
+
+  <title>{overview.details.name}</title>
+  <header>
+    <hgroup>
+      <h1>{overview.details.name}</h1>
+      <p>{whose_and_where(overview.details)}</p>
+    </hgroup>
+    if overview.may.decide {
+      <button class="ghost" on.click={@is_editing = true}><Icon name={icons.pencil}/>"Edit"</button>
+    }
+    <a class="button ghost" href="/buildings/{overview.viewed.building}/history">
+      <Icon name={icons.scroll_text}/>"History"
+    </a>
+    if overview.may.add {
+      <button class="primary" on.click={@is_adding = true}>
+        <Icon name={icons.plus}/>"Add a wall type"
+      </button>
+    }
+  </header>
   if @is_editing {
-    <EditBuildingDialog shown={@overview.viewed} details={@details} on.close={@is_editing = false}/>
+    <EditBuildingDialog
+      shown={overview.viewed}
+      details={overview.details}
+      on.close={@is_editing = false}
+    />
   }
   if @is_adding {
-    <NewWallDialog viewed={@overview.viewed} on.close={@is_adding = false}/>
+    <NewWallDialog viewed={overview.viewed} on.close={@is_adding = false}/>
   }
 }

@@ -5,6 +5,7 @@ import ../../share/readings { Band }
 import ../../src/buildings { Overview }
 import ../../src/summary { BandSummary }
 import ./figure_card { Figure }
+import ./past { Point }
 import ./plot { Legend, Plot }
 import ./scale { Scale }
 
@@ -13,7 +14,7 @@ data WallRow { position: Int, name: Text }
 
 WallRow is fields.Fields
 
-pub view RegisterTable(overview: Overview) {
+pub view RegisterTable(overview: Overview, point: Point) {
   live rows = List.filled_by(overview.walls.size, i => WallRow {
     position: i,
     name: overview.walls[i].wall.details.name,
@@ -27,16 +28,15 @@ pub view RegisterTable(overview: Overview) {
   <data_table.Table table={@table} label="Wall types" class="register">
     view cell(row, field) {
       shown = overview.walls.get(row.position) else return
+      to_wall: Href = "/buildings/{overview.viewed.building}/walls/{shown.wall.id}"
       if Band.from_name(field) is some(band) {
         <BandCell
           band={shown.bands[Int(band)]}
           axis={@axis}
-          href="/buildings/{overview.viewed.building}/walls/{shown.wall.id}?band={band.name}"
+          href={point.link_to_band(to_wall, band)}
         />
       } else {
-        <a class="wall-name" href="/buildings/{overview.viewed.building}/walls/{shown.wall.id}">
-          {row.name}
-        </a>
+        <a class="wall-name" href={point.link(to_wall)}>{row.name}</a>
         <small>{shown.wall.details.construction}</small>
       }
     }

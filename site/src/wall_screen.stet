@@ -1,5 +1,6 @@
 // One wall type, a band at a time. This is where readings are entered and figures are decided.
 import icons { Icon }
+import time
 import widgets/tabs
 import ../../share/readings { Band }
 import ../../share/spread { Spread }
@@ -9,6 +10,7 @@ import ../../src/walls { Sheet }
 import ./figure_card { FigureCard }
 import ./layout { BackLink, Shell }
 import ./pairs_section { PairsSection }
+import ./past { PastBanner, Point }
 import ./plot { Legend, Plot }
 import ./revision_list { RevisionList }
 import ./scale { Scale }
@@ -18,12 +20,20 @@ view WallScreen(
   building: Text,
   wall: WallId,
   edit band: Band = :ghz_5,
+  date: time.Date? = none,
+  entry: Int? = none,
 ) at "/buildings/{building}/walls/{wall}" in Shell {
-  live sheet = await Server.walls.sheet(building, wall)
+  live sheet = await Server.walls.sheet(building, wall, Point { date, entry }.as_of())
+  live point = Point { date, entry }
   live shown = @sheet.bands[Int(@band)]
   live revisions = @sheet.revisions.filter(it => it.band == @band)
 
-  <WallHeader sheet={@sheet}/>
+  <WallHeader sheet={@sheet} point={@point}/>
+  <PastBanner
+    point={@point}
+    later_count={@sheet.later_count}
+    present="/buildings/{building}/walls/{wall}?band={@band.name}"
+  />
   <tabs.Tabs
     id="bands"
     aria-label="Band"
@@ -48,7 +58,7 @@ view WallScreen(
   </tabs.Panel>
 }
 
-view WallHeader(sheet: Sheet) {
+view WallHeader(sheet: Sheet, point: Point) {
   live details = sheet.wall.details
   live source = sheet.other_walls.first_where(it => it.id == sheet.wall.split_from)
   var is_editing = false
@@ -57,20 +67,24 @@ view WallHeader(sheet: Sheet) {
   <title>"{@details.name} · {sheet.building_name}"</title>
   <header>
     <hgroup>
-      <BackLink href="/buildings/{sheet.viewed.building}">{sheet.building_name}</BackLink>
+      <BackLink href={point.link("/buildings/{sheet.viewed.building}")}>
+        {sheet.building_name}
+      </BackLink>
       <h1>{@details.name}</h1>
       <p>{@details.construction}</p>
       if @source is some(source) {
         <p>
           "Split off from "
-          <a href="/buildings/{sheet.viewed.building}/walls/{source.id}">{source.details.name}</a>
+          <a href={point.link("/buildings/{sheet.viewed.building}/walls/{source.id}")}>
+            {source.details.name}
+          </a>
         </p>
       }
     </hgroup>
-    if sheet.may_decide {
+    if sheet.may.decide {
       <button class="ghost" on.click={@is_editing = true}><Icon name={icons.pencil}/>"Edit"</button>
     }
-    if sheet.may_decide and not sheet.pairs.is_empty() {
+    if sheet.may.decide and not sheet.pairs.is_empty() {
       <button class="ghost" on.click={@is_splitting = true}>
         <Icon name={icons.split}/>"Split off a wall"
       </button>

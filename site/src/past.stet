@@ -1,0 +1,60 @@
+// Which point in a register's past a screen shows. That's kept in the address, so it can be shared.
+import icons { Icon }
+import locale
+import time
+import ../../share/readings { Band }
+import ../../src/as_of { AsOf }
+
+// A screen shows the end of a day, or else the register just after one entry, or else the present.
+pub data Point { date: time.Date? = none, entry: Int? = none }
+
+pub fn Point.is_past(self) -> Bool { @date is not none or @entry is not none }
+
+pub fn Point.as_of(self) -> AsOf {
+  if @date is some(day) { return :before(end_of(day)) }
+  if @entry is some(number) { :after_entry(number) } else { :now }
+}
+
+// If the browser doesn't know its zone, times are shown in UTC, so days end by that too.
+fn end_of(day: time.Date) -> Moment {
+  midnight = time.TimeOfDay.from_ms_since_midnight(0)
+  if day.plus_days(1) is some(next) and locale.moment_at(next, midnight) is some(moment) {
+    return moment
+  }
+
+  day.start_of_day() + 24h
+}
+
+pub fn Point.in_words(self) -> Text {
+  if @date is some(day) { return "at the end of {locale.date(day, :long)}" }
+  if @entry is some(number) { "just after entry {number}" } else { "now" }
+}
+
+// Gives an address that stays at this point.
+pub fn Point.link(self, to: Href) -> Href {
+  if @date is some(day) { return "{to}?date={day}" }
+  if @entry is some(number) { "{to}?entry={number}" } else { to }
+}
+
+pub fn Point.link_to_band(self, wall: Href, band: Band) -> Href {
+  if @date is some(day) { return "{wall}?band={band.name}&date={day}" }
+  if @entry is some(number) { return "{wall}?band={band.name}&entry={number}" }
+  "{wall}?band={band.name}"
+}
+
+pub view PastBanner(point: Point, later_count: Int, present: Href) {
+  if point.is_past() {
+    <div class="past row" role="status">
+      <Icon name={icons.history}/>
+      if later_count == 0 {
+        <p>"No entry is later than that, so this is also the register as it stands now."</p>
+      } else {
+        <p>
+          <strong>"As it stood {point.in_words()}."</strong>
+          " The register has had {later_count.with_noun("entry", "entries")} since."
+        </p>
+      }
+      <a class="button small end" href={present}>"Back to the present"</a>
+    </div>
+  }
+}

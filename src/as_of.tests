@@ -1,0 +1,91 @@
+import test_tabs { css, in_row, open_blank_tab }
+import server/scenarios { kill, start, wait }
+import ./account { sign_in_by_form }
+import ./entry { Author, PairId, Stamp, WallDetails }
+import ./main { play }
+import ./pairs
+import ./survey { Survey, brick, reading }
+import ./walls
+
+test "an entry that seems early isn't shown without those before it" {
+  entries = [1h, 9h, 2h].map(offset => Entry {
+    stamp: Stamp { number: 1, author: Author { id: "", name: "" }, at: Moment.epoch() + offset },
+    change: :wall_added(WallDetails { name: "Brick" }),
+  })
+
+  expect [1h, 5h, 9h, 10h].map(offset => count_before(entries, Moment.epoch() + offset))
+    == [0, 1, 1, 3]
+  expect [-1, 2, 9].map(number => entries_by(entries, :after_entry(number)).size) == [0, 2, 3]
+}
+
+// The brick's figure is 8 dB on March 1. The rest happens at 03:00 UTC on March 2.
+fn two_days() -> Survey {
+  mill = Survey()
+  mill.adopt(8)
+  wait(18h)
+  mill.sam.send(Server.pairs.correct(mill.now(), PairId(3), reading(-53), "Typo"))
+  mill.lena.send(
+    Server.walls.update(mill.now(), brick, WallDetails { name: "Old brick" }, "Clearer")
+  )
+  mill.adopt(12)
+  mill
+}
+
+test "a past date shows the names, readings and figures of then, even after a restart"
+    with scenarios, test_tabs {
+  play(() => {
+    mill = two_days()
+    kill()
+    start([])
+    tab = mill.lena.open_tab("/buildings/{mill.building}")
+    tab.type("As it stood on", "2027-03-01")
+    expect tab.texts(css(".past p"))
+      == ["As it stood at the end of March 1, 2027. The register has had 3 entries since."]
+    expect tab.texts(in_row("Brick", css(".figure")))[1] == "8.0 dB"
+    expect not tab.is_visible("Add a wall type") and not tab.is_visible("Edit")
+
+    tab.click(css(".register tr:first-child td:nth-child(3) a"))
+    expect tab.texts(css(".loss")) == ["19.0", "11.5", "10.0"]
+    expect not tab.is_visible("Add readings") and not tab.is_visible("Adopt a figure")
+    tab.click("Actions for pair #3")
+    expect tab.texts(css("[role=menuitem]")) == ["Show its history"]
+    tab.click("Show its history")
+    expect tab.texts(css("dialog .deed")) == ["Sam added pair #3 to “Brick”"]
+    tab.click("Close")
+
+    tab.click("Back to the present")
+    expect tab.texts(css("h1, .figure strong")) == ["Old brick", "12.0 dB"]
+  })
+}
+
+test "a day ends at the reader's own midnight" with scenarios, test_tabs {
+  play(() => {
+    mill = two_days()
+    tab = open_blank_tab()
+    tab.set_time_zone("America/New_York")
+    tab.visit("{mill.page_of(brick)}?date=2027-03-01")
+    sign_in_by_form(tab, "sam", "a-password")
+    expect tab.texts(css(".figure strong")) == ["12.0 dB"]
+  })
+}
+
+test "a date can be before the building was added, or still to come" with scenarios, test_tabs {
+  play(() => {
+    mill = two_days()
+    tab = mill.sam.open_tab("/buildings/{mill.building}?date=2027-02-28")
+    expect tab.texts(css("h1")) == ["Mill House"]
+      and tab.is_visible("No wall types had been added by then")
+    tab.visit("/buildings/{mill.building}?date=9999-12-31")
+    expect tab.has_text(css(".past"), "as it stands now") and tab.is_visible("Old brick")
+  })
+}
+
+test "the history leads to the register as it stood after any one entry" with scenarios, test_tabs {
+  play(() => {
+    mill = two_days()
+    tab = mill.sam.open_tab("/buildings/{mill.building}/history")
+    tab.click("The register after entry 8")
+    expect tab.texts(in_row("Brick", css(".spread")))[1] == "3 pairs: 10.0 to 13.0 dB, median 11.5"
+    expect tab.texts(in_row("Brick", css(".figure strong")))[1] == "8.0 dB"
+  })
+}
