@@ -1,8 +1,10 @@
 // Who changed what, and why.
 import server/backend { User }
+import ./as_of { AsOf, entries_by }
 import ./lines { Line }
 import ./outdated
 import ./register { Register }
+import ./shifts { Shift }
 import ./state { State, Viewed }
 import ./subjects { Subject }
 
@@ -13,6 +15,18 @@ export query whole(user: User, db: State, building: Text) -> History {
   History {
     building_name: Register.after(entries).details.name,
     lines: lines.of(entries, (_, _) => true),
+  }
+}
+
+pub data Since { shifts: List<Shift> = [], lines: List<Line> = [] }
+
+export query since(user: User, db: State, building: Text, point: AsOf) -> Since {
+  if point is :now { return Since {} }
+  entries = db.entries_of(user, building)
+  earlier = Register.after(entries_by(entries, point))
+  Since {
+    shifts: shifts.between(earlier, Register.after(entries)),
+    lines: lines.of(entries, (_, next) => next.stamp.number > earlier.version),
   }
 }
 

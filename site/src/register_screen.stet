@@ -2,10 +2,12 @@
 import icons { Icon }
 import time
 import ../../src/buildings { Overview }
+import ../../src/history
 import ./building_forms { EditBuildingDialog }
 import ./layout { Shell }
 import ./past { PastBanner, Point }
 import ./register_table { RegisterTable }
+import ./since { SinceSections }
 import ./wall_forms { NewWallDialog }
 import ./words { whose_and_where }
 
@@ -16,6 +18,7 @@ view RegisterScreen(
 ) at "/buildings/{building}" in Shell {
   live overview =
     await Server.buildings.overview(building, Point { date: @date, entry: @entry }.as_of())
+  live later = await Server.history.since(building, Point { date: @date, entry: @entry }.as_of())
   live point = Point { date: @date, entry: @entry }
 
   <BuildingHeader overview={@overview}/>
@@ -35,6 +38,7 @@ view RegisterScreen(
   } else {
     <RegisterTable overview={@overview} point={@point}/>
   }
+  <SinceSections building={building} since={@later}/>
 }
 
 view BuildingHeader(overview: Overview) {

@@ -8,6 +8,7 @@ import ./figure_card { Figure }
 import ./past { Point }
 import ./plot { Legend, Plot }
 import ./scale { Scale }
+import ./tables
 
 // `position` is the wall's place in the overview.
 data WallRow { position: Int, name: Text }
@@ -15,12 +16,14 @@ data WallRow { position: Int, name: Text }
 WallRow is fields.Fields
 
 pub view RegisterTable(overview: Overview, point: Point) {
+  var query = tables.on_one_page
   live rows = List.filled_by(overview.walls.size, i => WallRow {
     position: i,
     name: overview.walls[i].wall.details.name,
   })
 
-  live table = data_table.table(@rows, row => "{row.position}", columns())
+  live table =
+    data_table.table(@rows, row => "{row.position}", columns(), @query, on.query: @query = value)
 
   // Every plot has the same scale, so that walls can be compared by eye.
   live axis = Scale.for_bands(overview.walls.flat_map(it => it.bands))
@@ -41,7 +44,6 @@ pub view RegisterTable(overview: Overview, point: Point) {
       }
     }
   </data_table.Table>
-  if @table.page_count > 1 { <data_table.Footer table={@table}/> }
   <Legend/>
 }
 

@@ -3,6 +3,7 @@ import fields
 import extra/data_table
 import ../../share/readings { Db, Reading }
 import ../../src/revisions { Fate, Revision, Support }
+import ./tables
 import ./words
 
 pub view RevisionList(oldest_first: [Revision]) {
@@ -51,8 +52,7 @@ table fate_label(fate: Fate) -> Text {
 }
 
 pub view BasisTable(basis: [Support]) {
-  // All the rows are on one page, so that a printout has every pair.
-  var query = data_table.Query { page_size: basis.size }
+  var query = tables.on_one_page
   live columns = [
     data_table.column("pair", "Pair"),
     data_table.column("reading.place", "Where", cell_class: "wrap"),

@@ -1,0 +1,101 @@
+// Who has changed what since a point in the past.
+import fields
+import extra/data_table
+import ../../share/readings { Db }
+import ../../src/history { Since }
+import ../../src/shifts { Shift }
+import ./line_views { Timeline }
+import ./tables
+import ./words
+
+const lines_at_first = 12
+
+pub view SinceSections(building: Str, since: Since) {
+  var shows_all = false
+  live hidden_count = if @shows_all { 0 } else { max(0, since.lines.size - lines_at_first) }
+
+  if not since.lines.is_empty() {
+    <section>
+      <h2>"Figures changed since"</h2>
+      <ShiftTable building={building} shifts={since.shifts}/>
+    </section>
+    <section class="since">
+      <h2>"Who has changed what since"</h2>
+      <Timeline oldest_first={since.lines[@hidden_count..]}/>
+      if @hidden_count > 0 {
+        <div>
+          <button on.click={@shows_all = true}>"Show all {since.lines.size} entries"</button>
+        </div>
+      }
+    </section>
+  }
+}
+
+// `position` is the shift's place in the list.
+data ShiftRow { position: Int, wall: Text, band: Text, was: Db?, now: Db, change: Db? }
+
+ShiftRow is fields.Fields
+
+fn ShiftRow.new(position: Int, shift: Shift) -> ShiftRow {
+  change = shift.was.map(was => shift.now - was)
+  ShiftRow {
+    position,
+    wall: shift.wall_name,
+    band: shift.band.label,
+    was: shift.was,
+    now: shift.now,
+    change,
+  }
+}
+
+fn columns() -> List<data_table.Column> {
+  [
+    data_table.column("wall", "Wall type", cell_class: "wrap"),
+    data_table.column("band", "Band"),
+    data_table.column("was", "Then, dB"),
+    data_table.column("now", "Now, dB"),
+    data_table.column("change", "Change"),
+    data_table.column("why", "Who and why", cell_class: "wrap", has_data: false),
+  ]
+}
+
+pub view ShiftTable(building: Str, shifts: [Shift]) {
+  var query = tables.on_one_page
+  live rows = List.filled_by(shifts.size, i => ShiftRow(i, shifts[i]))
+  live table =
+    data_table.table(@rows, row => "{row.position}", columns(), @query, on.query: @query = value)
+
+  <data_table.Table
+    table={@table}
+    label="Figures changed since"
+    class="shifts"
+    empty="No figure has changed since then."
+  >
+    view cell(row, field) {
+      shift = shifts.get(row.position) else return
+      match field {
+        "wall" => {
+          <a href="/buildings/{building}/walls/{shift.wall}?band={shift.band.name}">{row.wall}</a>
+          if shift.was_part_of is some(name) { <small>"Then part of {name}"</small> }
+        }
+        "change" => <strong>{change_in_words(row.change)}</strong>
+        "why" => <Steps shift={shift}/>
+        else => "{@table.cell_text(row, field)}"
+      }
+    }
+  </data_table.Table>
+}
+
+view Steps(shift: Shift) {
+  <div>
+    for step in shift.steps key step.stamp.number {
+      <q>{step.reason}</q>
+      <small>"{step.loss} dB, by {words.byline(step.stamp)}"</small>
+    }
+  </div>
+}
+
+fn change_in_words(change: Db?) -> Text {
+  amount = change else return "New"
+  if amount == 0 { "None" } else if amount > 0 { "+{amount}" } else { "{amount}" }
+}
