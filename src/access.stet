@@ -7,6 +7,8 @@ part of state
 
 pub fn State.building_ids(self, _reader: User) -> List<Text> { @buildings.all().keys() }
 
+pub fn State.is_sample(self, building: Str) -> Bool { @buildings.get(building)?.is_sample == true }
+
 pub fn State.entries_of(self, _reader: User, building: Str) -> List<Entry> { @history(building) }
 
 fn State.history(self, building: Str) -> List<Entry> {
@@ -37,6 +39,19 @@ pub fn State.add_building(edit self, edit tx: Tx, details: BuildingDetails) -> T
   @buildings.insert(id, Building { is_sample: false })
   @append(tx, id, :building_added(details))
   id
+}
+
+pub fn State.add_samples(edit self, edit tx: Tx, histories: [List<Entry>]) {
+  if not roles.is_lead(tx.role) { fail calls.forbidden("Only a lead can load the samples.") }
+  if @buildings.all().values().any(it => it.is_sample) {
+    fail calls.invalid("The samples have already been loaded.")
+  }
+
+  for history in histories {
+    id = tx.new_id()
+    @buildings.insert(id, Building { is_sample: true })
+    for next in history { @entries.insert((id, next.stamp.number), next) }
+  }
 }
 
 fn State.append(edit self, tx: Tx, building: Str, change: Change) {

@@ -1,24 +1,42 @@
 // The team's buildings.
 import server/backend { Tx, User }
 import ./as_of { AsOf, entries_by }
-import ./entry { BuildingDetails, Reason }
+import ./entry { BuildingDetails, Reason, Stamp }
 import ./register { Register }
 import ./state { May, State, Viewed }
 import ./summary { WallSummary }
 
-pub data Listing { key id: Text, details: BuildingDetails, wall_count: Int, pair_count: Int }
+// `review_count` is how many figures are waiting for the lead.
+pub data Listing {
+  key id: Text,
+  details: BuildingDetails,
+  is_sample: Bool,
+  wall_count: Int,
+  pair_count: Int,
+  review_count: Int,
+  last_entry: Stamp,
+}
 
+// The building that was worked on last comes first.
 export query list(user: User, db: State) -> List<Listing> {
-  db.building_ids(user).map(id => listing(user, db, id))
+  db.building_ids(user)
+    .map(id => listing(user, db, id))
+    .sorted_by(it => it.last_entry.at)
+    .reversed()
 }
 
 fn listing(user: User, db: State, id: Str) -> Listing {
-  current = Register.after(db.entries_of(user, id))
+  entries = db.entries_of(user, id)
+  current = Register.after(entries)
+  bands = summary.of_walls(current).flat_map(wall => wall.bands)
   Listing {
     id,
     details: current.details,
+    is_sample: db.is_sample(id),
     wall_count: current.walls.size,
     pair_count: current.pairs.size,
+    review_count: bands.count(band => band.status is :undecided | :readings_changed),
+    last_entry: entries[entries.size - 1].stamp,
   }
 }
 
@@ -26,6 +44,7 @@ fn listing(user: User, db: State, id: Str) -> Listing {
 pub data Overview {
   viewed: Viewed,
   details: BuildingDetails,
+  is_sample: Bool,
   walls: List<WallSummary>,
   later_count: Int,
   may: May,
@@ -38,6 +57,7 @@ export query overview(user: User, db: State, building: Text, point: AsOf = :now)
     viewed: Viewed { building, version: shown.version },
     // Before it was added, a building goes by its first name.
     details: if shown.version > 0 { shown.details } else { Register.after(entries[..1]).details },
+    is_sample: db.is_sample(building),
     walls: summary.of_walls(shown),
     later_count: entries.size - shown.version,
     may: May(user, point),

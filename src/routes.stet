@@ -9,6 +9,7 @@ import ./history
 import ./pairs
 import ./people
 import ./reset
+import ./samples
 import ./state { database }
 import ./walls
 
@@ -28,6 +29,7 @@ pub fn add(edit router: backend.Router) {
   pairs.add_routes(edit router)
   people.add_routes(edit router)
   reset.add_routes(edit router)
+  samples.add_routes(edit router)
   walls.add_routes(edit router)
   backend.add_sign_out(edit router, database)
   router.background(() => account_mail.send_links(database))

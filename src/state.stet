@@ -66,10 +66,11 @@ pub State is saved_state.Stored {
     kept_to_lead = tx.keeps_rule("only a lead decides", lead_decides)
     proved require kept_to_lead
 
-    is_signed = entries.all_changes(before.entries, (_, _, added) => {
+    signer = Author { id: tx.user_id, name: before.name_of(tx.user_id) }
+    is_signed = entries.all_changes(before.entries, (key, _, added) => {
       stamp = added?.stamp else return true
-      stamp.author == Author { id: tx.user_id, name: before.name_of(tx.user_id) }
-        and stamp.at == tx.now
+      comes_with_sample = after.is_sample(key.0) and not before.buildings.has(key.0)
+      comes_with_sample or (stamp.author == signer and stamp.at == tx.now)
     })
 
     kept_signed = tx.keeps_rule("each entry bears its real author and time", is_signed)

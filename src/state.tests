@@ -10,6 +10,7 @@ fn sample_state() -> State {
   var sample = State {}
   for name in ["lena", "sam"] { sample.names.put(name, name) }
   sample.buildings.put("mill", Building { is_sample: false })
+  sample.buildings.put("sample", Building { is_sample: true })
   force(edit sample, "lena", :building_added(mill))
   force(edit sample, "sam", :wall_added(WallDetails { name: "Brick" }))
   force(edit sample, "sam", :pair_added(brick, reading(-50)))
@@ -93,4 +94,20 @@ test "a surveyor corrects only their own pairs" {
     "sam",
     db => force(edit db, "sam", :pair_corrected(lenas, reading(-51), "Typo")),
   ) == "a surveyor corrects only their own pairs"
+}
+
+test "only a sample building comes with a made-up history, and only as it's added" {
+  var old_entry = sample_state().entries.get(("mill", 1)) else never
+  old_entry.stamp.author.name = "Someone else"
+  for is_sample in [true, false] {
+    broken = broken_rule("lena", db => {
+      db.buildings.put("new", Building { is_sample })
+      db.entries.put(("new", 1), old_entry)
+    })
+
+    expect (broken is none) == is_sample
+  }
+
+  expect broken_rule("lena", db => db.entries.put(("sample", 1), old_entry))
+    == "each entry bears its real author and time"
 }

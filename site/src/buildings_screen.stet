@@ -2,9 +2,10 @@
 import icons { Icon }
 import ../../src/account
 import ../../src/buildings { Listing }
+import ../../src/samples
 import ./building_forms { NewBuildingDialog }
 import ./layout { Shell }
-import ./words { whose_and_where }
+import ./words { byline, whose_and_where }
 
 view BuildingsScreen() at "/" in Shell {
   live me = await Server.account.me()
@@ -15,6 +16,11 @@ view BuildingsScreen() at "/" in Shell {
   <header>
     <h1>"Buildings"</h1>
     if @me.is_lead {
+      if not @listings.any(it => it.is_sample) {
+        <button class="ghost" on.click={await Server.samples.load()}>
+          "Load sample buildings"
+        </button>
+      }
       <button class="primary" on.click={@is_adding = true}>
         <Icon name={icons.plus}/>"Add a building"
       </button>
@@ -41,5 +47,14 @@ view BuildingCard(listing: Listing) {
       {listing.wall_count.with_noun("wall type", "wall types")}
       " · {listing.pair_count.with_noun("pair", "pairs")}"
     </p>
+    <small class="muted">"Last entry by {byline(listing.last_entry)}"</small>
+    <div class="row">
+      if listing.review_count > 0 {
+        <span class="badge warning">
+          "{listing.review_count.with_noun("figure", "figures")} to review"
+        </span>
+      }
+      if listing.is_sample { <span class="badge">"Sample"</span> }
+    </div>
   </article>
 }

@@ -49,7 +49,10 @@ view BuildingHeader(overview: Overview) {
   <header>
     <hgroup>
       <h1>{overview.details.name}</h1>
-      <p>{whose_and_where(overview.details)}</p>
+      <p>
+        {whose_and_where(overview.details)}
+        if overview.is_sample { " " <span class="badge">"Sample"</span> }
+      </p>
     </hgroup>
     if overview.may.decide {
       <button class="ghost" on.click={@is_editing = true}><Icon name={icons.pencil}/>"Edit"</button>

@@ -1,0 +1,41 @@
+import test_tabs { css, in_row }
+import server/scenarios
+import ./account { signed_in }
+import ./main { play }
+import ./people { invited }
+
+with scenarios
+
+test "each sample's entries are in the past, and in order" {
+  now = Moment.epoch() + 24h * 365
+  for entries in [harbour_house(now), clinic(now)] {
+    times = entries.map(it => it.stamp.at)
+    expect times == times.sorted() and times.all(at => at < now)
+  }
+}
+
+test "only a lead loads the samples, and only once" with test_tabs {
+  play(() => {
+    (lena, (sam, _)) = (signed_in("Lena"), invited("Sam"))
+    expect sam.send(Server.samples.load()) fails e
+      and e.message == "Only a lead can load the samples."
+    expect not sam.open_tab("/").is_visible("Load sample buildings")
+
+    tab = lena.open_tab("/")
+    tab.click("Load sample buildings")
+    expect not tab.is_visible("Load sample buildings")
+    expect lena.send(Server.samples.load()) fails e
+      and e.message == "The samples have already been loaded."
+
+    expect tab.texts(css(".building h2")) == ["Alder Road Clinic", "Harbour House"]
+    expect tab.texts(css(".counts")) == ["3 wall types · 10 pairs", "5 wall types · 37 pairs"]
+    expect tab.texts(in_row("Alder Road Clinic", css(".badge")))
+      == ["4 figures to review", "Sample"]
+    expect tab.texts(in_row("Harbour House", css(".badge"))) == ["2 figures to review", "Sample"]
+    expect tab.is_visible(
+      in_row("Harbour House", css("small", text: "Last entry by Dev Raman, Feb 26, 2027"))
+    )
+    tab.click("Harbour House")
+    expect tab.is_visible("Sample")
+  })
+}
