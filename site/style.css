@@ -84,3 +84,17 @@ td small { display: block; color: var(--muted-foreground); font-weight: normal }
 .date-choice input { width: auto }
 .past { padding: .6rem 1rem; border: 1px solid var(--odd); border-radius: var(--radius); background: var(--caution) }
 .past p { flex: 1 1 14rem }
+
+/* The extract */
+.extract { --gap: 1.5rem }
+.extract section { --gap: .75rem }
+.extract .basis { width: 100% }
+
+@media print {
+  .screen-only, .shell > header { display: none }
+  .extract { font-size: 12px }
+  .extract a { color: inherit; text-decoration: none }
+  .extract h2 { break-after: avoid }
+  .extract tr, .extract .revisions > li { break-inside: avoid }
+  .register table { table-layout: fixed }
+}

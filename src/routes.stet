@@ -4,6 +4,7 @@ import server/http
 import ./account
 import ./account_mail
 import ./buildings
+import ./extract
 import ./figures
 import ./history
 import ./pairs
@@ -24,6 +25,7 @@ pub fn config() -> http.Config {
 pub fn add(edit router: backend.Router) {
   account.add_routes(edit router)
   buildings.add_routes(edit router)
+  extract.add_routes(edit router)
   figures.add_routes(edit router)
   history.add_routes(edit router)
   pairs.add_routes(edit router)

@@ -21,7 +21,7 @@ view RegisterScreen(
   live later = await Server.history.since(building, Point { date: @date, entry: @entry }.as_of())
   live point = Point { date: @date, entry: @entry }
 
-  <BuildingHeader overview={@overview}/>
+  <BuildingHeader overview={@overview} point={@point}/>
   <label class="date-choice">
     "As it stood on"
     <input type="date" value={edit @date} on.change={@entry = none}/>
@@ -41,7 +41,7 @@ view RegisterScreen(
   <SinceSections building={building} since={@later}/>
 }
 
-view BuildingHeader(overview: Overview) {
+view BuildingHeader(overview: Overview, point: Point) {
   var is_adding = false
   var is_editing = false
 
@@ -59,6 +59,9 @@ view BuildingHeader(overview: Overview) {
     }
     <a class="button ghost" href="/buildings/{overview.viewed.building}/history">
       <Icon name={icons.scroll_text}/>"History"
+    </a>
+    <a class="button ghost" href={point.link("/buildings/{overview.viewed.building}/extract")}>
+      <Icon name={icons.printer}/>"Extract"
     </a>
     if overview.may.add {
       <button class="primary" on.click={@is_adding = true}>

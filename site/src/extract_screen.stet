@@ -1,0 +1,94 @@
+// An extract from the register, to print for a client. One from the past also says which figures
+// have been adopted since, and why.
+import icons { Icon }
+import locale
+import time
+import ../../src/buildings { Overview }
+import ../../src/entry { Stamp }
+import ../../src/extract { Grounds }
+import ../../src/history
+import ../../src/revisions { Revision }
+import ./layout { BackLink, Shell }
+import ./past { Point }
+import ./register_table { RegisterTable }
+import ./revision_list { BasisTable }
+import ./since { ShiftTable }
+import ./words
+
+view ExtractScreen(
+  building: Text,
+  date: time.Date? = none,
+  entry: Int? = none,
+  edit readings: Bool = false,
+) at "/buildings/{building}/extract" in Shell {
+  live overview = await Server.buildings.overview(building, Point { date, entry }.as_of())
+  live later = await Server.history.since(building, Point { date, entry }.as_of())
+  live grounds = await Server.extract.grounds(building, Point { date, entry }.as_of())
+  live point = Point { date, entry }
+
+  <title>"Wall losses at {@overview.details.name}"</title>
+  <div class="row screen-only">
+    <BackLink href={@point.link("/buildings/{building}")}>"Back to the register"</BackLink>
+    <label class="end">
+      <input type="checkbox" checked={edit @readings}/>"Include the readings"
+    </label>
+    <button class="primary" on.click={Window.print()}><Icon name={icons.printer}/>"Print"</button>
+  </div>
+  <article class="extract stack">
+    <Heading overview={@overview} point={@point} last_entry={@grounds.last_entry}/>
+    <RegisterTable overview={@overview} point={@point}/>
+    if @overview.later_count > 0 {
+      <section class="stack">
+        <h2>"Figures changed since"</h2>
+        <ShiftTable building={building} shifts={@later.shifts}/>
+      </section>
+    }
+    for wall in @grounds.walls key wall.wall.id {
+      <WallGrounds grounds={wall} has_readings={@readings}/>
+    }
+  </article>
+}
+
+view Heading(overview: Overview, point: Point, last_entry: Stamp?) {
+  <hgroup>
+    <h1>"Wall losses at {overview.details.name}"</h1>
+    <p>{words.whose_and_where(overview.details)}</p>
+    <p class="scope">
+      if overview.later_count > 0 { "As the register stood {point.in_words()}. " }
+      if last_entry is some(stamp) {
+        "Up to entry {stamp.number}, made {locale.date_time(stamp.at)}."
+      }
+      if overview.is_sample { " This is a sample building, whose history is made up." }
+    </p>
+  </hgroup>
+}
+
+view WallGrounds(grounds: Grounds, has_readings: Bool) {
+  <section class="stack">
+    <h2>{grounds.wall.details.name}</h2>
+    <ul class="revisions">
+      for revision in grounds.in_force key revision.band {
+        <FigureGrounds revision={revision} has_readings={has_readings}/>
+      }
+    </ul>
+    for pair in grounds.set_aside {
+      <small class="left-out">
+        "Pair #{pair.id} ({pair.reading.place}, {pair.reading.loss()} dB at {pair.reading.band.label})"
+        " is set aside: {pair.aside_reason else ""}"
+      </small>
+    }
+  </section>
+}
+
+view FigureGrounds(revision: Revision, has_readings: Bool) {
+  live adopted = revision.adopted
+
+  <li>
+    <strong>"{revision.band.label}: {@adopted.loss} dB"</strong>
+    <div>
+      <q>{@adopted.reason}</q>
+      <small>"{words.byline(@adopted.stamp)}, on {words.pairs(@adopted.pair_count)}"</small>
+    </div>
+    if has_readings and not revision.basis.is_empty() { <BasisTable basis={revision.basis}/> }
+  </li>
+}
