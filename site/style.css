@@ -80,7 +80,7 @@ td small { display: block; color: var(--muted-foreground); font-weight: normal }
 .deed { overflow-wrap: anywhere }
 
 /* The past */
-.date-choice { display: flex; align-items: center; gap: .6rem }
+.date-choice label { display: flex; align-items: center; gap: .6rem }
 .date-choice input { width: auto }
 .past { padding: .6rem 1rem; border: 1px solid var(--odd); border-radius: var(--radius); background: var(--caution) }
 .past p { flex: 1 1 14rem }

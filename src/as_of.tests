@@ -89,3 +89,18 @@ test "the history leads to the register as it stood after any one entry" with sc
     expect tab.texts(in_row("Brick", css(".figure strong")))[1] == "8.0 dB"
   })
 }
+
+test "each day on which figures were adopted has a button for the evening before"
+    with scenarios, test_tabs {
+  play(() => {
+    mill = two_days()
+    mill.adopt(13)
+    tab = mill.sam.open_tab("/buildings/{mill.building}?entry=2")
+    expect tab.texts(css(".date-choice button")) == ["Mar 1, 2027", "Mar 2, 2027"]
+    tab.click("Mar 2, 2027")
+    expect tab.address() == "/buildings/{mill.building}?date=2027-03-01"
+    expect tab.texts(css(".shifts td strong")) == ["+5.0"]
+    tab.type("As it stood on", "")
+    expect tab.count(css(".past")) == 0
+  })
+}

@@ -47,6 +47,7 @@ pub data Overview {
   is_sample: Bool,
   walls: List<WallSummary>,
   later_count: Int,
+  adoption_times: List<Moment>,  // including those of the later entries
   may: May,
 }
 
@@ -60,6 +61,7 @@ export query overview(user: User, db: State, building: Text, point: AsOf = :now)
     is_sample: db.is_sample(building),
     walls: summary.of_walls(shown),
     later_count: entries.size - shown.version,
+    adoption_times: entries.filter(it => it.change is :figure_adopted(_)).map(it => it.stamp.at),
     may: May(user, point),
   }
 }

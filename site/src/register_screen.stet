@@ -4,6 +4,7 @@ import time
 import ../../src/buildings { Overview }
 import ../../src/history
 import ./building_forms { EditBuildingDialog }
+import ./date_choice { DateChoice }
 import ./layout { Shell }
 import ./past { PastBanner, Point }
 import ./register_table { RegisterTable }
@@ -22,10 +23,14 @@ view RegisterScreen(
   live point = Point { date: @date, entry: @entry }
 
   <BuildingHeader overview={@overview} point={@point}/>
-  <label class="date-choice">
-    "As it stood on"
-    <input type="date" value={edit @date} on.change={@entry = none}/>
-  </label>
+  <DateChoice
+    date={@date}
+    adopted={@overview.adoption_times}
+    on.choose={
+      @date = value
+      @entry = none
+    }
+  />
   <PastBanner point={@point} later_count={@overview.later_count} present="/buildings/{building}"/>
   if @overview.walls.is_empty() {
     <div class="empty">
