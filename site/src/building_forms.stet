@@ -28,6 +28,8 @@ pub view NewBuildingDialog(on.close) {
 
 pub view EditBuildingDialog(shown: Viewed, details: BuildingDetails, on.close) {
   var viewed = shown
+
+  // allow(unchecked-edit): The server refuses the save if `viewed` is outdated.
   var draft = Draft.of(details)
 
   <FormDialog title="Edit this building" on.close={on.close()}>

@@ -59,6 +59,7 @@ view AdoptDialog(sheet: Sheet, band: BandSummary, on.close) {
     title="Adopt a figure for {@wall.details.name} at {band.band.label}"
     on.close={on.close()}
   >
+    // allow(unchecked-edit): The server refuses the save if `viewed` is outdated.
     <form
       key={@wall.id}
       on.submit={
@@ -70,7 +71,7 @@ view AdoptDialog(sheet: Sheet, band: BandSummary, on.close) {
       if band.losses.is_empty() {
         <p class="alert">"No pairs count here, so this figure will be labelled as an estimate."</p>
       } else {
-        <Plot band={band} axis={Scale.for_bands([band])}/>
+        <Plot band={band} axis={Scale.for_bands([copy band])}/>
         <p>"It will rest on {plot.describe(band.losses)}."</p>
       }
       <Field

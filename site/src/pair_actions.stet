@@ -48,6 +48,8 @@ pub view PairDialog(sheet: Sheet, pair: Pair, chosen: PairAction, on.close) {
 
 view CorrectDialog(sheet: Sheet, pair: Pair, on.close) {
   var viewed = sheet.viewed
+
+  // allow(unchecked-edit): The server refuses the save if `viewed` is outdated.
   var draft = Draft.of(pair.reading)
 
   <FormDialog title="Correct pair #{pair.id}" on.close={on.close()}>
@@ -71,6 +73,7 @@ view SetAsideDialog(sheet: Sheet, pair: Pair, on.close) {
   var viewed = sheet.viewed
 
   <FormDialog title="Set aside pair #{pair.id}" on.close={on.close()}>
+    // allow(unchecked-edit): The server refuses the save if `viewed` is outdated.
     <form
       key={pair.id}
       on.submit={
@@ -92,6 +95,7 @@ view CountAgainDialog(sheet: Sheet, pair: Pair, on.close) {
   var viewed = sheet.viewed
 
   <FormDialog title="Count pair #{pair.id} again" on.close={on.close()}>
+    // allow(unchecked-edit): The server refuses the save if `viewed` is outdated.
     <form
       key={pair.id}
       on.submit={
@@ -112,6 +116,7 @@ view MoveDialog(sheet: Sheet, pair: Pair, on.close) {
   live destinations = sheet.other_walls.map(wall => Subject.wall(wall.id))
 
   <FormDialog title="Move pair #{pair.id}" on.close={on.close()}>
+    // allow(unchecked-edit): The server refuses the save if `viewed` is outdated.
     <form
       key={pair.id}
       on.submit={

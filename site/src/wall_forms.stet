@@ -31,6 +31,8 @@ pub view NewWallDialog(viewed: Viewed, on.close) {
 
 pub view EditWallDialog(sheet: Sheet, on.close) {
   var viewed = sheet.viewed
+
+  // allow(unchecked-edit): The server refuses the save if `viewed` is outdated.
   var draft = Draft.of(sheet.wall.details)
 
   <FormDialog title="Edit this wall type" on.close={on.close()}>
