@@ -2,8 +2,14 @@ import server/access_test { Customer }
 import server/scenarios { anonymous }
 import server/two_worlds
 import ./account { signed_in }
+import ./entry { BuildingDetails, PairId, WallDetails }
 import ./main { play }
 import ./people { invited }
+import ./survey { Survey, brick, drywall, reading }
+import ./buildings
+import ./walls
+import ./pairs
+import ./figures
 
 // This finds each export by itself. The whole team works on the same buildings, so it's here to
 // catch one that's open to a visitor, to someone who has left, or to a surveyor when it's the
@@ -28,16 +34,73 @@ test "only a lead can tell what someone's email address is" with scenarios {
   })
 }
 
+test "a lead who is demoted can't adopt, and once disabled can't read, but their name stays"
+    with scenarios {
+  play(() => {
+    (mill, (max_lead, id)) = (Survey(), invited("Max", :lead))
+    max_lead.send(Server.figures.adopt(mill.now(), brick, :ghz_5, 11, "Mine"))
+    mill.lena.send(Server.people.set_role(id, :surveyor))
+    expect max_lead.send(Server.figures.adopt(mill.now(), brick, :ghz_5, 9, "Again")) fails e
+      and e.kind is :forbidden
+    mill.lena.send(Server.people.set_disabled(id, true))
+    expect max_lead.send(Server.buildings.overview(mill.building)) fails e and e.kind is :signed_out
+    expect mill.shown().adopted?.stamp.author.name == "Max"
+  })
+}
+
+test "a caller who goes round the page can't leave out a reason, or go out of range"
+    with scenarios {
+  play(() => {
+    mill = Survey()
+    subject = `"viewed":{"building":"` + mill.building + `","version":6},"wall":1,"band":"ghz_5"`
+    attempts = [`"loss":9,"reason":"\u00a0"`, `"loss":-1,"reason":"Why"`, `"loss":9,"reason":"Why"`]
+    statuses =
+      attempts.map(rest => mill.lena.post("/_calls/figures/adopt", "\{{subject},{rest}}").status())
+    expect statuses == [400, 400, 200]
+  })
+}
+
+// What others may use is listed after `except`, so that a route that's added later is refused too.
+const only_for_the_team =
+  "/_calls/* except /_calls/account/sign_in /_calls/reset/* /_calls/sign_out"
+
+const only_for_leads = """
+  /_calls/people/* /_calls/samples/* /_calls/figures/* /_calls/buildings/* /_calls/walls/*
+  /_calls/pairs/* except /_calls/buildings/list /_calls/buildings/overview /_calls/walls/sheet
+  /_calls/walls/add /_calls/pairs/add /_calls/pairs/correct
+  """
+
 // This is called for each of two users, on one server.
 fn set_up_users(name: Str) -> Customer {
   ((surveyor, _), (signed_out, _), lena) = (invited(name), invited("old-{name}"), signed_in("Lena"))
   expect signed_out.post("/_calls/sign_out", "").status() == 204
   (leaver, leaver_id) = invited("left-{name}", :lead)
+  building = lena.send(Server.buildings.add(BuildingDetails { name: "{name} House" }))
+  do_everything(Survey { lena: copy lena, sam: copy surveyor, building })
   Customer {
     people: [surveyor],
     staff: [copy lena],
-    staff_only: ["/_calls/people/*", "/_calls/buildings/add"],
-    refused: [(signed_out, "/_calls/account/me /_calls/buildings/*")],
+    staff_only: [only_for_leads],
+    refused: [(signed_out, only_for_the_team)],
     leavers: [(leaver, lena.new_call(Server.people.set_disabled(leaver_id, true)))],
   }
+}
+
+// These calls show the test what a request that works looks like.
+fn do_everything(site: Survey) {
+  for name in ["Brick", "Drywall"] {
+    site.sam.send(Server.walls.add(site.now(), WallDetails { name }))
+  }
+
+  for _ in 0..3 { site.measure(-50) }
+  site.sam.send(Server.pairs.correct(site.now(), PairId(1), reading(-51), "Typo"))
+  site.lena.send(Server.pairs.set_aside(site.now(), PairId(2), "Odd"))
+  site.lena.send(Server.pairs.count_again(site.now(), PairId(2), "Fine"))
+  site.lena.send(Server.pairs.move(site.now(), PairId(2), drywall, "Wrong wall"))
+  _ = site.lena.send(
+    Server.walls.split(site.now(), brick, WallDetails { name: "Flue" }, [3], "Thicker")
+  )
+  site.lena.send(Server.walls.update(site.now(), brick, WallDetails { name: "Stone" }, "Wrong"))
+  site.lena.send(Server.buildings.update(site.now(), BuildingDetails { name: "Hall" }, "Renamed"))
+  site.adopt(11)
 }

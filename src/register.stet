@@ -31,6 +31,20 @@ pub fn Register.after(entries: [Entry]) -> Register {
 
 // The entry has to have passed `checks.check_fits`, as every saved one has.
 pub fn Register.apply(edit self, next: Entry) {
+  // An adoption adds its figure, with its basis as it was given. Nothing else touches a figure.
+  claim match next.change {
+    :figure_adopted(adoption) => @figures == old @figures + [Figure { adoption, stamp: next.stamp }]
+    else => @figures == old @figures
+  }
+
+  // No pair is lost or credited to someone else, and only a correction of it alters its reading.
+  claim @pairs.size >= (old @pairs).size
+  claim every i in 0..(old @pairs).size {
+    is_corrected = next.change is :pair_corrected(id, _, _) and Int(id) == i + 1
+    @pairs[i].taken == (old @pairs)[i].taken
+      and (is_corrected or @pairs[i].reading == (old @pairs)[i].reading)
+  }
+
   @version = next.stamp.number
   match next.change {
     :building_added(details) | :building_edited(details, _) => @details = details

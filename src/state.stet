@@ -58,6 +58,14 @@ pub State is saved_state.Stored {
     kept_history = tx.keeps_rule("nothing that's recorded is edited or erased", nothing_erased)
     proved require kept_history
 
+    // With nothing erased, this leaves the end as the only place for a new entry.
+    has_no_gaps = entries.all_changes(before.entries, (key, _, added) => {
+      (building, number) = key
+      added?.stamp.number == number and (number == 1 or entries.has((building, number - 1)))
+    })
+
+    tx.guard_rule("entries are numbered in order", has_no_gaps)
+
     lead_decides = entries.all_changes(before.entries, (_, _, added) => {
       change = added?.change else return true
       is_lead or change is :wall_added(_) | :pair_added(_, _) | :pair_corrected(_, _, _)

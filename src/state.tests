@@ -3,7 +3,7 @@
 import ./entry { Adoption, Evidence, PairId, WallDetails }
 import ./survey { brick, reading }
 
-const mill = BuildingDetails { name: "Mill House" }
+const mill_house = BuildingDetails { name: "Mill House" }
 
 // Lena is the lead, and Sam is a surveyor.
 fn sample_state() -> State {
@@ -11,7 +11,7 @@ fn sample_state() -> State {
   for name in ["lena", "sam"] { sample.names.put(name, name) }
   sample.buildings.put("mill", Building { is_sample: false })
   sample.buildings.put("sample", Building { is_sample: true })
-  force(edit sample, "lena", :building_added(mill))
+  force(edit sample, "lena", :building_added(mill_house))
   force(edit sample, "sam", :wall_added(WallDetails { name: "Brick" }))
   force(edit sample, "sam", :pair_added(brick, reading(-50)))
   force(edit sample, "lena", :pair_added(brick, reading(-52)))
@@ -64,12 +64,12 @@ test "only a lead decides" {
   expect broken_rule("sam", db => force(edit db, "sam", adoption_on(counted())))
     == "only a lead decides"
   expect broken_rule("sam", db => force(edit db, "sam", :pair_added(brick, reading(-50)))) is none
-  expect broken_rule("sam", db => force(edit db, "sam", :building_added(mill)))
+  expect broken_rule("sam", db => force(edit db, "sam", :building_added(mill_house)))
     == "only a lead decides"
 }
 
 test "nobody can sign for someone else, or backdate an entry" {
-  (rule, change) = ("each entry bears its real author and time", Change.building_added(mill))
+  (rule, change) = ("each entry bears its real author and time", Change.building_added(mill_house))
   expect broken_rule("lena", db => force(edit db, "lena", change)) is none
   expect broken_rule("lena", db => force(edit db, "sam", change)) == rule
   expect broken_rule("lena", db => force(edit db, "lena", change, at: Moment.epoch() - 24h)) == rule
@@ -110,4 +110,11 @@ test "only a sample building comes with a made-up history, and only as it's adde
 
   expect broken_rule("lena", db => db.entries.put(("sample", 1), old_entry))
     == "each entry bears its real author and time"
+}
+
+test "an entry can't be slipped in before the others, or leave room for one that is" {
+  var slipped = sample_state().entries.get(("mill", 4)) else never
+  slipped.stamp.number = each(0, 6)
+  expect broken_rule("lena", db => db.entries.put(("mill", slipped.stamp.number), slipped))
+    == "entries are numbered in order"
 }
