@@ -39,6 +39,8 @@ q { display: block; white-space: pre-line; overflow-wrap: anywhere }
 /* The list of buildings. A card's link covers the whole card. */
 .buildings { display: grid; gap: 1rem; grid-template-columns: repeat(auto-fill, minmax(min(20rem, 100%), 1fr)) }
 .building { position: relative; display: grid; gap: .4rem; align-content: start; overflow-wrap: anywhere }
+.building :is(h2, p) { margin: 0 }
+.last-figure { margin-block: .4rem; padding-inline-start: .75rem; border-inline-start: 3px solid var(--range) }
 .building:hover { border-color: var(--primary) }
 .building h2 a { color: inherit; text-decoration: none }
 .building h2 a::after { content: ""; position: absolute; inset: 0 }

@@ -2,6 +2,7 @@
 import server/backend { Tx, User }
 import ./as_of { AsOf, entries_by }
 import ./entry { BuildingDetails, Reason, Stamp }
+import ./lines { Line }
 import ./register { Register }
 import ./state { May, State, Viewed }
 import ./summary { WallSummary }
@@ -15,6 +16,7 @@ pub data Listing {
   pair_count: Int,
   review_count: Int,
   last_entry: Stamp,
+  last_figure: Line?,
 }
 
 // The building that was worked on last comes first.
@@ -29,6 +31,7 @@ fn listing(user: User, db: State, id: Str) -> Listing {
   entries = db.entries_of(user, id)
   current = Register.after(entries)
   bands = summary.of_walls(current).flat_map(wall => wall.bands)
+  last_adoption = current.figures.last()?.stamp.number
   Listing {
     id,
     details: current.details,
@@ -37,6 +40,7 @@ fn listing(user: User, db: State, id: Str) -> Listing {
     pair_count: current.pairs.size,
     review_count: bands.count(band => band.status is :undecided | :readings_changed),
     last_entry: entries[entries.size - 1].stamp,
+    last_figure: lines.of(entries, (_, next) => next.stamp.number == last_adoption).first(),
   }
 }
 

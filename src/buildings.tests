@@ -70,3 +70,18 @@ test "only the lead edits a building, and not over a change that they haven't re
     expect tab.texts(css("hgroup p")) == ["Zenith · 1 Weir Lane"]
   })
 }
+
+test "the list can be searched by client, and gives each building's latest figure" with test_tabs {
+  play(() => {
+    mill = Survey()
+    mill.adopt(8)
+    mill.adopt(12)
+    mill.measure(-50)
+    _ = mill.lena.send(Server.buildings.add(BuildingDetails { name: "Shed" }))
+    tab = mill.sam.open_tab("/")
+    expect tab.texts(css(".building h2")) == ["Shed", "Mill House"]
+    tab.type("Search", "acme")
+    expect tab.texts(css(".last-figure p"))
+      == ["Lena changed “Brick” at 5 GHz from 8.0 to 12.0 dB, on 3 pairs."]
+  })
+}

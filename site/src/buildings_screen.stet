@@ -1,5 +1,6 @@
 // The first screen lists the team's buildings.
 import icons { Icon }
+import text_search
 import ../../src/account
 import ../../src/buildings { Listing }
 import ../../src/samples
@@ -7,9 +8,12 @@ import ./building_forms { NewBuildingDialog }
 import ./layout { Shell }
 import ./words { byline, whose_and_where }
 
-view BuildingsScreen() at "/" in Shell {
+view BuildingsScreen(edit search: Text = "") at "/" in Shell {
   live me = await Server.account.me()
   live listings = await Server.buildings.list()
+  live found = @listings.filter(
+    it => text_search.contains("{it.details.name} {whose_and_where(it.details)}", @search.trim())
+  )
   var is_adding = false
 
   <title>"Buildings"</title>
@@ -32,9 +36,18 @@ view BuildingsScreen() at "/" in Shell {
       <h2>"No buildings yet"</h2>
       <p>"Each building that a lead adds gets its own register of wall types."</p>
     </div>
+  } else {
+    <input
+      type="search"
+      class="short-form"
+      aria-label="Search"
+      placeholder="Search by name, client or address"
+      value={edit @search}
+    />
+    if @found.is_empty() { <p class="empty">"No building matches that."</p> }
   }
   <div class="buildings">
-    for listing in @listings { <BuildingCard listing={listing}/> }
+    for listing in @found { <BuildingCard listing={listing}/> }
   </div>
   if @is_adding { <NewBuildingDialog on.close={@is_adding = false}/> }
 }
@@ -47,6 +60,14 @@ view BuildingCard(listing: Listing) {
       {listing.wall_count.with_noun("wall type", "wall types")}
       " · {listing.pair_count.with_noun("pair", "pairs")}"
     </p>
+    <div class="last-figure">
+      if listing.last_figure is some(line) {
+        <small class="muted">"Latest figure"</small>
+        <p>"{line.stamp.author.name} {line.deed}."</p>
+      } else {
+        <p class="muted">"No figure has been adopted yet."</p>
+      }
+    </div>
     <small class="muted">"Last entry by {byline(listing.last_entry)}"</small>
     <div class="row">
       if listing.review_count > 0 {
