@@ -19,15 +19,27 @@ q { display: block; white-space: pre-line; overflow-wrap: anywhere }
 .sign-in-again[open] { display: grid; gap: 1rem }
 .sign-in-again > .row { order: -1 }
 .sign-in-again::backdrop { background: var(--background) }
+main > .sign-in { margin-block-start: 10vh }
 .sign-in .mark { width: 2.5rem; height: 2.5rem; color: var(--primary-text) }
-.short-form { max-width: 32rem }
+.short-form { width: 100%; max-width: 32rem }
 
 /* Forms */
 .form-dialog { width: 36rem }
+.form-dialog p { margin: 0 }
 .newer { --gap: .75rem; padding: 1rem; border: 1px solid var(--odd); border-radius: var(--radius); background: var(--caution) }
-.pair-choices { display: grid; gap: .35rem; width: 100%; max-height: 13rem; padding: .25rem; overflow-y: auto }
-.pair-choices label { display: grid; grid-template-columns: auto 1fr auto 4rem; gap: .75rem; width: 100% }
-.pair-choices b { text-align: end }
+.pair-choices {
+  display: grid;
+  gap: .35rem;
+  width: 100%;
+  max-height: 15.5rem;
+  padding: .6rem .75rem;
+  overflow-y: auto;
+  border: 1px solid var(--border);
+  border-radius: var(--radius);
+}
+.pair-choices label { display: flex; width: 100% }
+.pair-choice { display: grid; flex: 1; grid-template-columns: 1fr auto 4rem; gap: .75rem }
+.pair-choice b { text-align: end }
 .field-row { display: grid; grid-template-columns: 2fr 1fr; gap: 1rem }
 .through-wall { grid-template-columns: 1fr .9rem 1fr }
 .through-wall i {
@@ -50,7 +62,7 @@ td small { display: block; color: var(--muted-foreground); font-weight: normal }
 .register td { vertical-align: top; padding-block: .85rem }
 .wall-name { font-weight: 600 }
 .band-cell { display: grid; gap: .3rem; width: 100%; padding-inline-end: 1rem; color: inherit; text-decoration: none }
-.figure { display: flex; flex-wrap: wrap; align-items: center; gap: 0 .6rem }
+.figure { display: flex; flex-wrap: wrap; align-items: baseline; gap: .15rem .6rem }
 .figure strong { font-size: 1.375rem; font-variant-numeric: tabular-nums; line-height: 1.3 }
 .figure strong span { font-size: max(.875rem, .45em); font-weight: normal; color: var(--muted-foreground) }
 @media (min-width: 48rem) { .register table { table-layout: fixed } }
@@ -59,9 +71,9 @@ td small { display: block; color: var(--muted-foreground); font-weight: normal }
 .back { display: inline-flex; align-items: center; gap: .3rem; font-size: .875rem; text-decoration: none }
 .band-panel { --gap: 2rem }
 .band-panel > * { --gap: 1rem }
-.facts { display: flex; flex-wrap: wrap; gap: .5rem 2.5rem; margin: 0 }
+.facts { display: flex; flex-wrap: wrap; gap: .5rem clamp(.9rem, 3vw, 2.5rem); margin: 0 }
 .facts dt { font-size: .8125rem; font-weight: normal; color: var(--muted-foreground) }
-.facts dd { margin: 0; font-size: 1.25rem; font-weight: 600; font-variant-numeric: tabular-nums }
+.facts dd { margin: 0; font-size: clamp(1rem, 3vw, 1.25rem); font-weight: 600; font-variant-numeric: tabular-nums }
 .loss.aside { color: var(--muted-foreground); text-decoration: line-through }
 .standing { max-width: 18rem }
 .figure-card .figure strong { font-size: 3rem; line-height: 1.1 }
@@ -69,6 +81,8 @@ td small { display: block; color: var(--muted-foreground); font-weight: normal }
 .revisions > li { display: flex; flex-wrap: wrap; gap: .25rem 1.5rem; margin: 0 }
 .revisions > li > strong { width: 8rem; font-variant-numeric: tabular-nums }
 .revisions > li > div { flex: 1 1 20rem; min-width: 0 }
+.revisions details { border: 0 }
+.revisions summary { width: fit-content; gap: .5rem; color: var(--primary-text) }
 .revisions small { display: block; color: var(--muted-foreground) }
 
 /* The history */
@@ -79,24 +93,26 @@ td small { display: block; color: var(--muted-foreground); font-weight: normal }
 .differences ins { font-weight: 600; text-decoration: none }
 .timeline { display: grid; gap: .9rem; margin: 0; padding: 0; list-style: none }
 .timeline > li { display: grid; grid-template-columns: auto minmax(0, 1fr); gap: .75rem; align-items: start; margin: 0 }
-.deed { overflow-wrap: anywhere }
+.deed { margin: 0; overflow-wrap: anywhere }
 
 /* The past */
 .date-choice label { display: flex; align-items: center; gap: .6rem }
 .date-choice input { width: auto }
 .past { padding: .6rem 1rem; border: 1px solid var(--odd); border-radius: var(--radius); background: var(--caution) }
+.shifts td:nth-child(2) { white-space: nowrap }
 .past p { flex: 1 1 14rem }
 
 /* The extract */
 .extract { --gap: 1.5rem }
 .extract section { --gap: .75rem }
-.extract .basis { width: 100% }
+.extract .revisions > li > div + div { flex-basis: 100% }
 
 @media print {
   .screen-only, .shell > header { display: none }
-  .extract { font-size: 12px }
+  :root { font-size: 12px }
   .extract a { color: inherit; text-decoration: none }
   .extract h2 { break-after: avoid }
   .extract tr, .extract .revisions > li { break-inside: avoid }
   .register table { table-layout: fixed }
+  .shifts td:last-child { width: 45% }
 }

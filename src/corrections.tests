@@ -53,7 +53,7 @@ test "correcting a pair's place doesn't mark its figure for review, but its band
         "Typo",
       )
     )
-    expect mill.shown().status is :measured
+    expect mill.shown().status is :up_to_date
     mill.sam.send(Server.pairs.correct(mill.now(), PairId(1), reading(-50, band: :ghz_6), "Typo"))
     expect mill.shown().status is :readings_changed and mill.shown(band: :ghz_6).losses == [10]
   })
@@ -132,7 +132,7 @@ test "two people correct the same pair, and neither undoes the other" with test_
 
     tab.click("I've read this")
     tab.click("Save correction")
-    tab.click("6 GHz")
+    tab.click(css("[role=tab]", showing: "6 GHz"))
     expect tab.texts(css(".pairs td"))[..5] == ["#3", "Porch", "-40.0", "-53.0", "13.0"]
   })
 }

@@ -21,7 +21,7 @@ test "a new pair leaves the figure and its basis alone, and marks it for review"
     mill = Survey()
     expect mill.shown().status is :undecided
     mill.adopt(12)
-    expect mill.shown().status is :measured
+    expect mill.shown().status is :up_to_date
     mill.measure(-70)
     expect mill.shown().status is :readings_changed
     expect mill.shown().adopted is some(figure) and figure.loss == 12 and figure.pair_count == 3

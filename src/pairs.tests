@@ -82,7 +82,8 @@ test "a surveyor enters one pair after another, and sees their spread" with test
     expect tab.texts(css(".loss")) == ["12.5", "19.0", "11.5", "10.0"]
     expect tab.texts(in_row("#4", css("td")))[..5] == ["#4", "Kitchen", "-38.5", "-51.0", "12.5"]
     expect tab.texts(css(".standing")) == ["Counts", "Counts, but looks odd", "Counts", "Counts"]
-    tab.click("6 GHz")
+    expect tab.texts(css("[role=tab] small")) == ["no pairs", "4 pairs", "1 pair"]
+    tab.click(css("[role=tab]", showing: "6 GHz"))
     expect tab.texts(css(".loss")) == ["14.0"]
   })
 }

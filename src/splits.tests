@@ -71,7 +71,7 @@ test "a wall that's split off takes its pairs but no figure, and a pair can be m
     tab.type("Move to", "Brick")
     tab.type("Reason", "It wasn't the chimney")
     tab.click("Move it")
-    expect mill.shown().losses == [10, 11.5, 19] and mill.shown().status is :measured
+    expect mill.shown().losses == [10, 11.5, 19] and mill.shown().status is :up_to_date
   })
 }
 

@@ -7,8 +7,7 @@ import ./register { Figure, Register, Wall }
 pub type Status =
   | unmeasured  // There's no figure, and there are no pairs.
   | undecided   // There are pairs, but there's no figure yet.
-  | estimated   // The figure rests on no pairs, and there still are none.
-  | measured    // The figure rests on just the pairs that count now.
+  | up_to_date  // The figure rests on just the pairs that count now, which may be none.
   | readings_changed
 
 // A figure, without its basis.
@@ -60,7 +59,7 @@ fn status_of(figure: Figure?, counted: [Evidence]) -> Status {
   match figure {
     none => if counted.is_empty() { :unmeasured } else { :undecided }
     some(it) if levels(it.adoption.basis) != levels(counted) => :readings_changed
-    some(_) => if counted.is_empty() { :estimated } else { :measured }
+    some(_) => :up_to_date
   }
 }
 

@@ -1,7 +1,7 @@
 // The figure that's in force, and the lead's form for adopting another.
 import widgets/toasts
 import ../../src/figures
-import ../../src/summary { BandSummary, Status }
+import ../../src/summary { BandSummary }
 import ../../src/walls { Sheet }
 import ./forms { Buttons, FormDialog, ReasonField }
 import ./layout { Field }
@@ -38,17 +38,13 @@ pub view Figure(band: BandSummary) {
     } else {
       <strong><span>"No figure"</span></strong>
     }
-    <StatusBadge status={band.status}/>
+    if band.adopted?.pair_count == 0 { <span class="badge">"Estimate"</span> }
+    match band.status {
+      :undecided => <span class="badge warning">"To decide"</span>
+      :readings_changed => <span class="badge warning">"Readings changed"</span>
+      :unmeasured | :up_to_date => {}
+    }
   </div>
-}
-
-view StatusBadge(status: Status) {
-  match status {
-    :undecided => <span class="badge warning">"To decide"</span>
-    :readings_changed => <span class="badge warning">"Readings changed"</span>
-    :estimated => <span class="badge">"Estimate"</span>
-    :unmeasured | :measured => {}
-  }
 }
 
 view AdoptDialog(sheet: Sheet, band: BandSummary, on.close) {

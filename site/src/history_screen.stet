@@ -53,7 +53,7 @@ view HistoryScreen(building: Text) at "/buildings/{building}/history" in Shell {
     <BackLink href="/buildings/{building}">{@whole.building_name}</BackLink>
     <h1>"History"</h1>
     <p>
-      "No entry is ever edited or removed. Follow one's number to see the register as it then stood."
+      "Entries are never edited or removed. Each number leads to the register as it then stood."
     </p>
   </hgroup>
   <DataTable table={@table} label="History" class="history">

@@ -1,6 +1,5 @@
 // A wall's pairs in one band, and what can be done with each.
 import fields
-import icons { Icon }
 import locale
 import extra/data_table
 import ../../share/readings { Band, Db, Reading }
@@ -8,7 +7,6 @@ import ../../share/spread { Spread }
 import ../../src/register { Pair }
 import ../../src/walls { ListedPair, Sheet }
 import ./pair_actions { PairAction, PairDialog, PairMenu }
-import ./pair_forms { NewPairDialog }
 
 data PairRow { number: Int, reading: Reading, loss: Db, surveyor: Text }
 
@@ -46,18 +44,10 @@ pub view PairsSection(sheet: Sheet, band: Band) {
     default_sort: "-number",
   )
   live measured = Spread.of(sheet.bands[Int(band)].losses)
-  var is_adding = false
   var opened: (PairAction, Pair)? = none
 
   <section class="stack">
-    <header class="row">
-      <h2>"Pairs at {band.label}"</h2>
-      if sheet.may.add {
-        <button class="primary end" on.click={@is_adding = true}>
-          <Icon name={icons.plus}/>"Add readings"
-        </button>
-      }
-    </header>
+    <h2>"Pairs at {band.label}"</h2>
     <data_table.Table
       table={@table}
       label="Pairs"
@@ -92,9 +82,6 @@ pub view PairsSection(sheet: Sheet, band: Band) {
     </data_table.Table>
     if @table.page_count > 1 { <data_table.Footer table={@table}/> }
   </section>
-  if @is_adding {
-    <NewPairDialog sheet={sheet} band={band} on.close={@is_adding = false}/>
-  }
   if @opened is some((chosen, as_opened)) {
     // The dialog and its typing stay, even if someone takes the pair off this wall meanwhile.
     pair = sheet.pairs.first_where(it => it.pair.id == as_opened.id)?.pair else as_opened

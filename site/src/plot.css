@@ -17,3 +17,8 @@
 .legend .range { width: 1.25rem; height: .75rem; border-radius: 3px; background: var(--range) }
 .legend .median { height: .9rem; border-inline-start: 1px dashed var(--primary-text) }
 .legend .adopted { height: 1rem; border-inline-start: 3px solid var(--foreground) }
+
+/* On a phone, a small plot only has room for every other number. */
+@media screen and (max-width: 48rem) {
+  .plot:not(.large) text:nth-of-type(even) { display: none }
+}

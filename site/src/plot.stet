@@ -11,6 +11,7 @@ pub view Plot(band: BandSummary, axis: Scale, is_large: Bool = false) {
 
   <svg
     class="plot"
+    class.large={is_large}
     width="100%"
     height="{@height + 16}"
     role="img"
@@ -20,6 +21,10 @@ pub view Plot(band: BandSummary, axis: Scale, is_large: Bool = false) {
       x = axis.percent(Db(tick))
       <line class="tick" x1="{x}%" x2="{x}%" y1="0" y2="{@height}"/>
       <text x="{x}%" y="{@height + 13}">"{tick}"</text>
+    }
+    if band.adopted is some(adopted) {
+      x = axis.percent(adopted.loss)
+      <line class="adopted" x1="{x}%" x2="{x}%" y1="-1" y2="{@height + 1}"/>
     }
     if Spread.of(band.losses) is some(found) {
       (left, middle, right) =
@@ -41,10 +46,6 @@ pub view Plot(band: BandSummary, axis: Scale, is_large: Bool = false) {
     }
     for i, loss in band.aside_losses key i {
       <circle class="aside" cx="{axis.percent(loss)}%" cy="{@height / 2}" r="{@radius}"/>
-    }
-    if band.adopted is some(adopted) {
-      x = axis.percent(adopted.loss)
-      <line class="adopted" x1="{x}%" x2="{x}%" y1="-1" y2="{@height + 1}"/>
     }
   </svg>
 }

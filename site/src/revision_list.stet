@@ -54,11 +54,11 @@ table fate_label(fate: Fate) -> Text {
 pub view BasisTable(basis: [Support]) {
   var query = tables.on_one_page
   live columns = [
-    data_table.column("pair", "Pair"),
+    data_table.column("pair", "Pair", sortable: false),
     data_table.column("reading.place", "Where", cell_class: "wrap"),
-    data_table.column("reading.near", "Near, dBm"),
-    data_table.column("reading.far", "Far, dBm"),
-    data_table.column("loss", "Loss, dB"),
+    data_table.column("reading.near", "Near, dBm", sortable: false),
+    data_table.column("reading.far", "Far, dBm", sortable: false),
+    data_table.column("loss", "Loss, dB", sortable: false),
     data_table.column("taken", "Taken by", cell_class: "wrap"),
     data_table.column("since", "Since then"),
   ]

@@ -19,7 +19,7 @@ pub view SinceSections(building: Str, since: Since) {
       <h2>"Figures changed since"</h2>
       <ShiftTable building={building} shifts={since.shifts}/>
     </section>
-    <section class="since">
+    <section class="since stack">
       <h2>"Who has changed what since"</h2>
       <Timeline oldest_first={since.lines[@hidden_count..]}/>
       if @hidden_count > 0 {
@@ -51,10 +51,10 @@ fn ShiftRow.new(position: Int, shift: Shift) -> ShiftRow {
 fn columns() -> List<data_table.Column> {
   [
     data_table.column("wall", "Wall type", cell_class: "wrap"),
-    data_table.column("band", "Band"),
-    data_table.column("was", "Then, dB"),
-    data_table.column("now", "Now, dB"),
-    data_table.column("change", "Change"),
+    data_table.column("band", "Band", sortable: false),
+    data_table.column("was", "Then, dB", sortable: false),
+    data_table.column("now", "Now, dB", sortable: false),
+    data_table.column("change", "Change", sortable: false),
     data_table.column("why", "Who and why", cell_class: "wrap", has_data: false),
   ]
 }

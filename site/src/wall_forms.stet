@@ -85,17 +85,19 @@ pub view SplitDialog(sheet: Sheet, on.close) {
 view PairChoice(pair: Pair) {
   <label>
     <input type="checkbox" name="pairs" value="{pair.id}"/>
-    <span>
-      "#{pair.id} {pair.reading.place}"
-      if pair.aside_reason is not none { <span class="muted">" (set aside)"</span> }
+    <span class="pair-choice">
+      <span>
+        "#{pair.id} {pair.reading.place}"
+        if pair.aside_reason is not none { <span class="muted">" (set aside)"</span> }
+      </span>
+      <span class="muted">{pair.reading.band.label}</span>
+      <b class="number">"{pair.reading.loss()} dB"</b>
     </span>
-    <span class="muted">{pair.reading.band.label}</span>
-    <b class="number">"{pair.reading.loss()} dB"</b>
   </label>
 }
 
 view WallFields(edit details: Draft<WallDetails>) {
-  <Field label="Name" value={edit @details.name} required placeholder="Office partition"/>
+  <Field label="Name" value={edit @details.name} required placeholder="Such as “Office partition”"/>
   <Field
     label="Construction"
     value={edit @details.construction}

@@ -9,12 +9,14 @@ import ../../src/summary { BandSummary }
 import ../../src/walls { Sheet }
 import ./figure_card { FigureCard }
 import ./layout { BackLink, Shell }
+import ./pair_forms { NewPairDialog }
 import ./pairs_section { PairsSection }
 import ./past { PastBanner, Point }
 import ./plot { Legend, Plot }
 import ./revision_list { RevisionList }
 import ./scale { Scale }
 import ./wall_forms { EditWallDialog, SplitDialog }
+import ./words
 
 view WallScreen(
   building: Text,
@@ -28,7 +30,7 @@ view WallScreen(
   live shown = @sheet.bands[Int(@band)]
   live revisions = @sheet.revisions.filter(it => it.band == @band)
 
-  <WallHeader sheet={@sheet} point={@point}/>
+  <WallHeader sheet={@sheet} band={@band} point={@point}/>
   <PastBanner
     point={@point}
     later_count={@sheet.later_count}
@@ -41,7 +43,7 @@ view WallScreen(
     selected={@band}
     on.select={@band = value}
   >
-    view label(choice) { {choice.label} }
+    view label(choice) { <BandLabel band={@sheet.bands[Int(choice)]}/> }
   </tabs.Tabs>
   <tabs.Panel id="bands" class="stack band-panel">
     <div class="columns">
@@ -58,9 +60,10 @@ view WallScreen(
   </tabs.Panel>
 }
 
-view WallHeader(sheet: Sheet, point: Point) {
+view WallHeader(sheet: Sheet, band: Band, point: Point) {
   live details = sheet.wall.details
   live source = sheet.other_walls.first_where(it => it.id == sheet.wall.split_from)
+  var is_adding = false
   var is_editing = false
   var is_splitting = false
 
@@ -89,13 +92,26 @@ view WallHeader(sheet: Sheet, point: Point) {
         <Icon name={icons.split}/>"Split off a wall"
       </button>
     }
+    if sheet.may.add {
+      <button class="primary" on.click={@is_adding = true}>
+        <Icon name={icons.plus}/>"Add readings"
+      </button>
+    }
   </header>
+  if @is_adding {
+    <NewPairDialog sheet={sheet} band={band} on.close={@is_adding = false}/>
+  }
   if @is_editing {
     <EditWallDialog sheet={sheet} on.close={@is_editing = false}/>
   }
   if @is_splitting {
     <SplitDialog sheet={sheet} on.close={@is_splitting = false}/>
   }
+}
+
+view BandLabel(band: BandSummary) {
+  "{band.band.label} "
+  <small class="muted">{words.pairs(band.losses.size)}</small>
 }
 
 view SpreadCard(band: BandSummary) {
