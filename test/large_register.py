@@ -1,0 +1,92 @@
+#!/usr/bin/env python3
+"""Fills the built server with a very large building, kills it, and reads the register back."""
+import contextlib
+import http.client
+import json
+import os
+import subprocess
+import tempfile
+import time
+
+WALLS, PAIRS_PER_FIGURE = 30, 25
+BANDS = ["ghz_2_4", "ghz_5", "ghz_6"]
+LEAD = {"email": "lead@example.com", "password": "a-long-test-password"}
+
+
+class Client:
+    def __init__(self):
+        self.connection = http.client.HTTPConnection("127.0.0.1", int(os.environ["PORT"]), timeout=60)
+        self.headers = {"content-type": "application/json", "origin": os.environ["URL"]}
+        self.call("account/sign_in", **LEAD)
+
+    def call(self, export, **arguments):
+        self.connection.request("POST", f"/_calls/{export}", json.dumps(arguments), self.headers)
+        reply = self.connection.getresponse()
+        body = reply.read()
+        assert reply.status < 300, (export, reply.status, body)
+        if cookies := reply.headers.get_all("set-cookie"):
+            self.headers["cookie"] = "; ".join(cookie.split(";")[0] for cookie in cookies)
+        return json.loads(body) if body else None
+
+    def timed(self, export, **arguments):
+        start = time.monotonic()
+        result = self.call(export, **arguments)
+        print(f"{export}: {(time.monotonic() - start) * 1000:.0f} ms")
+        return result
+
+
+def connect():
+    for _ in range(300):
+        with contextlib.suppress(ConnectionError):
+            return Client()
+        time.sleep(0.1)
+    raise TimeoutError("The server didn't start.")
+
+
+@contextlib.contextmanager
+def serving(data):
+    settings = {"DATA": data, "ADMIN_EMAIL": LEAD["email"], "ADMIN_PASSWORD": LEAD["password"]}
+    server = subprocess.Popen(os.environ["PROGRAM"], env=os.environ | settings, stderr=subprocess.DEVNULL)
+    try:
+        yield connect()
+    finally:
+        server.kill()
+        server.wait()
+
+
+def fill(lead):
+    """Adds a building in which wall number N loses N dB, and returns a view of it."""
+    viewed = {"building": lead.call("buildings/add", details={"name": "Hospital"}), "version": 1}
+
+    def record(export, **arguments):
+        lead.call(export, viewed=viewed, **arguments)
+        viewed["version"] += 1
+
+    for wall in range(1, WALLS + 1):
+        record("walls/add", details={"name": f"Wall {wall}"})
+        for band in BANDS:
+            for room in range(PAIRS_PER_FIGURE):
+                reading = {"band": band, "near": -40, "far": -40 - wall, "place": f"Room {room}"}
+                record("pairs/add", wall=wall, reading=reading)
+            record("figures/adopt", wall=wall, band=band, loss=wall, reason="The median")
+    return viewed
+
+
+def check(lead, viewed):
+    building = viewed["building"]
+    assert lead.timed("buildings/list")[0]["pair_count"] == WALLS * len(BANDS) * PAIRS_PER_FIGURE
+    assert len(lead.timed("history/whole", building=building)["lines"]) == viewed["version"]
+    assert len(lead.timed("extract/grounds", building=building, point="now")["walls"]) == WALLS
+    walls = lead.timed("buildings/overview", building=building)["walls"]
+    figures = [band["adopted"] for wall in walls for band in wall["bands"]]
+    expected = [(wall, PAIRS_PER_FIGURE) for wall in range(1, WALLS + 1) for _ in BANDS]
+    assert [(float(figure["loss"]), figure["pair_count"]) for figure in figures] == expected
+    lead.timed("figures/adopt", viewed=viewed, wall=1, band="ghz_5", loss=2, reason="A margin")
+
+
+if __name__ == "__main__":
+    with tempfile.TemporaryDirectory() as folder:
+        with serving(folder) as client:
+            filled = fill(client)
+        with serving(folder) as client:
+            check(client, filled)
