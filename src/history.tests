@@ -1,7 +1,10 @@
 import test_tabs { css, in_row }
 import server/scenarios
+import ./entry { PairId, WallDetails }
 import ./main { play }
-import ./survey { Survey, drywall }
+import ./pairs
+import ./survey { Survey, brick, drywall, reading }
+import ./walls
 
 with scenarios
 
@@ -32,5 +35,26 @@ test "the history tells who did what and why, newest first" with test_tabs {
     tab.type(css("input[type=search]"), "catalogue")
     scenarios.wait(1s)
     expect tab.texts(css("td q")) == ["From the catalogue"] and tab.has_text(css("td"), "Lena")
+  })
+}
+
+test "each entry keeps its reason, and the name that its wall had then" {
+  play(() => {
+    mill = Survey()
+    mill.sam.send(Server.pairs.correct(mill.now(), PairId(2), reading(-53), "Typo"))
+    mill.lena.send(Server.pairs.set_aside(mill.now(), PairId(3), "Odd"))
+    mill.lena.send(
+      Server.walls.update(mill.now(), brick, WallDetails { name: "Stone" }, "Misnamed")
+    )
+    mill.lena.send(Server.pairs.count_again(mill.now(), PairId(3), "Fine"))
+    mill.lena.send(Server.pairs.move(mill.now(), PairId(1), drywall, "Wrong wall"))
+    told = mill.sam.send(Server.history.whole(mill.building)).lines
+    expect told[6..].map(it => "{it.stamp.author.name} {it.deed}: {it.reason}") == [
+      "Sam corrected pair #2 of “Brick”: Typo",
+      "Lena set aside pair #3 of “Brick”: Odd",
+      "Lena edited the wall type “Brick”: Misnamed",
+      "Lena counted pair #3 of “Stone” again: Fine",
+      "Lena moved pair #1 of “Stone” to “Drywall”: Wrong wall",
+    ]
   })
 }

@@ -2,9 +2,11 @@ import tasks
 import test_tabs { BrowserTab, css }
 import server/scenarios { becomes_true, wait }
 import ./main { play }
+import ./pairs
 import ./people { invited }
 import ./state { Viewed }
-import ./survey { Survey, brick, drywall }
+import ./survey { Survey, brick, drywall, reading }
+import ./entry { PairId }
 import ./figures
 
 with scenarios
@@ -114,5 +116,55 @@ test "a change that arrives while someone types stops every save until it's read
     expect tab.count(css(".newer")) == 0
     tab.click("Adopt")
     expect mill.shown().adopted?.pair_count == 4
+  })
+}
+
+// Sam corrects pair 3 behind the open form. If the form didn't watch all that the server checks,
+// its save would be refused with no way to go on.
+fn expect_stopped_until_read(mill: Survey, tab: BrowserTab, save: Str) {
+  tab.type("Reason", "It's far out")
+  mill.sam.send(Server.pairs.correct(mill.now(), PairId(3), reading(-53), "Typo"))
+  wait(3s)
+  version = mill.now().version
+  tab.click(save)
+  expect mill.now().version == version and tab.value("Reason") == "It's far out"
+  expect tab.texts(css(".newer .deed")) == ["Sam corrected pair #3 of “Brick”"]
+  tab.click("I've read this")
+  tab.click(save)
+  expect mill.now().version == version + 1
+}
+
+test "each of the lead's forms for a pair is stopped by a newer correction" with test_tabs {
+  play(() => {
+    mill = Survey()
+    (item, save) = each(
+      ("Correct", "Save correction"),
+      ("Set aside", "Set it aside"),
+      ("Count again", "Count it again"),
+      ("Move to another wall type", "Move it"),
+    )
+    if item == "Count again" {
+      mill.lena.send(Server.pairs.set_aside(mill.now(), PairId(3), "Odd"))
+    }
+
+    tab = mill.lena.open_tab(mill.page_of(brick))
+    tab.click("Actions for pair #3")
+    tab.click(item)
+    if item == "Correct" { tab.type("Far side, dBm", "-49") }
+    if save == "Move it" { tab.type("Move to", "Drywall") }
+    expect_stopped_until_read(mill, tab, save)
+    if item == "Correct" { expect mill.shown().losses == [10, 11.5, 9] }
+  })
+}
+
+test "a split is stopped by a newer correction, and keeps its ticks" with test_tabs {
+  play(() => {
+    mill = Survey()
+    tab = mill.lena.open_tab(mill.page_of(brick))
+    tab.click("Split off a wall")
+    tab.type("Name", "Chimney")
+    tab.click(css("input[value='3']"))
+    expect_stopped_until_read(mill, tab, "Split it off")
+    expect tab.texts(css("h1, .loss")) == ["Chimney", "13.0"]
   })
 }
