@@ -136,3 +136,21 @@ test "two people correct the same pair, and neither undoes the other" with test_
     expect tab.texts(css(".pairs td"))[..5] == ["#3", "Porch", "-40.0", "-53.0", "13.0"]
   })
 }
+
+test "each figure follows the last in its band, and credits whoever corrected its pairs"
+    with test_tabs {
+  play(() => {
+    mill = Survey()
+    mill.adopt(8)
+    mill.adopt(12)
+    mill.adopt(6, band: :ghz_2_4)
+    mill.measure(-70)
+    mill.lena.send(Server.pairs.correct(mill.now(), PairId(4), reading(-52), "Typo"))
+    mill.adopt(12)
+    tab = mill.sam.open_tab(mill.page_of(brick))
+    expect tab.texts(css(".revisions strong")) == ["12.0 dB again", "8.0 → 12.0 dB", "8.0 dB"]
+    tab.click("Rested on 4 pairs")
+    expect tab.texts(css(".basis tr:nth-child(4) td"))[4..]
+      == ["12.0", "Sam, Mar 1, 2027, as corrected by Lena", "Unchanged"]
+  })
+}
