@@ -20,7 +20,7 @@ What's recorded:
 - An adopted figure changes only when a lead adopts another, and gives a reason.
 - Each figure keeps the exact readings that it rested on, even if they're later corrected, set aside or moved.
 - Nothing is erased. A correction is a new entry, and the earlier value and its author stay.
-- Each entry bears the name of whoever made it, and the time when they did. The only exception is the made-up history that a sample building comes with, and such a building is always labelled as a sample.
+- Each entry bears the name of whoever made it, and the time when they did. The only exception is the made-up history that a sample building comes with, and such a building is labelled as a sample in the list, on its register and on its extract.
 - A past date shows the register as it stood then. Nothing that's done later alters it.
 - An edit made from an outdated view is refused. The person is shown the newer change, and what they typed stays.
 
@@ -38,3 +38,4 @@ What's recorded:
 - A past date means the end of that day in the reader's time zone. It goes by when entries were made, and not by when readings were taken.
 - Among the figures changed since a date, a wall that was split off later is compared with the wall that it was then part of.
 - A lead can load the sample buildings once. They then stay, as any building does.
+- A person's name is set when they're invited, and can't be changed once they've joined.
