@@ -23,7 +23,12 @@ pub view Shell(children: view()) in Layout {
   live me = await Server.account.me()
   live section = router.segments().first() else "buildings"
 
-  task live { await Server.follow_changes() }
+  // If this went on once the session had ended, it would repeat each refused query every 2 seconds.
+  task live {
+    run while not Server.session_ended
+
+    await Server.follow_changes()
+  }
 
   <div class="shell">
     <header>
