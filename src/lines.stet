@@ -11,7 +11,7 @@ pub data Line { stamp: Stamp, kind: Kind, deed: Text, differences: List<Differen
 // Returns a line for each entry that `is_wanted`, oldest first. That's given the register as it
 // stood before the entry.
 pub fn of(entries: [Entry], is_wanted: fn(Register, Entry) -> Bool) -> List<Line> {
-  var before = Register {}, found = List<Line>()
+  var before = Register(), found = List<Line>()
   for next in entries {
     if is_wanted(before, next) { found.push(describe(before, next)) }
     before.apply(next)

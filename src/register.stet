@@ -15,16 +15,22 @@ pub data Pair {
 
 pub data Figure { adoption: Adoption, stamp: Stamp }
 
-pub data Register {
-  version: Int = 0,  // the number of the last entry that's been applied
-  details: BuildingDetails = BuildingDetails { name: "Unnamed" },
-  walls: List<Wall> = [],      // in the order of their ids
-  pairs: List<Pair> = [],      // likewise
-  figures: List<Figure> = [],  // every one that was ever adopted, oldest first
+// Only `apply` changes one.
+pub type Register {
+  pub readonly version: Int = 0,  // the number of the last entry that's been applied
+  pub readonly details: BuildingDetails = BuildingDetails { name: "Unnamed" },
+  pub readonly walls: List<Wall> = [],
+  pub readonly pairs: List<Pair> = [],
+  pub readonly figures: List<Figure> = [],  // every one that was ever adopted, oldest first
 }
+  // An id always means the same wall or pair.
+  claim every i, wall in @walls { Int(wall.id) == i + 1 }
+  claim every i, pair in @pairs { Int(pair.id) == i + 1 }
+
+pub fn Register.new() -> Register { Register {} }
 
 pub fn Register.after(entries: [Entry]) -> Register {
-  var register = Register {}
+  var register = Register()
   for next in entries { register.apply(next) }
   register
 }
@@ -37,13 +43,64 @@ pub fn Register.apply(edit self, next: Entry) {
     else => @figures == old @figures
   }
 
-  // No pair is lost or credited to someone else, and only a correction of it alters its reading.
-  claim @pairs.size >= (old @pairs).size
-  claim every i in 0..(old @pairs).size {
-    is_corrected = next.change is :pair_corrected(id, _, _) and Int(id) == i + 1
-    @pairs[i].taken == (old @pairs)[i].taken
-      and (is_corrected or @pairs[i].reading == (old @pairs)[i].reading)
+  // A new pair counts, and is credited to the entry's author. No pair is ever lost.
+  claim match next.change {
+    :pair_added(wall, reading) => @pairs.size == (old @pairs).size + 1
+      and @pairs.last() == Pair { id: old @next_pair_id(), wall, reading, taken: next.stamp }
+    else => @pairs.size == (old @pairs).size
   }
+
+  claim every i, was in old @pairs { @pairs[i].taken == was.taken }
+
+  // Only a correction of a pair alters its reading, and it then bears the corrector's name.
+  claim every i, was in old @pairs {
+    (@pairs[i].reading, @pairs[i].corrected) == match next.change {
+      :pair_corrected(id, reading, _) if id == was.id => (reading, some(next.stamp))
+      else => (was.reading, was.corrected)
+    }
+  }
+
+  // Only setting a pair aside stops it counting, and only counting it again brings it back.
+  claim every i, was in old @pairs {
+    @pairs[i].aside_reason == match next.change {
+      :pair_set_aside(id, reason) if id == was.id => some(reason)
+      :pair_counted_again(id, _) if id == was.id => none
+      else => was.aside_reason
+    }
+  }
+
+  // Only a move or a split that names a pair puts it on another wall.
+  claim every i, was in old @pairs {
+    @pairs[i].wall == match next.change {
+      :pair_moved(id, to, _) if id == was.id => to
+      :wall_split(split) if split.pairs.has(was.id) => old @next_wall_id()
+      else => was.wall
+    }
+  }
+
+  // An addition or a split makes one wall type. None is ever lost.
+  claim match next.change {
+    :wall_added(details) => @walls == old @walls + [Wall { id: old @next_wall_id(), details }]
+    :wall_split(split) => @walls
+      == old @walls
+        + [Wall { id: old @next_wall_id(), details: split.details, split_from: split.source }]
+    else => @walls.size == (old @walls).size
+  }
+
+  // Only an edit of a wall type alters it, and the same goes for the building.
+  claim every i, was in old @walls {
+    @walls[i] == match next.change {
+      :wall_edited(id, details, _) if id == was.id => Wall { ..was, details }
+      else => was
+    }
+  }
+
+  claim @details == match next.change {
+    :building_added(details) | :building_edited(details, _) => details
+    else => old @details
+  }
+
+  claim @version == next.stamp.number
 
   @version = next.stamp.number
   match next.change {
@@ -85,6 +142,22 @@ pub fn Pair.counts(self) -> Bool { @aside_reason is none }
 
 // The pairs that make up a wall's spread, and that a new figure would rest on.
 pub fn Register.counted(self, wall: WallId, band: Band) -> List<Evidence> {
+  // These are just the pairs of that wall and band that aren't set aside, as they now read.
+  claim every pair in @pairs {
+    counts = pair.wall == wall and pair.reading.band == band and pair.aside_reason is none
+    counts == any evidence in result { evidence.pair == pair.id }
+  }
+
+  claim every evidence in result {
+    @pairs.get(Int(evidence.pair) - 1) is some(pair)
+      and evidence.reading == pair.reading
+      and evidence.taken == pair.taken
+      and evidence.corrected == pair.corrected
+  }
+
+  // None is there twice.
+  claim every i in 1..result.size { result[i - 1].pair < result[i].pair }
+
   @pairs.filter(pair => pair.is_for(wall, band) and pair.counts()).map(pair => Evidence {
     pair: pair.id,
     reading: pair.reading,
@@ -99,5 +172,9 @@ pub fn Figure.is_for(self, wall: WallId, band: Band) -> Bool {
 
 // The figure that's in force.
 pub fn Register.figure(self, wall: WallId, band: Band) -> read Figure? {
+  // It's the newest of those for that wall and band, and is none only if there are none.
+  claim result
+    == @figures.filter(it => it.adoption.wall == wall and it.adoption.band == band).last()
+
   @figures.last_where(figure => figure.is_for(wall, band))
 }

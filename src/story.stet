@@ -9,7 +9,7 @@ import ./register { Register }
 
 pub type Story {
   pub readonly entries: List<Entry> = [],
-  pub readonly register: Register = Register {},
+  pub readonly register: Register = Register(),
   today: time.Date,
   author: Text = "",
   clock: Moment = Moment.epoch(),
