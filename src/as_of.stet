@@ -1,5 +1,6 @@
 // Choosing a point in a register's past.
 import ./entry { Entry }
+import ./register { Register }
 
 // The page turns a date into the moment when it ends, since only the page knows the reader's zone.
 pub type AsOf = now | before(moment: Moment) | after_entry(number: Int)
@@ -7,6 +8,8 @@ pub type AsOf = now | before(moment: Moment) | after_entry(number: Int)
 // The entries that had been made by then.
 pub fn entries_by(entries: [Entry], point: AsOf) -> [Entry] {
   from entries
+
+  claim result.is_prefix_of(entries) and if point is :now { result == entries }
 
   match point {
     :now => entries
@@ -23,4 +26,39 @@ fn count_before(entries: [Entry], moment: Moment) -> Int {
   claim if result < entries.size { entries[result].stamp.at >= moment }
 
   entries.find_where(it => it.stamp.at >= moment) else entries.size
+}
+
+// ## The past doesn't change
+// In each of these, `entries[..made]` is an earlier state of the history, and the rest came later.
+
+// Nothing that's recorded from some moment on alters the register as it stood before that moment.
+// Nor does any later entry alter the register as it stood after an earlier one.
+pub proof fn the_past_stays(entries: [Entry], made: Size, point: AsOf) {
+  require made <= entries.size
+  require match point {
+    :now => false
+    :before(moment) => every i in made..entries.size { entries[i].stamp.at >= moment }
+    :after_entry(number) => number <= made
+  }
+
+  claim entries_by(entries, point) == entries_by(entries[..made], point)
+  claim if Register.after(entries_by(entries[..made], point)) returns stood {
+    if Register.after(entries_by(entries, point)) returns shown { shown == stood }
+  }
+}
+
+// Once an entry has been made since a moment, that's so even if the server's clock is set back.
+pub proof fn the_past_is_sealed(entries: [Entry], made: Size, moment: Moment) {
+  require made <= entries.size and any i in 0..made { entries[i].stamp.at >= moment }
+
+  claim entries_by(entries, :before(moment)) == entries_by(entries[..made], :before(moment))
+}
+
+// What's shown for a past moment is just what was shown as the present then.
+pub proof fn the_past_was_the_present(entries: [Entry], made: Size, moment: Moment) {
+  require made <= entries.size
+  require every i, next in entries { (next.stamp.at < moment) == (i < made) }
+
+  claim entries_by(entries, :before(moment)) == entries_by(entries[..made], :now)
+  claim entries_by(entries, :after_entry(made)) == entries_by(entries[..made], :now)
 }
