@@ -14,6 +14,12 @@ pub fn Spread.of(losses: [Db]) -> Spread? {
       and every loss in losses { spread.low <= loss <= spread.high }
   }
 
+  // At least half of the losses are on each side of the median.
+  claim if result is some(spread) {
+    losses.count(loss => loss <= spread.median) * 2 >= losses.size
+      and losses.count(loss => loss >= spread.median) * 2 >= losses.size
+  }
+
   if losses.is_empty() { return none }
   (sorted, count) = (losses.sorted(), losses.size)
   (lower, upper) = (sorted[(count - 1) / 2], sorted[count / 2])
