@@ -32,6 +32,7 @@ What's recorded:
 - A pair looks odd if its loss is negative, or over 5 dB from the median of three or more. It counts until the lead sets it aside.
 - A figure is marked for review while the levels of the pairs that count differ from those that it rested on. Adopting it again, even at the same value, clears that.
 - A view is outdated only if a newer entry touches what the edit relies on. A form's view dates from when it was opened, until the person says that they've read the newer changes.
+- The form for moving a pair shows newer changes to any wall type that it offers, but only those to the chosen one, or to the pair, stop its save.
 - A pair that's set aside can be corrected, and stays aside.
 - A split takes at least one pair with it. The old wall keeps its figures.
 - A new pair is refused as outdated only if its wall type has been edited or split meanwhile.

@@ -1,12 +1,13 @@
 // Who changed what, and why.
 import server/backend { User }
 import ./as_of { AsOf, entries_by }
+import ./entry { PairId }
 import ./lines { Line }
 import ./outdated
 import ./register { Register }
 import ./shifts { Shift }
 import ./state { State, Viewed }
-import ./subjects { Subject }
+import ./subjects { Intent }
 
 pub data History { building_name: Text, lines: List<Line> }
 
@@ -30,7 +31,11 @@ export query since(user: User, db: State, building: Text, point: AsOf) -> Since 
   }
 }
 
-// What has happened to these subjects since a view was shown.
-export query newer(user: User, db: State, viewed: Viewed, watched: List<Subject>) -> List<Line> {
-  outdated.newer_lines(db.entries_of(user, viewed.building), viewed.version, watched)
+// The entries since a view was shown that would stop this form's save.
+export query newer(user: User, db: State, viewed: Viewed, intent: Intent) -> List<Line> {
+  outdated.newer_lines(db.entries_of(user, viewed.building), viewed.version, intent)
+}
+
+export query of_pair(user: User, db: State, building: Text, pair: PairId) -> List<Line> {
+  outdated.newer_lines(db.entries_of(user, building), 0, :edit_pair(pair))
 }

@@ -3,13 +3,12 @@
 import calls
 import ./entry { Change, Entry }
 import ./lines { Line }
-import ./subjects { Subject }
+import ./subjects { Intent }
 
-// The entries after number `version` that touched any of `watched`, oldest first.
-pub fn newer_lines(entries: [Entry], version: Int, watched: [Subject]) -> List<Line> {
+// The entries after number `version` that outdate a form for this intent, oldest first.
+pub fn newer_lines(entries: [Entry], version: Int, intent: Intent) -> List<Line> {
   lines.of(entries, (before, next) => {
-    next.stamp.number > version
-      and subjects.touched_by(before, next.change).any(it => watched.has(it))
+    next.stamp.number > version and subjects.outdates(before, next.change, intent)
   })
 }
 
@@ -19,7 +18,7 @@ pub fn check_view(entries: [Entry], version: Int, change: Change) {
     fail calls.invalid("This page doesn't match the register. Reload it, and try again.")
   }
 
-  newer = newer_lines(entries, version, subjects.relied_on_by(change))
+  newer = newer_lines(entries, version, subjects.intent_of(change))
   newest = newer.last() else return
   fail calls.invalid(
     "Not saved. Since you opened this, {newest.stamp.author.name} has {newest.deed}."

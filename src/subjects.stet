@@ -5,13 +5,13 @@ import ../share/readings { Band }
 import ./entry { Change, PairId, WallId }
 import ./register { Register }
 
-pub type Subject =
+type Subject =
   | building
   | wall(id: WallId)                  // which walls the type stands for
   | figure(wall: WallId, band: Band)  // the figure, and the pairs in its band
   | pair(id: PairId)
 
-pub fn touched_by(before: Register, change: Change) -> List<Subject> {
+fn touched_by(before: Register, change: Change) -> List<Subject> {
   match change {
     :building_added(_) | :building_edited(_, _) => [:building]
     :wall_added(_) => [:wall(before.next_wall_id())]
@@ -30,19 +30,50 @@ pub fn touched_by(before: Register, change: Change) -> List<Subject> {
   }
 }
 
-// Each form on the page watches the same subjects, to show what has changed.
-pub fn relied_on_by(change: Change) -> List<Subject> {
+// What a form is for, which is known before anything is typed in it. Until it's saved, a move may
+// be to any of the walls that its form offers.
+pub type Intent =
+  | add_new  // a building or a wall type
+  | edit_building
+  | edit_wall(id: WallId)
+  | split_wall(source: WallId)
+  | add_pair(wall: WallId)
+  | edit_pair(id: PairId)
+  | move_pair(id: PairId, destinations: List<WallId>)
+  | adopt_figure(wall: WallId, band: Band)
+
+pub fn intent_of(change: Change) -> Intent {
   match change {
-    :building_added(_) | :wall_added(_) => []
-    :building_edited(_, _) => [:building]
-    :wall_edited(id, _, _) => [:wall(id)]
-    :wall_split(split) =>
-      [Subject.wall(split.source)] + Band.all.map(band => Subject.figure(split.source, band))
-    :pair_added(wall, _) => [:wall(wall)]
-    :pair_corrected(id, _, _) | :pair_set_aside(id, _) | :pair_counted_again(id, _) => [:pair(id)]
-    :pair_moved(id, to, _) => [:pair(id), :wall(to)]
-    :figure_adopted(adoption) => [:wall(adoption.wall), :figure(adoption.wall, adoption.band)]
+    :building_added(_) | :wall_added(_) => :add_new
+    :building_edited(_, _) => :edit_building
+    :wall_edited(id, _, _) => :edit_wall(id)
+    :wall_split(split) => :split_wall(split.source)
+    :pair_added(wall, _) => :add_pair(wall)
+    :pair_corrected(id, _, _) | :pair_set_aside(id, _) | :pair_counted_again(id, _) =>
+      :edit_pair(id)
+    :pair_moved(id, to, _) => :move_pair(id, [to])
+    :figure_adopted(adoption) => :adopt_figure(adoption.wall, adoption.band)
   }
+}
+
+// This one list decides both which newer changes a form shows, and which stop its save.
+fn relied_on_by(intent: Intent) -> List<Subject> {
+  match intent {
+    :add_new => []
+    :edit_building => [:building]
+    :edit_wall(id) | :add_pair(id) => [:wall(id)]
+    :split_wall(source) =>
+      [Subject.wall(source)] + Band.all.map(band => Subject.figure(source, band))
+    :edit_pair(id) => [:pair(id)]
+    :move_pair(id, destinations) => [Subject.pair(id)] + destinations.map(to => Subject.wall(to))
+    :adopt_figure(wall, band) => [:wall(wall), :figure(wall, band)]
+  }
+}
+
+// Whether making this change outdates a form that's open for that intent.
+pub fn outdates(before: Register, change: Change, intent: Intent) -> Bool {
+  relied_on = relied_on_by(intent)
+  touched_by(before, change).any(it => relied_on.has(it))
 }
 
 fn of_pair(before: Register, id: PairId) -> List<Subject> {

@@ -6,8 +6,6 @@ import widgets/menus
 import ../../src/history
 import ../../src/pairs
 import ../../src/register { Pair }
-import ../../src/state { Viewed }
-import ../../src/subjects { Subject }
 import ../../src/walls { ListedPair, Sheet }
 import ./forms { Buttons, FormDialog, ReasonField }
 import ./line_views { Timeline }
@@ -63,7 +61,7 @@ view CorrectDialog(sheet: Sheet, pair: Pair, on.close) {
     >
       <ReadingFields reading={edit @draft}/>
       <ReasonField hint="The earlier values stay in the history, beside this."/>
-      <NewerChanges viewed={edit @viewed} watched={[:pair(pair.id)]}/>
+      <NewerChanges viewed={edit @viewed} intent={:edit_pair(pair.id)}/>
       <Buttons label="Save correction" on.cancel={on.close()}/>
     </form>
   </FormDialog>
@@ -85,7 +83,7 @@ view SetAsideDialog(sheet: Sheet, pair: Pair, on.close) {
         "{in_brief(pair)} It will stay in the list, but won't count in the spread or a new figure."
       </p>
       <ReasonField hint="What was odd about it?"/>
-      <NewerChanges viewed={edit @viewed} watched={[:pair(pair.id)]}/>
+      <NewerChanges viewed={edit @viewed} intent={:edit_pair(pair.id)}/>
       <Buttons label="Set it aside" on.cancel={on.close()}/>
     </form>
   </FormDialog>
@@ -105,7 +103,7 @@ view CountAgainDialog(sheet: Sheet, pair: Pair, on.close) {
     >
       <p>{in_brief(pair)}</p>
       <ReasonField hint="Why should it count after all?"/>
-      <NewerChanges viewed={edit @viewed} watched={[:pair(pair.id)]}/>
+      <NewerChanges viewed={edit @viewed} intent={:edit_pair(pair.id)}/>
       <Buttons label="Count it again" on.cancel={on.close()}/>
     </form>
   </FormDialog>
@@ -113,7 +111,7 @@ view CountAgainDialog(sheet: Sheet, pair: Pair, on.close) {
 
 view MoveDialog(sheet: Sheet, pair: Pair, on.close) {
   var viewed = sheet.viewed
-  live destinations = sheet.other_walls.map(wall => Subject.wall(wall.id))
+  live destinations = sheet.other_walls.map(wall => wall.id)
 
   <FormDialog title="Move pair #{pair.id}" on.close={on.close()}>
     // allow(unchecked-edit): The server refuses the save if `viewed` is outdated.
@@ -133,15 +131,14 @@ view MoveDialog(sheet: Sheet, pair: Pair, on.close) {
         </select>
       </label>
       <ReasonField hint="Why does it belong there?"/>
-      <NewerChanges viewed={edit @viewed} watched={@destinations + [:pair(pair.id)]}/>
+      <NewerChanges viewed={edit @viewed} intent={:move_pair(pair.id, @destinations)}/>
       <Buttons label="Move it" on.cancel={on.close()}/>
     </form>
   </FormDialog>
 }
 
 view HistoryDialog(sheet: Sheet, pair: Pair, on.close) {
-  live from_start = Viewed { building: sheet.viewed.building, version: 0 }
-  live lines = Server.history.newer(@from_start, [:pair(pair.id)])
+  live lines = Server.history.of_pair(sheet.viewed.building, pair.id)
 
   <dialog.Dialog aria-label="History of pair #{pair.id}" class="form-dialog" on.close={on.close()}>
     <div class="stack">

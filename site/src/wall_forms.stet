@@ -1,11 +1,9 @@
 // The forms for wall types.
 import editing { Draft }
 import router
-import ../../share/readings { Band }
 import ../../src/entry { WallDetails }
 import ../../src/register { Pair }
 import ../../src/state { Viewed }
-import ../../src/subjects { Subject }
 import ../../src/walls { Sheet }
 import ./forms { Buttons, FormDialog, ReasonField }
 import ./layout { Field }
@@ -46,7 +44,7 @@ pub view EditWallDialog(sheet: Sheet, on.close) {
     >
       <WallFields details={edit @draft}/>
       <ReasonField hint="The earlier details stay in the history, beside this."/>
-      <NewerChanges viewed={edit @viewed} watched={[:wall(sheet.wall.id)]}/>
+      <NewerChanges viewed={edit @viewed} intent={:edit_wall(sheet.wall.id)}/>
       <Buttons label="Save" on.cancel={on.close()}/>
     </form>
   </FormDialog>
@@ -57,7 +55,6 @@ pub view SplitDialog(sheet: Sheet, on.close) {
   var viewed = sheet.viewed
   var draft = Draft<WallDetails>.blank()
   live source = sheet.wall.id
-  live watched = Band.all.map(band => Subject.figure(@source, band)) + [:wall(@source)]
 
   <FormDialog title="Split a wall off from {sheet.wall.details.name}" on.close={on.close()}>
     <form
@@ -76,7 +73,7 @@ pub view SplitDialog(sheet: Sheet, on.close) {
         </div>
       </fieldset>
       <ReasonField hint="How did it prove different?"/>
-      <NewerChanges viewed={edit @viewed} watched={@watched}/>
+      <NewerChanges viewed={edit @viewed} intent={:split_wall(@source)}/>
       <Buttons label="Split it off" on.cancel={on.close()}/>
     </form>
   </FormDialog>

@@ -1,0 +1,135 @@
+// Tries each form on the page against each kind of change that can be made behind it.
+import test_tabs { BrowserTab, css }
+import server/scenarios { wait }
+import ./entry { BuildingDetails, PairId, WallDetails, WallId }
+import ./main { play }
+import ./survey { Survey, brick, drywall, reading }
+import ./buildings
+import ./pairs
+import ./walls
+import ./history
+
+with scenarios
+
+// Each form is about the building, the brick, its figure at 5 GHz or its pair 3. The move is to the
+// drywall.
+table Form      | opener: Str                 | saver: Str {
+  edit_building | "Edit"                      | "Save"
+  edit_wall     | "Edit"                      | "Save"
+  split         | "Split off a wall"          | "Split it off"
+  add_pair      | "Add readings"              | "Save pair"
+  correct       | "Correct"                   | "Save correction"
+  set_aside     | "Set aside"                 | "Set it aside"
+  count_again   | "Count again"               | "Count it again"
+  move          | "Move to another wall type" | "Move it"
+  adopt         | "Adopt a figure"            | "Adopt"
+}
+
+type Meanwhile =
+  | building_edited
+  | brick_edited
+  | brick_split
+  | drywall_edited
+  | drywall_split
+  | drywall_measured
+  | other_band_measured
+  | figure_adopted
+  | other_pair_set_aside
+  | pair_corrected
+  | pair_moved
+
+table stopped_by(change: Meanwhile) -> List<Form> {
+  :building_edited                         => [:edit_building]
+  :brick_edited or :brick_split            => [:edit_wall, :split, :add_pair, :adopt]
+  :drywall_edited or :drywall_split        => [:move]
+  :drywall_measured                        => []
+  :other_band_measured                     => [:split]
+  :figure_adopted or :other_pair_set_aside => [:split, :adopt]
+  :pair_corrected or :pair_moved           => [:split, :correct, :set_aside, :count_again, :move, :adopt]
+}
+
+const glass = WallId(3)
+
+fn filled_in(mill: Survey, form: Form) -> BrowserTab {
+  mill.measure(-43, wall: drywall)
+  mill.sam.send(Server.walls.add(mill.now(), WallDetails { name: "Glass" }))
+  if form is :count_again {
+    mill.lena.send(Server.pairs.set_aside(mill.now(), PairId(3), "Odd"))
+  }
+
+  tab = mill.lena.open_tab(
+    if form is :edit_building { "/buildings/{mill.building}" } else { mill.page_of(brick) }
+  )
+  if form is :correct | :set_aside | :count_again | :move { tab.click("Actions for pair #3") }
+  tab.click(form.opener)
+  for (label, text) in typing(form) { tab.type(label, text) }
+  if form is :split { tab.click(css("input[value='2']")) }
+  if form is :move { tab.type("Move to", "Drywall") }
+  tab
+}
+
+table typing(form: Form) -> List<(Text, Text)> {
+  :edit_building or :edit_wall or :split => [("Name", "Mine"), ("Reason", "My reason")]
+  :add_pair                              => [("Where", "Porch"), ("Near side, dBm", "-40"), ("Far side, dBm", "-51")]
+  :correct                               => [("Where", "Porch"), ("Reason", "My reason")]
+  :set_aside or :count_again or :move    => [("Reason", "My reason")]
+  :adopt                                 => [("Loss, dB", "13"), ("Reason", "My reason")]
+}
+
+fn make(mill: Survey, change: Meanwhile) {
+  (lena, now, details) = (copy mill.lena, mill.now(), WallDetails { name: "Theirs" })
+  match change {
+    :building_edited =>
+      lena.send(Server.buildings.update(now, BuildingDetails { name: "Theirs" }, "Why"))
+    :brick_edited => lena.send(Server.walls.update(now, brick, details, "Why"))
+    :brick_split => _ = lena.send(Server.walls.split(now, brick, details, [1], "Why"))
+    :drywall_edited => lena.send(Server.walls.update(now, drywall, details, "Why"))
+    :drywall_split => _ = lena.send(Server.walls.split(now, drywall, details, [4], "Why"))
+    :drywall_measured => mill.measure(-44, wall: drywall)
+    :other_band_measured => mill.measure(-55, band: :ghz_6)
+    :figure_adopted => mill.adopt(11)
+    :other_pair_set_aside => lena.send(Server.pairs.set_aside(now, PairId(1), "Why"))
+    :pair_corrected => lena.send(Server.pairs.correct(now, PairId(3), reading(-53), "Why"))
+    :pair_moved => lena.send(Server.pairs.move(now, PairId(3), glass, "Why"))
+  }
+}
+
+// A form that's stopped has to show why, keep its typing, and save once that has been read. Any
+// other has to save at once.
+fn try_against_each_change(form: Form) {
+  play(() => {
+    (mill, change) = (Survey(), each(Meanwhile.all))
+    tab = filled_in(mill, form)
+    make(mill, change)
+    theirs = mill.lena.send(Server.history.whole(mill.building)).lines.last() else never
+    wait(3s)
+    if stopped_by(change).has(form) {
+      tab.click(form.saver)
+      expect mill.now().version == theirs.stamp.number
+      expect tab.has_text(css("dialog"), "Not saved.")
+      expect tab.texts(css(".newer .deed")) == ["{theirs.stamp.author.name} {theirs.deed}"]
+      tab.click("I've read this")
+    }
+
+    // A move also shows what has happened to the other walls that it offers, such as a new one.
+    expect tab.count(css(".newer")) == if form is :move and change is :brick_split { 1 } else { 0 }
+    for (label, text) in typing(form) { expect tab.value(label) == text }
+    tab.click(form.saver)
+    expect mill.now().version == theirs.stamp.number + 1
+  })
+}
+
+test "the forms for a building and a wall show just the changes that stop them" with test_tabs {
+  set_time_limit(5m)
+  try_against_each_change(each(:edit_building, :edit_wall, :split))
+}
+
+test "the forms for a new pair and a figure show just the changes that stop them" with test_tabs {
+  set_time_limit(5m)
+  try_against_each_change(each(:add_pair, :adopt))
+}
+
+test "the forms for a saved pair show the changes that stop them" with test_tabs {
+  set_time_limit(5m)
+  try_against_each_change(each(:correct, :set_aside, :count_again, :move))
+}
