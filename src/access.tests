@@ -67,7 +67,7 @@ const only_for_the_team =
 const only_for_leads = """
   /_calls/people/* /_calls/samples/* /_calls/figures/* /_calls/buildings/* /_calls/walls/*
   /_calls/pairs/* except /_calls/buildings/list /_calls/buildings/overview /_calls/walls/sheet
-  /_calls/walls/add /_calls/pairs/add /_calls/pairs/correct
+  /_calls/walls/add /_calls/pairs/add /_calls/pairs/correct /_calls/pairs/current
   """
 
 // This is called for each of two users, on one server.

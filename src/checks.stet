@@ -52,7 +52,7 @@ pub fn check_wall(current: Register, id: WallId) {
   if not current.has_wall(id) { fail calls.not_found("This building has no such wall type.") }
 }
 
-fn existing_pair(current: Register, id: PairId) -> Pair {
+pub fn existing_pair(current: Register, id: PairId) -> Pair {
   if not current.has_pair(id) { fail calls.not_found("This building has no such pair.") }
   current.pair(id)
 }

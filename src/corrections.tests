@@ -4,7 +4,7 @@ import ../share/readings { Reading }
 import ./entry { PairId }
 import ./main { play }
 import ./pairs
-import ./survey { Survey, brick, reading }
+import ./survey { Survey, brick, drywall, reading }
 
 with scenarios
 
@@ -152,5 +152,30 @@ test "each figure follows the last in its band, and credits whoever corrected it
     tab.click("Rested on 4 pairs")
     expect tab.texts(css(".basis tr:nth-child(4) td"))[4..]
       == ["12.0", "Sam, Mar 1, 2027, as corrected by Lena", "Unchanged"]
+  })
+}
+
+test "a correction doesn't undo another that's made as the pair leaves the wall" with test_tabs {
+  play(() => {
+    mill = Survey()
+    tab = mill.sam.open_tab(mill.page_of(brick))
+    tab.click("Actions for pair #3")
+    tab.click("Correct")
+    tab.type("Where", "Porch")
+    tab.type("Reason", "Wrong room")
+    for is_move in each([true, false], [false, true]) {
+      if is_move {
+        mill.lena.send(Server.pairs.move(mill.now(), PairId(3), drywall, "Wrong wall"))
+      } else {
+        mill.lena.send(Server.pairs.correct(mill.now(), PairId(3), reading(-43), "Typo"))
+      }
+
+      wait(3s)
+    }
+
+    tab.click("I've read this")
+    expect tab.value("Where") == "Porch"
+    tab.click("Save correction")
+    expect mill.now().version == 9 and mill.shown(wall: drywall).losses == [3]
   })
 }

@@ -1,8 +1,15 @@
 // What people do with pairs of readings.
-import server/backend { Tx }
+import server/backend { Tx, User }
 import ../share/readings { Reading }
+import ./checks
 import ./entry { PairId, Reason, WallId }
+import ./register { Pair, Register }
 import ./state { State, Viewed }
+
+// A pair as it now stands, whichever wall it's on.
+export query current(user: User, db: State, building: Text, pair: PairId) -> Pair {
+  checks.existing_pair(Register.after(db.entries_of(user, building)), pair)
+}
 
 export mutation add(edit db: State, edit tx: Tx, viewed: Viewed, wall: WallId, reading: Reading) {
   db.record(tx, viewed, :pair_added(wall, reading))

@@ -34,13 +34,18 @@ pub view PairMenu(sheet: Sheet, listed: ListedPair, on.choose: PairAction) {
   </menus.Menu>
 }
 
-pub view PairDialog(sheet: Sheet, pair: Pair, chosen: PairAction, on.close) {
+pub view PairDialog(sheet: Sheet, as_opened: Pair, chosen: PairAction, on.close) {
+  // The sheet loses a pair that leaves its wall, and a correction has to start from the latest
+  // values.
+  live latest = Server.pairs.current(sheet.viewed.building, as_opened.id)
+  live pair = @latest else as_opened
+
   match chosen {
-    :correct => <CorrectDialog sheet={sheet} pair={pair} on.close={on.close()}/>
-    :set_aside => <SetAsideDialog sheet={sheet} pair={pair} on.close={on.close()}/>
-    :count_again => <CountAgainDialog sheet={sheet} pair={pair} on.close={on.close()}/>
-    :move => <MoveDialog sheet={sheet} pair={pair} on.close={on.close()}/>
-    :show_history => <HistoryDialog sheet={sheet} pair={pair} on.close={on.close()}/>
+    :correct => <CorrectDialog sheet={sheet} pair={@pair} on.close={on.close()}/>
+    :set_aside => <SetAsideDialog sheet={sheet} pair={@pair} on.close={on.close()}/>
+    :count_again => <CountAgainDialog sheet={sheet} pair={@pair} on.close={on.close()}/>
+    :move => <MoveDialog sheet={sheet} pair={@pair} on.close={on.close()}/>
+    :show_history => <HistoryDialog sheet={sheet} pair={@pair} on.close={on.close()}/>
   }
 }
 

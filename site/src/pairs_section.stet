@@ -84,8 +84,7 @@ pub view PairsSection(sheet: Sheet, band: Band) {
   </section>
   if @opened is some((chosen, as_opened)) {
     // The dialog and its typing stay, even if someone takes the pair off this wall meanwhile.
-    pair = sheet.pairs.first_where(it => it.pair.id == as_opened.id)?.pair else as_opened
-    <PairDialog sheet={sheet} pair={pair} chosen={chosen} on.close={@opened = none}/>
+    <PairDialog sheet={sheet} as_opened={as_opened} chosen={chosen} on.close={@opened = none}/>
   }
 }
 
