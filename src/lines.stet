@@ -20,7 +20,9 @@ pub fn of(entries: [Entry], is_wanted: fn(Register, Entry) -> Bool) -> List<Line
   found
 }
 
-fn describe(before: Register, next: Entry) -> Line {
+pub fn describe(before: Register, next: Entry) -> Line {
+  claim result.stamp == next.stamp
+
   Line {
     stamp: next.stamp,
     kind: kind_of(next.change),

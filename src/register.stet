@@ -30,9 +30,31 @@ pub type Register {
 pub fn Register.new() -> Register { Register {} }
 
 pub fn Register.after(entries: [Entry]) -> Register {
+  claim stage(entries, entries.size) == result
+
   var register = Register()
-  for next in entries { register.apply(next) }
+  for at, next in entries {
+    invariant stage(entries, at) == register
+
+    register.apply(next)
+  }
+
   register
+}
+
+// This is `apply` in the form that a claim can call. To a proof, it's none if `apply` panics.
+pub fn Register.followed_by(self, next: Entry) -> Register? {
+  var later = copy self
+  later.apply(next)
+  later
+}
+
+// The register after the first `count` entries.
+pub spec fn stage(entries: [Entry], count: Int) -> Register? {
+  require 0 <= count <= entries.size
+
+  if count == 0 { return Register {} }
+  (try stage(entries, count - 1)).followed_by(entries[count - 1])
 }
 
 // The entry has to have passed `checks.check_fits`, as every saved one has.

@@ -5,13 +5,24 @@ import ../share/readings { Band }
 import ./entry { Change, PairId, WallId }
 import ./register { Register }
 
-type Subject =
+pub type Subject =
   | building
   | wall(id: WallId)                  // which walls the type stands for
   | figure(wall: WallId, band: Band)  // the figure, and the pairs in its band
   | pair(id: PairId)
 
-fn touched_by(before: Register, change: Change) -> List<Subject> {
+pub fn touched_by(before: Register, change: Change) -> List<Subject> {
+  // A split touches each of its pairs, and their bands on both walls.
+  claim if change is :wall_split(split) {
+    every pair in before.pairs {
+      if split.pairs.has(pair.id) {
+        result.has(:pair(pair.id))
+          and result.has(:figure(pair.wall, pair.reading.band))
+          and result.has(:figure(before.next_wall_id(), pair.reading.band))
+      }
+    }
+  }
+
   match change {
     :building_added(_) | :building_edited(_, _) => [:building]
     :wall_added(_) => [:wall(before.next_wall_id())]
@@ -57,7 +68,7 @@ pub fn intent_of(change: Change) -> Intent {
 }
 
 // This one list decides both which newer changes a form shows, and which stop its save.
-fn relied_on_by(intent: Intent) -> List<Subject> {
+pub fn relied_on_by(intent: Intent) -> List<Subject> {
   match intent {
     :add_new => []
     :edit_building => [:building]
