@@ -23,6 +23,17 @@ pub data Viewed { building: Text, version: Int }
 
 // Every change to an existing building is made here.
 pub fn State.record(edit self, tx: Tx, viewed: Viewed, change: Change) {
+  // It saves just this change, and only if what that relies on has stayed as it was viewed.
+  claim State.append.calls.size == if succeeds { 1 } else { 0 }
+  claim before State.append(_, _, building, saved) {
+    building == viewed.building
+      and saved == change
+      and any State.history(_, read_from) returned entries {
+        read_from == building
+          and if are_numbered(entries) { has_stayed_as_seen(entries, viewed.version, change) }
+      }
+  }
+
   check_role(tx.role, change)
   entries = @history(viewed.building)
   outdated.check_view(entries, viewed.version, change)

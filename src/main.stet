@@ -11,9 +11,20 @@ import server/config
 import server/earlier_pages
 import server/http
 import server/saved_state
+import server/store
+import ./entry { Entry }
 import ./people
 import ./routes
-import ./state { database }
+import ./state { database, State }
+
+// No mutation adds to an existing building except through `record`, which refuses an outdated view.
+claim never uses State.append except [State.record, State.add_building]
+
+// Nor does any go round `append`, and insert an entry for itself.
+claim before store.Table<(Text, Int), Entry>.insert(_, _, _) inside State.append,
+    State.add_samples {
+  true
+}
 
 fn main() {
   system.private_file_modes()  // so that this machine's other users can't read what it saves

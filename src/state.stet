@@ -10,7 +10,7 @@ import server/store
 import ./as_of { AsOf }
 import ./checks
 import ./entry { Author, BuildingDetails, Change, Entry, Stamp }
-import ./outdated
+import ./outdated { are_numbered, has_stayed_as_seen }
 import ./register { Pair, Register }
 import ./roles { Role }
 
