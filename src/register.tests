@@ -2,6 +2,7 @@
 import ./checks
 import ./entry { Author, Change, Split }
 import ./outdated
+import ./subjects
 import ./survey { reading }
 
 // The ids are few, so that steps often meet.
@@ -16,6 +17,8 @@ type Step =
   | split(pair: Few)
   | rename(wall: Few)
   | adopt(wall: Few, band: Band)
+  | add_wall
+  | edit_building
 
 fn change_for(current: Register, step: Step) -> Change {
   details = WallDetails { name: "Wall {current.version}" }
@@ -35,6 +38,8 @@ fn change_for(current: Register, step: Step) -> Change {
       basis = current.counted(WallId(wall), band)
       :figure_adopted(Adoption { wall: WallId(wall), band, loss: 5, basis, reason: "Why" })
     }
+    :add_wall => :wall_added(details)
+    :edit_building => :building_edited(BuildingDetails { name: details.name }, "Why")
   }
 }
 
@@ -63,9 +68,9 @@ fn history_of(steps: [Step]) -> List<Entry> {
 
 test "no edit is accepted if what its author saw of its subject is no longer so" (
   earlier: List<Step>,
-  unseen: Step,
+  unseen: List<Step>,
 ) {
-  (seen, entries) = (Register.after(history_of(earlier)), history_of(earlier + [unseen]))
+  (seen, entries) = (Register.after(history_of(earlier)), history_of(earlier + unseen))
   current = Register.after(entries)
   for id in 1..=3 {
     if is_accepted(entries, seen, :correct(id, :ghz_6)) {
@@ -87,13 +92,84 @@ test "no edit is accepted if what its author saw of its subject is no longer so"
 
 test "whatever is done to a pair stops every other edit of it from the view before" (
   earlier: List<Step>,
-  unseen: Step,
+  unseen: List<Step>,
   id: Few,
 ) {
-  (seen, entries) = (Register.after(history_of(earlier)), history_of(earlier + [unseen]))
+  (seen, entries) = (Register.after(history_of(earlier)), history_of(earlier + unseen))
   if seen.pair(PairId(id)) == Register.after(entries).pair(PairId(id)) { return }
   edits: List<Step> = [:set_aside(id), :count_again(id), :move(id, 1), :split(id)]
   expect not edits.any(step => is_accepted(entries, seen, step))
+}
+
+// The parts of a register that someone goes by when they make a change.
+data Sight {
+  details: BuildingDetails? = none,
+  wall: (Wall?, Int) = (none, 0),
+  pairs: List<Pair> = [],
+  figures: List<Figure> = [],
+}
+
+fn Sight.new(shown: Register, change: Change) -> Sight {
+  match change {
+    :building_added(_) | :wall_added(_) => Sight {}
+    :building_edited(_, _) => Sight { details: shown.details }
+    :wall_edited(id, _, _) | :pair_added(id, _) => Sight { wall: with_split_count(shown, id) }
+    :wall_split(split) => Sight {
+      wall: with_split_count(shown, split.source),
+      pairs: shown.pairs.filter(it => it.wall == split.source),
+      figures: shown.figures.filter(it => it.adoption.wall == split.source),
+    }
+    :pair_corrected(id, _, _) | :pair_set_aside(id, _) | :pair_counted_again(id, _) => Sight {
+      pairs: [shown.pair(id)],
+    }
+    :pair_moved(id, to, _) => Sight { pairs: [shown.pair(id)], wall: with_split_count(shown, to) }
+    :figure_adopted(Adoption { wall, band, .. }) => Sight {
+      wall: with_split_count(shown, wall),
+      pairs: shown.pairs.filter(it => it.wall == wall and it.reading.band == band),
+      figures: shown.figures.filter(it => it.adoption.wall == wall and it.adoption.band == band),
+    }
+  }
+}
+
+fn with_split_count(shown: Register, id: WallId) -> (Wall?, Int) {
+  (shown.walls.first_where(it => it.id == id), shown.walls.count(it => it.split_from == id))
+}
+
+fn every_step() -> List<Step> {
+  var steps: List<Step> = [:add_wall, :edit_building]
+  few: List<Few> = [1, 2, 3]
+  for id in few {
+    steps += [:set_aside(id), :count_again(id), :split(id), :rename(id)]
+    for to in few { steps.push(:move(id, to)) }
+    for band in Band.all {
+      steps += [:add(id, band), :correct(id, band), :adopt(id, band)]
+    }
+  }
+
+  steps
+}
+
+type Steps = List<Step> where it.size <= 12
+
+test "each edit is stopped by, and is shown, just the entries that altered what it goes by" (
+  earlier: Steps,
+  unseen: Steps,
+) {
+  (seen, entries) = (Register.after(history_of(earlier)), history_of(earlier + unseen))
+  stages = List.filled_by(entries.size + 1, count => Register.after(entries[..count]))
+  for step in every_step() {
+    change = change_for(seen, step)
+    var altering = List<Int>()
+    for number in seen.version + 1..=entries.size {
+      if Sight(stages[number], change) != Sight(stages[number - 1], change) {
+        altering.push(number)
+      }
+    }
+
+    shown = outdated.newer_lines(entries, seen.version, subjects.intent_of(change))
+    expect shown.map(line => line.stamp.number) == altering
+    expect is_accepted(entries, seen, step) == altering.is_empty()
+  }
 }
 
 test "a view that's up to date is never refused" (steps: List<Step>, next: Step) {
