@@ -1,0 +1,303 @@
+// Compares the real server with a plain model of NOTES.md, while three people work from views of
+// various ages. The model keeps a whole copy of each version, and shares no code with the server.
+import server/scenarios { TestClient, kill, start, wait }
+import ../share/readings { Band, Db }
+import ./as_of { AsOf }
+import ./entry { BuildingDetails, PairId, WallDetails, WallId }
+import ./extract { Extract }
+import ./main { play }
+import ./people { invited }
+import ./register { Pair }
+import ./revisions { Revision }
+import ./state { Viewed }
+import ./summary { WallSummary }
+import ./survey { Survey, reading }
+import ./buildings
+import ./figures
+import ./history
+import ./pairs
+import ./walls
+
+table Person | title: Str {
+  lena       | "Lena"
+  sam        | "Sam"
+  cy         | "Cy"
+}
+
+// A number picks one of the walls or pairs in the person's view, counting round.
+type Pick = Int where 0 <= it <= 3
+
+type Deed =
+  | edit_building
+  | add_wall
+  | rename(wall: Pick)
+  | split(pair: Pick)
+  | add_pair(wall: Pick, band: Band)
+  | correct(pair: Pick, band: Band)
+  | set_aside(pair: Pick)
+  | count_again(pair: Pick)
+  | move(pair: Pick, to: Pick)
+  | adopt(wall: Pick, band: Band)
+
+// `lag` is how many entries behind their view is.
+data Attempt { who: Person, lag: Pick, deed: Deed }
+
+type Attempts = List<Attempt> where it.size <= 20
+
+// ## The model
+// Walls and pairs go by their positions here.
+
+data PlainWall { name: Text, split_count: Int = 0 }
+data PlainPair { wall: Int, band: Band, loss: Db, taker: Person, is_aside: Bool = false }
+data PlainFigure { wall: Int, band: Band, loss: Db, basis: List<Db> }
+
+data Model {
+  name: Text,
+  walls: List<PlainWall>,
+  pairs: List<PlainPair>,
+  figures: List<PlainFigure> = [],
+}
+
+// This is what `Survey()` leaves, which takes six entries.
+fn surveyed() -> Model {
+  losses: List<Db> = [10, 11.5, 19]
+  Model {
+    name: "Mill House",
+    walls: [PlainWall { name: "Brick" }, PlainWall { name: "Drywall" }],
+    pairs: losses.map(loss => PlainPair { wall: 0, band: :ghz_5, loss, taker: :sam }),
+  }
+}
+
+const first_version = 6
+
+fn Model.losses(self, wall: Int, band: Band, is_aside: Bool = false) -> List<Db> {
+  @pairs
+    .filter(it => it.wall == wall and it.band == band and it.is_aside == is_aside)
+    .map(it => it.loss)
+}
+
+// An attempt's deed, with what it picked from its view, and a name and a loss that are new.
+data Filled { deed: Deed, wall: Int, pair: Int, name: Text, loss: Db }
+
+fn Filled.new(deed: Deed, seen: Model, serial: Int) -> Filled {
+  pair = match deed {
+    :split(pick) | :correct(pick, _) | :set_aside(pick) | :count_again(pick) | :move(pick, _) =>
+      pick % seen.pairs.size
+    else => 0
+  }
+
+  wall = match deed {
+    :rename(pick) | :add_pair(pick, _) | :move(_, pick) | :adopt(pick, _) => pick % seen.walls.size
+    else => seen.pairs[pair].wall
+  }
+
+  Filled { deed, wall, pair, name: "Name {serial}", loss: Db(20 + serial) }
+}
+
+fn Model.apply(edit self, who: Person, form: Filled) {
+  Filled { deed, wall, pair, name, loss } = form
+  match deed {
+    :edit_building => @name = name
+    :add_wall => @walls.push(PlainWall { name })
+    :rename(_) => @walls[wall].name = name
+    :split(_) => {
+      @pairs[pair].wall = @walls.size
+      @walls[wall].split_count += 1
+      @walls.push(PlainWall { name })
+    }
+    :add_pair(_, band) => @pairs.push(PlainPair { wall, band, loss, taker: who })
+    :correct(_, band) => (@pairs[pair].band, @pairs[pair].loss) = (band, loss)
+    :set_aside(_) => @pairs[pair].is_aside = true
+    :count_again(_) => @pairs[pair].is_aside = false
+    :move(_, _) => @pairs[pair].wall = wall
+    :adopt(_, band) => @figures.push(PlainFigure { wall, band, loss, basis: @losses(wall, band) })
+  }
+}
+
+fn Model.in_band(self, wall: Int, band: Band) -> (List<PlainPair>, List<PlainFigure>) {
+  (
+    @pairs.filter(it => it.wall == wall and it.band == band),
+    @figures.filter(it => it.wall == wall and it.band == band),
+  )
+}
+
+fn looks_the_same(form: Filled, seen: Model, later: Model) -> Bool {
+  Filled { deed, wall, pair, .. } = form
+  same_wall = seen.walls[wall] == later.walls[wall]
+  same_pair = seen.pairs[pair] == later.pairs[pair]
+  same_bands = Band.all.filter(band => seen.in_band(wall, band) == later.in_band(wall, band))
+  match deed {
+    :edit_building => seen.name == later.name
+    :add_wall => true
+    :rename(_) | :add_pair(_, _) => same_wall
+    :split(_) => same_wall and same_bands == Band.all
+    :correct(_, _) | :set_aside(_) | :count_again(_) => same_pair
+    :move(_, _) => same_pair and same_wall
+    :adopt(_, band) => same_wall and same_bands.has(band)
+  }
+}
+
+type Refusal = forbidden | outdated | pointless
+
+// Every cause for refusing a form. `since` runs from the version that was seen to the latest.
+fn causes(who: Person, form: Filled, since: [Model]) -> List<Refusal> {
+  pair = since[since.size - 1].pairs[form.pair]
+  Refusal.all.filter(refusal => match refusal {
+    :forbidden => who is not :lena and match form.deed {
+      :add_wall | :add_pair(_, _) => false
+      :correct(_, _) => pair.taker != who
+      else => true
+    }
+    :outdated => since.any(later => not looks_the_same(form, since[0], later))
+    :pointless => match form.deed {
+      :set_aside(_) => pair.is_aside
+      :count_again(_) => not pair.is_aside
+      :move(_, _) => pair.wall == form.wall
+      else => false
+    }
+  })
+}
+
+// ## The server
+
+fn send(client: TestClient, viewed: Viewed, form: Filled) {
+  (wall, pair) = (WallId(form.wall + 1), PairId(form.pair + 1))
+  (details, far) = (WallDetails { name: form.name }, -40 - form.loss)
+  match form.deed {
+    :edit_building =>
+      client.send(Server.buildings.update(viewed, BuildingDetails { name: form.name }, "Why"))
+    :add_wall => client.send(Server.walls.add(viewed, details))
+    :rename(_) => client.send(Server.walls.update(viewed, wall, details, "Why"))
+    :split(_) => _ = client.send(Server.walls.split(viewed, wall, details, [pair], "Why"))
+    :add_pair(_, band) => client.send(Server.pairs.add(viewed, wall, reading(far, band: band)))
+    :correct(_, band) =>
+      client.send(Server.pairs.correct(viewed, pair, reading(far, band: band), "Why"))
+    :set_aside(_) => client.send(Server.pairs.set_aside(viewed, pair, "Why"))
+    :count_again(_) => client.send(Server.pairs.count_again(viewed, pair, "Why"))
+    :move(_, _) => client.send(Server.pairs.move(viewed, pair, wall, "Why"))
+    :adopt(_, band) => client.send(Server.figures.adopt(viewed, wall, band, form.loss, "Why"))
+  }
+}
+
+fn refusal_of(client: TestClient, viewed: Viewed, form: Filled) -> Refusal? {
+  send(client, viewed, form) catch e {
+    if e.kind is :forbidden { return :forbidden }
+    expect e.kind is :invalid
+    return if e.code == "outdated_view" { :outdated } else { :pointless }
+  }
+
+  none
+}
+
+// What the register, the walls' screens and the extract say at one point.
+data Screens {
+  name: Text,
+  walls: List<WallSummary>,
+  pairs: List<Pair>,
+  revisions: List<List<Revision>>,
+  extract: Extract,
+}
+
+fn Screens.new(mill: Survey, point: AsOf) -> Screens {
+  overview = mill.sam.send(Server.buildings.overview(mill.building, point))
+  sheets =
+    overview.walls.map(it => mill.sam.send(Server.walls.sheet(mill.building, it.wall.id, point)))
+  expect sheets.map(it => WallSummary { wall: it.wall, bands: it.bands }) == overview.walls
+  Screens {
+    name: overview.details.name,
+    walls: overview.walls,
+    pairs: sheets.flat_map(sheet => sheet.pairs.map(it => it.pair)).sorted_by(it => it.id),
+    revisions: sheets.map(it => it.revisions),
+    extract: mill.sam.send(Server.extract.grounds(mill.building, point)),
+  }
+}
+
+fn expect_to_match(shown: Screens, model: Model) {
+  expect shown.name == model.name
+  expect shown.walls.map(it => Text(it.wall.details.name)) == model.walls.map(it => it.name)
+  expect shown.pairs.map(it => it.taken.author.name) == model.pairs.map(it => Text(it.taker.title))
+  for wall, summary in shown.walls {
+    for band in Band.all {
+      (cell, adopted) = (summary.bands[Int(band)], model.in_band(wall, band).1)
+      expect cell.losses == model.losses(wall, band)
+      expect cell.aside_losses == model.losses(wall, band, is_aside: true)
+      expect cell.adopted?.loss == adopted.last()?.loss
+      expect (cell.status is :readings_changed)
+        == (adopted.last() is some(it) and it.basis != cell.losses)
+      listed = shown.revisions[wall].filter(it => it.band == band)
+      expect listed.map(it => (it.adopted.loss, it.basis.map(pair => pair.evidence.reading.loss())))
+        == adopted.map(it => (it.loss, it.basis))
+    }
+  }
+}
+
+// Returns how each attempt was refused, if it was.
+fn compare(attempts: [Attempt]) -> List<Refusal?> {
+  mill = Survey()
+  clients = [copy mill.lena, copy mill.sam, invited("Cy").0]
+  var models: List<Model> = [surveyed()], shown: List<Screens> = [Screens(mill, :now)]
+  var authors = List<Text>(), refusals = List<Refusal?>()
+  for serial, Attempt { who, lag, deed } in attempts {
+    wait(1s)
+    seen = max(0, models.size - 1 - lag)
+    form = Filled(deed, models[seen], serial)
+    expected = causes(who, form, models[seen..])
+    viewed = Viewed { building: mill.building, version: first_version + seen }
+    refusal = refusal_of(clients[Int(who)], viewed, form)
+    refusals.push(refusal)
+    now = Screens(mill, :now)
+    if refusal is some(cause) {
+      expect expected.has(cause) and now == shown.last()
+      continue
+    }
+
+    expect expected == []
+    var next = copy models[models.size - 1]
+    next.apply(who, form)
+    expect_to_match(now, next)
+    models.push(next)
+    shown.push(now)
+    authors.push(who.title)
+  }
+
+  kill()
+  start([])
+  expect_the_past_to_stand(mill, shown, authors)
+  refusals
+}
+
+// Each version still looks as it did when it was the latest, and is followed by all the later
+// entries.
+fn expect_the_past_to_stand(mill: Survey, shown: [Screens], authors: [Text]) {
+  for i, then in shown {
+    last_entry = then.extract.last_entry else never
+    for point in [AsOf.after_entry(first_version + i), :before(last_entry.at + 1ms)] {
+      expect Screens(mill, point) == then
+      since = mill.sam.send(Server.history.since(mill.building, point))
+      expect since.lines.map(it => it.stamp.author.name) == authors[i..]
+    }
+  }
+}
+
+test "the server accepts, refuses and shows what the model does" (attempts: Attempts)
+    with scenarios {
+  set_time_limit(5m)
+  play(() => { _ = compare(attempts) })
+}
+
+// Generated attempts might all be refused, or none, so this makes sure of both.
+test "each edit is accepted from the latest view, and is then outdated from the one before"
+    with scenarios {
+  deeds: List<Deed> = [
+    :edit_building, :rename(0), :adopt(0, :ghz_5), :set_aside(1), :correct(1, :ghz_6),
+    :count_again(1), :move(0, 1), :split(2),
+  ]
+
+  play(() => {
+    twice = deeds.flat_map(deed => [
+      Attempt { who: :lena, lag: 0, deed },
+      Attempt { who: :lena, lag: 1, deed },
+    ])
+    expect compare(twice) == deeds.flat_map(_ => [none, some(Refusal.outdated)])
+  })
+}
