@@ -1,11 +1,45 @@
 // Whether a change makes sense in a register, whoever makes it.
 import calls
 import unicode
-import ./entry { Change, PairId, Split, WallId }
+import ./entry { Change, PairId, Split, WallDetails, WallId }
 import ./register { Pair, Register }
+
+spec fn names_what_exists(current: Register, change: Change) -> Bool {
+  (walls, pairs) = (current.walls.size, current.pairs.size)
+  match change {
+    :building_added(_) | :building_edited(_, _) | :wall_added(_) => true
+    :wall_edited(wall, _, _) | :pair_added(wall, _) => Int(wall) <= walls
+    :wall_split(split) => not split.pairs.is_empty()
+      and every id in split.pairs { current.pairs.get(Int(id) - 1)?.wall == split.source }
+    :pair_corrected(id, _, _) | :pair_set_aside(id, _) | :pair_counted_again(id, _) =>
+      Int(id) <= pairs
+    :pair_moved(id, to, _) => Int(id) <= pairs and Int(to) <= walls
+    :figure_adopted(adoption) => Int(adoption.wall) <= walls
+  }
+}
+
+spec fn are_alike(one: WallDetails, other: WallDetails) -> Bool {
+  unicode.name_key(one.name) == unicode.name_key(other.name)
+}
 
 // Fails with words for the person if the change can't be made.
 pub fn check_fits(current: Register, change: Change) {
+  // An entry can't be erased, so one that named a missing wall or pair would spoil its building for
+  // good.
+  claim if succeeds { names_what_exists(current, change) }
+
+  // No wall type is given another's name.
+  claim if succeeds {
+    every other in current.walls {
+      match change {
+        :wall_added(details) => not are_alike(other.details, details)
+        :wall_split(split) => not are_alike(other.details, split.details)
+        :wall_edited(id, details, _) => other.id == id or not are_alike(other.details, details)
+        else => true
+      }
+    }
+  }
+
   match change {
     :building_added(_) => if current.version > 0 {
       fail calls.invalid("This building has already been added.")

@@ -46,5 +46,7 @@ test "a wall type can't be given another's name" {
     mill = Survey()
     renaming = Server.walls.update(mill.now(), brick, WallDetails { name: "drywall" }, "Oops")
     expect mill.lena.send(renaming) fails e and e.field == "name"
+    splitting = Server.walls.split(mill.now(), brick, WallDetails { name: "brick" }, [3], "Oops")
+    expect mill.lena.send(splitting) fails e and e.field == "name"
   })
 }
