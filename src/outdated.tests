@@ -8,6 +8,7 @@ import ./state { Viewed }
 import ./survey { Survey, brick, drywall, reading }
 import ./entry { PairId }
 import ./figures
+import ./walls
 
 with scenarios
 
@@ -65,6 +66,30 @@ test "of two leads who adopt at the same moment, exactly one succeeds" {
 
       winners = [0, 1].filter(i => replies[i].status() == 200)
       expect winners.size == 1 and mill.shown().adopted?.reason == "Lead {winners[0]}"
+    })
+  })
+}
+
+test "a figure that races a correction is refused, or else rests on what the lead saw" {
+  play(() => {
+    mill = Survey()
+    viewed = mill.now()
+    requests = [
+      mill.lena.new_call(Server.figures.adopt(viewed, brick, :ghz_5, 11, "The median")),
+      mill.sam.new_call(Server.pairs.correct(viewed, PairId(3), reading(-53), "Typo")),
+    ]
+
+    first = each(0, 1)
+    simulate(only: [], () => {
+      statuses = tasks.map_index(2, i => requests[(first + i) % 2].send().status())
+      sheet = mill.sam.send(Server.walls.sheet(mill.building, brick, :now))
+      expect mill.shown().losses == [10, 11.5, 13]
+      if sheet.revisions is [figure] {
+        expect statuses[first] == 200 and figure.adopted.stamp.number == viewed.version + 1
+        expect figure.basis.map(it => it.evidence.reading.loss()) == [10, 11.5, 19]
+      } else {
+        expect statuses[first] == 400
+      }
     })
   })
 }

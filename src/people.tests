@@ -1,6 +1,6 @@
 import test_tabs { open_tab }
 import server/scenarios { TestClient, anonymous, checkpoint }
-import ./account { mailed_code, signed_in }
+import ./account { Me, mailed_code, signed_in }
 import ./main { play }
 import ./people
 import ./reset
@@ -53,5 +53,16 @@ test "a lead can disable another, even the first, but not themselves" with scena
     ann.send(Server.people.set_disabled(id_of(ann, "Lena"), true))
     expect first.send(Server.people.list()) fails e and e.kind is :signed_out
     expect ann.send(Server.people.set_disabled(ann_id, true)) fails e and e.kind is :forbidden
+  })
+}
+
+test "a lead can't rename or remove someone who has joined, by way of an invitation"
+    with scenarios {
+  play(() => {
+    ((sam, id), lena) = (invited("Sam"), signed_in("Lena"))
+    expect lena.send(Server.people.invite("Max", "Sam@example.com", :lead)) fails e
+      and e.code == "taken"
+    expect lena.send(Server.people.withdraw(id)) fails e and e.code == "in_use"
+    expect sam.send(Server.account.me()) == Me { name: "Sam", is_lead: false }
   })
 }

@@ -3,6 +3,8 @@ import server/scenarios
 import ./account { signed_in }
 import ./main { play }
 import ./people { invited }
+import ./survey { Survey }
+import ./buildings
 
 with scenarios
 
@@ -37,5 +39,20 @@ test "only a lead loads the samples, and only once" with test_tabs {
     )
     tab.click("Harbour House")
     expect tab.is_visible("Sample")
+  })
+}
+
+test "a sample's extract says that it's made up, at any date, and a real one's doesn't"
+    with test_tabs {
+  play(() => {
+    mill = Survey()
+    mill.lena.send(Server.samples.load())
+    for listing in mill.sam.send(Server.buildings.list()) {
+      for query in ["", "?entry=1"] {
+        tab = mill.sam.open_tab("/buildings/{listing.id}/extract{query}")
+        expect tab.has_text(css(".scope"), "history is made up") == (listing.id != mill.building)
+        tab.close()
+      }
+    }
   })
 }

@@ -1,6 +1,6 @@
 // These tests break each rule in `State.rules` on purpose. The mutations never do, so nothing else
 // would notice if a rule were weakened or removed.
-import ./entry { Adoption, Evidence, PairId, WallDetails }
+import ./entry { Adoption, Evidence, PairId, Split, WallDetails }
 import ./survey { brick, reading }
 
 const mill_house = BuildingDetails { name: "Mill House" }
@@ -66,6 +66,23 @@ test "only a lead decides" {
   expect broken_rule("sam", db => force(edit db, "sam", :pair_added(brick, reading(-50)))) is none
   expect broken_rule("sam", db => force(edit db, "sam", :building_added(mill_house)))
     == "only a lead decides"
+}
+
+test "nor can a surveyor do the rest of the lead's jobs" {
+  details = WallDetails { name: "Stone" }
+  changes: List<Change> = [
+    :building_edited(mill_house, "Why"),
+    :wall_edited(brick, details, "Why"),
+    :wall_split(Split { source: brick, details, pairs: [1], reason: "Why" }),
+    :pair_set_aside(1, "Why"),
+    :pair_counted_again(1, "Why"),
+    :pair_moved(1, brick, "Why"),
+  ]
+
+  for change in changes {
+    expect broken_rule("lena", db => force(edit db, "lena", change)) is none
+    expect broken_rule("sam", db => force(edit db, "sam", change)) == "only a lead decides"
+  }
 }
 
 test "nobody can sign for someone else, or backdate an entry" {
