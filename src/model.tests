@@ -290,7 +290,7 @@ test "each edit is accepted from the latest view, and is then outdated from the 
     with scenarios {
   deeds: List<Deed> = [
     :edit_building, :rename(0), :adopt(0, :ghz_5), :set_aside(1), :correct(1, :ghz_6),
-    :count_again(1), :move(0, 1), :split(2),
+    :count_again(1), :move(1, 1), :split(2),
   ]
 
   play(() => {
@@ -299,5 +299,18 @@ test "each edit is accepted from the latest view, and is then outdated from the 
       Attempt { who: :lena, lag: 1, deed },
     ])
     expect compare(twice) == deeds.flat_map(_ => [none, some(Refusal.outdated)])
+  })
+}
+
+test "a new pair is outdated by a split of its wall, and not by another pair" with scenarios {
+  attempts = [
+    Attempt { who: :lena, lag: 0, deed: :split(2) },
+    Attempt { who: :sam, lag: 1, deed: :add_pair(0, :ghz_5) },
+    Attempt { who: :sam, lag: 0, deed: :add_pair(0, :ghz_5) },
+    Attempt { who: :cy, lag: 1, deed: :add_pair(0, :ghz_5) },
+  ]
+
+  play(() => {
+    expect compare(attempts) == [none, some(:outdated), none, none]
   })
 }
