@@ -9,6 +9,7 @@ The brief leaves these open. Each has the answer that the app gives today.
 - **Does a wall that's split off inherit a figure?** No. It proved different, so it has none until the lead adopts one.
 - **May a pair be stronger on the far side?** Yes. That can happen at a thin wall, so it's saved and flagged as odd.
 - **Can a building or a wall type be removed?** No, since nothing is erased. One that was added by mistake can be renamed.
+- **What if the server's clock is set back?** Entries bear its time, and keep their order. So one that's made then can show in a date that had already ended, unless the building has had an entry since that date.
 
 ## Rules that always hold
 Who may do what:
@@ -33,6 +34,8 @@ What's recorded:
 - A figure is marked for review while the levels of the pairs that count differ from those that it rested on. Adopting it again, even at the same value, clears that.
 - A view is outdated only if a newer entry touches what the edit relies on. A form's view dates from when it was opened, until the person says that they've read the newer changes.
 - The form for moving a pair shows newer changes to any wall type that it offers, but only those to the chosen one, or to the pair, stop its save.
+- A correction changes only the fields that were typed in. The rest follow anyone else's correction, even if the pair has left the wall meanwhile.
+- A sign-in lasts 30 days. If it runs out under an open form, the screen is hidden until the same person signs in again, and the form then has its typing and its old view.
 - A pair that's set aside can be corrected, and stays aside.
 - A split takes at least one pair with it. The old wall keeps its figures.
 - A new pair is refused as outdated only if its wall type has been edited or split meanwhile.

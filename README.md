@@ -16,19 +16,29 @@ To check it, run `stet prove` and `stet test --scripts`. The tests need Node 22.
 
 [NOTES.md](NOTES.md) has the rules and the open questions.
 
-**Proved for every mutation:**
+**Proved for every mutation.** These take Stet's store on trust, and don't cover rows that another release saved.
 - No entry in a building's history is edited or erased.
 - Anyone who isn't a lead can only record a new wall type, a new pair or a correction of a pair. So only a lead adopts a figure.
 - Each entry bears its caller's name and the server's time, apart from those that come with a sample building.
+- An edit is saved only if the details, pairs and figure that it relies on have stayed as they were in its view, through every entry since. src/as_seen.stet says which those are. This rests on entries being numbered in order, which is checked. Reading the history from the store, and passing on the view that the form really had, are only tested. New code in src/access.stet could get round it by writing with `put`.
 
-**Proved of one function.** That the screens use these correctly is only tested.
-- Applying an entry to a register never alters an earlier figure or the readings that it rested on, and only an adoption adds a figure. It never loses a pair or changes who took it, and only a correction of a pair changes its reading.
-- The cut for a past moment comes just before the first entry that was made at or after it. Turning a date into that moment is only tested.
-- A spread's count, lowest and highest are right, and its median lies between them. That it's the middle value is only tested.
+**Proved of the functions that work out a register,** for calls that don't panic. That the queries and screens use them correctly is only tested.
+- Only an adoption adds a figure, and no entry alters an earlier one or the readings that it rested on. The figure in force is the newest for its wall and band.
+- No pair is lost, or credited to someone else. Only a correction of it changes its reading, only setting it aside or counting it again changes whether it counts, and only a move or a split that names it changes its wall. So a correction can't bring back a pair that the lead set aside.
+- No wall type is lost, and only an edit of a wall type changes its details.
+- The pairs that count are just those of that wall and band that aren't set aside, each once and as it now reads.
+- A past moment has just the entries that had been made by then, and those that are made from that moment on leave its register as it was. This goes by the server's clock (see NOTES.md). Turning a date into that moment is only tested.
+- A view that's up to date is never refused as outdated. Nor is a form's, once the newer changes that it was given have been read, or if it was given none. That each form asks for the right ones, and that unrelated changes don't stop it, are only tested.
+- A change that passes its checks gives no wall type another's name, and isn't about a wall type or a pair that's missing. Of a split, it's proved that its pairs exist and are on the wall that it names.
+- A spread's count, lowest and highest are right, and at least half of its losses are on each side of its median. Where that falls between two middle values is only tested.
 
-**Checked as each change is saved:** a figure rests on exactly the pairs that count, a surveyor corrects only their own pairs, and entries are numbered in order. Working out which pairs count is only tested.
+**Checked as each change is saved:** a figure rests on exactly the pairs that count, a surveyor corrects only their own pairs, only a lead names people, and entries are numbered in order.
 
-**Only tested:** refusing an edit from an outdated view and keeping what was typed, keeping out visitors, and everything that the screens show. The tests include generated histories, people acting at once, lost replies and crashes.
+**Only tested:** keeping what was typed, keeping out visitors, managing the team, accepting valid changes, and everything that the screens show. Besides examples, people acting at once, lost replies and crashes:
+- src/model.tests compares the server with a plain model while three people work from views of various ages, and then looks back at every past point.
+- src/register.tests tries every kind of edit against generated runs of unseen entries.
+- src/forms.tests tries each of the nine editing forms against eleven newer changes.
+- src/sessions.tests has a sign-in run out under a form with typing in it.
 
 ## The code
 
