@@ -104,3 +104,19 @@ test "each day on which figures were adopted has a button for the evening before
     expect tab.count(css(".past")) == 0
   })
 }
+
+test "going Back to a past date under an open form doesn't put an old name back"
+    with scenarios, test_tabs {
+  play(() => {
+    mill = two_days()
+    tab = mill.lena.open_tab("{mill.page_of(brick)}?date=2027-03-01")
+    tab.click("Back to the present")
+    tab.click("Edit")
+    tab.type("Construction", "215 mm")
+    tab.type("Reason", "Measured it")
+    tab.back()
+    if tab.is_visible("Save") { tab.click("Save") }
+    expect mill.sam.send(Server.walls.sheet(mill.building, brick, :now)).wall.details.name
+      == "Old brick"
+  })
+}
