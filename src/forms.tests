@@ -50,16 +50,17 @@ table stopped_by(change: Meanwhile) -> List<Form> {
 
 const glass = WallId(3)
 
-fn filled_in(mill: Survey, form: Form) -> BrowserTab {
+// If `past` is a query, such as "?entry=6", the tab comes to the present from there.
+fn filled_in(mill: Survey, form: Form, past: Str = "") -> BrowserTab {
   mill.measure(-43, wall: drywall)
   mill.sam.send(Server.walls.add(mill.now(), WallDetails { name: "Glass" }))
   if form is :count_again {
     mill.lena.send(Server.pairs.set_aside(mill.now(), PairId(3), "Odd"))
   }
 
-  tab = mill.lena.open_tab(
-    if form is :edit_building { "/buildings/{mill.building}" } else { mill.page_of(brick) }
-  )
+  page = if form is :edit_building { "/buildings/{mill.building}" } else { mill.page_of(brick) }
+  tab = mill.lena.open_tab(page + past)
+  if not past.is_empty() { tab.click("Back to the present") }
   if form is :correct | :set_aside | :count_again | :move { tab.click("Actions for pair #3") }
   tab.click(form.opener)
   for (label, text) in typing(form) { tab.type(label, text) }
@@ -132,4 +133,17 @@ test "the forms for a new pair and a figure show just the changes that stop them
 test "the forms for a saved pair show the changes that stop them" with test_tabs {
   set_time_limit(5m)
   try_against_each_change(each(:correct, :set_aside, :count_again, :move))
+}
+
+// A form draws its values from its screen, so over the past they wouldn't be those of its view.
+test "no form stays open over the past, and its typing isn't lost" with test_tabs {
+  set_time_limit(5m)
+  play(() => {
+    (mill, form) = (Survey(), each(Form.all))
+    tab = filled_in(mill, form, past: each("?entry=6", "?date=2027-03-01"))
+    tab.back()
+    expect tab.is_visible("Back to the present") and tab.count(css("dialog form")) == 0
+    tab.forward()
+    for (_, text) in typing(form) { expect tab.screen().contains(text) }
+  })
 }
