@@ -22,7 +22,10 @@ view RegisterScreen(
   live later = await Server.history.since(building, Point { date: @date, entry: @entry }.as_of())
   live point = Point { date: @date, entry: @entry }
 
-  <BuildingHeader overview={@overview} point={@point}/>
+  // The header is keyed by this, so that going Back to the past closes its forms.
+  live is_present = @overview.may.add
+
+  <BuildingHeader overview={@overview} point={@point} key={@is_present}/>
   <DateChoice
     date={@date}
     adopted={@overview.adoption_times}

@@ -30,7 +30,10 @@ view WallScreen(
   live shown = @sheet.bands[Int(@band)]
   live revisions = @sheet.revisions.filter(it => it.band == @band)
 
-  <WallHeader sheet={@sheet} band={@band} point={@point}/>
+  // Each part that has a form is keyed by this, so that going Back to the past closes the form.
+  live is_present = @sheet.may.add
+
+  <WallHeader sheet={@sheet} band={@band} point={@point} key={@is_present}/>
   <PastBanner
     point={@point}
     later_count={@sheet.later_count}
@@ -47,10 +50,10 @@ view WallScreen(
   </tabs.Tabs>
   <tabs.Panel id="bands" class="stack band-panel">
     <div class="columns">
-      <FigureCard sheet={@sheet} band={@shown} key={@band}/>
+      <FigureCard sheet={@sheet} band={@shown} key={(@is_present, @band)}/>
       <SpreadCard band={@shown}/>
     </div>
-    <PairsSection sheet={@sheet} band={@band} key={@band}/>
+    <PairsSection sheet={@sheet} band={@band} key={(@is_present, @band)}/>
     if not @revisions.is_empty() {
       <section class="stack">
         <h2>"Every figure at {@band.label}"</h2>
