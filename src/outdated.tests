@@ -6,7 +6,7 @@ import ./pairs
 import ./people { invited }
 import ./state { Viewed }
 import ./survey { Survey, brick, drywall, reading }
-import ./entry { PairId }
+import ./entry { PairId, WallDetails }
 import ./figures
 import ./walls
 
@@ -191,5 +191,26 @@ test "a split is stopped by a newer correction, and keeps its ticks" with test_t
     tab.click(css("input[value='3']"))
     expect_stopped_until_read(mill, tab, "Split it off")
     expect tab.texts(css("h1, .loss")) == ["Chimney", "13.0"]
+  })
+}
+
+test "reading a change on a page that has fallen behind doesn't undo it" with test_tabs {
+  play(() => {
+    mill = Survey()
+    tab = mill.lena.open_tab(mill.page_of(brick))
+    wait(3s)
+
+    // The page hears of the new pair, and then of nothing more for a while.
+    tab.set_network(:late_request(20s), only: "/_calls/live")
+    mill.measure(-52)
+    wait(3s)
+    mill.lena.send(Server.walls.update(mill.now(), brick, WallDetails { name: "Stone" }, "Wrong"))
+
+    tab.click("Edit")
+    tab.type("Construction", "215 mm")
+    tab.type("Reason", "Measured it")
+    tab.click("I've read this")
+    tab.click("Save")
+    expect tab.texts(css("h1, hgroup p")) == ["Stone", "215 mm"]
   })
 }
