@@ -1,6 +1,7 @@
 // Tries each form on the page against each kind of change that can be made behind it.
 import test_tabs { BrowserTab, css }
 import server/scenarios { wait }
+import ../share/readings { Db }
 import ./entry { BuildingDetails, PairId, WallDetails, WallId }
 import ./main { play }
 import ./survey { Survey, brick, drywall, reading }
@@ -78,10 +79,13 @@ table typing(form: Form) -> List<(Text, Text)> {
 }
 
 fn make(mill: Survey, change: Meanwhile) {
-  (lena, now, details) = (copy mill.lena, mill.now(), WallDetails { name: "Theirs" })
+  (lena, now) = (copy mill.lena, mill.now())
+
+  // These differ each time, so that an edit can be made twice.
+  (details, far) = (WallDetails { name: "Theirs {now.version}" }, Db(-45 - now.version))
   match change {
     :building_edited =>
-      lena.send(Server.buildings.update(now, BuildingDetails { name: "Theirs" }, "Why"))
+      lena.send(Server.buildings.update(now, BuildingDetails { name: details.name }, "Why"))
     :brick_edited => lena.send(Server.walls.update(now, brick, details, "Why"))
     :brick_split => _ = lena.send(Server.walls.split(now, brick, details, [1], "Why"))
     :drywall_edited => lena.send(Server.walls.update(now, drywall, details, "Why"))
@@ -90,7 +94,7 @@ fn make(mill: Survey, change: Meanwhile) {
     :other_band_measured => mill.measure(-55, band: :ghz_6)
     :figure_adopted => mill.adopt(11)
     :other_pair_set_aside => lena.send(Server.pairs.set_aside(now, PairId(1), "Why"))
-    :pair_corrected => lena.send(Server.pairs.correct(now, PairId(3), reading(-53), "Why"))
+    :pair_corrected => lena.send(Server.pairs.correct(now, PairId(3), reading(far), "Why"))
     :pair_moved => lena.send(Server.pairs.move(now, PairId(3), glass, "Why"))
   }
 }
@@ -145,5 +149,29 @@ test "no form stays open over the past, and its typing isn't lost" with test_tab
     expect tab.is_visible("Back to the present") and tab.count(css("dialog form")) == 0
     tab.forward()
     for (_, text) in typing(form) { expect tab.screen().contains(text) }
+  })
+}
+
+test "once a change can be marked as read, the form and its screen have caught up with it"
+    with test_tabs {
+  set_time_limit(5m)
+  play(() => {
+    (mill, form) = (Survey(), each(Form.all))
+    change = Meanwhile.all.first_where(it => stopped_by(it).has(form)) else never
+    tab = filled_in(mill, form)
+    wait(3s)
+
+    // The page hears of the first change, and only finds the second when the first has been read.
+    tab.set_network(:late_request(20s), only: "/_calls/live")
+    for _ in 0..2 {
+      make(mill, change)
+      wait(3s)
+    }
+
+    tab.click("I've read this")
+    expect tab.is_enabled("I've read this")
+    when_read = tab.screen()
+    wait(30s)
+    expect tab.screen() == when_read
   })
 }
