@@ -32,7 +32,7 @@ What's recorded:
 - Two wall types in a building can't have the same name, whatever its case.
 - A pair looks odd if its loss is negative, or over 5 dB from the median of three or more. It counts until the lead sets it aside.
 - A figure is marked for review while the levels of the pairs that count differ from those that it rested on. Adopting it again, even at the same value, clears that.
-- A view is outdated only if a newer entry touches what the edit relies on. A form's view dates from when it was opened, until the person says that they've read the newer changes.
+- A view is outdated only if a newer entry touches what the edit relies on. A form's view dates from when it was opened, until the person says that they've read the newer changes. They can only say so once the form's own values have caught up with those.
 - The form for moving a pair shows newer changes to any wall type that it offers, but only those to the chosen one, or to the pair, stop its save.
 - A correction changes only the fields that were typed in. The rest follow anyone else's correction, even if the pair has left the wall meanwhile.
 - Going Back to a past date closes an open form, as leaving the screen does. After Forward, a notice quotes what had been typed.

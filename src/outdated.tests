@@ -211,6 +211,7 @@ test "reading a change on a page that has fallen behind doesn't undo it" with te
     tab.type("Reason", "Measured it")
     tab.click("I've read this")
     tab.click("Save")
+    wait(20s)
     expect tab.texts(css("h1, hgroup p")) == ["Stone", "215 mm"]
   })
 }

@@ -6,9 +6,12 @@ import ./entry { PairId, Reason, WallId }
 import ./register { Pair, Register }
 import ./state { State, Viewed }
 
+pub data CurrentPair { viewed: Viewed, pair: Pair }
+
 // A pair as it now stands, whichever wall it's on.
-export query current(user: User, db: State, building: Text, pair: PairId) -> Pair {
-  checks.existing_pair(Register.after(db.entries_of(user, building)), pair)
+export query current(user: User, db: State, building: Text, pair: PairId) -> CurrentPair {
+  shown = Register.after(db.entries_of(user, building))
+  CurrentPair { viewed: Viewed { building, version: shown.version }, pair: checks.existing_pair(shown, pair) }
 }
 
 export mutation add(edit db: State, edit tx: Tx, viewed: Viewed, wall: WallId, reading: Reading) {

@@ -43,7 +43,7 @@ pub view EditBuildingDialog(shown: Viewed, details: BuildingDetails, on.close) {
     >
       <BuildingFields details={edit @draft}/>
       <ReasonField hint="The earlier details stay in the history, beside this."/>
-      <NewerChanges viewed={edit @viewed} intent={:edit_building}/>
+      <NewerChanges viewed={edit @viewed} shown_version={shown.version} intent={:edit_building}/>
       <Buttons label="Save" on.cancel={on.close()}/>
     </form>
   </FormDialog>

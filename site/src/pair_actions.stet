@@ -6,6 +6,7 @@ import widgets/menus
 import ../../src/history
 import ../../src/pairs
 import ../../src/register { Pair }
+import ../../src/state { Viewed }
 import ../../src/walls { ListedPair, Sheet }
 import ./forms { Buttons, FormDialog, ReasonField }
 import ./line_views { Timeline }
@@ -38,19 +39,21 @@ pub view PairDialog(sheet: Sheet, as_opened: Pair, chosen: PairAction, on.close)
   // The sheet loses a pair that leaves its wall, and a correction has to start from the latest
   // values.
   live latest = Server.pairs.current(sheet.viewed.building, as_opened.id)
-  live pair = @latest else as_opened
+  var first_view = sheet.viewed
+  live pair = @latest?.pair else as_opened
+  live shown = @latest?.viewed else @first_view
 
   match chosen {
-    :correct => <CorrectDialog sheet={sheet} pair={@pair} on.close={on.close()}/>
-    :set_aside => <SetAsideDialog sheet={sheet} pair={@pair} on.close={on.close()}/>
-    :count_again => <CountAgainDialog sheet={sheet} pair={@pair} on.close={on.close()}/>
-    :move => <MoveDialog sheet={sheet} pair={@pair} on.close={on.close()}/>
+    :correct => <CorrectDialog shown={@shown} pair={@pair} on.close={on.close()}/>
+    :set_aside => <SetAsideDialog shown={@shown} pair={@pair} on.close={on.close()}/>
+    :count_again => <CountAgainDialog shown={@shown} pair={@pair} on.close={on.close()}/>
+    :move => <MoveDialog sheet={sheet} shown={@shown} pair={@pair} on.close={on.close()}/>
     :show_history => <HistoryDialog sheet={sheet} pair={@pair} on.close={on.close()}/>
   }
 }
 
-view CorrectDialog(sheet: Sheet, pair: Pair, on.close) {
-  var viewed = sheet.viewed
+view CorrectDialog(shown: Viewed, pair: Pair, on.close) {
+  var viewed = shown
 
   // allow(unchecked-edit): The server refuses the save if `viewed` is outdated.
   var draft = Draft.of(pair.reading)
@@ -66,14 +69,14 @@ view CorrectDialog(sheet: Sheet, pair: Pair, on.close) {
     >
       <ReadingFields reading={edit @draft}/>
       <ReasonField hint="The earlier values stay in the history, beside this."/>
-      <NewerChanges viewed={edit @viewed} intent={:edit_pair(pair.id)}/>
+      <NewerChanges viewed={edit @viewed} shown_version={shown.version} intent={:edit_pair(pair.id)}/>
       <Buttons label="Save correction" on.cancel={on.close()}/>
     </form>
   </FormDialog>
 }
 
-view SetAsideDialog(sheet: Sheet, pair: Pair, on.close) {
-  var viewed = sheet.viewed
+view SetAsideDialog(shown: Viewed, pair: Pair, on.close) {
+  var viewed = shown
 
   <FormDialog title="Set aside pair #{pair.id}" on.close={on.close()}>
     // allow(unchecked-edit): The server refuses the save if `viewed` is outdated.
@@ -88,14 +91,14 @@ view SetAsideDialog(sheet: Sheet, pair: Pair, on.close) {
         "{in_brief(pair)} It will stay in the list, but won't count in the spread or a new figure."
       </p>
       <ReasonField hint="What was odd about it?"/>
-      <NewerChanges viewed={edit @viewed} intent={:edit_pair(pair.id)}/>
+      <NewerChanges viewed={edit @viewed} shown_version={shown.version} intent={:edit_pair(pair.id)}/>
       <Buttons label="Set it aside" on.cancel={on.close()}/>
     </form>
   </FormDialog>
 }
 
-view CountAgainDialog(sheet: Sheet, pair: Pair, on.close) {
-  var viewed = sheet.viewed
+view CountAgainDialog(shown: Viewed, pair: Pair, on.close) {
+  var viewed = shown
 
   <FormDialog title="Count pair #{pair.id} again" on.close={on.close()}>
     // allow(unchecked-edit): The server refuses the save if `viewed` is outdated.
@@ -108,14 +111,14 @@ view CountAgainDialog(sheet: Sheet, pair: Pair, on.close) {
     >
       <p>{in_brief(pair)}</p>
       <ReasonField hint="Why should it count after all?"/>
-      <NewerChanges viewed={edit @viewed} intent={:edit_pair(pair.id)}/>
+      <NewerChanges viewed={edit @viewed} shown_version={shown.version} intent={:edit_pair(pair.id)}/>
       <Buttons label="Count it again" on.cancel={on.close()}/>
     </form>
   </FormDialog>
 }
 
-view MoveDialog(sheet: Sheet, pair: Pair, on.close) {
-  var viewed = sheet.viewed
+view MoveDialog(sheet: Sheet, shown: Viewed, pair: Pair, on.close) {
+  var viewed = shown
   live destinations = sheet.other_walls.map(wall => wall.id)
 
   <FormDialog title="Move pair #{pair.id}" on.close={on.close()}>
@@ -136,7 +139,7 @@ view MoveDialog(sheet: Sheet, pair: Pair, on.close) {
         </select>
       </label>
       <ReasonField hint="Why does it belong there?"/>
-      <NewerChanges viewed={edit @viewed} intent={:move_pair(pair.id, @destinations)}/>
+      <NewerChanges viewed={edit @viewed} shown_version={min(shown.version, sheet.viewed.version)} intent={:move_pair(pair.id, @destinations)}/>
       <Buttons label="Move it" on.cancel={on.close()}/>
     </form>
   </FormDialog>
