@@ -36,6 +36,7 @@ What's recorded:
 - The form for moving a pair shows newer changes to any wall type that it offers, but only those to the chosen one, or to the pair, stop its save.
 - A correction changes only the fields that were typed in. The rest follow anyone else's correction, even if the pair has left the wall meanwhile.
 - Going Back to a past date closes an open form, as leaving the screen does. After Forward, a notice quotes what had been typed.
+- If a backup is restored, a form that had seen any of the lost entries can't be saved. It asks for a reload.
 - A sign-in lasts 30 days. If it runs out under an open form, the screen is hidden until the same person signs in again, and the form then has its typing and its old view.
 - A pair that's set aside can be corrected, and stays aside.
 - A split takes at least one pair with it. The old wall keeps its figures.

@@ -18,8 +18,13 @@ fn State.history(self, building: Str) -> List<Entry> {
 
 // ## Writing
 
-// The building that someone was looking at, and the number of the last entry that they were shown.
-pub data Viewed { building: Text, version: Int }
+// The building that someone was looking at, and the number and time of the last entry that they
+// were shown.
+pub data Viewed { building: Text, version: Int, at: Moment }
+
+pub fn Viewed.new(building: Str, shown: Register) -> Viewed {
+  Viewed { building, version: shown.version, at: shown.changed_at }
+}
 
 // Every change to an existing building is made here.
 pub fn State.record(edit self, tx: Tx, viewed: Viewed, change: Change) {
@@ -30,12 +35,16 @@ pub fn State.record(edit self, tx: Tx, viewed: Viewed, change: Change) {
       and saved == change
       and any State.history(_, read_from) returned entries {
         read_from == building
+          and any seen in entries {
+            seen.stamp.number == viewed.version and seen.stamp.at == viewed.at
+          }
           and if are_numbered(entries) { has_stayed_as_seen(entries, viewed.version, change) }
       }
   }
 
   check_role(tx.role, change)
   entries = @history(viewed.building)
+  outdated.check_same_history(entries, viewed.version, viewed.at)
   outdated.check_view(entries, viewed.version, change)
   current = Register.after(entries)
   checks.check_fits(current, change)

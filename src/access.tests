@@ -52,7 +52,8 @@ test "a caller who goes round the page can't leave out a reason, or go out of ra
     with scenarios {
   play(() => {
     mill = Survey()
-    subject = `"viewed":{"building":"` + mill.building + `","version":6},"wall":1,"band":"ghz_5"`
+    viewed = `"building":"` + mill.building + `","version":6,"at":"` + "{mill.now().at}" + `"`
+    subject = `"viewed":{` + viewed + `},"wall":1,"band":"ghz_5"`
     attempts = [`"loss":9,"reason":"\u00a0"`, `"loss":-1,"reason":"Why"`, `"loss":9,"reason":"Why"`]
     statuses =
       attempts.map(rest => mill.lena.post("/_calls/figures/adopt", "\{{subject},{rest}}").status())

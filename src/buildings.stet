@@ -59,7 +59,7 @@ export query overview(user: User, db: State, building: Text, point: AsOf = :now)
   entries = db.entries_of(user, building)
   shown = Register.after(entries_by(entries, point))
   Overview {
-    viewed: Viewed { building, version: shown.version },
+    viewed: Viewed(building, shown),
     // Before it was added, a building goes by its first name.
     details: if shown.version > 0 { shown.details } else { Register.after(entries[..1]).details },
     is_sample: db.is_sample(building),

@@ -33,7 +33,9 @@ export query since(user: User, db: State, building: Text, point: AsOf) -> Since 
 
 // The entries since a view was shown that would stop this form's save.
 export query newer(user: User, db: State, viewed: Viewed, intent: Intent) -> List<Line> {
-  outdated.newer_lines(db.entries_of(user, viewed.building), viewed.version, intent)
+  entries = db.entries_of(user, viewed.building)
+  outdated.check_same_history(entries, viewed.version, viewed.at)
+  outdated.newer_lines(entries, viewed.version, intent)
 }
 
 export query of_pair(user: User, db: State, building: Text, pair: PairId) -> List<Line> {

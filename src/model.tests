@@ -242,7 +242,8 @@ fn compare(attempts: [Attempt]) -> List<Refusal?> {
     seen = max(0, models.size - 1 - lag)
     form = Filled(deed, models[seen], serial)
     expected = causes(who, form, models[seen..])
-    viewed = Viewed { building: mill.building, version: first_version + seen }
+    last_seen = shown[seen].extract.last_entry else never
+    viewed = Viewed { building: mill.building, version: first_version + seen, at: last_seen.at }
     refusal = refusal_of(clients[Int(who)], viewed, form)
     refusals.push(refusal)
     now = Screens(mill, :now)

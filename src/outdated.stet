@@ -63,6 +63,16 @@ pub spec fn has_stayed_as_seen(entries: [Entry], version: Int, change: Change) -
     }
 }
 
+const mismatch = "This page doesn't match the register. Reload it, and try again."
+
+// Once a backup has been restored, another entry can bear the number of one that a page has seen.
+// Their times tell them apart.
+pub fn check_same_history(entries: [Entry], version: Int, at: Moment) {
+  if not entries.any(it => it.stamp.number == version and it.stamp.at == at) {
+    fail calls.invalid(mismatch)
+  }
+}
+
 pub fn check_view(entries: [Entry], version: Int, change: Change) {
   claim succeeds == is_accepted(entries, version, change)
 
@@ -71,10 +81,7 @@ pub fn check_view(entries: [Entry], version: Int, change: Change) {
   claim if succeeds and are_numbered(entries) { has_stayed_as_seen(entries, version, change) }
   claim if are_numbered(entries) and version == entries.size > 0 { succeeds }
 
-  // A page can be ahead of the register if a backup has been restored.
-  if not (1 <= version <= entries.size) {
-    fail calls.invalid("This page doesn't match the register. Reload it, and try again.")
-  }
+  if not (1 <= version <= entries.size) { fail calls.invalid(mismatch) }
 
   newer = newer_lines(entries, version, intent_of(change))
   if newer.last() is some(newest) {

@@ -49,7 +49,7 @@ test "a view is outdated even if the figure has been changed back" {
 test "a caller can't claim to have seen entries that haven't been made" {
   play(() => {
     mill = Survey()
-    ahead = Viewed { building: mill.building, version: mill.now().version + 1 }
+    ahead = Viewed { ..mill.now(), version: mill.now().version + 1 }
     expect mill.lena.send(Server.figures.adopt(ahead, brick, :ghz_5, 12, "Early")) fails e
       and e.message == "This page doesn't match the register. Reload it, and try again."
   })

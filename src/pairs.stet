@@ -11,7 +11,7 @@ pub data CurrentPair { viewed: Viewed, pair: Pair }
 // A pair as it now stands, whichever wall it's on.
 export query current(user: User, db: State, building: Text, pair: PairId) -> CurrentPair {
   shown = Register.after(db.entries_of(user, building))
-  CurrentPair { viewed: Viewed { building, version: shown.version }, pair: checks.existing_pair(shown, pair) }
+  CurrentPair { viewed: Viewed(building, shown), pair: checks.existing_pair(shown, pair) }
 }
 
 export mutation add(edit db: State, edit tx: Tx, viewed: Viewed, wall: WallId, reading: Reading) {

@@ -22,7 +22,7 @@ test "a pair can't be added to a wall or a building that isn't there" {
     mill = Survey()
     expect mill.measure(-50, wall: WallId(3)) fails e
       and e.message == "This building has no such wall type."
-    nowhere = Viewed { building: "nowhere", version: 1 }
+    nowhere = Viewed { ..mill.now(), building: "nowhere" }
     expect mill.sam.send(Server.pairs.add(nowhere, brick, reading(-50))) fails e
       and e.kind is :not_found
   })

@@ -18,6 +18,7 @@ pub data Figure { adoption: Adoption, stamp: Stamp }
 // Only `apply` changes one.
 pub type Register {
   pub readonly version: Int = 0,  // the number of the last entry that's been applied
+  pub readonly changed_at: Moment = Moment.epoch(),  // and its time
   pub readonly details: BuildingDetails = BuildingDetails { name: "Unnamed" },
   pub readonly walls: List<Wall> = [],
   pub readonly pairs: List<Pair> = [],
@@ -122,9 +123,9 @@ pub fn Register.apply(edit self, next: Entry) {
     else => old @details
   }
 
-  claim @version == next.stamp.number
+  claim @version == next.stamp.number and @changed_at == next.stamp.at
 
-  @version = next.stamp.number
+  (@version, @changed_at) = (next.stamp.number, next.stamp.at)
   match next.change {
     :building_added(details) | :building_edited(details, _) => @details = details
     :wall_added(details) => @walls.push(Wall { id: @next_wall_id(), details })

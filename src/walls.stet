@@ -29,7 +29,7 @@ export query sheet(user: User, db: State, building: Text, wall: WallId, point: A
   (shown, may) = (Register.after(entries_by(entries, point)), May(user, point))
   checks.check_wall(shown, wall)
   Sheet {
-    viewed: Viewed { building, version: shown.version },
+    viewed: Viewed(building, shown),
     building_name: shown.details.name,
     wall: shown.wall(wall),
     other_walls: shown.walls.filter(it => it.id != wall),

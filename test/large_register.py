@@ -56,25 +56,26 @@ def serving(data):
 
 def fill(lead):
     """Adds a building in which wall number N loses N dB, and returns a view of it."""
-    viewed = {"building": lead.call("buildings/add", details={"name": "Hospital"}), "version": 1}
+    building = lead.call("buildings/add", details={"name": "Hospital"})
 
-    def record(export, **arguments):
-        lead.call(export, viewed=viewed, **arguments)
-        viewed["version"] += 1
+    def look():
+        return lead.call("buildings/overview", building=building)["viewed"]
 
     for wall in range(1, WALLS + 1):
-        record("walls/add", details={"name": f"Wall {wall}"})
+        lead.call("walls/add", viewed=look(), details={"name": f"Wall {wall}"})
+        viewed = look()
         for band in BANDS:
             for room in range(PAIRS_PER_FIGURE):
                 reading = {"band": band, "near": -40, "far": -40 - wall, "place": f"Room {room}"}
-                record("pairs/add", wall=wall, reading=reading)
-            record("figures/adopt", wall=wall, band=band, loss=wall, reason="The median")
-    return viewed
+                lead.call("pairs/add", viewed=viewed, wall=wall, reading=reading)
+            lead.call("figures/adopt", viewed=look(), wall=wall, band=band, loss=wall, reason="The median")
+    return look()
 
 
 def check(lead, viewed):
     building = viewed["building"]
     assert lead.timed("buildings/list")[0]["pair_count"] == WALLS * len(BANDS) * PAIRS_PER_FIGURE
+    assert viewed["version"] == 1 + WALLS * (1 + len(BANDS) * (PAIRS_PER_FIGURE + 1))
     assert len(lead.timed("history/whole", building=building)["lines"]) == viewed["version"]
     assert len(lead.timed("extract/grounds", building=building, point="now")["walls"]) == WALLS
     walls = lead.timed("buildings/overview", building=building)["walls"]
