@@ -1,5 +1,5 @@
 import test_tabs { css, in_row, open_blank_tab }
-import server/scenarios { kill, start, wait }
+import server/scenarios { kill, move_clock, start, wait }
 import ./account { sign_in_by_form }
 import ./entry { Author, PairId, Stamp, WallDetails }
 import ./main { play }
@@ -118,5 +118,24 @@ test "going Back to a past date under an open form doesn't put an old name back"
     if tab.is_visible("Save") { tab.click("Save") }
     expect mill.sam.send(Server.walls.sheet(mill.building, brick, :now)).wall.details.name
       == "Old brick"
+  })
+}
+
+// ## A server whose clock has been wrong
+
+const warning = "The server's clock has been wrong"
+
+test "one entry from a fast clock doesn't silently hide those after it" with scenarios, test_tabs {
+  play(() => {
+    mill = Survey()
+    mill.adopt(8)
+    move_clock(240h)
+    mill.measure(-50)
+    move_clock(-240h)
+    mill.adopt(12)
+    move_clock(72h)
+    tab = mill.sam.open_tab("/buildings/{mill.building}?date=2027-03-03")
+    expect tab.texts(in_row("Brick", css(".figure strong")))[1] == "12.0 dB"
+      or tab.screen().contains(warning)
   })
 }
