@@ -139,3 +139,31 @@ test "one entry from a fast clock doesn't silently hide those after it" with sce
       or tab.screen().contains(warning)
   })
 }
+
+test "each screen warns just if a date has other entries than those that are dated by then"
+    with scenarios, test_tabs {
+  set_time_limit(5m)
+  play(() => {
+    // These are the days in March of the survey's six entries, and then of two figures.
+    (mill, days) = (Survey(), [1, 1, 1, 1, 1, 1, each(0..3), each(0..3)])
+    for i in 6..days.size {
+      move_clock(24h * (days[i] - days[i - 1]))
+      mill.adopt(8)
+    }
+
+    (date, day) = each(("2027-02-28", 0), ("2027-03-01", 1))
+    tab = mill.sam.open_tab("/buildings/{mill.building}?date={date}")
+    shown_count = days.size - tab.count(css(".since .deed"))
+    is_exact = days[..shown_count].all(it => it <= day) and days[shown_count..].all(it => it > day)
+    screens: List<Text> = if shown_count > 0 {
+      ["", "/extract", "/walls/1"]
+    } else {
+      ["", "/extract"]
+    }
+
+    for screen in screens {
+      tab.visit("/buildings/{mill.building}{screen}?date={date}")
+      expect tab.screen().contains(warning) != is_exact
+    }
+  })
+}
