@@ -9,7 +9,7 @@ The brief leaves these open. Each has the answer that the app gives today.
 - **Does a wall that's split off inherit a figure?** No. It proved different, so it has none until the lead adopts one.
 - **May a pair be stronger on the far side?** Yes. That can happen at a thin wall, so it's saved and flagged as odd.
 - **Can a building or a wall type be removed?** No, since nothing is erased. One that was added by mistake can be renamed.
-- **What if the server's clock is set back?** Entries bear its time, and keep their order. So one that's made then can show in a date that had already ended, unless the building has had an entry since that date.
+- **What if the server's clock has been wrong?** Entries bear its time and keep their order, and a past date stops at the first entry that's dated later. So one entry from a fast clock keeps those after it out of every date before its own. Those dates carry a warning, and looking back by entry number still works. An entry from a slow clock can show in a date that had already ended, with no warning, unless the building has had an entry since that date. The saved times can't tell the two apart. The alternative is a new kind of entry, in which a lead gives another's true date.
 
 ## Rules that always hold
 Who may do what:
@@ -22,7 +22,7 @@ What's recorded:
 - Each figure keeps the exact readings that it rested on, even if they're later corrected, set aside or moved.
 - Nothing is erased. A correction is a new entry, and the earlier value and its author stay.
 - Each entry bears the name of whoever made it, and the time when they did. The only exception is the made-up history that a sample building comes with, and such a building is labelled as a sample in the list, on its register and on its extract.
-- A past date shows the register as it stood then. Nothing that's done later alters it.
+- A past date shows the register as it stood then. Nothing that's done later alters it. This rests on the server's clock (see above).
 - An edit made from an outdated view is refused. The person is shown the newer change, and what they typed stays.
 
 ## Other rules

@@ -28,6 +28,21 @@ fn count_before(entries: [Entry], moment: Moment) -> Int {
   entries.find_where(it => it.stamp.at >= moment) else entries.size
 }
 
+// Whether an entry that's left out is dated before the moment. Either it or an earlier one then has
+// the wrong time, and nothing says which, so the reader is warned.
+pub fn is_in_doubt(entries: [Entry], point: AsOf) -> Bool {
+  // With no warning, a moment has every entry that's dated before it, and no other.
+  claim result != match point {
+    :before(moment) => every i, next in entries {
+      (i < entries_by(entries, point).size) == (next.stamp.at < moment)
+    }
+    :now | :after_entry(_) => true
+  }
+
+  :before(moment) = point else return false
+  entries[count_before(entries, moment)..].any(it => it.stamp.at < moment)
+}
+
 // ## The past doesn't change
 // In each of these, `entries[..made]` is an earlier state of the history, and the rest came later.
 

@@ -51,6 +51,7 @@ pub data Overview {
   is_sample: Bool,
   walls: List<WallSummary>,
   later_count: Int,
+  is_in_doubt: Bool,
   adoption_times: List<Moment>,  // including those of the later entries
   may: May,
 }
@@ -65,6 +66,7 @@ export query overview(user: User, db: State, building: Text, point: AsOf = :now)
     is_sample: db.is_sample(building),
     walls: summary.of_walls(shown),
     later_count: entries.size - shown.version,
+    is_in_doubt: as_of.is_in_doubt(entries, point),
     adoption_times: entries.filter(it => it.change is :figure_adopted(_)).map(it => it.stamp.at),
     may: May(user, point),
   }

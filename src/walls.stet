@@ -21,6 +21,7 @@ pub data Sheet {
   pairs: List<ListedPair>,
   revisions: List<Revision>,
   later_count: Int,
+  is_in_doubt: Bool,
   may: May,
 }
 
@@ -40,6 +41,7 @@ export query sheet(user: User, db: State, building: Text, wall: WallId, point: A
     }),
     revisions: Band.all.flat_map(band => revisions.of(shown, wall, band)),
     later_count: entries.size - shown.version,
+    is_in_doubt: as_of.is_in_doubt(entries, point),
     may,
   }
 }

@@ -9,7 +9,7 @@ import ../../src/extract { Grounds }
 import ../../src/history
 import ../../src/revisions { Revision }
 import ./layout { BackLink, Shell }
-import ./past { Point }
+import ./past { ClockWarning, Point }
 import ./register_table { RegisterTable }
 import ./revision_list { BasisTable }
 import ./since { ShiftTable }
@@ -36,6 +36,7 @@ view ExtractScreen(
   </div>
   <article class="extract stack">
     <Heading overview={@overview} point={@point} last_entry={@grounds.last_entry}/>
+    if @overview.is_in_doubt { <ClockWarning/> }
     <RegisterTable overview={@overview} point={@point}/>
     if @overview.later_count > 0 {
       <section class="stack">

@@ -58,3 +58,10 @@ pub view PastBanner(point: Point, later_count: Int, present: Href) {
     </div>
   }
 }
+
+pub view ClockWarning() {
+  <p class="alert">
+    "The server's clock has been wrong, so this may not be how the register stood on that date. "
+    "Some of the entries that are left out are dated by then. The history has their true order."
+  </p>
+}

@@ -6,7 +6,7 @@ import ../../src/history
 import ./building_forms { EditBuildingDialog }
 import ./date_choice { DateChoice }
 import ./layout { Shell }
-import ./past { PastBanner, Point }
+import ./past { ClockWarning, PastBanner, Point }
 import ./register_table { RegisterTable }
 import ./since { SinceSections }
 import ./wall_forms { NewWallDialog }
@@ -35,6 +35,7 @@ view RegisterScreen(
     }
   />
   <PastBanner point={@point} later_count={@overview.later_count} present="/buildings/{building}"/>
+  if @overview.is_in_doubt { <ClockWarning/> }
   if @overview.walls.is_empty() {
     <div class="empty">
       <Icon name={icons.brick_wall}/>

@@ -11,7 +11,7 @@ import ./figure_card { FigureCard }
 import ./layout { BackLink, Shell }
 import ./pair_forms { NewPairDialog }
 import ./pairs_section { PairsSection }
-import ./past { PastBanner, Point }
+import ./past { ClockWarning, PastBanner, Point }
 import ./plot { Legend, Plot }
 import ./revision_list { RevisionList }
 import ./scale { Scale }
@@ -39,6 +39,7 @@ view WallScreen(
     later_count={@sheet.later_count}
     present="/buildings/{building}/walls/{wall}?band={@band.name}"
   />
+  if @sheet.is_in_doubt { <ClockWarning/> }
   <tabs.Tabs
     id="bands"
     aria-label="Band"
