@@ -49,3 +49,18 @@ test "a long list of later entries starts with the newest, and opens to show the
     expect not tab.is_visible("Figures changed since")
   })
 }
+
+test "an extract doesn't pin a change on the wall that then had the same name" with test_tabs {
+  play(() => {
+    mill = Survey()
+    mill.adopt(8)
+    mill.adopt(3, wall: drywall)
+    mill.lena.send(Server.walls.update(mill.now(), brick, WallDetails { name: "Stone" }, "Wrong"))
+    mill.lena.send(Server.walls.update(mill.now(), drywall, WallDetails { name: "Brick" }, "Wrong"))
+    mill.adopt(9, wall: drywall)
+    tab = mill.sam.open_tab("/buildings/{mill.building}/extract?entry=8")
+    expect tab.texts(css(".wall-name")) == ["Brick", "Drywall"]
+    expect tab.texts(css(".shifts td:first-child a, .shifts td:first-child small"))
+      == ["Brick", "Then called Drywall"]
+  })
+}
