@@ -2,6 +2,7 @@
 import ./checks
 import ./entry { Author, Change, Split }
 import ./outdated
+import ./shifts
 import ./subjects
 import ./survey { reading }
 
@@ -36,7 +37,7 @@ fn change_for(current: Register, step: Step) -> Change {
     :rename(wall) => :wall_edited(WallId(wall), details, "Why")
     :adopt(wall, band) => {
       basis = current.counted(WallId(wall), band)
-      :figure_adopted(Adoption { wall: WallId(wall), band, loss: 5, basis, reason: "Why" })
+      :figure_adopted(Adoption { wall: WallId(wall), band, loss: -far, basis, reason: "Why" })
     }
     :add_wall => :wall_added(details)
     :edit_building => :building_edited(BuildingDetails { name: details.name }, "Why")
@@ -189,5 +190,28 @@ test "each pair counts in exactly one place, unless it's set aside" (steps: List
   for pair in current.pairs {
     expected = if pair.aside_reason is none { 1 } else { 0 }
     expect counted.count(it => it.pair == pair.id) == expected
+  }
+}
+
+test "each figure that has changed is listed, under a name that leads to its earlier value" (
+  earlier: Steps,
+  later: Steps,
+) {
+  (then, now) = (Register.after(history_of(earlier)), Register.after(history_of(earlier + later)))
+  listed = shifts.between(then, now)
+  for wall in now.walls {
+    for band in Band.all {
+      has_changed = now.figure(wall.id, band) != then.figure(wall.id, band)
+      expect listed.count(it => it.wall == wall.id and it.band == band)
+        == if has_changed { 1 } else { 0 }
+    }
+  }
+
+  for shift in listed {
+    name = shift.was_part_of else shift.wall_name
+    row = then.walls.first_where(it => it.details.name == name)
+    expect shift.was
+      == if row is some(wall) { then.figure(wall.id, shift.band)?.adoption.loss } else { none }
+    expect shift.now == now.figure(shift.wall, shift.band)?.adoption.loss
   }
 }
