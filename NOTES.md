@@ -42,6 +42,6 @@ What's recorded:
 - A split takes at least one pair with it. The old wall keeps its figures.
 - A new pair is refused as outdated only if its wall type has been edited or split meanwhile.
 - A past date means the end of that day in the reader's time zone. It goes by when entries were made, and not by when readings were taken.
-- Among the figures changed since a date, a wall that was split off later is compared with the wall that it was then part of.
+- Among the figures changed since a date, a wall that was split off later is compared with the wall that it was then part of, and one that's been renamed has both its names.
 - A lead can load the sample buildings once. They then stay, as any building does.
 - A person's name is set when they're invited, and can't be changed once they've joined.

@@ -208,7 +208,7 @@ test "each figure that has changed is listed, under a name that leads to its ear
   }
 
   for shift in listed {
-    name = shift.was_part_of else shift.wall_name
+    name = shift.origin?.name else shift.wall_name
     row = then.walls.first_where(it => it.details.name == name)
     expect shift.was
       == if row is some(wall) { then.figure(wall.id, shift.band)?.adoption.loss } else { none }

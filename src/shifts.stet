@@ -5,13 +5,17 @@ import ./entry { WallId }
 import ./register { Register }
 import ./summary { Adopted }
 
+// The wall type that had the earlier figure, by its name then. If this wall has been split off
+// since, that's the one that it was part of.
+pub data Origin { name: Text, is_split_since: Bool }
+
 pub data Shift {
   wall: WallId,
   wall_name: Text,
   band: Band,
   was: Db?,
   now: Db,
-  was_part_of: Text?,    // If the wall has been split off since, `was` is this wall's figure.
+  origin: Origin?,
   steps: List<Adopted>,  // every figure that's been adopted since, oldest first
 }
 
@@ -29,22 +33,18 @@ fn shift(earlier: Register, current: Register, wall: WallId, band: Band) -> Shif
     .map(figure => Adopted(figure))
   now = (try steps.last()).loss
   origin = origin_of(earlier, current, wall)
-  var found = Shift {
+  Shift {
     wall,
     wall_name: current.wall(wall).details.name,
     band,
-    was: none,
+    was: if origin is some(id) { earlier.figure(id, band)?.adoption.loss } else { none },
     now,
-    was_part_of: none,
+    origin: origin.map(id => Origin {
+      name: earlier.wall(id).details.name,
+      is_split_since: id != wall,
+    }),
     steps,
   }
-
-  if origin is some(id) {
-    found.was = earlier.figure(id, band)?.adoption.loss
-    if id != wall { found.was_part_of = earlier.wall(id).details.name }
-  }
-
-  found
 }
 
 // The wall type that stood for this wall in the earlier register, if any did.

@@ -76,7 +76,11 @@ pub view ShiftTable(building: Str, shifts: [Shift]) {
       match field {
         "wall" => {
           <a href="/buildings/{building}/walls/{shift.wall}?band={shift.band.name}">{row.wall}</a>
-          if shift.was_part_of is some(name) { <small>"Then part of {name}"</small> }
+          match shift.origin {
+            some(origin) if origin.is_split_since => <small>"Then part of {origin.name}"</small>
+            some(origin) if origin.name != row.wall => <small>"Then called {origin.name}"</small>
+            else => {}
+          }
         }
         "change" => <strong>{change_in_words(row.change)}</strong>
         "why" => <Steps shift={shift}/>
