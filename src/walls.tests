@@ -50,3 +50,12 @@ test "a wall type can't be given another's name" {
     expect mill.lena.send(splitting) fails e and e.field == "name"
   })
 }
+
+test "a second space doesn't make another wall type" {
+  play(() => {
+    mill = Survey()
+    mill.sam.send(Server.walls.add(mill.now(), WallDetails { name: "Fire door" }))
+    expect mill.sam.send(Server.walls.add(mill.now(), WallDetails { name: "Fire  door" })) fails e
+      and e.message == "This building already has a wall type called “Fire door”."
+  })
+}
