@@ -215,3 +215,58 @@ test "each figure that has changed is listed, under a name that leads to its ear
     expect shift.now == now.figure(shift.wall, shift.band)?.adoption.loss
   }
 }
+
+table Gap    | text: Str {
+  space      | " "
+  two_spaces | "  "
+  no_break   | "\u{a0}"
+  new_line   | "\n"
+}
+
+table Unseen  | text: Str {
+  nothing     | ""
+  zero_width  | "\u{200b}"
+  soft_hyphen | "\u{ad}"
+  direction   | "\u{200e}"
+}
+
+// One way to type or paste a word.
+data Typed { word: Few, is_upper: Bool, unseen: Unseen, gap: Gap }
+
+type TypedName = List<Typed> where 1 <= it.size <= 3
+
+fn spelled(name: TypedName) -> WallDetails {
+  words = name.map(it => {
+    "{if it.is_upper { "W" } else { "w" }}{it.unseen.text}{it.word}{it.gap.text}{it.unseen.text}"
+  })
+
+  WallDetails { name: words.join("") }
+}
+
+test "a name is refused just if it reads as another's does, however each was typed" (
+  first: TypedName,
+  second: TypedName,
+) {
+  var entries = history_of([])
+  append(edit entries, :wall_added(spelled(first)))
+  details = spelled(second)
+  changes: List<Change> = [
+    :wall_added(details),
+    :wall_edited(1, details, "Why"),
+    :wall_split(Split { source: 1, details, pairs: [1], reason: "Why" }),
+  ]
+
+  for change in changes {
+    expect fits(entries, change) == (first.map(it => it.word) != second.map(it => it.word))
+  }
+}
+
+test "a wall type's name has something to see" (gap: Gap, unseen: Unseen) {
+  details = WallDetails { name: "\u{200b}{gap.text}{unseen.text}" }
+  expect not fits(history_of([]), :wall_added(details))
+}
+
+fn fits(entries: [Entry], change: Change) -> Bool {
+  checks.check_fits(Register.after(entries), change) catch _ { return false }
+  true
+}
