@@ -1,7 +1,7 @@
 // Whether a change makes sense in a register, whoever makes it.
 import calls
-import unicode
 import ./entry { Change, PairId, Split, WallDetails, WallId }
+import ./names
 import ./register { Pair, Register }
 
 spec fn names_what_exists(current: Register, change: Change) -> Bool {
@@ -19,7 +19,7 @@ spec fn names_what_exists(current: Register, change: Change) -> Bool {
 }
 
 spec fn are_alike(one: WallDetails, other: WallDetails) -> Bool {
-  unicode.name_key(one.name) == unicode.name_key(other.name)
+  names.key_of(one.name) == names.key_of(other.name)
 }
 
 // Fails with words for the person if the change can't be made.
@@ -96,9 +96,10 @@ fn check_differs<T: Equal>(was: T, now: T) {
 }
 
 fn check_name_is_free(current: Register, name: Str, except: WallId? = none) {
-  wanted = unicode.name_key(name)
+  names.check_visible(name)
+  wanted = names.key_of(name)
   for wall in current.walls {
-    if wall.id != except and unicode.name_key(wall.details.name) == wanted {
+    if wall.id != except and names.key_of(wall.details.name) == wanted {
       fail calls.invalid(
         "This building already has a wall type called “{wall.details.name}”.",
         field: "name",
