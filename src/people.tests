@@ -66,3 +66,11 @@ test "a lead can't rename or remove someone who has joined, by way of an invitat
     expect sam.send(Server.account.me()) == Me { name: "Sam", is_lead: false }
   })
 }
+
+test "a lead can't invite an address of their own under a colleague's name" with scenarios {
+  play(() => {
+    max_lead = invited("Max", :lead).0
+    expect max_lead.send(Server.people.invite("Lena", "max2@example.com", :lead)) fails e
+      and e.field == "name"
+  })
+}
