@@ -10,6 +10,7 @@ import server/store
 import ./as_of { AsOf }
 import ./checks
 import ./entry { Author, BuildingDetails, Change, Entry, Stamp }
+import ./names { key_of }
 import ./outdated { are_numbered, has_stayed_as_seen }
 import ./register { Pair, Register }
 import ./roles { Role }
@@ -52,6 +53,15 @@ pub State is saved_state.Stored {
     is_lead = tx.role >= Role.lead.rank()
 
     tx.guard_rule("only a lead names people", names.all_changes(before.names, (_, _, _) => is_lead))
+
+    // The settings can add a lead, in a change of that lead's own. That's how a team gets back in,
+    // so a name mustn't stop it.
+    names_differ = names.all_changes(before.names, (id, was, given) => {
+      name = given else return true
+      (was is none and id == tx.user_id) or not after.is_anothers_name(id, name)
+    })
+
+    tx.guard_rule("nobody is given another's name", names_differ)
 
     nothing_erased = entries.all_old_rows(before.entries, _ => false)
       and buildings.all_old_rows(before.buildings, _ => false)
@@ -101,6 +111,12 @@ pub State is saved_state.Stored {
 }
 
 pub fn State.name_of(self, user_id: Str) -> Text { @names.get(user_id) else "" }
+
+// The history shows authors by name alone, so this includes those who have left.
+pub fn State.is_anothers_name(self, user_id: Str, name: Str) -> Bool {
+  wanted = key_of(name)
+  @names.all().keys().any(id => id != user_id and key_of(@name_of(id)) == wanted)
+}
 
 fn State.register_before(self, key: (Text, Int)) -> Register {
   Register.after(@entries.all().under(key.0).before(key).values())

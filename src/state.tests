@@ -40,6 +40,13 @@ test "only a lead names people" {
   expect broken_rule("sam", db => db.names.put("sam", "lena")) == "only a lead names people"
 }
 
+test "nobody is given another's name" {
+  rule = "nobody is given another's name"
+  expect broken_rule("lena", db => db.names.put("cy", " SAM\u{200b}")) == rule
+  expect broken_rule("lena", db => db.names.put("lena", "Sam")) == rule
+  expect broken_rule("lena", db => db.names.put("cy", "Sam B.")) is none
+}
+
 test "not even the lead can edit or erase what's recorded" {
   rule = "nothing that's recorded is edited or erased"
   expect broken_rule("lena", db => db.entries.remove(("mill", 1))) == rule
