@@ -9,6 +9,7 @@ The brief leaves these open. Each has the answer that the app gives today.
 - **Does a wall that's split off inherit a figure?** No. It proved different, so it has none until the lead adopts one.
 - **May a pair be stronger on the far side?** Yes. That can happen at a thin wall, so it's saved and flagged as odd.
 - **Can a building or a wall type be removed?** No, since nothing is erased. One that was added by mistake can be renamed.
+- **May two people have the same name?** Not by invitation, since the history shows only names. A lead whom the server's settings add may, so that nothing stops a team from getting back in. The alternative is to show addresses, which only leads see today.
 - **What if the server's clock has been wrong?** Entries bear its time and keep their order, and a past date stops at the first entry that's dated later. So one entry from a fast clock keeps those after it out of every date before its own. Those dates carry a warning, and looking back by entry number still works. An entry from a slow clock can show in a date that had already ended, with no warning, unless the building has had an entry since that date. The saved times can't tell the two apart. The alternative is a new kind of entry, in which a lead gives another's true date.
 
 ## Rules that always hold
@@ -44,4 +45,4 @@ What's recorded:
 - A past date means the end of that day in the reader's time zone. It goes by when entries were made, and not by when readings were taken.
 - Among the figures changed since a date, a wall that was split off later is compared with the wall that it was then part of, and one that's been renamed has both its names.
 - A lead can load the sample buildings once. They then stay, as any building does.
-- A person's name is set when they're invited, and can't be changed once they've joined.
+- A person's name is set when they're invited, and can't be changed once they've joined. It can't be anyone else's, even if they've left.

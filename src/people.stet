@@ -3,12 +3,14 @@
 //
 // Nothing here sets a password or an address, since whoever can do that can make entries in
 // anyone's name. People choose their own passwords, by a link that's mailed to them.
+import calls
 import settings
 import server/backend { After, Staff, Tx }
 import server/config
 import server/members
 import server/password_reset
 import ./account_mail
+import ./names
 import ./roles
 import ./roles { Role }
 import ./state { database, State, UserName }
@@ -64,6 +66,11 @@ Invitation is backend.Change {
   fn save(self, staff: Staff, edit db: State, edit tx: Tx) {
     member = password_reset.invite(edit tx, @email, members.as_staff(staff), database)
     members.set_role(edit tx, member.id, @role.rank(), members.as_staff(staff), database)
+    names.check_visible(@name)
+    if db.is_anothers_name(member.id, @name) {
+      fail calls.invalid("Someone else has that name. Add a surname or an initial.", field: "name")
+    }
+
     db.names.put(member.id, @name)
   }
 }

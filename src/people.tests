@@ -1,5 +1,5 @@
 import test_tabs { open_tab }
-import server/scenarios { TestClient, anonymous, checkpoint }
+import server/scenarios { TestClient, anonymous, checkpoint, kill, start }
 import ./account { Me, mailed_code, signed_in }
 import ./main { play }
 import ./people
@@ -72,5 +72,21 @@ test "a lead can't invite an address of their own under a colleague's name" with
     max_lead = invited("Max", :lead).0
     expect max_lead.send(Server.people.invite("Lena", "max2@example.com", :lead)) fails e
       and e.field == "name"
+  })
+}
+
+test "a name doesn't stop a second invitation, or a lead whom the settings add" with scenarios {
+  play(() => {
+    lena = signed_in("Lena")
+    for _ in 0..2 {
+      lena.send(Server.people.invite("Ann", "ann@example.com", :surveyor))
+    }
+
+    expect lena.send(Server.people.invite("\u{ad}", "cy@example.com", :surveyor)) fails e
+      and e.message == "Enter a name."
+
+    kill()
+    start(["ADMIN_EMAIL=rescue@example.com"])
+    expect signed_in("Rescue").send(Server.account.me()) == Me { name: "Lena", is_lead: true }
   })
 }
