@@ -1,5 +1,5 @@
 import tasks
-import test_tabs { css, in_row }
+import test_tabs { BrowserTab, css, in_row }
 import server/scenarios { kill, start, wait }
 import ./main { play }
 import ./survey { Survey, brick, drywall, reading }
@@ -101,4 +101,30 @@ test "a forgotten minus sign is refused, and swapped sides are pointed out" with
     tab.type("Near side, dBm", "-50")
     expect tab.has_text(css("output"), "Are the two swapped?")
   })
+}
+
+test "a pair that's begun while the last is being saved keeps that one's place and band"
+    with test_tabs {
+  play(() => {
+    mill = Survey()
+    tab = mill.sam.open_tab(mill.page_of(drywall))
+    tab.click("Add readings")
+    enter_pair(tab, "Porch", "5 GHz")
+    tab.click("Save pair")
+    enter_pair(tab, "Attic", "6 GHz")
+    tab.set_network(:late_request(2s))
+    tab.click("Save pair")
+    tab.type("Near side, dBm", "-33")
+    wait(5s)
+    tab.type("Far side, dBm", "-38")
+    tab.click("Save pair")
+    expect mill.shown(wall: drywall, band: :ghz_6).losses == [4, 5]
+  })
+}
+
+fn enter_pair(tab: BrowserTab, place: Str, band: Str) {
+  tab.type("Where", place)
+  tab.type(css("dialog select"), band)
+  tab.type("Near side, dBm", "-40")
+  tab.type("Far side, dBm", "-44")
 }
