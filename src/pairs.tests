@@ -128,3 +128,22 @@ fn enter_pair(tab: BrowserTab, place: Str, band: Str) {
   tab.type("Near side, dBm", "-40")
   tab.type("Far side, dBm", "-44")
 }
+
+// Stet holds what's typed during a save, and then enters it in the field that has the focus.
+test "typing ahead of a slow save leaves the form as typing after it would" with test_tabs {
+  play(() => {
+    mill = Survey()
+    tab = mill.sam.open_tab(mill.page_of(drywall))
+    tab.click("Add readings")
+    for (place, band) in [("Porch", readings.Band.ghz_2_4), ("Attic", readings.Band.ghz_6)] {
+      enter_pair(tab, place, band.label)
+      tab.set_network(each(:ok, :late_request(2s), :lost_reply(1)))
+      tab.press_in("Far side, dBm", "enter")
+      tab.type("Near side, dBm", "-33")
+      wait(3s)
+      expect ["Where", css("dialog select"), "Near side, dBm", "Far side, dBm"].map(
+        it => tab.value(it)
+      ) == [place, band.name, "-33", ""]
+    }
+  })
+}
