@@ -1,6 +1,7 @@
 import tasks
 import test_tabs { BrowserTab, css, in_row }
 import server/scenarios { kill, start, wait }
+import ../share/readings { Band }
 import ./main { play }
 import ./survey { Survey, brick, drywall, reading }
 
@@ -135,15 +136,14 @@ test "typing ahead of a slow save leaves the form as typing after it would" with
     mill = Survey()
     tab = mill.sam.open_tab(mill.page_of(drywall))
     tab.click("Add readings")
-    for (place, band) in [("Porch", readings.Band.ghz_2_4), ("Attic", readings.Band.ghz_6)] {
+    for (place, band) in [("Porch", Band.ghz_2_4), ("Attic", Band.ghz_6)] {
       enter_pair(tab, place, band.label)
       tab.set_network(each(:ok, :late_request(2s), :lost_reply(1)))
       tab.press_in("Far side, dBm", "enter")
       tab.type("Near side, dBm", "-33")
       wait(3s)
-      expect ["Where", css("dialog select"), "Near side, dBm", "Far side, dBm"].map(
-        it => tab.value(it)
-      ) == [place, band.name, "-33", ""]
+      fields = ["Where", css("dialog select"), "Near side, dBm", "Far side, dBm"]
+      expect fields.map(it => tab.value(it)) == [place, band.name, "-33", ""]
     }
   })
 }

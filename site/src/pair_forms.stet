@@ -18,10 +18,15 @@ pub view NewPairDialog(sheet: Sheet, band: Band, on.close) {
     if readings.Place.of(@last_place) is some(place) { new.place.set(place) }
   })
 
+  // This comes before the save, since a preset is ignored once the next pair has been begun.
+  fn carry_over() {
+    sent = @draft.value() else return
+    (@last_band, @last_place) = (sent.band, sent.place)
+  }
+
   fn prepare_next() {
     saved = @draft.value() else return
     toasts.show("Saved a loss of {saved.loss()} dB at {saved.band.label}.", kind: :success)
-    (@last_band, @last_place) = (saved.band, saved.place)
     Window.focus("near")
   }
 
@@ -30,6 +35,7 @@ pub view NewPairDialog(sheet: Sheet, band: Band, on.close) {
       edits={edit @draft}
       key={sheet.wall.id}
       on.submit={
+        carry_over()
         await Server.pairs.add(@viewed, sheet.wall.id, form)
         prepare_next()
         form.reset()
