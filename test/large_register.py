@@ -85,9 +85,20 @@ def check(lead, viewed):
     lead.timed("figures/adopt", viewed=viewed, wall=1, band="ghz_5", loss=2, reason="A margin")
 
 
+def check_long_lists(lead, viewed):
+    start = time.monotonic()
+    lead.call("history/newer", viewed=first_view(lead, viewed["building"]), intent={"move_pair": [1, [99] * 400_000]})
+    assert time.monotonic() - start < 1, "One request kept the server busy."
+
+
+def first_view(lead, building):
+    return lead.call("buildings/overview", building=building, point={"after_entry": 1})["viewed"]
+
+
 if __name__ == "__main__":
     with tempfile.TemporaryDirectory() as folder:
         with serving(folder) as client:
             filled = fill(client)
         with serving(folder) as client:
             check(client, filled)
+            check_long_lists(client, filled)
