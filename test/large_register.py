@@ -7,6 +7,7 @@ import os
 import subprocess
 import tempfile
 import time
+import timeit
 
 WALLS, PAIRS_PER_FIGURE = 30, 25
 BANDS = ["ghz_2_4", "ghz_5", "ghz_6"]
@@ -19,11 +20,11 @@ class Client:
         self.headers = {"content-type": "application/json", "origin": os.environ["URL"]}
         self.call("account/sign_in", **LEAD)
 
-    def call(self, export, **arguments):
+    def call(self, export, expected_status=200, **arguments):
         self.connection.request("POST", f"/_calls/{export}", json.dumps(arguments), self.headers)
         reply = self.connection.getresponse()
         body = reply.read()
-        assert reply.status < 300, (export, reply.status, body)
+        assert reply.status == expected_status, (export, reply.status, body)
         if cookies := reply.headers.get_all("set-cookie"):
             self.headers["cookie"] = "; ".join(cookie.split(";")[0] for cookie in cookies)
         return json.loads(body) if body else None
@@ -85,14 +86,26 @@ def check(lead, viewed):
     lead.timed("figures/adopt", viewed=viewed, wall=1, band="ghz_5", loss=2, reason="A margin")
 
 
-def check_long_lists(lead, viewed):
-    start = time.monotonic()
-    lead.call("history/newer", viewed=first_view(lead, viewed["building"]), intent={"move_pair": [1, [99] * 400_000]})
-    assert time.monotonic() - start < 1, "One request kept the server busy."
+def time_long_lists(lead, building, ids):
+    """Returns the seconds that each export that takes a list spends on this one."""
+    first, latest = (
+        lead.call("buildings/overview", building=building, point=point)["viewed"]
+        for point in ({"after_entry": 1}, "now")
+    )
+    split = {"source": 1, "details": {"name": "Other"}, "pairs": ids, "reason": "Why"}
+    requests = [
+        lambda: lead.call("history/newer", viewed=first, intent={"move_pair": [1, ids]}),
+        lambda: lead.call("walls/split", expected_status=400, viewed=latest, **split),
+    ]
+    return [min(timeit.repeat(request, number=1, repeat=2)) for request in requests]
 
 
-def first_view(lead, building):
-    return lead.call("buildings/overview", building=building, point={"after_entry": 1})["viewed"]
+def check_long_lists(lead, large):
+    """A long list mustn't multiply the work of going through a long history."""
+    empty = lead.call("buildings/add", details={"name": "Shed"})
+    for ids in [99] * 200_000, [99, *range(99, 200_000)]:
+        for usual, taken in zip(time_long_lists(lead, empty, ids), time_long_lists(lead, large, ids)):
+            assert taken < 5 * usual + 0.5, (usual, taken)
 
 
 if __name__ == "__main__":
@@ -101,4 +114,4 @@ if __name__ == "__main__":
             filled = fill(client)
         with serving(folder) as client:
             check(client, filled)
-            check_long_lists(client, filled)
+            check_long_lists(client, filled["building"])
