@@ -24,6 +24,6 @@ pub fn Reading.loss(self) -> Db { loss_between(@near, @far) }
 
 pub fn loss_between(near: Level, far: Level) -> Db { near - far }
 
-// Unlike `is_blank`, this lets a zero-width space through. Saved entries are read by it, so it can't
-// be made stricter.
+// Unlike `is_blank`, this lets a zero-width space through. Saved entries are read by it, so it
+// can't be made stricter.
 pub fn has_words(text: Str) -> Bool { text.chars.any(c => not c.is_space()) }

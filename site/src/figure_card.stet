@@ -79,7 +79,11 @@ view AdoptDialog(sheet: Sheet, band: BandSummary, on.close) {
         placeholder={band.adopted.map(it => "Now {it.loss}")}
       />
       <ReasonField hint="What would you tell a client who asks why?"/>
-      <NewerChanges viewed={edit @viewed} shown_version={sheet.viewed.version} intent={:adopt_figure(@wall.id, band.band)}/>
+      <NewerChanges
+        viewed={edit @viewed}
+        shown_version={sheet.viewed.version}
+        intent={:adopt_figure(@wall.id, band.band)}
+      />
       <Buttons label="Adopt" on.cancel={on.close()}/>
     </form>
   </FormDialog>

@@ -27,7 +27,12 @@ pub view NewerChanges(edit viewed: Viewed, shown_version: Int, intent: Intent) {
       <Timeline oldest_first={found}/>
       <div class="row">
         <small>"What you've typed is kept, and can be saved once you've read this."</small>
-        <button type="button" class="small end" disabled={@is_behind} on.click={(@viewed.version, @viewed.at) = (newest.stamp.number, newest.stamp.at)}>
+        <button
+          type="button"
+          class="small end"
+          disabled={@is_behind}
+          on.click={(@viewed.version, @viewed.at) = (newest.stamp.number, newest.stamp.at)}
+        >
           "I've read this"
         </button>
       </div>

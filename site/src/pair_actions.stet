@@ -69,7 +69,11 @@ view CorrectDialog(shown: Viewed, pair: Pair, on.close) {
     >
       <ReadingFields reading={edit @draft}/>
       <ReasonField hint="The earlier values stay in the history, beside this."/>
-      <NewerChanges viewed={edit @viewed} shown_version={shown.version} intent={:edit_pair(pair.id)}/>
+      <NewerChanges
+        viewed={edit @viewed}
+        shown_version={shown.version}
+        intent={:edit_pair(pair.id)}
+      />
       <Buttons label="Save correction" on.cancel={on.close()}/>
     </form>
   </FormDialog>
@@ -91,7 +95,11 @@ view SetAsideDialog(shown: Viewed, pair: Pair, on.close) {
         "{in_brief(pair)} It will stay in the list, but won't count in the spread or a new figure."
       </p>
       <ReasonField hint="What was odd about it?"/>
-      <NewerChanges viewed={edit @viewed} shown_version={shown.version} intent={:edit_pair(pair.id)}/>
+      <NewerChanges
+        viewed={edit @viewed}
+        shown_version={shown.version}
+        intent={:edit_pair(pair.id)}
+      />
       <Buttons label="Set it aside" on.cancel={on.close()}/>
     </form>
   </FormDialog>
@@ -111,7 +119,11 @@ view CountAgainDialog(shown: Viewed, pair: Pair, on.close) {
     >
       <p>{in_brief(pair)}</p>
       <ReasonField hint="Why should it count after all?"/>
-      <NewerChanges viewed={edit @viewed} shown_version={shown.version} intent={:edit_pair(pair.id)}/>
+      <NewerChanges
+        viewed={edit @viewed}
+        shown_version={shown.version}
+        intent={:edit_pair(pair.id)}
+      />
       <Buttons label="Count it again" on.cancel={on.close()}/>
     </form>
   </FormDialog>
@@ -139,7 +151,11 @@ view MoveDialog(sheet: Sheet, shown: Viewed, pair: Pair, on.close) {
         </select>
       </label>
       <ReasonField hint="Why does it belong there?"/>
-      <NewerChanges viewed={edit @viewed} shown_version={min(shown.version, sheet.viewed.version)} intent={:move_pair(pair.id, @destinations)}/>
+      <NewerChanges
+        viewed={edit @viewed}
+        shown_version={min(shown.version, sheet.viewed.version)}
+        intent={:move_pair(pair.id, @destinations)}
+      />
       <Buttons label="Move it" on.cancel={on.close()}/>
     </form>
   </FormDialog>

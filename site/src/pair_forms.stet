@@ -42,7 +42,11 @@ pub view NewPairDialog(sheet: Sheet, band: Band, on.close) {
       }
     >
       <ReadingFields reading={edit @draft}/>
-      <NewerChanges viewed={edit @viewed} shown_version={sheet.viewed.version} intent={:add_pair(sheet.wall.id)}/>
+      <NewerChanges
+        viewed={edit @viewed}
+        shown_version={sheet.viewed.version}
+        intent={:add_pair(sheet.wall.id)}
+      />
       <footer>
         <button type="button" on.click={on.close()}>"Close"</button>
         <button class="primary">"Save pair"</button>

@@ -44,7 +44,11 @@ pub view EditWallDialog(sheet: Sheet, on.close) {
     >
       <WallFields details={edit @draft}/>
       <ReasonField hint="The earlier details stay in the history, beside this."/>
-      <NewerChanges viewed={edit @viewed} shown_version={sheet.viewed.version} intent={:edit_wall(sheet.wall.id)}/>
+      <NewerChanges
+        viewed={edit @viewed}
+        shown_version={sheet.viewed.version}
+        intent={:edit_wall(sheet.wall.id)}
+      />
       <Buttons label="Save" on.cancel={on.close()}/>
     </form>
   </FormDialog>
@@ -73,7 +77,11 @@ pub view SplitDialog(sheet: Sheet, on.close) {
         </div>
       </fieldset>
       <ReasonField hint="How did it prove different?"/>
-      <NewerChanges viewed={edit @viewed} shown_version={sheet.viewed.version} intent={:split_wall(@source)}/>
+      <NewerChanges
+        viewed={edit @viewed}
+        shown_version={sheet.viewed.version}
+        intent={:split_wall(@source)}
+      />
       <Buttons label="Split it off" on.cancel={on.close()}/>
     </form>
   </FormDialog>
