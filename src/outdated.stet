@@ -30,6 +30,7 @@ pub fn newer_lines(entries: [Entry], version: Int, intent: Intent) -> List<Line>
       .map(i => entries[i].stamp)
   claim every count in 0..=entries.size { stage(entries, count) is not none }
 
+  relied_on = Set.of(subjects.relied_on_by(intent))
   var before = Register(), found = List<Line>()
   for at, next in entries {
     invariant stage(entries, at) == before
@@ -39,7 +40,7 @@ pub fn newer_lines(entries: [Entry], version: Int, intent: Intent) -> List<Line>
         .filter(i => stops(entries, i, version, intent))
         .map(i => entries[i].stamp)
 
-    if next.stamp.number > version and subjects.outdates(before, next.change, intent) {
+    if next.stamp.number > version and subjects.outdates(before, next.change, relied_on) {
       found.push(lines.describe(before, next))
     }
 

@@ -81,9 +81,9 @@ pub fn relied_on_by(intent: Intent) -> List<Subject> {
   }
 }
 
-// Whether making this change outdates a form that's open for that intent.
-pub fn outdates(before: Register, change: Change, intent: Intent) -> Bool {
-  relied_on = relied_on_by(intent)
+// Whether making this change outdates a form that relies on those subjects. They're a set, since a
+// caller can name any number of them.
+pub fn outdates(before: Register, change: Change, relied_on: Set<Subject>) -> Bool {
   touched_by(before, change).any(it => relied_on.has(it))
 }
 

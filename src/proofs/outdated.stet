@@ -1,9 +1,16 @@
 // The steps from "no newer entry touched a subject" to "it's still as it was seen".
 part of outdated
 
-// To a proof, this is none if `outdates` panics.
-fn known_to_outdate(before: Register, change: Change, intent: Intent) -> Bool? {
-  subjects.outdates(before, change, intent)
+// To a proof, each of these two is none if its call panics.
+fn known_to_touch(before: Register, change: Change) -> List<Subject>? {
+  subjects.touched_by(before, change)
+}
+
+fn known_to_rely_on(intent: Intent) -> List<Subject>? { subjects.relied_on_by(intent) }
+
+spec fn known_to_outdate(before: Register, change: Change, intent: Intent) -> Bool? {
+  relied_on = try known_to_rely_on(intent)
+  (try known_to_touch(before, change)).any(it => relied_on.has(it))
 }
 
 spec fn is_same(subject: Subject, seen: Register, now: Register) -> Bool {
