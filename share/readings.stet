@@ -20,7 +20,11 @@ pub type Remark = Text where it.char_count() <= 300, "Keep this to 300 character
 // One signal, measured on the transmitter's side of a wall and then on the other.
 pub data Reading { band: Band, near: Level, far: Level, place: Place, note: Remark = "" }
 
-pub fn Reading.loss(self) -> Db { loss_between(@near, @far) }
+pub fn Reading.loss(self) -> Db {
+  claim @far + result == @near
+
+  loss_between(@near, @far)
+}
 
 pub fn loss_between(near: Level, far: Level) -> Db { near - far }
 

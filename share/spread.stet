@@ -20,6 +20,13 @@ pub fn Spread.of(losses: [Db]) -> Spread? {
       and losses.count(loss => loss >= spread.median) * 2 >= losses.size
   }
 
+  // Between two middle values it's halfway, with a half of a tenth rounded up.
+  claim if result is some(spread) {
+    ordered = losses.sorted()
+    middles = ordered[(losses.size - 1) / 2].units + ordered[losses.size / 2].units
+    0 <= 2 * spread.median.units - middles <= 1
+  }
+
   if losses.is_empty() { return none }
   (sorted, count) = (losses.sorted(), losses.size)
   (lower, upper) = (sorted[(count - 1) / 2], sorted[count / 2])

@@ -12,6 +12,9 @@ pub fn State.is_sample(self, building: Str) -> Bool { @buildings.get(building)?.
 pub fn State.entries_of(self, _reader: User, building: Str) -> List<Entry> { @history(building) }
 
 fn State.history(self, building: Str) -> List<Entry> {
+  // No entry is left out, however many there are.
+  claim if succeeds { result.size == @entries.count_under(building) }
+
   if not @buildings.has(building) { fail calls.not_found("There's no such building.") }
   @entries.all().under(building).values()
 }
@@ -42,6 +45,15 @@ pub fn State.record(edit self, tx: Tx, viewed: Viewed, change: Change) {
       }
   }
 
+  // The change has passed its checks, against the register as it stands.
+  claim before State.append(_, _, _, _) {
+    any State.history(_, read_from) returned entries {
+      read_from == viewed.building and any checks.check_fits(checked, fitted) returned _ {
+        fitted == change and stage(entries, entries.size) == checked
+      }
+    }
+  }
+
   check_role(tx.role, change)
   entries = @history(viewed.building)
   outdated.check_same_history(entries, viewed.version, viewed.at)
@@ -54,6 +66,11 @@ pub fn State.record(edit self, tx: Tx, viewed: Viewed, change: Change) {
 
 // Returns the new building's id.
 pub fn State.add_building(edit self, edit tx: Tx, details: BuildingDetails) -> Text {
+  // This is no way round `record`.
+  claim before State.append(_, _, building, saved) {
+    saved == :building_added(details) and not (old @buildings).has(building)
+  }
+
   check_role(tx.role, :building_added(details))
   id = tx.new_id()
   @buildings.insert(id, Building { is_sample: false })

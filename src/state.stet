@@ -12,7 +12,7 @@ import ./checks
 import ./entry { Author, BuildingDetails, Change, Entry, Stamp }
 import ./names { key_of }
 import ./outdated { are_numbered, has_stayed_as_seen }
-import ./register { Pair, Register }
+import ./register { Pair, Register, stage }
 import ./roles { Role }
 
 pub type UserName = Text
