@@ -75,6 +75,8 @@ const only_for_leads = """
 fn set_up_users(name: Str) -> Customer {
   ((surveyor, _), (signed_out, _), lena) = (invited(name), invited("old-{name}"), signed_in("Lena"))
   expect signed_out.post("/_calls/sign_out", "").status() == 204
+  (disabled, disabled_id) = invited("gone-{name}", :lead)
+  lena.send(Server.people.set_disabled(disabled_id, true))
   (leaver, leaver_id) = invited("left-{name}", :lead)
   building = lena.send(Server.buildings.add(BuildingDetails { name: "{name} House" }))
   do_everything(Survey { lena: copy lena, sam: copy surveyor, building })
@@ -82,7 +84,7 @@ fn set_up_users(name: Str) -> Customer {
     people: [surveyor],
     staff: [copy lena],
     staff_only: [only_for_leads],
-    refused: [(signed_out, only_for_the_team)],
+    refused: [(signed_out, only_for_the_team), (disabled, only_for_the_team)],
     leavers: [(leaver, lena.new_call(Server.people.set_disabled(leaver_id, true)))],
   }
 }

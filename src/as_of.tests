@@ -69,6 +69,25 @@ test "a day ends at the reader's own midnight" with scenarios, test_tabs {
   })
 }
 
+// New York's March 14 has 23 hours, and Havana's has no midnight.
+test "a day ends at the right moment when the reader's clocks change" with scenarios, test_tabs {
+  play(() => {
+    (zone, date, hours_to_end) =
+      each(("America/New_York", "2027-03-14", 331), ("America/Havana", "2027-03-13", 308))
+
+    mill = Survey()
+    move_clock(1h * hours_to_end - 1m)
+    mill.adopt(8)
+    move_clock(2m)
+    mill.adopt(12)
+    tab = open_blank_tab()
+    tab.set_time_zone(zone)
+    tab.visit("{mill.page_of(brick)}?date={date}")
+    sign_in_by_form(tab, "sam", "a-password")
+    expect tab.texts(css(".figure strong")) == ["8.0 dB"]
+  })
+}
+
 test "a date can be before the building was added, or still to come" with scenarios, test_tabs {
   play(() => {
     mill = two_days()

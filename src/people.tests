@@ -1,3 +1,4 @@
+import tasks
 import test_tabs { open_tab }
 import server/scenarios { TestClient, anonymous, checkpoint, kill, start }
 import ./account { Me, mailed_code, signed_in }
@@ -88,5 +89,22 @@ test "a name doesn't stop a second invitation, or a lead whom the settings add" 
     kill()
     start(["ADMIN_EMAIL=rescue@example.com"])
     expect signed_in("Rescue").send(Server.account.me()) == Me { name: "Lena", is_lead: true }
+  })
+}
+
+test "two leads who remove each other at the same moment leave one lead" with scenarios {
+  play(() => {
+    ((max_lead, max_id), lena) = (invited("Max", :lead), signed_in("Lena"))
+    requests = [
+      lena.new_call(Server.people.set_role(max_id, :surveyor)),
+      max_lead.new_call(Server.people.set_disabled(id_of(lena, "Lena"), true)),
+    ]
+
+    first = each(0, 1)
+    simulate(only: [], () => {
+      _ = tasks.map_index(2, i => requests[(first + i) % 2].send().status())
+      leads = [copy lena, copy max_lead]
+      expect leads.count(it => it.post_call(Server.people.list()).status() == 200) == 1
+    })
   })
 }
