@@ -9,6 +9,8 @@ The brief leaves these open. Each has the answer that the app gives today.
 - **Does a wall that's split off inherit a figure?** No. It proved different, so it has none until the lead adopts one.
 - **May a pair be stronger on the far side?** Yes. That can happen at a thin wall, so it's saved and flagged as odd.
 - **Can a building or a wall type be removed?** No, since nothing is erased. One that was added by mistake can be renamed.
+- **Should disabling a lead end the invitations that they sent?** It doesn't. So a lead who is about to leave could invite another address of their own, and come back with it. Team lists every invitation, and any lead can delete one. The alternative is to record who sent each, and withdraw theirs.
+- **Should there be a limit on what one person can add?** There's none, and nothing is erased, so a misused account could fill the server or slow the list of buildings for good. Each figure also keeps its own copy of its pairs. The alternative is a daily limit for each person.
 - **May two people have the same name?** Not by invitation, since the history shows only names. A lead whom the server's settings add may, so that nothing stops a team from getting back in. The alternative is to show addresses, which only leads see today.
 - **What if the server's clock has been wrong?** Entries bear its time and keep their order, and a past date stops at the first entry that's dated later. So one entry from a fast clock keeps those after it out of every date before its own. Those dates carry a warning, and looking back by entry number still works. An entry from a slow clock can show in a date that had already ended, with no warning, unless the building has had an entry since that date. The saved times can't tell the two apart. The alternative is a new kind of entry, in which a lead gives another's true date.
 
@@ -29,7 +31,7 @@ What's recorded:
 ## Other rules
 - A pair's loss is its near reading less its far one. Readings are from -120 to 0 dBm, and figures from 0 to 100 dB, both in tenths.
 - A figure rests on all the pairs that count for its wall and band when it's adopted. To leave one out, the lead sets it aside first.
-- Everything but an addition needs a reason.
+- Everything but an addition needs a reason. Any character other than a space will do, even one that's invisible.
 - Two wall types in a building can't have the same name, whatever its case, spacing or invisible characters.
 - A pair looks odd if its loss is negative, or over 5 dB from the median of three or more. It counts until the lead sets it aside.
 - A figure is marked for review while the levels of the pairs that count differ from those that it rested on. Adopting it again, even at the same value, clears that.

@@ -20,25 +20,26 @@ To check it, run `stet prove` and `stet test --scripts`. The tests need Node 22.
 - No entry in a building's history is edited or erased.
 - Anyone who isn't a lead can only record a new wall type, a new pair or a correction of a pair. So only a lead adopts a figure.
 - Each entry bears its caller's name and the server's time, apart from those that come with a sample building.
-- An edit is saved only if the details, pairs and figure that it relies on have stayed as they were in its view, through every entry since. src/as_seen.stet says which those are. This rests on entries being numbered in order, which is checked. Reading the history from the store, and passing on the view that the form really had, are only tested. New code in src/access.stet could get round it by writing with `put`.
+- An edit is saved only if the details, pairs and figure that it relies on have stayed as they were in its view, through every entry since. src/as_seen.stet says which those are. The view has to name an entry by both its number and its time, so one that a restored backup has lost won't do. This rests on entries being numbered in order, which is checked. It's proved that as many entries are read as are stored. That they're the right ones, and that a form sends the view that its values came from, are only tested. New code in src/access.stet could get round it by writing with `put`, which only test/no_put.sh looks for.
+- An edit is saved only once it has passed its checks, against the register as it stands.
 
 **Proved of the functions that work out a register,** for calls that don't panic. That the queries and screens use them correctly is only tested.
 - Only an adoption adds a figure, and no entry alters an earlier one or the readings that it rested on. The figure in force is the newest for its wall and band.
 - No pair is lost, or credited to someone else. Only a correction of it changes its reading, only setting it aside or counting it again changes whether it counts, and only a move or a split that names it changes its wall. So a correction can't bring back a pair that the lead set aside.
 - No wall type is lost, and only an edit of a wall type changes its details.
 - The pairs that count are just those of that wall and band that aren't set aside, each once and as it now reads.
-- A past moment has just the entries that had been made by then, and those that are made from that moment on leave its register as it was. This goes by the server's clock (see NOTES.md). Turning a date into that moment is only tested.
-- A view that's up to date is never refused as outdated. Nor is a form's, once the newer changes that it was given have been read, or if it was given none. That each form asks for the right ones, and that unrelated changes don't stop it, are only tested.
-- A change that passes its checks gives no wall type another's name, and isn't about a wall type or a pair that's missing. Of a split, it's proved that its pairs exist and are on the wall that it names.
-- A spread's count, lowest and highest are right, and at least half of its losses are on each side of its median. Where that falls between two middle values is only tested.
+- A past moment has just the entries that are dated before it, or else is marked as in doubt. Entries that are dated from that moment on leave its register as it was. This goes by the server's clock (see NOTES.md). Turning a date into that moment is only tested.
+- A view that's up to date is never refused as outdated. Nor is a form's, once the newer changes that it was given have been read, or if it was given none. That each form asks for the right ones, that its view has the right time, and that unrelated changes don't stop it, are only tested.
+- A change that passes its checks gives no wall type another's name, and isn't about a wall type or a pair that's missing. Of a split, it's proved that its pairs exist and are on the wall that it names. Which names count as the same is only tested.
+- A pair's loss is its near reading less its far one. A spread's count, lowest, highest and median are right.
 
-**Checked as each change is saved:** a figure rests on exactly the pairs that count, a surveyor corrects only their own pairs, only a lead names people, and entries are numbered in order.
+**Checked as each change is saved:** a figure rests on exactly the pairs that count, a surveyor corrects only their own pairs, only a lead names people, nobody is invited under another's name, and entries are numbered in order.
 
 **Only tested:** keeping what was typed, keeping out visitors, managing the team, accepting valid changes, and everything that the screens show. Besides examples, people acting at once, lost replies and crashes:
 - src/model.tests compares the server with a plain model while three people work from views of various ages, and then looks back at every past point.
 - src/register.tests tries every kind of edit against generated runs of unseen entries.
-- src/forms.tests tries each of the nine editing forms against eleven newer changes.
-- src/sessions.tests has a sign-in run out under a form with typing in it.
+- src/forms.tests tries each of the nine editing forms against eleven newer changes, on a page that has fallen behind, and with Back to a past date.
+- src/sessions.tests has a sign-in run out under a form with typing in it, and src/restores.tests restores a backup under one.
 
 ## The code
 
