@@ -1,18 +1,20 @@
 # Notes
 
 ## Open questions
-The brief leaves these open. Each has the answer that the app gives today.
+Each has the answer that the app gives today.
 
-- **Is there one figure for a wall, or one for each band?** One for each of 2.4, 5 and 6 GHz, since a wall absorbs them differently.
-- **Is "the lead" one person?** It's a role, which covers every building. A team can have several leads, and each can demote or disable the others.
-- **May a figure be adopted with no readings?** Yes, since the brief speaks of guesses. It's labelled as an estimate.
-- **Does a wall that's split off inherit a figure?** No. It proved different, so it has none until the lead adopts one.
-- **May a pair be stronger on the far side?** Yes. That can happen at a thin wall, so it's saved and flagged as odd.
-- **Can a building or a wall type be removed?** No, since nothing is erased. One that was added by mistake can be renamed.
 - **Should disabling a lead end the invitations that they sent?** It doesn't. So a lead who is about to leave could invite another address of their own, and come back with it. Team lists every invitation, and any lead can delete one. The alternative is to record who sent each, and withdraw theirs.
-- **Should there be a limit on what one person can add?** There's none, and nothing is erased, so a misused account could fill the server or slow the list of buildings for good. Each figure also keeps its own copy of its pairs. The alternative is a daily limit for each person.
-- **May two people have the same name?** Not by invitation, since the history shows only names. A lead whom the server's settings add may, so that nothing stops a team from getting back in. The alternative is to show addresses, which only leads see today.
-- **What if the server's clock has been wrong?** Entries bear its time and keep their order, and a past date stops at the first entry that's dated later. So one entry from a fast clock keeps those after it out of every date before its own. Those dates carry a warning, and looking back by entry number still works. An entry from a slow clock can show in a date that had already ended, with no warning, unless the building has had an entry since that date. The saved times can't tell the two apart. The alternative is a new kind of entry, in which a lead gives another's true date.
+
+## Settled by the owner
+- A wall has a figure for each band: 2.4, 5 and 6 GHz.
+- Lead is a role for the whole team. There can be several, and each can demote or disable the others.
+- A figure may be adopted with no readings, and is labelled as an estimate.
+- A wall that's split off inherits no figure.
+- A pair with a negative loss is saved, and flagged as odd.
+- Nothing is removed. A building or a wall type that was added by mistake can be renamed.
+- There's no limit on what one person adds.
+- A lead whom the server's settings add may share a name with someone else.
+- Entries go by the server's clock, and nobody can redate one.
 
 ## Rules that always hold
 Who may do what:
@@ -25,7 +27,7 @@ What's recorded:
 - Each figure keeps the exact readings that it rested on, even if they're later corrected, set aside or moved.
 - Nothing is erased. A correction is a new entry, and the earlier value and its author stay.
 - Each entry bears the name of whoever made it, and the time when they did. The only exception is the made-up history that a sample building comes with, and such a building is labelled as a sample in the list, on its register and on its extract.
-- A past date shows the register as it stood then. Nothing that's done later alters it. This rests on the server's clock (see above).
+- A past date shows the register as it stood then. Nothing that's done later alters it. This rests on the server's clock (see README.md).
 - An edit made from an outdated view is refused. The person is shown the newer change, and what they typed stays.
 
 ## Other rules

@@ -28,7 +28,7 @@ To check it, run `stet prove` and `stet test --scripts`. The tests need Node 22.
 - No pair is lost, or credited to someone else. Only a correction of it changes its reading, only setting it aside or counting it again changes whether it counts, and only a move or a split that names it changes its wall. So a correction can't bring back a pair that the lead set aside.
 - No wall type is lost, and only an edit of a wall type changes its details.
 - The pairs that count are just those of that wall and band that aren't set aside, each once and as it now reads.
-- A past moment has just the entries that are dated before it, or else is marked as in doubt. Entries that are dated from that moment on leave its register as it was. This goes by the server's clock (see NOTES.md). Turning a date into that moment is only tested.
+- A past moment has just the entries that are dated before it, or else is marked as in doubt. Entries that are dated from that moment on leave its register as it was. This goes by the server's clock (see below). Turning a date into that moment is only tested.
 - A view that's up to date is never refused as outdated. Nor is a form's, once the newer changes that it was given have been read, or if it was given none. That each form asks for the right ones, that its view has the right time, and that unrelated changes don't stop it, are only tested.
 - A change that passes its checks gives no wall type another's name, and isn't about a wall type or a pair that's missing. Of a split, it's proved that its pairs exist and are on the wall that it names. Which names count as the same is only tested.
 - A pair's loss is its near reading less its far one. A spread's count, lowest, highest and median are right.
@@ -60,3 +60,9 @@ For a hosting service, run `stet release --verify --target x86_64-linux-gnu` and
 - DATA is the folder that it saves in, which has to be on a disk that lasts. After the first start, set DATA_THERE=1, so that it won't start empty if that disk is missing. Back it up with `out/backup --from FOLDER --to NEW_FOLDER`, and never with cp.
 - ADMIN_NAME, ADMIN_EMAIL and ADMIN_PASSWORD add the first lead. Without them the server starts, but nobody can sign in. The name goes on their entries, and is "Lead surveyor" by default. Use an address that's theirs, since its mail can reset the password. Starting with a new address adds another lead, which is the way back in if none can sign in. Change ADMIN_NAME with it, unless it's the same person. Leads can demote or disable each other.
 - SMTP is the mail relay's HOST:PORT, and SMTP_LOGIN is user:password@HOST if it needs a login. MAIL_FROM is the sender's address, and SITE_URL is where a mail's links lead.
+
+**Keep the server's clock right,** as with NTP, and check it before starting on a new or restored machine. Each entry bears that clock's time, and nobody can redate one, so putting the clock right doesn't mend the entries that were made meanwhile.
+- **A fast clock** dates an entry too late. A past date stops at a building's first entry that's dated after it, so that entry and all that follow it are missing from every date before its own. Such a date carries a warning once it lacks an entry that's dated in time for it.
+- **A slow clock** dates an entry too early, so it can appear in a date that had already ended, and change what that date shows, with no warning. If the building has had an entry since that date, the date stays as it was, and carries the warning.
+
+Either way the entries keep their order, and looking back by entry number, from a building's history, still works.
