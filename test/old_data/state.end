@@ -1,0 +1,2 @@
+
+1678206421 19283 34 2 4845
