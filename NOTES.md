@@ -49,4 +49,5 @@ What's recorded:
 - A past date means the end of that day in the reader's time zone. It goes by when entries were made, and not by when readings were taken.
 - Among the figures changed since a date, a wall that was split off later is compared with the wall that it was then part of, and one that's been renamed has both its names.
 - A lead can load the sample buildings once. They then stay, as any building does.
+- Team shows who invited each person, by name and address, before and after they join. That's the lead who sent the invitation last. It shows nobody for a lead whom the settings added, or for an account from before inviters were recorded.
 - A person's name is set when they're invited, and can't be changed once they've joined. It can't be anyone else's, even if they've left.

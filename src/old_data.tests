@@ -7,7 +7,7 @@
 // - Entry 8 is Lena's figure of 14 dB for the brick at 5 GHz, whose reason is U+200B.
 // - There's a second building, whose name is U+200B.
 import test_tabs { css, in_row }
-import server/scenarios { kill, main_host, move_clock, start, wait }
+import server/scenarios { kill, main_host, move_clock, start }
 import ./account { signed_in }
 import ./main { play }
 import ./survey { Survey, brick }
@@ -21,14 +21,15 @@ pub const maxs_code = "89e04dffaa30bb5088e72b7a14ecd7an"
 pub const mias_code = "8f90ef520ed7a893c5213021df456ecn"
 pub const nameless_building = "0668a13e104d186fc6d6137996eb932b"
 
-// Replaces all of the scene's data, a minute after it was saved, and returns Mill House.
+// Replaces all of the scene's data, two days after it was saved, and returns Mill House.
 pub fn start_on_old_data() -> Survey {
   kill()
   main_host().edit_disk(disk => {
     disk.files = Map.of(saved_files, ((name, bytes)) => ("data/{name}", concat([bytes])))
   })
 
-  wait(1m)
+  // Every scene uses the same idempotency keys, so the saved ones have to have expired.
+  move_clock(48h)
   start([])
   building = "0668a13e0b2c982c3fbbbc3c3470bd69"
   Survey { lena: signed_in("Lena"), sam: signed_in("Sam"), building }
@@ -38,7 +39,6 @@ test "a reason and a place that can't be seen read as they did, now and at a pas
     with test_tabs {
   play(() => {
     mill = start_on_old_data()
-    move_clock(48h)
     (page, past) = ("/buildings/{mill.building}", each("", "?date=2027-03-01"))
     tab = mill.sam.open_tab(page + past)
     expect tab.texts(css(".figure strong")).has("14.0 dB")

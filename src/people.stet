@@ -30,11 +30,16 @@ pub fn add_first_lead() {
   )
 }
 
+pub data Contact { name: Text, email: Text }
+
+// `inviter` is none for a lead whom the settings added, and for an account from before inviters
+// were recorded.
 pub data Person {
   key id: Text,
   name: Text,
   email: Text,
   role: Role,
+  inviter: Contact?,
   is_invited: Bool,
   is_disabled: Bool,
   may_change: Bool,
@@ -46,10 +51,16 @@ export query list(staff: Staff) -> List<Person> {
     name: database.state().name_of(member.id),
     email: member.name,
     role: roles.with_rank(member.role),
+    inviter: inviter_of(member.id),
     is_invited: member.invited,
     is_disabled: member.disabled,
     may_change: member.id != staff.id,
   })
+}
+
+fn inviter_of(id: Str) -> Contact? {
+  sender = try database.members().get(try database.state().inviters.get(id))
+  Contact { name: database.state().name_of(sender.id), email: sender.name }
 }
 
 // Adds a member, and mails them a link. Until they've used it, inviting them again sends a new one.
@@ -72,6 +83,7 @@ Invitation is backend.Change {
     }
 
     db.names.put(member.id, @name)
+    db.inviters.put(member.id, tx.user_id)
   }
 }
 
@@ -79,6 +91,7 @@ Invitation is backend.Change {
 export mutation withdraw(staff: Staff, edit db: State, edit tx: Tx, id: Text) {
   members.withdraw_invitation(edit tx, id, members.as_staff(staff), database)
   db.names.remove(id)
+  db.inviters.remove(id)
 }
 
 export mutation set_role(staff: Staff, edit _db: State, edit tx: Tx, id: Text, role: Role) {

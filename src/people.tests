@@ -15,7 +15,7 @@ pub fn invited(name: Str, role: Role = :surveyor) -> (TestClient, Text) {
   (signed_in(name), id_of(lena, name))
 }
 
-fn id_of(lead: TestClient, name: Str) -> Text {
+pub fn id_of(lead: TestClient, name: Str) -> Text {
   everyone = lead.send(Server.people.list())
   copy (everyone.first_where(it => it.name == name) else panic("not listed")).id
 }

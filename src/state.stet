@@ -24,6 +24,7 @@ pub data Building { is_sample: Bool }
 // The buildings and their entries are private, so other modules go through access.stet.
 pub type State {
   pub names: store.Table<Text, UserName> = store.Table(),    // by user id
+  pub inviters: store.Table<Text, Text> = store.Table(),     // by user id, who invited them last
   buildings: store.Table<Text, Building> = store.Table(),    // by id
   entries: store.Table<(Text, Int), Entry> = store.Table(),  // by building and number
 }
@@ -49,7 +50,7 @@ pub State is saved_state.Stored {
   // This runs after every change, whichever mutation made it. If a rule is broken, nothing is
   // saved. Each `proved require` also shows that no mutation can break its rule.
   fn rules(before: State, after: State, edit tx: Tx) {
-    State { names, buildings, entries } = after
+    State { names, inviters, buildings, entries } = after
     is_lead = tx.role >= Role.lead.rank()
 
     tx.guard_rule("only a lead names people", names.all_changes(before.names, (_, _, _) => is_lead))
@@ -62,6 +63,16 @@ pub State is saved_state.Stored {
     })
 
     tx.guard_rule("nobody is given another's name", names_differ)
+
+    // A row only goes along with its account, so nobody can hide who brought them in.
+    has_real_sender = inviters.all_changes(before.inviters, (id, _, sender) => {
+      match tx.members.get(id) {
+        some(member) => member.invited and is_lead and sender == tx.user_id
+        none => sender is none
+      }
+    })
+
+    tx.guard_rule("an invitation bears its sender, who stays once it's accepted", has_real_sender)
 
     nothing_erased = entries.all_old_rows(before.entries, _ => false)
       and buildings.all_old_rows(before.buildings, _ => false)

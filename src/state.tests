@@ -1,5 +1,6 @@
 // These tests break each rule in `State.rules` on purpose. The mutations never do, so nothing else
 // would notice if a rule were weakened or removed.
+import server/scenarios
 import ./entry { Adoption, Evidence, PairId, Split, WallDetails }
 import ./survey { brick, reading }
 
@@ -27,12 +28,15 @@ fn force(edit db: State, name: Str, change: Change, at: Moment = Moment.epoch())
 
 // Returns the name of the rule that this person would break by this edit, if any.
 fn broken_rule(name: Str, make_edit: fn(edit State)) -> Text? {
-  before = sample_state()
   role: Role = if name == "lena" { :lead } else { :surveyor }
-  var after = copy before, tx = saved_state.fake_tx(name, Moment.epoch(), role.rank())
+  rule_broken_in(saved_state.fake_tx(name, Moment.epoch(), role.rank()), sample_state(), make_edit)
+}
+
+fn rule_broken_in(tx: Tx, before: State, make_edit: fn(edit State)) -> Text? {
+  var after = copy before, checked = copy tx
   make_edit(edit after)
-  saved_state.run_rules(before, after, edit tx)
-  tx.broken_rule.map(rule => "{rule.text()}")
+  saved_state.run_rules(before, after, edit checked)
+  checked.broken_rule.map(rule => "{rule.text()}")
 }
 
 test "only a lead names people" {
@@ -45,6 +49,37 @@ test "nobody is given another's name" {
   expect broken_rule("lena", db => db.names.put("cy", " SAM\u{200b}")) == rule
   expect broken_rule("lena", db => db.names.put("lena", "Sam")) == rule
   expect broken_rule("lena", db => db.names.put("cy", "Sam B.")) is none
+}
+
+test "an invitation bears its sender, who stays once it's accepted" with scenarios {
+  rule = "an invitation bears its sender, who stays once it's accepted"
+  var tx = saved_state.fake_tx("lena", Moment.epoch(), Role.lead.rank())
+  (waiting, joined) = (add_member(edit tx, "max", :lead), add_joined(edit tx, "mia", :lead))
+  var before = State {}
+  for id in [waiting, joined] { before.inviters.put(id, "lou") }
+
+  expect rule_broken_in(tx, before, db => db.inviters.put(waiting, "lena")) is none
+  expect rule_broken_in(tx, before, db => db.inviters.put(waiting, "liz")) == rule
+  expect rule_broken_in(tx, before, db => db.inviters.put(joined, "lena")) == rule
+  for id in [waiting, joined] {
+    expect rule_broken_in(tx, before, db => db.inviters.remove(id)) == rule
+  }
+}
+
+fn add_member(edit tx: Tx, name: Str, role: Role) -> Text {
+  id = members.add_account(edit tx, "{name}@example.com", members.no_password(), database).id
+  members.set_role(edit tx, id, role.rank(), members.allowed_by_app(), database)
+  id
+}
+
+fn add_joined(edit tx: Tx, name: Str, role: Role) -> Text {
+  id = add_member(edit tx, name, role)
+  with saved_state.Store = database.open() {
+    password = members.hash_password("a-password", database)
+    members.set_password(edit tx, id, password, members.allowed_by_app(), database)
+  }
+
+  id
 }
 
 test "not even the lead can edit or erase what's recorded" {

@@ -48,6 +48,9 @@ view PersonRow(person: Person) {
         if person.is_invited { ", invited" }
         if person.is_disabled { ", disabled" }
       </small>
+      if person.inviter is some(inviter) {
+        <small class="inviter">"Invited by {inviter.name} ({inviter.email})"</small>
+      }
     </div>
     if person.may_change {
       for role in Role.all.filter(it => it != person.role) key role {
