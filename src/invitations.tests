@@ -1,10 +1,10 @@
 // Whose an invitation is, and how long it lasts.
 import test_tabs { css }
-import server/scenarios { TestClient, anonymous, checkpoint }
+import server/scenarios { TestClient, anonymous, checkpoint, wait }
 import ./account { mailed_code, signed_in }
 import ./main { play }
 import ./old_data { start_on_old_data }
-import ./people { invited }
+import ./people { id_of, invited }
 import ./reset
 import ./roles { Role }
 
@@ -58,5 +58,40 @@ test "accounts from before inviters were recorded show none, until they're invit
     expect team(lena) == ["Lena", "Sam", "Liz", "Max", "Mia"]
     _ = invite(lena, "Mia")
     expect team(lena) == ["Lena", "Sam", "Liz", "Max", "Mia by Lena"]
+  })
+}
+
+test "disabling a lead withdraws their invitations for good, and nobody else's" {
+  play(() => {
+    (lena, (lou, lous_id)) = (signed_in("Lena"), invited("Lou", :lead))
+    lous_codes = [invite(lou, "Max", :lead), invite(lou, "Mia")]
+    neds_code = invite(lena, "Ned")
+    for is_disabled in [true, false] {
+      lena.send(Server.people.set_disabled(lous_id, is_disabled))
+      expect not lous_codes.any(code => link_works(code))
+      expect team(lena) == ["Lena", "Lou by Lena", "Ned by Lena"]
+    }
+
+    expect link_works(neds_code)
+    expect team(lena) == ["Lena", "Lou by Lena", "Ned by Lena"]
+  })
+}
+
+test "making a lead a surveyor ends every link to their invitation, and frees its address and name" {
+  play(() => {
+    (lena, (lou, lous_id)) = (signed_in("Lena"), invited("Lou", :lead))
+    old_code = invite(lou, "Max", :lead)
+    lena.send(Server.people.set_role(lous_id, :surveyor))
+    expect not link_works(old_code)
+
+    since = checkpoint()
+    for _ in 0..2 {
+      anonymous().send(Server.reset.send_link("max@example.com"))
+      wait(1h, jumps: 10)
+    }
+
+    expect since.outgoing_calls("MAIL").is_empty()
+    new_code = invite(lena, "Max", :lead)
+    expect not link_works(old_code) and link_works(new_code) and not link_works(old_code)
   })
 }
