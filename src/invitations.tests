@@ -20,7 +20,7 @@ pub fn invite(lead: TestClient, name: Str, role: Role = :surveyor) -> Text {
 // Tries to choose a password by the link.
 pub fn link_works(code: Str) -> Bool {
   anonymous().send(Server.reset.set_password(code, "a-password")) catch e {
-    expect e.code == "bad_code"
+    expect e.code == "bad-link"
     return false
   }
 

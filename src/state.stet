@@ -74,6 +74,14 @@ pub State is saved_state.Stored {
 
     tx.guard_rule("an invitation bears its sender, who stays once it's accepted", has_real_sender)
 
+    // Nothing lists the accounts that a change has edited, so this goes through them all.
+    senders_lead = tx.members.list().items.filter(it => it.invited).all(invitee => {
+      id = inviters.get(invitee.id) else return true
+      tx.members.get(id) is some(sender) and roles.is_lead(sender.role) and not sender.disabled
+    })
+
+    tx.guard_rule("an invitation only lasts while its sender is a lead", senders_lead)
+
     nothing_erased = entries.all_old_rows(before.entries, _ => false)
       and buildings.all_old_rows(before.buildings, _ => false)
     kept_history = tx.keeps_rule("nothing that's recorded is edited or erased", nothing_erased)

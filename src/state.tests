@@ -55,15 +55,39 @@ test "an invitation bears its sender, who stays once it's accepted" with scenari
   rule = "an invitation bears its sender, who stays once it's accepted"
   var tx = saved_state.fake_tx("lena", Moment.epoch(), Role.lead.rank())
   (waiting, joined) = (add_member(edit tx, "max", :lead), add_joined(edit tx, "mia", :lead))
+  (lena, lou) = (add_joined(edit tx, "lena", :lead), add_joined(edit tx, "lou", :lead))
+  saved_state.act_as(edit tx, lena)
   var before = State {}
-  for id in [waiting, joined] { before.inviters.put(id, "lou") }
+  for id in [waiting, joined] { before.inviters.put(id, lou) }
 
-  expect rule_broken_in(tx, before, db => db.inviters.put(waiting, "lena")) is none
-  expect rule_broken_in(tx, before, db => db.inviters.put(waiting, "liz")) == rule
-  expect rule_broken_in(tx, before, db => db.inviters.put(joined, "lena")) == rule
+  expect rule_broken_in(tx, before, db => db.inviters.put(waiting, lena)) is none
+  expect rule_broken_in(tx, before, db => db.inviters.put(waiting, joined)) == rule
+  expect rule_broken_in(tx, before, db => db.inviters.put(joined, lena)) == rule
   for id in [waiting, joined] {
     expect rule_broken_in(tx, before, db => db.inviters.remove(id)) == rule
   }
+}
+
+test "an invitation only lasts while its sender is a lead" with scenarios {
+  (role, is_disabled, has_joined) = (each(Role.all), each(false, true), each(false, true))
+  var tx = saved_state.fake_tx("lena", Moment.epoch(), Role.lead.rank())
+  lou = add_joined(edit tx, "lou", role)
+  if is_disabled {
+    members.disable(edit tx, lou, members.allowed_by_app(), database)
+  }
+
+  id = if has_joined {
+    add_joined(edit tx, "max", :lead)
+  } else {
+    add_member(edit tx, "max", :lead)
+  }
+
+  var before = State {}
+  before.inviters.put(id, lou)
+
+  is_sound = has_joined or (role is :lead and not is_disabled)
+  expect rule_broken_in(tx, before, _ => {})
+    == if is_sound { none } else { "an invitation only lasts while its sender is a lead" }
 }
 
 fn add_member(edit tx: Tx, name: Str, role: Role) -> Text {
