@@ -3,7 +3,8 @@
 ## Open questions
 Each has the answer that the app gives today.
 
-- **Should disabling a lead end the invitations that they sent?** It doesn't. So a lead who is about to leave could invite another address of their own, and come back with it. Team lists every invitation, and any lead can delete one. The alternative is to record who sent each, and withdraw theirs.
+- **What of an invitation from a lead who was removed before senders were recorded?** It works until the next lead is removed, or until its week is up, since nothing says whose it is. That's the one exception to the rule below that nobody joins on a removed lead's invitation. README.md says to check Team after upgrading. The alternative is to withdraw every such invitation at the upgrade.
+- **Does disabling or demoting a lead who hasn't joined yet withdraw the invitations that have no sender?** No, since they can't have sent any.
 
 ## Settled by the owner
 - A wall has a figure for each band: 2.4, 5 and 6 GHz.
@@ -19,6 +20,7 @@ Each has the answer that the app gives today.
 ## Rules that always hold
 Who may do what:
 - A visitor sees nothing and changes nothing. Nobody joins without a lead's invitation.
+- Nobody joins on the invitation of someone who has stopped being a lead, or been disabled, since sending it.
 - A surveyor sees every building and all of its history. They add wall types and pairs of readings, and correct the pairs that they took.
 - Only a lead adopts a figure, sets a pair aside or counts it again, splits off a wall, moves a pair, corrects someone else's pair, edits a wall type, adds or edits a building, or manages the team.
 
@@ -49,5 +51,6 @@ What's recorded:
 - A past date means the end of that day in the reader's time zone. It goes by when entries were made, and not by when readings were taken.
 - Among the figures changed since a date, a wall that was split off later is compared with the wall that it was then part of, and one that's been renamed has both its names.
 - A lead can load the sample buildings once. They then stay, as any building does.
-- Team shows who invited each person, by name and address, before and after they join. That's the lead who sent the invitation last. It shows nobody for a lead whom the settings added, or for an account from before inviters were recorded.
+- Disabling a lead, or making them a surveyor, withdraws each of their invitations that hasn't been accepted, in the same step and just as Delete does. So it does every invitation that has no recorded sender. Enabling or promoting them brings none back, and people who have joined stay.
+- Team shows who invited each person, by name and address, before and after they join. An invitation belongs to the lead who sent it last. Team shows nobody for a lead whom the settings added, or for an account from before inviters were recorded.
 - A person's name is set when they're invited, and can't be changed once they've joined. It can't be anyone else's, even if they've left.

@@ -1,9 +1,10 @@
 // Whose an invitation is, and how long it lasts.
+import tasks
 import test_tabs { css }
 import server/scenarios { TestClient, anonymous, checkpoint, wait }
 import ./account { mailed_code, signed_in }
 import ./main { play }
-import ./old_data { start_on_old_data }
+import ./old_data { maxs_code, mias_code, start_on_old_data }
 import ./people { id_of, invited }
 import ./reset
 import ./roles { Role }
@@ -93,5 +94,96 @@ test "making a lead a surveyor ends every link to their invitation, and frees it
     expect since.outgoing_calls("MAIL").is_empty()
     new_code = invite(lena, "Max", :lead)
     expect not link_works(old_code) and link_works(new_code) and not link_works(old_code)
+  })
+}
+
+test "an invitation belongs to the lead who sent it last" {
+  play(() => {
+    (lena, (lou, lous_id)) = (signed_in("Lena"), invited("Lou", :lead))
+    (role, is_lous) = (each(Role.all), each(false, true))
+    senders = if is_lous { [copy lena, lou] } else { [lou, copy lena] }
+    codes = senders.map(lead => invite(lead, "Max", role))
+    lena.send(Server.people.set_disabled(lous_id, true))
+    expect codes.map(code => link_works(code)) == [false, not is_lous]
+    expect team(lena)[2..] == if is_lous { [] } else { ["Max by Lena"] }
+  })
+}
+
+test "an invitation with no recorded sender lasts until any lead is removed" {
+  play(() => {
+    lena = start_on_old_data().lena
+    lena.send(Server.people.set_disabled(id_of(lena, "Sam"), true))
+    expect link_works(mias_code)
+    lena.send(Server.people.set_role(id_of(lena, "Liz"), :surveyor))
+    expect not link_works(maxs_code)
+    expect team(lena) == ["Lena", "Sam", "Liz", "Mia"]
+    expect signed_in("Mia").send(Server.account.me()).name == "Mia"
+  })
+}
+
+test "a lead who is refused a change to their own account keeps their invitations" {
+  play(() => {
+    (lou, lous_id) = invited("Lou", :lead)
+    code = invite(lou, "Max")
+    expect lou.send(Server.people.set_disabled(lous_id, true)) fails e and e.kind is :forbidden
+    expect lou.send(Server.people.set_role(lous_id, :surveyor)) fails e and e.kind is :forbidden
+    expect link_works(code)
+  })
+}
+
+// ## At the same moment
+
+test "someone who accepts as their sender is disabled has joined or is gone, even after a crash" {
+  set_time_limit(5m)
+  play(() => {
+    (lena, (lou, lous_id)) = (signed_in("Lena"), invited("Lou", :lead))
+    code = invite(lou, "Max", :lead)
+    disabling = Server.people.set_disabled(lous_id, true)
+    requests = [
+      anonymous().new_call(Server.reset.set_password(code, "a-password")),
+      lena.new_call(disabling),
+    ]
+
+    first = each(0, 1)
+    replies = simulate(() => tasks.map_index(2, i => requests[(first + i) % 2].send()))
+
+    // Lou is disabled along with his invitation, or neither has happened.
+    listed = lena.send(Server.people.list())
+    is_waiting = listed.any(it => it.is_invited)
+    if listed[1].is_disabled { expect not is_waiting } else { expect listed.size == 3 }
+    if replies[1 - first].end is :status(200) { expect listed[1].is_disabled }
+
+    has_joined = listed.size == 3 and not is_waiting
+    if replies[first].end is :status(200) { expect has_joined }
+    if replies[first].end is :status(400) { expect not has_joined }
+
+    lena.send(disabling)
+    expect not link_works(code)
+    expect team(lena)[2..] == if has_joined { ["Max by Lou"] } else { [] }
+    signing_in = anonymous().post_call(Server.account.sign_in("max@example.com", "a-password"))
+    expect (signing_in.status() == 200) == has_joined
+  })
+}
+
+test "an invitation that's sent as its sender is removed doesn't outlast them" {
+  set_time_limit(5m)
+  play(() => {
+    (lena, (lou, lous_id)) = (signed_in("Lena"), invited("Lou", :lead))
+    requests = [
+      lou.new_call(Server.people.invite("Max", "max@example.com", :lead)),
+      if each(false, true) {
+        lena.new_call(Server.people.set_disabled(lous_id, true))
+      } else {
+        lena.new_call(Server.people.set_role(lous_id, :surveyor))
+      },
+    ]
+
+    first = each(0, 1)
+    simulate(only: [], () => {
+      statuses = tasks.map_index(2, i => requests[(first + i) % 2].send().status())
+      expect statuses[first] is 200 | 401 | 403 and statuses[1 - first] == 200
+    })
+
+    expect team(lena) == ["Lena", "Lou by Lena"]
   })
 }

@@ -87,28 +87,43 @@ Invitation is backend.Change {
   }
 }
 
-// Removes someone who hasn't accepted, which ends their link and frees their address.
 export mutation withdraw(staff: Staff, edit db: State, edit tx: Tx, id: Text) {
-  members.withdraw_invitation(edit tx, id, members.as_staff(staff), database)
-  db.names.remove(id)
-  db.inviters.remove(id)
+  remove_invitee(staff, edit db, edit tx, id)
 }
 
-export mutation set_role(staff: Staff, edit _db: State, edit tx: Tx, id: Text, role: Role) {
+export mutation set_role(staff: Staff, edit db: State, edit tx: Tx, id: Text, role: Role) {
+  if role is not :lead { withdraw_sent_by(staff, edit db, edit tx, id) }
   members.set_role(edit tx, id, role.rank(), members.as_staff(staff), database)
 }
 
 // For someone who has left. They're signed out and can't sign in, and their rows stay.
 export mutation set_disabled(
   staff: Staff,
-  edit _db: State,
+  edit db: State,
   edit tx: Tx,
   id: Text,
   is_disabled: Bool,
 ) {
   if is_disabled {
+    withdraw_sent_by(staff, edit db, edit tx, id)
     members.disable(edit tx, id, members.as_staff(staff), database)
   } else {
     members.enable(edit tx, id, members.as_staff(staff), database)
   }
+}
+
+// Call this just before someone is demoted or disabled, while their role still says whether they
+// could have invited anyone. An invitation with no recorded sender may be any lead's.
+fn withdraw_sent_by(staff: Staff, edit db: State, edit tx: Tx, id: Str) {
+  sender = tx.members.get(id) else return
+  if sender.invited or not roles.is_lead(sender.role) { return }
+  invitees = tx.members.list().items.filter(it => it.invited and (db.inviters.get(it.id) else id) == id)
+  for invitee in invitees { remove_invitee(staff, edit db, edit tx, invitee.id) }
+}
+
+// Removes someone who hasn't accepted, which ends their links and frees their address and name.
+fn remove_invitee(staff: Staff, edit db: State, edit tx: Tx, id: Str) {
+  members.withdraw_invitation(edit tx, id, members.as_staff(staff), database)
+  db.names.remove(id)
+  db.inviters.remove(id)
 }
