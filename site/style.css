@@ -22,6 +22,7 @@ q { display: block; white-space: pre-line; overflow-wrap: anywhere }
 main > .sign-in { margin-block-start: 10vh }
 .sign-in .mark { width: 2.5rem; height: 2.5rem; color: var(--primary-text) }
 .short-form { width: 100%; max-width: 32rem }
+.inviter, #withdrawn { white-space: normal; overflow-wrap: anywhere }
 
 /* Forms */
 .form-dialog { width: 36rem }

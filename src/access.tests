@@ -39,10 +39,10 @@ test "a lead who is demoted can't adopt, and once disabled can't read, but their
   play(() => {
     (mill, (max_lead, id)) = (Survey(), invited("Max", :lead))
     max_lead.send(Server.figures.adopt(mill.now(), brick, :ghz_5, 11, "Mine"))
-    mill.lena.send(Server.people.set_role(id, :surveyor))
+    _ = mill.lena.send(Server.people.set_role(id, :surveyor))
     expect max_lead.send(Server.figures.adopt(mill.now(), brick, :ghz_5, 9, "Again")) fails e
       and e.kind is :forbidden
-    mill.lena.send(Server.people.set_disabled(id, true))
+    _ = mill.lena.send(Server.people.set_disabled(id, true))
     expect max_lead.send(Server.buildings.overview(mill.building)) fails e and e.kind is :signed_out
     expect mill.shown().adopted?.stamp.author.name == "Max"
   })
@@ -76,7 +76,7 @@ fn set_up_users(name: Str) -> Customer {
   ((surveyor, _), (signed_out, _), lena) = (invited(name), invited("old-{name}"), signed_in("Lena"))
   expect signed_out.post("/_calls/sign_out", "").status() == 204
   (disabled, disabled_id) = invited("gone-{name}", :lead)
-  lena.send(Server.people.set_disabled(disabled_id, true))
+  _ = lena.send(Server.people.set_disabled(disabled_id, true))
   (leaver, leaver_id) = invited("left-{name}", :lead)
   building = lena.send(Server.buildings.add(BuildingDetails { name: "{name} House" }))
   do_everything(Survey { lena: copy lena, sam: copy surveyor, building })

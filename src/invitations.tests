@@ -5,7 +5,7 @@ import server/scenarios { TestClient, anonymous, checkpoint, wait }
 import ./account { mailed_code, signed_in }
 import ./main { play }
 import ./old_data { maxs_code, mias_code, start_on_old_data }
-import ./people { id_of, invited }
+import ./people { Contact, id_of, invited }
 import ./reset
 import ./roles { Role }
 
@@ -68,7 +68,8 @@ test "disabling a lead withdraws their invitations for good, and nobody else's" 
     lous_codes = [invite(lou, "Max", :lead), invite(lou, "Mia")]
     neds_code = invite(lena, "Ned")
     for is_disabled in [true, false] {
-      lena.send(Server.people.set_disabled(lous_id, is_disabled))
+      told = lena.send(Server.people.set_disabled(lous_id, is_disabled))
+      expect told.map(it => it.name) == if is_disabled { ["Max", "Mia"] } else { [] }
       expect not lous_codes.any(code => link_works(code))
       expect team(lena) == ["Lena", "Lou by Lena", "Ned by Lena"]
     }
@@ -82,7 +83,7 @@ test "making a lead a surveyor ends every link to their invitation, and frees it
   play(() => {
     (lena, (lou, lous_id)) = (signed_in("Lena"), invited("Lou", :lead))
     old_code = invite(lou, "Max", :lead)
-    lena.send(Server.people.set_role(lous_id, :surveyor))
+    _ = lena.send(Server.people.set_role(lous_id, :surveyor))
     expect not link_works(old_code)
 
     since = checkpoint()
@@ -103,7 +104,7 @@ test "an invitation belongs to the lead who sent it last" {
     (role, is_lous) = (each(Role.all), each(false, true))
     senders = if is_lous { [copy lena, lou] } else { [lou, copy lena] }
     codes = senders.map(lead => invite(lead, "Max", role))
-    lena.send(Server.people.set_disabled(lous_id, true))
+    _ = lena.send(Server.people.set_disabled(lous_id, true))
     expect codes.map(code => link_works(code)) == [false, not is_lous]
     expect team(lena)[2..] == if is_lous { [] } else { ["Max by Lena"] }
   })
@@ -112,9 +113,10 @@ test "an invitation belongs to the lead who sent it last" {
 test "an invitation with no recorded sender lasts until any lead is removed" {
   play(() => {
     lena = start_on_old_data().lena
-    lena.send(Server.people.set_disabled(id_of(lena, "Sam"), true))
+    expect lena.send(Server.people.set_disabled(id_of(lena, "Sam"), true)) == []
     expect link_works(mias_code)
-    lena.send(Server.people.set_role(id_of(lena, "Liz"), :surveyor))
+    expect lena.send(Server.people.set_role(id_of(lena, "Liz"), :surveyor))
+      == [Contact { name: "Max", email: "max@example.com" }]
     expect not link_works(maxs_code)
     expect team(lena) == ["Lena", "Sam", "Liz", "Mia"]
     expect signed_in("Mia").send(Server.account.me()).name == "Mia"
@@ -128,6 +130,46 @@ test "a lead who is refused a change to their own account keeps their invitation
     expect lou.send(Server.people.set_disabled(lous_id, true)) fails e and e.kind is :forbidden
     expect lou.send(Server.people.set_role(lous_id, :surveyor)) fails e and e.kind is :forbidden
     expect link_works(code)
+  })
+}
+
+// ## Telling the lead
+
+test "the lead is told whose invitations were withdrawn, until they dismiss that" with test_tabs {
+  play(() => {
+    (lena, lou, liz) = (signed_in("Lena"), invited("Lou", :lead).0, invited("Liz", :lead).0)
+    _ = [invite(lou, "Max", :lead), invite(lou, "Mia"), invite(lena, "Ned"), invite(liz, "Oz")]
+    (tab, told) = (lena.open_tab("/people"), css("#withdrawn li"))
+    tab.click("Disable lou@example.com")
+    expect tab.texts(told) == ["Max (max@example.com)", "Mia (mia@example.com)"]
+    expect tab.is_focused(css("#withdrawn")) and tab.count(css(".list > li")) == 5
+
+    // It's still there after a removal that withdraws nothing, and while one is sent again.
+    tab.click("Make lou@example.com surveyor")
+    tab.click("Make liz@example.com surveyor")
+    tab.type("Their name", "Mia")
+    tab.type("Their email", "mia@example.com")
+    tab.click("Invite")
+    wait(1m)
+    expect tab.texts(told)
+      == ["Max (max@example.com)", "Mia (mia@example.com)", "Oz (oz@example.com)"]
+
+    tab.click("Dismiss")
+    tab.click("Disable ned@example.com")
+    expect tab.count(css("#withdrawn")) == 0
+  })
+}
+
+test "the lead is told even if the reply is lost or late, and they've left Team" with test_tabs {
+  play(() => {
+    _ = invite(invited("Lou", :lead).0, "Max")
+    tab = signed_in("Lena").open_tab("/people")
+    tab.set_network(each(:lost_reply(1), :late_request(5s)), only: "/_calls/people/set_")
+    tab.click(each("Disable lou@example.com", "Make lou@example.com surveyor"))
+    tab.click("Buildings")
+    wait(45s)
+    tab.click("Team")
+    expect tab.texts(css("#withdrawn li")) == ["Max (max@example.com)"]
   })
 }
 
@@ -157,7 +199,7 @@ test "someone who accepts as their sender is disabled has joined or is gone, eve
     if replies[first].end is :status(200) { expect has_joined }
     if replies[first].end is :status(400) { expect not has_joined }
 
-    lena.send(disabling)
+    _ = lena.send(disabling)
     expect not link_works(code)
     expect team(lena)[2..] == if has_joined { ["Max by Lou"] } else { [] }
     signing_in = anonymous().post_call(Server.account.sign_in("max@example.com", "a-password"))

@@ -91,34 +91,45 @@ export mutation withdraw(staff: Staff, edit db: State, edit tx: Tx, id: Text) {
   remove_invitee(staff, edit db, edit tx, id)
 }
 
-export mutation set_role(staff: Staff, edit db: State, edit tx: Tx, id: Text, role: Role) {
-  if role is not :lead { withdraw_sent_by(staff, edit db, edit tx, id) }
+// Returns those whose invitations this withdrew.
+export mutation set_role(staff: Staff, edit db: State, edit tx: Tx, id: Text, role: Role) -> List<Contact> {
+  withdrawn = if role is :lead { [] } else { withdraw_sent_by(staff, edit db, edit tx, id) }
   members.set_role(edit tx, id, role.rank(), members.as_staff(staff), database)
+  withdrawn
 }
 
-// For someone who has left. They're signed out and can't sign in, and their rows stay.
+// For someone who has left. They're signed out and can't sign in, and their rows stay. Returns those
+// whose invitations this withdrew.
 export mutation set_disabled(
   staff: Staff,
   edit db: State,
   edit tx: Tx,
   id: Text,
   is_disabled: Bool,
-) {
-  if is_disabled {
-    withdraw_sent_by(staff, edit db, edit tx, id)
-    members.disable(edit tx, id, members.as_staff(staff), database)
-  } else {
+) -> List<Contact> {
+  if not is_disabled {
     members.enable(edit tx, id, members.as_staff(staff), database)
+    return []
   }
+
+  withdrawn = withdraw_sent_by(staff, edit db, edit tx, id)
+  members.disable(edit tx, id, members.as_staff(staff), database)
+  withdrawn
 }
 
 // Call this just before someone is demoted or disabled, while their role still says whether they
 // could have invited anyone. An invitation with no recorded sender may be any lead's.
-fn withdraw_sent_by(staff: Staff, edit db: State, edit tx: Tx, id: Str) {
-  sender = tx.members.get(id) else return
-  if sender.invited or not roles.is_lead(sender.role) { return }
-  invitees = tx.members.list().items.filter(it => it.invited and (db.inviters.get(it.id) else id) == id)
-  for invitee in invitees { remove_invitee(staff, edit db, edit tx, invitee.id) }
+fn withdraw_sent_by(staff: Staff, edit db: State, edit tx: Tx, id: Str) -> List<Contact> {
+  sender = tx.members.get(id) else return []
+  if sender.invited or not roles.is_lead(sender.role) { return [] }
+  var withdrawn = List<Contact>()
+  for invitee in tx.members.list().items.filter(it => it.invited) {
+    if db.inviters.get(invitee.id) is some(inviter) and inviter != id { continue }
+    withdrawn.push(Contact { name: db.name_of(invitee.id), email: invitee.name })
+    remove_invitee(staff, edit db, edit tx, invitee.id)
+  }
+
+  withdrawn
 }
 
 // Removes someone who hasn't accepted, which ends their links and frees their address and name.

@@ -51,7 +51,7 @@ test "a surveyor can't invite anyone, or make themselves a lead" with scenarios 
 test "a lead can disable another, even the first, but not themselves" with scenarios {
   play(() => {
     ((ann, ann_id), first) = (invited("Ann", :lead), signed_in("Lena"))
-    ann.send(Server.people.set_disabled(id_of(ann, "Lena"), true))
+    _ = ann.send(Server.people.set_disabled(id_of(ann, "Lena"), true))
     expect first.send(Server.people.list()) fails e and e.kind is :signed_out
     expect ann.send(Server.people.set_disabled(ann_id, true)) fails e and e.kind is :forbidden
   })

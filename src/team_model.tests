@@ -5,7 +5,7 @@ import ./account { mailed_code, signed_in }
 import ./invitations { invite, link_works }
 import ./main { play }
 import ./old_data { maxs_code, mias_code, start_on_old_data }
-import ./people { id_of }
+import ./people { Contact, id_of }
 import ./reset
 import ./roles { Role }
 
@@ -71,9 +71,12 @@ fn Model.give_code(edit self, at: Int, code: Str) {
   @codes.push(code)
 }
 
-fn Model.end_say(edit self, was: Account) {
-  if was.role is :surveyor or not was.has_joined { return }
-  @accounts.retain(it => it.has_joined or (it.sender is some(sender) and sender != was.name))
+// Returns those whose invitations end when this account is demoted or disabled.
+fn Model.end_say(edit self, was: Account) -> List<Contact> {
+  if was.role is :surveyor or not was.has_joined { return [] }
+  gone = @accounts.filter(it => not it.has_joined and (it.sender is none or it.sender == was.name))
+  @accounts.retain(it => not gone.has(it))
+  gone.map(it => Contact { name: it.name, email: "{it.name.lower_ascii()}@example.com" })
 }
 
 // Takes the step in both the server and the model, unless the page wouldn't offer it.
@@ -108,19 +111,19 @@ fn Model.take_step(edit self, lead_name: Str, lead: TestClient, deed: Deed) {
     :set_role(whose, role) => {
       at = others[whose % others.size]
       was = copy @accounts[at]
-      lead.send(Server.people.set_role(id_of(lead, was.name), role))
+      told = lead.send(Server.people.set_role(id_of(lead, was.name), role))
       @accounts[at].role = role
-      if role is :surveyor { @end_say(was) }
+      ended = if role is :surveyor { @end_say(was) } else { [] }
+      expect told == ended
     }
     :set_disabled(whose, is_disabled) => {
       at = others[whose % others.size]
       was = copy @accounts[at]
-      lead.send(Server.people.set_disabled(id_of(lead, was.name), is_disabled))
+      told = lead.send(Server.people.set_disabled(id_of(lead, was.name), is_disabled))
       @accounts[at].is_disabled = is_disabled
-      if is_disabled {
-        @accounts[at].code = none
-        @end_say(was)
-      }
+      if is_disabled { @accounts[at].code = none }
+      ended = if is_disabled { @end_say(was) } else { [] }
+      expect told == ended
     }
   }
 }

@@ -1,8 +1,11 @@
 // The lead's list of accounts. For anyone else the query is refused, and they get the error page.
 import avatar { Avatar }
-import ../../src/people { Person }
+import ../../src/people { Contact, Person }
 import ../../src/roles { Role }
 import ./layout { Field, Shell }
+
+// This is outside the screen, so that the lead is still told if they leave it before the reply.
+var withdrawn = List<Contact>()
 
 view PeopleScreen() at "/people" in Shell {
   live everyone = await Server.people.list()
@@ -15,6 +18,7 @@ view PeopleScreen() at "/people" in Shell {
   <ul class="list">
     for person in @everyone { <PersonRow person={person}/> }
   </ul>
+  if not @withdrawn.is_empty() { <Withdrawn/> }
   <h2>"Invite someone"</h2>
   <form
     class="card short-form"
@@ -38,6 +42,24 @@ view PeopleScreen() at "/people" in Shell {
   </form>
 }
 
+// This stays until it's dismissed, since the lead may have several addresses to copy from it.
+view Withdrawn() {
+  <div id="withdrawn" class="alert warning stack" role="status" tabindex="-1">
+    <strong>"These people's invitations were withdrawn"</strong>
+    <ul>
+      for i, invitee in @withdrawn key i { <li>"{invitee.name} ({invitee.email})"</li> }
+    </ul>
+    <p>"Their links no longer work. Invite again anyone who should still join."</p>
+    <div class="row"><button on.click={@withdrawn.clear()}>"Dismiss"</button></div>
+  </div>
+}
+
+fn report(invitees: [Contact]) {
+  if invitees.is_empty() { return }
+  @withdrawn.extend(invitees)
+  Window.focus("withdrawn")
+}
+
 view PersonRow(person: Person) {
   <li tabindex="-1">
     <Avatar name={person.name}/>
@@ -56,7 +78,7 @@ view PersonRow(person: Person) {
       for role in Role.all.filter(it => it != person.role) key role {
         <button
           aria-label="Make {person.email} {role.name}"
-          on.click={await Server.people.set_role(person.id, role)}
+          on.click={report(await Server.people.set_role(person.id, role))}
         >
           "Make {role.name}"
         </button>
@@ -64,7 +86,7 @@ view PersonRow(person: Person) {
       verb = if person.is_disabled { "Enable" } else { "Disable" }
       <button
         aria-label="{verb} {person.email}"
-        on.click={await Server.people.set_disabled(person.id, not person.is_disabled)}
+        on.click={report(await Server.people.set_disabled(person.id, not person.is_disabled))}
       >
         {verb}
       </button>
