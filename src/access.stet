@@ -92,6 +92,8 @@ pub fn State.add_samples(edit self, edit tx: Tx, histories: [List<Entry>]) {
 }
 
 fn State.append(edit self, tx: Tx, building: Str, change: Change) {
+  proved require checks.is_filled_in(change)
+
   number = @entries.count_under(building) + 1
   author = Author { id: tx.user_id, name: @name_of(tx.user_id) }
   @entries.insert((building, number), Entry { stamp: Stamp { number, author, at: tx.now }, change })

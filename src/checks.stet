@@ -22,11 +22,31 @@ spec fn are_alike(one: WallDetails, other: WallDetails) -> Bool {
   names.key_of(one.name) == names.key_of(other.name)
 }
 
+// Each name, place and reason that the change gives has something to see. A figure's basis is left
+// out, since it's a copy of pairs that are already saved.
+pub spec fn is_filled_in(change: Change) -> Bool {
+  match change {
+    :building_added(details) => shows(details.name)
+    :building_edited(details, reason) => shows(details.name) and shows(reason)
+    :wall_added(details) => shows(details.name)
+    :wall_edited(_, details, reason) => shows(details.name) and shows(reason)
+    :wall_split(split) => shows(split.details.name) and shows(split.reason)
+    :pair_added(_, reading) => shows(reading.place)
+    :pair_corrected(_, reading, reason) => shows(reading.place) and shows(reason)
+    :pair_set_aside(_, reason) | :pair_counted_again(_, reason) | :pair_moved(_, _, reason) => shows(reason)
+    :figure_adopted(adoption) => shows(adoption.reason)
+  }
+}
+
+spec fn shows(text: Str) -> Bool { not names.key_of(text).is_empty() }
+
 // Fails with words for the person if the change can't be made.
 pub fn check_fits(current: Register, change: Change) {
   // An entry can't be erased, so one that named a missing wall or pair would spoil its building for
   // good.
   claim if succeeds { names_what_exists(current, change) }
+
+  claim if succeeds { is_filled_in(change) }
 
   // No wall type is given another's name.
   claim if succeeds {

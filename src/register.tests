@@ -266,6 +266,70 @@ test "a wall type's name has something to see" (gap: Gap, unseen: Unseen) {
   expect not fits(history_of([]), :wall_added(details))
 }
 
+// These are drawn as nothing too, though a name may be made of them.
+table Blank | text: Str {
+  control   | "\u{1}"
+  delete    | "\u{7f}"
+  braille   | "\u{2800}"
+}
+
+type Piece = gap(Gap) | unseen(Unseen) | blank(Blank) | letter | ideograph | emoji
+type Pieces = List<Piece> where it.size <= 4
+
+// This gets past the types, which only refuse spaces.
+fn text_of(pieces: Pieces) -> Text {
+  "\u{2060}"
+    + pieces
+      .map(piece => Text(match piece {
+        :gap(gap) => gap.text
+        :unseen(unseen) => unseen.text
+        :blank(blank) => blank.text
+        :letter => "x"
+        :ideograph => "壁"
+        :emoji => "👍"
+      }))
+      .join("")
+}
+
+test "a reason is refused just if it has nothing to read" (pieces: Pieces) {
+  (entries, reason) = (history_of([:set_aside(2)]), text_of(pieces))
+  details = WallDetails { name: "Stone" }
+  changes: List<Change> = [
+    :building_edited(BuildingDetails { name: "Shed" }, reason),
+    :wall_edited(1, details, reason),
+    :wall_split(Split { source: 1, details, pairs: [1], reason }),
+    :pair_corrected(1, reading(-70), reason),
+    :pair_set_aside(1, reason),
+    :pair_counted_again(2, reason),
+    :pair_moved(1, 2, reason),
+    :figure_adopted(Adoption { wall: 1, band: :ghz_6, loss: 9, basis: [], reason }),
+  ]
+
+  for change in changes {
+    expect fits(entries, change) == pieces.any(it => it is :letter | :ideograph | :emoji)
+  }
+}
+
+test "a place or a building's name is refused just if a wall type's name would be" (
+  pieces: Pieces,
+) {
+  (entries, text) = (history_of([]), text_of(pieces))
+  (details, placed) = (BuildingDetails { name: text }, Reading { ..reading(-70), place: text })
+  is_a_name = fits(entries, :wall_added(WallDetails { name: text }))
+  expect is_a_name == pieces.any(it => it is not :gap(_) | :unseen(_))
+  expect fits([], :building_added(details)) == is_a_name
+  expect fits(entries, :building_edited(details, "Why")) == is_a_name
+  expect fits(entries, :pair_added(1, placed)) == is_a_name
+  expect fits(entries, :pair_corrected(1, placed, "Why")) == is_a_name
+}
+
+test "an optional field may have nothing to see" (pieces: Pieces) {
+  (entries, text) = (history_of([]), text_of(pieces))
+  expect fits([], :building_added(BuildingDetails { name: "Shed", client: text, address: text }))
+  expect fits(entries, :wall_added(WallDetails { name: "Stone", construction: text }))
+  expect fits(entries, :pair_added(1, Reading { ..reading(-70), note: text }))
+}
+
 fn fits(entries: [Entry], change: Change) -> Bool {
   checks.check_fits(Register.after(entries), change) catch _ { return false }
   true
