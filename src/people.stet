@@ -92,14 +92,20 @@ export mutation withdraw(staff: Staff, edit db: State, edit tx: Tx, id: Text) {
 }
 
 // Returns those whose invitations this withdrew.
-export mutation set_role(staff: Staff, edit db: State, edit tx: Tx, id: Text, role: Role) -> List<Contact> {
+export mutation set_role(
+  staff: Staff,
+  edit db: State,
+  edit tx: Tx,
+  id: Text,
+  role: Role,
+) -> List<Contact> {
   withdrawn = if role is :lead { [] } else { withdraw_sent_by(staff, edit db, edit tx, id) }
   members.set_role(edit tx, id, role.rank(), members.as_staff(staff), database)
   withdrawn
 }
 
-// For someone who has left. They're signed out and can't sign in, and their rows stay. Returns those
-// whose invitations this withdrew.
+// For someone who has left. They're signed out and can't sign in, and their rows stay. Returns
+// those whose invitations this withdrew.
 export mutation set_disabled(
   staff: Staff,
   edit db: State,
