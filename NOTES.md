@@ -26,16 +26,20 @@ Who may do what:
 
 What's recorded:
 - An adopted figure changes only when a lead adopts another, and gives a reason.
+- Every reason that's saved from now on has something in it that can be read.
 - Each figure keeps the exact readings that it rested on, even if they're later corrected, set aside or moved.
 - Nothing is erased. A correction is a new entry, and the earlier value and its author stay.
 - Each entry bears the name of whoever made it, and the time when they did. The only exception is the made-up history that a sample building comes with, and such a building is labelled as a sample in the list, on its register and on its extract.
+- Whatever an earlier release saved still opens, and its past dates show what they showed then.
 - A past date shows the register as it stood then. Nothing that's done later alters it. This rests on the server's clock (see README.md).
 - An edit made from an outdated view is refused. The person is shown the newer change, and what they typed stays.
 
 ## Other rules
 - A pair's loss is its near reading less its far one. Readings are from -120 to 0 dBm, and figures from 0 to 100 dB, both in tenths.
 - A figure rests on all the pairs that count for its wall and band when it's adopted. To leave one out, the lead sets it aside first.
-- Everything but an addition needs a reason. Any character other than a space will do, even one that's invisible.
+- Everything but an addition needs a reason.
+- A reason, a pair's place, or the name of a building or a wall type is refused as empty if it has only spaces and invisible characters, such as U+200B. A reason also needs more than control characters and blank braille. Any other text is saved as it was typed, and so is an optional field.
+- Such text that's already saved reads as it did. A pair with such a place can still be set aside, moved or adopted on, but its next correction has to give it a place. Such a building's next edit has to give it a name.
 - Two wall types in a building can't have the same name, whatever its case, spacing or invisible characters.
 - A pair looks odd if its loss is negative, or over 5 dB from the median of three or more. It counts until the lead sets it aside.
 - A figure is marked for review while the levels of the pairs that count differ from those that it rested on. Adopting it again, even at the same value, clears that.

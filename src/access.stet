@@ -72,6 +72,7 @@ pub fn State.add_building(edit self, edit tx: Tx, details: BuildingDetails) -> T
   }
 
   check_role(tx.role, :building_added(details))
+  checks.check_fits(Register(), :building_added(details))
   id = tx.new_id()
   @buildings.insert(id, Building { is_sample: false })
   @append(tx, id, :building_added(details))

@@ -33,7 +33,8 @@ pub spec fn is_filled_in(change: Change) -> Bool {
     :wall_split(split) => shows(split.details.name) and shows(split.reason)
     :pair_added(_, reading) => shows(reading.place)
     :pair_corrected(_, reading, reason) => shows(reading.place) and shows(reason)
-    :pair_set_aside(_, reason) | :pair_counted_again(_, reason) | :pair_moved(_, _, reason) => shows(reason)
+    :pair_set_aside(_, reason) | :pair_counted_again(_, reason) | :pair_moved(_, _, reason) =>
+      shows(reason)
     :figure_adopted(adoption) => shows(adoption.reason)
   }
 }
@@ -60,6 +61,7 @@ pub fn check_fits(current: Register, change: Change) {
     }
   }
 
+  check_filled_in(change)
   match change {
     :building_added(_) => if current.version > 0 {
       fail calls.invalid("This building has already been added.")
@@ -86,6 +88,26 @@ pub fn check_fits(current: Register, change: Change) {
     }
     :figure_adopted(adoption) => check_wall(current, adoption.wall)
   }
+}
+
+fn check_filled_in(change: Change) {
+  claim if succeeds { is_filled_in(change) }
+
+  match change {
+    :building_added(details) | :building_edited(details, _) =>
+      names.check_visible(details.name, message: "Enter a name of up to 80 characters.")
+    :wall_added(details) | :wall_edited(_, details, _) => names.check_visible(details.name)
+    :wall_split(split) => names.check_visible(split.details.name)
+    :pair_added(_, reading) | :pair_corrected(_, reading, _) => names.check_visible(
+      reading.place,
+      message: "Say where you measured, in up to 80 characters.",
+      field: "place",
+    )
+    :pair_set_aside(_, _) | :pair_counted_again(_, _) | :pair_moved(_, _, _) => {}
+    :figure_adopted(_) => {}
+  }
+
+  if change.reason() is some(reason) { names.check_reason(reason) }
 }
 
 fn check_split(current: Register, split: Split) {
@@ -116,7 +138,6 @@ fn check_differs<T: Equal>(was: T, now: T) {
 }
 
 fn check_name_is_free(current: Register, name: Str, except: WallId? = none) {
-  names.check_visible(name)
   wanted = names.key_of(name)
   for wall in current.walls {
     if wall.id != except and names.key_of(wall.details.name) == wanted {

@@ -31,6 +31,18 @@ pub type Change =
   | pair_moved(pair: PairId, to: WallId, reason: Reason)
   | figure_adopted(adoption: Adoption)
 
+// An addition has none.
+pub fn Change.reason(self) -> Reason? {
+  match self {
+    :building_added(_) | :wall_added(_) | :pair_added(_, _) => none
+    :building_edited(_, reason) | :wall_edited(_, _, reason) => reason
+    :pair_corrected(_, _, reason) | :pair_moved(_, _, reason) => reason
+    :pair_set_aside(_, reason) | :pair_counted_again(_, reason) => reason
+    :wall_split(split) => split.reason
+    :figure_adopted(adoption) => adoption.reason
+  }
+}
+
 // A new wall type, which takes some of the pairs of `source`.
 pub data Split { source: WallId, details: WallDetails, pairs: List<PairId>, reason: Reason }
 

@@ -139,6 +139,35 @@ test "the forms for a saved pair show the changes that stop them" with test_tabs
   try_against_each_change(each(:correct, :set_aside, :count_again, :move))
 }
 
+test "each form refuses text that can't be seen, at its field, and keeps the rest" with test_tabs {
+  set_time_limit(5m)
+  play(() => {
+    (mill, form) = (Survey(), each(Form.all))
+    tab = filled_in(mill, form)
+    before = mill.now()
+    for (label, text) in typing(form) {
+      message = message_if_unseen(form, label) else continue
+      tab.type(label, "\u{200b}")
+      tab.click(form.saver)
+      expect tab.texts(css(".field-error")) == [message] and tab.is_focused(label)
+      expect mill.now() == before
+      expect typing(form).all(it => it.0 == label or tab.value(it.0) == it.1)
+      tab.type(label, text)
+    }
+
+    tab.click(form.saver)
+    expect mill.now().version == before.version + 1
+  })
+}
+
+table message_if_unseen(form: Form, label: Str) -> Text? {
+  _              | "Reason" => "Give a reason, in up to 500 characters."
+  _              | "Where"  => "Say where you measured, in up to 80 characters."
+  :edit_building | "Name"   => "Enter a name of up to 80 characters."
+  _              | "Name"   => "Enter a name."
+  _              | _        => none
+}
+
 // A form draws its values from its screen, so over the past they wouldn't be those of its view.
 test "no form stays open over the past, and its typing isn't lost" with test_tabs {
   set_time_limit(5m)

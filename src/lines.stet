@@ -28,7 +28,7 @@ pub fn describe(before: Register, next: Entry) -> Line {
     kind: kind_of(next.change),
     deed: deed_of(before, next.change),
     differences: differences.made_by(before, next.change),
-    reason: reason_for(next.change),
+    reason: next.change.reason() else "",
   }
 }
 
@@ -39,17 +39,6 @@ fn kind_of(change: Change) -> Kind {
     :pair_added(_, _) | :pair_corrected(_, _, _) | :pair_moved(_, _, _) => :reading
     :pair_set_aside(_, _) | :pair_counted_again(_, _) => :reading
     :figure_adopted(_) => :figure
-  }
-}
-
-fn reason_for(change: Change) -> Text {
-  match change {
-    :building_added(_) | :wall_added(_) | :pair_added(_, _) => ""
-    :building_edited(_, reason) | :wall_edited(_, _, reason) => reason
-    :pair_corrected(_, _, reason) | :pair_moved(_, _, reason) => reason
-    :pair_set_aside(_, reason) | :pair_counted_again(_, reason) => reason
-    :wall_split(split) => split.reason
-    :figure_adopted(adoption) => adoption.reason
   }
 }
 

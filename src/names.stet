@@ -1,4 +1,4 @@
-// Comparing the names that people type.
+// Comparing the names that people type, and refusing text that can't be seen.
 import calls
 import unicode
 
@@ -9,7 +9,21 @@ pub fn key_of(name: Str) -> Text {
   unicode.name_key(unicode.words(drawn).join(" "))
 }
 
-// A name's type can't ask this much, since it has to go on reading the names that are saved.
-pub fn check_visible(name: Str) {
-  if key_of(name).is_empty() { fail calls.invalid("Enter a name.", field: "name") }
+// ## Required text
+// The types can't ask this much, since they have to go on reading the text that's saved.
+
+pub fn check_visible(text: Str, message: Str = "Enter a name.", field: Str = "name") {
+  claim succeeds == not key_of(text).is_empty()
+
+  if key_of(text).is_empty() { fail calls.invalid(message, field: field) }
+}
+
+// A name may be made of control characters or blank braille, but they give a client nothing to
+// read.
+pub fn check_reason(reason: Str) {
+  claim if succeeds { not key_of(reason).is_empty() }
+
+  if key_of(reason).chars.all(c => c is ' ' | '\u{2800}' or unicode.category(c) is :control) {
+    fail calls.invalid("Give a reason, in up to 500 characters.", field: "reason")
+  }
 }

@@ -1,8 +1,14 @@
 // Text that's required has to have something in it to see.
 import test_tabs { css }
 import server/scenarios
+import ./entry { BuildingDetails, PairId, WallDetails, WallId }
 import ./main { play }
-import ./survey { Survey, brick }
+import ./old_data { nameless_building, start_on_old_data }
+import ./buildings
+import ./pairs
+import ./walls
+import ../share/readings { Reading }
+import ./survey { Survey, brick, drywall, reading }
 
 with scenarios
 
@@ -26,5 +32,84 @@ test "a figure isn't adopted with a reason that can't be seen" with test_tabs {
     expect mill.shown().adopted is some(figure) and figure.loss == 14 and figure.reason == "壁"
     mill.adopt(14, reason: "Re\u{200b}tested")
     expect mill.shown().adopted?.reason == "Re\u{200b}tested"
+  })
+}
+
+test "a new building whose name can't be seen is refused as one with a blank name is"
+    with test_tabs {
+  play(() => {
+    lena = Survey().lena
+    tab = lena.open_tab("/")
+    tab.click("Add a building")
+    tab.type("Name", each(" ", "\u{200b}"))
+    tab.type("Client", "Acme")
+    tab.click("Add building")
+    expect tab.texts(css(".field-error")) == ["Enter a name of up to 80 characters."]
+    expect tab.is_focused("Name") and tab.value("Client") == "Acme"
+    expect lena.send(Server.buildings.list()).size == 1
+  })
+}
+
+test "a note that can't be seen is saved as it was typed" {
+  play(() => {
+    (mill, noted) = (Survey(), Reading { ..reading(-52), note: "\u{200b}" })
+    mill.sam.send(Server.pairs.add(mill.now(), brick, noted))
+    expect mill.sam.send(Server.pairs.current(mill.building, PairId(4))).pair.reading == noted
+  })
+}
+
+// ## Text that an earlier release saved
+
+test "a pair with no place to see can be adopted on, set aside and moved" {
+  play(() => {
+    (mill, pair) = (start_on_old_data(), PairId(4))
+    mill.adopt(12)
+    expect mill.shown().adopted is some(figure) and figure.loss == 12 and figure.pair_count == 4
+    mill.lena.send(Server.pairs.set_aside(mill.now(), pair, "Odd"))
+    mill.lena.send(Server.pairs.count_again(mill.now(), pair, "Fine"))
+    mill.lena.send(Server.pairs.move(mill.now(), pair, drywall, "Wrong wall"))
+    _ = mill.lena.send(
+      Server.walls.split(mill.now(), drywall, WallDetails { name: "Flue" }, [pair], "Thicker")
+    )
+    expect mill.shown(wall: WallId(3)).losses == [12]
+  })
+}
+
+test "its next correction has to give it a place" with test_tabs {
+  play(() => {
+    mill = start_on_old_data()
+    (before, tab) = (mill.now(), mill.lena.open_tab(mill.page_of(brick)))
+    tab.click("Actions for pair #4")
+    tab.click("Correct")
+    tab.type("Far side, dBm", "-53")
+    tab.type("Reason", "Typo")
+    tab.click("Save correction")
+    expect tab.texts(css(".field-error")) == ["Say where you measured, in up to 80 characters."]
+    expect tab.is_focused("Where") and mill.now() == before
+
+    tab.type("Where", "Hall")
+    tab.click("Save correction")
+    expect mill.sam.send(Server.pairs.current(mill.building, PairId(4))).pair.reading
+      == reading(-53)
+  })
+}
+
+test "a building with no name to see can be added to, and its next edit has to name it"
+    with test_tabs {
+  play(() => {
+    site = Survey { ..start_on_old_data(), building: nameless_building }
+    site.sam.send(Server.walls.add(site.now(), WallDetails { name: "Brick" }))
+    tab = site.lena.open_tab("/buildings/{site.building}")
+    tab.click("Edit")
+    tab.type("Client", "Acme")
+    tab.type("Reason", "They've signed")
+    tab.click("Save")
+    expect tab.texts(css(".field-error")) == ["Enter a name of up to 80 characters."]
+    expect tab.is_focused("Name") and site.now().version == 2
+
+    tab.type("Name", "Shed")
+    tab.click("Save")
+    expect site.sam.send(Server.buildings.overview(site.building)).details
+      == BuildingDetails { name: "Shed", client: "Acme" }
   })
 }
