@@ -22,6 +22,7 @@ To check it, run `stet prove` and `stet test --scripts`. The tests need Node 22.
 - Each entry bears its caller's name and the server's time, apart from those that come with a sample building.
 - An edit is saved only if the details, pairs and figure that it relies on have stayed as they were in its view, through every entry since. src/as_seen.stet says which those are. The view has to name an entry by both its number and its time, so one that a restored backup has lost won't do. This rests on entries being numbered in order, which is checked. It's proved that as many entries are read as are stored. That they're the right ones, and that a form sends the view that its values came from, are only tested. New code in src/access.stet could get round it by writing with `put`, which only test/no_put.sh looks for.
 - An edit is saved only once it has passed its checks, against the register as it stands.
+- Each reason, place, and name of a building or a wall type that a new entry gives counts as having something to see, apart from a sample's made-up history. Which characters count is only tested.
 
 **Proved of the functions that work out a register,** for calls that don't panic. That the queries and screens use them correctly is only tested.
 - Only an adoption adds a figure, and no entry alters an earlier one or the readings that it rested on. The figure in force is the newest for its wall and band.
@@ -33,19 +34,21 @@ To check it, run `stet prove` and `stet test --scripts`. The tests need Node 22.
 - A change that passes its checks gives no wall type another's name, and isn't about a wall type or a pair that's missing. Of a split, it's proved that its pairs exist and are on the wall that it names. Which names count as the same is only tested.
 - A pair's loss is its near reading less its far one. A spread's count, lowest, highest and median are right.
 
-**Checked as each change is saved:** a figure rests on exactly the pairs that count, a surveyor corrects only their own pairs, only a lead names people, nobody is invited under another's name, and entries are numbered in order.
+**Checked as each change is saved:** a figure rests on exactly the pairs that count, a surveyor corrects only their own pairs, only a lead names people, nobody is invited under another's name, and entries are numbered in order. Each invitation's recorded sender is the lead who sent it, stays once it's accepted, and until then is a lead who isn't disabled.
 
 **Only tested:** keeping what was typed, keeping out visitors, managing the team, accepting valid changes, and everything that the screens show. Besides examples, people acting at once, lost replies and crashes:
 - src/model.tests compares the server with a plain model while three people work from views of various ages, and then looks back at every past point.
 - src/register.tests tries every kind of edit against generated runs of unseen entries.
 - src/forms.tests tries each of the nine editing forms against eleven newer changes, on a page that has fallen behind, and with Back to a past date.
+- src/team_model.tests compares Team, every mailed link and the list of withdrawn invitations with a plain model, while leads invite and remove one another. src/invitations.tests has someone accept as their sender is disabled, with crashes.
+- src/old_data.tests starts the server on data from before senders were recorded, which also has text that can't be seen.
 - src/sessions.tests has a sign-in run out under a form with typing in it, and src/restores.tests restores a backup under one.
 
 ## The code
 
 A building is saved as a list of entries (src/entry.stet), and each screen is worked out by replaying them (src/register.stet). The rules are in src/state.stet, every read and write goes through src/access.stet, and src/subjects.stet says which changes make a view outdated. The page is in site/, and share/ has the arithmetic that both sides use.
 
-Replaying takes longer as the history grows. For a building with 2,250 pairs, the queries that were timed took up to 35 ms. The list of buildings replays them all, which took 45 ms for 200 buildings of 150 pairs each.
+Replaying takes longer as the history grows. For a building with 2,250 pairs, the queries that were timed took up to 35 ms. The list of buildings replays them all, which took 45 ms for 200 buildings of 150 pairs each. Each save also goes through the team's accounts. With 8,500 invitations out, a save took 6 ms, and disabling their sender took 170 ms.
 
 The page uses Stet's look, data tables, dialogs, tabs, menus, toasts, avatars and icons. Three parts that might fit are left out:
 - extra/diff_view is for documents, and a change here is a few short values.
@@ -60,6 +63,8 @@ For a hosting service, run `stet release --verify --target x86_64-linux-gnu` and
 - DATA is the folder that it saves in, which has to be on a disk that lasts. After the first start, set DATA_THERE=1, so that it won't start empty if that disk is missing. Back it up with `out/backup --from FOLDER --to NEW_FOLDER`, and never with cp.
 - ADMIN_NAME, ADMIN_EMAIL and ADMIN_PASSWORD add the first lead. Without them the server starts, but nobody can sign in. The name goes on their entries, and is "Lead surveyor" by default. Use an address that's theirs, since its mail can reset the password. Starting with a new address adds another lead, which is the way back in if none can sign in. Change ADMIN_NAME with it, unless it's the same person. Leads can demote or disable each other.
 - SMTP is the mail relay's HOST:PORT, and SMTP_LOGIN is user:password@HOST if it needs a login. MAIL_FROM is the sender's address, and SITE_URL is where a mail's links lead.
+
+**After upgrading from a release that didn't record who sent an invitation,** look on Team for invitations with no inviter, and delete any that you don't recognise. One from a lead who had already been removed still works, until the next is. Take a backup first, since the earlier release won't start once a new invitation is saved.
 
 **Keep the server's clock right,** as with NTP, and check it before starting on a new or restored machine. Each entry bears that clock's time, and nobody can redate one, so putting the clock right doesn't mend the entries that were made meanwhile.
 - **A fast clock** dates an entry too late. A past date stops at a building's first entry that's dated after it, so that entry and all that follow it are missing from every date before its own. Such a date carries a warning once it lacks an entry that's dated in time for it.
