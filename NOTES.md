@@ -55,7 +55,7 @@ What's recorded:
 - A past date means the end of that day in the reader's time zone. It goes by when entries were made, and not by when readings were taken.
 - Among the figures changed since a date, a wall that was split off later is compared with the wall that it was then part of, and one that's been renamed has both its names.
 - A lead can load the sample buildings once. They then stay, as any building does.
-- Disabling a lead, or making them a surveyor, withdraws each of their invitations that hasn't been accepted, in the same step and just as Delete does. So it does every invitation that has no recorded sender. Enabling or promoting them brings none back, and people who have joined stay.
+- Disabling a lead, or making them a surveyor, withdraws each of their invitations that hasn't been accepted, in the same step and just as Delete does. It also withdraws every invitation that has no recorded sender. Enabling or promoting them brings none back, and people who have joined stay.
 - The lead who did that is shown those people's names and addresses on Team, until they dismiss the list or reload the page.
 - Team shows who invited each person, by name and address, before and after they join. An invitation belongs to the lead who sent it last. Team shows nobody for a lead whom the settings added, or for an account from before inviters were recorded.
 - A person's name is set when they're invited, and can't be changed once they've joined. It can't be anyone else's, even if they've left.

@@ -34,7 +34,7 @@ To check it, run `stet prove` and `stet test --scripts`. The tests need Node 22.
 - A change that passes its checks gives no wall type another's name, and isn't about a wall type or a pair that's missing. Of a split, it's proved that its pairs exist and are on the wall that it names. Which names count as the same is only tested.
 - A pair's loss is its near reading less its far one. A spread's count, lowest, highest and median are right.
 
-**Checked as each change is saved:** a figure rests on exactly the pairs that count, a surveyor corrects only their own pairs, only a lead names people, nobody is invited under another's name, and entries are numbered in order. Each invitation's recorded sender is the lead who sent it, stays once it's accepted, and until then is a lead who isn't disabled.
+**Checked as each change is saved:** a figure rests on exactly the pairs that count, a surveyor corrects only their own pairs, only a lead names people, nobody is invited under another's name, and entries are numbered in order. An invitation's recorded sender is the lead who saved it, can't be changed once it's accepted, and until then is a lead who isn't disabled. That each new invitation has one is only tested.
 
 **Only tested:** keeping what was typed, keeping out visitors, managing the team, accepting valid changes, and everything that the screens show. Besides examples, people acting at once, lost replies and crashes:
 - src/model.tests compares the server with a plain model while three people work from views of various ages, and then looks back at every past point.
