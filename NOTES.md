@@ -3,8 +3,9 @@
 ## Open questions
 Each has the answer that the app gives today.
 
-- **What of an invitation from a lead who was removed before senders were recorded?** It works until the next lead is removed, or until its week is up, since nothing says whose it is. That's the one exception to the rule below that nobody joins on a removed lead's invitation. README.md says to check Team after upgrading. The alternative is to withdraw every such invitation at the upgrade.
-- **Does disabling or demoting a lead who hasn't joined yet withdraw the invitations that have no sender?** No, since they can't have sent any.
+- **May a past date's "Who has changed what since" name a design that was recorded later?** Yes, as it does every later entry. The date's list of designs leaves it out.
+- **Is a design labelled as withdrawn on a date before it was?** No. The ticket says "wherever it appears", but nothing that's done later may alter a past date.
+- **Should "Figures changed since" list a split-off wall that has no figure, as a comparison does?** It doesn't, since the ticket only asks it to list unchanged figures apart.
 
 ## Settled by the owner
 - A wall has a figure for each band: 2.4, 5 and 6 GHz.
@@ -16,6 +17,8 @@ Each has the answer that the app gives today.
 - There's no limit on what one person adds.
 - A lead whom the server's settings add may share a name with someone else.
 - Entries go by the server's clock, and nobody can redate one.
+- An invitation from a lead who was removed before senders were recorded works until the next lead is removed, or until its week is up. That's the one exception to the rule below that nobody joins on a removed lead's invitation.
+- Disabling or demoting a lead who hasn't joined yet doesn't withdraw the invitations that have no sender.
 
 ## Rules that always hold
 Who may do what:
@@ -23,24 +26,27 @@ Who may do what:
 - Nobody joins on the invitation of someone who has stopped being a lead, or been disabled, since sending it.
 - A surveyor sees every building and all of its history. They add wall types and pairs of readings, and correct the pairs that they took.
 - Only a lead adopts a figure, sets a pair aside or counts it again, splits off a wall, moves a pair, corrects someone else's pair, edits a wall type, adds or edits a building, or manages the team.
+- Only a lead records, corrects or withdraws a design, and none of that changes a figure or a past date.
 
 What's recorded:
 - An adopted figure changes only when a lead adopts another, and gives a reason.
 - Every reason that's saved from now on has something in it that can be read.
 - Each figure keeps the exact readings that it rested on, even if they're later corrected, set aside or moved.
 - Nothing is erased. A correction is a new entry, and the earlier value and its author stay.
-- Each entry bears the name of whoever made it, and the time when they did. The only exception is the made-up history that a sample building comes with, and such a building is labelled as a sample in the list, on its register and on its extract.
+- Each entry bears the name of whoever made it, and the time when they did. The only exception is the made-up history that a sample building comes with, and such a building is labelled as a sample in the list, on its register and on each of its extracts.
 - Whatever an earlier release saved still opens, and its past dates show what they showed then.
 - A past date shows the register as it stood then. Nothing that's done later alters it. This rests on the server's clock (see README.md).
 - An edit made from an outdated view is refused. The person is shown the newer change, and what they typed stays.
+- A design shows exactly the figures that were in force at its point, with their readings, whatever is done later.
+- A comparison of two designs lists every figure that differs in their shared bands, and calls no other one changed.
 
 ## Other rules
 - A pair's loss is its near reading less its far one. Readings are from -120 to 0 dBm, and figures from 0 to 100 dB, both in tenths.
 - A figure rests on all the pairs that count for its wall and band when it's adopted. To leave one out, the lead sets it aside first.
 - Everything but an addition needs a reason.
-- A reason, a pair's place, or the name of a building or a wall type is refused as empty if it has only spaces and invisible characters, such as U+200B. A reason also needs more than control characters and blank braille. Any other text is saved as it was typed, and so is an optional field.
+- A reason, a pair's place, or the name of a building, a wall type or a design is refused as empty if it has only spaces and invisible characters, such as U+200B. A reason also needs more than control characters and blank braille. Any other text is saved as it was typed, and so is an optional field.
 - Such text that's already saved reads as it did. A pair with such a place can still be set aside, moved or adopted on, but its next correction has to give it a place. Such a building's next edit has to give it a name.
-- Two wall types in a building can't have the same name, whatever its case, spacing or invisible characters.
+- Two wall types in a building can't have the same name, whatever its case, spacing or invisible characters. Nor can two of its designs, leaving out withdrawn ones.
 - A pair looks odd if its loss is negative, or over 5 dB from the median of three or more. It counts until the lead sets it aside.
 - A figure is marked for review while the levels of the pairs that count differ from those that it rested on. Adopting it again, even at the same value, clears that.
 - A view is outdated only if a newer entry touches what the edit relies on. A form's view dates from when it was opened, until the person says that they've read the newer changes. They can only say so once the form's own values have caught up with those.
@@ -53,9 +59,23 @@ What's recorded:
 - A split takes at least one pair with it. The old wall keeps its figures.
 - A new pair is refused as outdated only if its wall type has been edited or split meanwhile.
 - A past date means the end of that day in the reader's time zone. It goes by when entries were made, and not by when readings were taken.
-- Among the figures changed since a date, a wall that was split off later is compared with the wall that it was then part of, and one that's been renamed has both its names.
-- A lead can load the sample buildings once. They then stay, as any building does.
+- Among the figures changed since a date, a wall that was split off later is compared with the wall that it was then part of, and one that's been renamed has both its names. A figure that was adopted meanwhile but ends at the same value is listed apart, as unchanged.
+- A lead can load the sample buildings once. They then stay, as any building does. Harbour House comes with two designs, unless it was loaded before there were any.
 - Disabling a lead, or making them a surveyor, withdraws each of their invitations that hasn't been accepted, in the same step and just as Delete does. It also withdraws every invitation that has no recorded sender. Enabling or promoting them brings none back, and people who have joined stay.
 - The lead who did that is shown those people's names and addresses on Team, until they dismiss the list or reload the page.
 - Team shows who invited each person, by name and address, before and after they join. An invitation belongs to the lead who sent it last. Team shows nobody for a lead whom the settings added, or for an account from before inviters were recorded.
 - A person's name is set when they're invited, and can't be changed once they've joined. It can't be anyone else's, even if they've left.
+
+Designs:
+- A design has a name, at least one band, 1 to 9,999 access points and an optional note of up to 300 characters. Recording one is an addition.
+- Its point is its own entry if it uses today's figures, or else a past entry or date. A date has to have ended, in the lead's time zone, and carry no clock warning. It's then fixed to the entries that it had.
+- A design on a past point says when it was recorded, and no view from before then lists it.
+- The form shows the figures, and points out estimates and missing ones, which don't stop it. A band with no figure at all is refused.
+- A design on today's figures is outdated by an adoption in its bands, and by a wall type that's added, edited or split. Nothing outdates one on a past point. A correction or a withdrawal is outdated by another of the same design.
+- A lead can correct a design's name, number or note, or withdraw it. Its bands and its point never change. A withdrawn design stays listed, opens and compares, is labelled, and can't be corrected or withdrawn again.
+- Designs are listed in the order of their points, and then as recorded. Points are in order of time even if no entry lies between them, so a design on 3 March comes before one on 4 March.
+- A design's wall types have the names that they had at its point.
+- A comparison puts the earlier design first, compares only shared bands, and names the others. The present covers every band. Comparisons are offered from the present register.
+- It gives the change in access points, and then the changed figures, largest first, each with every adoption between the two. Splits, renamings and unchanged figures go as among the figures changed since a date. Last come first figures, and split-off walls that have no figure where their old wall had one.
+- In a comparison, designs bear their corrected details and any withdrawal. Nothing else from after the later one's point appears, so even the building has its name of then.
+- A design, even a withdrawn one, is out of date while comparing it with the present shows a changed figure. A past view judges that as at its own date. The list of buildings marks a building if the last in its list of designs, leaving out withdrawn ones, is out of date.
