@@ -100,7 +100,7 @@ td small { display: block; color: var(--muted-foreground); font-weight: normal }
 .date-choice label { display: flex; align-items: center; gap: .6rem }
 .date-choice input { width: auto }
 .past { padding: .6rem 1rem; border: 1px solid var(--odd); border-radius: var(--radius); background: var(--caution) }
-.shifts td:nth-child(2) { white-space: nowrap }
+:is(.shifts, .unchanged) td:nth-child(2) { white-space: nowrap }
 .past p { flex: 1 1 14rem }
 
 /* The extract */
@@ -112,8 +112,8 @@ td small { display: block; color: var(--muted-foreground); font-weight: normal }
   .screen-only, .shell > header { display: none }
   :root { font-size: 12px }
   .extract a { color: inherit; text-decoration: none }
-  .extract h2 { break-after: avoid }
+  .extract :is(h2, h3) { break-after: avoid }
   .extract tr, .extract .revisions > li { break-inside: avoid }
   .register table { table-layout: fixed }
-  .shifts td:last-child { width: 45% }
+  :is(.shifts, .unchanged) td:last-child { width: 45% }
 }

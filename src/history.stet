@@ -5,7 +5,7 @@ import ./entry { PairId }
 import ./lines { Line }
 import ./outdated
 import ./register { Register }
-import ./shifts { Shift }
+import ./shifts { Shifts }
 import ./state { State, Viewed }
 import ./subjects { Intent }
 
@@ -19,7 +19,7 @@ export query whole(user: User, db: State, building: Text) -> History {
   }
 }
 
-pub data Since { shifts: List<Shift> = [], lines: List<Line> = [] }
+pub data Since { shifts: Shifts = Shifts {}, lines: List<Line> = [] }
 
 export query since(user: User, db: State, building: Text, point: AsOf) -> Since {
   if point is :now { return Since {} }

@@ -19,12 +19,19 @@ pub data Shift {
   steps: List<Adopted>,  // every figure that's been adopted since, oldest first
 }
 
-// The largest come first.
-pub fn between(earlier: Register, current: Register) -> List<Shift> {
+// The largest changes come first. An unchanged figure was adopted meanwhile, but ends at the same
+// value.
+pub data Shifts { changed: List<Shift> = [], unchanged: List<Shift> = [] }
+
+pub fn between(earlier: Register, current: Register) -> Shifts {
   found = current.walls.flat_map(
     wall => Band.all.filter_map(band => shift(earlier, current, wall.id, band))
   )
-  found.sorted_by(it => -(it.now - (it.was else it.now)).abs())
+  changed = found.filter(it => it.was != it.now)
+  Shifts {
+    changed: changed.sorted_by(it => -(it.now - (it.was else it.now)).abs()),
+    unchanged: found.filter(it => it.was == it.now),
+  }
 }
 
 fn shift(earlier: Register, current: Register, wall: WallId, band: Band) -> Shift? {

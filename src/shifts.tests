@@ -64,3 +64,19 @@ test "an extract doesn't pin a change on the wall that then had the same name" w
       == ["Brick", "Then called Drywall"]
   })
 }
+
+test "a figure that ends at the same value is listed apart, on the register and its extract"
+    with test_tabs {
+  play(() => {
+    mill = Survey()
+    mill.adopt(10)
+    mill.adopt(3, wall: drywall)
+    mill.adopt(14, reason: "Damp")
+    mill.adopt(10, reason: "Dried out")
+    mill.adopt(4, wall: drywall)
+    tab = mill.sam.open_tab("/buildings/{mill.building}{each("", "/extract")}?entry=8")
+    expect tab.texts(css(".shifts td a, .shifts td strong")) == ["Drywall", "+1.0"]
+    expect tab.texts(css(".unchanged td a, .unchanged td strong, .unchanged q"))
+      == ["Brick", "None", "Damp", "Dried out"]
+  })
+}

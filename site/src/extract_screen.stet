@@ -12,7 +12,7 @@ import ./layout { BackLink, Shell }
 import ./past { ClockWarning, Point }
 import ./register_table { RegisterTable }
 import ./revision_list { BasisTable }
-import ./since { ShiftTable }
+import ./since { ShiftTables }
 import ./words
 
 view ExtractScreen(
@@ -41,7 +41,7 @@ view ExtractScreen(
     if @overview.later_count > 0 {
       <section class="stack">
         <h2>"Figures changed since"</h2>
-        <ShiftTable building={building} shifts={@later.shifts}/>
+        <ShiftTables building={building} shifts={@later.shifts}/>
       </section>
     }
     for wall in @grounds.walls key wall.wall.id {

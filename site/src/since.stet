@@ -3,7 +3,7 @@ import fields
 import extra/data_table
 import ../../share/readings { Db }
 import ../../src/history { Since }
-import ../../src/shifts { Shift }
+import ../../src/shifts { Shift, Shifts }
 import ./line_views { Timeline }
 import ./tables
 import ./words
@@ -17,7 +17,7 @@ pub view SinceSections(building: Str, since: Since) {
   if not since.lines.is_empty() {
     <section>
       <h2>"Figures changed since"</h2>
-      <ShiftTable building={building} shifts={since.shifts}/>
+      <ShiftTables building={building} shifts={since.shifts}/>
     </section>
     <section class="since stack">
       <h2>"Who has changed what since"</h2>
@@ -59,7 +59,19 @@ fn columns() -> List<data_table.Column> {
   ]
 }
 
-pub view ShiftTable(building: Str, shifts: [Shift]) {
+pub view ShiftTables(building: Str, shifts: Shifts) {
+  <div class="shifts">
+    <ShiftTable building={building} shifts={shifts.changed} label="Figures changed since"/>
+  </div>
+  if not shifts.unchanged.is_empty() {
+    <div class="unchanged stack">
+      <h3>"Adopted meanwhile, but unchanged"</h3>
+      <ShiftTable building={building} shifts={shifts.unchanged} label="Unchanged figures"/>
+    </div>
+  }
+}
+
+view ShiftTable(building: Str, shifts: [Shift], label: Str) {
   var query = tables.on_one_page
   live rows = List.filled_by(shifts.size, i => ShiftRow(i, shifts[i]))
   live table =
@@ -67,8 +79,7 @@ pub view ShiftTable(building: Str, shifts: [Shift]) {
 
   <data_table.Table
     table={@table}
-    label="Figures changed since"
-    class="shifts"
+    label={label}
     empty="No figure has changed since then."
   >
     view cell(row, field) {
