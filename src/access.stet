@@ -58,6 +58,10 @@ pub fn State.record(edit self, tx: Tx, viewed: Viewed, change: Change) {
   entries = @history(viewed.building)
   outdated.check_same_history(entries, viewed.version, viewed.at)
   outdated.check_view(entries, viewed.version, change)
+  if change is :design_recorded(recording) and recording.past?.day is some(day) {
+    as_of.check_settled(entries, day, tx.now)
+  }
+
   current = Register.after(entries)
   checks.check_fits(current, change)
   if change is :pair_corrected(id, _, _) { check_corrector(tx, current.pair(id)) }
@@ -128,6 +132,7 @@ table leads_job(change: Change) -> Literal? {
   :building_edited(_, _)    => "edit a building"
   :building_added(_)        => "add a building"
   :figure_adopted(_)        => "adopt a figure"
+  :design_recorded(_)       => "record a design"
 }
 
 pub fn may_correct(user_id: Str, rank: Int, pair: Pair) -> Bool {

@@ -2,11 +2,12 @@ import server/access_test { Customer }
 import server/scenarios { anonymous }
 import server/two_worlds
 import ./account { signed_in }
-import ./entry { BuildingDetails, PairId, WallDetails }
+import ./entry { BuildingDetails, DesignDetails, PairId, WallDetails }
 import ./main { play }
 import ./people { invited }
 import ./survey { Survey, brick, drywall, reading }
 import ./buildings
+import ./designs
 import ./walls
 import ./pairs
 import ./figures
@@ -67,7 +68,8 @@ const only_for_the_team =
 
 const only_for_leads = """
   /_calls/people/* /_calls/samples/* /_calls/figures/* /_calls/buildings/* /_calls/walls/*
-  /_calls/pairs/* except /_calls/buildings/list /_calls/buildings/overview /_calls/walls/sheet
+  /_calls/pairs/* /_calls/designs/*
+  except /_calls/buildings/list /_calls/buildings/overview /_calls/walls/sheet
   /_calls/walls/add /_calls/pairs/add /_calls/pairs/correct /_calls/pairs/current
   """
 
@@ -106,4 +108,6 @@ fn do_everything(site: Survey) {
   site.lena.send(Server.walls.update(site.now(), brick, WallDetails { name: "Stone" }, "Wrong"))
   site.lena.send(Server.buildings.update(site.now(), BuildingDetails { name: "Hall" }, "Renamed"))
   site.adopt(11)
+  plan = DesignDetails { name: "Plan", access_points: 9 }
+  site.lena.send(Server.designs.record(site.now(), plan, [:ghz_5]))
 }

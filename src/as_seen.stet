@@ -16,6 +16,9 @@ pub spec fn is_as_seen(change: Change, seen: Register, now: Register) -> Bool {
     :pair_moved(id, to, _) => is_same_pair(id, seen, now) and is_same_wall(to, seen, now)
     :figure_adopted(adoption) => is_same_wall(adoption.wall, seen, now)
       and is_same_band(adoption.wall, adoption.band, seen, now)
+    :design_recorded(recording) => recording.past is not none or (
+      now.walls == seen.walls and every band in recording.bands { has_same_figures(band, seen, now) }
+    )
   }
 }
 
@@ -35,6 +38,11 @@ pub spec fn is_same_band(wall: WallId, band: Band, seen: Register, now: Register
   now.figure(wall, band) == seen.figure(wall, band)
     and has_pairs_of(now, seen, wall, band)
     and has_pairs_of(seen, now, wall, band)
+}
+
+// Every wall has the same figure in this band, from the same adoption.
+pub spec fn has_same_figures(band: Band, seen: Register, now: Register) -> Bool {
+  every wall: WallId { now.figure(wall, band) == seen.figure(wall, band) }
 }
 
 spec fn has_pairs_of(one: Register, other: Register, wall: WallId, band: Band) -> Bool {

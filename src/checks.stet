@@ -1,6 +1,6 @@
 // Whether a change makes sense in a register, whoever makes it.
 import calls
-import ./entry { Change, PairId, Split, WallDetails, WallId }
+import ./entry { Change, PairId, Recording, Split, WallDetails, WallId }
 import ./names
 import ./register { Pair, Register }
 
@@ -15,6 +15,7 @@ spec fn names_what_exists(current: Register, change: Change) -> Bool {
       Int(id) <= pairs
     :pair_moved(id, to, _) => Int(id) <= pairs and Int(to) <= walls
     :figure_adopted(adoption) => Int(adoption.wall) <= walls
+    :design_recorded(recording) => if recording.past is some(past) { 1 <= past.entry <= current.version }
   }
 }
 
@@ -36,6 +37,7 @@ pub spec fn is_filled_in(change: Change) -> Bool {
     :pair_set_aside(_, reason) | :pair_counted_again(_, reason) | :pair_moved(_, _, reason) =>
       shows(reason)
     :figure_adopted(adoption) => shows(adoption.reason)
+    :design_recorded(recording) => shows(recording.details.name)
   }
 }
 
@@ -87,6 +89,7 @@ pub fn check_fits(current: Register, change: Change) {
       check_differs(existing_pair(current, id).wall, to)
     }
     :figure_adopted(adoption) => check_wall(current, adoption.wall)
+    :design_recorded(recording) => check_recording(current, recording)
   }
 }
 
@@ -98,6 +101,7 @@ fn check_filled_in(change: Change) {
       names.check_visible(details.name, message: "Enter a name of up to 80 characters.")
     :wall_added(details) | :wall_edited(_, details, _) => names.check_visible(details.name)
     :wall_split(split) => names.check_visible(split.details.name)
+    :design_recorded(recording) => names.check_visible(recording.details.name)
     :pair_added(_, reading) | :pair_corrected(_, reading, _) => names.check_visible(
       reading.place,
       message: "Say where you measured, in up to 80 characters.",
@@ -124,6 +128,26 @@ fn check_split(current: Register, split: Split) {
   }
 }
 
+fn check_recording(current: Register, recording: Recording) {
+  check_design_name_is_free(current, recording.details.name)
+  if recording.bands.is_empty() { fail calls.invalid("Tick at least one band.", field: "bands") }
+
+  version = recording.past?.entry else current.version
+  if recording.past is some(past) and not (1 <= version <= current.version) {
+    if past.day is not none {
+      fail calls.invalid("This building hadn't been added by then.", field: "date")
+    }
+
+    fail calls.invalid("Enter a number from 1 to {current.version}.", field: "entry")
+  }
+
+  for band in recording.bands {
+    if not current.figures.any(it => it.adoption.band == band and it.stamp.number <= version) {
+      fail calls.invalid("There's no figure to use at {band.label}.", field: "bands")
+    }
+  }
+}
+
 pub fn check_wall(current: Register, id: WallId) {
   if not current.has_wall(id) { fail calls.not_found("This building has no such wall type.") }
 }
@@ -143,6 +167,18 @@ fn check_name_is_free(current: Register, name: Str, except: WallId? = none) {
     if wall.id != except and names.key_of(wall.details.name) == wanted {
       fail calls.invalid(
         "This building already has a wall type called “{wall.details.name}”.",
+        field: "name",
+      )
+    }
+  }
+}
+
+fn check_design_name_is_free(current: Register, name: Str) {
+  wanted = names.key_of(name)
+  for design in current.designs {
+    if names.key_of(design.details.name) == wanted {
+      fail calls.invalid(
+        "This building already has a design called “{design.details.name}”.",
         field: "name",
       )
     }

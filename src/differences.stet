@@ -1,6 +1,6 @@
 // The values that a change set, beside those that it replaced.
 import ../share/readings { Reading }
-import ./entry { BuildingDetails, Change, WallDetails }
+import ./entry { BuildingDetails, Change, DesignDetails, PastPoint, WallDetails }
 import ./register { Register }
 
 // `was` is none if there was no earlier value.
@@ -21,6 +21,11 @@ pub fn made_by(before: Register, change: Change) -> List<Difference> {
       between(of_reading(before.pair(id).reading), of_reading(reading))
     :pair_set_aside(_, _) | :pair_counted_again(_, _) | :pair_moved(_, _, _) => []
     :figure_adopted(_) => []
+    :design_recorded(recording) => {
+      bands = recording.bands.map(band => "{band.label}").join(", ")
+      fixed: Values = [("Bands", bands), ("Figures of", point_name(recording.past))]
+      between([], of_design(recording.details) + fixed)
+    }
   }
 }
 
@@ -44,6 +49,15 @@ fn of_building(details: BuildingDetails) -> Values {
 
 fn of_wall(details: WallDetails) -> Values {
   [("Name", details.name), ("Construction", details.construction)]
+}
+
+fn of_design(details: DesignDetails) -> Values {
+  [("Name", details.name), ("Access points", "{details.access_points}"), ("Note", details.note)]
+}
+
+fn point_name(past: PastPoint?) -> Text {
+  point = past else return ""
+  if point.day is some(day) { "{day.date}" } else { "entry {point.entry}" }
 }
 
 fn of_reading(reading: Reading) -> Values {

@@ -3,7 +3,7 @@ import ./differences { Difference }
 import ./entry { Adoption, Change, Entry, PairId, Stamp, WallId }
 import ./register { Register }
 
-pub type Kind = figure | reading | wall_type | building
+pub type Kind = figure | reading | wall_type | building | design
 
 // `deed` follows the author's name to make a sentence.
 pub data Line { stamp: Stamp, kind: Kind, deed: Text, differences: List<Difference>, reason: Text }
@@ -39,6 +39,7 @@ fn kind_of(change: Change) -> Kind {
     :pair_added(_, _) | :pair_corrected(_, _, _) | :pair_moved(_, _, _) => :reading
     :pair_set_aside(_, _) | :pair_counted_again(_, _) => :reading
     :figure_adopted(_) => :figure
+    :design_recorded(_) => :design
   }
 }
 
@@ -55,6 +56,7 @@ fn deed_of(before: Register, change: Change) -> Text {
     :pair_counted_again(id, _) => "counted {pair_name(before, id)} again"
     :pair_moved(id, to, _) => "moved {pair_name(before, id)} to {wall_name(before, to)}"
     :figure_adopted(adoption) => adopted(before, adoption)
+    :design_recorded(recording) => "recorded the design “{recording.details.name}”"
   }
 }
 

@@ -1,6 +1,9 @@
 // A building's register, as it stands after some of its entries.
 import ../share/readings { Band, Reading }
-import ./entry { Adoption, BuildingDetails, Entry, Evidence, PairId, Stamp, WallDetails, WallId }
+import ./entry {
+  Adoption, BuildingDetails, DesignDetails, DesignId, Entry, Evidence, PairId, PastPoint, Recording,
+  Stamp, WallDetails, WallId,
+}
 
 pub data Wall { key id: WallId, details: WallDetails, split_from: WallId? = none }
 
@@ -15,6 +18,21 @@ pub data Pair {
 
 pub data Figure { adoption: Adoption, stamp: Stamp }
 
+pub data Design {
+  key id: DesignId,
+  details: DesignDetails,
+  bands: List<Band>,
+  past: PastPoint?,
+  recorded: Stamp,
+}
+
+pub fn Design.new(id: DesignId, recording: Recording, recorded: Stamp) -> Design {
+  Design { id, details: recording.details, bands: recording.bands, past: recording.past, recorded }
+}
+
+// A design uses the figures that were in force just after the entry with this number.
+pub fn Design.version(self) -> Int { @past?.entry else @recorded.number }
+
 // Only `apply` changes one.
 pub type Register {
   pub readonly version: Int = 0,  // the number of the last entry that's been applied
@@ -23,10 +41,12 @@ pub type Register {
   pub readonly walls: List<Wall> = [],
   pub readonly pairs: List<Pair> = [],
   pub readonly figures: List<Figure> = [],  // every one that was ever adopted, oldest first
+  pub readonly designs: List<Design> = [],  // as they were recorded
 }
-  // An id always means the same wall or pair.
+  // An id always means the same wall, pair or design.
   claim every i, wall in @walls { Int(wall.id) == i + 1 }
   claim every i, pair in @pairs { Int(pair.id) == i + 1 }
+  claim every i, design in @designs { Int(design.id) == i + 1 }
 
 pub fn Register.new() -> Register { Register {} }
 
@@ -145,11 +165,13 @@ pub fn Register.apply(edit self, next: Entry) {
     :pair_counted_again(id, _) => @pairs[Int(id) - 1].aside_reason = none
     :pair_moved(id, to, _) => @pairs[Int(id) - 1].wall = to
     :figure_adopted(adoption) => @figures.push(Figure { adoption, stamp: next.stamp })
+    :design_recorded(recording) => @designs.push(Design(@next_design_id(), recording, next.stamp))
   }
 }
 
 pub fn Register.next_wall_id(self) -> WallId { WallId(@walls.size + 1) }
 pub fn Register.next_pair_id(self) -> PairId { PairId(@pairs.size + 1) }
+pub fn Register.next_design_id(self) -> DesignId { DesignId(@designs.size + 1) }
 
 pub fn Register.has_wall(self, id: WallId) -> Bool { id < @next_wall_id() }
 pub fn Register.has_pair(self, id: PairId) -> Bool { id < @next_pair_id() }

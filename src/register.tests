@@ -20,6 +20,7 @@ type Step =
   | adopt(wall: Few, band: Band)
   | add_wall
   | edit_building
+  | record_design(band: Band, is_past: Bool)
 
 fn change_for(current: Register, step: Step) -> Change {
   details = WallDetails { name: "Wall {current.version}" }
@@ -41,6 +42,11 @@ fn change_for(current: Register, step: Step) -> Change {
     }
     :add_wall => :wall_added(details)
     :edit_building => :building_edited(BuildingDetails { name: details.name }, "Why")
+    :record_design(band, is_past) => :design_recorded(Recording {
+      details: DesignDetails { name: details.name, access_points: 9 },
+      bands: [band],
+      past: if is_past { PastPoint { entry: current.version - 1 } } else { none },
+    })
   }
 }
 
@@ -106,6 +112,7 @@ test "whatever is done to a pair stops every other edit of it from the view befo
 data Sight {
   details: BuildingDetails? = none,
   wall: (Wall?, Int) = (none, 0),
+  walls: List<Wall> = [],
   pairs: List<Pair> = [],
   figures: List<Figure> = [],
 }
@@ -129,6 +136,11 @@ fn Sight.new(shown: Register, change: Change) -> Sight {
       pairs: shown.pairs.filter(it => it.wall == wall and it.reading.band == band),
       figures: shown.figures.filter(it => it.adoption.wall == wall and it.adoption.band == band),
     }
+    :design_recorded(recording) if recording.past is not none => Sight {}
+    :design_recorded(recording) => Sight {
+      walls: shown.walls,
+      figures: shown.figures.filter(it => recording.bands.has(it.adoption.band)),
+    }
   }
 }
 
@@ -145,6 +157,10 @@ fn every_step() -> List<Step> {
     for band in Band.all {
       steps += [:add(id, band), :correct(id, band), :adopt(id, band)]
     }
+  }
+
+  for band in Band.all {
+    steps += [:record_design(band, false), :record_design(band, true)]
   }
 
   steps

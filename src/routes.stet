@@ -4,6 +4,7 @@ import server/http
 import ./account
 import ./account_mail
 import ./buildings
+import ./designs
 import ./extract
 import ./figures
 import ./history
@@ -25,6 +26,7 @@ pub fn config() -> http.Config {
 pub fn add(edit router: backend.Router) {
   account.add_routes(edit router)
   buildings.add_routes(edit router)
+  designs.add_routes(edit router)
   extract.add_routes(edit router)
   figures.add_routes(edit router)
   history.add_routes(edit router)

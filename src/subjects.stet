@@ -10,6 +10,8 @@ pub type Subject =
   | wall(id: WallId)                  // which walls the type stands for
   | figure(wall: WallId, band: Band)  // the figure, and the pairs in its band
   | pair(id: PairId)
+  | all_walls                         // every wall type, including those still to be added
+  | all_figures(band: Band)           // without their pairs
 
 pub fn touched_by(before: Register, change: Change) -> List<Subject> {
   // A split touches each of its pairs, and their bands on both walls.
@@ -25,11 +27,11 @@ pub fn touched_by(before: Register, change: Change) -> List<Subject> {
 
   match change {
     :building_added(_) | :building_edited(_, _) => [:building]
-    :wall_added(_) => [:wall(before.next_wall_id())]
-    :wall_edited(id, _, _) => [:wall(id)]
+    :wall_added(_) => [:wall(before.next_wall_id()), :all_walls]
+    :wall_edited(id, _, _) => [:wall(id), :all_walls]
     :wall_split(split) => {
       new_wall = before.next_wall_id()
-      [:wall(split.source), :wall(new_wall)]
+      [:wall(split.source), :wall(new_wall), :all_walls]
         + split.pairs.flat_map(id => of_move(before, id, new_wall))
     }
     :pair_added(wall, reading) => [:pair(before.next_pair_id()), :figure(wall, reading.band)]
@@ -37,14 +39,15 @@ pub fn touched_by(before: Register, change: Change) -> List<Subject> {
       of_pair(before, id) + [:figure(before.pair(id).wall, reading.band)]
     :pair_set_aside(id, _) | :pair_counted_again(id, _) => of_pair(before, id)
     :pair_moved(id, to, _) => of_move(before, id, to)
-    :figure_adopted(adoption) => [:figure(adoption.wall, adoption.band)]
+    :figure_adopted(adoption) => [:figure(adoption.wall, adoption.band), :all_figures(adoption.band)]
+    :design_recorded(_) => []
   }
 }
 
 // What a form is for, which is known before anything is typed in it. Until it's saved, a move may
 // be to any of the walls that its form offers.
 pub type Intent =
-  | add_new  // a building or a wall type
+  | add_new  // a building, a wall type, or a design on a past point
   | edit_building
   | edit_wall(id: WallId)
   | split_wall(source: WallId)
@@ -52,6 +55,7 @@ pub type Intent =
   | edit_pair(id: PairId)
   | move_pair(id: PairId, destinations: List<WallId>)
   | adopt_figure(wall: WallId, band: Band)
+  | record_design(bands: List<Band>)  // on today's figures
 
 pub fn intent_of(change: Change) -> Intent {
   match change {
@@ -64,6 +68,8 @@ pub fn intent_of(change: Change) -> Intent {
       :edit_pair(id)
     :pair_moved(id, to, _) => :move_pair(id, [to])
     :figure_adopted(adoption) => :adopt_figure(adoption.wall, adoption.band)
+    :design_recorded(recording) =>
+      if recording.past is none { :record_design(recording.bands) } else { :add_new }
   }
 }
 
@@ -78,6 +84,7 @@ pub fn relied_on_by(intent: Intent) -> List<Subject> {
     :edit_pair(id) => [:pair(id)]
     :move_pair(id, destinations) => [Subject.pair(id)] + destinations.map(to => Subject.wall(to))
     :adopt_figure(wall, band) => [:wall(wall), :figure(wall, band)]
+    :record_design(bands) => [Subject.all_walls] + bands.map(band => Subject.all_figures(band))
   }
 }
 

@@ -1,0 +1,100 @@
+import tasks
+import server/scenarios { move_clock }
+import ./history
+import ./main { play }
+import ./mill { day_of, designed_mill, record }
+import ./people { invited }
+import ./survey { Survey }
+
+with scenarios
+
+const design_b = DesignDetails { name: "B", access_points: 24 }
+
+// What the history says of each entry from this number on.
+fn told(site: Survey, first: Int) -> List<Text> {
+  site.sam.send(Server.history.whole(site.building)).lines[first - 1..].map(line => {
+    values = line.differences.map(it => "{it.label} {it.now}").join("; ")
+    "{line.stamp.author.name} {line.deed}: {values}"
+  })
+}
+
+test "a design is an addition to the history, which only a lead makes" {
+  play(() => {
+    site = designed_mill()
+    expect site.sam.send(Server.designs.record(site.now(), design_b, [:ghz_5])) fails e
+      and e.message == "Only a lead can record a design."
+    move_clock(24h)
+    record(site, "B", 1, bands: [:ghz_5, :ghz_2_4, :ghz_5], source: :entry(9))
+    record(site, "C", 9999, source: :day(day_of("2027-03-01")))
+    expect told(site, 10) == [
+      "Lena recorded the design “A”: Name A; Access points 18; Bands 5 GHz",
+      "Lena recorded the design “B”: Name B; Access points 1; Bands 2.4 GHz, 5 GHz; Figures of entry 9",
+      "Lena recorded the design “C”: Name C; Access points 9999; Bands 5 GHz; Figures of 2027-03-01",
+    ]
+  })
+}
+
+fn refusal_of(site: Survey, source: Source) -> Text? {
+  record(site, "B", 24, source: source) catch e { return e.message }
+  none
+}
+
+test "a past entry has to exist, and to have had a figure in each band" {
+  play(() => {
+    site = designed_mill()
+    for number in [Int.min_value(), 0, 11] {
+      expect refusal_of(site, :entry(number)) == "Enter a number from 1 to 10."
+    }
+
+    expect refusal_of(site, :entry(6)) == "There's no figure to use at 5 GHz."
+    expect refusal_of(site, :entry(7)) is none
+  })
+}
+
+test "a date has to have ended for the lead, and come after the building" {
+  play(() => {
+    (site, first) = (designed_mill(), day_of("2027-03-01"))
+    expect refusal_of(site, :day(first)) == "Choose a date that has ended."
+    expect refusal_of(site, :day(day_of("2027-02-28")))
+      == "This building hadn't been added by then."
+    expect refusal_of(site, :day(Day { ..day_of("2027-03-09"), end: site.now().at + 1ms }))
+      == "That date doesn't end then in any time zone."
+
+    // It's past midnight in London, but not in New York.
+    move_clock(16h)
+    expect refusal_of(site, :day(Day { ..first, end: first.end + 5h }))
+      == "Choose a date that has ended."
+    expect refusal_of(site, :day(first)) is none
+  })
+}
+
+test "a date that carries the clock's warning is refused" {
+  play(() => {
+    site = designed_mill()
+    move_clock(240h)
+    site.measure(-50)
+    move_clock(-240h)
+    site.adopt(12)
+    move_clock(72h)
+    expect refusal_of(site, :day(day_of("2027-03-02")))
+      == "The server's clock has been wrong, so that date is in doubt. Choose an entry instead."
+    expect refusal_of(site, :entry(12)) is none
+  })
+}
+
+test "of two leads who record a B at the same moment, just one is saved" {
+  play(() => {
+    site = designed_mill()
+    (leads, viewed) = ([copy site.lena, invited("Lou", :lead).0], site.now())
+    simulate(only: [], () => {
+      statuses = tasks.map_index(2, i => {
+        leads[i].post_call(Server.designs.record(viewed, design_b, [:ghz_5])).status()
+      })
+
+      expect statuses.sorted() == [200, 400]
+      winner = if statuses[0] == 200 { "Lena" } else { "Lou" }
+      expect told(site, 11)
+        == ["{winner} recorded the design “B”: Name B; Access points 24; Bands 5 GHz"]
+    })
+  })
+}
