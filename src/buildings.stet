@@ -3,7 +3,7 @@ import server/backend { Tx, User }
 import ./as_of { AsOf, entries_by }
 import ./entry { BuildingDetails, Reason, Stamp }
 import ./lines { Line }
-import ./register { Register }
+import ./register { Design, Register }
 import ./state { May, State, Viewed }
 import ./summary { WallSummary }
 
@@ -50,6 +50,7 @@ pub data Overview {
   details: BuildingDetails,
   is_sample: Bool,
   walls: List<WallSummary>,
+  designs: List<Design>,
   later_count: Int,
   is_in_doubt: Bool,
   adoption_times: List<Moment>,  // including those of the later entries
@@ -65,6 +66,7 @@ export query overview(user: User, db: State, building: Text, point: AsOf = :now)
     details: if shown.version > 0 { shown.details } else { Register.after(entries[..1]).details },
     is_sample: db.is_sample(building),
     walls: summary.of_walls(shown),
+    designs: shown.designs.sorted_by(it => it.rank()),
     later_count: entries.size - shown.version,
     is_in_doubt: as_of.is_in_doubt(entries, point),
     adoption_times: entries.filter(it => it.change is :figure_adopted(_)).map(it => it.stamp.at),

@@ -1,5 +1,7 @@
 import tasks
+import test_tabs { css }
 import server/scenarios { move_clock }
+import ./buildings
 import ./history
 import ./main { play }
 import ./mill { day_of, designed_mill, record }
@@ -96,5 +98,46 @@ test "of two leads who record a B at the same moment, just one is saved" {
       expect told(site, 11)
         == ["{winner} recorded the design “B”: Name B; Access points 24; Bands 5 GHz"]
     })
+  })
+}
+
+// ## The list
+
+test "designs are listed by their points, and no earlier date lists a later recording"
+    with test_tabs {
+  play(() => {
+    site = designed_mill()
+    move_clock(24h)
+    site.adopt(12)
+    move_clock(72h)
+    site.adopt(14)
+    record(site, "B", 24, bands: [:ghz_2_4, :ghz_5])
+    move_clock(96h)
+    record(site, "Tender", 20, source: :day(day_of("2027-03-03")))
+
+    tab = site.sam.open_tab("/buildings/{site.building}")
+    expect tab.texts(css(".design-name")) == ["A", "Tender", "B"]
+    expect tab.texts(css(".designs td:nth-child(2)")) == ["18", "20", "24"]
+    expect tab.texts(css(".designs td:nth-child(3)")) == ["5 GHz", "5 GHz", "2.4 GHz, 5 GHz"]
+    expect tab.has_text(css(".designs tr:nth-child(2) td:last-child"), "Mar 3, 2027")
+    expect tab.texts(css(".designs td:last-child small"))[1] == "Recorded by Lena, Mar 9, 2027"
+    tab.type("As it stood on", "2027-03-08")
+    expect tab.texts(css(".design-name")) == ["A", "B"]
+  })
+}
+
+test "points with no entry between them go by time, and the same point goes as recorded" {
+  play(() => {
+    site = designed_mill()
+    move_clock(96h)
+    record(site, "Today", 1)
+    record(site, "Third", 1, source: :day(day_of("2027-03-03")))
+    record(site, "Second", 1, source: :day(day_of("2027-03-02")))
+    record(site, "Second again", 1, source: :day(day_of("2027-03-02")))
+    record(site, "At A", 1, source: :entry(10))
+    record(site, "Before A", 1, source: :entry(9))
+    listed = site.sam.send(Server.buildings.overview(site.building)).designs
+    expect listed.map(it => it.details.name)
+      == ["Before A", "A", "At A", "Second", "Second again", "Third", "Today"]
   })
 }

@@ -33,6 +33,12 @@ pub fn Design.new(id: DesignId, recording: Recording, recorded: Stamp) -> Design
 // A design uses the figures that were in force just after the entry with this number.
 pub fn Design.version(self) -> Int { @past?.entry else @recorded.number }
 
+// Designs go in the order of their points, and then as they were recorded. Several dates can have
+// the same last entry, and they all end after it.
+pub fn Design.rank(self) -> (Int, Moment, Int) {
+  (@version(), @past?.day?.end else Moment.epoch(), Int(@id))
+}
+
 // Only `apply` changes one.
 pub type Register {
   pub readonly version: Int = 0,  // the number of the last entry that's been applied

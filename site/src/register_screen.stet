@@ -5,6 +5,7 @@ import ../../src/buildings { Overview }
 import ../../src/history
 import ./building_forms { EditBuildingDialog }
 import ./date_choice { DateChoice }
+import ./design_list { DesignList }
 import ./layout { Shell }
 import ./past { ClockWarning, PastBanner, Point }
 import ./register_table { RegisterTable }
@@ -46,6 +47,7 @@ view RegisterScreen(
     </div>
   } else {
     <RegisterTable overview={@overview} point={@point}/>
+    <DesignList overview={@overview}/>
   }
   <SinceSections building={building} since={@later}/>
 }

@@ -1,7 +1,8 @@
 // Phrases that several screens use.
 import locale
-import ../../share/readings { Db }
+import ../../share/readings { Band, Db }
 import ../../src/entry { BuildingDetails, Stamp }
+import ../../src/register { Design }
 
 pub fn whose_and_where(details: BuildingDetails) -> Text {
   [details.client, details.address].filter(part => not part.is_blank()).join(" · ")
@@ -16,4 +17,12 @@ pub fn pairs(count: Int) -> Text {
 pub fn revised(replaced: Db?, loss: Db) -> Text {
   earlier = replaced else return "{loss} dB"
   if earlier == loss { "{loss} dB again" } else { "{earlier} → {loss} dB" }
+}
+
+pub fn bands(chosen: [Band]) -> Text { chosen.map(band => "{band.label}").join(", ") }
+
+// The point whose figures a design uses.
+pub fn point_of(design: Design) -> Text {
+  past = design.past else return locale.moment_date(design.recorded.at)
+  if past.day is some(day) { locale.date(day.date) } else { "entry {past.entry}" }
 }

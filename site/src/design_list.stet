@@ -1,0 +1,57 @@
+// A building's designs, on its register.
+import fields
+import extra/data_table
+import ../../src/buildings { Overview }
+import ./tables
+import ./words
+
+// `position` is the design's place in the overview.
+data DesignRow { position: Int, name: Text, bands: Text, access_points: Int }
+
+DesignRow is fields.Fields
+
+// None sorts, since the order says which design is the earlier.
+fn columns() -> List<data_table.Column> {
+  [
+    data_table.column("name", "Design", sortable: false, cell_class: "wrap"),
+    data_table.column("access_points", "Access points", sortable: false),
+    data_table.column("bands", "Bands", sortable: false, cell_class: "wrap"),
+    data_table.column("point", "Figures of", cell_class: "wrap", has_data: false),
+  ]
+}
+
+pub view DesignList(overview: Overview) {
+  var query = tables.on_one_page
+  live rows = List.filled_by(overview.designs.size, i => {
+    design = overview.designs[i]
+    DesignRow {
+      position: i,
+      name: design.details.name,
+      bands: words.bands(design.bands),
+      access_points: design.details.access_points,
+    }
+  })
+
+  live table =
+    data_table.table(@rows, row => "{row.position}", columns(), @query, on.query: @query = value)
+
+  <section class="designs stack">
+    <header><h2>"Designs"</h2></header>
+    if overview.designs.is_empty() {
+      <p class="muted">"No design has been recorded."</p>
+    } else {
+      <data_table.Table table={@table} label="Designs">
+        view cell(row, field) {
+          design = overview.designs.get(row.position) else return
+          match field {
+            "name" => <span class="design-name">{row.name}</span>
+            "point" => <div>
+              {words.point_of(design)} <small>"Recorded by {words.byline(design.recorded)}"</small>
+            </div>
+            else => "{@table.cell_text(row, field)}"
+          }
+        }
+      </data_table.Table>
+    }
+  </section>
+}
