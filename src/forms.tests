@@ -13,7 +13,7 @@ import ./history
 with scenarios
 
 // Each form is about the building, the brick, its figure at 5 GHz or its pair 3. The move is to the
-// drywall.
+// drywall. A design is for 5 GHz.
 table Form      | opener: Str                 | saver: Str {
   edit_building | "Edit"                      | "Save"
   edit_wall     | "Edit"                      | "Save"
@@ -24,6 +24,7 @@ table Form      | opener: Str                 | saver: Str {
   count_again   | "Count again"               | "Count it again"
   move          | "Move to another wall type" | "Move it"
   adopt         | "Adopt a figure"            | "Adopt"
+  record_design | "Record a design"           | "Record design"
 }
 
 type Meanwhile =
@@ -40,13 +41,14 @@ type Meanwhile =
   | pair_moved
 
 table stopped_by(change: Meanwhile) -> List<Form> {
-  :building_edited                         => [:edit_building]
-  :brick_edited or :brick_split            => [:edit_wall, :split, :add_pair, :adopt]
-  :drywall_edited or :drywall_split        => [:move]
-  :drywall_measured                        => []
-  :other_band_measured                     => [:split]
-  :figure_adopted or :other_pair_set_aside => [:split, :adopt]
-  :pair_corrected or :pair_moved           => [:split, :correct, :set_aside, :count_again, :move, :adopt]
+  :building_edited                  => [:edit_building]
+  :brick_edited or :brick_split     => [:edit_wall, :split, :add_pair, :adopt, :record_design]
+  :drywall_edited or :drywall_split => [:move, :record_design]
+  :drywall_measured                 => []
+  :other_band_measured              => [:split]
+  :figure_adopted                   => [:split, :adopt, :record_design]
+  :other_pair_set_aside             => [:split, :adopt]
+  :pair_corrected or :pair_moved    => [:split, :correct, :set_aside, :count_again, :move, :adopt]
 }
 
 const glass = WallId(3)
@@ -59,7 +61,12 @@ fn filled_in(mill: Survey, form: Form, past: Str = "") -> BrowserTab {
     mill.lena.send(Server.pairs.set_aside(mill.now(), PairId(3), "Odd"))
   }
 
-  page = if form is :edit_building { "/buildings/{mill.building}" } else { mill.page_of(brick) }
+  if form is :record_design { mill.adopt(3, wall: drywall) }
+  page = match form {
+    :edit_building | :record_design => "/buildings/{mill.building}"
+    else => mill.page_of(brick)
+  }
+
   tab = mill.lena.open_tab(page + past)
   if not past.is_empty() { tab.click("Back to the present") }
   if form is :correct | :set_aside | :count_again | :move { tab.click("Actions for pair #3") }
@@ -76,6 +83,7 @@ table typing(form: Form) -> List<(Text, Text)> {
   :correct                               => [("Where", "Porch"), ("Reason", "My reason")]
   :set_aside or :count_again or :move    => [("Reason", "My reason")]
   :adopt                                 => [("Loss, dB", "13"), ("Reason", "My reason")]
+  :record_design                         => [("Name", "Mine"), ("Access points", "24")]
 }
 
 fn make(mill: Survey, change: Meanwhile) {
@@ -137,6 +145,11 @@ test "the forms for a new pair and a figure show just the changes that stop them
 test "the forms for a saved pair show the changes that stop them" with test_tabs {
   set_time_limit(5m)
   try_against_each_change(each(:correct, :set_aside, :count_again, :move))
+}
+
+test "the forms for a design show just the changes that stop them" with test_tabs {
+  set_time_limit(5m)
+  try_against_each_change(:record_design)
 }
 
 test "each form refuses text that can't be seen, at its field, and keeps the rest" with test_tabs {

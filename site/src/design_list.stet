@@ -1,7 +1,9 @@
 // A building's designs, on its register.
 import fields
+import icons { Icon }
 import extra/data_table
 import ../../src/buildings { Overview }
+import ./design_forms { NewDesignDialog }
 import ./tables
 import ./words
 
@@ -21,6 +23,7 @@ fn columns() -> List<data_table.Column> {
 }
 
 pub view DesignList(overview: Overview) {
+  var is_recording = false
   var query = tables.on_one_page
   live rows = List.filled_by(overview.designs.size, i => {
     design = overview.designs[i]
@@ -36,7 +39,12 @@ pub view DesignList(overview: Overview) {
     data_table.table(@rows, row => "{row.position}", columns(), @query, on.query: @query = value)
 
   <section class="designs stack">
-    <header><h2>"Designs"</h2></header>
+    <header>
+      <h2>"Designs"</h2>
+      if overview.may.decide {
+        <button on.click={@is_recording = true}><Icon name={icons.plus}/>"Record a design"</button>
+      }
+    </header>
     if overview.designs.is_empty() {
       <p class="muted">"No design has been recorded."</p>
     } else {
@@ -54,4 +62,5 @@ pub view DesignList(overview: Overview) {
       </data_table.Table>
     }
   </section>
+  if @is_recording { <NewDesignDialog shown={overview.viewed} on.close={@is_recording = false}/> }
 }

@@ -16,7 +16,7 @@ pub fn Point.as_of(self) -> AsOf {
 }
 
 // If the browser doesn't know its zone, times are shown in UTC, so days end by that too.
-fn end_of(day: time.Date) -> Moment {
+pub fn end_of(day: time.Date) -> Moment {
   midnight = time.TimeOfDay.from_ms_since_midnight(0)
   if day.plus_days(1) is some(next) and locale.moment_at(next, midnight) is some(moment) {
     return moment

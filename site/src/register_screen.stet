@@ -23,7 +23,7 @@ view RegisterScreen(
   live later = await Server.history.since(building, Point { date: @date, entry: @entry }.as_of())
   live point = Point { date: @date, entry: @entry }
 
-  // The header is keyed by this, so that going Back to the past closes its forms.
+  // Each part that has a form is keyed by this, so that going Back to the past closes the form.
   live is_present = @overview.may.add
 
   <BuildingHeader overview={@overview} point={@point} key={@is_present}/>
@@ -47,7 +47,7 @@ view RegisterScreen(
     </div>
   } else {
     <RegisterTable overview={@overview} point={@point}/>
-    <DesignList overview={@overview}/>
+    <DesignList overview={@overview} key={@is_present}/>
   }
   <SinceSections building={building} since={@later}/>
 }

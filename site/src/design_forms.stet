@@ -1,0 +1,118 @@
+// The forms for designs.
+import editing { Draft }
+import time
+import widgets/toasts
+import ../../share/readings { Band, Remark }
+import ../../src/buildings { Overview }
+import ../../src/designs { Source }
+import ../../src/entry { AccessPoints, Day, DesignDetails, Name }
+import ../../src/state { Viewed }
+import ./design_figures { FiguresTable, WallFigures }
+import ./forms { Buttons, FormDialog }
+import ./layout { Field }
+import ./newer_changes { NewerChanges }
+import ./past { ClockWarning, Point }
+
+type Choice = today | date(date: time.Date) | entry(entry: Int)
+
+data NewDesign {
+  name: Name,
+  access_points: AccessPoints,
+  note: Remark = "",
+  bands: List<Band> = [:ghz_5],
+  figures: Choice = :today,
+}
+
+table Choice.point(self) -> Point {
+  :today         => Point {}
+  :date(date)    => Point { date }
+  :entry(number) => Point { entry: number }
+}
+
+table Choice.source(self) -> Source {
+  :today         => :today
+  :date(date)    => :day(Day { date, end: past.end_of(date) })
+  :entry(number) => :entry(number)
+}
+
+pub view NewDesignDialog(shown: Viewed, on.close) {
+  var viewed = shown
+  var draft = Draft<NewDesign>.blank()
+  live ticked = @draft.bands.value() else []
+  live bands = Band.all.filter(band => @ticked.has(band))
+  live choice = @draft.figures.value()
+  live preview = Server.buildings.overview(shown.building, @choice?.point().as_of() else :now)
+
+  fn save(typed: NewDesign) {
+    details = DesignDetails { name: typed.name, access_points: typed.access_points, note: typed.note }
+    await Server.designs.record(@viewed, details, typed.bands, typed.figures.source())
+    toasts.show("The design is recorded.", kind: :success)
+    on.close()
+  }
+
+  <FormDialog title="Record a design" on.close={on.close()}>
+    <form edits={edit @draft} key={shown.building} on.submit={await save(form)}>
+      <div class="field-row">
+        <Field label="Name" value={edit @draft.name} required/>
+        <Field label="Access points" value={edit @draft.access_points} inputmode="numeric" required/>
+      </div>
+      <Field label="Note" value={edit @draft.note} placeholder="Optional"/>
+      <fieldset name="bands">
+        <legend>"Bands"</legend>
+        for band in Band.all {
+          <label><input type="checkbox" value={band.name} checked={edit @draft.bands}/>{band.label}</label>
+        }
+      </fieldset>
+      <ChoiceFields choice={edit @draft.figures} last_entry={shown.version}/>
+      if @choice is not none and @preview is some(overview) {
+        <Preview overview={overview} bands={@bands}/>
+      }
+      <NewerChanges
+        viewed={edit @viewed}
+        shown_version={@preview?.viewed.version else 0}
+        intent={if @choice is some(:today) { :record_design(@bands) } else { :add_new }}
+      />
+      <Buttons label="Record design" on.cancel={on.close()}/>
+    </form>
+  </FormDialog>
+}
+
+view ChoiceFields(edit choice: Draft<Choice>, last_entry: Int) {
+  <label>
+    "Figures"
+    <select value={edit @choice}>
+      <option value="today">"In force now"</option>
+      <option value="date">"Of a past date"</option>
+      <option value="entry">"Of a past entry"</option>
+    </select>
+  </label>
+  if @choice.date.is_on() {
+    <Field label="At the end of" type="date" value={edit @choice.date} required/>
+  }
+  if @choice.entry.is_on() {
+    <Field
+      label="Just after entry"
+      value={edit @choice.entry}
+      inputmode="numeric"
+      required
+      placeholder="Its number in the history, from 1 to {last_entry}"
+    />
+  }
+}
+
+view Preview(overview: Overview, bands: [Band]) {
+  live walls = overview.walls.map(it => WallFigures {
+    name: it.wall.details.name,
+    figures: bands.map(band => it.bands[Int(band)].adopted),
+  })
+
+  if overview.is_in_doubt { <ClockWarning/> }
+  if not bands.is_empty() and not @walls.is_empty() {
+    <FiguresTable bands={bands} walls={@walls}/>
+    if @walls.any(wall => wall.figures.any(it => (it?.pair_count else 0) == 0)) {
+      <small class="muted">
+        "Estimates and missing figures don't stop a design, so long as each band has a figure."
+      </small>
+    }
+  }
+}

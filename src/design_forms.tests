@@ -1,0 +1,158 @@
+// Recording a design through the page.
+import test_tabs { BrowserTab, css }
+import server/scenarios { move_clock, wait }
+import ./buildings
+import ./entry { PastPoint, WallDetails }
+import ./figures
+import ./main { play }
+import ./mill { day_of, designed_mill }
+import ./people { invited }
+import ./register { Design }
+import ./survey { Survey, brick }
+import ./walls
+
+with scenarios
+
+fn begin_design_b(site: Survey) -> BrowserTab {
+  tab = site.lena.open_tab("/buildings/{site.building}")
+  tab.click("Record a design")
+  tab.type("Name", "B")
+  tab.type("Access points", "24")
+  tab
+}
+
+fn saved_b(site: Survey) -> Design? {
+  listed = site.sam.send(Server.buildings.overview(site.building)).designs
+  listed.first_where(it => it.details.name == "B")
+}
+
+test "the form points out estimates and missing figures, which don't stop it" with test_tabs {
+  play(() => {
+    site = designed_mill()
+    site.adopt(14)
+    tab = begin_design_b(site)
+    expect tab.texts(css("dialog td"))
+      == ["Brick", "14.0 dB", "Glass", "3.0 dB Estimate", "Door", "No figure"]
+    tab.click("2.4 GHz")
+    expect tab.texts(css("dialog td"))[..3] == ["Brick", "6.0 dB Estimate", "14.0 dB"]
+    tab.type("Note", "For the tender")
+    tab.click("Record design")
+    expect tab.texts(css(".design-name")) == ["A", "B"]
+    design = saved_b(site) else never
+    expect design.bands == [:ghz_2_4, :ghz_5] and design.details.note == "For the tender"
+    expect not site.sam.open_tab("/buildings/{site.building}").is_visible("Record a design")
+  })
+}
+
+test "a design on a past date shows that date's figures, once the date has ended" with test_tabs {
+  play(() => {
+    site = designed_mill()
+    move_clock(24h)
+    site.adopt(12)
+    move_clock(72h)
+    site.adopt(14)
+    move_clock(96h)
+    tab = begin_design_b(site)
+    tab.type("Figures", "Of a past date")
+    refusals = [
+      ("2027-03-09", "Choose a date that has ended."),
+      ("2027-02-28", "This building hadn't been added by then."),
+    ]
+
+    for (date, message) in refusals {
+      tab.type("At the end of", date)
+      tab.click("Record design")
+      expect tab.texts(css(".field-error")) == [message] and tab.is_focused("At the end of")
+    }
+
+    tab.type("At the end of", "2027-03-03")
+    expect tab.texts(css("dialog td"))[..2] == ["Brick", "12.0 dB"]
+    tab.click("Record design")
+    expect saved_b(site)?.past == PastPoint { entry: 11, day: day_of("2027-03-03") }
+  })
+}
+
+type Meanwhile = pair_and_other_band | adoption | new_wall
+
+test "an adoption in its bands or a new wall type stops a design, unless it's on a past entry"
+    with test_tabs {
+  play(() => {
+    (site, (lou, _)) = (designed_mill(), invited("Lou", :lead))
+    (change, is_past) = (each(Meanwhile.all), each(false, true))
+    tab = begin_design_b(site)
+    if is_past {
+      tab.type("Figures", "Of a past entry")
+      tab.type("Just after entry", "9")
+    }
+
+    newer: List<Text> = match change {
+      :pair_and_other_band => {
+        site.measure(-50)
+        lou.send(Server.figures.adopt(site.now(), brick, :ghz_2_4, 7, "Why"))
+        []
+      }
+      :adoption => {
+        lou.send(Server.figures.adopt(site.now(), brick, :ghz_5, 16, "Why"))
+        ["Lou changed “Brick” at 5 GHz from 10.0 to 16.0 dB, on 2 pairs"]
+      }
+      :new_wall => {
+        site.sam.send(Server.walls.add(site.now(), WallDetails { name: "Floor" }))
+        ["Sam added the wall type “Floor”"]
+      }
+    }
+
+    wait(3s)
+    tab.click("Record design")
+    if not is_past and not newer.is_empty() {
+      expect saved_b(site) is none and tab.texts(css(".newer .deed")) == newer
+      expect tab.value("Name") == "B" and tab.value("Access points") == "24"
+      tab.click("I've read this")
+      tab.click("Record design")
+    }
+
+    design = saved_b(site) else panic("B wasn't saved.")
+    expect design.past?.entry == if is_past { 9 } else { none }
+  })
+}
+
+const out_of_range = "Enter a whole number from 1 to 9,999."
+
+test "a bad name or number is refused at its field, and the rest stays" with test_tabs {
+  play(() => {
+    site = designed_mill()
+    tab = begin_design_b(site)
+    mistakes = [
+      ("Name", " a ", "This building already has a design called “A”."),
+      ("Name", "\u{200b}", "Enter a name."),
+      ("Access points", "0", out_of_range),
+      ("Access points", "2.5", "Enter a whole number."),
+      ("Access points", "10,000", out_of_range),
+      ("Access points", "10000", out_of_range),
+    ]
+
+    for (label, text, message) in mistakes {
+      earlier = tab.value(label)
+      tab.type(label, text)
+      tab.click("Record design")
+      expect tab.texts(css(".field-error")) == [message] and tab.is_focused(label)
+      tab.type(label, earlier)
+      expect tab.value("Name") == "B" and tab.value("Access points") == "24"
+    }
+
+    expect site.now().version == 10
+  })
+}
+
+test "no band, or one with no figure at all, is refused at the bands" with test_tabs {
+  play(() => {
+    site = designed_mill()
+    tab = begin_design_b(site)
+    (box, message) =
+      each(("5 GHz", "Tick at least one band."), ("6 GHz", "There's no figure to use at 6 GHz."))
+    tab.click(css("dialog label", text: box))
+    tab.click("Record design")
+    expect tab.texts(css("fieldset .field-error, fieldset + .field-error")) == [message]
+    expect tab.value("Name") == "B" and tab.value("Access points") == "24"
+    expect site.now().version == 10
+  })
+}
