@@ -103,6 +103,10 @@ td small { display: block; color: var(--muted-foreground); font-weight: normal }
 :is(.shifts, .unchanged) td:nth-child(2) { white-space: nowrap }
 .past p { flex: 1 1 14rem }
 
+/* Designs */
+.design-name { font-weight: 600 }
+.note { margin: 0; overflow-wrap: anywhere }
+
 /* The extract */
 .extract { --gap: 1.5rem }
 .extract section { --gap: .75rem }

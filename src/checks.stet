@@ -1,8 +1,8 @@
 // Whether a change makes sense in a register, whoever makes it.
 import calls
-import ./entry { Change, PairId, Recording, Split, WallDetails, WallId }
+import ./entry { Change, DesignId, PairId, Recording, Split, WallDetails, WallId }
 import ./names
-import ./register { Pair, Register }
+import ./register { Design, Pair, Register }
 
 spec fn names_what_exists(current: Register, change: Change) -> Bool {
   (walls, pairs) = (current.walls.size, current.pairs.size)
@@ -155,6 +155,11 @@ pub fn check_wall(current: Register, id: WallId) {
 pub fn existing_pair(current: Register, id: PairId) -> Pair {
   if not current.has_pair(id) { fail calls.not_found("This building has no such pair.") }
   current.pair(id)
+}
+
+pub fn existing_design(current: Register, id: DesignId) -> Design {
+  if not current.has_design(id) { fail calls.not_found("This building has no such design.") }
+  current.design(id)
 }
 
 fn check_differs<T: Equal>(was: T, now: T) {

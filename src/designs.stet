@@ -1,9 +1,51 @@
 // A building's designs.
 import server/backend { Tx, User }
 import ../share/readings { Band }
-import ./as_of { entries_by }
-import ./entry { Day, DesignDetails, PastPoint, Recording }
-import ./state { State, Viewed }
+import ./as_of { AsOf, entries_by }
+import ./checks
+import ./entry { BuildingDetails, Day, DesignDetails, DesignId, Entry, PastPoint, Recording }
+import ./extract { Grounds }
+import ./register { Design, Register }
+import ./state { May, State, Viewed }
+
+// `walls` has every wall type that there was at the design's point, even one with no figure.
+pub data DesignSheet {
+  viewed: Viewed,
+  building: BuildingDetails,
+  is_sample: Bool,
+  design: Design,
+  walls: List<Grounds>,
+  later_count: Int,
+  is_in_doubt: Bool,
+  may: May,
+}
+
+export query sheet(
+  user: User,
+  db: State,
+  building: Text,
+  design: DesignId,
+  point: AsOf = :now,
+) -> DesignSheet {
+  entries = db.entries_of(user, building)
+  shown = Register.after(entries_by(entries, point))
+  chosen = checks.existing_design(shown, design)
+  DesignSheet {
+    viewed: Viewed(building, shown),
+    building: shown.details,
+    is_sample: db.is_sample(building),
+    design: chosen,
+    walls: figures_of(entries, chosen),
+    later_count: entries.size - shown.version,
+    is_in_doubt: as_of.is_in_doubt(entries, point),
+    may: May(user, point),
+  }
+}
+
+fn figures_of(entries: [Entry], design: Design) -> List<Grounds> {
+  used = Register.after(entries[..design.version()])
+  used.walls.map(wall => extract.grounds_of(used, wall, design.bands))
+}
 
 // Which figures a new design uses.
 pub type Source = today | day(day: Day) | entry(number: Int)

@@ -2,11 +2,14 @@ import tasks
 import test_tabs { css }
 import server/scenarios { move_clock }
 import ./buildings
+import ./entry { WallDetails }
 import ./history
 import ./main { play }
-import ./mill { day_of, designed_mill, record }
+import ./mill { day_of, design_page, designed_mill, door, record }
+import ./pairs
 import ./people { invited }
-import ./survey { Survey }
+import ./survey { Survey, brick, reading }
+import ./walls
 
 with scenarios
 
@@ -139,5 +142,54 @@ test "points with no entry between them go by time, and the same point goes as r
     listed = site.sam.send(Server.buildings.overview(site.building)).designs
     expect listed.map(it => it.details.name)
       == ["Before A", "A", "At A", "Second", "Second again", "Third", "Today"]
+  })
+}
+
+// ## One design
+
+test "a design shows its figures and their readings as they were, whatever is done later"
+    with test_tabs {
+  play(() => {
+    site = designed_mill()
+    tab = site.sam.open_tab("/buildings/{site.building}")
+    tab.click("A")
+    expect tab.address() == design_page(site, 1)
+    expect tab.texts(css(".facts dd")) == ["18", "5 GHz", "Mar 1, 2027"]
+    expect tab.texts(css(".design-figures td"))
+      == ["Brick", "10.0 dB", "Glass", "3.0 dB Estimate", "Door", "No figure"]
+    expect tab.texts(css(".revisions strong, .revisions q"))
+      == ["5 GHz: 10.0 dB", "The median", "5 GHz: 3.0 dB", "From the catalogue"]
+    expect tab.texts(css(".basis td:nth-child(4)")) == ["-49.0", "-51.0"]
+    at_first = tab.texts(css(".design-figures, .extract section"))
+
+    site.sam.send(Server.pairs.correct(site.now(), 1, reading(-55), "Typo"))
+    site.lena.send(Server.pairs.set_aside(site.now(), 2, "Odd"))
+    site.adopt(14)
+    site.adopt(2, wall: door)
+    _ = site.lena.send(
+      Server.walls.split(site.now(), brick, WallDetails { name: "Wet" }, [1], "Why")
+    )
+    site.lena.send(Server.walls.update(site.now(), brick, WallDetails { name: "Stone" }, "Why"))
+    tab.reload()
+    expect tab.texts(css(".design-figures, .extract section")) == at_first
+  })
+}
+
+test "a design on a past date has that date's figures, and says when it was recorded"
+    with test_tabs {
+  play(() => {
+    site = designed_mill()
+    move_clock(24h)
+    site.adopt(12)
+    move_clock(72h)
+    site.adopt(14)
+    move_clock(96h)
+    record(site, "Tender", 20, source: :day(day_of("2027-03-03")))
+    tab = site.sam.open_tab(design_page(site, 2))
+    expect tab.texts(css(".design-figures td"))[..2] == ["Brick", "12.0 dB"]
+    expect tab.texts(css(".scope, .facts dd"))
+      == ["Recorded by Lena, Mar 9, 2027.", "20", "5 GHz", "Mar 3, 2027"]
+    tab.visit(design_page(site, 2) + "?date=2027-03-08")
+    expect tab.is_visible("This building has no such design.")
   })
 }

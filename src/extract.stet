@@ -16,17 +16,19 @@ export query grounds(user: User, db: State, building: Text, point: AsOf) -> Extr
   entries = db.entries_of(user, building)
   included = entries_by(entries, point)
   shown = Register.after(included)
-  walls = shown.walls.map(wall => grounds_of(shown, wall))
+  walls = shown.walls.map(wall => grounds_of(shown, wall, Band.all))
   Extract {
     last_entry: included.last()?.stamp,
     walls: walls.filter(it => not it.in_force.is_empty()),
   }
 }
 
-fn grounds_of(shown: Register, wall: Wall) -> Grounds {
+pub fn grounds_of(shown: Register, wall: Wall, bands: [Band]) -> Grounds {
   Grounds {
     wall,
-    in_force: Band.all.filter_map(band => revisions.of(shown, wall.id, band).last()),
-    set_aside: shown.pairs.filter(pair => pair.wall == wall.id and not pair.counts()),
+    in_force: bands.filter_map(band => revisions.of(shown, wall.id, band).last()),
+    set_aside: shown.pairs.filter(
+      pair => pair.wall == wall.id and bands.has(pair.reading.band) and not pair.counts()
+    ),
   }
 }

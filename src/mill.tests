@@ -48,3 +48,5 @@ pub fn day_of(text: Str) -> Day {
   date = time.Date.parse(text) else panic("That's not a date.")
   Day { date, end: date.start_of_day() + 24h }
 }
+
+pub fn design_page(site: Survey, id: Int) -> Text { "/buildings/{site.building}/designs/{id}" }

@@ -181,9 +181,11 @@ pub fn Register.next_design_id(self) -> DesignId { DesignId(@designs.size + 1) }
 
 pub fn Register.has_wall(self, id: WallId) -> Bool { id < @next_wall_id() }
 pub fn Register.has_pair(self, id: PairId) -> Bool { id < @next_pair_id() }
+pub fn Register.has_design(self, id: DesignId) -> Bool { id < @next_design_id() }
 
 pub fn Register.wall(self, id: WallId) -> read Wall { @walls[Int(id) - 1] }
 pub fn Register.pair(self, id: PairId) -> read Pair { @pairs[Int(id) - 1] }
+pub fn Register.design(self, id: DesignId) -> read Design { @designs[Int(id) - 1] }
 
 pub fn Pair.is_for(self, wall: WallId, band: Band) -> Bool {
   @wall == wall and @reading.band == band

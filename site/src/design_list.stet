@@ -4,6 +4,7 @@ import icons { Icon }
 import extra/data_table
 import ../../src/buildings { Overview }
 import ./design_forms { NewDesignDialog }
+import ./past { Point }
 import ./tables
 import ./words
 
@@ -22,7 +23,7 @@ fn columns() -> List<data_table.Column> {
   ]
 }
 
-pub view DesignList(overview: Overview) {
+pub view DesignList(overview: Overview, point: Point) {
   var is_recording = false
   var query = tables.on_one_page
   live rows = List.filled_by(overview.designs.size, i => {
@@ -52,7 +53,12 @@ pub view DesignList(overview: Overview) {
         view cell(row, field) {
           design = overview.designs.get(row.position) else return
           match field {
-            "name" => <span class="design-name">{row.name}</span>
+            "name" => <a
+              class="design-name"
+              href={point.link("/buildings/{overview.viewed.building}/designs/{design.id}")}
+            >
+              {row.name}
+            </a>
             "point" => <div>
               {words.point_of(design)} <small>"Recorded by {words.byline(design.recorded)}"</small>
             </div>

@@ -59,17 +59,17 @@ view Heading(overview: Overview, point: Point, last_entry: Stamp?) {
       if last_entry is some(stamp) {
         "Up to entry {stamp.number}, made {locale.date_time(stamp.at)}."
       }
-      if overview.is_sample { " This is a sample building, whose history is made up." }
+      if overview.is_sample { " {words.sample_notice}" }
     </p>
   </hgroup>
 }
 
-view WallGrounds(grounds: Grounds, has_readings: Bool) {
+pub view WallGrounds(grounds: Grounds, has_readings: Bool, fate_heading: Str = "Since then") {
   <section class="stack">
     <h2>{grounds.wall.details.name}</h2>
     <ul class="revisions">
       for revision in grounds.in_force key revision.band {
-        <FigureGrounds revision={revision} has_readings={has_readings}/>
+        <FigureGrounds revision={revision} has_readings={has_readings} fate_heading={fate_heading}/>
       }
     </ul>
     for pair in grounds.set_aside {
@@ -81,7 +81,7 @@ view WallGrounds(grounds: Grounds, has_readings: Bool) {
   </section>
 }
 
-view FigureGrounds(revision: Revision, has_readings: Bool) {
+view FigureGrounds(revision: Revision, has_readings: Bool, fate_heading: Str) {
   live adopted = revision.adopted
 
   <li>
@@ -90,6 +90,6 @@ view FigureGrounds(revision: Revision, has_readings: Bool) {
       <q>{@adopted.reason}</q>
       <small>"{words.byline(@adopted.stamp)}, on {words.pairs(@adopted.pair_count)}"</small>
     </div>
-    if has_readings and not revision.basis.is_empty() { <BasisTable basis={revision.basis}/> }
+    if has_readings and not revision.basis.is_empty() { <BasisTable basis={revision.basis} fate_heading={fate_heading}/> }
   </li>
 }

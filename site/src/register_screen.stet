@@ -47,7 +47,7 @@ view RegisterScreen(
     </div>
   } else {
     <RegisterTable overview={@overview} point={@point}/>
-    <DesignList overview={@overview} key={@is_present}/>
+    <DesignList overview={@overview} point={@point} key={@is_present}/>
   }
   <SinceSections building={building} since={@later}/>
 }

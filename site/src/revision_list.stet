@@ -51,7 +51,8 @@ table fate_label(fate: Fate) -> Text {
   :moved(to) => "Moved to {to}"
 }
 
-pub view BasisTable(basis: [Support]) {
+// `fate_heading` goes over what has become of each pair.
+pub view BasisTable(basis: [Support], fate_heading: Str = "Since then") {
   var query = tables.on_one_page
   live columns = [
     data_table.column("pair", "Pair", sortable: false),
@@ -60,7 +61,7 @@ pub view BasisTable(basis: [Support]) {
     data_table.column("reading.far", "Far, dBm", sortable: false),
     data_table.column("loss", "Loss, dB", sortable: false),
     data_table.column("taken", "Taken by", cell_class: "wrap"),
-    data_table.column("since", "Since then"),
+    data_table.column("since", fate_heading),
   ]
   live table = data_table.table(
     basis.map(it => BasisRow(it)),

@@ -4,6 +4,8 @@ import ../../share/readings { Band, Db }
 import ../../src/entry { BuildingDetails, Stamp }
 import ../../src/register { Design }
 
+pub const sample_notice = "This is a sample building, whose history is made up."
+
 pub fn whose_and_where(details: BuildingDetails) -> Text {
   [details.client, details.address].filter(part => not part.is_blank()).join(" · ")
 }

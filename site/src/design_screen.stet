@@ -1,0 +1,73 @@
+// One design, with its figures and the readings that they rested on. It prints as an extract.
+import icons { Icon }
+import time
+import ../../src/designs { DesignSheet }
+import ../../src/entry { DesignId }
+import ./design_figures { FiguresTable, WallFigures }
+import ./extract_screen { WallGrounds }
+import ./layout { BackLink, Shell }
+import ./past { ClockWarning, PastBanner, Point }
+import ./words
+
+view DesignScreen(
+  building: Text,
+  design: DesignId,
+  date: time.Date? = none,
+  entry: Int? = none,
+) at "/buildings/{building}/designs/{design}" in Shell {
+  live sheet = await Server.designs.sheet(building, design, Point { date, entry }.as_of())
+  live point = Point { date, entry }
+  live bands = @sheet.design.bands
+  live walls = @sheet.walls.map(grounds => WallFigures {
+    name: grounds.wall.details.name,
+    figures: @bands.map(band => grounds.in_force.first_where(it => it.band == band)?.adopted),
+  })
+
+  <title>"{@sheet.design.details.name} · {@sheet.building.name}"</title>
+  <div class="stack screen-only">
+    <Toolbar sheet={@sheet} point={@point}/>
+    <PastBanner
+      point={@point}
+      later_count={@sheet.later_count}
+      present="/buildings/{building}/designs/{design}"
+    />
+  </div>
+  <article class="extract stack">
+    <Heading sheet={@sheet} point={@point}/>
+    if @sheet.is_in_doubt { <ClockWarning/> }
+    <FiguresTable bands={@bands} walls={@walls}/>
+    for wall in @sheet.walls key wall.wall.id {
+      if wall.in_force.is_empty() { continue }
+      <WallGrounds grounds={wall} has_readings={true} fate_heading="By this design"/>
+    }
+  </article>
+}
+
+view Toolbar(sheet: DesignSheet, point: Point) {
+  <div class="row">
+    <BackLink href={point.link("/buildings/{sheet.viewed.building}")}>"Back to the register"</BackLink>
+    <div class="row end">
+      <button class="primary" on.click={Window.print()}><Icon name={icons.printer}/>"Print"</button>
+    </div>
+  </div>
+}
+
+view Heading(sheet: DesignSheet, point: Point) {
+  live design = sheet.design
+
+  <hgroup>
+    <h1>"Design “{@design.details.name}” for {sheet.building.name}"</h1>
+    <p>{words.whose_and_where(sheet.building)}</p>
+    <p class="scope">
+      if sheet.later_count > 0 { "As the register stood {point.in_words()}. " }
+      "Recorded by {words.byline(@design.recorded)}."
+      if sheet.is_sample { " {words.sample_notice}" }
+    </p>
+  </hgroup>
+  <dl class="facts">
+    <div><dt>"Access points"</dt><dd>{@design.details.access_points.with_commas()}</dd></div>
+    <div><dt>"Bands"</dt><dd>{words.bands(@design.bands)}</dd></div>
+    <div><dt>"Figures of"</dt><dd>{words.point_of(@design)}</dd></div>
+  </dl>
+  if not @design.details.note.is_blank() { <p class="note">{@design.details.note}</p> }
+}
