@@ -121,18 +121,20 @@ fn check_role(rank: Int, change: Change) {
 
 // This is none for what a surveyor may do too.
 table leads_job(change: Change) -> Literal? {
-  :wall_added(_)            => none
-  :pair_added(_, _)         => none
-  :pair_corrected(_, _, _)  => none
-  :pair_set_aside(_, _)     => "set a pair aside"
-  :pair_counted_again(_, _) => "count a pair again"
-  :pair_moved(_, _, _)      => "move a pair"
-  :wall_split(_)            => "split off a wall"
-  :wall_edited(_, _, _)     => "edit a wall type"
-  :building_edited(_, _)    => "edit a building"
-  :building_added(_)        => "add a building"
-  :figure_adopted(_)        => "adopt a figure"
-  :design_recorded(_)       => "record a design"
+  :wall_added(_)             => none
+  :pair_added(_, _)          => none
+  :pair_corrected(_, _, _)   => none
+  :pair_set_aside(_, _)      => "set a pair aside"
+  :pair_counted_again(_, _)  => "count a pair again"
+  :pair_moved(_, _, _)       => "move a pair"
+  :wall_split(_)             => "split off a wall"
+  :wall_edited(_, _, _)      => "edit a wall type"
+  :building_edited(_, _)     => "edit a building"
+  :building_added(_)         => "add a building"
+  :figure_adopted(_)         => "adopt a figure"
+  :design_recorded(_)        => "record a design"
+  :design_corrected(_, _, _) => "correct a design"
+  :design_withdrawn(_, _)    => "withdraw a design"
 }
 
 pub fn may_correct(user_id: Str, rank: Int, pair: Pair) -> Bool {

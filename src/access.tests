@@ -1,9 +1,11 @@
 import server/access_test { Customer }
-import server/scenarios { anonymous }
+import server/scenarios { anonymous, wait }
 import server/two_worlds
+import ../share/readings { Band }
 import ./account { signed_in }
-import ./entry { BuildingDetails, DesignDetails, PairId, WallDetails }
+import ./entry { BuildingDetails, Day, DesignDetails, PairId, WallDetails }
 import ./main { play }
+import ./mill { day_of, record }
 import ./people { invited }
 import ./survey { Survey, brick, drywall, reading }
 import ./buildings
@@ -108,7 +110,17 @@ fn do_everything(site: Survey) {
   )
   site.lena.send(Server.walls.update(site.now(), brick, WallDetails { name: "Stone" }, "Wrong"))
   site.lena.send(Server.buildings.update(site.now(), BuildingDetails { name: "Hall" }, "Renamed"))
-  site.adopt(11)
+  for band in Band.all { site.adopt(11, band: band) }
   plan = DesignDetails { name: "Plan", access_points: 9 }
   site.lena.send(Server.designs.record(site.now(), plan, [:ghz_5]))
+  record(site, "Earlier plan", 9, bands: Band.all, source: :entry(site.now().version))
+
+  // February 28 has only just ended in Alaska.
+  wait(1s)
+  day = Day { ..day_of("2027-02-28"), end: site.now().at + 1ms }
+  record(site, "Yesterday's plan", 9, source: :day(day))
+  site.lena.send(
+    Server.designs.correct(site.now(), 1, DesignDetails { ..plan, note: "New" }, "Why")
+  )
+  site.lena.send(Server.designs.withdraw(site.now(), 1, "Why"))
 }

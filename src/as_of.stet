@@ -46,14 +46,19 @@ pub fn is_in_doubt(entries: [Entry], point: AsOf) -> Bool {
 
 // A design can only use a date whose register is certain, and has stopped changing.
 pub fn check_settled(entries: [Entry], day: Day, now: Moment) {
-  claim if succeeds { day.end <= now and not is_in_doubt(entries, :before(day.end)) }
+  claim if succeeds {
+    day.end <= now and not is_in_doubt(entries, :before(day.end))
+  }
 
   // Time zones run from 14 hours ahead of UTC to 12 behind.
   if not (10h <= day.end - day.date.start_of_day() <= 36h) {
     fail calls.invalid("That date doesn't end then in any time zone.", field: "date")
   }
 
-  if day.end > now { fail calls.invalid("Choose a date that has ended.", field: "date") }
+  if day.end > now {
+    fail calls.invalid("Choose a date that has ended.", field: "date")
+  }
+
   if is_in_doubt(entries, :before(day.end)) {
     fail calls.invalid(
       "The server's clock has been wrong, so that date is in doubt. Choose an entry instead.",

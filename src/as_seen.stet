@@ -1,7 +1,7 @@
 // What it means for an edit's view to be still true. Only claims use this. It compares two
 // registers and doesn't ask subjects.stet, so a slip in the lists there can't hide in both.
 import ../share/readings { Band }
-import ./entry { Change, PairId, WallId }
+import ./entry { Change, DesignId, PairId, WallId }
 import ./register { Register }
 
 pub spec fn is_as_seen(change: Change, seen: Register, now: Register) -> Bool {
@@ -16,10 +16,15 @@ pub spec fn is_as_seen(change: Change, seen: Register, now: Register) -> Bool {
     :pair_moved(id, to, _) => is_same_pair(id, seen, now) and is_same_wall(to, seen, now)
     :figure_adopted(adoption) => is_same_wall(adoption.wall, seen, now)
       and is_same_band(adoption.wall, adoption.band, seen, now)
-    :design_recorded(recording) => recording.past is not none or (
-      now.walls == seen.walls and every band in recording.bands { has_same_figures(band, seen, now) }
-    )
+    :design_recorded(recording) => recording.past is not none
+      or (now.walls == seen.walls
+        and every band in recording.bands { has_same_figures(band, seen, now) })
+    :design_corrected(id, _, _) | :design_withdrawn(id, _) => is_same_design(id, seen, now)
   }
+}
+
+pub spec fn is_same_design(id: DesignId, seen: Register, now: Register) -> Bool {
+  now.designs.get(Int(id) - 1) == seen.designs.get(Int(id) - 1)
 }
 
 pub spec fn is_same_pair(id: PairId, seen: Register, now: Register) -> Bool {

@@ -15,7 +15,10 @@ spec fn names_what_exists(current: Register, change: Change) -> Bool {
       Int(id) <= pairs
     :pair_moved(id, to, _) => Int(id) <= pairs and Int(to) <= walls
     :figure_adopted(adoption) => Int(adoption.wall) <= walls
-    :design_recorded(recording) => if recording.past is some(past) { 1 <= past.entry <= current.version }
+    :design_recorded(recording) => if recording.past is some(past) {
+      1 <= past.entry <= current.version
+    }
+    :design_corrected(id, _, _) | :design_withdrawn(id, _) => Int(id) <= current.designs.size
   }
 }
 
@@ -38,6 +41,8 @@ pub spec fn is_filled_in(change: Change) -> Bool {
       shows(reason)
     :figure_adopted(adoption) => shows(adoption.reason)
     :design_recorded(recording) => shows(recording.details.name)
+    :design_corrected(_, details, reason) => shows(details.name) and shows(reason)
+    :design_withdrawn(_, reason) => shows(reason)
   }
 }
 
@@ -90,6 +95,11 @@ pub fn check_fits(current: Register, change: Change) {
     }
     :figure_adopted(adoption) => check_wall(current, adoption.wall)
     :design_recorded(recording) => check_recording(current, recording)
+    :design_corrected(id, details, _) => {
+      check_differs(standing_design(current, id).details, details)
+      check_design_name_is_free(current, details.name, except: id)
+    }
+    :design_withdrawn(id, _) => _ = standing_design(current, id)
   }
 }
 
@@ -102,13 +112,14 @@ fn check_filled_in(change: Change) {
     :wall_added(details) | :wall_edited(_, details, _) => names.check_visible(details.name)
     :wall_split(split) => names.check_visible(split.details.name)
     :design_recorded(recording) => names.check_visible(recording.details.name)
+    :design_corrected(_, details, _) => names.check_visible(details.name)
     :pair_added(_, reading) | :pair_corrected(_, reading, _) => names.check_visible(
       reading.place,
       message: "Say where you measured, in up to 80 characters.",
       field: "place",
     )
     :pair_set_aside(_, _) | :pair_counted_again(_, _) | :pair_moved(_, _, _) => {}
-    :figure_adopted(_) => {}
+    :figure_adopted(_) | :design_withdrawn(_, _) => {}
   }
 
   if change.reason() is some(reason) { names.check_reason(reason) }
@@ -130,7 +141,9 @@ fn check_split(current: Register, split: Split) {
 
 fn check_recording(current: Register, recording: Recording) {
   check_design_name_is_free(current, recording.details.name)
-  if recording.bands.is_empty() { fail calls.invalid("Tick at least one band.", field: "bands") }
+  if recording.bands.is_empty() {
+    fail calls.invalid("Tick at least one band.", field: "bands")
+  }
 
   version = recording.past?.entry else current.version
   if recording.past is some(past) and not (1 <= version <= current.version) {
@@ -162,6 +175,12 @@ pub fn existing_design(current: Register, id: DesignId) -> Design {
   current.design(id)
 }
 
+fn standing_design(current: Register, id: DesignId) -> Design {
+  design = existing_design(current, id)
+  if design.withdrawal is not none { fail calls.invalid("This design has been withdrawn.") }
+  design
+}
+
 fn check_differs<T: Equal>(was: T, now: T) {
   if was == now { fail calls.invalid("You haven't changed anything.") }
 }
@@ -178,9 +197,10 @@ fn check_name_is_free(current: Register, name: Str, except: WallId? = none) {
   }
 }
 
-fn check_design_name_is_free(current: Register, name: Str) {
+fn check_design_name_is_free(current: Register, name: Str, except: DesignId? = none) {
   wanted = names.key_of(name)
   for design in current.designs {
+    if design.id == except or design.withdrawal is not none { continue }
     if names.key_of(design.details.name) == wanted {
       fail calls.invalid(
         "This building already has a design called “{design.details.name}”.",

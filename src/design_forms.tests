@@ -1,11 +1,12 @@
-// Recording a design through the page.
+// Recording, correcting and withdrawing a design through the page.
 import test_tabs { BrowserTab, css }
 import server/scenarios { move_clock, wait }
 import ./buildings
-import ./entry { PastPoint, WallDetails }
+import ./designs
+import ./entry { DesignDetails, PastPoint, WallDetails }
 import ./figures
 import ./main { play }
-import ./mill { day_of, designed_mill }
+import ./mill { day_of, design_page, designed_mill, record }
 import ./people { invited }
 import ./register { Design }
 import ./survey { Survey, brick }
@@ -154,5 +155,84 @@ test "no band, or one with no figure at all, is refused at the bands" with test_
     expect tab.texts(css("fieldset .field-error, fieldset + .field-error")) == [message]
     expect tab.value("Name") == "B" and tab.value("Access points") == "24"
     expect site.now().version == 10
+  })
+}
+
+// ## Correcting and withdrawing
+
+test "a correction keeps the earlier number in the history and the past, and outdates another's form"
+    with test_tabs {
+  play(() => {
+    site = designed_mill()
+    move_clock(24h)
+    (tab, lous) = (
+      site.lena.open_tab(design_page(site, 1)),
+      invited("Lou", :lead).0.open_tab(design_page(site, 1)),
+    )
+    for (form, count) in [(lous, "21"), (tab, "19")] {
+      form.click("Correct")
+      form.type("Access points", count)
+      form.type("Reason", "Miscounted")
+    }
+
+    tab.click("Save correction")
+    expect tab.texts(css(".facts dd"))[0] == "19"
+    wait(3s)
+    lous.click("Save correction")
+    expect lous.texts(css(".newer .deed")) == ["Lena corrected the design “A”"]
+    expect lous.value("Access points") == "21" and lous.value("Reason") == "Miscounted"
+    expect site.now().version == 11
+
+    tab.visit("/buildings/{site.building}/history")
+    expect tab.texts(css("tr:first-child .differences li, tr:first-child q"))
+      == ["Access points 18 → 19", "Miscounted"]
+    tab.visit("/buildings/{site.building}?date=2027-03-01")
+    expect tab.texts(css(".designs td:nth-child(2)")) == ["18"]
+    tab.click("A")
+    expect tab.texts(css(".facts dd"))[0] == "18" and not tab.is_visible("Correct")
+  })
+}
+
+test "a withdrawn design is labelled, can't be edited, and frees its name" with test_tabs {
+  play(() => {
+    site = designed_mill()
+    tab = site.lena.open_tab(design_page(site, 1))
+    tab.click("Withdraw")
+    tab.type("Reason", "Wrong floor plan")
+    tab.click("Withdraw it")
+    expect tab.texts(css("h1, .withdrawal strong, .withdrawal q"))
+      == ["Design “A” (withdrawn) for Mill", "Withdrawn by Lena, Mar 1, 2027", "Wrong floor plan"]
+    expect not tab.is_visible("Correct") and not tab.is_visible("Withdraw")
+
+    details = DesignDetails { name: "A", access_points: 19 }
+    expect site.lena.send(Server.designs.correct(site.now(), 1, details, "Why")) fails e
+      and e.message == "This design has been withdrawn."
+    expect site.lena.send(Server.designs.withdraw(site.now(), 1, "Why")) fails e
+      and e.message == "This design has been withdrawn."
+
+    record(site, "A", 20)
+    tab.visit("/buildings/{site.building}")
+    expect tab.texts(css(".design-name, .designs .badge")) == ["A", "Withdrawn", "A"]
+    tab.click("History")
+    expect tab.texts(css(".deed"))[..3] == [
+      "recorded the design “A”",
+      "withdrew the design “A”",
+      "recorded the design “A” (since withdrawn)",
+    ]
+  })
+}
+
+test "a surveyor can open a design, but can't correct or withdraw it" with test_tabs {
+  play(() => {
+    site = designed_mill()
+    tab = site.sam.open_tab(design_page(site, 1))
+    expect tab.is_visible("Print")
+      and not tab.is_visible("Correct")
+      and not tab.is_visible("Withdraw")
+    details = DesignDetails { name: "A", access_points: 19 }
+    expect site.sam.send(Server.designs.correct(site.now(), 1, details, "Why")) fails e
+      and e.message == "Only a lead can correct a design."
+    expect site.sam.send(Server.designs.withdraw(site.now(), 1, "Why")) fails e
+      and e.message == "Only a lead can withdraw a design."
   })
 }

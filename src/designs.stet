@@ -3,7 +3,9 @@ import server/backend { Tx, User }
 import ../share/readings { Band }
 import ./as_of { AsOf, entries_by }
 import ./checks
-import ./entry { BuildingDetails, Day, DesignDetails, DesignId, Entry, PastPoint, Recording }
+import ./entry {
+  BuildingDetails, Day, DesignDetails, DesignId, Entry, PastPoint, Reason, Recording,
+}
 import ./extract { Grounds }
 import ./register { Design, Register }
 import ./state { May, State, Viewed }
@@ -70,4 +72,25 @@ export mutation record(
 
   in_order = Band.all.filter(band => bands.has(band))
   db.record(tx, viewed, :design_recorded(Recording { details, bands: in_order, past }))
+}
+
+export mutation correct(
+  edit db: State,
+  edit tx: Tx,
+  viewed: Viewed,
+  design: DesignId,
+  details: DesignDetails,
+  reason: Reason,
+) {
+  db.record(tx, viewed, :design_corrected(design, details, reason))
+}
+
+export mutation withdraw(
+  edit db: State,
+  edit tx: Tx,
+  viewed: Viewed,
+  design: DesignId,
+  reason: Reason,
+) {
+  db.record(tx, viewed, :design_withdrawn(design, reason))
 }

@@ -26,6 +26,9 @@ pub fn made_by(before: Register, change: Change) -> List<Difference> {
       fixed: Values = [("Bands", bands), ("Figures of", point_name(recording.past))]
       between([], of_design(recording.details) + fixed)
     }
+    :design_corrected(id, details, _) =>
+      between(of_design(before.design(id).details), of_design(details))
+    :design_withdrawn(_, _) => []
   }
 }
 

@@ -35,6 +35,8 @@ pub type Change =
   | pair_moved(pair: PairId, to: WallId, reason: Reason)
   | figure_adopted(adoption: Adoption)
   | design_recorded(recording: Recording)
+  | design_corrected(design: DesignId, details: DesignDetails, reason: Reason)
+  | design_withdrawn(design: DesignId, reason: Reason)
 
 // An addition has none.
 pub fn Change.reason(self) -> Reason? {
@@ -45,6 +47,7 @@ pub fn Change.reason(self) -> Reason? {
     :pair_set_aside(_, reason) | :pair_counted_again(_, reason) => reason
     :wall_split(split) => split.reason
     :figure_adopted(adoption) => adoption.reason
+    :design_corrected(_, _, reason) | :design_withdrawn(_, reason) => reason
   }
 }
 

@@ -2,10 +2,11 @@
 import test_tabs { BrowserTab, css }
 import server/scenarios { wait }
 import ../share/readings { Db }
-import ./entry { BuildingDetails, PairId, WallDetails, WallId }
+import ./entry { BuildingDetails, DesignDetails, PairId, WallDetails, WallId }
 import ./main { play }
 import ./survey { Survey, brick, drywall, reading }
 import ./buildings
+import ./designs
 import ./pairs
 import ./walls
 import ./history
@@ -14,17 +15,19 @@ with scenarios
 
 // Each form is about the building, the brick, its figure at 5 GHz or its pair 3. The move is to the
 // drywall. A design is for 5 GHz.
-table Form      | opener: Str                 | saver: Str {
-  edit_building | "Edit"                      | "Save"
-  edit_wall     | "Edit"                      | "Save"
-  split         | "Split off a wall"          | "Split it off"
-  add_pair      | "Add readings"              | "Save pair"
-  correct       | "Correct"                   | "Save correction"
-  set_aside     | "Set aside"                 | "Set it aside"
-  count_again   | "Count again"               | "Count it again"
-  move          | "Move to another wall type" | "Move it"
-  adopt         | "Adopt a figure"            | "Adopt"
-  record_design | "Record a design"           | "Record design"
+table Form        | opener: Str                 | saver: Str {
+  edit_building   | "Edit"                      | "Save"
+  edit_wall       | "Edit"                      | "Save"
+  split           | "Split off a wall"          | "Split it off"
+  add_pair        | "Add readings"              | "Save pair"
+  correct         | "Correct"                   | "Save correction"
+  set_aside       | "Set aside"                 | "Set it aside"
+  count_again     | "Count again"               | "Count it again"
+  move            | "Move to another wall type" | "Move it"
+  adopt           | "Adopt a figure"            | "Adopt"
+  record_design   | "Record a design"           | "Record design"
+  correct_design  | "Correct"                   | "Save correction"
+  withdraw_design | "Withdraw"                  | "Withdraw it"
 }
 
 type Meanwhile =
@@ -39,6 +42,7 @@ type Meanwhile =
   | other_pair_set_aside
   | pair_corrected
   | pair_moved
+  | design_corrected
 
 table stopped_by(change: Meanwhile) -> List<Form> {
   :building_edited                  => [:edit_building]
@@ -49,9 +53,12 @@ table stopped_by(change: Meanwhile) -> List<Form> {
   :figure_adopted                   => [:split, :adopt, :record_design]
   :other_pair_set_aside             => [:split, :adopt]
   :pair_corrected or :pair_moved    => [:split, :correct, :set_aside, :count_again, :move, :adopt]
+  :design_corrected                 => [:correct_design, :withdraw_design]
 }
 
 const glass = WallId(3)
+
+fn plan(count: Int) -> DesignDetails { DesignDetails { name: "Plan", access_points: count } }
 
 // If `past` is a query, such as "?entry=6", the tab comes to the present from there.
 fn filled_in(mill: Survey, form: Form, past: Str = "") -> BrowserTab {
@@ -61,9 +68,11 @@ fn filled_in(mill: Survey, form: Form, past: Str = "") -> BrowserTab {
     mill.lena.send(Server.pairs.set_aside(mill.now(), PairId(3), "Odd"))
   }
 
-  if form is :record_design { mill.adopt(3, wall: drywall) }
+  mill.adopt(3, wall: drywall)
+  mill.lena.send(Server.designs.record(mill.now(), plan(9), [:ghz_5]))
   page = match form {
     :edit_building | :record_design => "/buildings/{mill.building}"
+    :correct_design | :withdraw_design => "/buildings/{mill.building}/designs/1"
     else => mill.page_of(brick)
   }
 
@@ -78,12 +87,12 @@ fn filled_in(mill: Survey, form: Form, past: Str = "") -> BrowserTab {
 }
 
 table typing(form: Form) -> List<(Text, Text)> {
-  :edit_building or :edit_wall or :split => [("Name", "Mine"), ("Reason", "My reason")]
-  :add_pair                              => [("Where", "Porch"), ("Near side, dBm", "-40"), ("Far side, dBm", "-51")]
-  :correct                               => [("Where", "Porch"), ("Reason", "My reason")]
-  :set_aside or :count_again or :move    => [("Reason", "My reason")]
-  :adopt                                 => [("Loss, dB", "13"), ("Reason", "My reason")]
-  :record_design                         => [("Name", "Mine"), ("Access points", "24")]
+  :edit_building or :edit_wall or :split or :correct_design => [("Name", "Mine"), ("Reason", "My reason")]
+  :add_pair      => [("Where", "Porch"), ("Near side, dBm", "-40"), ("Far side, dBm", "-51")]
+  :correct       => [("Where", "Porch"), ("Reason", "My reason")]
+  :set_aside or :count_again or :move or :withdraw_design => [("Reason", "My reason")]
+  :adopt         => [("Loss, dB", "13"), ("Reason", "My reason")]
+  :record_design => [("Name", "Mine"), ("Access points", "24")]
 }
 
 fn make(mill: Survey, change: Meanwhile) {
@@ -104,6 +113,7 @@ fn make(mill: Survey, change: Meanwhile) {
     :other_pair_set_aside => lena.send(Server.pairs.set_aside(now, PairId(1), "Why"))
     :pair_corrected => lena.send(Server.pairs.correct(now, PairId(3), reading(far), "Why"))
     :pair_moved => lena.send(Server.pairs.move(now, PairId(3), glass, "Why"))
+    :design_corrected => lena.send(Server.designs.correct(now, 1, plan(now.version), "Why"))
   }
 }
 
@@ -149,7 +159,7 @@ test "the forms for a saved pair show the changes that stop them" with test_tabs
 
 test "the forms for a design show just the changes that stop them" with test_tabs {
   set_time_limit(5m)
-  try_against_each_change(:record_design)
+  try_against_each_change(each(:record_design, :correct_design, :withdraw_design))
 }
 
 test "each form refuses text that can't be seen, at its field, and keeps the rest" with test_tabs {
@@ -186,7 +196,10 @@ test "no form stays open over the past, and its typing isn't lost" with test_tab
   set_time_limit(5m)
   play(() => {
     (mill, form) = (Survey(), each(Form.all))
-    tab = filled_in(mill, form, past: each("?entry=6", "?date=2027-03-01"))
+
+    // The design is entry 10, and has no page before that.
+    entry = if form is :correct_design | :withdraw_design { 10 } else { 6 }
+    tab = filled_in(mill, form, past: each("?entry={entry}", "?date=2027-03-01"))
     tab.back()
     expect tab.is_visible("Back to the present") and tab.count(css("dialog form")) == 0
     tab.forward()

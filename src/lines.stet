@@ -1,6 +1,6 @@
 // Entries, put into words for people to read.
 import ./differences { Difference }
-import ./entry { Adoption, Change, Entry, PairId, Stamp, WallId }
+import ./entry { Adoption, Change, DesignId, Entry, PairId, Stamp, WallId }
 import ./register { Register }
 
 pub type Kind = figure | reading | wall_type | building | design
@@ -11,13 +11,31 @@ pub data Line { stamp: Stamp, kind: Kind, deed: Text, differences: List<Differen
 // Returns a line for each entry that `is_wanted`, oldest first. That's given the register as it
 // stood before the entry.
 pub fn of(entries: [Entry], is_wanted: fn(Register, Entry) -> Bool) -> List<Line> {
+  withdrawn =
+    Set.of(entries.filter_map(it => if it.change is :design_withdrawn(id, _) { id } else { none }))
   var before = Register(), found = List<Line>()
   for next in entries {
-    if is_wanted(before, next) { found.push(describe(before, next)) }
+    if is_wanted(before, next) {
+      var line = describe(before, next)
+      if design_set_by(before, next.change) is some(id) and withdrawn.has(id) {
+        line.deed.add(" (since withdrawn)")
+      }
+
+      found.push(line)
+    }
+
     before.apply(next)
   }
 
   found
+}
+
+fn design_set_by(before: Register, change: Change) -> DesignId? {
+  match change {
+    :design_recorded(_) => before.next_design_id()
+    :design_corrected(id, _, _) => id
+    else => none
+  }
 }
 
 pub fn describe(before: Register, next: Entry) -> Line {
@@ -39,7 +57,7 @@ fn kind_of(change: Change) -> Kind {
     :pair_added(_, _) | :pair_corrected(_, _, _) | :pair_moved(_, _, _) => :reading
     :pair_set_aside(_, _) | :pair_counted_again(_, _) => :reading
     :figure_adopted(_) => :figure
-    :design_recorded(_) => :design
+    :design_recorded(_) | :design_corrected(_, _, _) | :design_withdrawn(_, _) => :design
   }
 }
 
@@ -57,6 +75,8 @@ fn deed_of(before: Register, change: Change) -> Text {
     :pair_moved(id, to, _) => "moved {pair_name(before, id)} to {wall_name(before, to)}"
     :figure_adopted(adoption) => adopted(before, adoption)
     :design_recorded(recording) => "recorded the design “{recording.details.name}”"
+    :design_corrected(id, _, _) => "corrected the design “{before.design(id).details.name}”"
+    :design_withdrawn(id, _) => "withdrew the design “{before.design(id).details.name}”"
   }
 }
 

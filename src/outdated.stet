@@ -3,7 +3,9 @@
 part proofs/outdated
 
 import calls
-import ./as_seen { has_same_figures, is_as_seen, is_same_band, is_same_pair, is_same_wall }
+import ./as_seen {
+  has_same_figures, is_as_seen, is_same_band, is_same_design, is_same_pair, is_same_wall,
+}
 import ./entry { Change, Entry }
 import ./lines { Line }
 import ./register { Register, stage }

@@ -24,7 +24,10 @@ pub data Design {
   bands: List<Band>,
   past: PastPoint?,
   recorded: Stamp,
+  withdrawal: Withdrawal? = none,
 }
+
+pub data Withdrawal { reason: Text, stamp: Stamp }
 
 pub fn Design.new(id: DesignId, recording: Recording, recorded: Stamp) -> Design {
   Design { id, details: recording.details, bands: recording.bands, past: recording.past, recorded }
@@ -172,6 +175,11 @@ pub fn Register.apply(edit self, next: Entry) {
     :pair_moved(id, to, _) => @pairs[Int(id) - 1].wall = to
     :figure_adopted(adoption) => @figures.push(Figure { adoption, stamp: next.stamp })
     :design_recorded(recording) => @designs.push(Design(@next_design_id(), recording, next.stamp))
+    :design_corrected(id, details, _) => @designs[Int(id) - 1].details = details
+    :design_withdrawn(id, reason) => @designs[Int(id) - 1].withdrawal = Withdrawal {
+      reason,
+      stamp: next.stamp,
+    }
   }
 }
 

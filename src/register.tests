@@ -21,6 +21,8 @@ type Step =
   | add_wall
   | edit_building
   | record_design(band: Band, is_past: Bool)
+  | correct_design(design: Few)
+  | withdraw_design(design: Few)
 
 fn change_for(current: Register, step: Step) -> Change {
   details = WallDetails { name: "Wall {current.version}" }
@@ -47,6 +49,9 @@ fn change_for(current: Register, step: Step) -> Change {
       bands: [band],
       past: if is_past { PastPoint { entry: current.version - 1 } } else { none },
     })
+    :correct_design(id) =>
+      :design_corrected(DesignId(id), DesignDetails { name: details.name, access_points: 9 }, "Why")
+    :withdraw_design(id) => :design_withdrawn(DesignId(id), "Why")
   }
 }
 
@@ -115,6 +120,7 @@ data Sight {
   walls: List<Wall> = [],
   pairs: List<Pair> = [],
   figures: List<Figure> = [],
+  design: Design? = none,
 }
 
 fn Sight.new(shown: Register, change: Change) -> Sight {
@@ -141,6 +147,9 @@ fn Sight.new(shown: Register, change: Change) -> Sight {
       walls: shown.walls,
       figures: shown.figures.filter(it => recording.bands.has(it.adoption.band)),
     }
+    :design_corrected(id, _, _) | :design_withdrawn(id, _) => Sight {
+      design: shown.designs.first_where(it => it.id == id),
+    }
   }
 }
 
@@ -153,6 +162,7 @@ fn every_step() -> List<Step> {
   few: List<Few> = [1, 2, 3]
   for id in few {
     steps += [:set_aside(id), :count_again(id), :split(id), :rename(id)]
+    steps += [:correct_design(id), :withdraw_design(id)]
     for to in few { steps.push(:move(id, to)) }
     for band in Band.all {
       steps += [:add(id, band), :correct(id, band), :adopt(id, band)]
@@ -279,6 +289,24 @@ test "a name is refused just if it reads as another's does, however each was typ
   }
 }
 
+test "so is a design's, unless the other has been withdrawn" (
+  first: TypedName,
+  second: TypedName,
+  is_withdrawn: Bool,
+) {
+  var entries = history_of([:adopt(1, :ghz_5), :record_design(:ghz_5, false)])
+  (taken, details) = (design_named(first), design_named(second))
+  append(edit entries, :design_recorded(Recording { details: taken, bands: [:ghz_5] }))
+  if is_withdrawn { append(edit entries, :design_withdrawn(2, "Why")) }
+  is_free = is_withdrawn or first.map(it => it.word) != second.map(it => it.word)
+  expect fits(entries, :design_recorded(Recording { details, bands: [:ghz_5] })) == is_free
+  expect fits(entries, :design_corrected(1, details, "Why")) == is_free
+}
+
+fn design_named(name: TypedName) -> DesignDetails {
+  DesignDetails { name: spelled(name).name, access_points: 9 }
+}
+
 test "a wall type's name has something to see" (gap: Gap, unseen: Unseen) {
   details = WallDetails { name: "\u{200b}{gap.text}{unseen.text}" }
   expect not fits(history_of([]), :wall_added(details))
@@ -310,7 +338,8 @@ fn text_of(pieces: Pieces) -> Text {
 }
 
 test "a reason is refused just if it has nothing to read" (pieces: Pieces) {
-  (entries, reason) = (history_of([:set_aside(2)]), text_of(pieces))
+  (entries, reason) =
+    (history_of([:set_aside(2), :adopt(1, :ghz_5), :record_design(:ghz_5, false)]), text_of(pieces))
   details = WallDetails { name: "Stone" }
   changes: List<Change> = [
     :building_edited(BuildingDetails { name: "Shed" }, reason),
@@ -321,6 +350,8 @@ test "a reason is refused just if it has nothing to read" (pieces: Pieces) {
     :pair_counted_again(2, reason),
     :pair_moved(1, 2, reason),
     :figure_adopted(Adoption { wall: 1, band: :ghz_6, loss: 9, basis: [], reason }),
+    :design_corrected(1, DesignDetails { name: "Plan", access_points: 9 }, reason),
+    :design_withdrawn(1, reason),
   ]
 
   for change in changes {

@@ -1,7 +1,7 @@
 // These tests break each rule in `State.rules` on purpose. The mutations never do, so nothing else
 // would notice if a rule were weakened or removed.
 import server/scenarios
-import ./entry { Adoption, Evidence, PairId, Split, WallDetails }
+import ./entry { Adoption, DesignDetails, Evidence, PairId, Recording, Split, WallDetails }
 import ./survey { brick, reading }
 
 const mill_house = BuildingDetails { name: "Mill House" }
@@ -136,6 +136,7 @@ test "only a lead decides" {
 
 test "nor can a surveyor do the rest of the lead's jobs" {
   details = WallDetails { name: "Stone" }
+  plan = DesignDetails { name: "Plan", access_points: 9 }
   changes: List<Change> = [
     :building_edited(mill_house, "Why"),
     :wall_edited(brick, details, "Why"),
@@ -143,6 +144,9 @@ test "nor can a surveyor do the rest of the lead's jobs" {
     :pair_set_aside(1, "Why"),
     :pair_counted_again(1, "Why"),
     :pair_moved(1, brick, "Why"),
+    :design_recorded(Recording { details: plan, bands: [:ghz_5] }),
+    :design_corrected(1, plan, "Why"),
+    :design_withdrawn(1, "Why"),
   ]
 
   for change in changes {

@@ -2,7 +2,7 @@
 // has touched something that the change relies on, so people who work on different things never
 // hold each other up.
 import ../share/readings { Band }
-import ./entry { Change, PairId, WallId }
+import ./entry { Change, DesignId, PairId, WallId }
 import ./register { Register }
 
 pub type Subject =
@@ -10,8 +10,9 @@ pub type Subject =
   | wall(id: WallId)                  // which walls the type stands for
   | figure(wall: WallId, band: Band)  // the figure, and the pairs in its band
   | pair(id: PairId)
-  | all_walls                         // every wall type, including those still to be added
-  | all_figures(band: Band)           // without their pairs
+  | design(id: DesignId)
+  | all_walls                // every wall type, including those still to be added
+  | all_figures(band: Band)  // without their pairs
 
 pub fn touched_by(before: Register, change: Change) -> List<Subject> {
   // A split touches each of its pairs, and their bands on both walls.
@@ -39,8 +40,12 @@ pub fn touched_by(before: Register, change: Change) -> List<Subject> {
       of_pair(before, id) + [:figure(before.pair(id).wall, reading.band)]
     :pair_set_aside(id, _) | :pair_counted_again(id, _) => of_pair(before, id)
     :pair_moved(id, to, _) => of_move(before, id, to)
-    :figure_adopted(adoption) => [:figure(adoption.wall, adoption.band), :all_figures(adoption.band)]
-    :design_recorded(_) => []
+    :figure_adopted(adoption) => [
+      :figure(adoption.wall, adoption.band),
+      :all_figures(adoption.band),
+    ]
+    :design_recorded(_) => [:design(before.next_design_id())]
+    :design_corrected(id, _, _) | :design_withdrawn(id, _) => [:design(id)]
   }
 }
 
@@ -56,6 +61,7 @@ pub type Intent =
   | move_pair(id: PairId, destinations: List<WallId>)
   | adopt_figure(wall: WallId, band: Band)
   | record_design(bands: List<Band>)  // on today's figures
+  | edit_design(id: DesignId)
 
 pub fn intent_of(change: Change) -> Intent {
   match change {
@@ -68,8 +74,12 @@ pub fn intent_of(change: Change) -> Intent {
       :edit_pair(id)
     :pair_moved(id, to, _) => :move_pair(id, [to])
     :figure_adopted(adoption) => :adopt_figure(adoption.wall, adoption.band)
-    :design_recorded(recording) =>
-      if recording.past is none { :record_design(recording.bands) } else { :add_new }
+    :design_recorded(recording) => if recording.past is none {
+      :record_design(recording.bands)
+    } else {
+      :add_new
+    }
+    :design_corrected(id, _, _) | :design_withdrawn(id, _) => :edit_design(id)
   }
 }
 
@@ -85,6 +95,7 @@ pub fn relied_on_by(intent: Intent) -> List<Subject> {
     :move_pair(id, destinations) => [Subject.pair(id)] + destinations.map(to => Subject.wall(to))
     :adopt_figure(wall, band) => [:wall(wall), :figure(wall, band)]
     :record_design(bands) => [Subject.all_walls] + bands.map(band => Subject.all_figures(band))
+    :edit_design(id) => [:design(id)]
   }
 }
 

@@ -4,11 +4,11 @@ import time
 import widgets/toasts
 import ../../share/readings { Band, Remark }
 import ../../src/buildings { Overview }
-import ../../src/designs { Source }
+import ../../src/designs { DesignSheet, Source }
 import ../../src/entry { AccessPoints, Day, DesignDetails, Name }
 import ../../src/state { Viewed }
 import ./design_figures { FiguresTable, WallFigures }
-import ./forms { Buttons, FormDialog }
+import ./forms { Buttons, FormDialog, ReasonField }
 import ./layout { Field }
 import ./newer_changes { NewerChanges }
 import ./past { ClockWarning, Point }
@@ -44,7 +44,12 @@ pub view NewDesignDialog(shown: Viewed, on.close) {
   live preview = Server.buildings.overview(shown.building, @choice?.point().as_of() else :now)
 
   fn save(typed: NewDesign) {
-    details = DesignDetails { name: typed.name, access_points: typed.access_points, note: typed.note }
+    details = DesignDetails {
+      name: typed.name,
+      access_points: typed.access_points,
+      note: typed.note,
+    }
+
     await Server.designs.record(@viewed, details, typed.bands, typed.figures.source())
     toasts.show("The design is recorded.", kind: :success)
     on.close()
@@ -54,13 +59,20 @@ pub view NewDesignDialog(shown: Viewed, on.close) {
     <form edits={edit @draft} key={shown.building} on.submit={await save(form)}>
       <div class="field-row">
         <Field label="Name" value={edit @draft.name} required/>
-        <Field label="Access points" value={edit @draft.access_points} inputmode="numeric" required/>
+        <Field
+          label="Access points"
+          value={edit @draft.access_points}
+          inputmode="numeric"
+          required
+        />
       </div>
       <Field label="Note" value={edit @draft.note} placeholder="Optional"/>
       <fieldset name="bands">
         <legend>"Bands"</legend>
         for band in Band.all {
-          <label><input type="checkbox" value={band.name} checked={edit @draft.bands}/>{band.label}</label>
+          <label>
+            <input type="checkbox" value={band.name} checked={edit @draft.bands}/>{band.label}
+          </label>
         }
       </fieldset>
       <ChoiceFields choice={edit @draft.figures} last_entry={shown.version}/>
@@ -115,4 +127,66 @@ view Preview(overview: Overview, bands: [Band]) {
       </small>
     }
   }
+}
+
+pub view CorrectDesignDialog(sheet: DesignSheet, on.close) {
+  var viewed = sheet.viewed
+  live id = sheet.design.id
+
+  // allow(unchecked-edit): The server refuses the save if `viewed` is outdated.
+  var draft = Draft.of(sheet.design.details)
+
+  <FormDialog title="Correct this design" on.close={on.close()}>
+    <form
+      edits={edit @draft}
+      key={@id}
+      on.submit={
+        await Server.designs.correct(@viewed, @id, form)
+        on.close()
+      }
+    >
+      <div class="field-row">
+        <Field label="Name" value={edit @draft.name} required/>
+        <Field
+          label="Access points"
+          value={edit @draft.access_points}
+          inputmode="numeric"
+          required
+        />
+      </div>
+      <Field label="Note" value={edit @draft.note} placeholder="Optional"/>
+      <ReasonField hint="The earlier details stay in the history, beside this."/>
+      <NewerChanges
+        viewed={edit @viewed}
+        shown_version={sheet.viewed.version}
+        intent={:edit_design(@id)}
+      />
+      <Buttons label="Save correction" on.cancel={on.close()}/>
+    </form>
+  </FormDialog>
+}
+
+pub view WithdrawDesignDialog(sheet: DesignSheet, on.close) {
+  var viewed = sheet.viewed
+  live id = sheet.design.id
+
+  <FormDialog title="Withdraw “{sheet.design.details.name}”" on.close={on.close()}>
+    // allow(unchecked-edit): The server refuses the save if `viewed` is outdated.
+    <form
+      key={@id}
+      on.submit={
+        await Server.designs.withdraw(@viewed, @id, form)
+        on.close()
+      }
+    >
+      <p>"It will stay in the list, labelled as withdrawn. This can't be undone."</p>
+      <ReasonField hint="Why does it no longer stand?"/>
+      <NewerChanges
+        viewed={edit @viewed}
+        shown_version={sheet.viewed.version}
+        intent={:edit_design(@id)}
+      />
+      <Buttons label="Withdraw it" on.cancel={on.close()}/>
+    </form>
+  </FormDialog>
 }

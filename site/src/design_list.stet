@@ -53,12 +53,15 @@ pub view DesignList(overview: Overview, point: Point) {
         view cell(row, field) {
           design = overview.designs.get(row.position) else return
           match field {
-            "name" => <a
-              class="design-name"
-              href={point.link("/buildings/{overview.viewed.building}/designs/{design.id}")}
-            >
-              {row.name}
-            </a>
+            "name" => <div class="row">
+              <a
+                class="design-name"
+                href={point.link("/buildings/{overview.viewed.building}/designs/{design.id}")}
+              >
+                {row.name}
+              </a>
+              if design.withdrawal is not none { <span class="badge">"Withdrawn"</span> }
+            </div>
             "point" => <div>
               {words.point_of(design)} <small>"Recorded by {words.byline(design.recorded)}"</small>
             </div>
@@ -68,5 +71,7 @@ pub view DesignList(overview: Overview, point: Point) {
       </data_table.Table>
     }
   </section>
-  if @is_recording { <NewDesignDialog shown={overview.viewed} on.close={@is_recording = false}/> }
+  if @is_recording {
+    <NewDesignDialog shown={overview.viewed} on.close={@is_recording = false}/>
+  }
 }

@@ -4,6 +4,7 @@ import time
 import ../../src/designs { DesignSheet }
 import ../../src/entry { DesignId }
 import ./design_figures { FiguresTable, WallFigures }
+import ./design_forms { CorrectDesignDialog, WithdrawDesignDialog }
 import ./extract_screen { WallGrounds }
 import ./layout { BackLink, Shell }
 import ./past { ClockWarning, PastBanner, Point }
@@ -23,9 +24,12 @@ view DesignScreen(
     figures: @bands.map(band => grounds.in_force.first_where(it => it.band == band)?.adopted),
   })
 
-  <title>"{@sheet.design.details.name} · {@sheet.building.name}"</title>
+  // The toolbar is keyed by this, so that going Back to the past closes its forms.
+  live is_present = @sheet.may.add
+
+  <title>"Design {words.design_name(@sheet.design)} · {@sheet.building.name}"</title>
   <div class="stack screen-only">
-    <Toolbar sheet={@sheet} point={@point}/>
+    <Toolbar sheet={@sheet} point={@point} key={@is_present}/>
     <PastBanner
       point={@point}
       later_count={@sheet.later_count}
@@ -44,19 +48,38 @@ view DesignScreen(
 }
 
 view Toolbar(sheet: DesignSheet, point: Point) {
+  var is_correcting = false
+  var is_withdrawing = false
+
   <div class="row">
-    <BackLink href={point.link("/buildings/{sheet.viewed.building}")}>"Back to the register"</BackLink>
+    <BackLink href={point.link("/buildings/{sheet.viewed.building}")}>
+      "Back to the register"
+    </BackLink>
     <div class="row end">
+      if sheet.may.decide and sheet.design.withdrawal is none {
+        <button class="ghost" on.click={@is_correcting = true}>
+          <Icon name={icons.pencil}/>"Correct"
+        </button>
+        <button class="ghost" on.click={@is_withdrawing = true}>
+          <Icon name={icons.ban}/>"Withdraw"
+        </button>
+      }
       <button class="primary" on.click={Window.print()}><Icon name={icons.printer}/>"Print"</button>
     </div>
   </div>
+  if @is_correcting {
+    <CorrectDesignDialog sheet={sheet} on.close={@is_correcting = false}/>
+  }
+  if @is_withdrawing {
+    <WithdrawDesignDialog sheet={sheet} on.close={@is_withdrawing = false}/>
+  }
 }
 
 view Heading(sheet: DesignSheet, point: Point) {
   live design = sheet.design
 
   <hgroup>
-    <h1>"Design “{@design.details.name}” for {sheet.building.name}"</h1>
+    <h1>"Design {words.design_name(@design)} for {sheet.building.name}"</h1>
     <p>{words.whose_and_where(sheet.building)}</p>
     <p class="scope">
       if sheet.later_count > 0 { "As the register stood {point.in_words()}. " }
@@ -64,6 +87,13 @@ view Heading(sheet: DesignSheet, point: Point) {
       if sheet.is_sample { " {words.sample_notice}" }
     </p>
   </hgroup>
+  if @design.withdrawal is some(withdrawal) {
+    <div class="alert withdrawal">
+      <div>
+        <strong>"Withdrawn by {words.byline(withdrawal.stamp)}"</strong><q>{withdrawal.reason}</q>
+      </div>
+    </div>
+  }
   <dl class="facts">
     <div><dt>"Access points"</dt><dd>{@design.details.access_points.with_commas()}</dd></div>
     <div><dt>"Bands"</dt><dd>{words.bands(@design.bands)}</dd></div>

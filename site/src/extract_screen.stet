@@ -90,6 +90,8 @@ view FigureGrounds(revision: Revision, has_readings: Bool, fate_heading: Str) {
       <q>{@adopted.reason}</q>
       <small>"{words.byline(@adopted.stamp)}, on {words.pairs(@adopted.pair_count)}"</small>
     </div>
-    if has_readings and not revision.basis.is_empty() { <BasisTable basis={revision.basis} fate_heading={fate_heading}/> }
+    if has_readings and not revision.basis.is_empty() {
+      <BasisTable basis={revision.basis} fate_heading={fate_heading}/>
+    }
   </li>
 }

@@ -27,7 +27,7 @@ table kind_label(kind: Kind) -> Str {
   :reading   => "Reading"
   :wall_type => "Wall type"
   :building  => "Building"
-  :design => "Design"
+  :design    => "Design"
 }
 
 fn columns() -> List<data_table.Column> {

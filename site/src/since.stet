@@ -77,11 +77,7 @@ view ShiftTable(building: Str, shifts: [Shift], label: Str) {
   live table =
     data_table.table(@rows, row => "{row.position}", columns(), @query, on.query: @query = value)
 
-  <data_table.Table
-    table={@table}
-    label={label}
-    empty="No figure has changed since then."
-  >
+  <data_table.Table table={@table} label={label} empty="No figure has changed since then.">
     view cell(row, field) {
       shift = shifts.get(row.position) else return
       match field {

@@ -28,3 +28,8 @@ pub fn point_of(design: Design) -> Text {
   past = design.past else return locale.moment_date(design.recorded.at)
   if past.day is some(day) { locale.date(day.date) } else { "entry {past.entry}" }
 }
+
+// A withdrawn design's name may have been taken by another, so it never goes unlabelled.
+pub fn design_name(design: Design) -> Text {
+  "“{design.details.name}”" + if design.withdrawal is none { "" } else { " (withdrawn)" }
+}

@@ -19,6 +19,7 @@ spec fn is_same(subject: Subject, seen: Register, now: Register) -> Bool {
     :wall(id) => is_same_wall(id, seen, now)
     :figure(wall, band) => is_same_band(wall, band, seen, now)
     :pair(id) => is_same_pair(id, seen, now)
+    :design(id) => is_same_design(id, seen, now)
     :all_walls => now.walls == seen.walls
     :all_figures(band) => has_same_figures(band, seen, now)
   }
