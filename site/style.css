@@ -105,7 +105,9 @@ td small { display: block; color: var(--muted-foreground); font-weight: normal }
 
 /* Designs */
 .design-name { font-weight: 600 }
-.note { margin: 0; overflow-wrap: anywhere }
+.compared .card { display: grid; gap: .35rem; align-content: start; overflow-wrap: anywhere }
+.compared :is(h2, p) { margin: 0 }
+.coverage, .note { margin: 0; overflow-wrap: anywhere }
 
 /* The extract */
 .extract { --gap: 1.5rem }

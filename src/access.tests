@@ -73,7 +73,7 @@ const only_for_leads = """
   /_calls/pairs/* /_calls/designs/*
   except /_calls/buildings/list /_calls/buildings/overview /_calls/walls/sheet
   /_calls/walls/add /_calls/pairs/add /_calls/pairs/correct /_calls/pairs/current
-  /_calls/designs/sheet
+  /_calls/designs/sheet /_calls/designs/compare
   """
 
 // This is called for each of two users, on one server.

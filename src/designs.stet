@@ -3,6 +3,7 @@ import server/backend { Tx, User }
 import ../share/readings { Band }
 import ./as_of { AsOf, entries_by }
 import ./checks
+import ./comparison { Comparison }
 import ./entry {
   BuildingDetails, Day, DesignDetails, DesignId, Entry, PastPoint, Reason, Recording,
 }
@@ -47,6 +48,22 @@ export query sheet(
 fn figures_of(entries: [Entry], design: Design) -> List<Grounds> {
   used = Register.after(entries[..design.version()])
   used.walls.map(wall => extract.grounds_of(used, wall, design.bands))
+}
+
+pub data ComparisonSheet { comparison: Comparison, is_sample: Bool }
+
+// `other` is none for the present.
+export query compare(
+  user: User,
+  db: State,
+  building: Text,
+  design: DesignId,
+  other: DesignId?,
+) -> ComparisonSheet {
+  ComparisonSheet {
+    comparison: comparison.of(db.entries_of(user, building), design, other),
+    is_sample: db.is_sample(building),
+  }
 }
 
 // Which figures a new design uses.

@@ -26,7 +26,7 @@ export query since(user: User, db: State, building: Text, point: AsOf) -> Since 
   entries = db.entries_of(user, building)
   earlier = Register.after(entries_by(entries, point))
   Since {
-    shifts: shifts.between(earlier, Register.after(entries)),
+    shifts: shifts.adopted_between(earlier, Register.after(entries)),
     lines: lines.of(entries, (_, next) => next.stamp.number > earlier.version),
   }
 }

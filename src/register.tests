@@ -224,7 +224,7 @@ test "each figure that has changed is listed, under a name that leads to its ear
   later: Steps,
 ) {
   (then, now) = (Register.after(history_of(earlier)), Register.after(history_of(earlier + later)))
-  found = shifts.between(then, now)
+  found = shifts.adopted_between(then, now)
   expect found.changed.all(it => it.was != it.now) and found.unchanged.all(it => it.was == it.now)
   listed = found.changed + found.unchanged
   for wall in now.walls {

@@ -14,7 +14,7 @@ pub data Shift {
   wall_name: Text,
   band: Band,
   was: Db?,
-  now: Db,
+  now: Db?,  // none if the wall has been split off since, and has no figure of its own
   origin: Origin?,
   steps: List<Adopted>,  // every figure that's been adopted since, oldest first
 }
@@ -23,40 +23,49 @@ pub data Shift {
 // value.
 pub data Shifts { changed: List<Shift> = [], unchanged: List<Shift> = [] }
 
-pub fn between(earlier: Register, current: Register) -> Shifts {
-  found = current.walls.flat_map(
-    wall => Band.all.filter_map(band => shift(earlier, current, wall.id, band))
-  )
-  changed = found.filter(it => it.was != it.now)
+// `later` has to have come from `earlier`, by more entries.
+pub fn between(earlier: Register, later: Register, bands: [Band]) -> Shifts {
+  found = later.walls.flat_map(wall => bands.map(band => shift(earlier, later, wall.id, band)))
   Shifts {
-    changed: changed.sorted_by(it => -(it.now - (it.was else it.now)).abs()),
-    unchanged: found.filter(it => it.was == it.now),
+    changed: found.filter(it => it.was != it.now).sorted_by(it => -it.distance()),
+    unchanged: found.filter(it => it.was == it.now and not it.steps.is_empty()),
   }
 }
 
-fn shift(earlier: Register, current: Register, wall: WallId, band: Band) -> Shift? {
-  steps = current.figures
-    .filter(figure => figure.is_for(wall, band) and figure.stamp.number > earlier.version)
-    .map(figure => Adopted(figure))
-  now = (try steps.last()).loss
-  origin = origin_of(earlier, current, wall)
+// A past date lists only the figures that have been adopted since, and not those that are missing.
+pub fn adopted_between(earlier: Register, current: Register) -> Shifts {
+  var found = between(earlier, current, Band.all)
+  found.changed.retain(it => it.now is not none)
+  found
+}
+
+// This is 0 if either figure is missing, which puts such a change last.
+fn Shift.distance(self) -> Db {
+  (some(was), some(now)) = (@was, @now) else return 0
+  (now - was).abs()
+}
+
+fn shift(earlier: Register, later: Register, wall: WallId, band: Band) -> Shift {
+  origin = origin_of(earlier, later, wall)
   Shift {
     wall,
-    wall_name: current.wall(wall).details.name,
+    wall_name: later.wall(wall).details.name,
     band,
     was: if origin is some(id) { earlier.figure(id, band)?.adoption.loss } else { none },
-    now,
+    now: later.figure(wall, band)?.adoption.loss,
     origin: origin.map(id => Origin {
       name: earlier.wall(id).details.name,
       is_split_since: id != wall,
     }),
-    steps,
+    steps: later.figures
+      .filter(figure => figure.is_for(wall, band) and figure.stamp.number > earlier.version)
+      .map(figure => Adopted(figure)),
   }
 }
 
 // The wall type that stood for this wall in the earlier register, if any did.
-fn origin_of(earlier: Register, current: Register, wall: WallId) -> WallId? {
+fn origin_of(earlier: Register, later: Register, wall: WallId) -> WallId? {
   var id = wall
-  while not earlier.has_wall(id) { id = try current.wall(id).split_from }
+  while not earlier.has_wall(id) { id = try later.wall(id).split_from }
   id
 }

@@ -4,6 +4,7 @@ import site
 import ./layout { Layout }
 import ./account_screen
 import ./buildings_screen
+import ./comparison_screen
 import ./design_screen
 import ./extract_screen
 import ./history_screen

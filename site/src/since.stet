@@ -5,6 +5,7 @@ import ../../share/readings { Db }
 import ../../src/history { Since }
 import ../../src/shifts { Shift, Shifts }
 import ./line_views { Timeline }
+import ./past { Point }
 import ./tables
 import ./words
 
@@ -32,12 +33,12 @@ pub view SinceSections(building: Str, since: Since) {
 }
 
 // `position` is the shift's place in the list.
-data ShiftRow { position: Int, wall: Text, band: Text, was: Db?, now: Db, change: Db? }
+data ShiftRow { position: Int, wall: Text, band: Text, was: Db?, now: Db?, change: Db? }
 
 ShiftRow is fields.Fields
 
 fn ShiftRow.new(position: Int, shift: Shift) -> ShiftRow {
-  change = shift.was.map(was => shift.now - was)
+  change = if shift.was is some(was) and shift.now is some(now) { now - was } else { none }
   ShiftRow {
     position,
     wall: shift.wall_name,
@@ -48,48 +49,50 @@ fn ShiftRow.new(position: Int, shift: Shift) -> ShiftRow {
   }
 }
 
-fn columns() -> List<data_table.Column> {
+fn columns(end: Point) -> List<data_table.Column> {
   [
     data_table.column("wall", "Wall type", cell_class: "wrap"),
     data_table.column("band", "Band", sortable: false),
     data_table.column("was", "Then, dB", sortable: false),
-    data_table.column("now", "Now, dB", sortable: false),
+    data_table.column("now", if end.is_past() { "Later, dB" } else { "Now, dB" }, sortable: false),
     data_table.column("change", "Change", sortable: false),
     data_table.column("why", "Who and why", cell_class: "wrap", has_data: false),
   ]
 }
 
-pub view ShiftTables(building: Str, shifts: Shifts) {
+// `end` is the point that the figures have changed by.
+pub view ShiftTables(building: Str, shifts: Shifts, end: Point = Point {}) {
   <div class="shifts">
-    <ShiftTable building={building} shifts={shifts.changed} label="Figures changed since"/>
+    <ShiftTable building={building} shifts={shifts.changed} end={end} label="Changed figures"/>
   </div>
   if not shifts.unchanged.is_empty() {
     <div class="unchanged stack">
       <h3>"Adopted meanwhile, but unchanged"</h3>
-      <ShiftTable building={building} shifts={shifts.unchanged} label="Unchanged figures"/>
+      <ShiftTable building={building} shifts={shifts.unchanged} end={end} label="Unchanged figures"/>
     </div>
   }
 }
 
-view ShiftTable(building: Str, shifts: [Shift], label: Str) {
+view ShiftTable(building: Str, shifts: [Shift], end: Point, label: Str) {
   var query = tables.on_one_page
   live rows = List.filled_by(shifts.size, i => ShiftRow(i, shifts[i]))
   live table =
-    data_table.table(@rows, row => "{row.position}", columns(), @query, on.query: @query = value)
+    data_table.table(@rows, row => "{row.position}", columns(end), @query, on.query: @query = value)
 
-  <data_table.Table table={@table} label={label} empty="No figure has changed since then.">
+  <data_table.Table table={@table} label={label} empty={if end.is_past() { "No figure changed between the two." } else { "No figure has changed since then." }}>
     view cell(row, field) {
       shift = shifts.get(row.position) else return
       match field {
         "wall" => {
-          <a href="/buildings/{building}/walls/{shift.wall}?band={shift.band.name}">{row.wall}</a>
+          <a href={end.link_to_band("/buildings/{building}/walls/{shift.wall}", shift.band)}>{row.wall}</a>
           match shift.origin {
             some(origin) if origin.is_split_since => <small>"Then part of {origin.name}"</small>
             some(origin) if origin.name != row.wall => <small>"Then called {origin.name}"</small>
             else => {}
           }
         }
-        "change" => <strong>{change_in_words(row.change)}</strong>
+        "now" if row.now is none => "No figure"
+        "change" => <strong>{change_in_words(row)}</strong>
         "why" => <Steps shift={shift}/>
         else => "{@table.cell_text(row, field)}"
       }
@@ -99,6 +102,7 @@ view ShiftTable(building: Str, shifts: [Shift], label: Str) {
 
 view Steps(shift: Shift) {
   <div>
+    if shift.now is none { <small>"It was split off, and inherited no figure."</small> }
     for step in shift.steps key step.stamp.number {
       <q>{step.reason}</q>
       <small>"{step.loss} dB, by {words.byline(step.stamp)}"</small>
@@ -106,7 +110,7 @@ view Steps(shift: Shift) {
   </div>
 }
 
-fn change_in_words(change: Db?) -> Text {
-  amount = change else return "New"
+fn change_in_words(row: ShiftRow) -> Text {
+  amount = row.change else return if row.was is none { "New" } else { "Missing" }
   if amount == 0 { "None" } else if amount > 0 { "+{amount}" } else { "{amount}" }
 }
