@@ -105,6 +105,8 @@ td small { display: block; color: var(--muted-foreground); font-weight: normal }
 
 /* Designs */
 .design-name { font-weight: 600 }
+.compare { display: flex; align-items: end }
+.compare label { flex: 0 1 16rem; min-width: 0 }
 .compared .card { display: grid; gap: .35rem; align-content: start; overflow-wrap: anywhere }
 .compared :is(h2, p) { margin: 0 }
 .coverage, .note { margin: 0; overflow-wrap: anywhere }

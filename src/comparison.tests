@@ -170,3 +170,26 @@ test "a link to a design that isn't there, or to the same one twice, is refused"
     expect compared(site, 1, to: 1).is_visible("Choose two different designs.")
   })
 }
+
+test "a surveyor chooses what to compare on the register, or from a design" with test_tabs {
+  play(() => {
+    site = designed_mill()
+    tab = site.sam.open_tab("/buildings/{site.building}")
+    tab.click("Compare")
+    expect tab.texts(css("h1")) == ["From design “A” to the present"]
+
+    record(site, "B", 24)
+    site.lena.send(Server.designs.withdraw(site.now(), 1, "Superseded"))
+    tab.visit("/buildings/{site.building}")
+    tab.type("Design", "“B”")
+    tab.click("Compare")
+    expect tab.is_visible("Choose two different designs.")
+    tab.type("Against", "“A” (withdrawn)")
+    tab.click("Compare")
+    expect tab.texts(css("h1")) == ["From design “A” (withdrawn) to “B”"]
+
+    tab.click("Design “B”")
+    tab.click("Compare with the present")
+    expect tab.texts(css("h1")) == ["From design “B” to the present"]
+  })
+}

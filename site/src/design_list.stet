@@ -1,8 +1,12 @@
 // A building's designs, on its register.
+import calls
 import fields
 import icons { Icon }
+import router
 import extra/data_table
 import ../../src/buildings { Overview }
+import ../../src/entry { DesignId }
+import ../../src/register { Design }
 import ./design_forms { NewDesignDialog }
 import ./past { Point }
 import ./tables
@@ -69,9 +73,45 @@ pub view DesignList(overview: Overview, point: Point) {
           }
         }
       </data_table.Table>
+
+      // A comparison has the designs' latest details, so the past doesn't offer one.
+      if overview.may.add {
+        <CompareForm building={overview.viewed.building} designs={overview.designs}/>
+      }
     }
   </section>
   if @is_recording {
     <NewDesignDialog shown={overview.viewed} on.close={@is_recording = false}/>
   }
+}
+
+// This starts with the last two designs.
+view CompareForm(building: Str, designs: [Design]) {
+  live first = designs[max(0, designs.size - 2)].id
+  live second = if designs.size > 1 { "{designs[designs.size - 1].id}" } else { "" }
+
+  fn compare(design: DesignId, to: DesignId?) {
+    if to == design { fail calls.invalid("Choose two different designs.") }
+    address: Href = "/buildings/{building}/designs/{design}/compare"
+    router.push(if to is some(id) { "{address}?to={id}" } else { address })
+  }
+
+  <form class="row compare" on.submit={compare(form)}>
+    <label>
+      "Design"
+      <select name="design" value="{@first}"><DesignOptions designs={designs}/></select>
+    </label>
+    <label>
+      "Against"
+      <select name="to" value={@second}>
+        <DesignOptions designs={designs}/>
+        <option value="">"The present"</option>
+      </select>
+    </label>
+    <button>"Compare"</button>
+  </form>
+}
+
+view DesignOptions(designs: [Design]) {
+  for design in designs { <option value="{design.id}">{words.design_name(design)}</option> }
 }

@@ -64,6 +64,11 @@ view Toolbar(sheet: DesignSheet, point: Point) {
           <Icon name={icons.ban}/>"Withdraw"
         </button>
       }
+      if sheet.may.add {
+        <a class="button ghost" href="/buildings/{sheet.viewed.building}/designs/{sheet.design.id}/compare">
+          <Icon name={icons.git_compare}/>"Compare with the present"
+        </a>
+      }
       <button class="primary" on.click={Window.print()}><Icon name={icons.printer}/>"Print"</button>
     </div>
   </div>
