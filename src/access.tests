@@ -111,8 +111,7 @@ fn do_everything(site: Survey) {
   site.lena.send(Server.walls.update(site.now(), brick, WallDetails { name: "Stone" }, "Wrong"))
   site.lena.send(Server.buildings.update(site.now(), BuildingDetails { name: "Hall" }, "Renamed"))
   for band in Band.all { site.adopt(11, band: band) }
-  plan = DesignDetails { name: "Plan", access_points: 9 }
-  site.lena.send(Server.designs.record(site.now(), plan, [:ghz_5]))
+  record(site, "Plan", 9)
   record(site, "Earlier plan", 9, bands: Band.all, source: :entry(site.now().version))
 
   // February 28 has only just ended in Alaska.
@@ -120,7 +119,7 @@ fn do_everything(site: Survey) {
   day = Day { ..day_of("2027-02-28"), end: site.now().at + 1ms }
   record(site, "Yesterday's plan", 9, source: :day(day))
   site.lena.send(
-    Server.designs.correct(site.now(), 1, DesignDetails { ..plan, note: "New" }, "Why")
+    Server.designs.correct(site.now(), 1, DesignDetails { name: "Plan", access_points: 8 }, "Why")
   )
   site.lena.send(Server.designs.withdraw(site.now(), 1, "Why"))
 }

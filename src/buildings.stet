@@ -1,9 +1,10 @@
 // The team's buildings.
 import server/backend { Tx, User }
 import ./as_of { AsOf, entries_by }
+import ./comparison { ListedDesign }
 import ./entry { BuildingDetails, Reason, Stamp }
 import ./lines { Line }
-import ./register { Design, Register }
+import ./register { Register }
 import ./state { May, State, Viewed }
 import ./summary { WallSummary }
 
@@ -15,6 +16,7 @@ pub data Listing {
   wall_count: Int,
   pair_count: Int,
   review_count: Int,
+  is_design_out_of_date: Bool,
   last_entry: Stamp,
   last_figure: Line?,
 }
@@ -39,6 +41,7 @@ fn listing(user: User, db: State, id: Str) -> Listing {
     wall_count: current.walls.size,
     pair_count: current.pairs.size,
     review_count: bands.count(band => band.status is :undecided | :readings_changed),
+    is_design_out_of_date: comparison.is_last_out_of_date(entries, current),
     last_entry: entries[entries.size - 1].stamp,
     last_figure: lines.of(entries, (_, next) => next.stamp.number == last_adoption).first(),
   }
@@ -50,7 +53,7 @@ pub data Overview {
   details: BuildingDetails,
   is_sample: Bool,
   walls: List<WallSummary>,
-  designs: List<Design>,
+  designs: List<ListedDesign>,
   later_count: Int,
   is_in_doubt: Bool,
   adoption_times: List<Moment>,  // including those of the later entries
@@ -66,7 +69,7 @@ export query overview(user: User, db: State, building: Text, point: AsOf = :now)
     details: if shown.version > 0 { shown.details } else { Register.after(entries[..1]).details },
     is_sample: db.is_sample(building),
     walls: summary.of_walls(shown),
-    designs: shown.designs.sorted_by(it => it.rank()),
+    designs: comparison.listed(entries, shown),
     later_count: entries.size - shown.version,
     is_in_doubt: as_of.is_in_doubt(entries, point),
     adoption_times: entries.filter(it => it.change is :figure_adopted(_)).map(it => it.stamp.at),

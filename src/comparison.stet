@@ -44,3 +44,32 @@ fn in_order(entries: [Entry], earlier: Design, later: Design?) -> Comparison {
     shifts: shifts.between(start, end, shared_bands),
   }
 }
+
+// ## Out of date
+// In each of these, `shown` is the register that's taken as the present, which may be a past one.
+
+pub data ListedDesign { design: Design, is_out_of_date: Bool }
+
+// The designs in their order. That's the order of their points, so one replay serves them all.
+pub fn listed(entries: [Entry], shown: Register) -> List<ListedDesign> {
+  var used = Register(), found = List<ListedDesign>()
+  for design in shown.designs.sorted_by(it => it.rank()) {
+    for next in entries[used.version..design.version()] { used.apply(next) }
+    found.push(ListedDesign { design, is_out_of_date: has_changed(used, shown, design.bands) })
+  }
+
+  found
+}
+
+pub fn is_out_of_date(entries: [Entry], shown: Register, design: Design) -> Bool {
+  has_changed(Register.after(entries[..design.version()]), shown, design.bands)
+}
+
+pub fn is_last_out_of_date(entries: [Entry], shown: Register) -> Bool {
+  last = shown.designs.filter(it => it.withdrawal is none).max_by(it => it.rank()) else return false
+  is_out_of_date(entries, shown, last)
+}
+
+fn has_changed(used: Register, shown: Register, bands: [Band]) -> Bool {
+  not shifts.between(used, shown, bands).changed.is_empty()
+}

@@ -193,3 +193,56 @@ test "a surveyor chooses what to compare on the register, or from a design" with
     expect tab.texts(css("h1")) == ["From design “B” to the present"]
   })
 }
+
+// ## Out of date
+
+// The designs that the register marks.
+fn marked(site: Survey, query: Str = "") -> List<Text> {
+  tab = site.sam.open_tab("/buildings/{site.building}{query}")
+  tab.texts(css(".designs tr:has(.badge.warning) .design-name"))
+}
+
+fn is_building_marked(site: Survey) -> Bool {
+  site.sam.open_tab("/").is_visible("Design out of date")
+}
+
+test "a design is out of date just while a figure in its bands differs, as at the view's date"
+    with test_tabs {
+  play(() => {
+    site = designed_mill()
+    site.adopt(10)
+    site.adopt(8, wall: glass)
+    expect marked(site) == ["A"]
+    site.adopt(3, wall: glass)
+    site.adopt(7, band: :ghz_2_4)
+    expect marked(site) == [] and not is_building_marked(site)
+
+    move_clock(24h)
+    site.adopt(2, wall: door)
+    expect marked(site) == ["A"] and is_building_marked(site)
+    expect marked(site, query: "?date=2027-03-01") == []
+    expect site.sam.open_tab(design_page(site, 1)).is_visible("Out of date")
+    expect not site.sam.open_tab(design_page(site, 1) + "?date=2027-03-01")
+      .is_visible("Out of date")
+  })
+}
+
+test "the list of buildings goes by the last design in order that isn't withdrawn" with test_tabs {
+  play(() => {
+    site = designed_mill()
+    move_clock(24h)
+    site.adopt(12)
+    move_clock(72h)
+    site.adopt(14)
+    record(site, "B", 24)
+    move_clock(96h)
+    record(site, "Tender", 20, source: :day(day_of("2027-03-03")))
+    expect marked(site) == ["A", "Tender"] and not is_building_marked(site)
+
+    site.lena.send(Server.designs.withdraw(site.now(), 2, "Why"))
+    expect is_building_marked(site)
+    site.lena.send(Server.designs.withdraw(site.now(), 3, "Why"))
+    site.lena.send(Server.designs.withdraw(site.now(), 1, "Why"))
+    expect not is_building_marked(site)
+  })
+}

@@ -24,7 +24,7 @@ fn begin_design_b(site: Survey) -> BrowserTab {
 
 fn saved_b(site: Survey) -> Design? {
   listed = site.sam.send(Server.buildings.overview(site.building)).designs
-  listed.first_where(it => it.details.name == "B")
+  listed.map(it => it.design).first_where(it => it.details.name == "B")
 }
 
 test "the form points out estimates and missing figures, which don't stop it" with test_tabs {

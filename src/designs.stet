@@ -17,6 +17,7 @@ pub data DesignSheet {
   building: BuildingDetails,
   is_sample: Bool,
   design: Design,
+  is_out_of_date: Bool,
   walls: List<Grounds>,
   later_count: Int,
   is_in_doubt: Bool,
@@ -38,6 +39,7 @@ export query sheet(
     building: shown.details,
     is_sample: db.is_sample(building),
     design: chosen,
+    is_out_of_date: comparison.is_out_of_date(entries, shown, chosen),
     walls: figures_of(entries, chosen),
     later_count: entries.size - shown.version,
     is_in_doubt: as_of.is_in_doubt(entries, point),

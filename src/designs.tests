@@ -140,7 +140,7 @@ test "points with no entry between them go by time, and the same point goes as r
     record(site, "At A", 1, source: :entry(10))
     record(site, "Before A", 1, source: :entry(9))
     listed = site.sam.send(Server.buildings.overview(site.building)).designs
-    expect listed.map(it => it.details.name)
+    expect listed.map(it => it.design.details.name)
       == ["Before A", "A", "At A", "Second", "Second again", "Third", "Today"]
   })
 }

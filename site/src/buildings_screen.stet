@@ -75,6 +75,7 @@ view BuildingCard(listing: Listing) {
           "{listing.review_count.with_noun("figure", "figures")} to review"
         </span>
       }
+      if listing.is_design_out_of_date { <span class="badge warning">"Design out of date"</span> }
       if listing.is_sample { <span class="badge">"Sample"</span> }
     </div>
   </article>

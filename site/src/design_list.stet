@@ -31,7 +31,7 @@ pub view DesignList(overview: Overview, point: Point) {
   var is_recording = false
   var query = tables.on_one_page
   live rows = List.filled_by(overview.designs.size, i => {
-    design = overview.designs[i]
+    design = overview.designs[i].design
     DesignRow {
       position: i,
       name: design.details.name,
@@ -55,7 +55,8 @@ pub view DesignList(overview: Overview, point: Point) {
     } else {
       <data_table.Table table={@table} label="Designs">
         view cell(row, field) {
-          design = overview.designs.get(row.position) else return
+          listed = overview.designs.get(row.position) else return
+          design = listed.design
           match field {
             "name" => <div class="row">
               <a
@@ -65,6 +66,7 @@ pub view DesignList(overview: Overview, point: Point) {
                 {row.name}
               </a>
               if design.withdrawal is not none { <span class="badge">"Withdrawn"</span> }
+              if listed.is_out_of_date { <span class="badge warning">"Out of date"</span> }
             </div>
             "point" => <div>
               {words.point_of(design)} <small>"Recorded by {words.byline(design.recorded)}"</small>
@@ -76,7 +78,7 @@ pub view DesignList(overview: Overview, point: Point) {
 
       // A comparison has the designs' latest details, so the past doesn't offer one.
       if overview.may.add {
-        <CompareForm building={overview.viewed.building} designs={overview.designs}/>
+        <CompareForm building={overview.viewed.building} designs={overview.designs.map(it => it.design)}/>
       }
     }
   </section>

@@ -91,6 +91,7 @@ view Heading(sheet: DesignSheet, point: Point) {
       "Recorded by {words.byline(@design.recorded)}."
       if sheet.is_sample { " {words.sample_notice}" }
     </p>
+    if sheet.is_out_of_date { <p><span class="badge warning">"Out of date"</span></p> }
   </hgroup>
   if @design.withdrawal is some(withdrawal) {
     <div class="alert withdrawal">
