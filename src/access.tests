@@ -121,5 +121,6 @@ fn do_everything(site: Survey) {
   site.lena.send(
     Server.designs.correct(site.now(), 1, DesignDetails { name: "Plan", access_points: 8 }, "Why")
   )
+  _ = site.sam.send(Server.designs.compare(site.building, 1, 2))
   site.lena.send(Server.designs.withdraw(site.now(), 1, "Why"))
 }

@@ -56,3 +56,19 @@ test "a sample's extract says that it's made up, at any date, and a real one's d
     }
   })
 }
+
+test "Harbour House has two designs, six access points apart" with test_tabs {
+  play(() => {
+    tab = signed_in("Lena").open_tab("/")
+    tab.click("Load sample buildings")
+    tab.click("Harbour House")
+    expect tab.texts(css(".design-name, .designs .badge"))
+      == ["Desk design", "Out of date", "Surveyed design"]
+    tab.click("Compare")
+    expect tab.texts(css(".facts dd")) == ["18 → 24", "+6"]
+    expect tab.texts(css(".shifts td strong"))[..3] == ["+9.5", "+9.0", "+7.0"]
+    expect tab.has_text(css(".scope"), "history is made up")
+    tab.click("Design “Desk design”")
+    expect tab.has_text(css(".scope"), "history is made up")
+  })
+}

@@ -3,7 +3,7 @@ import time
 import ../share/readings { Band, Db, Level, Place, Reading, Remark }
 import ./checks
 import ./entry {
-  Adoption, Author, Change, Entry, Loss, Name, PairId, Reason, Split, Stamp, WallDetails, WallId,
+  Adoption, Author, Change, DesignDetails, Entry, Loss, Name, PairId, Reason, Recording, Split, Stamp, WallDetails, WallId,
 }
 import ./register { Register }
 
@@ -70,4 +70,9 @@ pub fn Story.adopt(edit self, wall: WallId, losses: [Loss], reason: Reason) {
       reason,
     }))
   }
+}
+
+// Records a design for every band, on the figures that are in force.
+pub fn Story.design(edit self, details: DesignDetails) {
+  @add(:design_recorded(Recording { details, bands: Band.all }))
 }
