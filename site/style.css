@@ -101,11 +101,14 @@ td small { display: block; color: var(--muted-foreground); font-weight: normal }
 .date-choice input { width: auto }
 .past { padding: .6rem 1rem; border: 1px solid var(--odd); border-radius: var(--radius); background: var(--caution) }
 :is(.shifts, .unchanged) td:nth-child(2) { white-space: nowrap }
+.unchanged { --gap: .25rem; margin-block-start: 1.5rem }
 .past p { flex: 1 1 14rem }
 
 /* Designs */
-.design-name { font-weight: 600 }
+.designs > header { margin: 0 }
+.design-name { font-weight: 600; overflow-wrap: anywhere }
 .compare { display: flex; align-items: end }
+.compare button { align-self: end }
 .compare label { flex: 0 1 16rem; min-width: 0 }
 .compared .card { display: grid; gap: .35rem; align-content: start; overflow-wrap: anywhere }
 .compared :is(h2, p) { margin: 0 }
@@ -113,6 +116,7 @@ td small { display: block; color: var(--muted-foreground); font-weight: normal }
 
 /* The extract */
 .extract { --gap: 1.5rem }
+.extract hgroup { overflow-wrap: anywhere }
 .extract section { --gap: .75rem }
 .extract .revisions > li > div + div { flex-basis: 100% }
 

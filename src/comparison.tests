@@ -246,3 +246,19 @@ test "the list of buildings goes by the last design in order that isn't withdraw
     expect not is_building_marked(site)
   })
 }
+
+test "the longest names and notes fit on a phone" with test_tabs {
+  play(() => {
+    site = designed_mill()
+    site.adopt(14, reason: "w".repeat(500))
+    details = DesignDetails { name: "W".repeat(80), access_points: 9999, note: "w".repeat(300) }
+    site.lena.send(Server.designs.record(site.now(), details, [:ghz_2_4, :ghz_5]))
+    site.lena.send(Server.designs.withdraw(site.now(), 2, "w".repeat(500)))
+    tab = site.lena.open_tab("/")
+    tab.resize(390, 800)
+    for page in ["", "/designs/2", "/designs/2/compare", "/designs/2/compare?to=1"] {
+      tab.visit("/buildings/{site.building}{page}")
+      expect tab.screen().contains(details.name) and not tab.overflows_horizontally(css("html"))
+    }
+  })
+}

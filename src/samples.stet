@@ -30,7 +30,7 @@ fn harbour_house(now: Moment) -> List<Entry> {
   story.adopt(glass, [2, 3, 4], guess)
   story.adopt(brick, [8, 12, 14], guess)
   story.adopt(core, [15, 24, 27], guess)
-  story.design(DesignDetails { name: "Desk design", access_points: 18, note: "From the drawings." })
+  story.design(DesignDetails { name: "Desk study", access_points: 18, note: "From the drawings." })
 
   story.begin_day(56, "Dev Raman")
   _ = story.measure(partition, "Floor 1, room 104", [2.5, 4, 4.5])
@@ -77,7 +77,7 @@ fn harbour_house(now: Moment) -> List<Entry> {
     "Measured in two offices. The corridor's access points won't reach into them.",
   )
   story.adopt(partition, [3, 4, 5], "With floor 3 split off, the readings bear out our guess.")
-  story.design(DesignDetails { name: "Surveyed design", access_points: 24 })
+  story.design(DesignDetails { name: "Post-survey", access_points: 24 })
 
   story.begin_day(3, "Dev Raman")
   _ = story.measure(core, "Floor 2, north stair", [17, 28.5])

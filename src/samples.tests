@@ -63,12 +63,12 @@ test "Harbour House has two designs, six access points apart" with test_tabs {
     tab.click("Load sample buildings")
     tab.click("Harbour House")
     expect tab.texts(css(".design-name, .designs .badge"))
-      == ["Desk design", "Out of date", "Surveyed design"]
+      == ["Desk study", "Out of date", "Post-survey"]
     tab.click("Compare")
     expect tab.texts(css(".facts dd")) == ["18 → 24", "+6"]
     expect tab.texts(css(".shifts td strong"))[..3] == ["+9.5", "+9.0", "+7.0"]
     expect tab.has_text(css(".scope"), "history is made up")
-    tab.click("Design “Desk design”")
+    tab.click("Design “Desk study”")
     expect tab.has_text(css(".scope"), "history is made up")
   })
 }

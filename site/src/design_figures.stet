@@ -16,7 +16,7 @@ FiguresRow is fields.Fields
 pub view FiguresTable(bands: [Band], walls: [WallFigures]) {
   var query = tables.on_one_page
   live rows = List.filled_by(walls.size, i => FiguresRow { position: i, name: walls[i].name })
-  live columns = [data_table.column("name", "Wall type", cell_class: "wrap")]
+  live columns = [data_table.column("name", "Wall type", sortable: false, cell_class: "wrap")]
     + bands.map(band => data_table.column(band.name, band.label, has_data: false))
   live table =
     data_table.table(@rows, row => "{row.position}", @columns, @query, on.query: @query = value)

@@ -42,7 +42,7 @@ view DesignScreen(
     <FiguresTable bands={@bands} walls={@walls}/>
     for wall in @sheet.walls key wall.wall.id {
       if wall.in_force.is_empty() { continue }
-      <WallGrounds grounds={wall} has_readings={true} fate_heading="By this design"/>
+      <WallGrounds grounds={wall} has_readings={true} fate_heading="As at the design"/>
     }
   </article>
 }
