@@ -32,9 +32,9 @@ test "a design is an addition to the history, which only a lead makes" {
     record(site, "B", 1, bands: [:ghz_5, :ghz_2_4, :ghz_5], source: :entry(9))
     record(site, "C", 9999, source: :day(day_of("2027-03-01")))
     expect told(site, 10) == [
-      "Lena recorded the design “A”: Name A; Access points 18; Bands 5 GHz",
-      "Lena recorded the design “B”: Name B; Access points 1; Bands 2.4 GHz, 5 GHz; Figures of entry 9",
-      "Lena recorded the design “C”: Name C; Access points 9999; Bands 5 GHz; Figures of 2027-03-01",
+      "Lena recorded the design “A”: Access points 18; Bands 5 GHz",
+      "Lena recorded the design “B”: Access points 1; Bands 2.4 GHz, 5 GHz; Figures of entry 9",
+      "Lena recorded the design “C”: Access points 9999; Bands 5 GHz; Figures of 2027-03-01",
     ]
   })
 }
@@ -98,8 +98,7 @@ test "of two leads who record a B at the same moment, just one is saved" {
 
       expect statuses.sorted() == [200, 400]
       winner = if statuses[0] == 200 { "Lena" } else { "Lou" }
-      expect told(site, 11)
-        == ["{winner} recorded the design “B”: Name B; Access points 24; Bands 5 GHz"]
+      expect told(site, 11) == ["{winner} recorded the design “B”: Access points 24; Bands 5 GHz"]
     })
   })
 }
