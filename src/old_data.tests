@@ -56,3 +56,24 @@ test "a reason and a place that can't be seen read as they did, now and at a pas
       == ["adopted 14.0 dB for “Brick” at 5 GHz, on 4 pairs", "added pair #4 to “Brick”"]
   })
 }
+
+test "a building from before designs has none, and takes one on a past date" with test_tabs {
+  play(() => {
+    mill = start_on_old_data()
+    mill.adopt(16)
+    tab = mill.lena.open_tab("/buildings/{mill.building}")
+    expect tab.is_visible("No design has been recorded.")
+    tab.click("Record a design")
+    tab.type("Name", "Tender")
+    tab.type("Access points", "18")
+    tab.type("Figures", "Of a past date")
+    tab.type("At the end of", "2027-03-01")
+    tab.click("Record design")
+    tab.click("Tender")
+    expect tab.texts(css(".design-figures td")) == ["Brick", "14.0 dB", "Drywall", "No figure"]
+    expect tab.texts(css(".basis td:nth-child(5)")) == ["10.0", "11.5", "19.0", "12.0"]
+
+    tab.visit("/buildings/{mill.building}?date=2027-03-01")
+    expect tab.texts(css(".figure strong")).has("14.0 dB") and tab.count(css(".design-name")) == 0
+  })
+}
