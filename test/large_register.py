@@ -9,7 +9,7 @@ import tempfile
 import time
 import timeit
 
-WALLS, PAIRS_PER_FIGURE = 30, 25
+WALLS, PAIRS_PER_FIGURE, DESIGNS = 30, 25, 500
 BANDS = ["ghz_2_4", "ghz_5", "ghz_6"]
 LEAD = {"email": "lead@example.com", "password": "a-long-test-password"}
 
@@ -86,6 +86,29 @@ def check(lead, viewed):
     lead.timed("figures/adopt", viewed=viewed, wall=1, band="ghz_5", loss=2, reason="A margin")
 
 
+def check_designs(lead, viewed):
+    """Records designs on points all through the history. Only the last has today's figures."""
+    building = viewed["building"]
+    latest = lead.call("buildings/overview", building=building)["viewed"]
+    for number in range(1, DESIGNS):
+        details = {"name": f"Design {number}", "access_points": number}
+        source = {"entry": viewed["version"] - 4 * number}
+        lead.call("designs/record", viewed=latest, details=details, bands=BANDS, source=source)
+    details = {"name": "w" * 80, "access_points": 9999, "note": "w" * 300}
+    lead.timed("designs/record", viewed=latest, details=details, bands=BANDS * 20_000)
+
+    listed = lead.timed("buildings/overview", building=building)["designs"]
+    assert [it["design"]["id"] for it in listed] == [*range(DESIGNS - 1, 0, -1), DESIGNS]
+    assert [it["is_out_of_date"] for it in listed] == [True] * (DESIGNS - 1) + [False]
+    assert not lead.timed("buildings/list")[0]["is_design_out_of_date"]
+    walls = lead.timed("designs/sheet", building=building, design=DESIGNS)["walls"]
+    readings = sum(len(figure["basis"]) for wall in walls for figure in wall["in_force"])
+    assert readings == WALLS * len(BANDS) * PAIRS_PER_FIGURE
+    compared = lead.timed("designs/compare", building=building, design=DESIGNS, other=1)["comparison"]
+    changes = [(it["wall"], it["band"]) for it in compared["shifts"]["changed"]]
+    assert changes == [(1, "ghz_5"), (WALLS, "ghz_6")]
+
+
 def time_long_lists(lead, building, ids):
     """Returns the seconds that each export that takes a list spends on this one."""
     first, latest = (
@@ -114,4 +137,5 @@ if __name__ == "__main__":
             filled = fill(client)
         with serving(folder) as client:
             check(client, filled)
+            check_designs(client, filled)
             check_long_lists(client, filled["building"])
