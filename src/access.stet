@@ -54,6 +54,15 @@ pub fn State.record(edit self, tx: Tx, viewed: Viewed, change: Change) {
     }
   }
 
+  // A design's date has ended, and carries no warning about the clock.
+  claim before State.append(_, _, _, _) {
+    if change is :design_recorded(recording) and recording.past?.day is some(day) {
+      any State.history(_, _) returned entries {
+        day.end <= tx.now and not as_of.is_in_doubt(entries, :before(day.end))
+      }
+    }
+  }
+
   check_role(tx.role, change)
   entries = @history(viewed.building)
   outdated.check_same_history(entries, viewed.version, viewed.at)

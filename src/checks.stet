@@ -68,6 +68,22 @@ pub fn check_fits(current: Register, change: Change) {
     }
   }
 
+  // A withdrawn design isn't edited, and no design is given the name of another that stands.
+  claim if succeeds {
+    every other in current.designs {
+      key = names.key_of(other.details.name)
+      match change {
+        :design_recorded(recording) =>
+          other.withdrawal is not none or key != names.key_of(recording.details.name)
+        :design_corrected(id, _, _) | :design_withdrawn(id, _) if id == other.id =>
+          other.withdrawal is none
+        :design_corrected(_, details, _) =>
+          other.withdrawal is not none or key != names.key_of(details.name)
+        else => true
+      }
+    }
+  }
+
   check_filled_in(change)
   match change {
     :building_added(_) => if current.version > 0 {
@@ -198,6 +214,14 @@ fn check_name_is_free(current: Register, name: Str, except: WallId? = none) {
 }
 
 fn check_design_name_is_free(current: Register, name: Str, except: DesignId? = none) {
+  claim if succeeds {
+    every other in current.designs {
+      other.id == except
+        or other.withdrawal is not none
+        or names.key_of(other.details.name) != names.key_of(name)
+    }
+  }
+
   wanted = names.key_of(name)
   for design in current.designs {
     if design.id == except or design.withdrawal is not none { continue }

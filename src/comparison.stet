@@ -3,7 +3,7 @@ import calls
 import ../share/readings { Band }
 import ./checks
 import ./entry { BuildingDetails, DesignId, Entry, Stamp }
-import ./register { Design, Register }
+import ./register { Design, Register, stage }
 import ./shifts { Shifts }
 
 // `later` is none for the present. Only the designs have anything from after `last_entry`, so even
@@ -17,8 +17,40 @@ pub data Comparison {
   shifts: Shifts,
 }
 
+// Its changed figures are just those that differ between its two points, in the bands that both
+// have.
+spec fn is_exact(entries: [Entry], found: Comparison) -> Bool {
+  (first, last) = (found.earlier.version(), found.later?.version() else entries.size)
+  has_shared_bands = every band: Band {
+    found.shared_bands.has(band)
+      == (found.earlier.bands.has(band) and found.later?.bands.has(band) != false)
+  }
+
+  has_shared_bands
+    and 0 <= first <= entries.size
+    and 0 <= last <= entries.size
+    and stage(entries[..first], first) is some(start)
+    and stage(entries[..last], last) is some(end)
+    and shifts.are_the_changes(start, end, found.shared_bands, found.shifts.changed)
+}
+
 // Compares `chosen` with `other`, or with the present if that's none.
 pub fn of(entries: [Entry], chosen: DesignId, other: DesignId?) -> Comparison {
+  // It has the two that were chosen, as they now stand, and the earlier is first.
+  claim if succeeds {
+    stage(entries, entries.size) is some(now) and match (other, result.later) {
+      (none, none) => now.designs.get(Int(chosen) - 1) == result.earlier
+      (some(id), some(later)) => now.designs.has(result.earlier)
+        and now.designs.has(later)
+        and ((result.earlier.id, later.id) == (chosen, id)
+          or (result.earlier.id, later.id) == (id, chosen))
+        and result.earlier.version() <= later.version()
+      else => false
+    }
+  }
+
+  claim if succeeds { is_exact(entries, result) }
+
   current = Register.after(entries)
   first = checks.existing_design(current, chosen)
   second_id = other else return in_order(entries, first, none)
@@ -32,6 +64,8 @@ pub fn of(entries: [Entry], chosen: DesignId, other: DesignId?) -> Comparison {
 }
 
 fn in_order(entries: [Entry], earlier: Design, later: Design?) -> Comparison {
+  claim result.earlier == earlier and result.later == later and is_exact(entries, result)
+
   version = later?.version() else entries.size
   (start, end) = (Register.after(entries[..earlier.version()]), Register.after(entries[..version]))
   shared_bands = earlier.bands.filter(band => later?.bands.has(band) else true)

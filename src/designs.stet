@@ -8,7 +8,7 @@ import ./entry {
   BuildingDetails, Day, DesignDetails, DesignId, Entry, PastPoint, Reason, Recording,
 }
 import ./extract { Grounds }
-import ./register { Design, Register }
+import ./register { Design, Register, stage }
 import ./state { May, State, Viewed }
 
 // `walls` has every wall type that there was at the design's point, even one with no figure.
@@ -48,6 +48,12 @@ export query sheet(
 }
 
 fn figures_of(entries: [Entry], design: Design) -> List<Grounds> {
+  // These are the wall types of its point, each with just the figures that were then in force in
+  // its bands.
+  claim stage(entries[..design.version()], design.version()) is some(then)
+    and result.map(it => it.wall) == then.walls
+    and every grounds in result { extract.has_figures_of(then, grounds, design.bands) }
+
   used = Register.after(entries[..design.version()])
   used.walls.map(wall => extract.grounds_of(used, wall, design.bands))
 }

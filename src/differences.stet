@@ -23,12 +23,15 @@ pub fn made_by(before: Register, change: Change) -> List<Difference> {
     :figure_adopted(_) => []
     :design_recorded(recording) => {
       bands = recording.bands.map(band => "{band.label}").join(", ")
-      between([], [
-        ("Access points", "{recording.details.access_points}"),
-        ("Bands", bands),
-        ("Figures of", point_name(recording.past)),
-        ("Note", recording.details.note),
-      ])
+      between(
+        [],
+        [
+          ("Access points", "{recording.details.access_points}"),
+          ("Bands", bands),
+          ("Figures of", point_name(recording.past)),
+          ("Note", recording.details.note),
+        ],
+      )
     }
     :design_corrected(id, details, _) =>
       between(of_design(before.design(id).details), of_design(details))

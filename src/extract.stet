@@ -23,7 +23,23 @@ export query grounds(user: User, db: State, building: Text, point: AsOf) -> Extr
   }
 }
 
+// The grounds have the wall's figure in each of these bands that has one, and no other.
+pub spec fn has_figures_of(shown: Register, grounds: Grounds, bands: [Band]) -> Bool {
+  (every band in bands {
+    if shown.figure(grounds.wall.id, band) is not none {
+      any listed in grounds.in_force { listed.band == band }
+    }
+  })
+    and every listed in grounds.in_force {
+      bands.has(listed.band)
+        and shown.figure(grounds.wall.id, listed.band) is some(figure)
+        and revisions.tells_of(listed, figure)
+    }
+}
+
 pub fn grounds_of(shown: Register, wall: Wall, bands: [Band]) -> Grounds {
+  claim result.wall == wall and has_figures_of(shown, result, bands)
+
   Grounds {
     wall,
     in_force: bands.filter_map(band => revisions.of(shown, wall.id, band).last()),

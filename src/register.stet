@@ -152,6 +152,26 @@ pub fn Register.apply(edit self, next: Entry) {
     else => old @details
   }
 
+  // Only a recording adds a design. Its bands and its point never change, only a correction alters
+  // its details, and a withdrawal is never undone.
+  claim match next.change {
+    :design_recorded(Recording { details, bands, past }) => @designs
+      == old @designs
+        + [Design { id: old @next_design_id(), details, bands, past, recorded: next.stamp }]
+    else => @designs.size == (old @designs).size
+  }
+
+  claim every i, was in old @designs {
+    @designs[i] == match next.change {
+      :design_corrected(id, details, _) if id == was.id => Design { ..was, details }
+      :design_withdrawn(id, reason) if id == was.id => Design {
+        ..was,
+        withdrawal: Withdrawal { reason, stamp: next.stamp },
+      }
+      else => was
+    }
+  }
+
   claim @version == next.stamp.number and @changed_at == next.stamp.at
 
   (@version, @changed_at) = (next.stamp.number, next.stamp.at)

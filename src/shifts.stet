@@ -23,9 +23,63 @@ pub data Shift {
 // value.
 pub data Shifts { changed: List<Shift> = [], unchanged: List<Shift> = [] }
 
+// A wall stands for itself if it existed then, and otherwise the one that it was split off from
+// did.
+spec fn stood_for(earlier: Register, later: Register, wall: WallId) -> WallId? {
+  decreases Int(wall)
+
+  if Int(wall) <= earlier.walls.size { return wall }
+  source = try later.walls.get(Int(wall) - 1)?.split_from
+  if source < wall { stood_for(earlier, later, source) } else { none }
+}
+
+spec fn loss_then(earlier: Register, later: Register, wall: WallId, band: Band) -> Db? {
+  earlier.figure(try stood_for(earlier, later, wall), band)?.adoption.loss
+}
+
+spec fn has_true_values(earlier: Register, later: Register, listed: Shift) -> Bool {
+  listed.was == loss_then(earlier, later, listed.wall, listed.band)
+    and listed.now == later.figure(listed.wall, listed.band)?.adoption.loss
+}
+
+// Every figure that differs in these bands is listed, with its two values, and no other is.
+pub spec fn are_the_changes(
+  earlier: Register,
+  later: Register,
+  bands: [Band],
+  changed: [Shift],
+) -> Bool {
+  has_them_all = every wall in later.walls {
+    every band in bands {
+      if loss_then(earlier, later, wall.id, band) != later.figure(wall.id, band)?.adoption.loss {
+        any listed in changed { listed.wall == wall.id and listed.band == band }
+      }
+    }
+  }
+
+  has_them_all and every listed in changed {
+    listed.was != listed.now and bands.has(listed.band) and has_true_values(earlier, later, listed)
+  }
+}
+
 // `later` has to have come from `earlier`, by more entries.
 pub fn between(earlier: Register, later: Register, bands: [Band]) -> Shifts {
+  claim are_the_changes(earlier, later, bands, result.changed)
+  claim every listed in result.unchanged {
+    listed.was == listed.now and has_true_values(earlier, later, listed)
+  }
+
   found = later.walls.flat_map(wall => bands.map(band => shift(earlier, later, wall.id, band)))
+  prove every listed in found {
+    bands.has(listed.band) and has_true_values(earlier, later, listed)
+  }
+
+  prove every wall in later.walls {
+    every band in bands {
+      any listed in found { listed.wall == wall.id and listed.band == band }
+    }
+  }
+
   Shifts {
     changed: found.filter(it => it.was != it.now).sorted_by(it => -it.distance()),
     unchanged: found.filter(it => it.was == it.now and not it.steps.is_empty()),
@@ -46,6 +100,8 @@ fn Shift.distance(self) -> Db {
 }
 
 fn shift(earlier: Register, later: Register, wall: WallId, band: Band) -> Shift {
+  claim result.wall == wall and result.band == band and has_true_values(earlier, later, result)
+
   origin = origin_of(earlier, later, wall)
   Shift {
     wall,
@@ -65,7 +121,16 @@ fn shift(earlier: Register, later: Register, wall: WallId, band: Band) -> Shift 
 
 // The wall type that stood for this wall in the earlier register, if any did.
 fn origin_of(earlier: Register, later: Register, wall: WallId) -> WallId? {
+  claim result == stood_for(earlier, later, wall)
+
   var id = wall
-  while not earlier.has_wall(id) { id = try later.wall(id).split_from }
+  while not earlier.has_wall(id) {
+    invariant stood_for(earlier, later, id) == stood_for(earlier, later, wall)
+
+    source = try later.wall(id).split_from
+    if source >= id { panic("A wall can only be split off from an older one.") }
+    id = source
+  }
+
   id
 }

@@ -3,7 +3,8 @@ import time
 import ../share/readings { Band, Db, Level, Place, Reading, Remark }
 import ./checks
 import ./entry {
-  Adoption, Author, Change, DesignDetails, Entry, Loss, Name, PairId, Reason, Recording, Split, Stamp, WallDetails, WallId,
+  Adoption, Author, Change, DesignDetails, Entry, Loss, Name, PairId, Reason, Recording, Split,
+  Stamp, WallDetails, WallId,
 }
 import ./register { Register }
 

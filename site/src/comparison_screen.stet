@@ -21,12 +21,16 @@ view ComparisonScreen(
   live compared = @sheet.comparison
   live later_name = @compared.later.map(it => words.design_name(it)) else "the present"
   live heading = "From design {words.design_name(@compared.earlier)} to {@later_name}"
-  live end = Point { entry: if @compared.later is none { none } else { @compared.last_entry.number } }
+  live end = Point {
+    entry: if @compared.later is none { none } else { @compared.last_entry.number },
+  }
 
   <title>"{@heading} · {@compared.building.name}"</title>
   <div class="row screen-only">
     <BackLink href="/buildings/{building}">"Back to the register"</BackLink>
-    <button class="primary end" on.click={Window.print()}><Icon name={icons.printer}/>"Print"</button>
+    <button class="primary end" on.click={Window.print()}>
+      <Icon name={icons.printer}/>"Print"
+    </button>
   </div>
   <article class="extract stack">
     <hgroup>
@@ -35,7 +39,9 @@ view ComparisonScreen(
       <p>{words.whose_and_where(@compared.building)}</p>
       if @sheet.is_sample { <p class="scope">{words.sample_notice}</p> }
     </hgroup>
-    if @compared.later is some(later) { <AccessPointChange earlier={@compared.earlier} later={later}/> }
+    if @compared.later is some(later) {
+      <AccessPointChange earlier={@compared.earlier} later={later}/>
+    }
     <div class="columns compared">
       <DesignCard building={building} design={@compared.earlier}/>
       if @compared.later is some(later) {
@@ -69,7 +75,11 @@ view AccessPointChange(earlier: Design, later: Design) {
     <div>
       <dt>"Change"</dt>
       <dd>
-        if @change == 0 { "None" } else { "{if @change > 0 { "+" } else { "" }}{@change.with_commas()}" }
+        if @change == 0 {
+          "None"
+        } else {
+          "{if @change > 0 { "+" } else { "" }}{@change.with_commas()}"
+        }
       </dd>
     </div>
   </dl>
@@ -77,7 +87,9 @@ view AccessPointChange(earlier: Design, later: Design) {
 
 view DesignCard(building: Str, design: Design) {
   <div class="card">
-    <h2><a href="/buildings/{building}/designs/{design.id}">"Design {words.design_name(design)}"</a></h2>
+    <h2>
+      <a href="/buildings/{building}/designs/{design.id}">"Design {words.design_name(design)}"</a>
+    </h2>
     <p>
       {design.details.access_points.with_noun("access point", "access points")}
       " at {words.bands(design.bands)}, on the figures of {words.point_of(design)}"

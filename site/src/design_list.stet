@@ -78,7 +78,10 @@ pub view DesignList(overview: Overview, point: Point) {
 
       // A comparison has the designs' latest details, so the past doesn't offer one.
       if overview.may.add {
-        <CompareForm building={overview.viewed.building} designs={overview.designs.map(it => it.design)}/>
+        <CompareForm
+          building={overview.viewed.building}
+          designs={overview.designs.map(it => it.design)}
+        />
       }
     }
   </section>
@@ -115,5 +118,7 @@ view CompareForm(building: Str, designs: [Design]) {
 }
 
 view DesignOptions(designs: [Design]) {
-  for design in designs { <option value="{design.id}">{words.design_name(design)}</option> }
+  for design in designs {
+    <option value="{design.id}">{words.design_name(design)}</option>
+  }
 }

@@ -65,7 +65,10 @@ view Toolbar(sheet: DesignSheet, point: Point) {
         </button>
       }
       if sheet.may.add {
-        <a class="button ghost" href="/buildings/{sheet.viewed.building}/designs/{sheet.design.id}/compare">
+        <a
+          class="button ghost"
+          href="/buildings/{sheet.viewed.building}/designs/{sheet.design.id}/compare"
+        >
           <Icon name={icons.git_compare}/>"Compare with the present"
         </a>
       }

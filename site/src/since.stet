@@ -68,7 +68,12 @@ pub view ShiftTables(building: Str, shifts: Shifts, end: Point = Point {}) {
   if not shifts.unchanged.is_empty() {
     <div class="unchanged stack">
       <h3>"Adopted meanwhile, but unchanged"</h3>
-      <ShiftTable building={building} shifts={shifts.unchanged} end={end} label="Unchanged figures"/>
+      <ShiftTable
+        building={building}
+        shifts={shifts.unchanged}
+        end={end}
+        label="Unchanged figures"
+      />
     </div>
   }
 }
@@ -79,12 +84,24 @@ view ShiftTable(building: Str, shifts: [Shift], end: Point, label: Str) {
   live table =
     data_table.table(@rows, row => "{row.position}", columns(end), @query, on.query: @query = value)
 
-  <data_table.Table table={@table} label={label} empty={if end.is_past() { "No figure changed between the two." } else { "No figure has changed since then." }}>
+  <data_table.Table
+    table={@table}
+    label={label}
+    empty={
+      if end.is_past() {
+        "No figure changed between the two."
+      } else {
+        "No figure has changed since then."
+      }
+    }
+  >
     view cell(row, field) {
       shift = shifts.get(row.position) else return
       match field {
         "wall" => {
-          <a href={end.link_to_band("/buildings/{building}/walls/{shift.wall}", shift.band)}>{row.wall}</a>
+          <a href={end.link_to_band("/buildings/{building}/walls/{shift.wall}", shift.band)}>
+            {row.wall}
+          </a>
           match shift.origin {
             some(origin) if origin.is_split_since => <small>"Then part of {origin.name}"</small>
             some(origin) if origin.name != row.wall => <small>"Then called {origin.name}"</small>
