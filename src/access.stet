@@ -92,16 +92,36 @@ pub fn State.add_building(edit self, edit tx: Tx, details: BuildingDetails) -> T
   id
 }
 
+// Each entry that isn't as it was in `earlier` belongs to a sample building that's new.
+spec fn State.has_only_gained_samples(self, earlier: State) -> Bool {
+  every key: (Text, Int) {
+    @entries.row(key) == earlier.entries.row(key)
+      or (@buildings.row(key.0)?.is_sample == true and earlier.buildings.row(key.0) is none)
+  }
+}
+
 pub fn State.add_samples(edit self, edit tx: Tx, histories: [List<Entry>]) {
+  // With this, the proof that entries bear their real authors needn't look into the samples.
+  claim @has_only_gained_samples(old self)
+
   if not roles.is_lead(tx.role) { fail calls.forbidden("Only a lead can load the samples.") }
   if @buildings.all().values().any(it => it.is_sample) {
     fail calls.invalid("The samples have already been loaded.")
   }
 
   for history in histories {
+    invariant @has_only_gained_samples(old self)
+    invariant every known: Text {
+      if (old @buildings).row(known) is not none { @buildings.row(known) is not none }
+    }
+
     id = tx.new_id()
     @buildings.insert(id, Building { is_sample: true })
-    for next in history { @entries.insert((id, next.stamp.number), next) }
+    for next in history {
+      invariant @has_only_gained_samples(old self)
+
+      @entries.insert((id, next.stamp.number), next)
+    }
   }
 }
 
