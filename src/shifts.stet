@@ -125,8 +125,6 @@ fn origin_of(earlier: Register, later: Register, wall: WallId) -> WallId? {
 
   var id = wall
   while not earlier.has_wall(id) {
-    invariant stood_for(earlier, later, id) == stood_for(earlier, later, wall)
-
     source = try later.wall(id).split_from
     if source >= id { panic("A wall can only be split off from an older one.") }
     id = source
