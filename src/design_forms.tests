@@ -66,6 +66,13 @@ test "a design on a past date shows that date's figures, once the date has ended
       expect tab.texts(css(".field-error")) == [message] and tab.is_focused("At the end of")
     }
 
+    tab.type("Figures", "Of a past entry")
+    tab.type("Just after entry", "13")
+    tab.click("Record design")
+    expect tab.texts(css(".field-error")) == ["Enter a number from 1 to 12."]
+    expect tab.is_focused("Just after entry")
+
+    tab.type("Figures", "Of a past date")
     tab.type("At the end of", "2027-03-03")
     expect tab.texts(css("dialog td"))[..2] == ["Brick", "12.0 dB"]
     tab.click("Record design")

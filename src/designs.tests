@@ -3,6 +3,7 @@ import test_tabs { css }
 import server/scenarios { move_clock }
 import ./buildings
 import ./entry { WallDetails }
+import ./figures
 import ./history
 import ./main { play }
 import ./mill { day_of, design_page, designed_mill, door, record }
@@ -99,6 +100,29 @@ test "of two leads who record a B at the same moment, just one is saved" {
       expect statuses.sorted() == [200, 400]
       winner = if statuses[0] == 200 { "Lena" } else { "Lou" }
       expect told(site, 11) == ["{winner} recorded the design “B”: Access points 24; Bands 5 GHz"]
+    })
+  })
+}
+
+test "a design that races an adoption is refused, or else has the figure that the lead saw" {
+  play(() => {
+    site = designed_mill()
+    viewed = site.now()
+    requests = [
+      site.lena.new_call(Server.designs.record(viewed, design_b, [:ghz_5])),
+      invited("Lou", :lead).0.new_call(Server.figures.adopt(viewed, brick, :ghz_5, 16, "Why")),
+    ]
+
+    first = each(0, 1)
+    simulate(only: [], () => {
+      statuses = tasks.map_index(2, i => requests[(first + i) % 2].send().status())
+      expect site.shown().adopted?.loss == 16
+      if statuses[first] == 200 {
+        sheet = site.sam.send(Server.designs.sheet(site.building, 2))
+        expect sheet.walls[0].in_force.map(it => it.adopted.loss) == [10]
+      } else {
+        expect statuses[first] == 400 and site.now().version == viewed.version + 1
+      }
     })
   })
 }
