@@ -70,11 +70,12 @@ Designs:
 - A design has a name, at least one band, 1 to 9,999 access points and an optional note of up to 300 characters. Recording one is an addition.
 - Its point is its own entry if it uses today's figures, or else a past entry or date. A date has to have ended, in the lead's time zone, and carry no clock warning. It's then fixed to the entries that it had.
 - A design on a past point says when it was recorded, and no view from before then lists it.
-- The form shows the figures, and points out estimates and missing ones, which don't stop it. A band with no figure at all is refused.
+- The form starts with 5 GHz ticked. It shows the figures, and points out estimates and missing ones, which don't stop it. A band with no figure at all is refused.
 - A design on today's figures is outdated by an adoption in its bands, and by a wall type that's added, edited or split. Nothing outdates one on a past point. A correction or a withdrawal is outdated by another of the same design.
 - A lead can correct a design's name, number or note, or withdraw it. Its bands and its point never change. A withdrawn design stays listed, opens and compares, is labelled, and can't be corrected or withdrawn again.
 - Designs are listed in the order of their points, and then as recorded. Points are in order of time even if no entry lies between them, so a design on 3 March comes before one on 4 March.
-- A design's wall types have the names that they had at its point.
+- A design's wall types have the names that they had at its point, and its pairs the standing that they had then.
+- In the history, the entries that recorded or corrected a withdrawn design say that it has since been withdrawn.
 - A comparison puts the earlier design first, compares only shared bands, and names the others. The present covers every band. Comparisons are offered from the present register.
 - It gives the change in access points, and then the changed figures, largest first, each with every adoption between the two. Splits, renamings and unchanged figures go as among the figures changed since a date. Last come first figures, and split-off walls that have no figure where their old wall had one.
 - In a comparison, designs bear their corrected details and any withdrawal. Nothing else from after the later one's point appears, so even the building has its name of then.

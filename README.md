@@ -2,15 +2,15 @@
 
 A survey team's register of how much wireless signal each kind of wall absorbs, with who changed each figure and why.
 
-Surveyors enter pairs of readings from the two sides of a wall, and see their spread beside the adopted figure at 2.4, 5 and 6 GHz. The lead sets aside odd pairs, splits off walls that prove different, and adopts figures. When a client asks why a design has grown, choose the date of the old design. The register appears as it stood, followed by the figures that have moved since, largest first, with their authors and reasons. Either view prints as an extract.
+Surveyors enter pairs of readings from the two sides of a wall, and see their spread beside the adopted figure at 2.4, 5 and 6 GHz. The lead sets aside odd pairs, splits off walls that prove different, and adopts figures. A lead also records each design, on today's figures or those of a past date or entry. When a client asks why a design has grown, compare it with the earlier one. That gives the change in access points, and then the figures that moved between the two, largest first, with their authors and reasons. A design can be compared with the present too, and any past date shows the register as it stood and what has changed since. The register, a design and a comparison each print as an extract.
 
 ## Starting it
 
     ADMIN_NAME="Ann Lee" ADMIN_EMAIL=ann@example.com ADMIN_PASSWORD=a-long-password stet run
 
-Open http://127.0.0.1:8080 and sign in as that lead. Press "Load sample buildings", open Harbour House, and choose one of the dates above its register. Invite surveyors under Team. Until mail is set up, `stet run` prints their links.
+Open http://127.0.0.1:8080 and sign in as that lead. Press "Load sample buildings", open Harbour House, and press Compare under its two designs, or choose one of the dates above its register. Invite surveyors under Team. Until mail is set up, `stet run` prints their links.
 
-To check it, run `stet prove` and `stet test --scripts`. The tests need Node 22.15 or later, and Python 3.9.
+To check it, run `stet prove` and `stet test --scripts`. The tests need Node 22.15 or later, Python 3.9, and Chromium for the printed and phone layouts.
 
 ## How sure its rules are
 
@@ -18,37 +18,41 @@ To check it, run `stet prove` and `stet test --scripts`. The tests need Node 22.
 
 **Proved for every mutation.** These take Stet's store on trust, and don't cover rows that another release saved.
 - No entry in a building's history is edited or erased.
-- Anyone who isn't a lead can only record a new wall type, a new pair or a correction of a pair. So only a lead adopts a figure.
+- Anyone who isn't a lead can only record a new wall type, a new pair or a correction of a pair. So only a lead adopts a figure, or records, corrects or withdraws a design.
 - Each entry bears its caller's name and the server's time, apart from those that come with a sample building.
-- An edit is saved only if the details, pairs and figure that it relies on have stayed as they were in its view, through every entry since. src/as_seen.stet says which those are. The view has to name an entry by both its number and its time, so one that a restored backup has lost won't do. This rests on entries being numbered in order, which is checked. It's proved that as many entries are read as are stored. That they're the right ones, and that a form sends the view that its values came from, are only tested. New code in src/access.stet could get round it by writing with `put`, which only test/no_put.sh looks for.
+- An edit is saved only if the details, pairs, figures and design that it relies on have stayed as they were in its view, through every entry since. src/as_seen.stet says which those are. The view has to name an entry by both its number and its time, so one that a restored backup has lost won't do. This rests on entries being numbered in order, which is checked. It's proved that as many entries are read as are stored. That they're the right ones, and that a form sends the view that its values came from, are only tested. New code in src/access.stet could get round it by writing with `put`, which only test/no_put.sh looks for.
 - An edit is saved only once it has passed its checks, against the register as it stands.
-- Each reason, place, and name of a building or a wall type that a new entry gives counts as having something to see, apart from a sample's made-up history. Which characters count is only tested.
+- A design is only saved on a date whose end has passed, and that carries no clock warning. That the page gives the right end, and that the design gets that date's last entry, are only tested.
+- Each reason, place, and name of a building, a wall type or a design that a new entry gives counts as having something to see, apart from a sample's made-up history. Which characters count is only tested.
 
 **Proved of the functions that work out a register,** for calls that don't panic. That the queries and screens use them correctly is only tested.
 - Only an adoption adds a figure, and no entry alters an earlier one or the readings that it rested on. The figure in force is the newest for its wall and band.
 - No pair is lost, or credited to someone else. Only a correction of it changes its reading, only setting it aside or counting it again changes whether it counts, and only a move or a split that names it changes its wall. So a correction can't bring back a pair that the lead set aside.
 - No wall type is lost, and only an edit of a wall type changes its details.
+- No design is lost, and its bands and its point never change. Only a correction changes its details, and a withdrawal is never undone.
+- A design has the wall types of its point, each with just the figures that were then in force in its bands, and their readings. No later entry goes into those. Which entry its point is, and what it says had become of each pair, are only tested.
+- A comparison has the designs that were chosen, and doesn't put later figures first. It lists as changed every figure that differs between their points in their shared bands, with its two values, and no other. A wall that was split off meanwhile is compared with the one that it was part of. The order of the rows, their names and adoptions, that every unchanged figure is listed apart, the order of the designs, and which are out of date are only tested.
 - The pairs that count are just those of that wall and band that aren't set aside, each once and as it now reads.
 - A past moment has just the entries that are dated before it, or else is marked as in doubt. Entries that are dated from that moment on leave its register as it was. This goes by the server's clock (see below). Turning a date into that moment is only tested.
 - A view that's up to date is never refused as outdated. Nor is a form's, once the newer changes that it was given have been read, or if it was given none. That each form asks for the right ones, that its view has the right time, and that unrelated changes don't stop it, are only tested.
-- A change that passes its checks gives no wall type another's name, and isn't about a wall type or a pair that's missing. Of a split, it's proved that its pairs exist and are on the wall that it names. Which names count as the same is only tested.
+- A change that passes its checks gives no wall type another's name, gives no design the name of one that isn't withdrawn, and doesn't edit a withdrawn design. It isn't about a wall type, a pair or a design that's missing, or an entry that's still to come. Of a split, it's proved that its pairs exist and are on the wall that it names. Which names count as the same is only tested.
 - A pair's loss is its near reading less its far one. A spread's count, lowest, highest and median are right.
 
 **Checked as each change is saved:** a figure rests on exactly the pairs that count, a surveyor corrects only their own pairs, only a lead names people, nobody is invited under another's name, and entries are numbered in order. An invitation's recorded sender is the lead who saved it, can't be changed once it's accepted, and until then is a lead who isn't disabled. That each new invitation has one is only tested.
 
-**Only tested:** keeping what was typed, keeping out visitors, managing the team, accepting valid changes, and everything that the screens show. Besides examples, people acting at once, lost replies and crashes:
-- src/model.tests compares the server with a plain model while three people work from views of various ages, and then looks back at every past point.
+**Only tested:** keeping what was typed, keeping out visitors, managing the team, accepting valid changes, refusing a design's band that has no figure, and everything that the screens show. Besides examples, people acting at once, lost replies and crashes:
+- src/model.tests compares the server with a plain model while three people work from views of various ages, and then looks back at every past point, opens every design and compares every two.
 - src/register.tests tries every kind of edit against generated runs of unseen entries.
-- src/forms.tests tries each of the nine editing forms against eleven newer changes, on a page that has fallen behind, and with Back to a past date.
+- src/forms.tests tries each of the twelve editing forms against twelve newer changes, on a page that has fallen behind, and with Back to a past date.
 - src/team_model.tests compares Team, every mailed link and the list of withdrawn invitations with a plain model, while leads invite and remove one another. src/invitations.tests has someone accept as their sender is disabled, with crashes.
-- src/old_data.tests starts the server on data from before senders were recorded, which also has text that can't be seen.
+- src/old_data.tests starts the server on data from before senders and designs were recorded, which also has text that can't be seen.
 - src/sessions.tests has a sign-in run out under a form with typing in it, and src/restores.tests restores a backup under one.
 
 ## The code
 
-A building is saved as a list of entries (src/entry.stet), and each screen is worked out by replaying them (src/register.stet). The rules are in src/state.stet, every read and write goes through src/access.stet, and src/subjects.stet says which changes make a view outdated. The page is in site/, and share/ has the arithmetic that both sides use.
+A building is saved as a list of entries (src/entry.stet), and each screen is worked out by replaying them (src/register.stet). The rules are in src/state.stet, every read and write goes through src/access.stet, and src/subjects.stet says which changes make a view outdated. A design names the entry whose figures it uses, and src/comparison.stet replays up to that. The page is in site/, and share/ has the arithmetic that both sides use.
 
-Replaying takes longer as the history grows. For a building with 2,250 pairs, the queries that were timed took up to 35 ms. The list of buildings replays them all, which took 45 ms for 200 buildings of 150 pairs each. Each save also goes through the team's accounts. With 8,500 invitations out, a save took 6 ms, and disabling their sender took 170 ms.
+Replaying takes longer as the history grows. For a building with 2,250 pairs, the queries that were timed took up to 35 ms. With 500 designs, its register took 23 ms, a design 12 ms and a comparison 4 ms. The list of buildings replays them all, which took 45 ms for 200 buildings of 150 pairs each, and it replays a building with designs once more, up to the last. Each save also goes through the team's accounts. With 8,500 invitations out, a save took 6 ms, and disabling their sender took 170 ms.
 
 The page uses Stet's look, data tables, dialogs, tabs, menus, toasts, avatars and icons. Three parts that might fit are left out:
 - extra/diff_view is for documents, and a change here is a few short values.
@@ -66,8 +70,10 @@ For a hosting service, run `stet release --verify --target x86_64-linux-gnu` and
 
 **After upgrading from a release that didn't record who sent an invitation,** look on Team for invitations with no inviter, and delete any that you don't recognise. One from a lead who had already been removed still works, until the next is. Take a backup first, since the earlier release won't start once a new invitation is saved.
 
+**Take a backup before upgrading from a release without designs,** since that release won't start once one is saved, even a sample's.
+
 **Keep the server's clock right,** as with NTP, and check it before starting on a new or restored machine. Each entry bears that clock's time, and nobody can redate one, so putting the clock right doesn't mend the entries that were made meanwhile.
 - **A fast clock** dates an entry too late. A past date stops at a building's first entry that's dated after it, so that entry and all that follow it are missing from every date before its own. Such a date carries a warning once it lacks an entry that's dated in time for it.
 - **A slow clock** dates an entry too early, so it can appear in a date that had already ended, and change what that date shows, with no warning. If the building has had an entry since that date, the date stays as it was, and carries the warning.
 
-Either way the entries keep their order, and looking back by entry number, from a building's history, still works.
+Either way the entries keep their order, and looking back by entry number, from a building's history, still works. A design keeps the figures that it was recorded with, and can be recorded on an entry if a date carries the warning.
