@@ -3,9 +3,8 @@
 ## Open questions
 Each has the answer that the app gives today.
 
-- **May a past date's "Who has changed what since" name a design that was recorded later?** Yes, as it does every later entry. The date's list of designs leaves it out.
-- **Is a design labelled as withdrawn on a date before it was?** No. The ticket says "wherever it appears", but nothing that's done later may alter a past date.
-- **Should "Figures changed since" list a split-off wall that has no figure, as a comparison does?** It doesn't, since the ticket only asks it to list unchanged figures apart.
+- **Should a past date show a name that was corrected later?** It doesn't. The ticket says "wherever the app names them", but nothing that's done later may alter a past date. So a view of a past date or entry, and its extract, has the names that people had then, even a mistyped one, and even if its building has had no entry since. What it lists as changed since has today's names, and so do all designs and comparisons that are opened from the present.
+- **Can a name that two people have had be given back to either?** Yes, unless the other has it now. This only arises if the settings add a lead under someone's present or former name.
 
 ## Settled by the owner
 - A wall has a figure for each band: 2.4, 5 and 6 GHz.
@@ -19,6 +18,9 @@ Each has the answer that the app gives today.
 - Entries go by the server's clock, and nobody can redate one.
 - An invitation from a lead who was removed before senders were recorded works until the next lead is removed, or until its week is up. That's the one exception to the rule below that nobody joins on a removed lead's invitation.
 - Disabling or demoting a lead who hasn't joined yet doesn't withdraw the invitations that have no sender.
+- A past date's "Who has changed what since" names a design that was recorded later, as it does every later entry. The date's list of designs leaves it out.
+- A design isn't labelled as withdrawn on a date before it was.
+- "Figures changed since" doesn't list a split-off wall that has no figure, though a comparison does.
 
 ## Rules that always hold
 Who may do what:
@@ -27,6 +29,8 @@ Who may do what:
 - A surveyor sees every building and all of its history. They add wall types and pairs of readings, and correct the pairs that they took.
 - Only a lead adopts a figure, sets a pair aside or counts it again, splits off a wall, moves a pair, corrects someone else's pair, edits a wall type, adds or edits a building, or manages the team.
 - Only a lead records, corrects or withdraws a design, and none of that changes a figure or a past date.
+- Only a lead corrects a name, and a correction never gives anyone another person's.
+- Correcting a name changes no figure or reading, and nobody gains or loses the right to correct a pair.
 
 What's recorded:
 - An adopted figure changes only when a lead adopts another, and gives a reason.
@@ -64,7 +68,15 @@ What's recorded:
 - Disabling a lead, or making them a surveyor, withdraws each of their invitations that hasn't been accepted, in the same step and just as Delete does. It also withdraws every invitation that has no recorded sender. Enabling or promoting them brings none back, and people who have joined stay.
 - The lead who did that is shown those people's names and addresses on Team, until they dismiss the list or reload the page.
 - Team shows who invited each person, by name and address, before and after they join. An invitation belongs to the lead who sent it last. Team shows nobody for a lead whom the settings added, or for an account from before inviters were recorded.
-- A person's name is set when they're invited, and can't be changed once they've joined. It can't be anyone else's, even if they've left.
+
+Names:
+- A person's name is set when they're invited. It has up to 100 characters and something to see. It can't be anyone else's, whatever its case, spacing or invisible characters, even if they've left or are only invited.
+- On Team, a lead can correct the name of anyone who has joined, including their own and a disabled person's, with a reason. The new name follows the same rules, and has to differ from the current one, if only in case or spacing.
+- The person then goes by the corrected name, also on their earlier work, and stays signed in. The made-up people in the samples keep their names, and so does text that someone typed, such as a reason.
+- A view of a past date has the names that people had at its end, and a view of a past entry those that they had when it was made.
+- Team lists each person's corrections under them, oldest first, with both names, who made it, when and why.
+- A name that someone has had since joining can be given back to them, but to nobody else, by a correction or an invitation. An invitee's name is free again once their invitation is withdrawn, or sent under another.
+- A correction of a name is outdated by another of the same person's, and by nothing else. It adds no entry to a building's history, and outdates none of a building's forms.
 
 Designs:
 - A design has a name, at least one band, 1 to 9,999 access points and an optional note of up to 300 characters. Recording one is an addition.
@@ -78,5 +90,5 @@ Designs:
 - In the history, the entries that recorded or corrected a withdrawn design say that it has since been withdrawn.
 - A comparison puts the earlier design first, compares only shared bands, and names the others. The present covers every band. Comparisons are offered from the present register.
 - It gives the change in access points, and then the changed figures, largest first, each with every adoption between the two. Splits, renamings and unchanged figures go as among the figures changed since a date. Last come first figures, and split-off walls that have no figure where their old wall had one.
-- In a comparison, designs bear their corrected details and any withdrawal. Nothing else from after the later one's point appears, so even the building has its name of then.
+- In a comparison, designs bear their corrected details and any withdrawal. People go by their present names. Nothing else from after the later one's point appears, so even the building has its name of then.
 - A design, even a withdrawn one, is out of date while comparing it with the present shows a changed figure. A past view judges that as at its own date. The list of buildings marks a building if the last in its list of designs, leaving out withdrawn ones, is out of date.
