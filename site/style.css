@@ -27,6 +27,9 @@ main > .sign-in { margin-block-start: 10vh }
 /* Forms */
 .form-dialog { width: 36rem }
 .form-dialog p { margin: 0 }
+
+/* A tall form scrolls to its message, and would otherwise stop short of the dialog's padding. */
+.form-dialog .form-error { scroll-margin-block-end: calc(var(--spacing) * 6) }
 .newer { --gap: .75rem; padding: 1rem; border: 1px solid var(--odd); border-radius: var(--radius); background: var(--caution) }
 .pair-choices {
   display: grid;

@@ -230,3 +230,18 @@ test "once a change can be marked as read, the form and its screen have caught u
     expect tab.screen() == when_read
   })
 }
+
+test "a tall form's refusal is as far from the dialog's bottom as from its sides" with test_tabs {
+  play(() => {
+    mill = Survey()
+    tab = filled_in(mill, :adopt)
+    tab.resize(1280, 800)
+    for _ in 0..each(2, 6) { mill.measure(-50) }
+    wait(3s)
+    tab.click("Adopt")
+    wait(2s)
+    (dialog, message) = (tab.bounding_box(css("dialog")), tab.bounding_box(css(".form-error")))
+    (beside, below) = (message.x - dialog.x, dialog.y + dialog.height - message.y - message.height)
+    expect dialog.height > 750.0 and (below - beside).abs() < 1.0
+  })
+}
