@@ -71,6 +71,13 @@ td small { display: block; color: var(--muted-foreground); font-weight: normal }
 .figure strong span { font-size: max(.875rem, .45em); font-weight: normal; color: var(--muted-foreground) }
 @media (min-width: 48rem) { .register table { table-layout: fixed } }
 
+/* On a phone, a wall type's bands share one row equally, so a long badge has to wrap. */
+@media screen and (max-width: 48rem) {
+  .register td:has(.band-cell) { flex: 1 1 0; min-width: 0 }
+  .band-cell { grid-template-columns: minmax(0, 1fr) }
+  .band-cell .badge { max-width: 100%; white-space: normal }
+}
+
 /* One wall type */
 .back { display: inline-flex; align-items: center; gap: .3rem; font-size: .875rem; text-decoration: none }
 .band-panel { --gap: 2rem }

@@ -72,3 +72,23 @@ test "Harbour House has two designs, six access points apart" with test_tabs {
     expect tab.has_text(css(".scope"), "history is made up")
   })
 }
+
+test "on a phone, each of Harbour House's wall types has its bands in one row, with room for badges"
+    with test_tabs {
+  play(() => {
+    tab = signed_in("Lena").open_tab("/")
+    tab.resize(each(320, 390), 800)
+    tab.click("Load sample buildings")
+    tab.click("Harbour House")
+    cells = tab.bounding_boxes(css(".band-cell"))
+    expect cells.size == 15
+    for i, cell in cells {
+      expect cell.y == cells[i - i % 3].y
+      expect (cell.x, cell.width) == (cells[i % 3].x, cells[i % 3].width)
+    }
+
+    for badge in tab.bounding_boxes(css(".band-cell .badge")) {
+      expect cells.any(it => it.x <= badge.x and badge.x + badge.width <= it.x + it.width)
+    }
+  })
+}
