@@ -6,6 +6,7 @@ import ./account { signed_in }
 import ./entry { BuildingDetails, Day, DesignDetails, PairId, WallDetails }
 import ./main { play }
 import ./mill { day_of, record }
+import ./naming { correct }
 import ./people { invited }
 import ./survey { Survey, brick, drywall, reading }
 import ./buildings
@@ -82,6 +83,7 @@ fn set_up_users(name: Str) -> Customer {
   expect signed_out.post("/_calls/sign_out", "").status() == 204
   (disabled, disabled_id) = invited("gone-{name}", :lead)
   _ = lena.send(Server.people.set_disabled(disabled_id, true))
+  correct(lena, "gone-{name}", "went-{name}")
   (leaver, leaver_id) = invited("left-{name}", :lead)
   building = lena.send(Server.buildings.add(BuildingDetails { name: "{name} House" }))
   do_everything(Survey { lena: copy lena, sam: copy surveyor, building })

@@ -66,7 +66,7 @@ pub spec fn has_stayed_as_seen(entries: [Entry], version: Int, change: Change) -
     }
 }
 
-const mismatch = "This page doesn't match the register. Reload it, and try again."
+pub const mismatch = "This page doesn't match the register. Reload it, and try again."
 
 // Once a backup has been restored, another entry can bear the number of one that a page has seen.
 // Their times tell them apart.

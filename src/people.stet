@@ -1,5 +1,5 @@
 // What a lead does to other people's accounts. Leads can demote or disable each other, but nobody
-// can change their own account, so a lead is always left.
+// can do either to their own account, so a lead is always left.
 //
 // Nothing here sets a password or an address, since whoever can do that can make entries in
 // anyone's name. People choose their own passwords, by a link that's mailed to them.
@@ -10,7 +10,9 @@ import server/config
 import server/members
 import server/password_reset
 import ./account_mail
+import ./entry { Author, Reason, Stamp }
 import ./names
+import ./naming { ListedCorrection, NameCorrection, ViewedName }
 import ./roles
 import ./roles { Role }
 import ./state { database, State, UserName }
@@ -43,18 +45,36 @@ pub data Person {
   is_invited: Bool,
   is_disabled: Bool,
   may_change: Bool,
+  corrections: List<ListedCorrection>,
+  viewed: ViewedName,
 }
 
 export query list(staff: Staff) -> List<Person> {
-  database.members().list().items.map(member => Person {
-    id: member.id,
-    name: database.state().name_of(member.id),
-    email: member.name,
-    role: roles.with_rank(member.role),
-    inviter: inviter_of(member.id),
-    is_invited: member.invited,
-    is_disabled: member.disabled,
-    may_change: member.id != staff.id,
+  database.members().list().items.map(member => {
+    corrections = listed_corrections(database.state(), member.id)
+    Person {
+      id: member.id,
+      name: database.state().name_of(member.id),
+      email: member.name,
+      role: roles.with_rank(member.role),
+      inviter: inviter_of(member.id),
+      is_invited: member.invited,
+      is_disabled: member.disabled,
+      may_change: member.id != staff.id,
+      corrections,
+      viewed: ViewedName(member.id, corrections),
+    }
+  })
+}
+
+fn listed_corrections(db: State, id: Str) -> List<ListedCorrection> {
+  db.corrections_of(id).map(it => ListedCorrection {
+    number: it.stamp.number,
+    lead: db.name_of(it.stamp.author.id),
+    at: it.stamp.at,
+    was: it.was,
+    now: it.now,
+    reason: it.reason,
   })
 }
 
@@ -77,14 +97,52 @@ Invitation is backend.Change {
   fn save(self, staff: Staff, edit db: State, edit tx: Tx) {
     member = password_reset.invite(edit tx, @email, members.as_staff(staff), database)
     members.set_role(edit tx, member.id, @role.rank(), members.as_staff(staff), database)
-    names.check_visible(@name)
-    if db.is_anothers_name(member.id, @name) {
-      fail calls.invalid("Someone else has that name. Add a surname or an initial.", field: "name")
-    }
-
+    check_name(db, member.id, @name)
     db.names.put(member.id, @name)
     db.inviters.put(member.id, tx.user_id)
   }
+}
+
+// Fails unless this person may be given this name.
+fn check_name(db: State, id: Str, name: Str) {
+  names.check_visible(name)
+  if db.is_anothers_name(id, name) {
+    fail calls.invalid("Someone else has that name. Add a surname or an initial.", field: "name")
+  }
+}
+
+export mutation correct_name(
+  _: Staff,
+  edit db: State,
+  edit tx: Tx,
+  viewed: ViewedName,
+  name: UserName,
+  reason: Reason,
+) {
+  id = viewed.person
+  member = tx.members.get(id) else fail calls.not_found("There's no such person.")
+  if member.invited {
+    fail calls.invalid("They haven't joined. Invite them again instead.")
+  }
+
+  naming.check_view(listed_corrections(db, id), viewed)
+  was = db.name_of(id)
+  if name == was {
+    fail calls.invalid("That's already their name.", field: "name")
+  }
+
+  check_name(db, id, name)
+  names.check_reason(reason)
+
+  number = db.name_corrections.count_under(id) + 1
+  stamp = Stamp {
+    number,
+    author: Author { id: tx.user_id, name: db.name_of(tx.user_id) },
+    at: tx.now,
+  }
+
+  db.name_corrections.insert((id, number), NameCorrection { stamp, was, now: name, reason })
+  db.names.put(id, name)
 }
 
 export mutation withdraw(staff: Staff, edit db: State, edit tx: Tx, id: Text) {

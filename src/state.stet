@@ -11,6 +11,7 @@ import ./as_of { AsOf }
 import ./checks
 import ./entry { Author, BuildingDetails, Change, Entry, Stamp }
 import ./names { key_of }
+import ./naming { NameCorrection }
 import ./outdated { are_numbered, has_stayed_as_seen }
 import ./register { Pair, Register, stage }
 import ./roles { Role }
@@ -27,6 +28,9 @@ pub type State {
   pub inviters: store.Table<Text, Text> = store.Table(),     // by user id, who invited them last
   buildings: store.Table<Text, Building> = store.Table(),    // by id
   entries: store.Table<(Text, Int), Entry> = store.Table(),  // by building and number
+
+  // by user id and number
+  pub name_corrections: store.Table<(Text, Int), NameCorrection> = store.Table(),
 }
 
 pub State is store.Tables
@@ -50,7 +54,7 @@ pub State is saved_state.Stored {
   // This runs after every change, whichever mutation made it. If a rule is broken, nothing is
   // saved. Each `proved require` also shows that no mutation can break its rule.
   fn rules(before: State, after: State, edit tx: Tx) {
-    State { names, inviters, buildings, entries } = after
+    State { names, inviters, buildings, entries, name_corrections } = after
     is_lead = tx.role >= Role.lead.rank()
 
     tx.guard_rule("only a lead names people", names.all_changes(before.names, (_, _, _) => is_lead))
@@ -63,6 +67,29 @@ pub State is saved_state.Stored {
     })
 
     tx.guard_rule("nobody is given another's name", names_differ)
+
+    lead_corrects = name_corrections.all_changes(before.name_corrections, (_, _, _) => is_lead)
+    tx.guard_rule("only a lead corrects a name", lead_corrects)
+
+    signer = Author { id: tx.user_id, name: before.name_of(tx.user_id) }
+    is_true_record = name_corrections.all_changes(before.name_corrections, (key, _, added) => {
+      correction = added else return true
+      (id, number) = key
+      correction.stamp == Stamp { number, author: signer, at: tx.now }
+        and number == before.name_corrections.count_under(id) + 1
+        and (correction.was, correction.now) == (before.name_of(id), after.name_of(id))
+    })
+
+    tx.guard_rule("a correction bears both names, and its real author and time", is_true_record)
+
+    // Until someone has joined, inviting them again can give them another name.
+    is_recorded = names.all_changes(before.names, (id, was, _) => {
+      was is none
+        or tx.members.get(id)?.invited != false
+        or name_corrections.count_under(id) > before.name_corrections.count_under(id)
+    })
+
+    tx.guard_rule("once someone has joined, only a correction changes their name", is_recorded)
 
     // A row only goes along with its account, so nobody can hide who brought them in.
     has_real_sender = inviters.all_changes(before.inviters, (id, _, sender) => {
@@ -84,6 +111,7 @@ pub State is saved_state.Stored {
 
     nothing_erased = entries.all_old_rows(before.entries, _ => false)
       and buildings.all_old_rows(before.buildings, _ => false)
+      and name_corrections.all_old_rows(before.name_corrections, _ => false)
     kept_history = tx.keeps_rule("nothing that's recorded is edited or erased", nothing_erased)
     proved require kept_history
 
@@ -103,7 +131,6 @@ pub State is saved_state.Stored {
     kept_to_lead = tx.keeps_rule("only a lead decides", lead_decides)
     proved require kept_to_lead
 
-    signer = Author { id: tx.user_id, name: before.name_of(tx.user_id) }
     is_signed = entries.all_changes(before.entries, (key, _, added) => {
       stamp = added?.stamp else return true
       comes_with_sample = after.is_sample(key.0) and not before.buildings.has(key.0)
@@ -130,6 +157,11 @@ pub State is saved_state.Stored {
 }
 
 pub fn State.name_of(self, user_id: Str) -> Text { @names.get(user_id) else "" }
+
+// The oldest comes first.
+pub fn State.corrections_of(self, user_id: Str) -> List<NameCorrection> {
+  @name_corrections.all().under(user_id).values()
+}
 
 // The history shows authors by name alone, so this includes those who have left.
 pub fn State.is_anothers_name(self, user_id: Str, name: Str) -> Bool {

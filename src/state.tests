@@ -51,6 +51,56 @@ test "nobody is given another's name" {
   expect broken_rule("lena", db => db.names.put("cy", "Sam B.")) is none
 }
 
+// Corrects a name without any of the checks in people.stet.
+fn force_name(edit db: State, lead: Str, id: Str, name: UserName) {
+  number = db.name_corrections.count_under(id) + 1
+  stamp = Stamp { number, author: Author { id: lead, name: db.name_of(lead) }, at: Moment.epoch() }
+  correction = NameCorrection { stamp, was: db.name_of(id), now: name, reason: "Why" }
+  db.name_corrections.put((id, number), correction)
+  db.names.put(id, name)
+}
+
+test "only a lead corrects a name" {
+  expect broken_rule("lena", db => force_name(edit db, "lena", "sam", "Sam B.")) is none
+  expect broken_rule("sam", db => force_name(edit db, "sam", "sam", "sam"))
+    == "only a lead corrects a name"
+}
+
+test "a correction can't misstate a name, its author, its time or its number" {
+  var corrected = sample_state()
+  force_name(edit corrected, "lena", "sam", "Sam B.")
+  var forged = corrected.name_corrections.get(("sam", 1)) else never
+  match each(0..5) {
+    0 => forged.was = "Sammy"
+    1 => forged.now = "Sammy"
+    2 => forged.stamp.author.id = "sam"
+    3 => forged.stamp.at = Moment.epoch() - 24h
+    else => forged.stamp.number = 2
+  }
+
+  expect "a correction bears both names, and its real author and time"
+    == broken_rule("lena", db => {
+      db.names.put("sam", "Sam B.")
+      db.name_corrections.put(("sam", forged.stamp.number), forged)
+    })
+}
+
+test "once someone has joined, only a correction changes their name, and that stays"
+    with scenarios {
+  var tx = saved_state.fake_tx("lena", Moment.epoch(), Role.lead.rank())
+  (waiting, joined) = (add_member(edit tx, "max", :lead), add_joined(edit tx, "mia", :lead))
+  var before = sample_state()
+  before.names.put(waiting, "Max")
+  force_name(edit before, "lena", joined, "Mia")
+
+  expect rule_broken_in(tx, before, db => db.names.put(waiting, "Ann")) is none
+  expect rule_broken_in(tx, before, db => force_name(edit db, "lena", joined, "Ann")) is none
+  expect rule_broken_in(tx, before, db => db.names.put(joined, "Ann"))
+    == "once someone has joined, only a correction changes their name"
+  expect rule_broken_in(tx, before, db => db.name_corrections.remove((joined, 1)))
+    == "nothing that's recorded is edited or erased"
+}
+
 test "an invitation bears its sender, who stays once it's accepted" with scenarios {
   rule = "an invitation bears its sender, who stays once it's accepted"
   var tx = saved_state.fake_tx("lena", Moment.epoch(), Role.lead.rank())

@@ -1,0 +1,171 @@
+import tasks
+import server/scenarios { TestClient, anonymous, checkpoint, kill, start }
+import ./account { mailed_code, signed_in }
+import ./buildings
+import ./entry { BuildingDetails, WallDetails }
+import ./invitations { invite }
+import ./main { play }
+import ./mill { record }
+import ./people { Person, id_of, invited }
+import ./reset
+import ./state { UserName }
+import ./survey { Survey }
+import ./walls
+
+with scenarios
+
+// Lena and Lou are leads, and Sue and "Sam Pirce" are surveyors.
+pub data Team { mill: Survey, lou: TestClient, sue: TestClient }
+
+// Mill has eight entries. Sam took pairs 1 and 2 on the brick, at 5 GHz. Lena adopted 10 dB on them
+// and recorded design A, and then adopted 14 dB and recorded design B.
+pub fn Team.new() -> Team {
+  (lena, lou, sue) = (signed_in("Lena"), invited("Lou", :lead).0, invited("Sue").0)
+  building = lena.send(Server.buildings.add(BuildingDetails { name: "Mill" }))
+  site = Survey { sam: joined_as(lena, "Sam Pirce", "sam"), lena, building }
+  site.lena.send(Server.walls.add(site.now(), WallDetails { name: "Brick" }))
+  site.measure(-49)
+  site.measure(-51)
+  site.adopt(10)
+  record(site, "A", 18)
+  site.adopt(14)
+  record(site, "B", 24)
+  Team { mill: site, lou, sue }
+}
+
+pub fn joined_as(lead: TestClient, name: UserName, mailbox: Str) -> TestClient {
+  since = checkpoint()
+  lead.send(Server.people.invite(name, "{mailbox}@example.com", :surveyor))
+  anonymous().send(Server.reset.set_password(mailed_code(mailbox, since), "a-password"))
+  signed_in(mailbox)
+}
+
+pub fn listed(lead: TestClient, name: Str) -> Person {
+  everyone = lead.send(Server.people.list())
+  everyone.first_where(it => it.name == name) else panic("not listed")
+}
+
+// Corrects a name from a view that's up to date.
+pub fn correct(lead: TestClient, was: Str, name: UserName, reason: Reason = "Mistyped") {
+  lead.send(Server.people.correct_name(listed(lead, was).viewed, name, reason))
+}
+
+fn everyone(lead: TestClient) -> List<Text> { lead.send(Server.people.list()).map(it => it.name) }
+
+test "a lead corrects their own name, which the settings don't put back" {
+  play(() => {
+    lena = Team().mill.lena
+    correct(lena, "Lena", "Lena Ortiz")
+    expect listed(lena, "Sue").inviter?.name == "Lena Ortiz"
+    kill()
+    start([])
+    expect lena.send(Server.account.me()).name == "Lena Ortiz"
+    [made] = listed(lena, "Lena Ortiz").corrections else panic("There should be one.")
+    expect (made.was, made.now, made.lead) == ("Lena", "Lena Ortiz", "Lena Ortiz")
+  })
+}
+
+test "a name has to differ, if only in case or spacing, and follows an invitation's rules" {
+  play(() => {
+    lena = Team().mill.lena
+    _ = invite(lena, "Max")
+    names: List<UserName> = [" sue ", "Sam Pirce", "\u{ad}", "Max"]
+    for name in names {
+      expect correct(lena, "Sam Pirce", name) fails e and e.field == "name"
+    }
+
+    expect correct(lena, "Sam Pirce", "Sam", reason: "\u{200b}") fails e and e.field == "reason"
+    correct(lena, "Sam Pirce", "SAM PIRCE")
+    correct(lena, "SAM PIRCE", "SAM  PIRCE")
+    correct(lena, "SAM  PIRCE", "é".repeat(100))
+    expect everyone(lena) == ["Lena", "Lou", "Sue", "é".repeat(100), "Max"]
+  })
+}
+
+test "only a lead corrects a name, and only that of someone who has joined" {
+  play(() => {
+    Survey { lena, sam, .. } = Team().mill
+    for name in ["Sam Pirce", "Sue"] {
+      correcting = Server.people.correct_name(listed(lena, name).viewed, "Alex", "Why")
+      expect sam.send(correcting) fails e and e.kind is :forbidden
+      expect anonymous().send(correcting) fails e and e.kind is :signed_out
+    }
+
+    _ = invite(lena, "Max")
+    expect correct(lena, "Max", "Alex") fails e and e.kind is :invalid
+    expect lena.send(
+      Server.people.correct_name(ViewedName { person: "sample" }, "Alex", "Why")
+    ) fails e and e.kind is :not_found
+    expect everyone(lena) == ["Lena", "Lou", "Sue", "Sam Pirce", "Max"]
+  })
+}
+
+test "a correction is outdated by another of that person's, even one that only changed its case" {
+  play(() => {
+    Team { mill: site, lou, .. } = Team()
+    (sam, sue) = (listed(lou, "Sam Pirce").viewed, listed(lou, "Sue").viewed)
+    correct(site.lena, "Sam Pirce", "SAM PIRCE")
+    correct(site.lena, "SAM PIRCE", "Sam Pirce")
+    correct(site.lena, "Lena", "Lee")
+    expect lou.send(Server.people.correct_name(sam, "Sam Pierce", "Why")) fails e
+      and e.code == "outdated_view"
+      and e.message
+        == "Not saved. Since you opened this, Lee has corrected “SAM PIRCE” to “Sam Pirce”."
+    lou.send(Server.people.correct_name(sue, "Susan", "Why"))
+  })
+}
+
+// ## At the same moment
+
+test "of two leads who give out one name, or correct one person, exactly one succeeds" {
+  set_time_limit(5m)
+  play(() => {
+    Team { mill: site, lou, .. } = Team()
+    (sam, sue) = (listed(lou, "Sam Pirce").viewed, listed(lou, "Sue").viewed)
+    requests = [
+      site.lena.new_call(Server.people.correct_name(sam, "Alex", "Why")),
+      match each(0..3) {
+        0 => lou.new_call(Server.people.correct_name(sue, "Alex", "Why"))
+        1 => lou.new_call(Server.people.invite("Alex", "alex@example.com", :surveyor))
+        else => lou.new_call(Server.people.correct_name(sam, "Alex", "Why"))
+      },
+    ]
+
+    first = each(0, 1)
+    simulate(only: [], () => {
+      statuses = tasks.map_index(2, i => requests[(first + i) % 2].send().status())
+      expect statuses.sorted() == [200, 400]
+    })
+
+    expect everyone(lou).count(name => name == "Alex") == 1
+  })
+}
+
+test "a lead who is demoted as they correct a name is either in time or refused" {
+  set_time_limit(5m)
+  play(() => {
+    Team { mill: site, lou, .. } = Team()
+    requests = [
+      lou.new_call(Server.people.correct_name(listed(lou, "Sue").viewed, "Alex", "Why")),
+      site.lena.new_call(Server.people.set_role(id_of(lou, "Lou"), :surveyor)),
+    ]
+
+    first = each(0, 1)
+    statuses =
+      simulate(only: [], () => tasks.map_index(2, i => requests[(first + i) % 2].send().status()))
+    expect statuses[first] is 200 | 403 and statuses[1 - first] == 200
+    expect everyone(site.lena).has("Alex") == (statuses[first] == 200)
+  })
+}
+
+test "after a crash or a lost reply, a name and its correction are saved together or not at all" {
+  set_time_limit(5m)
+  play(() => {
+    (lena, _) = (signed_in("Lena"), invited("Sue"))
+    request = lena.new_call(Server.people.correct_name(listed(lena, "Sue").viewed, "Alex", "Why"))
+    reply = simulate(() => request.send())
+    sue = copy lena.send(Server.people.list())[1]
+    expect (sue.name, sue.corrections.size) is ("Sue", 0) | ("Alex", 1)
+    if reply.end is :status(200) { expect sue.name == "Alex" }
+  })
+}
