@@ -115,6 +115,48 @@ test "a correction is outdated by another of that person's, even one that only c
   })
 }
 
+test "a disabled person's name is corrected, and the old one can only go back to them" {
+  play(() => {
+    lena = Team().mill.lena
+    _ = lena.send(Server.people.set_disabled(id_of(lena, "Sam Pirce"), true))
+    correct(lena, "Sam Pirce", "Sam Price")
+    expect listed(lena, "Sam Price").is_disabled
+
+    taken = "Someone else has had that name. Add a surname or an initial."
+    expect lena.send(Server.people.invite("sam pirce", "max@example.com", :surveyor)) fails e
+      and (e.field, e.message) == (some("name"), taken)
+    expect correct(lena, "Sue", "sam pirce") fails e
+      and (e.field, e.message) == (some("name"), taken)
+
+    correct(lena, "Sam Price", "Sam Pirce")
+    expect listed(lena, "Sam Pirce").corrections.map(it => (it.was, it.now))
+      == [("Sam Pirce", "Sam Price"), ("Sam Price", "Sam Pirce")]
+    expect correct(lena, "Sue", "Sam Price") fails e and e.message == taken
+  })
+}
+
+test "a name that the settings gave two leads goes back to either, but never to both" {
+  play(() => {
+    lena = Team().mill.lena
+    is_corrected_first = each(false, true)
+    if is_corrected_first { correct(lena, "Lena", "Lena Ortiz") }
+    kill()
+    start(["ADMIN_EMAIL=rescue@example.com"])
+    if not is_corrected_first {
+      expect correct(lena, "Lena", "LENA") fails e and e.field == "name"
+      correct(lena, "Lena", "Lena Ortiz")
+    }
+
+    expect correct(lena, "Lena Ortiz", "Lena") fails e and e.field == "name"
+    correct(lena, "Lena", "LENA")
+    correct(lena, "LENA", "Rescue")
+    expect correct(lena, "Sue", "Lena") fails e and e.field == "name"
+    correct(lena, "Lena Ortiz", "Lena")
+    expect correct(lena, "Rescue", "Lena") fails e and e.field == "name"
+    expect everyone(lena) == ["Lena", "Lou", "Sue", "Sam Pirce", "Rescue"]
+  })
+}
+
 // ## At the same moment
 
 test "of two leads who give out one name, or correct one person, exactly one succeeds" {

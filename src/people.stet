@@ -109,6 +109,10 @@ fn check_name(db: State, id: Str, name: Str) {
   if db.is_anothers_name(id, name) {
     fail calls.invalid("Someone else has that name. Add a surname or an initial.", field: "name")
   }
+
+  if db.was_anothers_name(id, name) {
+    fail calls.invalid("Someone else has had that name. Add a surname or an initial.", field: "name")
+  }
 }
 
 export mutation correct_name(

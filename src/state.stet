@@ -63,7 +63,8 @@ pub State is saved_state.Stored {
     // so a name mustn't stop it.
     names_differ = names.all_changes(before.names, (id, was, given) => {
       name = given else return true
-      (was is none and id == tx.user_id) or not after.is_anothers_name(id, name)
+      if was is none and id == tx.user_id { return true }
+      not after.is_anothers_name(id, name) and not before.was_anothers_name(id, name)
     })
 
     tx.guard_rule("nobody is given another's name", names_differ)
@@ -167,6 +168,21 @@ pub fn State.corrections_of(self, user_id: Str) -> List<NameCorrection> {
 pub fn State.is_anothers_name(self, user_id: Str, name: Str) -> Bool {
   wanted = key_of(name)
   @names.all().keys().any(id => id != user_id and key_of(@name_of(id)) == wanted)
+}
+
+// Old extracts and past dates still bear a name that's been corrected, so it stays with those who
+// have had it. There's more than one of them only if the settings added a lead under it.
+pub fn State.was_anothers_name(self, user_id: Str, name: Str) -> Bool {
+  wanted = key_of(name)
+  if key_of(@name_of(user_id)) == wanted { return false }
+  var is_anothers = false
+  for row in @name_corrections.all() {
+    if key_of(row.value().was) != wanted { continue }
+    if row.key().0 == user_id { return false }
+    is_anothers = true
+  }
+
+  is_anothers
 }
 
 fn State.register_before(self, key: (Text, Int)) -> Register {

@@ -66,6 +66,16 @@ test "only a lead corrects a name" {
     == "only a lead corrects a name"
 }
 
+test "a name that someone has had goes to nobody else" {
+  tx = saved_state.fake_tx("lena", Moment.epoch(), Role.lead.rank())
+  rule = "nobody is given another's name"
+  var before = sample_state()
+  force_name(edit before, "lena", "sam", "Sam B.")
+  expect rule_broken_in(tx, before, db => db.names.put("cy", " SAM")) == rule
+  expect rule_broken_in(tx, before, db => force_name(edit db, "lena", "lena", "Sam")) == rule
+  expect rule_broken_in(tx, before, db => force_name(edit db, "lena", "sam", "Sam")) is none
+}
+
 test "a correction can't misstate a name, its author, its time or its number" {
   var corrected = sample_state()
   force_name(edit corrected, "lena", "sam", "Sam B.")
