@@ -9,7 +9,26 @@ pub fn State.building_ids(self, _reader: User) -> List<Text> { @buildings.all().
 
 pub fn State.is_sample(self, building: Str) -> Bool { @buildings.get(building)?.is_sample == true }
 
-pub fn State.entries_of(self, _reader: User, building: Str) -> List<Entry> { @history(building) }
+// All of a building's entries, in which people have the names that they had at `named_at`. A view of
+// the past has to give its point, or a later correction would alter it.
+pub fn State.entries_of(self, _reader: User, building: Str, named_at: AsOf = :now) -> List<Entry> {
+  entries = @history(building)
+  corrected = @corrected_names(entries, named_at)
+  naming.renamed(entries, corrected)
+}
+
+// The entries with the names that they were saved with, for copying into a new one.
+pub fn State.saved_entries_of(self, _reader: User, building: Str) -> List<Entry> { @history(building) }
+
+fn State.corrected_names(self, entries: [Entry], point: AsOf) -> Names {
+  end = as_of.moment_of(entries, point)
+  var found = Names()
+  for id in Set.of(entries.map(it => it.stamp.author.id[..])) {
+    if naming.corrected_name(@corrections_of(id), end) is some(name) { found[id] = name }
+  }
+
+  found
+}
 
 fn State.history(self, building: Str) -> List<Entry> {
   // No entry is left out, however many there are.
@@ -65,15 +84,16 @@ pub fn State.record(edit self, tx: Tx, viewed: Viewed, change: Change) {
 
   check_role(tx.role, change)
   entries = @history(viewed.building)
+  corrected = @corrected_names(entries, :now)
   outdated.check_same_history(entries, viewed.version, viewed.at)
-  outdated.check_view(entries, viewed.version, change)
+  outdated.check_view(entries, viewed.version, change, corrected)
   if change is :design_recorded(recording) and recording.past?.day is some(day) {
     as_of.check_settled(entries, day, tx.now)
   }
 
   current = Register.after(entries)
   checks.check_fits(current, change)
-  if change is :pair_corrected(id, _, _) { check_corrector(tx, current.pair(id)) }
+  if change is :pair_corrected(id, _, _) { check_corrector(tx, current.pair(id), corrected) }
   @append(tx, viewed.building, change)
 }
 
@@ -170,8 +190,9 @@ pub fn may_correct(user_id: Str, rank: Int, pair: Pair) -> Bool {
   roles.is_lead(rank) or pair.taken.author.id == user_id
 }
 
-fn check_corrector(tx: Tx, pair: Pair) {
+fn check_corrector(tx: Tx, pair: Pair, corrected: Names) {
   if not may_correct(tx.user_id, tx.role, pair) {
-    fail calls.forbidden("Only {pair.taken.author.name} or a lead can correct this pair.")
+    taker = naming.name_of(pair.taken.author, corrected)
+    fail calls.forbidden("Only {taker} or a lead can correct this pair.")
   }
 }

@@ -19,6 +19,15 @@ pub fn entries_by(entries: [Entry], point: AsOf) -> [Entry] {
   }
 }
 
+// When the register stood like that. This is none for the present.
+pub fn moment_of(entries: [Entry], point: AsOf) -> Moment? {
+  match point {
+    :now => none
+    :before(moment) => moment
+    :after_entry(_) => entries_by(entries, point).last()?.stamp.at else Moment.epoch()
+  }
+}
+
 // This stops at the first entry that's too late, and doesn't pick out the rest by their times. So
 // even if the server's clock was once set back, the result is a register that really existed.
 fn count_before(entries: [Entry], moment: Moment) -> Int {

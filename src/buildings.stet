@@ -61,7 +61,7 @@ pub data Overview {
 }
 
 export query overview(user: User, db: State, building: Text, point: AsOf = :now) -> Overview {
-  entries = db.entries_of(user, building)
+  entries = db.entries_of(user, building, named_at: point)
   shown = Register.after(entries_by(entries, point))
   Overview {
     viewed: Viewed(building, shown),

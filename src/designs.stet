@@ -31,7 +31,7 @@ export query sheet(
   design: DesignId,
   point: AsOf = :now,
 ) -> DesignSheet {
-  entries = db.entries_of(user, building)
+  entries = db.entries_of(user, building, named_at: point)
   shown = Register.after(entries_by(entries, point))
   chosen = checks.existing_design(shown, design)
   DesignSheet {

@@ -13,7 +13,7 @@ pub data Grounds { wall: Wall, in_force: List<Revision>, set_aside: List<Pair> }
 pub data Extract { last_entry: Stamp?, walls: List<Grounds> }
 
 export query grounds(user: User, db: State, building: Text, point: AsOf) -> Extract {
-  entries = db.entries_of(user, building)
+  entries = db.entries_of(user, building, named_at: point)
   included = entries_by(entries, point)
   shown = Register.after(included)
   walls = shown.walls.map(wall => grounds_of(shown, wall, Band.all))

@@ -16,7 +16,7 @@ export mutation adopt(
   loss: Loss,
   reason: Reason,
 ) {
-  seen = db.entries_of(user, viewed.building).filter(it => it.stamp.number <= viewed.version)
+  seen = db.saved_entries_of(user, viewed.building).filter(it => it.stamp.number <= viewed.version)
   basis = Register.after(seen).counted(wall, band)
   db.record(tx, viewed, :figure_adopted(Adoption { wall, band, loss, basis, reason }))
 }

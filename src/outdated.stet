@@ -8,6 +8,7 @@ import ./as_seen {
 }
 import ./entry { Change, Entry }
 import ./lines { Line }
+import ./naming { Names }
 import ./register { Register, stage }
 import ./subjects { Intent, Subject, intent_of }
 
@@ -76,7 +77,7 @@ pub fn check_same_history(entries: [Entry], version: Int, at: Moment) {
   }
 }
 
-pub fn check_view(entries: [Entry], version: Int, change: Change) {
+pub fn check_view(entries: [Entry], version: Int, change: Change, corrected: Names = Names()) {
   claim succeeds == is_accepted(entries, version, change)
 
   // Nobody acts on something that has changed unseen, and a view that's up to date is never
@@ -88,8 +89,9 @@ pub fn check_view(entries: [Entry], version: Int, change: Change) {
 
   newer = newer_lines(entries, version, intent_of(change))
   if newer.last() is some(newest) {
+    author = naming.name_of(newest.stamp.author, corrected)
     fail calls.invalid(
-      "Not saved. Since you opened this, {newest.stamp.author.name} has {newest.deed}."
+      "Not saved. Since you opened this, {author} has {newest.deed}."
     ).with_code("outdated_view")
   }
 

@@ -11,7 +11,7 @@ import ./as_of { AsOf }
 import ./checks
 import ./entry { Author, BuildingDetails, Change, Entry, Stamp }
 import ./names { key_of }
-import ./naming { NameCorrection }
+import ./naming { NameCorrection, Names }
 import ./outdated { are_numbered, has_stayed_as_seen }
 import ./register { Pair, Register, stage }
 import ./roles { Role }

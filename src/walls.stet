@@ -26,7 +26,7 @@ pub data Sheet {
 }
 
 export query sheet(user: User, db: State, building: Text, wall: WallId, point: AsOf) -> Sheet {
-  entries = db.entries_of(user, building)
+  entries = db.entries_of(user, building, named_at: point)
   (shown, may) = (Register.after(entries_by(entries, point)), May(user, point))
   checks.check_wall(shown, wall)
   Sheet {

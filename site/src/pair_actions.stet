@@ -12,6 +12,7 @@ import ./forms { Buttons, FormDialog, ReasonField }
 import ./line_views { Timeline }
 import ./newer_changes { NewerChanges }
 import ./pair_forms { ReadingFields }
+import ./past { Point }
 
 pub type PairAction = correct | set_aside | count_again | move | show_history
 
@@ -35,7 +36,7 @@ pub view PairMenu(sheet: Sheet, listed: ListedPair, on.choose: PairAction) {
   </menus.Menu>
 }
 
-pub view PairDialog(sheet: Sheet, as_opened: Pair, chosen: PairAction, on.close) {
+pub view PairDialog(sheet: Sheet, point: Point, as_opened: Pair, chosen: PairAction, on.close) {
   // The sheet loses a pair that leaves its wall, and a correction has to start from the latest
   // values.
   live latest = Server.pairs.current(sheet.viewed.building, as_opened.id)
@@ -48,7 +49,7 @@ pub view PairDialog(sheet: Sheet, as_opened: Pair, chosen: PairAction, on.close)
     :set_aside => <SetAsideDialog shown={@shown} pair={@pair} on.close={on.close()}/>
     :count_again => <CountAgainDialog shown={@shown} pair={@pair} on.close={on.close()}/>
     :move => <MoveDialog sheet={sheet} shown={@shown} pair={@pair} on.close={on.close()}/>
-    :show_history => <HistoryDialog sheet={sheet} pair={@pair} on.close={on.close()}/>
+    :show_history => <HistoryDialog sheet={sheet} point={point} pair={@pair} on.close={on.close()}/>
   }
 }
 
@@ -161,8 +162,8 @@ view MoveDialog(sheet: Sheet, shown: Viewed, pair: Pair, on.close) {
   </FormDialog>
 }
 
-view HistoryDialog(sheet: Sheet, pair: Pair, on.close) {
-  live lines = Server.history.of_pair(sheet.viewed.building, pair.id)
+view HistoryDialog(sheet: Sheet, point: Point, pair: Pair, on.close) {
+  live lines = Server.history.of_pair(sheet.viewed.building, pair.id, point.as_of())
 
   <dialog.Dialog aria-label="History of pair #{pair.id}" class="form-dialog" on.close={on.close()}>
     <div class="stack">

@@ -7,6 +7,7 @@ import ../../share/spread { Spread }
 import ../../src/register { Pair }
 import ../../src/walls { ListedPair, Sheet }
 import ./pair_actions { PairAction, PairDialog, PairMenu }
+import ./past { Point }
 
 data PairRow { number: Int, reading: Reading, loss: Db, surveyor: Text }
 
@@ -35,7 +36,7 @@ fn columns() -> List<data_table.Column> {
   ]
 }
 
-pub view PairsSection(sheet: Sheet, band: Band) {
+pub view PairsSection(sheet: Sheet, band: Band, point: Point) {
   live in_band = sheet.pairs.filter(it => it.pair.reading.band == band)
   live table = data_table.table(
     @in_band.map(it => PairRow(it)),
@@ -84,7 +85,7 @@ pub view PairsSection(sheet: Sheet, band: Band) {
   </section>
   if @opened is some((chosen, as_opened)) {
     // The dialog and its typing stay, even if someone takes the pair off this wall meanwhile.
-    <PairDialog sheet={sheet} as_opened={as_opened} chosen={chosen} on.close={@opened = none}/>
+    <PairDialog sheet={sheet} point={point} as_opened={as_opened} chosen={chosen} on.close={@opened = none}/>
   }
 }
 

@@ -54,7 +54,7 @@ view WallScreen(
       <FigureCard sheet={@sheet} band={@shown} key={(@is_present, @band)}/>
       <SpreadCard band={@shown}/>
     </div>
-    <PairsSection sheet={@sheet} band={@band} key={(@is_present, @band)}/>
+    <PairsSection sheet={@sheet} band={@band} point={@point} key={(@is_present, @band)}/>
     if not @revisions.is_empty() {
       <section class="stack">
         <h2>"Every figure at {@band.label}"</h2>

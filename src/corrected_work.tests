@@ -1,0 +1,193 @@
+// What correcting a name does to the work that its owner has done, and to the past.
+import test_tabs { BrowserTab, css, in_row }
+import server/scenarios { move_clock, wait }
+import ./buildings
+import ./entry { PairId }
+import ./figures
+import ./history
+import ./main { play }
+import ./mill { design_page, record }
+import ./naming { Team, correct, joined_as }
+import ./old_data { start_on_old_data }
+import ./pairs
+import ./samples
+import ./survey { Survey, brick, reading }
+
+with scenarios
+
+fn takers(tab: BrowserTab) -> List<Text> {
+  tab.texts(css(".pairs td"))
+    .filter(it => it.starts_with("Sam"))
+    .map(it => Text(it.cut_text("Mar").0.trim()))
+}
+
+test "a corrected name is on its owner's pairs, readings, history, extract and open page"
+    with test_tabs {
+  play(() => {
+    site = Team().mill
+    (tab, before) = (site.sam.open_tab(site.page_of(brick)), site.now())
+    correct(site.lena, "Sam Pirce", "Sam Price")
+    wait(3s)
+    expect tab.has_text(css(".shell > header"), "Sam Price")
+    expect takers(tab) == ["Sam Price", "Sam Price"]
+
+    taken: List<Text> = ["Sam Price, Mar 1, 2027", "Sam Price, Mar 1, 2027"]
+    tab.click(css(".revisions > li:first-child summary"))
+    expect tab.texts(css(".revisions > li:first-child .basis td:nth-child(6)")) == taken
+    for page in ["extract?readings=true", "designs/1"] {
+      tab.visit("/buildings/{site.building}/{page}")
+      expect tab.texts(css(".basis td:nth-child(6)")) == taken
+    }
+
+    tab.visit("/buildings/{site.building}/history")
+    expect tab.count(css(".history td"), showing: "Sam Price") == 2
+    expect not tab.screen().contains("Pirce")
+
+    expect site.now() == before and before.version == 8
+    expect site.shown().adopted?.loss == 14 and site.shown().status is :up_to_date
+  })
+}
+
+test "a lead's corrected name is on their figures, designs and comparisons" with test_tabs {
+  play(() => {
+    site = Team().mill
+    correct(site.lena, "Lena", "Lena Ortiz")
+    tab = site.sam.open_tab("/")
+    expect tab.is_visible("Lena Ortiz changed “Brick” at 5 GHz from 10.0 to 14.0 dB, on 2 pairs.")
+    expect tab.is_visible("Last entry by Lena Ortiz, Mar 1, 2027")
+    tab.click("Mill")
+    expect tab.texts(css(".design-name, .designs .badge")) == ["A", "Out of date", "B"]
+    tab.click("Compare")
+    expect tab.texts(css(".shifts td"))[2..4] == ["10.0", "14.0"]
+    expect tab.has_text(css(".shifts"), "14.0 dB, by Lena Ortiz, Mar 1, 2027")
+    expect tab.count(css(".compared small", text: "Recorded by Lena Ortiz, Mar 1, 2027")) == 2
+  })
+}
+
+test "a form that's open as its owner's name is corrected saves, and others still can't"
+    with test_tabs {
+  play(() => {
+    Team { mill: site, sue, .. } = Team()
+    tab = site.sam.open_tab(site.page_of(brick))
+    tab.click("Actions for pair #1")
+    tab.click("Correct")
+    tab.type("Where", "Porch")
+    tab.type("Reason", "Wrong room")
+    correct(site.lena, "Sam Pirce", "Sam Price")
+    wait(3s)
+    expect tab.count(css(".newer")) == 0
+    tab.click("Save correction")
+    newest = sue.send(Server.history.whole(site.building)).lines.last() else never
+    expect (newest.stamp.number, newest.stamp.author.name) == (9, "Sam Price")
+    expect sue.send(Server.pairs.correct(site.now(), PairId(1), reading(-60), "Mine")) fails e
+      and e.message == "Only Sam Price or a lead can correct this pair."
+  })
+}
+
+test "a refusal and a figure's corrected readings have present names, and adopting still works"
+    with test_tabs {
+  play(() => {
+    site = Team().mill
+    earlier = site.now()
+    site.sam.send(Server.pairs.correct(earlier, PairId(1), reading(-50), "Typo"))
+    correct(site.lena, "Sam Pirce", "Sam Prise")
+    expect site.lena.send(Server.figures.adopt(earlier, brick, :ghz_5, 11, "Why")) fails e
+      and e.message
+        == "Not saved. Since you opened this, Sam Prise has corrected pair #1 of “Brick”."
+    expect site.lena.send(Server.history.newer(earlier, :edit_pair(1)))
+        .map(it => it.stamp.author.name)
+      == ["Sam Prise"]
+
+    site.adopt(11)
+    correct(site.lena, "Sam Prise", "Sam Price")
+    tab = site.sam.open_tab("/buildings/{site.building}/extract?readings=true")
+    expect tab.texts(css(".basis td:nth-child(6)"))
+      == ["Sam Price, Mar 1, 2027, as corrected by Sam Price", "Sam Price, Mar 1, 2027"]
+  })
+}
+
+test "a sample's made-up person keeps a name that a real one shared" {
+  play(() => {
+    lena = Team().mill.lena
+    dev = joined_as(lena, "Dev Raman", "dev")
+    lena.send(Server.samples.load())
+    harbour = lena.send(Server.buildings.list())
+        .first_where(it => it.details.name == "Harbour House")
+      else never
+    Survey { lena: copy lena, sam: dev, building: harbour.id }.measure(-44)
+    correct(lena, "Dev Raman", "Dev Rahman")
+    authors = lena.send(Server.history.whole(harbour.id)).lines.map(it => it.stamp.author.name)
+    expect authors[authors.size - 2..] == ["Dev Raman", "Dev Rahman"]
+    expect authors.count(name => name == "Dev Rahman") == 1
+  })
+}
+
+test "on data from before corrections, names are as they were until one is corrected"
+    with test_tabs {
+  play(() => {
+    site = start_on_old_data()
+    tab = site.sam.open_tab(site.page_of(brick))
+    expect takers(tab) == ["Sam", "Sam", "Sam", "Sam"]
+    correct(site.lena, "Sam", "Sam Price")
+    wait(3s)
+    expect takers(tab) == ["Sam Price", "Sam Price", "Sam Price", "Sam Price"]
+    tab.visit("{site.page_of(brick)}?date=2027-03-01")
+    expect takers(tab) == ["Sam", "Sam", "Sam", "Sam"]
+  })
+}
+
+// ## The past
+
+// All that's shown of Mill at a point, such as "?entry=8".
+fn screens(site: Survey, past: Str) -> List<Text> {
+  tab = site.sam.open_tab(site.page_of(brick) + past)
+  tab.click("Actions for pair #1")
+  tab.click("Show its history")
+  var shown: List<Text> = tab.texts(css("main"))
+  for page in ["{past}", "/extract{past}&readings=true", "/designs/1{past}"] {
+    tab.visit("/buildings/{site.building}{page}")
+    shown.extend(tab.texts(css("main")))
+  }
+
+  tab.close()
+  shown
+}
+
+test "a later correction doesn't alter a past date or entry" with test_tabs {
+  play(() => {
+    (site, past) = (Team().mill, each("?date=2027-03-01", "?entry=8"))
+    move_clock(24h)
+    before = screens(site, past)
+    expect before.all(it => it.contains("Lena")) and before[0].contains("Sam Pirce added pair #1")
+    correct(site.lena, "Sam Pirce", "Sam Price")
+    correct(site.lena, "Lena", "Lena Ortiz")
+    expect screens(site, past) == before
+  })
+}
+
+test "the past has the names of its time, and the changes since it have today's" with test_tabs {
+  play(() => {
+    site = Team().mill
+    move_clock(24h)
+    correct(site.lena, "Sam Pirce", "Sam Prise")
+    record(site, "C", 18, source: :entry(5))
+    move_clock(24h)
+    correct(site.lena, "Sam Prise", "Sam Price")
+
+    tab = site.sam.open_tab("/")
+    names = [
+      ("date=2027-03-01", "Sam Pirce"), ("date=2027-03-02", "Sam Prise"),
+      ("date=2027-03-03", "Sam Price"), ("entry=8", "Sam Pirce"), ("entry=9", "Sam Prise"),
+    ]
+
+    for (past, name) in names {
+      tab.visit("{site.page_of(brick)}?{past}")
+      expect takers(tab) == [name, name]
+    }
+
+    tab.visit("/buildings/{site.building}?entry=2")
+    expect tab.texts(css(".since b")).filter(it => it != "Lena") == ["Sam Price", "Sam Price"]
+    tab.visit(design_page(site, 3))
+    expect tab.screen().contains("Sam Price") and not tab.screen().contains("Pirce")
+  })
+}
