@@ -23,10 +23,18 @@ main > .sign-in { margin-block-start: 10vh }
 .sign-in .mark { width: 2.5rem; height: 2.5rem; color: var(--primary-text) }
 .short-form { width: 100%; max-width: 32rem }
 .inviter, #withdrawn { white-space: normal; overflow-wrap: anywhere }
+.corrections { display: grid; gap: .5rem; margin: 0; padding: 0; list-style: none; font-size: .8125rem; white-space: normal; overflow-wrap: anywhere }
+.corrections li { margin: 0 }
+.corrections :is(del, ins) { white-space: pre-wrap }
+.corrections ins { font-weight: 600; text-decoration: none }
+.team > li { flex-wrap: wrap }
+.team > li > div { flex-basis: 16rem }
+.team .corrections { flex: 1 1 100%; margin-inline-start: 2.5rem; padding-inline-start: .75rem; border-inline-start: 3px solid var(--range) }
 
 /* Forms */
 .form-dialog { width: 36rem }
 .form-dialog p { margin: 0 }
+.form-dialog :is(h2, .form-error) { overflow-wrap: anywhere }
 
 /* A tall form scrolls to its message, and would otherwise stop short of the dialog's padding. */
 .form-dialog .form-error { scroll-margin-block-end: calc(var(--spacing) * 6) }

@@ -90,9 +90,8 @@ pub fn check_view(entries: [Entry], version: Int, change: Change, corrected: Nam
   newer = newer_lines(entries, version, intent_of(change))
   if newer.last() is some(newest) {
     author = naming.name_of(newest.stamp.author, corrected)
-    fail calls.invalid(
-      "Not saved. Since you opened this, {author} has {newest.deed}."
-    ).with_code("outdated_view")
+    fail calls.invalid("Not saved. Since you opened this, {author} has {newest.deed}.")
+      .with_code("outdated_view")
   }
 
   prove if are_numbered(entries) { has_stayed_as_seen(entries, version, change) } by {

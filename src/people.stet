@@ -111,7 +111,10 @@ fn check_name(db: State, id: Str, name: Str) {
   }
 
   if db.was_anothers_name(id, name) {
-    fail calls.invalid("Someone else has had that name. Add a surname or an initial.", field: "name")
+    fail calls.invalid(
+      "Someone else has had that name. Add a surname or an initial.",
+      field: "name",
+    )
   }
 }
 

@@ -8,16 +8,16 @@ import ./figures
 
 with scenarios
 
-type Backup = Map<Text, List<u8>>
+pub type Backup = Map<Text, List<u8>>
 
-fn back_up() -> Backup {
+pub fn back_up() -> Backup {
   kill()
   backup = main_host().edit_disk(disk => copy disk.files)
   start([])
   backup
 }
 
-fn restore(backup: Backup) {
+pub fn restore(backup: Backup) {
   kill()
   main_host().edit_disk(disk => { disk.files = copy backup })
   start([])

@@ -22,20 +22,24 @@ pub view NewerChanges(edit viewed: Viewed, shown_version: Int, intent: Intent) {
   }
 
   if @newer is some(found) and found.last() is some(newest) {
-    <div class="newer stack" role="alert">
-      <strong>"This has changed since you opened it"</strong>
+    <NewerNotice
+      is_behind={@is_behind}
+      on.read={(@viewed.version, @viewed.at) = (newest.stamp.number, newest.stamp.at)}
+    >
       <Timeline oldest_first={found}/>
-      <div class="row">
-        <small>"What you've typed is kept, and can be saved once you've read this."</small>
-        <button
-          type="button"
-          class="small end"
-          disabled={@is_behind}
-          on.click={(@viewed.version, @viewed.at) = (newest.stamp.number, newest.stamp.at)}
-        >
-          "I've read this"
-        </button>
-      </div>
-    </div>
+    </NewerNotice>
   }
+}
+
+pub view NewerNotice(is_behind: Bool = false, on.read, children: view()) {
+  <div class="newer stack" role="alert">
+    <strong>"This has changed since you opened it"</strong>
+    children()
+    <div class="row">
+      <small>"What you've typed is kept, and can be saved once you've read this."</small>
+      <button type="button" class="small end" disabled={is_behind} on.click={on.read()}>
+        "I've read this"
+      </button>
+    </div>
+  </div>
 }

@@ -3,21 +3,28 @@ import avatar { Avatar }
 import ../../src/people { Contact, Person }
 import ../../src/roles { Role }
 import ./layout { Field, Shell }
+import ./name_forms { CorrectNameDialog, Corrections }
 
 // This is outside the screen, so that the lead is still told if they leave it before the reply.
 var withdrawn = List<Contact>()
 
 view PeopleScreen() at "/people" in Shell {
   live everyone = await Server.people.list()
+  var correcting: Text? = none  // whose name
 
   <title>"Team"</title>
   <hgroup>
     <h1>"Team"</h1>
     <p>"Surveyors add wall types and readings. Leads decide which count, and adopt the figures."</p>
   </hgroup>
-  <ul class="list">
-    for person in @everyone { <PersonRow person={person}/> }
+  <ul class="list team">
+    for person in @everyone {
+      <PersonRow person={person} on.correct={@correcting = person.id}/>
+    }
   </ul>
+  if @everyone.first_where(it => it.id == @correcting) is some(person) {
+    <CorrectNameDialog person={person} key={person.id} on.close={@correcting = none}/>
+  }
   if not @withdrawn.is_empty() { <Withdrawn/> }
   <h2>"Invite someone"</h2>
   <form
@@ -60,7 +67,7 @@ fn report(invitees: [Contact]) {
   Window.focus("withdrawn")
 }
 
-view PersonRow(person: Person) {
+view PersonRow(person: Person, on.correct) {
   <li tabindex="-1">
     <Avatar name={person.name}/>
     <div>
@@ -74,6 +81,9 @@ view PersonRow(person: Person) {
         <small class="inviter">"Invited by {inviter.name} ({inviter.email})"</small>
       }
     </div>
+    if not person.is_invited {
+      <button aria-label="Correct name of {person.email}" on.click={on.correct()}>"Correct name"</button>
+    }
     if person.may_change {
       for role in Role.all.filter(it => it != person.role) key role {
         <button
@@ -99,5 +109,6 @@ view PersonRow(person: Person) {
         </button>
       }
     }
+    if not person.corrections.is_empty() { <Corrections oldest_first={person.corrections}/> }
   </li>
 }

@@ -1,0 +1,49 @@
+// Correcting a person's name, and the corrections that it has had.
+import locale
+import ../../src/naming { ListedCorrection }
+import ../../src/people { Person }
+import ./forms { Buttons, FormDialog, ReasonField }
+import ./layout { Field }
+import ./newer_changes { NewerNotice }
+
+pub view CorrectNameDialog(person: Person, on.close) {
+  var viewed = person.viewed
+  live newer = person.corrections.filter(it => it.number > @viewed.version)
+
+  // If a restored backup has lost what the form saw, reading on mustn't let it save.
+  live is_same_history = @viewed.version == 0
+    or person.corrections.any(it => it.number == @viewed.version and it.at == @viewed.at)
+
+  <FormDialog title="Correct {person.name}'s name" on.close={on.close()}>
+    // allow(unchecked-edit): The server refuses the save if `viewed` is outdated.
+    <form
+      key={person.id}
+      on.submit={
+        await Server.people.correct_name(@viewed, form)
+        on.close()
+      }
+    >
+      <p>"It changes on their earlier work too. A past date keeps the name that they had then."</p>
+      <Field label="Name" name="name" value={person.name} required autocomplete="off"/>
+      <ReasonField hint="The earlier name stays on Team, beside this."/>
+      if @is_same_history and not @newer.is_empty() {
+        <NewerNotice on.read={@viewed = person.viewed}><Corrections oldest_first={@newer}/></NewerNotice>
+      }
+      <Buttons label="Save correction" on.cancel={on.close()}/>
+    </form>
+  </FormDialog>
+}
+
+pub view Corrections(oldest_first: [ListedCorrection]) {
+  <ol class="corrections">
+    for correction in oldest_first {
+      <li>
+        <del>{correction.was}</del>
+        " → "
+        <ins>{correction.now}</ins>
+        <q>{correction.reason}</q>
+        <small class="muted">"Corrected by {correction.lead}, {locale.date_time(correction.at)}"</small>
+      </li>
+    }
+  </ol>
+}
