@@ -8,9 +8,10 @@ import ./designs { Source }
 import ./entry { BuildingDetails, DesignDetails, DesignId, PairId, WallDetails, WallId }
 import ./extract { Extract }
 import ./main { play }
+import ./naming { correct }
 import ./people { invited }
 import ./register { Pair }
-import ./revisions { Revision }
+import ./revisions { Revision, Support }
 import ./shifts { Shift }
 import ./state { Viewed }
 import ./summary { WallSummary }
@@ -44,6 +45,12 @@ type Deed =
   | record(bands: Bands, entries_ago: Pick?)
   | correct_design(design: Pick)
   | withdraw(design: Pick)
+
+// A lead's correction of someone's name, which isn't an entry. It's made after this many attempts.
+data Renaming { whose: Person, after: AttemptCount }
+
+type AttemptCount = Int where 0 <= it <= 8
+type Renamings = List<Renaming> where it.size <= 4
 
 type Bands = List<Band> where it.size <= 2
 
@@ -284,10 +291,20 @@ fn Screens.new(mill: Survey, point: AsOf) -> Screens {
   }
 }
 
-fn expect_to_match(shown: Screens, model: Model) {
+// `names` has what each Person now goes by.
+fn expect_to_match(shown: Screens, model: Model, names: [Text]) {
   expect shown.name == model.name
   expect shown.walls.map(it => Text(it.wall.details.name)) == model.walls.map(it => it.name)
-  expect shown.pairs.map(it => it.taken.author.name) == model.pairs.map(it => Text(it.taker.title))
+  takers = model.pairs.map(it => names[Int(it.taker)])
+  expect shown.pairs.map(it => it.taken.author.name) == takers
+  for revision in shown.revisions.flat_map(it => it) {
+    expect revision.adopted.stamp.author.name == names[Int(Person.lena)]
+    for Support { evidence, .. } in revision.basis {
+      expect evidence.taken.author.name == takers[Int(evidence.pair) - 1]
+      expect evidence.corrected.map(it => names.has(it.author.name)) != false
+    }
+  }
+
   for wall, summary in shown.walls {
     for band in Band.all {
       (cell, adopted) = (summary.bands[Int(band)], model.in_band(wall, band).1)
@@ -361,13 +378,22 @@ fn plain_shift(shift: Shift) -> PlainShift {
 }
 
 // Returns how each attempt was refused, if it was.
-fn compare(attempts: [Attempt]) -> List<Refusal?> {
+fn compare(attempts: [Attempt], renamings: [Renaming] = []) -> List<Refusal?> {
   mill = Survey()
   clients = [copy mill.lena, copy mill.sam, invited("Cy").0]
   var models: List<Model> = [surveyed()], shown: List<Screens> = [Screens(mill, :now)]
-  var authors = List<Text>(), refusals = List<Refusal?>()
+  var authors = List<Person>(), refusals = List<Refusal?>()
+  var names = Person.all.map(it => Text(it.title)), latest = copy shown[0]
   for serial, Attempt { who, lag, deed } in attempts {
     wait(1s)
+    for Renaming { whose, .. } in renamings.filter(it => it.after == serial) {
+      name: Text = "{names[Int(whose)]} II"
+      correct(mill.lena, names[Int(whose)], name)
+      names[Int(whose)] = name
+      latest = Screens(mill, :now)
+      expect_to_match(latest, models[models.size - 1], names)
+    }
+
     seen = max(0, models.size - 1 - lag)
     form = Filled(deed, models[seen], serial)
     expected = causes(who, form, models[seen..])
@@ -377,29 +403,30 @@ fn compare(attempts: [Attempt]) -> List<Refusal?> {
     refusals.push(refusal)
     now = Screens(mill, :now)
     if refusal is some(cause) {
-      expect expected.has(cause) and now == shown.last()
+      expect expected.has(cause) and now == latest
       continue
     }
 
     expect expected == []
     var next = copy models[models.size - 1]
     next.apply(who, form)
-    expect_to_match(now, next)
+    expect_to_match(now, next, names)
     models.push(next)
     expect_designs_listed(now, models)
     shown.push(now)
-    authors.push(who.title)
+    latest = now
+    authors.push(who)
   }
 
   kill()
   start([])
-  expect_the_past_to_stand(mill, shown, authors)
+  expect_the_past_to_stand(mill, shown, authors.map(it => names[Int(it)]))
   expect_designs_to_stand(mill, models)
   refusals
 }
 
-// Each version still looks as it did when it was the latest, and is followed by all the later
-// entries.
+// Each version still looks as it did when it was made, and is followed by all the later entries,
+// under their authors' present names.
 fn expect_the_past_to_stand(mill: Survey, shown: [Screens], authors: [Text]) {
   for i, then in shown {
     last_entry = then.extract.last_entry else never
@@ -411,10 +438,12 @@ fn expect_the_past_to_stand(mill: Survey, shown: [Screens], authors: [Text]) {
   }
 }
 
-test "the server accepts, refuses and shows what the model does" (attempts: Attempts)
-    with scenarios {
+test "the server accepts, refuses and shows what the model does" (
+  attempts: Attempts,
+  renamings: Renamings,
+) with scenarios {
   set_time_limit(5m)
-  play(() => { _ = compare(attempts) })
+  play(() => { _ = compare(attempts, renamings) })
 }
 
 type Deeds = List<Deed> where it.size <= 12
@@ -474,5 +503,21 @@ test "a new pair is outdated by a split of its wall, and not by another pair" wi
 
   play(() => {
     expect compare(attempts) == [none, some(:outdated), none, none]
+  })
+}
+
+test "correcting everyone's name outdates no view, and leaves each pair with its taker"
+    with scenarios {
+  attempts = [
+    Attempt { who: :sam, lag: 0, deed: :correct(0, :ghz_5) },
+    Attempt { who: :lena, lag: 0, deed: :adopt(0, :ghz_5) },
+    Attempt { who: :sam, lag: 1, deed: :correct(1, :ghz_5) },
+    Attempt { who: :cy, lag: 0, deed: :correct(1, :ghz_5) },
+    Attempt { who: :lena, lag: 0, deed: :adopt(0, :ghz_5) },
+  ]
+
+  play(() => {
+    renamings = Person.all.flat_map(whose => [1, 2, 4].map(after => Renaming { whose, after }))
+    expect compare(attempts, renamings) == [none, none, none, some(:forbidden), none]
   })
 }

@@ -1,9 +1,10 @@
 // Compares the real server with a plain model of NOTES.md, while leads invite, remove and restore
-// one another, and the people whom they invite join or don't.
+// one another and correct names, and the people whom they invite join or don't.
 import server/scenarios { TestClient, anonymous, checkpoint, move_clock }
 import ./account { mailed_code, signed_in }
 import ./invitations { invite, link_works }
 import ./main { play }
+import ./naming { correct }
 import ./old_data { maxs_code, mias_code, start_on_old_data }
 import ./people { Contact, id_of }
 import ./reset
@@ -17,6 +18,15 @@ table Guest | title: Str {
   ned       | "Ned"
 }
 
+// A name that a correction gives. There are few, so that they often clash.
+table Alias | title: Str {
+  alex      | "Alex"
+  loud_alex | "ALEX"
+  sam       | "Sam"
+  ned       | "ned"
+  mia       | "Mia"
+}
+
 // A number picks one of the leads, or one of the other accounts, counting round.
 type Pick = Int where 0 <= it <= 4
 
@@ -27,12 +37,14 @@ type Deed =
   | delete(guest: Guest)
   | set_role(whose: Pick, role: Role)
   | set_disabled(whose: Pick, is_disabled: Bool)
+  | correct(whose: Pick, alias: Alias)
 
 data Step { lead: Pick, deed: Deed }
 
 type Steps = List<Step> where it.size <= 12
 
-// `code` is the one link that should work for them.
+// `name` is the one that they were invited under, and `corrected` has those that they've been given
+// since. `code` is the one link that should work for them.
 data Account {
   name: Text,
   role: Role,
@@ -40,7 +52,10 @@ data Account {
   has_joined: Bool = false,
   is_disabled: Bool = false,
   code: Text? = none,
+  corrected: List<Text> = [],
 }
+
+fn Account.goes_by(self) -> Text { @corrected.last() else @name }
 
 fn Account.can_lead(self) -> Bool { @role is :lead and @has_joined and not @is_disabled }
 
@@ -66,6 +81,14 @@ fn Model.waiting(self, guest: Guest) -> Int? {
   @accounts.find_where(it => it.name == guest.title and it.code is not none)
 }
 
+// Whether anyone but `owner` has this name, or has had it.
+fn Model.is_taken(self, name: Str, owner: Str) -> Bool {
+  @accounts.any(account => {
+    account.name != owner
+      and (account.corrected + [account.name]).any(it => it.equals_no_case_ascii(name))
+  })
+}
+
 fn Model.give_code(edit self, at: Int, code: Str) {
   @accounts[at].code = code
   @codes.push(code)
@@ -85,6 +108,11 @@ fn Model.take_step(edit self, lead_name: Str, lead: TestClient, deed: Deed) {
   match deed {
     :invite(guest, role) => {
       name = guest.title
+      if @is_taken(name, name) {
+        expect invite(lead, name, role) fails e and e.field == "name"
+        return
+      }
+
       if not @accounts.any(it => it.name == name) { @accounts.push(Account { name, role }) }
       at = @accounts.find_where(it => it.name == name) else never
       if @accounts[at].has_joined or @accounts[at].is_disabled { return }
@@ -111,7 +139,7 @@ fn Model.take_step(edit self, lead_name: Str, lead: TestClient, deed: Deed) {
     :set_role(whose, role) => {
       at = others[whose % others.size]
       was = copy @accounts[at]
-      told = lead.send(Server.people.set_role(id_of(lead, was.name), role))
+      told = lead.send(Server.people.set_role(id_of(lead, was.goes_by()), role))
       @accounts[at].role = role
       ended = if role is :surveyor { @end_say(was) } else { [] }
       expect told == ended
@@ -119,11 +147,21 @@ fn Model.take_step(edit self, lead_name: Str, lead: TestClient, deed: Deed) {
     :set_disabled(whose, is_disabled) => {
       at = others[whose % others.size]
       was = copy @accounts[at]
-      told = lead.send(Server.people.set_disabled(id_of(lead, was.name), is_disabled))
+      told = lead.send(Server.people.set_disabled(id_of(lead, was.goes_by()), is_disabled))
       @accounts[at].is_disabled = is_disabled
       if is_disabled { @accounts[at].code = none }
       ended = if is_disabled { @end_say(was) } else { [] }
       expect told == ended
+    }
+    :correct(whose, alias) => {
+      at = whose % @accounts.size
+      (was, name) = (copy @accounts[at], Text(alias.title))
+      if was.has_joined and name != was.goes_by() and not @is_taken(name, was.name) {
+        correct(lead, was.goes_by(), name)
+        @accounts[at].corrected.push(name)
+      } else {
+        expect correct(lead, was.goes_by(), name) fails e and e.kind is :invalid
+      }
     }
   }
 }
@@ -138,7 +176,13 @@ fn compare(steps: [Step]) {
     model.take_step(name, lead, step.deed)
     shown = lead.send(Server.people.list())
     expect shown.map(it => (it.name, it.role, it.inviter?.name, not it.is_invited, it.is_disabled))
-      == model.accounts.map(it => (it.name, it.role, it.sender, it.has_joined, it.is_disabled))
+      == model.accounts.map(it => {
+        sender = model.accounts.first_where(other => other.name == it.sender)?.goes_by()
+        (it.goes_by(), it.role, sender, it.has_joined, it.is_disabled)
+      })
+
+    expect shown.map(person => person.corrections.map(it => it.now))
+      == model.accounts.map(it => it.corrected)
   }
 
   for code in model.codes {
@@ -166,5 +210,19 @@ test "whatever is done to an invitation, or to a lead, each way of removing Liz 
     lenas: List<Deed> = [each(meanwhile), removal, :set_role(liz, :lead), :set_disabled(liz, false)]
     lizs = Step { lead: 1, deed: :invite(:ned, :lead) }
     compare([lizs] + lenas.map(deed => Step { lead: 0, deed }))
+  })
+}
+
+// Nor might they often reach for a name that someone has given up.
+test "once Sam has been Ned, each correction and invitation follows the model" {
+  set_time_limit(5m)
+  play(() => {
+    deeds: List<Deed> = [
+      :correct(1, :ned),
+      :correct(1, :alex),
+      :invite(:ned, :lead),
+      :correct(each(0, 1, 4), each(Alias.all)),
+    ]
+    compare(deeds.map(deed => Step { lead: 0, deed }))
   })
 }
