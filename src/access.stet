@@ -9,8 +9,8 @@ pub fn State.building_ids(self, _reader: User) -> List<Text> { @buildings.all().
 
 pub fn State.is_sample(self, building: Str) -> Bool { @buildings.get(building)?.is_sample == true }
 
-// All of a building's entries, in which people have the names that they had at `named_at`. A view of
-// the past has to give its point, or a later correction would alter it.
+// All of a building's entries, in which people have the names that they had at `named_at`. A view
+// of the past has to give its point, or a later correction would alter it.
 pub fn State.entries_of(self, _reader: User, building: Str, named_at: AsOf = :now) -> List<Entry> {
   entries = @history(building)
   corrected = @corrected_names(entries, named_at)
@@ -18,7 +18,9 @@ pub fn State.entries_of(self, _reader: User, building: Str, named_at: AsOf = :no
 }
 
 // The entries with the names that they were saved with, for copying into a new one.
-pub fn State.saved_entries_of(self, _reader: User, building: Str) -> List<Entry> { @history(building) }
+pub fn State.saved_entries_of(self, _reader: User, building: Str) -> List<Entry> {
+  @history(building)
+}
 
 fn State.corrected_names(self, entries: [Entry], point: AsOf) -> Names {
   end = as_of.moment_of(entries, point)

@@ -38,6 +38,12 @@ export query newer(user: User, db: State, viewed: Viewed, intent: Intent) -> Lis
   outdated.newer_lines(entries, viewed.version, intent)
 }
 
-export query of_pair(user: User, db: State, building: Text, pair: PairId, named_at: AsOf = :now) -> List<Line> {
+export query of_pair(
+  user: User,
+  db: State,
+  building: Text,
+  pair: PairId,
+  named_at: AsOf = :now,
+) -> List<Line> {
   outdated.newer_lines(db.entries_of(user, building, named_at), 0, :edit_pair(pair))
 }

@@ -126,6 +126,15 @@ export mutation correct_name(
   name: UserName,
   reason: Reason,
 ) {
+  // Nobody else's name changes, and nobody else goes by the new one.
+  claim if succeeds {
+    db.names.row(viewed.person) == name and every other: Text {
+      other == viewed.person
+        or (db.names.row(other) == (old db).names.row(other)
+          and if db.names.row(other) is some(theirs) { names.key_of(theirs) != names.key_of(name) })
+    }
+  }
+
   id = viewed.person
   member = tx.members.get(id) else fail calls.not_found("There's no such person.")
   if member.invited {

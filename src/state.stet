@@ -70,7 +70,13 @@ pub State is saved_state.Stored {
     tx.guard_rule("nobody is given another's name", names_differ)
 
     lead_corrects = name_corrections.all_changes(before.name_corrections, (_, _, _) => is_lead)
-    tx.guard_rule("only a lead corrects a name", lead_corrects)
+    kept_lead_corrects = tx.keeps_rule("only a lead corrects a name", lead_corrects)
+    proved require kept_lead_corrects
+
+    stands_alone = name_corrections.all_changes(before.name_corrections, (_, _, _) => false)
+      or entries.all_changes(before.entries, (_, _, _) => false)
+    kept_apart = tx.keeps_rule("correcting a name adds no entry", stands_alone)
+    proved require kept_apart
 
     signer = Author { id: tx.user_id, name: before.name_of(tx.user_id) }
     is_true_record = name_corrections.all_changes(before.name_corrections, (key, _, added) => {

@@ -66,6 +66,13 @@ test "only a lead corrects a name" {
     == "only a lead corrects a name"
 }
 
+test "correcting a name adds no entry" {
+  expect "correcting a name adds no entry" == broken_rule("lena", db => {
+    force_name(edit db, "lena", "sam", "Sam B.")
+    force(edit db, "lena", :pair_added(brick, reading(-50)))
+  })
+}
+
 test "a name that someone has had goes to nobody else" {
   tx = saved_state.fake_tx("lena", Moment.epoch(), Role.lead.rank())
   rule = "nobody is given another's name"

@@ -27,7 +27,9 @@ pub view CorrectNameDialog(person: Person, on.close) {
       <Field label="Name" name="name" value={person.name} required autocomplete="off"/>
       <ReasonField hint="The earlier name stays on Team, beside this."/>
       if @is_same_history and not @newer.is_empty() {
-        <NewerNotice on.read={@viewed = person.viewed}><Corrections oldest_first={@newer}/></NewerNotice>
+        <NewerNotice on.read={@viewed = person.viewed}>
+          <Corrections oldest_first={@newer}/>
+        </NewerNotice>
       }
       <Buttons label="Save correction" on.cancel={on.close()}/>
     </form>
@@ -42,7 +44,9 @@ pub view Corrections(oldest_first: [ListedCorrection]) {
         " → "
         <ins>{correction.now}</ins>
         <q>{correction.reason}</q>
-        <small class="muted">"Corrected by {correction.lead}, {locale.date_time(correction.at)}"</small>
+        <small class="muted">
+          "Corrected by {correction.lead}, {locale.date_time(correction.at)}"
+        </small>
       </li>
     }
   </ol>

@@ -85,7 +85,13 @@ pub view PairsSection(sheet: Sheet, band: Band, point: Point) {
   </section>
   if @opened is some((chosen, as_opened)) {
     // The dialog and its typing stay, even if someone takes the pair off this wall meanwhile.
-    <PairDialog sheet={sheet} point={point} as_opened={as_opened} chosen={chosen} on.close={@opened = none}/>
+    <PairDialog
+      sheet={sheet}
+      point={point}
+      as_opened={as_opened}
+      chosen={chosen}
+      on.close={@opened = none}
+    />
   }
 }
 

@@ -82,7 +82,9 @@ view PersonRow(person: Person, on.correct) {
       }
     </div>
     if not person.is_invited {
-      <button aria-label="Correct name of {person.email}" on.click={on.correct()}>"Correct name"</button>
+      <button aria-label="Correct name of {person.email}" on.click={on.correct()}>
+        "Correct name"
+      </button>
     }
     if person.may_change {
       for role in Role.all.filter(it => it != person.role) key role {
