@@ -9,7 +9,7 @@ import tempfile
 import time
 import timeit
 
-WALLS, PAIRS_PER_FIGURE, DESIGNS = 30, 25, 500
+WALLS, PAIRS_PER_FIGURE, DESIGNS, CORRECTIONS = 30, 25, 500, 300
 BANDS = ["ghz_2_4", "ghz_5", "ghz_6"]
 LEAD = {"email": "lead@example.com", "password": "a-long-test-password"}
 
@@ -109,6 +109,33 @@ def check_designs(lead, viewed):
     assert changes == [(1, "ghz_5"), (WALLS, "ghz_6")]
 
 
+def check_corrections(lead, building):
+    """Corrects the name on every entry many times, with the longest names and reasons."""
+    def figures(point):
+        return lead.timed("extract/grounds", building=building, point=point)
+
+    past = {"after_entry": lead.call("buildings/overview", building=building)["viewed"]["version"]}
+    before = figures(past)
+    for number in range(1, CORRECTIONS + 1):
+        name = f"{number}".rjust(100, "é")
+        viewed = lead.call("people/list")[0]["viewed"]
+        send = lead.timed if number == CORRECTIONS else lead.call
+        send("people/correct_name", viewed=viewed, name=name, reason="é" * 500)
+
+    assert len(lead.timed("people/list")[0]["corrections"]) == CORRECTIONS
+    assert lead.timed("buildings/list")[0]["last_entry"]["author"]["name"] == name
+    lines = lead.timed("history/whole", building=building)["lines"]
+    assert {line["stamp"]["author"]["name"] for line in lines} == {name}
+    assert figures(past) == before
+    assert json.dumps(figures("now"), ensure_ascii=False) == json.dumps(before).replace("Lead surveyor", name)
+    lead.timed("walls/sheet", building=building, wall=1, point="now")
+    lead.timed("designs/sheet", building=building, design=DESIGNS)
+    lead.timed("designs/compare", building=building, design=DESIGNS, other=1)
+    lead.timed("history/of_pair", building=building, pair=1, named_at=past)
+    viewed = lead.timed("buildings/overview", building=building)["viewed"]
+    lead.timed("figures/adopt", viewed=viewed, wall=1, band="ghz_5", loss=3, reason="A margin")
+
+
 def time_long_lists(lead, building, ids):
     """Returns the seconds that each export that takes a list spends on this one."""
     first, latest = (
@@ -138,4 +165,5 @@ if __name__ == "__main__":
         with serving(folder) as client:
             check(client, filled)
             check_designs(client, filled)
+            check_corrections(client, filled["building"])
             check_long_lists(client, filled["building"])
