@@ -4,6 +4,8 @@ A survey team's register of how much wireless signal each kind of wall absorbs, 
 
 Surveyors enter pairs of readings from the two sides of a wall, and see their spread beside the adopted figure at 2.4, 5 and 6 GHz. The lead sets aside odd pairs, splits off walls that prove different, and adopts figures. A lead also records each design, on today's figures or those of a past date or entry. When a client asks why a design has grown, compare it with the earlier one. That gives the change in access points, and then the figures that moved between the two, largest first, with their authors and reasons. A design can be compared with the present too, and any past date shows the register as it stood and what has changed since. The register, a design and a comparison each print as an extract.
 
+On Team, a lead can correct anyone's name once they've joined. Their earlier work then bears the new name, except in a view of the past, which has the names of its time.
+
 ## Starting it
 
     ADMIN_NAME="Ann Lee" ADMIN_EMAIL=ann@example.com ADMIN_PASSWORD=a-long-password stet run
@@ -17,9 +19,10 @@ To check it, run `stet prove` and `stet test --scripts`. The tests need Node 22.
 [NOTES.md](NOTES.md) has the rules and the open questions.
 
 **Proved for every mutation.** These take Stet's store on trust, and don't cover rows that another release saved.
-- No entry in a building's history is edited or erased.
+- No entry in a building's history is edited or erased, and nor is a correction of a name.
+- Only a lead records a correction of a name, and that adds no entry to any building.
 - Anyone who isn't a lead can only record a new wall type, a new pair or a correction of a pair. So only a lead adopts a figure, or records, corrects or withdraws a design.
-- Each entry bears its caller's name and the server's time, apart from those that come with a sample building.
+- Each entry is saved with its caller's name and the server's time, apart from those that come with a sample building.
 - An edit is saved only if the details, pairs, figures and design that it relies on have stayed as they were in its view, through every entry since. src/as_seen.stet says which those are. The view has to name an entry by both its number and its time, so one that a restored backup has lost won't do. This rests on entries being numbered in order, which is checked. It's proved that as many entries are read as are stored. That they're the right ones, and that a form sends the view that its values came from, are only tested. New code in src/access.stet could get round it by writing with `put`, which only test/no_put.sh looks for.
 - An edit is saved only once it has passed its checks, against the register as it stands.
 - A design is only saved on a date whose end has passed, and that carries no clock warning. That the page gives the right end, and that the design gets that date's last entry, are only tested.
@@ -38,21 +41,28 @@ To check it, run `stet prove` and `stet test --scripts`. The tests need Node 22.
 - A change that passes its checks gives no wall type another's name, gives no design the name of one that isn't withdrawn, and doesn't edit a withdrawn design. It isn't about a wall type, a pair or a design that's missing, or an entry that's still to come. Of a split, it's proved that its pairs exist and are on the wall that it names. Which names count as the same is only tested.
 - A pair's loss is its near reading less its far one. A spread's count, lowest, highest and median are right.
 
-**Checked as each change is saved:** a figure rests on exactly the pairs that count, a surveyor corrects only their own pairs, only a lead names people, nobody is invited under another's name, and entries are numbered in order. An invitation's recorded sender is the lead who saved it, can't be changed once it's accepted, and until then is a lead who isn't disabled. That each new invitation has one is only tested.
+**Proved of correcting a name.** That each screen asks for the names of the right time, and that they're looked up for the right people, are only tested.
+- A correction that's saved gives that person the name, which nobody else then goes by, and changes nobody else's. Which names count as the same is only tested.
+- Putting corrected names on a building's entries changes nothing else in them, so their figures, their readings and whose they are stay as saved. The readings under a figure get the names too.
+- The name that's worked out for the present is the last correction's. A correction that's dated from some moment on doesn't alter the name that's worked out for before it.
+- The check of a form's view passes just if it saw that person's last correction, by both number and time, or there's none and it saw none. This rests on corrections being numbered in order, which is checked. That the save uses it is only tested.
+
+**Checked as each change is saved:** a figure rests on exactly the pairs that count, a surveyor corrects only their own pairs, only a lead names people, no invitation or correction gives anyone a name that's another's, or that only others have had, and entries are numbered in order. Once someone has joined, their name only changes with a correction, which is numbered in order and bears both names, its real author and its time. An invitation's recorded sender is the lead who saved it, can't be changed once it's accepted, and until then is a lead who isn't disabled. That each new invitation has one is only tested.
 
 **Only tested:** keeping what was typed, keeping out visitors, managing the team, accepting valid changes, refusing a design's band that has no figure, and everything that the screens show. Besides examples, people acting at once, lost replies and crashes:
-- src/model.tests compares the server with a plain model while three people work from views of various ages, and then looks back at every past point, opens every design and compares every two.
+- src/model.tests compares the server with a plain model while three people work from views of various ages and have their names corrected, and then looks back at every past point, opens every design and compares every two.
 - src/register.tests tries every kind of edit against generated runs of unseen entries.
 - src/forms.tests tries each of the twelve editing forms against twelve newer changes, on a page that has fallen behind, and with Back to a past date.
-- src/team_model.tests compares Team, every mailed link and the list of withdrawn invitations with a plain model, while leads invite and remove one another. src/invitations.tests has someone accept as their sender is disabled, with crashes.
+- src/team_model.tests compares Team, every mailed link and the list of withdrawn invitations with a plain model, while leads invite and remove one another and correct names. src/invitations.tests has someone accept as their sender is disabled, with crashes.
+- src/naming.tests has two leads give out one name at once, src/name_forms.tests tries the form on Team, and src/corrected_work.tests reads a corrected name back from the screens, present and past.
 - src/old_data.tests starts the server on data from before senders and designs were recorded, which also has text that can't be seen.
 - src/sessions.tests has a sign-in run out under a form with typing in it, and src/restores.tests restores a backup under one.
 
 ## The code
 
-A building is saved as a list of entries (src/entry.stet), and each screen is worked out by replaying them (src/register.stet). The rules are in src/state.stet, every read and write goes through src/access.stet, and src/subjects.stet says which changes make a view outdated. A design names the entry whose figures it uses, and src/comparison.stet replays up to that. The page is in site/, and share/ has the arithmetic that both sides use.
+A building is saved as a list of entries (src/entry.stet), and each screen is worked out by replaying them (src/register.stet). The rules are in src/state.stet, every read and write goes through src/access.stet, and src/subjects.stet says which changes make a view outdated. A design names the entry whose figures it uses, and src/comparison.stet replays up to that. Saved entries keep the names that they were made under, and src/naming.stet puts the corrected ones on them as they're read. The page is in site/, and share/ has the arithmetic that both sides use.
 
-Replaying takes longer as the history grows. For a building with 2,250 pairs, the queries that were timed took up to 35 ms. With 500 designs, its register took 23 ms, a design 12 ms and a comparison 4 ms. The list of buildings replays them all, which took 45 ms for 200 buildings of 150 pairs each, and it replays a building with designs once more, up to the last. Each save also goes through the team's accounts. With 8,500 invitations out, a save took 6 ms, and disabling their sender took 170 ms.
+Replaying takes longer as the history grows. For a building with 2,250 pairs, the queries that were timed took up to 35 ms. With 500 designs, its register took 23 ms, a design 12 ms and a comparison 4 ms. The list of buildings replays them all, which took 45 ms for 200 buildings of 150 pairs each, and it replays a building with designs once more, up to the last. After 1,000 corrections of the name on all its entries, the large building's history took about 20 ms more, and a correction 28 ms. Each save also goes through the team's accounts. With 8,500 invitations out, a save took 6 ms, and disabling their sender took 170 ms.
 
 The page uses Stet's look, data tables, dialogs, tabs, menus, toasts, avatars and icons. Three parts that might fit are left out:
 - extra/diff_view is for documents, and a change here is a few short values.
@@ -65,15 +75,15 @@ For a hosting service, run `stet release --verify --target x86_64-linux-gnu` and
 - HOST=0.0.0.0 serves other machines, and PORT is 8080 by default. HOSTS lists the names that people call it by, separated by commas, such as notes.example.com or a router's nas.lan or nas.fritz.box. The server refuses any other, apart from an address or a local name such as localhost.
 - STET_BEHIND_PROXY=https says that a proxy in front of it handles TLS. With no proxy, as on a local network, set it to `none`. Passwords and cookies then travel unencrypted.
 - DATA is the folder that it saves in, which has to be on a disk that lasts. After the first start, set DATA_THERE=1, so that it won't start empty if that disk is missing. Back it up with `out/backup --from FOLDER --to NEW_FOLDER`, and never with cp.
-- ADMIN_NAME, ADMIN_EMAIL and ADMIN_PASSWORD add the first lead. Without them the server starts, but nobody can sign in. The name goes on their entries, and is "Lead surveyor" by default. Use an address that's theirs, since its mail can reset the password. Starting with a new address adds another lead, which is the way back in if none can sign in. Change ADMIN_NAME with it, unless it's the same person. Leads can demote or disable each other.
+- ADMIN_NAME, ADMIN_EMAIL and ADMIN_PASSWORD add the first lead. Without them the server starts, but nobody can sign in. The name goes on their entries, and is "Lead surveyor" by default. Once they've been added, it can only be changed on Team. Use an address that's theirs, since its mail can reset the password. Starting with a new address adds another lead, which is the way back in if none can sign in. Change ADMIN_NAME with it, unless it's the same person. Leads can demote or disable each other.
 - SMTP is the mail relay's HOST:PORT, and SMTP_LOGIN is user:password@HOST if it needs a login. MAIL_FROM is the sender's address, and SITE_URL is where a mail's links lead.
 
 **After upgrading from a release that didn't record who sent an invitation,** look on Team for invitations with no inviter, and delete any that you don't recognise. One from a lead who had already been removed still works, until the next is. Take a backup first, since the earlier release won't start once a new invitation is saved.
 
-**Take a backup before upgrading from a release without designs,** since that release won't start once one is saved, even a sample's.
+**Take a backup before upgrading from a release without designs,** since that release won't start once one is saved, even a sample's. The same goes for a release that can't correct names, once one is corrected.
 
 **Keep the server's clock right,** as with NTP, and check it before starting on a new or restored machine. Each entry bears that clock's time, and nobody can redate one, so putting the clock right doesn't mend the entries that were made meanwhile.
 - **A fast clock** dates an entry too late. A past date stops at a building's first entry that's dated after it, so that entry and all that follow it are missing from every date before its own. Such a date carries a warning once it lacks an entry that's dated in time for it.
 - **A slow clock** dates an entry too early, so it can appear in a date that had already ended, and change what that date shows, with no warning. If the building has had an entry since that date, the date stays as it was, and carries the warning.
 
-Either way the entries keep their order, and looking back by entry number, from a building's history, still works. A design keeps the figures that it was recorded with, and can be recorded on an entry if a date carries the warning.
+Either way the entries keep their order, and looking back by entry number, from a building's history, still works. A design keeps the figures that it was recorded with, and can be recorded on an entry if a date carries the warning. The names in a view of the past do go by the clock, even by entry number, so a wrong one can show a correction too early or too late, with no warning.
