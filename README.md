@@ -18,34 +18,40 @@ To check it, run `stet prove` and `stet test --scripts`. The tests need Node 22.
 
 [NOTES.md](NOTES.md) has the rules and the open questions.
 
-**Proved for every mutation.** These take Stet's store on trust, and don't cover rows that another release saved.
-- No entry in a building's history is edited or erased, and nor is a correction of a name.
-- Only a lead records a correction of a name, and that adds no entry to any building.
+An entry is one change in a building's history. A form's view is the register as it stood when the form was opened, or when its user last pressed "I've read this".
+
+**Proved of every save**
+- No entry is edited or erased, and nor is a correction of a name.
 - Anyone who isn't a lead can only record a new wall type, a new pair or a correction of a pair. So only a lead adopts a figure, or records, corrects or withdraws a design.
-- Each entry is saved with its caller's name and the server's time, apart from those that come with a sample building.
-- An edit is saved only if the details, pairs, figures and design that it relies on have stayed as they were in its view, through every entry since. src/as_seen.stet says which those are. The view has to name an entry by both its number and its time, so one that a restored backup has lost won't do. This rests on entries being numbered in order, which is checked. It's proved that as many entries are read as are stored. That they're the right ones, and that a form sends the view that its values came from, are only tested. New code in src/access.stet could get round it by writing with `put`, which only test/no_put.sh looks for.
-- An edit is saved only once it has passed its checks, against the register as it stands.
-- A design is only saved on a date whose end has passed, and that carries no clock warning. That the page gives the right end, and that the design gets that date's last entry, are only tested.
-- Each reason, place, and name of a building, a wall type or a design that a new entry gives counts as having something to see, apart from a sample's made-up history. Which characters count is only tested.
+- Only a lead records a correction of a name, and that adds no entry to any building.
+- Each entry is saved with its author's name and the server's time, apart from a sample's made-up history.
+- An edit to a building is saved only if what it relies on hasn't changed since its view, even if the change was then undone. src/as_seen.stet says what each edit relies on. A view of entries that a restored backup has lost is refused too. That a form sends the view that its values came from is only tested.
+- No edit gives a wall type another's name, or a design the name of one that isn't withdrawn. None changes a withdrawn design.
+- No edit is about a wall type, a pair, a design or an entry that doesn't exist. A split only takes pairs that are on its wall.
+- A new entry's reason, place, or name for a building, a wall type or a design isn't blank, apart from a sample's made-up history.
+- A design can use a past date only if that date has ended and carries no clock warning.
+- Correcting a name gives that person the name, and changes nobody else's. Nobody else on the team has it at that moment.
 
-**Proved of the functions that work out a register,** for calls that don't panic. That the queries and screens use them correctly is only tested.
+**Proved of how a register is worked out from its entries**
 - Only an adoption adds a figure, and no entry alters an earlier one or the readings that it rested on. The figure in force is the newest for its wall and band.
-- No pair is lost, or credited to someone else. Only a correction of it changes its reading, only setting it aside or counting it again changes whether it counts, and only a move or a split that names it changes its wall. So a correction can't bring back a pair that the lead set aside.
-- No wall type is lost, and only an edit of a wall type changes its details.
-- No design is lost, and its bands and its point never change. Only a correction changes its details, and a withdrawal is never undone.
-- A design has the wall types of its point, each with just the figures that were then in force in its bands, and their readings. No later entry goes into those. Which entry its point is, and what it says had become of each pair, are only tested.
-- A comparison has the designs that were chosen, and doesn't put later figures first. It lists as changed every figure that differs between their points in their shared bands, with its two values, and no other. A wall that was split off meanwhile is compared with the one that it was part of. The order of the rows, their names and adoptions, that every unchanged figure is listed apart, the order of the designs, and which are out of date are only tested.
+- No pair is lost, or credited to someone else. Only a correction changes its reading, and only a move or a split changes its wall. Only setting it aside or counting it again changes whether it counts, so a correction can't bring it back.
 - The pairs that count are just those of that wall and band that aren't set aside, each once and as it now reads.
-- A past moment has just the entries that are dated before it, or else is marked as in doubt. Entries that are dated from that moment on leave its register as it was. This goes by the server's clock (see below). Turning a date into that moment is only tested.
-- A view that's up to date is never refused as outdated. Nor is a form's, once the newer changes that it was given have been read, or if it was given none. That each form asks for the right ones, that its view has the right time, and that unrelated changes don't stop it, are only tested.
-- A change that passes its checks gives no wall type another's name, gives no design the name of one that isn't withdrawn, and doesn't edit a withdrawn design. It isn't about a wall type, a pair or a design that's missing, or an entry that's still to come. Of a split, it's proved that its pairs exist and are on the wall that it names. Which names count as the same is only tested.
 - A pair's loss is its near reading less its far one. A spread's count, lowest, highest and median are right.
+- No wall type is lost, and only an edit of it changes its details.
+- No design is lost, and its bands and the point whose figures it uses never change. Only a correction changes its details, and a withdrawal is never undone.
+- A design has the wall types of its point, with just the figures that were then in force in its bands, and their readings. What it says had become of each pair is only tested.
+- A comparison has the two that were chosen, with the earlier figures first. It lists every figure that differs in their shared bands, with both values, and calls no other one changed. A wall that was split off meanwhile is compared with the one that it was part of. The rest is only tested: the rows' order, names and adoptions, that no unchanged figure is left out, and the change in access points. So are the order of a building's designs, and which are out of date.
+- A past date has just the entries that are dated by its end, or else carries a warning. Entries and corrections of names that are dated later don't alter it.
+- Showing corrected names changes nothing else in an entry, and reaches the readings under a figure too. In the present, a person goes by their last correction.
+- An edit from an up-to-date view is never refused as outdated. Nor is one whose user has read the newer changes that its form listed. That unrelated changes don't stop it is only tested.
+- The check for an outdated correction of a name passes just if the form has seen that person's latest correction, if any.
 
-**Proved of correcting a name.** That each screen asks for the names of the right time, and that they're looked up for the right people, are only tested.
-- A correction that's saved gives that person the name, which nobody else then goes by, and changes nobody else's. Which names count as the same is only tested.
-- Putting corrected names on a building's entries changes nothing else in them, so their figures, their readings and whose they are stay as saved. The readings under a figure get the names too.
-- The name that's worked out for the present is the last correction's. A correction that's dated from some moment on doesn't alter the name that's worked out for before it.
-- The check of a form's view passes just if it saw that person's last correction, by both number and time, or there's none and it saw none. This rests on corrections being numbered in order, which is checked. That the save uses it is only tested.
+**Where those proofs stop**
+- That the queries, forms and screens use the second list's rules correctly is only tested. That includes showing each person under the name of the right time, and running the check on a correction of a name.
+- Which names count as the same, and which text counts as blank, are only tested. A name can still look just like another, or look blank ([REVIEWS.md](REVIEWS.md)).
+- When a date ends for its reader, and which entry a design's point is, are only tested. Dates also rest on the server's clock (see below).
+- The rules on outdated views rest on entries and corrections being numbered in order, which is checked at each save. That a save reads the right entries from the store is only tested.
+- The proofs trust Stet's store, and don't cover rows that another release saved, or a call that panics. New code in src/access.stet could get round the checks on an edit by writing with `put`, which only test/no_put.sh looks for.
 
 **Checked as each change is saved:** a figure rests on exactly the pairs that count, a surveyor corrects only their own pairs, only a lead names people, no invitation or correction gives anyone a name that's another's, or that only others have had, and entries are numbered in order. Once someone has joined, their name only changes with a correction, which is numbered in order and bears both names, its real author and its time. An invitation's recorded sender is the lead who saved it, can't be changed once it's accepted, and until then is a lead who isn't disabled. That each new invitation has one is only tested.
 
