@@ -3,6 +3,7 @@ import test_tabs { BrowserTab, css }
 import server/scenarios { wait }
 import ./main { play }
 import ./march { week_at_mill }
+import ./naming { correct }
 
 with scenarios
 
@@ -89,5 +90,147 @@ test "if two dates' replies come in the other order, the page ends on the last t
     tab.type(date_field, "2027-03-04")
     wait(10s)
     expect shown(tab) == [on_march_4, "14.0 dB"]
+  })
+}
+
+// ## Any way of looking back, on any connection
+
+// No two of these have the same figure and the same name on the pairs.
+table Place | query: Str        | title: Str                 | loss: Str | since: Int | taker: Str {
+  present   | ""                | "the present"              | "18.0 dB" | 0          | "Sam Price"
+  march_2   | "date=2027-03-02" | "the end of March 2, 2027" | "10.0 dB" | 2          | "Sam Pirce"
+  march_4   | "date=2027-03-04" | "the end of March 4, 2027" | "14.0 dB" | 1          | "Sam Pirce"
+  entry_6   | "entry=6"         | "entry 6"                  | "14.0 dB" | 1          | "Sam Pirce"
+}
+
+type Connection = dead | slow_figures | slow_changes | good
+
+type Move =
+  | choose(Place)
+  | to_wall
+  | to_extract
+  | to_register
+  | to_present
+  | back
+  | forward
+  | pause(is_long: Bool)
+
+data Step { connection: Connection, move: Move }
+
+type Steps = List<Step> where 4 <= it.size <= 10
+
+fn connect(tab: BrowserTab, connection: Connection) {
+  match connection {
+    :dead => tab.set_network(:offline, optional: true)
+    :slow_figures => delay_next_reply(tab)
+    :slow_changes => tab.set_network(:late_reply(6s), only: "/_calls/history/since", optional: true)
+    :good => tab.set_network(:ok)
+  }
+}
+
+fn follow(tab: BrowserTab, link: Str) {
+  if tab.count(link) == 1 { tab.click(link) }
+}
+
+fn make(tab: BrowserTab, move: Move) {
+  match move {
+    :choose(:entry_6) => {
+      follow(tab, "History")
+      follow(tab, "The register after entry 6")
+    }
+    :choose(place) => if tab.count(css(".date-choice")) == 1 {
+      tab.type(date_field, place.query.cut('=').1 else "")
+    }
+    :to_wall => follow(tab, css(".wall-name"))
+    :to_extract => follow(tab, "Extract")
+    :to_register => follow(tab, css(".back"))
+    :to_present => follow(tab, "Back to the present")
+    :back => tab.back()
+    :forward => tab.forward()
+    :pause(is_long) => wait(if is_long { 40s } else { 1s })
+  }
+}
+
+fn chosen_place(tab: BrowserTab) -> Place {
+  Place.all.last_where(it => tab.address().contains(it.query)) else never
+}
+
+// Checks the screen against its own label, and returns the place that that names. It's none if the
+// screen has no figure.
+fn labelled_place(tab: BrowserTab) -> Place? {
+  loss = try tab.texts(css(".figure strong")).first_where(it => it != "No figure")
+  label = tab.texts(css(".past p, .scope")).join("").cut_text("Up to entry").0
+  place = Place.all.first_where(it => label.contains(it.title)) else Place.present
+  expect loss == place.loss and (place is :present) == label.is_empty()
+  expect tab.texts(css(".pairs td"))
+    .all(it => it.starts_with(place.taker) or not it.contains("Sam"))
+  if tab.count(css(".date-choice")) == 1 { expect tab.count(css(".since .deed")) == place.since }
+
+  for link in [css(".wall-name"), "Extract"] {
+    if tab.count(link) == 0 { continue }
+    expect tab.attribute(link, "href") is some(to) and (to.cut('?').1 else "") == place.query
+  }
+
+  place
+}
+
+fn look_back(steps: [Step]) {
+  team = week_at_mill()
+  correct(team.mill.lena, "Sam Pirce", "Sam Price")
+  tab = team.sue.open_tab("/buildings/{team.mill.building}")
+  var depth = 0
+  for step in steps {
+    move = step.move
+
+    // Going Back from the first page would leave the app.
+    if move is :back and depth == 0 { continue }
+    path = tab.address().cut('?').0
+    connect(tab, step.connection)
+    make(tab, move)
+    if move is :back { depth -= 1 } else if tab.address().cut('?').0 != path { depth += 1 }
+
+    (chosen, notice) = (chosen_place(tab), tab.texts(css(".not-loaded")).join(""))
+    is_awaited = notice.lower_ascii().starts_with("{chosen.title.lower_ascii()} hasn't loaded")
+    match labelled_place(tab) {
+      some(place) if place == chosen => expect notice == ""
+      some(place) => expect is_awaited and notice.ends_with("still {place.title}.")
+      none => expect chosen is :present or is_awaited or tab.screen().contains("can't be reached")
+    }
+  }
+
+  tab.set_network(:ok)
+  wait(40s)
+  expect tab.count(css(".not-loaded")) == 0
+  expect (labelled_place(tab) else Place.present) == chosen_place(tab)
+}
+
+test "a screen has its label's figures and names, and says so if they aren't those chosen" (
+  steps: Steps,
+) with test_tabs {
+  set_time_limit(5m)
+  play(() => look_back(steps))
+}
+
+// Generated steps might seldom get as far as some of these, so this makes sure.
+test "that holds for each way of choosing another point as the connection fails" with test_tabs {
+  set_time_limit(5m)
+  ways: List<(List<Move>, Move)> = [
+    ([], :choose(:march_2)),
+    ([:choose(:march_2)], :choose(:march_4)),
+    ([:choose(:entry_6)], :choose(:march_2)),
+    ([:choose(:march_2)], :choose(:present)),
+    ([:choose(:march_2)], :to_present),
+    ([:choose(:march_2), :to_wall], :to_present),
+    ([:choose(:entry_6), :back], :choose(:entry_6)),
+  ]
+
+  play(() => {
+    (lead_up, choice) = each(ways)
+    connection: Connection = each(:dead, :slow_figures, :slow_changes)
+    then: List<Move> = [choice, :pause(false), :pause(true)]
+    look_back(
+      lead_up.map(move => Step { connection: :good, move })
+        + then.map(move => Step { connection, move })
+    )
   })
 }
