@@ -40,6 +40,7 @@ What's recorded:
 - Each entry bears the name of whoever made it, and the time when they did. The only exception is the made-up history that a sample building comes with, and such a building is labelled as a sample in the list, on its register and on each of its extracts.
 - Whatever an earlier release saved still opens, and its past dates show what they showed then.
 - A past date shows the register as it stood then. Nothing that's done later alters it. This rests on the server's clock (see README.md).
+- No screen shows one point's figures or names as another's, whatever the connection.
 - An edit made from an outdated view is refused. The person is shown the newer change, and what they typed stays.
 - A design shows exactly the figures that were in force at its point, with their readings, whatever is done later.
 - A comparison of two designs lists every figure that differs in their shared bands, and calls no other one changed.
@@ -63,6 +64,7 @@ What's recorded:
 - A split takes at least one pair with it. The old wall keeps its figures.
 - A new pair is refused as outdated only if its wall type has been edited or split meanwhile.
 - A past date means the end of that day in the reader's time zone. It goes by when entries were made, and not by when readings were taken.
+- Until a chosen point's figures arrive, a notice that can't be dismissed says so, whether it was chosen by a date, a link, Back or the form for a design. What's still shown keeps its own label, links and buttons. The page catches up by itself.
 - Among the figures changed since a date, a wall that was split off later is compared with the wall that it was then part of, and one that's been renamed has both its names. A figure that was adopted meanwhile but ends at the same value is listed apart, as unchanged.
 - A lead can load the sample buildings once. They then stay, as any building does. Harbour House comes with two designs, unless it was loaded before there were any.
 - Disabling a lead, or making them a surveyor, withdraws each of their invitations that hasn't been accepted, in the same step and just as Delete does. It also withdraws every invitation that has no recorded sender. Enabling or promoting them brings none back, and people who have joined stay.

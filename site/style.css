@@ -122,6 +122,9 @@ td small { display: block; color: var(--muted-foreground); font-weight: normal }
 .unchanged { --gap: .25rem; margin-block-start: 1.5rem }
 .past p { flex: 1 1 14rem }
 
+/* A link to the past may be far down the page. */
+main > .not-loaded { position: sticky; top: 4.5rem; z-index: 5 }
+
 /* Designs */
 .designs > header { margin: 0 }
 .design-name { font-weight: 600; overflow-wrap: anywhere }

@@ -47,8 +47,10 @@ fn listing(user: User, db: State, id: Str) -> Listing {
   }
 }
 
-// `later_count` is how many entries are later than those that are shown.
+// A page keeps one reply until the next comes, so it labels this by `point`, and not by what it
+// last asked for. `later_count` is how many entries are later than those that are shown.
 pub data Overview {
+  point: AsOf,
   viewed: Viewed,
   details: BuildingDetails,
   is_sample: Bool,
@@ -64,6 +66,7 @@ export query overview(user: User, db: State, building: Text, point: AsOf = :now)
   entries = db.entries_of(user, building, named_at: point)
   shown = Register.after(entries_by(entries, point))
   Overview {
+    point,
     viewed: Viewed(building, shown),
     // Before it was added, a building goes by its first name.
     details: if shown.version > 0 { shown.details } else { Register.after(entries[..1]).details },

@@ -19,13 +19,14 @@ export query whole(user: User, db: State, building: Text) -> History {
   }
 }
 
-pub data Since { shifts: Shifts = Shifts {}, lines: List<Line> = [] }
+pub data Since { point: AsOf = :now, shifts: Shifts = Shifts {}, lines: List<Line> = [] }
 
 export query since(user: User, db: State, building: Text, point: AsOf) -> Since {
   if point is :now { return Since {} }
   entries = db.entries_of(user, building)
   earlier = Register.after(entries_by(entries, point))
   Since {
+    point,
     shifts: shifts.adopted_between(earlier, Register.after(entries)),
     lines: lines.of(entries, (_, next) => next.stamp.number > earlier.version),
   }

@@ -1,6 +1,7 @@
 // Looking back while replies are slow, or don't come.
-import test_tabs { BrowserTab, css }
+import test_tabs { BrowserTab, css, open_blank_tab }
 import server/scenarios { wait }
+import ./account { sign_in_by_form }
 import ./main { play }
 import ./march { week_at_mill }
 import ./naming { correct }
@@ -40,7 +41,7 @@ test "a date that's chosen offline is said not to have loaded, until it has" wit
     tab.set_network(:offline)
     tab.type(date_field, "2027-03-02")
     waiting: List<Text> = [
-      "The end of March 2, 2027 hasn't loaded yet. What's shown is still the present.",
+      "The figures for the end of March 2, 2027 haven't loaded yet. What's shown is still the present.",
       "18.0 dB",
     ]
 
@@ -62,7 +63,7 @@ test "a past date keeps its label until another date, or the present, has come" 
     tab.type(date_field, "2027-03-04")
     wait_slowly(tab, 5)
     expect shown(tab) == [
-      "The end of March 4, 2027 hasn't loaded yet. What's shown is still the end of March 2, 2027.",
+      "The figures for the end of March 4, 2027 haven't loaded yet. What's shown is still the end of March 2, 2027.",
       on_march_2,
       "10.0 dB",
     ]
@@ -74,7 +75,7 @@ test "a past date keeps its label until another date, or the present, has come" 
     tab.type(date_field, "")
     wait(1m)
     expect shown(tab) == [
-      "The present hasn't loaded yet. What's shown is still the end of March 4, 2027.",
+      "The figures for the present haven't loaded yet. What's shown is still the end of March 4, 2027.",
       on_march_4,
       "14.0 dB",
     ]
@@ -90,6 +91,44 @@ test "if two dates' replies come in the other order, the page ends on the last t
     tab.type(date_field, "2027-03-04")
     wait(10s)
     expect shown(tab) == [on_march_4, "14.0 dB"]
+  })
+}
+
+test "the form for a design says that a date's figures haven't loaded, and shows no other's"
+    with test_tabs {
+  play(() => {
+    site = week_at_mill().mill
+    (tab, preview) = (site.lena.open_tab("/buildings/{site.building}"), css("dialog strong"))
+    tab.click("Record a design")
+    expect tab.texts(preview) == ["18.0 dB"]
+    tab.set_network(:offline)
+    tab.type("Figures", "Of a past date")
+    tab.type("At the end of", "2027-03-02")
+    wait(1m)
+    expect tab.texts(preview) == ["The figures for the end of March 2, 2027 haven't loaded yet."]
+    tab.set_network(:ok)
+    wait(10s)
+    expect tab.texts(preview) == ["10.0 dB"]
+  })
+}
+
+test "a date is labelled as it was chosen, wherever the reader is" with test_tabs {
+  play(() => {
+    (site, tab) = (week_at_mill().mill, open_blank_tab())
+    tab.set_time_zone(each("Pacific/Kiritimati", "America/Havana", "Etc/GMT+12"))
+    tab.visit("/buildings/{site.building}")
+    sign_in_by_form(tab, "sue", "a-password")
+    dates = [
+      ("2026-11-01", "November 1, 2026"), ("2026-10-31", "October 31, 2026"),
+      ("2026-03-07", "March 7, 2026"), ("1880-01-01", "January 1, 1880"),
+      ("0002-03-02", "March 2, 2"),
+    ]
+
+    for (date, in_words) in dates {
+      tab.visit("/buildings/{site.building}?date={date}")
+      expect shown(tab)
+        == ["As it stood at the end of {in_words}. The register has had 7 entries since."]
+    }
   })
 }
 
@@ -135,7 +174,7 @@ fn follow(tab: BrowserTab, link: Str) {
 fn make(tab: BrowserTab, move: Move) {
   match move {
     :choose(:entry_6) => {
-      follow(tab, "History")
+      follow(tab, css("a", text: "History"))
       follow(tab, "The register after entry 6")
     }
     :choose(place) => if tab.count(css(".date-choice")) == 1 {
@@ -178,19 +217,22 @@ fn look_back(steps: [Step]) {
   team = week_at_mill()
   correct(team.mill.lena, "Sam Pirce", "Sam Price")
   tab = team.sue.open_tab("/buildings/{team.mill.building}")
-  var depth = 0
+  var behind = 0, ahead = 0  // at least this many pages, in the tab's history
   for step in steps {
     move = step.move
-
-    // Going Back from the first page would leave the app.
-    if move is :back and depth == 0 { continue }
-    path = tab.address().cut('?').0
+    if (move is :back and behind == 0) or (move is :forward and ahead == 0) { continue }
+    address = tab.address()
     connect(tab, step.connection)
     make(tab, move)
-    if move is :back { depth -= 1 } else if tab.address().cut('?').0 != path { depth += 1 }
+    (behind, ahead) = match move {
+      :back => (behind - 1, ahead + 1)
+      :forward => (behind + 1, ahead - 1)
+      :pause(_) | :choose(:present | :march_2 | :march_4) => (behind, ahead)
+      else => (if tab.address() == address { behind } else { behind + 1 }, 0)
+    }
 
     (chosen, notice) = (chosen_place(tab), tab.texts(css(".not-loaded")).join(""))
-    is_awaited = notice.lower_ascii().starts_with("{chosen.title.lower_ascii()} hasn't loaded")
+    is_awaited = notice.starts_with("The figures for {chosen.title} haven't loaded")
     match labelled_place(tab) {
       some(place) if place == chosen => expect notice == ""
       some(place) => expect is_awaited and notice.ends_with("still {place.title}.")
@@ -221,6 +263,7 @@ test "that holds for each way of choosing another point as the connection fails"
     ([:choose(:march_2)], :choose(:present)),
     ([:choose(:march_2)], :to_present),
     ([:choose(:march_2), :to_wall], :to_present),
+    ([:choose(:march_2), :to_wall, :to_present, :pause(true)], :back),
     ([:choose(:entry_6), :back], :choose(:entry_6)),
   ]
 

@@ -7,7 +7,7 @@ import ../../src/designs
 import ../../src/entry { DesignId }
 import ../../src/register { Design }
 import ./layout { BackLink, Shell }
-import ./past { Point }
+import ./past { NotLoaded, Point }
 import ./since { ShiftTables }
 import ./words
 
@@ -32,6 +32,7 @@ view ComparisonScreen(
       <Icon name={icons.printer}/>"Print"
     </button>
   </div>
+  <NotLoaded/>
   <article class="extract stack">
     <hgroup>
       <h1>{@heading}</h1>

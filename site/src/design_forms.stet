@@ -11,7 +11,7 @@ import ./design_figures { FiguresTable, WallFigures }
 import ./forms { Buttons, FormDialog, ReasonField }
 import ./layout { Field }
 import ./newer_changes { NewerChanges }
-import ./past { ClockWarning, Point }
+import ./past { ClockWarning, NotLoadedNotice, Point }
 
 type Choice = today | date(date: time.Date) | entry(entry: Int)
 
@@ -76,8 +76,12 @@ pub view NewDesignDialog(shown: Viewed, on.close) {
         }
       </fieldset>
       <ChoiceFields choice={edit @draft.figures} last_entry={shown.version}/>
-      if @choice is not none and @preview is some(overview) {
-        <Preview overview={overview} bands={@bands}/>
+      if @choice is some(chosen) {
+        if @preview is some(overview) {
+          <Preview overview={overview} bands={@bands}/>
+        } else {
+          <NotLoadedNotice chosen={chosen.point()}/>
+        }
       }
       <NewerChanges
         viewed={edit @viewed}

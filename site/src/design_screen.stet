@@ -7,7 +7,7 @@ import ./design_figures { FiguresTable, WallFigures }
 import ./design_forms { CorrectDesignDialog, WithdrawDesignDialog }
 import ./extract_screen { WallGrounds }
 import ./layout { BackLink, Shell }
-import ./past { ClockWarning, PastBanner, Point }
+import ./past { ClockWarning, NotLoaded, PastBanner, Point }
 import ./words
 
 view DesignScreen(
@@ -28,6 +28,7 @@ view DesignScreen(
   live is_present = @sheet.may.add
 
   <title>"Design {words.design_name(@sheet.design)} · {@sheet.building.name}"</title>
+  <NotLoaded shown={@point.as_of()}/>
   <div class="stack screen-only">
     <Toolbar sheet={@sheet} point={@point} key={@is_present}/>
     <PastBanner

@@ -9,7 +9,7 @@ import ../../src/extract { Grounds }
 import ../../src/history
 import ../../src/revisions { Revision }
 import ./layout { BackLink, Shell }
-import ./past { ClockWarning, Point }
+import ./past { ClockWarning, NotLoaded, Point }
 import ./register_table { RegisterTable }
 import ./revision_list { BasisTable }
 import ./since { ShiftTables }
@@ -34,6 +34,7 @@ view ExtractScreen(
     </label>
     <button class="primary" on.click={Window.print()}><Icon name={icons.printer}/>"Print"</button>
   </div>
+  <NotLoaded shown={@overview.point}/>
   <article class="extract stack">
     <Heading overview={@overview} point={@point} last_entry={@grounds.last_entry}/>
     if @overview.is_in_doubt { <ClockWarning/> }

@@ -6,6 +6,7 @@ import ../../src/history
 import ../../src/lines { Kind, Line }
 import ./layout { BackLink, Shell }
 import ./line_views { Particulars }
+import ./past { NotLoaded }
 
 // `text` is what a search looks in.
 data HistoryRow { number: Int, who: Text, kind: Kind, text: Text }
@@ -57,6 +58,7 @@ view HistoryScreen(building: Text) at "/buildings/{building}/history" in Shell {
       "Entries are never edited or removed. Each number leads to the register as it then stood."
     </p>
   </hgroup>
+  <NotLoaded/>
   <DataTable table={@table} label="History" class="history">
     view cell(row, field) {
       line = @whole.lines.get(row.number - 1) else return

@@ -1,12 +1,20 @@
 // Which point in a register's past a screen shows. That's kept in the address, so it can be shared.
 import icons { Icon }
 import locale
+import router
 import time
 import ../../share/readings { Band }
 import ../../src/as_of { AsOf }
 
 // A screen shows the end of a day, or else the register just after one entry, or else the present.
 pub data Point { date: time.Date? = none, entry: Int? = none }
+
+// The point that a reply is of. This undoes `as_of`.
+pub table Point.of(answered: AsOf) -> Point {
+  :now                 => Point {}
+  :before(end)         => Point { date: locale.local_date(end - 1ms) else time.date(end - 1ms) }
+  :after_entry(number) => Point { entry: number }
+}
 
 pub fn Point.is_past(self) -> Bool { @date is not none or @entry is not none }
 
@@ -30,6 +38,11 @@ pub fn Point.in_words(self) -> Text {
   if @entry is some(number) { "just after entry {number}" } else { "now" }
 }
 
+fn Point.title(self) -> Text {
+  if @date is some(day) { return "the end of {locale.date(day, :long)}" }
+  if @entry is some(number) { "entry {number}" } else { "the present" }
+}
+
 // Gives an address that stays at this point.
 pub fn Point.link(self, to: Href) -> Href {
   if @date is some(day) { return "{to}?date={day}" }
@@ -40,6 +53,33 @@ pub fn Point.link_to_band(self, wall: Href, band: Band) -> Href {
   if @date is some(day) { return "{wall}?band={band.name}&date={day}" }
   if @entry is some(number) { return "{wall}?band={band.name}&entry={number}" }
   "{wall}?band={band.name}"
+}
+
+// The address changes as soon as a point is chosen, and the screen only when its replies come.
+// Until then, this says so. `shown` is none on a screen that just has links to the past.
+pub view NotLoaded(shown: AsOf? = none) {
+  live chosen = Point {
+    date: time.Date.parse(router.query("date") else ""),
+    entry: router.query("entry")?.to_int(),
+  }
+
+  live is_awaited = match shown {
+    some(point) => point != @chosen.as_of()
+    none => @chosen.is_past() and router.url != router.shown_url()
+  }
+
+  if @is_awaited {
+    <NotLoadedNotice chosen={@chosen} shown={shown.map(it => Point.of(it))}/>
+  }
+}
+
+pub view NotLoadedNotice(chosen: Point, shown: Point? = none) {
+  <p class="not-loaded alert warning" role="status">
+    <span>
+      <strong>"The figures for {chosen.title()} haven't loaded yet."</strong>
+      if shown is some(point) { " What's shown is still {point.title()}." }
+    </span>
+  </p>
 }
 
 pub view PastBanner(point: Point, later_count: Int, present: Href) {

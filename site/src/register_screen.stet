@@ -7,7 +7,7 @@ import ./building_forms { EditBuildingDialog }
 import ./date_choice { DateChoice }
 import ./design_list { DesignList }
 import ./layout { Shell }
-import ./past { ClockWarning, PastBanner, Point }
+import ./past { ClockWarning, NotLoaded, PastBanner, Point }
 import ./register_table { RegisterTable }
 import ./since { SinceSections }
 import ./wall_forms { NewWallDialog }
@@ -21,7 +21,9 @@ view RegisterScreen(
   live overview =
     await Server.buildings.overview(building, Point { date: @date, entry: @entry }.as_of())
   live later = await Server.history.since(building, Point { date: @date, entry: @entry }.as_of())
-  live point = Point { date: @date, entry: @entry }
+
+  // This screen stays while its date changes, so the replies can be of an earlier choice.
+  live point = Point.of(@overview.point)
 
   // Each part that has a form is keyed by this, so that going Back to the past closes the form.
   live is_present = @overview.may.add
@@ -35,6 +37,7 @@ view RegisterScreen(
       @entry = none
     }
   />
+  <NotLoaded shown={@overview.point}/>
   <PastBanner point={@point} later_count={@overview.later_count} present="/buildings/{building}"/>
   if @overview.is_in_doubt { <ClockWarning/> }
   if @overview.walls.is_empty() {
@@ -49,7 +52,7 @@ view RegisterScreen(
     <RegisterTable overview={@overview} point={@point}/>
     <DesignList overview={@overview} point={@point} key={@is_present}/>
   }
-  <SinceSections building={building} since={@later}/>
+  if @later.point == @overview.point { <SinceSections building={building} since={@later}/> }
 }
 
 view BuildingHeader(overview: Overview, point: Point) {

@@ -11,7 +11,7 @@ import ./figure_card { FigureCard }
 import ./layout { BackLink, Shell }
 import ./pair_forms { NewPairDialog }
 import ./pairs_section { PairsSection }
-import ./past { ClockWarning, PastBanner, Point }
+import ./past { ClockWarning, NotLoaded, PastBanner, Point }
 import ./plot { Legend, Plot }
 import ./revision_list { RevisionList }
 import ./scale { Scale }
@@ -34,6 +34,7 @@ view WallScreen(
   live is_present = @sheet.may.add
 
   <WallHeader sheet={@sheet} band={@band} point={@point} key={@is_present}/>
+  <NotLoaded shown={@point.as_of()}/>
   <PastBanner
     point={@point}
     later_count={@sheet.later_count}
