@@ -23,16 +23,21 @@ pub const nameless_building = "0668a13e104d186fc6d6137996eb932b"
 
 // Replaces all of the scene's data, two days after it was saved, and returns Mill House.
 pub fn start_on_old_data() -> Survey {
-  kill()
-  main_host().edit_disk(disk => {
-    disk.files = Map.of(saved_files, ((name, bytes)) => ("data/{name}", concat([bytes])))
-  })
-
-  // Every scene uses the same idempotency keys, so the saved ones have to have expired.
-  move_clock(48h)
-  start([])
+  start_on(saved_files, days_on: 2)
   building = "0668a13e0b2c982c3fbbbc3c3470bd69"
   Survey { lena: signed_in("Lena"), sam: signed_in("Sam"), building }
+}
+
+// Every scene uses the same idempotency keys, so start late enough for the saved ones to have
+// expired.
+pub fn start_on(files: [(Str, [u8])], days_on: Int) {
+  kill()
+  main_host().edit_disk(disk => {
+    disk.files = Map.of(files, ((name, bytes)) => ("data/{name}", concat([bytes])))
+  })
+
+  move_clock(24h * days_on)
+  start([])
 }
 
 test "a reason and a place that can't be seen read as they did, now and at a past date"

@@ -1,0 +1,65 @@
+// Starts the server on data from a release that took blank braille and direction controls in names,
+// and let any lead raise an invitation's role.
+//
+// The data has what `week_at_mill()` leaves, and then, on March 8:
+// - Wall type 2 is "Brick" and U+2800, and wall type 3 is U+202E and "ssalG".
+// - Lou is called "Lena" and U+2800, and Sue is called U+2800.
+// - Lou took pair 3 on wall type 2, whose place is U+2800, and adopted 7 dB on it.
+// - Design 1 is U+2066 and "A".
+// - Lena invited Eve as a surveyor, and Lou made her a lead.
+import test_tabs { css }
+import server/scenarios
+import ./account { signed_in }
+import ./buildings
+import ./entry { WallDetails, WallId }
+import ./main { play }
+import ./naming { correct }
+import ./old_data { start_on }
+import ./pairs
+import ./people
+import ./survey { Survey, brick, reading }
+import ./walls
+
+with scenarios
+
+const saved_files = embed "../test/old_names/"
+const second_brick = WallId(2)
+
+// Replaces all of the scene's data, on March 10, and returns Mill.
+pub fn start_on_old_names() -> Survey {
+  start_on(saved_files, days_on: 9)
+  building = "0668a13e0d28681e6490eb8bdbcb34ed"
+  Survey { lena: signed_in("Lena"), sam: signed_in("Sam"), building }
+}
+
+fn wall_names(site: Survey) -> List<Text> {
+  site.sam.send(Server.buildings.overview(site.building)).walls.map(it => it.wall.details.name)
+}
+
+test "names that look alike still work, can be put right, and stay on past dates" with test_tabs {
+  play(() => {
+    (site, lou) = (start_on_old_names(), signed_in("Lou"))
+    for wall in [brick, second_brick, WallId(3)] {
+      lou.send(Server.pairs.add(site.now(), wall, reading(-52)))
+      site.adopt(12, wall: wall)
+    }
+
+    correct(site.lena, "Lena\u{2800}", "Lou")
+    renamed = WallDetails { name: "Old brick" }
+    site.lena.send(Server.walls.update(site.now(), second_brick, renamed, "Clearer"))
+    expect lou.send(Server.account.me()).name == "Lou"
+    expect wall_names(site) == ["Brick", "Old brick", "\u{202e}ssalG"]
+
+    tab = lou.open_tab("/buildings/{site.building}?date=2027-03-02")
+    expect tab.texts(css(".wall-name, .figure strong"))
+      == ["Brick", "No figure", "10.0 dB", "No figure"]
+    tab.visit("/buildings/{site.building}/extract?date=2027-03-08")
+    expect tab.texts(css(".wall-name")) == ["Brick", "Brick\u{2800}", "\u{202e}ssalG"]
+    expect tab.texts(css(".revisions strong, .revisions small")) == [
+      "5 GHz: 18.0 dB",
+      "Lena, Mar 5, 2027, on 2 pairs",
+      "5 GHz: 7.0 dB",
+      "Lena\u{2800}, Mar 8, 2027, on 1 pair",
+    ]
+  })
+}
