@@ -133,6 +133,66 @@ test "a lead who is refused a change to their own account keeps their invitation
   })
 }
 
+// ## Raising an invitation's role
+
+const invite_again =
+  "Only an invitation's sender can make its invitee a lead. Invite them again as a lead instead."
+
+fn joins_as_lead(name: Str, code: Str) -> Bool {
+  expect link_works(code)
+  signed_in(name).send(Server.account.me()).is_lead
+}
+
+test "a lead can't make another's invitee a lead, so nobody joins on their say once they're removed"
+    with test_tabs {
+  play(() => {
+    (lena, (lou, lous_id)) = (signed_in("Lena"), invited("Lou", :lead))
+    (code, tab) = (invite(lena, "Eve"), lou.open_tab("/people"))
+    tab.click("Make eve@example.com lead")
+    expect tab.screen().contains(invite_again)
+    expect lou.send(Server.people.set_role(id_of(lou, "Eve"), :lead)) fails e
+      and (e.kind, e.message) == (:forbidden, invite_again)
+    expect lena.send(Server.people.set_disabled(lous_id, true)) == []
+    expect not joins_as_lead("Eve", code)
+  })
+}
+
+test "inviting someone again as a lead makes the invitation that lead's, and it goes with them" {
+  play(() => {
+    (lena, (lou, lous_id)) = (signed_in("Lena"), invited("Lou", :lead))
+    codes = [invite(lena, "Eve"), invite(lou, "Eve", :lead)]
+    expect team(lena)[2..] == ["Eve by Lou"]
+    expect lena.send(Server.people.set_disabled(lous_id, true))
+      == [Contact { name: "Eve", email: "eve@example.com" }]
+    expect not codes.any(code => link_works(code))
+  })
+}
+
+test "its sender can raise an invitation, and any lead can lower it or promote someone who joins" {
+  play(() => {
+    (lena, lou) = (signed_in("Lena"), invited("Lou", :lead).0)
+    (code, is_lowered) = (invite(lena, "Eve"), each(false, true))
+    id = id_of(lena, "Eve")
+    _ = lena.send(Server.people.set_role(id, :lead))
+    if is_lowered { _ = lou.send(Server.people.set_role(id, :surveyor)) }
+    expect joins_as_lead("Eve", code) != is_lowered
+    _ = lou.send(Server.people.set_role(id, :lead))
+    expect signed_in("Eve").send(Server.account.me()).is_lead
+  })
+}
+
+test "an invitee with no recorded sender is only made a lead by being invited again" {
+  play(() => {
+    lena = start_on_old_data().lena
+    for lead in [copy lena, signed_in("Liz")] {
+      expect lead.send(Server.people.set_role(id_of(lead, "Mia"), :lead)) fails e
+        and e.message == invite_again
+    }
+
+    expect joins_as_lead("Mia", invite(lena, "Mia", :lead))
+  })
+}
+
 // ## Telling the lead
 
 test "the lead is told whose invitations were withdrawn, until they dismiss that" with test_tabs {
@@ -227,5 +287,26 @@ test "an invitation that's sent as its sender is removed doesn't outlast them" {
     })
 
     expect team(lena) == ["Lena", "Lou by Lena"]
+  })
+}
+
+test "an invitation that's raised as another lead sends it again has the role that they gave it" {
+  set_time_limit(5m)
+  play(() => {
+    (lena, lou) = (signed_in("Lena"), invited("Lou", :lead).0)
+    _ = invite(lou, "Eve")
+    requests = [
+      lou.new_call(Server.people.set_role(id_of(lou, "Eve"), :lead)),
+      lena.new_call(Server.people.invite("Eve", "eve@example.com", :surveyor)),
+    ]
+
+    first = each(0, 1)
+    simulate(only: [], () => {
+      statuses = tasks.map_index(2, i => requests[(first + i) % 2].send().status())
+      expect statuses[first] is 200 | 403 and statuses[1 - first] == 200
+    })
+
+    eve = copy lena.send(Server.people.list())[2]
+    expect eve.inviter?.name == "Lena" and eve.role is :surveyor
   })
 }
