@@ -10,6 +10,7 @@ import server/compression
 import server/config
 import server/earlier_pages
 import server/http
+import server/members
 import server/saved_state
 import server/store
 import ./entry { Entry }
@@ -25,6 +26,9 @@ claim before store.Table<(Text, Int), Entry>.insert(_, _, _) inside State.append
     State.add_samples {
   true
 }
+
+// Apart from the settings, roles only come from `give_role`, which asks whose an invitation is.
+claim never uses members.set_role except [people.give_role, people.add_first_lead]
 
 fn main() {
   system.private_file_modes()  // so that this machine's other users can't read what it saves

@@ -96,10 +96,10 @@ data Invitation { name: UserName, email: Text, role: Role }
 Invitation is backend.Change {
   fn save(self, staff: Staff, edit db: State, edit tx: Tx) {
     member = password_reset.invite(edit tx, @email, members.as_staff(staff), database)
-    members.set_role(edit tx, member.id, @role.rank(), members.as_staff(staff), database)
     check_name(db, member.id, @name)
     db.names.put(member.id, @name)
     db.inviters.put(member.id, tx.user_id)
+    give_role(staff, db, edit tx, member.id, @role)
   }
 }
 
@@ -174,8 +174,20 @@ export mutation set_role(
   role: Role,
 ) -> List<Contact> {
   withdrawn = if role is :lead { [] } else { withdraw_sent_by(staff, edit db, edit tx, id) }
-  members.set_role(edit tx, id, role.rank(), members.as_staff(staff), database)
+  give_role(staff, db, edit tx, id, role)
   withdrawn
+}
+
+// An invitation ends when its sender is removed. If anyone else could raise its role, their say
+// would outlast them.
+pub fn give_role(staff: Staff, db: State, edit tx: Tx, id: Str, role: Role) {
+  claim before members.set_role(_, whose, rank, _, _) {
+    if (old tx).members.get(whose)?.invited == true and rank > Role.surveyor.rank() {
+      db.inviters.row(whose) == (old tx).user_id
+    }
+  }
+
+  members.set_role(edit tx, id, role.rank(), members.as_staff(staff), database)
 }
 
 // For someone who has left. They're signed out and can't sign in, and their rows stay. Returns

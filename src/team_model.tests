@@ -139,7 +139,13 @@ fn Model.take_step(edit self, lead_name: Str, lead: TestClient, deed: Deed) {
     :set_role(whose, role) => {
       at = others[whose % others.size]
       was = copy @accounts[at]
-      told = lead.send(Server.people.set_role(id_of(lead, was.goes_by()), role))
+      setting = Server.people.set_role(id_of(lead, was.goes_by()), role)
+      if role is :lead and not was.has_joined and was.sender != lead_name {
+        expect lead.send(setting) fails e and e.kind is :forbidden
+        return
+      }
+
+      told = lead.send(setting)
       @accounts[at].role = role
       ended = if role is :surveyor { @end_say(was) } else { [] }
       expect told == ended
@@ -210,6 +216,17 @@ test "whatever is done to an invitation, or to a lead, each way of removing Liz 
     lenas: List<Deed> = [each(meanwhile), removal, :set_role(liz, :lead), :set_disabled(liz, false)]
     lizs = Step { lead: 1, deed: :invite(:ned, :lead) }
     compare([lizs] + lenas.map(deed => Step { lead: 0, deed }))
+  })
+}
+
+// Nor might they often raise an invitation that has changed hands.
+test "whoever has sent Mia's invitation, each lead's change to her role follows the model" {
+  set_time_limit(5m)
+  play(() => {
+    senders: List<Pick> = each([], [0], [1], [0, 1])
+    sent = senders.map(lead => Step { lead, deed: :invite(:mia, :surveyor) })
+    changed = Step { lead: each(0, 1), deed: :set_role(3, each(Role.all)) }
+    compare(sent + [changed, Step { lead: 0, deed: :accept(:mia) }])
   })
 }
 
