@@ -26,6 +26,7 @@ Each has the answer that the app gives today.
 Who may do what:
 - A visitor sees nothing and changes nothing. Nobody joins without a lead's invitation.
 - Nobody joins on the invitation of someone who has stopped being a lead, or been disabled, since sending it.
+- Nobody but an invitation's sender raises its role.
 - A surveyor sees every building and all of its history. They add wall types and pairs of readings, and correct the pairs that they took.
 - Only a lead adopts a figure, sets a pair aside or counts it again, splits off a wall, moves a pair, corrects someone else's pair, edits a wall type, adds or edits a building, or manages the team.
 - Only a lead records, corrects or withdraws a design, and none of that changes a figure or a past date.
@@ -69,6 +70,7 @@ What's recorded:
 - A lead can load the sample buildings once. They then stay, as any building does. Harbour House comes with two designs, unless it was loaded before there were any.
 - Disabling a lead, or making them a surveyor, withdraws each of their invitations that hasn't been accepted, in the same step and just as Delete does. It also withdraws every invitation that has no recorded sender. Enabling or promoting them brings none back, and people who have joined stay.
 - The lead who did that is shown those people's names and addresses on Team, until they dismiss the list or reload the page.
+- Any other lead who tries to make an invitee a lead is refused, and told to invite them again as one. So is every lead if the invitation has no recorded sender. Any lead can make an invitee a surveyor, or promote someone who has joined.
 - Team shows who invited each person, by name and address, before and after they join. An invitation belongs to the lead who sent it last. Team shows nobody for a lead whom the settings added, or for an account from before inviters were recorded.
 
 Names:

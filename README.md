@@ -30,6 +30,7 @@ An entry is one change in a building's history. A form's view is the register as
 - No edit is about a wall type, a pair, a design or an entry that doesn't exist. A split only takes pairs that are on its wall.
 - A new entry's reason, place, or name for a building, a wall type or a design isn't blank, apart from a sample's made-up history.
 - A design can use a past date only if that date has ended and carries no clock warning.
+- An invitee is only made a lead by the invitation's recorded sender.
 - Correcting a name gives that person the name, and changes nobody else's. Nobody else on the team has it at that moment.
 
 **Proved of how a register is worked out from its entries**
@@ -85,6 +86,8 @@ For a hosting service, run `stet release --verify --target x86_64-linux-gnu` and
 - SMTP is the mail relay's HOST:PORT, and SMTP_LOGIN is user:password@HOST if it needs a login. MAIL_FROM is the sender's address, and SITE_URL is where a mail's links lead.
 
 **After upgrading from a release that didn't record who sent an invitation,** look on Team for invitations with no inviter, and delete any that you don't recognise. One from a lead who had already been removed still works, until the next is. Take a backup first, since the earlier release won't start once a new invitation is saved.
+
+**After upgrading from a release that let any lead make an invitee a lead,** check the invitations that were raised before then. Nothing recorded who raised one, so it still admits a lead, even if they've been removed. On Team, ask the inviter of each "lead, invited" whether they meant that, and otherwise make the person a surveyor or delete the invitation. Check the leads who have already joined too.
 
 **Take a backup before upgrading from a release without designs,** since that release won't start once one is saved, even a sample's. The same goes for a release that can't correct names, once one is corrected.
 

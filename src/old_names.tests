@@ -12,17 +12,18 @@ import server/scenarios
 import ./account { signed_in }
 import ./buildings
 import ./entry { WallDetails, WallId }
+import ./invitations { link_works }
 import ./main { play }
 import ./naming { correct }
 import ./old_data { start_on }
 import ./pairs
-import ./people
 import ./survey { Survey, brick, reading }
 import ./walls
 
 with scenarios
 
 const saved_files = embed "../test/old_names/"
+const eves_code = "c17744a226d4ece451ca8f90728e8d9n"
 const second_brick = WallId(2)
 
 // Replaces all of the scene's data, on March 10, and returns Mill.
@@ -61,5 +62,16 @@ test "names that look alike still work, can be put right, and stay on past dates
       "5 GHz: 7.0 dB",
       "Lena\u{2800}, Mar 8, 2027, on 1 pair",
     ]
+  })
+}
+
+test "an invitation that another lead had raised shows as a lead's on Team, and can be lowered"
+    with test_tabs {
+  play(() => {
+    tab = start_on_old_names().lena.open_tab("/people")
+    expect tab.texts(css(".team > li:last-child small"))
+      == ["lead, invited", "Invited by Lena (lena@example.com)"]
+    tab.click("Make eve@example.com surveyor")
+    expect link_works(eves_code) and not signed_in("Eve").send(Server.account.me()).is_lead
   })
 }

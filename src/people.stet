@@ -187,6 +187,13 @@ pub fn give_role(staff: Staff, db: State, edit tx: Tx, id: Str, role: Role) {
     }
   }
 
+  is_invited = tx.members.get(id)?.invited == true
+  if is_invited and role is :lead and db.inviters.get(id) != tx.user_id {
+    fail calls.forbidden(
+      "Only an invitation's sender can make its invitee a lead. Invite them again as a lead instead."
+    )
+  }
+
   members.set_role(edit tx, id, role.rank(), members.as_staff(staff), database)
 }
 
