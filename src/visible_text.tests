@@ -1,8 +1,11 @@
 // Text that's required has to have something in it to see.
-import test_tabs { css }
+import test_tabs { BrowserTab, css }
 import server/scenarios
 import ./entry { BuildingDetails, PairId, WallDetails, WallId }
 import ./main { play }
+import ./account
+import ./naming { Team, joined_as }
+import ./people
 import ./old_data { nameless_building, start_on_old_data }
 import ./buildings
 import ./pairs
@@ -55,6 +58,93 @@ test "a note that can't be seen is saved as it was typed" {
     (mill, noted) = (Survey(), Reading { ..reading(-52), note: "\u{200b}" })
     mill.sam.send(Server.pairs.add(mill.now(), brick, noted))
     expect mill.sam.send(Server.pairs.current(mill.building, PairId(4))).pair.reading == noted
+  })
+}
+
+// ## Names that look like another's, or like none
+
+const taken = "Someone else has that name. Add a surname or an initial."
+const turned = "This has hidden characters that change its direction. Type the name afresh."
+
+const refused_names: List<(Text, Text)> = [
+  ("Lena\u{2800}", taken),
+  ("Le\u{1}na", taken),
+  ("\u{2800}", "Enter a name."),
+  ("\u{1}", "Enter a name."),
+  ("\u{202e}aneL\u{202c}", turned),
+]
+
+fn is_refused_at(tab: BrowserTab, label: Str, message: Str) -> Bool {
+  tab.texts(css(".field-error")) == [message] and tab.is_focused(label)
+}
+
+test "a lead can't take a name that's drawn as a colleague's or as none, or invite one"
+    with test_tabs {
+  play(() => {
+    lou = Team().lou
+    (before, tab) = (lou.send(Server.people.list()), lou.open_tab("/people"))
+    tab.type("Their email", "max@example.com")
+    for (name, message) in refused_names {
+      tab.type("Their name", name)
+      tab.click("Invite")
+      expect is_refused_at(tab, "Their name", message)
+      expect tab.value("Their name") == name and tab.value("Their email") == "max@example.com"
+    }
+
+    tab.type("Their name", "")
+    tab.click("Correct name of lou@example.com")
+    tab.type("Reason", "Mistyped")
+    for (name, message) in refused_names {
+      tab.type("Name", name)
+      tab.click("Save correction")
+      expect is_refused_at(tab, "Name", message)
+      expect tab.value("Name") == name and tab.value("Reason") == "Mistyped"
+    }
+
+    expect lou.send(Server.people.list()) == before
+  })
+}
+
+test "a wall type can't have a name that's drawn as another's" with test_tabs {
+  play(() => {
+    (name, message) = each(
+      ("Brick\u{2800}", "This building already has a wall type called “Brick”."),
+      ("\u{202e}kcirB", turned),
+    )
+
+    mill = Survey()
+    (before, tab) = (mill.now(), mill.sam.open_tab("/buildings/{mill.building}"))
+    tab.click("Add a wall type")
+    tab.type("Name", name)
+    tab.type("Construction", "215 mm")
+    tab.click("Add wall type")
+    expect is_refused_at(tab, "Name", message) and tab.value("Construction") == "215 mm"
+    expect mill.now() == before
+  })
+}
+
+test "a building's name or a place of blank braille is refused as empty" {
+  play(() => {
+    mill = Survey()
+    expect mill.lena.send(Server.buildings.add(BuildingDetails { name: "\u{2800}" })) fails e
+      and (e.field, e.message) == (some("name"), "Enter a name of up to 80 characters.")
+    nowhere = Reading { ..reading(-52), place: "\u{2800}" }
+    expect mill.sam.send(Server.pairs.add(mill.now(), brick, nowhere)) fails e
+      and (e.field, e.message) == (some("place"), "Say where you measured, in up to 80 characters.")
+  })
+}
+
+test "a name in any alphabet is saved as it was typed, even with a joiner or a look-alike letter" {
+  play(() => {
+    mill = Survey()
+    names: List<Text> = ["דנה", "Zoë O'Neil", "علی\u{200c}رضا", "\u{405}am"]
+    for i, name in names {
+      expect joined_as(mill.lena, name, "guest{i}").send(Server.account.me()).name == name
+      mill.sam.send(Server.walls.add(mill.now(), WallDetails { name }))
+    }
+
+    walls = mill.sam.send(Server.buildings.overview(mill.building)).walls
+    expect walls[2..].map(it => it.wall.details.name) == names
   })
 }
 
