@@ -26,27 +26,29 @@ spec fn are_alike(one: WallDetails, other: WallDetails) -> Bool {
   names.key_of(one.name) == names.key_of(other.name)
 }
 
-// Each name, place and reason that the change gives has something to see. A figure's basis is left
-// out, since it's a copy of pairs that are already saved.
+// Each name, place and reason that the change gives has something to see, and a wall type's or a
+// design's name has no direction control. A figure's basis is left out, since it's a copy of pairs
+// that are already saved.
 pub spec fn is_filled_in(change: Change) -> Bool {
   match change {
     :building_added(details) => shows(details.name)
     :building_edited(details, reason) => shows(details.name) and shows(reason)
-    :wall_added(details) => shows(details.name)
-    :wall_edited(_, details, reason) => shows(details.name) and shows(reason)
-    :wall_split(split) => shows(split.details.name) and shows(split.reason)
+    :wall_added(details) => is_plain(details.name)
+    :wall_edited(_, details, reason) => is_plain(details.name) and shows(reason)
+    :wall_split(split) => is_plain(split.details.name) and shows(split.reason)
     :pair_added(_, reading) => shows(reading.place)
     :pair_corrected(_, reading, reason) => shows(reading.place) and shows(reason)
     :pair_set_aside(_, reason) | :pair_counted_again(_, reason) | :pair_moved(_, _, reason) =>
       shows(reason)
     :figure_adopted(adoption) => shows(adoption.reason)
-    :design_recorded(recording) => shows(recording.details.name)
-    :design_corrected(_, details, reason) => shows(details.name) and shows(reason)
+    :design_recorded(recording) => is_plain(recording.details.name)
+    :design_corrected(_, details, reason) => is_plain(details.name) and shows(reason)
     :design_withdrawn(_, reason) => shows(reason)
   }
 }
 
 spec fn shows(text: Str) -> Bool { not names.key_of(text).is_empty() }
+spec fn is_plain(name: Str) -> Bool { shows(name) and not names.has_direction_control(name) }
 
 // Fails with words for the person if the change can't be made.
 pub fn check_fits(current: Register, change: Change) {

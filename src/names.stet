@@ -9,6 +9,11 @@ pub fn key_of(name: Str) -> Text {
   unicode.name_key(unicode.words(drawn).join(" "))
 }
 
+// These change the order in which letters are drawn, so that "aneL" can be drawn as "Lena".
+pub fn has_direction_control(name: Str) -> Bool {
+  name.chars.any(c => c is '\u{202a}'..='\u{202e}' | '\u{2066}'..='\u{2069}')
+}
+
 // ## Required text
 // The types can't ask this much, since they have to go on reading the text that's saved.
 

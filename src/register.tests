@@ -7,7 +7,7 @@ import ./subjects
 import ./survey { reading }
 
 // The ids are few, so that steps often meet.
-type Few = Int where 1 <= it <= 3
+pub type Few = Int where 1 <= it <= 3
 
 type Step =
   | add(wall: Few, band: Band)
@@ -244,26 +244,29 @@ test "each figure that has changed is listed, under a name that leads to its ear
   }
 }
 
-table Gap    | text: Str {
-  space      | " "
-  two_spaces | "  "
-  no_break   | "\u{a0}"
-  new_line   | "\n"
+pub table Gap | text: Str {
+  space       | " "
+  two_spaces  | "  "
+  no_break    | "\u{a0}"
+  new_line    | "\n"
+  braille     | "\u{2800}"
 }
 
-table Unseen  | text: Str {
-  nothing     | ""
-  zero_width  | "\u{200b}"
-  soft_hyphen | "\u{ad}"
-  direction   | "\u{200e}"
+pub table Unseen | text: Str {
+  nothing        | ""
+  zero_width     | "\u{200b}"
+  soft_hyphen    | "\u{ad}"
+  direction      | "\u{200e}"
+  control        | "\u{1}"
+  delete         | "\u{7f}"
 }
 
 // One way to type or paste a word.
-data Typed { word: Few, is_upper: Bool, unseen: Unseen, gap: Gap }
+pub data Typed { word: Few, is_upper: Bool, unseen: Unseen, gap: Gap }
 
-type TypedName = List<Typed> where 1 <= it.size <= 3
+pub type TypedName = List<Typed> where 1 <= it.size <= 3
 
-fn spelled(name: TypedName) -> WallDetails {
+pub fn spelled(name: TypedName) -> WallDetails {
   words = name.map(it => {
     "{if it.is_upper { "W" } else { "w" }}{it.unseen.text}{it.word}{it.gap.text}{it.unseen.text}"
   })
@@ -307,19 +310,33 @@ fn design_named(name: TypedName) -> DesignDetails {
   DesignDetails { name: spelled(name).name, access_points: 9 }
 }
 
+test "a direction control is refused in a wall type's or a design's name, and nowhere else" {
+  entries = history_of([:adopt(1, :ghz_5), :record_design(:ghz_5, false)])
+  (start, end) = each(("", "Stone"), ("St", "one"), ("Stone", ""))
+  for c in "\u{202a}\u{202b}\u{202c}\u{202d}\u{202e}\u{2066}\u{2067}\u{2068}\u{2069}".chars {
+    name: Text = "{start}{c}{end}"
+    (wall, plan) = (WallDetails { name }, DesignDetails { name, access_points: 9 })
+    namings: List<Change> = [
+      :wall_added(wall),
+      :wall_edited(1, wall, "Why"),
+      :wall_split(Split { source: 1, details: wall, pairs: [1], reason: "Why" }),
+      :design_recorded(Recording { details: plan, bands: [:ghz_5] }),
+      :design_corrected(1, plan, "Why"),
+    ]
+
+    expect not namings.any(change => fits(entries, change))
+    expect fits(entries, :building_edited(BuildingDetails { name, client: name }, name))
+    expect fits(entries, :pair_added(1, Reading { ..reading(-70), place: name, note: name }))
+    expect fits(entries, :wall_added(WallDetails { name: "Stone", construction: name }))
+  }
+}
+
 test "a wall type's name has something to see" (gap: Gap, unseen: Unseen) {
   details = WallDetails { name: "\u{200b}{gap.text}{unseen.text}" }
   expect not fits(history_of([]), :wall_added(details))
 }
 
-// These are drawn as nothing too, though a name may be made of them.
-table Blank | text: Str {
-  control   | "\u{1}"
-  delete    | "\u{7f}"
-  braille   | "\u{2800}"
-}
-
-type Piece = gap(Gap) | unseen(Unseen) | blank(Blank) | letter | ideograph | emoji
+type Piece = gap(Gap) | unseen(Unseen) | letter | ideograph | emoji
 type Pieces = List<Piece> where it.size <= 4
 
 // This gets past the types, which only refuse spaces.
@@ -329,7 +346,6 @@ fn text_of(pieces: Pieces) -> Text {
       .map(piece => Text(match piece {
         :gap(gap) => gap.text
         :unseen(unseen) => unseen.text
-        :blank(blank) => blank.text
         :letter => "x"
         :ideograph => "壁"
         :emoji => "👍"

@@ -10,7 +10,7 @@ import server/store
 import ./as_of { AsOf }
 import ./checks
 import ./entry { Author, BuildingDetails, Change, Entry, Stamp }
-import ./names { key_of }
+import ./names { has_direction_control, key_of }
 import ./naming { NameCorrection, Names }
 import ./outdated { are_numbered, has_stayed_as_seen }
 import ./register { Pair, Register, stage }
@@ -68,6 +68,13 @@ pub State is saved_state.Stored {
     })
 
     tx.guard_rule("nobody is given another's name", names_differ)
+
+    names_show = names.all_changes(before.names, (_, _, given) => {
+      name = given else return true
+      not key_of(name).is_empty() and not has_direction_control(name)
+    })
+
+    tx.guard_rule("a new name can be seen, and has no direction control", names_show)
 
     lead_corrects = name_corrections.all_changes(before.name_corrections, (_, _, _) => is_lead)
     kept_lead_corrects = tx.keeps_rule("only a lead corrects a name", lead_corrects)

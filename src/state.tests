@@ -2,6 +2,7 @@
 // would notice if a rule were weakened or removed.
 import server/scenarios
 import ./entry { Adoption, DesignDetails, Evidence, PairId, Recording, Split, WallDetails }
+import ./register { TypedName, spelled }
 import ./survey { brick, reading }
 
 const mill_house = BuildingDetails { name: "Mill House" }
@@ -49,6 +50,24 @@ test "nobody is given another's name" {
   expect broken_rule("lena", db => db.names.put("cy", " SAM\u{200b}")) == rule
   expect broken_rule("lena", db => db.names.put("lena", "Sam")) == rule
   expect broken_rule("lena", db => db.names.put("cy", "Sam B.")) is none
+}
+
+test "that's just if it reads as another's does, however each was typed" (
+  first: TypedName,
+  second: TypedName,
+) {
+  tx = saved_state.fake_tx("lena", Moment.epoch(), Role.lead.rank())
+  var before = sample_state()
+  before.names.put("ann", spelled(first).name)
+  is_alike = first.map(it => it.word) == second.map(it => it.word)
+  expect rule_broken_in(tx, before, db => db.names.put("cy", spelled(second).name))
+    == if is_alike { "nobody is given another's name" } else { none }
+}
+
+test "a new name can be seen, and has no direction control" {
+  name: UserName = each("\u{ad}", "\u{2800}", "\u{1}", "\u{202e}maS")
+  expect broken_rule("lena", db => db.names.put("cy", name))
+    == "a new name can be seen, and has no direction control"
 }
 
 // Corrects a name without any of the checks in people.stet.
