@@ -31,6 +31,7 @@ Who may do what:
 - Only a lead adopts a figure, sets a pair aside or counts it again, splits off a wall, moves a pair, corrects someone else's pair, edits a wall type, adds or edits a building, or manages the team.
 - Only a lead records, corrects or withdraws a design, and none of that changes a figure or a past date.
 - Only a lead corrects a name, and a correction never gives anyone another person's.
+- No name that's typed in is blank, or another's, once the characters that can't be seen are discounted.
 - Correcting a name changes no figure or reading, and nobody gains or loses the right to correct a pair.
 
 What's recorded:
@@ -50,8 +51,9 @@ What's recorded:
 - A pair's loss is its near reading less its far one. Readings are from -120 to 0 dBm, and figures from 0 to 100 dB, both in tenths.
 - A figure rests on all the pairs that count for its wall and band when it's adopted. To leave one out, the lead sets it aside first.
 - Everything but an addition needs a reason.
-- A reason, a pair's place, or the name of a building, a wall type or a design is refused as empty if it has only spaces and invisible characters, such as U+200B. A reason also needs more than control characters and blank braille. Any other text is saved as it was typed, and so is an optional field.
-- Such text that's already saved reads as it did. A pair with such a place can still be set aside, moved or adopted on, but its next correction has to give it a place. Such a building's next edit has to give it a name.
+- A reason, a pair's place, or the name of a building, a wall type or a design is refused as empty if it has only spaces and invisible characters, such as U+200B. There and in comparing names, blank braille (U+2800) counts as a space, and a control character that isn't a space counts as invisible.
+- The name of a person, a wall type or a design is refused if it has a direction control, U+202A to U+202E or U+2066 to U+2069. Any other text is saved as it was typed, and so is an optional field.
+- Such text that's already saved reads as it did, and only has to pass when it's next edited. So a pair with such a place can still be set aside, moved or adopted on, but its next correction has to give it a place. If two wall types' saved names count as the same, both take pairs and figures, but neither can be edited until one is renamed.
 - Two wall types in a building can't have the same name, whatever its case, spacing or invisible characters. Nor can two of its designs, leaving out withdrawn ones.
 - A pair looks odd if its loss is negative, or over 5 dB from the median of three or more. It counts until the lead sets it aside.
 - A figure is marked for review while the levels of the pairs that count differ from those that it rested on. Adopting it again, even at the same value, clears that.
@@ -75,6 +77,7 @@ What's recorded:
 
 Names:
 - A person's name is set when they're invited. It has up to 100 characters and something to see. It can't be anyone else's, whatever its case, spacing or invisible characters, even if they've left or are only invited.
+- The settings add no lead whose name has nothing to see, or has a direction control. A lead who has already been added under one doesn't stop the server from starting.
 - On Team, a lead can correct the name of anyone who has joined, including their own and a disabled person's, with a reason. The new name follows the same rules, and has to differ from the current one, if only in case or spacing.
 - The person then goes by the corrected name, also on their earlier work, and stays signed in. The made-up people in the samples keep their names, and so does text that someone typed, such as a reason.
 - A view of a past date has the names that people had at its end, and a view of a past entry those that they had when it was made.

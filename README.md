@@ -28,7 +28,7 @@ An entry is one change in a building's history. A form's view is the register as
 - An edit to a building is saved only if what it relies on hasn't changed since its view, even if the change was then undone. src/as_seen.stet says what each edit relies on. A view of entries that a restored backup has lost is refused too. That a form sends the view that its values came from is only tested.
 - No edit gives a wall type another's name, or a design the name of one that isn't withdrawn. None changes a withdrawn design.
 - No edit is about a wall type, a pair, a design or an entry that doesn't exist. A split only takes pairs that are on its wall.
-- A new entry's reason, place, or name for a building, a wall type or a design isn't blank, apart from a sample's made-up history.
+- A new entry's reason, place, or name for a building, a wall type or a design isn't blank, and a wall type's or a design's name has no direction control, apart from a sample's made-up history.
 - A design can use a past date only if that date has ended and carries no clock warning.
 - An invitee is only made a lead by the invitation's recorded sender.
 - Correcting a name gives that person the name, and changes nobody else's. Nobody else on the team has it at that moment.
@@ -49,12 +49,12 @@ An entry is one change in a building's history. A form's view is the register as
 
 **Where those proofs stop**
 - That the queries, forms and screens use the second list's rules correctly is only tested. That includes showing each person under the name of the right time, and running the check on a correction of a name.
-- Which names count as the same, and which text counts as blank, are only tested. A name can still look just like another, or look blank ([REVIEWS.md](REVIEWS.md)).
+- Which names count as the same, which text counts as blank, and which characters are direction controls, are only tested. Look-alike letters from other alphabets are accepted, so "Ѕam" with a Cyrillic "Ѕ" can stand beside "Sam". Names that an earlier release saved aren't checked until they're edited.
 - When a date ends for its reader, and which entry a design's point is, are only tested. Dates also rest on the server's clock (see below).
 - The rules on outdated views rest on entries and corrections being numbered in order, which is checked at each save. That a save reads the right entries from the store is only tested.
 - The proofs trust Stet's store, and don't cover rows that another release saved, or a call that panics. New code in src/access.stet could get round the checks on an edit by writing with `put`, which only test/no_put.sh looks for.
 
-**Checked as each change is saved:** a figure rests on exactly the pairs that count, a surveyor corrects only their own pairs, only a lead names people, no invitation or correction gives anyone a name that's another's, or that only others have had, and entries are numbered in order. Once someone has joined, their name only changes with a correction, which is numbered in order and bears both names, its real author and its time. An invitation's recorded sender is the lead who saved it, can't be changed once it's accepted, and until then is a lead who isn't disabled. That each new invitation has one is only tested.
+**Checked as each change is saved:** a figure rests on exactly the pairs that count, a surveyor corrects only their own pairs, only a lead names people, a person's new name isn't blank and has no direction control, no invitation or correction gives anyone a name that's another's, or that only others have had, and entries are numbered in order. Once someone has joined, their name only changes with a correction, which is numbered in order and bears both names, its real author and its time. An invitation's recorded sender is the lead who saved it, can't be changed once it's accepted, and until then is a lead who isn't disabled. That each new invitation has one is only tested.
 
 **Only tested:** keeping what was typed, keeping out visitors, managing the team, accepting valid changes, refusing a design's band that has no figure, and everything that the screens show. Besides examples, people acting at once, lost replies and crashes:
 - src/model.tests compares the server with a plain model while three people work from views of various ages and have their names corrected, and then looks back at every past point, opens every design and compares every two.
@@ -62,7 +62,7 @@ An entry is one change in a building's history. A form's view is the register as
 - src/forms.tests tries each of the twelve editing forms against twelve newer changes, on a page that has fallen behind, and with Back to a past date.
 - src/team_model.tests compares Team, every mailed link and the list of withdrawn invitations with a plain model, while leads invite and remove one another and correct names. src/invitations.tests has someone accept as their sender is disabled, with crashes.
 - src/naming.tests has two leads give out one name at once, src/name_forms.tests tries the form on Team, and src/corrected_work.tests reads a corrected name back from the screens, present and past.
-- src/old_data.tests starts the server on data from before senders and designs were recorded, which also has text that can't be seen.
+- src/old_data.tests starts the server on data from before senders and designs were recorded, which also has text that can't be seen. src/old_names.tests does so with names that no longer pass.
 - src/sessions.tests has a sign-in run out under a form with typing in it, and src/restores.tests restores a backup under one.
 
 ## The code

@@ -126,14 +126,14 @@ fn check_filled_in(change: Change) {
 
   match change {
     :building_added(details) | :building_edited(details, _) =>
-      names.check_visible(details.name, message: "Enter a name of up to 80 characters.")
-    :wall_added(details) | :wall_edited(_, details, _) => names.check_visible(details.name)
-    :wall_split(split) => names.check_visible(split.details.name)
-    :design_recorded(recording) => names.check_visible(recording.details.name)
-    :design_corrected(_, details, _) => names.check_visible(details.name)
+      names.check_visible(details.name, "Enter a name of up to 80 characters.")
+    :wall_added(details) | :wall_edited(_, details, _) => names.check_plain(details.name)
+    :wall_split(split) => names.check_plain(split.details.name)
+    :design_recorded(recording) => names.check_plain(recording.details.name)
+    :design_corrected(_, details, _) => names.check_plain(details.name)
     :pair_added(_, reading) | :pair_corrected(_, reading, _) => names.check_visible(
       reading.place,
-      message: "Say where you measured, in up to 80 characters.",
+      "Say where you measured, in up to 80 characters.",
       field: "place",
     )
     :pair_set_aside(_, _) | :pair_counted_again(_, _) | :pair_moved(_, _, _) => {}

@@ -9,9 +9,11 @@
 // - Lena invited Eve as a surveyor, and Lou made her a lead.
 import test_tabs { css }
 import server/scenarios
+import ../share/readings { Reading }
 import ./account { signed_in }
 import ./buildings
-import ./entry { WallDetails, WallId }
+import ./designs
+import ./entry { DesignDetails, WallDetails, WallId }
 import ./invitations { link_works }
 import ./main { play }
 import ./naming { correct }
@@ -73,5 +75,29 @@ test "an invitation that another lead had raised shows as a lead's on Team, and 
       == ["lead, invited", "Invited by Lena (lena@example.com)"]
     tab.click("Make eve@example.com surveyor")
     expect link_works(eves_code) and not signed_in("Eve").send(Server.account.me()).is_lead
+  })
+}
+
+test "a name or a place that no longer passes has to at its next edit" {
+  play(() => {
+    site = start_on_old_names()
+    for (wall, name) in [(1, "Brick"), (2, "Brick\u{2800}"), (3, "\u{202e}ssalG")] {
+      details = WallDetails { name, construction: "215 mm" }
+      expect site.lena.send(Server.walls.update(site.now(), WallId(wall), details, "Why")) fails e
+        and e.field == "name"
+    }
+
+    nowhere = Reading { ..reading(-48), place: "\u{2800}" }
+    expect site.lena.send(Server.pairs.correct(site.now(), 3, nowhere, "Why")) fails e
+      and e.field == "place"
+    plan = DesignDetails { name: "\u{2066}A", access_points: 19 }
+    expect site.lena.send(Server.designs.correct(site.now(), 1, plan, "Why")) fails e
+      and e.field == "name"
+
+    site.lena.send(Server.designs.withdraw(site.now(), 1, "Why"))
+    site.lena.send(Server.pairs.set_aside(site.now(), 3, "Why"))
+    site.lena.send(Server.walls.update(site.now(), 3, WallDetails { name: "Glass" }, "Why"))
+    correct(site.lena, "\u{2800}", "Sue")
+    expect signed_in("Sue").send(Server.account.me()).name == "Sue"
   })
 }

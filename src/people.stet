@@ -28,7 +28,14 @@ pub fn add_first_lead() {
     "ADMIN_PASSWORD",
     database,
     Role.lead.rank(),
-    (draft, lead) => { draft.state.names.insert(lead.id, name) },
+    (draft, lead) => {
+      // This is only checked here, so that a name that's already saved doesn't stop a start.
+      names.check_plain(name) catch _ {
+        fail config.invalid("ADMIN_NAME", "set it to a visible name with no direction control")
+      }
+
+      draft.state.names.insert(lead.id, name)
+    },
   )
 }
 
@@ -105,7 +112,7 @@ Invitation is backend.Change {
 
 // Fails unless this person may be given this name.
 fn check_name(db: State, id: Str, name: Str) {
-  names.check_visible(name)
+  names.check_plain(name)
   if db.is_anothers_name(id, name) {
     fail calls.invalid("Someone else has that name. Add a surname or an initial.", field: "name")
   }

@@ -92,6 +92,18 @@ test "a name doesn't stop a second invitation, or a lead whom the settings add" 
   })
 }
 
+test "the settings add no lead under a name that's blank or reversed, and the server still starts"
+    with scenarios {
+  play(() => {
+    name = each("\u{2800}", "\u{202e}aneL")
+    for email in ["lena@example.com", "rescue@example.com"] {
+      kill()
+      start(["ADMIN_EMAIL={email}", "ADMIN_NAME={name}"])
+      expect signed_in("Lena").send(Server.people.list()).map(it => it.name) == ["Lena"]
+    }
+  })
+}
+
 test "two leads who remove each other at the same moment leave one lead" with scenarios {
   play(() => {
     ((max_lead, max_id), lena) = (invited("Max", :lead), signed_in("Lena"))
