@@ -1,8 +1,9 @@
 // A view of the past has the names of its time, so it says that it's past even with no entry since.
 import test_tabs { css }
-import server/scenarios
+import server/scenarios { move_clock, wait }
 import ./main { play }
 import ./march { week_at_mill }
+import ./mill { record }
 import ./naming { correct }
 import ./survey { brick }
 
@@ -33,5 +34,57 @@ test "a date or an entry with a name that was corrected later doesn't pass for t
       expect tab.texts(css(".scope"))[0].starts_with("{sentence}Up to entry 7, made Mar 5, 2027")
       expect tab.count(css(".basis td"), showing: name) == 2
     }
+  })
+}
+
+// Each screen that can show the past. The design is entry 8, made on March 8.
+const screens = ["", "/walls/1", "/extract", "/designs/1"]
+
+test "every screen names a point that's past, whatever has or hasn't happened since"
+    with test_tabs {
+  set_time_limit(5m)
+  play(() => {
+    site = week_at_mill().mill
+    record(site, "A", 18)
+    move_clock(24h)
+    match each(0..3) {
+      0 => {}
+      1 => correct(site.lena, "Lena", "Lena Ortiz")
+      else => site.adopt(20)
+    }
+
+    points = [
+      ("date=2027-03-08", "at the end of March 8, 2027."),
+      ("entry=8", "just after entry 8."),
+      ("entry=999", "just after entry {site.now().version}."),
+    ]
+
+    tab = site.sam.open_tab("/")
+    for (past, in_words) in points {
+      for screen in screens {
+        tab.visit("/buildings/{site.building}{screen}?{past}")
+        labels = tab.texts(css(".past p, .scope"))
+        expect not labels.is_empty() and labels.all(it => it.contains("stood {in_words}"))
+        expect not labels.any(it => it.contains("now") or it.contains("present"))
+      }
+    }
+  })
+}
+
+test "today is the present until it ends, even on a screen that stays open" with test_tabs {
+  set_time_limit(5m)
+  play(() => {
+    site = week_at_mill().mill
+    record(site, "A", 18)
+    tab = site.sam.open_tab("/buildings/{site.building}{each(screens)}?date=2027-03-08")
+    move_clock(14h)
+    wait(5s)
+    expect tab.texts(css(".past p")).all(it => it.ends_with("the register as it stands now."))
+    expect not tab.texts(css(".past p, .scope")).any(it => it.contains("stood"))
+
+    move_clock(1h)
+    wait(5s)
+    labels = tab.texts(css(".past p, .scope"))
+    expect not labels.is_empty() and labels.all(it => it.contains("stood at the end of March 8"))
   })
 }
