@@ -1,10 +1,7 @@
 # Notes
 
 ## Open questions
-Each has the answer that the app gives today.
-
-- **Should a past date show a name that was corrected later?** It doesn't. The ticket says "wherever the app names them", but nothing that's done later may alter a past date. So a view of a past date or entry, and its extract, has the names that people had then, even a mistyped one, and even if its building has had no entry since. What it lists as changed since has today's names, and so do all designs and comparisons that are opened from the present.
-- **Can a name that two people have had be given back to either?** Yes, unless the other has it now. This only arises if the settings add a lead under someone's present or former name.
+None.
 
 ## Settled by the owner
 - A wall has a figure for each band: 2.4, 5 and 6 GHz.
@@ -21,6 +18,8 @@ Each has the answer that the app gives today.
 - A past date's "Who has changed what since" names a design that was recorded later, as it does every later entry. The date's list of designs leaves it out.
 - A design isn't labelled as withdrawn on a date before it was.
 - "Figures changed since" doesn't list a split-off wall that has no figure, though a comparison does.
+- A view of a past date or entry, and its extract, has the names that people had then, even a mistyped one, and even if its building has had no entry since. What it lists as changed since has today's names, and so do all designs and comparisons that are opened from the present.
+- A name that two people have had can be given back to either, unless the other has it now. This only arises if the settings add a lead under someone's present or former name, or if an earlier release saved two names that now count as the same.
 
 ## Rules that always hold
 Who may do what:
@@ -67,6 +66,7 @@ What's recorded:
 - A split takes at least one pair with it. The old wall keeps its figures.
 - A new pair is refused as outdated only if its wall type has been edited or split meanwhile.
 - A past date means the end of that day in the reader's time zone. It goes by when entries were made, and not by when readings were taken.
+- Every view of a past entry, or of a date that has ended, names that point in its banner or printed heading, even with no entry since. Only a date that hasn't ended, by the server's clock, is said to be the register as it stands now.
 - Until a chosen point's figures arrive, a notice that can't be dismissed says so, whether it was chosen by a date, a link, Back or the form for a design. What's still shown keeps its own label, links and buttons. The page catches up by itself.
 - Among the figures changed since a date, a wall that was split off later is compared with the wall that it was then part of, and one that's been renamed has both its names. A figure that was adopted meanwhile but ends at the same value is listed apart, as unchanged.
 - A lead can load the sample buildings once. They then stay, as any building does. Harbour House comes with two designs, unless it was loaded before there were any.

@@ -1,5 +1,5 @@
 // Who changed what, and why.
-import server/backend { User }
+import server/backend { Now, User }
 import ./as_of { AsOf, entries_by }
 import ./entry { PairId }
 import ./lines { Line }
@@ -31,6 +31,10 @@ export query since(user: User, db: State, building: Text, point: AsOf) -> Since 
     lines: lines.of(entries, (_, next) => next.stamp.number > earlier.version),
   }
 }
+
+// A page that follows a query with `now` runs it every 2 seconds, so this is kept out of those that
+// replay a building.
+export query is_to_come(_: User, now: Now, moment: Moment) -> Bool { now < moment }
 
 // The entries since a view was shown that would stop this form's save.
 export query newer(user: User, db: State, viewed: Viewed, intent: Intent) -> List<Line> {

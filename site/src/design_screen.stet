@@ -7,7 +7,7 @@ import ./design_figures { FiguresTable, WallFigures }
 import ./design_forms { CorrectDesignDialog, WithdrawDesignDialog }
 import ./extract_screen { WallGrounds }
 import ./layout { BackLink, Shell }
-import ./past { ClockWarning, NotLoaded, PastBanner, Point }
+import ./past { ClockWarning, NotLoaded, PastBanner, PastSentence, Point }
 import ./words
 
 view DesignScreen(
@@ -33,6 +33,7 @@ view DesignScreen(
     <Toolbar sheet={@sheet} point={@point} key={@is_present}/>
     <PastBanner
       point={@point}
+      version={@sheet.viewed.version}
       later_count={@sheet.later_count}
       present="/buildings/{building}/designs/{design}"
     />
@@ -91,7 +92,7 @@ view Heading(sheet: DesignSheet, point: Point) {
     <h1>"Design {words.design_name(@design)} for {sheet.building.name}"</h1>
     <p>{words.whose_and_where(sheet.building)}</p>
     <p class="scope">
-      if sheet.later_count > 0 { "As the register stood {point.in_words()}. " }
+      <PastSentence point={point} version={sheet.viewed.version} later_count={sheet.later_count}/>
       "Recorded by {words.byline(@design.recorded)}."
       if sheet.is_sample { " {words.sample_notice}" }
     </p>

@@ -9,7 +9,7 @@ import ../../src/extract { Grounds }
 import ../../src/history
 import ../../src/revisions { Revision }
 import ./layout { BackLink, Shell }
-import ./past { ClockWarning, NotLoaded, Point }
+import ./past { ClockWarning, NotLoaded, PastSentence, Point }
 import ./register_table { RegisterTable }
 import ./revision_list { BasisTable }
 import ./since { ShiftTables }
@@ -56,7 +56,11 @@ view Heading(overview: Overview, point: Point, last_entry: Stamp?) {
     <h1>"Wall losses at {overview.details.name}"</h1>
     <p>{words.whose_and_where(overview.details)}</p>
     <p class="scope">
-      if overview.later_count > 0 { "As the register stood {point.in_words()}. " }
+      <PastSentence
+        point={point}
+        version={overview.viewed.version}
+        later_count={overview.later_count}
+      />
       if last_entry is some(stamp) {
         "Up to entry {stamp.number}, made {locale.date_time(stamp.at)}."
       }

@@ -5,6 +5,7 @@ import router
 import time
 import ../../share/readings { Band }
 import ../../src/as_of { AsOf }
+import ../../src/history
 
 // A screen shows the end of a day, or else the register just after one entry, or else the present.
 pub data Point { date: time.Date? = none, entry: Int? = none }
@@ -33,9 +34,10 @@ pub fn end_of(day: time.Date) -> Moment {
   day.start_of_day() + 24h
 }
 
-pub fn Point.in_words(self) -> Text {
+// An address can have a number that's past the last entry, which is `version`.
+fn Point.in_words(self, version: Int) -> Text {
   if @date is some(day) { return "at the end of {locale.date(day, :long)}" }
-  if @entry is some(number) { "just after entry {number}" } else { "now" }
+  if @entry is some(number) { "just after entry {min(number, version)}" } else { "now" }
 }
 
 fn Point.title(self) -> Text {
@@ -82,21 +84,58 @@ pub view NotLoadedNotice(chosen: Point, shown: Point? = none) {
   </p>
 }
 
-pub view PastBanner(point: Point, later_count: Int, present: Href) {
+// `version` is the last entry that's shown, and `later_count` is how many follow it.
+pub view PastBanner(point: Point, version: Int, later_count: Int, present: Href) {
+  live since = if later_count == 0 { "no entry" } else { later_count.with_noun("entry", "entries") }
+
   if point.is_past() {
     <div class="past row" role="status">
       <Icon name={icons.history}/>
-      if later_count == 0 {
-        <p>"No entry is later than that, so this is also the register as it stands now."</p>
-      } else {
-        <p>
-          <strong>"As it stood {point.in_words()}."</strong>
-          " The register has had {later_count.with_noun("entry", "entries")} since."
-        </p>
-      }
+      <p>
+        <ByTense point={point} later_count={later_count}>
+          view ended() {
+            <strong>"As it stood {point.in_words(version)}."</strong>
+            " The register has had {@since} since."
+          }
+          view to_come(day) {
+            "{locale.date(day, :long)} hasn't ended, so this is also the register as it stands now."
+          }
+        </ByTense>
+      </p>
       <a class="button small end" href={present}>"Back to the present"</a>
     </div>
   }
+}
+
+// The banner's counterpart in a printed heading.
+pub view PastSentence(point: Point, version: Int, later_count: Int) {
+  if point.is_past() {
+    <ByTense point={point} later_count={later_count}>
+      view ended() { "As the register stood {point.in_words(version)}. " }
+    </ByTense>
+  }
+}
+
+// Even with no entry since, a past point has the names of its time. Only a date that hasn't ended
+// is the same as the present.
+view ByTense(
+  point: Point,
+  later_count: Int,
+  ended: view(),
+  to_come: view(time.Date) = view(_day) {},
+) {
+  if later_count == 0 and point.date is some(day) {
+    <ByServersClock day={day} ended={ended} to_come={to_come}/>
+  } else {
+    ended()
+  }
+}
+
+// The device's clock may be wrong. Until the server has answered, a date counts as ended.
+view ByServersClock(day: time.Date, ended: view(), to_come: view(time.Date)) {
+  live is_to_come = Server.history.is_to_come(end_of(day))
+
+  if @is_to_come == true { to_come(day) } else { ended() }
 }
 
 pub view ClockWarning() {

@@ -38,7 +38,12 @@ view RegisterScreen(
     }
   />
   <NotLoaded shown={@overview.point}/>
-  <PastBanner point={@point} later_count={@overview.later_count} present="/buildings/{building}"/>
+  <PastBanner
+    point={@point}
+    version={@overview.viewed.version}
+    later_count={@overview.later_count}
+    present="/buildings/{building}"
+  />
   if @overview.is_in_doubt { <ClockWarning/> }
   if @overview.walls.is_empty() {
     <div class="empty">

@@ -37,6 +37,7 @@ view WallScreen(
   <NotLoaded shown={@point.as_of()}/>
   <PastBanner
     point={@point}
+    version={@sheet.viewed.version}
     later_count={@sheet.later_count}
     present="/buildings/{building}/walls/{wall}?band={@band.name}"
   />
