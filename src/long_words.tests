@@ -1,11 +1,17 @@
 // Typed text wraps within its own column or heading, however long its words are.
 import test_tabs { BrowserTab, css }
 import server/scenarios
-import ./entry { WallDetails, WallId }
+import ../share/readings { Band, Reading }
+import ./buildings
+import ./designs
+import ./pairs
+import ./people
+import ./naming { correct }
+import ./entry { BuildingDetails, DesignDetails, WallDetails, WallId }
 import ./main { play }
 import ./march { week_at_mill }
 import ./mill { record }
-import ./survey { brick }
+import ./survey { Survey, brick, reading }
 import ./walls
 
 with scenarios
@@ -24,13 +30,14 @@ fn show_on(tab: BrowserTab, medium: Medium) {
 
 // Whatever holds text, or scrolls.
 const holders = [
-  "html", "dialog", "main div", "section", "hgroup", "h1", "h2", "p", "li", "td", "td > *", "q",
+  "html", "dialog", "div:has(> table)", ".row", "section", "hgroup", "h1", "h2", "p", "li", "td",
+  "td a", "td small", "q",
 ]
 
 // Lists the holders whose text spills out, is cut off or has to be scrolled to.
 fn overflowing(tab: BrowserTab) -> List<Text> {
   holders
-    .filter(it => tab.count(css(it)) > 0 and tab.overflows_horizontally(css(it)))
+    .filter(it => tab.is_visible(css(it)) and tab.overflows_horizontally(css(it)))
     .map(it => Text(it))
 }
 
@@ -65,6 +72,79 @@ test "a link in a construction and a name of 80 letters stay clear of the figure
       tab.visit("/buildings/{site.building}{page}")
       expect typed.all(text => tab.screen().contains(text))
       expect (page, overflowing(tab)) == (page, [])
+    }
+  })
+}
+
+fn word(letter: Str, size: Int) -> Text { "W".repeat(size - 1) + letter }
+
+// Everything that can be typed is one word, of its greatest length.
+fn longest_words() -> Survey {
+  site = week_at_mill().mill
+  (lena, reason, remark) = (copy site.lena, word("r", 500), word("m", 300))
+  correct(lena, "Lena", word("l", 100), reason: reason)
+  correct(lena, "Sam Pirce", word("s", 100), reason: reason)
+  lena.send(Server.people.invite(word("i", 100), "{"w".repeat(60)}@example.com", :surveyor))
+  building = BuildingDetails { name: word("b", 80), client: remark, address: remark }
+  lena.send(Server.buildings.update(site.now(), building, reason))
+  wall = WallDetails { name: word("w", 80), construction: remark }
+  lena.send(Server.walls.update(site.now(), brick, wall, reason))
+  measured = Reading { ..reading(-53), place: word("p", 80), note: remark }
+  site.sam.send(Server.pairs.add(site.now(), brick, measured))
+  site.sam.send(Server.pairs.add(site.now(), brick, measured))
+  site.sam.send(Server.pairs.correct(site.now(), 1, measured, reason))
+  site.adopt(12, reason: reason)
+  first = DesignDetails { name: word("d", 80), access_points: 9999, note: remark }
+  for band in [Band.ghz_2_4, Band.ghz_6] { site.adopt(6, reason: reason, band: band) }
+  lena.send(Server.designs.record(site.now(), first, Band.all))
+
+  lena.send(Server.pairs.set_aside(site.now(), 3, reason))
+  split_off = WallDetails { ..wall, name: word("x", 80) }
+  site.adopt(
+    20,
+    reason: reason,
+    wall: lena.send(Server.walls.split(site.now(), brick, split_off, [4], reason)),
+  )
+  lena.send(Server.designs.record(site.now(), DesignDetails { ..first, name: word("e", 80) }, [
+    :ghz_5,
+  ]))
+  lena.send(Server.designs.withdraw(site.now(), 1, reason))
+  site
+}
+
+// Each screen of a building, and what to press there.
+const views: List<(Text, List<Text>)> = [
+  ("", []),
+  ("", ["Record a design"]),
+  ("?entry=14", []),
+  ("/history", []),
+  ("/extract?readings=true", []),
+  ("/extract?readings=true&entry=14", []),
+  ("/walls/1", ["Rested on 4 pairs"]),
+  ("/walls/1", ["Adopt a figure"]),
+  ("/walls/1", ["Split off a wall"]),
+  ("/walls/1", ["Actions for pair #1", "Move to another wall type"]),
+  ("/walls/1", ["Actions for pair #1", "Show its history"]),
+  ("/walls/2", []),
+  ("/designs/1", []),
+  ("/designs/2", ["Withdraw"]),
+  ("/designs/1/compare", []),
+  ("/designs/1/compare?to=2", []),
+]
+
+test "the longest word in every field fits, on every screen and on paper" with test_tabs {
+  set_time_limit(5m)
+  play(() => {
+    site = longest_words()
+    var all_views = views.map(((page, presses)) => ("/buildings/{site.building}{page}", presses))
+    all_views.extend([("/", []), ("/people", []), ("/people", ["Correct name of sam@example.com"])])
+    (tab, medium) = (site.lena.open_tab("/"), each(Medium.all))
+    for (page, presses) in all_views {
+      show_on(tab, :desktop)
+      tab.visit(page)
+      for target in presses { tab.click(target) }
+      show_on(tab, medium)
+      expect (page, presses, overflowing(tab)) == (page, presses, [])
     }
   })
 }
