@@ -54,6 +54,7 @@ What's recorded:
 - The name of a person, a wall type or a design is refused if it has a direction control, U+202A to U+202E or U+2066 to U+2069. Any other text is saved as it was typed, and so is an optional field.
 - Such text that's already saved reads as it did, and only has to pass when it's next edited. So a pair with such a place can still be set aside, moved or adopted on, but its next correction has to give it a place. If two wall types' saved names count as the same, both take pairs and figures, but neither can be edited until one is renamed.
 - Two wall types in a building can't have the same name, whatever its case, spacing or invisible characters. Nor can two of its designs, leaving out withdrawn ones.
+- Typed text wraps within its own column or heading, in the middle of a word if it has to, on screen and on paper. Only a closed drop-down shortens a long name.
 - A pair looks odd if its loss is negative, or over 5 dB from the median of three or more. It counts until the lead sets it aside.
 - A figure is marked for review while the levels of the pairs that count differ from those that it rested on. Adopting it again, even at the same value, clears that.
 - A view is outdated only if a newer entry touches what the edit relies on. A form's view dates from when it was opened, until the person says that they've read the newer changes. They can only say so once the form's own values have caught up with those.

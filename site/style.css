@@ -9,11 +9,19 @@
   --caution: color-mix(in srgb, var(--odd) 9%, var(--card));
 }
 
+/* Typed text can be one long word, such as a link. Whatever may break anywhere can be squeezed to
+   one letter by its neighbours, so in a table only the "wrap" columns may. */
+body { overflow-wrap: anywhere }
+th, td:not(.wrap), .brand { overflow-wrap: normal }
+td .when, .design-figures strong { white-space: nowrap }
+
 /* Reasons are quoted. */
-q { display: block; white-space: pre-line; overflow-wrap: anywhere }
+q { display: block; white-space: pre-line }
 
 /* Accounts */
 .sign-in { width: 100%; max-width: 24rem; margin-inline: auto }
+.shell > header { height: auto; min-height: 3.25rem }
+.own-name { max-width: min(32rem, 20vw); white-space: normal }
 .signed-out { visibility: hidden }
 .sign-in-again { width: 26rem; border: 0; background: none; box-shadow: none }
 .sign-in-again[open] { display: grid; gap: 1rem }
@@ -22,8 +30,8 @@ q { display: block; white-space: pre-line; overflow-wrap: anywhere }
 main > .sign-in { margin-block-start: 10vh }
 .sign-in .mark { width: 2.5rem; height: 2.5rem; color: var(--primary-text) }
 .short-form { width: 100%; max-width: 32rem }
-.inviter, #withdrawn { white-space: normal; overflow-wrap: anywhere }
-.corrections { display: grid; gap: .5rem; margin: 0; padding: 0; list-style: none; font-size: .8125rem; white-space: normal; overflow-wrap: anywhere }
+.inviter, #withdrawn { white-space: normal }
+.corrections { display: grid; gap: .5rem; margin: 0; padding: 0; list-style: none; font-size: .8125rem; white-space: normal }
 .corrections li { margin: 0 }
 .corrections :is(del, ins) { white-space: pre-wrap }
 .corrections ins { font-weight: 600; text-decoration: none }
@@ -34,7 +42,6 @@ main > .sign-in { margin-block-start: 10vh }
 /* Forms */
 .form-dialog { width: 36rem }
 .form-dialog p { margin: 0 }
-.form-dialog :is(h2, .form-error) { overflow-wrap: anywhere }
 
 /* A tall form scrolls to its message, and would otherwise stop short of the dialog's padding. */
 .form-dialog .form-error { scroll-margin-block-end: calc(var(--spacing) * 6) }
@@ -62,7 +69,7 @@ main > .sign-in { margin-block-start: 10vh }
 
 /* The list of buildings. A card's link covers the whole card. */
 .buildings { display: grid; gap: 1rem; grid-template-columns: repeat(auto-fill, minmax(min(20rem, 100%), 1fr)) }
-.building { position: relative; display: grid; gap: .4rem; align-content: start; overflow-wrap: anywhere }
+.building { position: relative; display: grid; gap: .4rem; align-content: start }
 .building :is(h2, p) { margin: 0 }
 .last-figure { margin-block: .4rem; padding-inline-start: .75rem; border-inline-start: 3px solid var(--range) }
 .building:hover { border-color: var(--primary) }
@@ -108,11 +115,11 @@ td small { display: block; color: var(--muted-foreground); font-weight: normal }
 .history td { vertical-align: top; padding-block: .6rem }
 .history .deed::first-letter { text-transform: uppercase }
 .differences { display: flex; flex-wrap: wrap; gap: 0 1rem; margin: 0; padding: 0; list-style: none; font-size: .8125rem }
-.differences li { margin: 0; overflow-wrap: anywhere }
+.differences li { margin: 0 }
 .differences ins { font-weight: 600; text-decoration: none }
 .timeline { display: grid; gap: .9rem; margin: 0; padding: 0; list-style: none }
 .timeline > li { display: grid; grid-template-columns: auto minmax(0, 1fr); gap: .75rem; align-items: start; margin: 0 }
-.deed { margin: 0; overflow-wrap: anywhere }
+.deed { margin: 0 }
 
 /* The past */
 .date-choice label { display: flex; align-items: center; gap: .6rem }
@@ -127,17 +134,16 @@ main > .not-loaded { position: sticky; top: 4.5rem; z-index: 5 }
 
 /* Designs */
 .designs > header { margin: 0 }
-.design-name { font-weight: 600; overflow-wrap: anywhere }
+.design-name { font-weight: 600 }
 .compare { display: flex; align-items: end }
 .compare button { align-self: end }
 .compare label { flex: 0 1 16rem; min-width: 0 }
-.compared .card { display: grid; gap: .35rem; align-content: start; overflow-wrap: anywhere }
+.compared .card { display: grid; gap: .35rem; align-content: start }
 .compared :is(h2, p) { margin: 0 }
-.coverage, .note { margin: 0; overflow-wrap: anywhere }
+.coverage, .note { margin: 0 }
 
 /* The extract */
 .extract { --gap: 1.5rem }
-.extract hgroup { overflow-wrap: anywhere }
 .extract section { --gap: .75rem }
 .extract .revisions > li > div + div { flex-basis: 100% }
 

@@ -28,10 +28,11 @@ fn show_on(tab: BrowserTab, medium: Medium) {
   tab.set_printing(medium is :paper)
 }
 
-// Whatever holds text, or scrolls.
+// Whatever holds text, or scrolls. A table and a pair's menu reach into their margins on purpose,
+// so what's just round those is left out.
 const holders = [
-  "html", "dialog", "div:has(> table)", ".row", "section", "hgroup", "h1", "h2", "p", "li", "td",
-  "td a", "td small", "q",
+  "html", "dialog", "div:has(> table)", ".row", "hgroup", "h1", "h2", "p", "q",
+  "li:not(:has(table))", "td:not(:has([aria-haspopup]))", "td a", "td small",
 ]
 
 // Lists the holders whose text spills out, is cut off or has to be scrolled to.
@@ -145,6 +146,10 @@ test "the longest word in every field fits, on every screen and on paper" with t
       for target in presses { tab.click(target) }
       show_on(tab, medium)
       expect (page, presses, overflowing(tab)) == (page, presses, [])
+
+      // No room is made by breaking the page's own short words.
+      short = css("th, .brand, .figure strong span")
+      if tab.is_visible(short) { expect tab.bounding_boxes(short).all(it => it.height < 45.0) }
     }
   })
 }

@@ -35,7 +35,7 @@ fn columns() -> List<data_table.Column> {
   kinds = Kind.all.map(kind => FilterOption { value: kind.name, label: kind_label(kind) })
   [
     data_table.column("number", "Entry"),
-    data_table.column("who", "Who", filter: true),
+    data_table.column("who", "Who", filter: true, cell_class: "wrap"),
     data_table.column("kind", "About", options: kinds),
     data_table.column("text", "What and why", sortable: false, cell_class: "wrap"),
   ]
@@ -64,7 +64,7 @@ view HistoryScreen(building: Text) at "/buildings/{building}/history" in Shell {
       line = @whole.lines.get(row.number - 1) else return
       match field {
         "who" => {
-          {row.who} <small>{locale.date_time(line.stamp.at)}</small>
+          {row.who} <small class="when">{locale.date_time(line.stamp.at)}</small>
         }
         "kind" => <span class="badge" class.primary={row.kind is :figure}>
           {kind_label(row.kind)}

@@ -48,7 +48,7 @@ pub view Shell(children: view()) in Layout {
       </nav>
       <div class="row">
         <Avatar name={@me.name}/>
-        <span class="wide-only">{@me.name}</span>
+        <span class="own-name wide-only">{@me.name}</span>
         <span class="badge wide-only">
           if @me.is_lead { "Lead" } else { "Surveyor" }
         </span>

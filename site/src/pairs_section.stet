@@ -31,7 +31,7 @@ fn columns() -> List<data_table.Column> {
     data_table.column("reading.far", "Far, dBm"),
     data_table.column("loss", "Loss, dB"),
     data_table.column("standing", "Standing", cell_class: "wrap", has_data: false),
-    data_table.column("surveyor", "Taken by"),
+    data_table.column("surveyor", "Taken by", cell_class: "wrap"),
     data_table.actions_column("Actions"),
   ]
 }
@@ -70,7 +70,7 @@ pub view PairsSection(sheet: Sheet, band: Band, point: Point) {
             on.trace={@opened = (:show_history, listed.pair)}
           />
           "surveyor" => {
-            {row.surveyor} <small>{locale.date_time(listed.pair.taken.at)}</small>
+            {row.surveyor} <small class="when">{locale.date_time(listed.pair.taken.at)}</small>
           }
           "actions" => <PairMenu
             sheet={sheet}

@@ -61,7 +61,7 @@ pub view BasisTable(basis: [Support], fate_heading: Str = "Since then") {
     data_table.column("reading.far", "Far, dBm", sortable: false),
     data_table.column("loss", "Loss, dB", sortable: false),
     data_table.column("taken", "Taken by", cell_class: "wrap"),
-    data_table.column("since", fate_heading),
+    data_table.column("since", fate_heading, cell_class: "wrap"),
   ]
   live table = data_table.table(
     basis.map(it => BasisRow(it)),
