@@ -4,7 +4,7 @@ A survey team's register of how much wireless signal each kind of wall absorbs, 
 
 Surveyors enter pairs of readings from the two sides of a wall, and see their spread beside the adopted figure at 2.4, 5 and 6 GHz. The lead sets aside odd pairs, splits off walls that prove different, and adopts figures. A lead also records each design, on today's figures or those of a past date or entry. When a client asks why a design has grown, compare it with the earlier one. That gives the change in access points, and then the figures that moved between the two, largest first, with their authors and reasons. A design can be compared with the present too, and any past date shows the register as it stood and what has changed since. The register, a design and a comparison each print as an extract.
 
-On Team, a lead can correct anyone's name once they've joined. Their earlier work then bears the new name, except in a view of the past, which has the names of its time.
+On Team, a lead can correct anyone's name once they've joined. Their earlier work then bears the new name, except in a view of the past, which has the names of its time, and says which date or entry it's of.
 
 ## Starting it
 
@@ -60,9 +60,11 @@ An entry is one change in a building's history. A form's view is the register as
 - src/model.tests compares the server with a plain model while three people work from views of various ages and have their names corrected, and then looks back at every past point, opens every design and compares every two.
 - src/register.tests tries every kind of edit against generated runs of unseen entries.
 - src/forms.tests tries each of the twelve editing forms against twelve newer changes, on a page that has fallen behind, and with Back to a past date.
-- src/team_model.tests compares Team, every mailed link and the list of withdrawn invitations with a plain model, while leads invite and remove one another and correct names. src/invitations.tests has someone accept as their sender is disabled, with crashes.
+- src/team_model.tests compares Team, every mailed link and the list of withdrawn invitations with a plain model, while leads invite, promote and remove one another and correct names. src/invitations.tests has someone accept as their sender is disabled, with crashes.
 - src/naming.tests has two leads give out one name at once, src/name_forms.tests tries the form on Team, and src/corrected_work.tests reads a corrected name back from the screens, present and past.
 - src/old_data.tests starts the server on data from before senders and designs were recorded, which also has text that can't be seen. src/old_names.tests does so with names that no longer pass.
+- src/poor_connection.tests looks back by dates, links and Back on a slow or dead connection, and checks each screen against its own label. src/past_labels.tests has each screen name its point, with no entry since.
+- src/long_words.tests puts the longest word in every field, and measures the screens at widths of 1280 and 390, and with their print styles at A4's width.
 - src/sessions.tests has a sign-in run out under a form with typing in it, and src/restores.tests restores a backup under one.
 
 ## The code

@@ -76,12 +76,12 @@ pub view NotLoaded(shown: AsOf? = none) {
 }
 
 pub view NotLoadedNotice(chosen: Point, shown: Point? = none) {
-  <p class="not-loaded alert warning" role="status">
+  <div class="not-loaded alert warning" role="status">
     <span>
       <strong>"The figures for {chosen.title()} haven't loaded yet."</strong>
       if shown is some(point) { " What's shown is still {point.title()}." }
     </span>
-  </p>
+  </div>
 }
 
 // `version` is the last entry that's shown, and `later_count` is how many follow it.
