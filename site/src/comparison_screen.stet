@@ -21,8 +21,10 @@ view ComparisonScreen(
   live compared = @sheet.comparison
   live later_name = @compared.later.map(it => words.design_name(it)) else "the present"
   live heading = "From design {words.design_name(@compared.earlier)} to {@later_name}"
-  live end = Point {
-    entry: if @compared.later is none { none } else { @compared.last_entry.number },
+  live end = if @compared.later is none {
+    Point.present
+  } else {
+    :entry(@compared.last_entry.number)
   }
 
   <title>"{@heading} · {@compared.building.name}"</title>

@@ -1,6 +1,5 @@
 // The forms for designs.
 import editing { Draft }
-import time
 import widgets/toasts
 import ../../share/readings { Band, Remark }
 import ../../src/buildings { Overview }
@@ -13,24 +12,16 @@ import ./layout { Field }
 import ./newer_changes { NewerChanges }
 import ./past { ClockWarning, NotLoadedNotice, Point }
 
-type Choice = today | date(date: time.Date) | entry(entry: Int)
-
 data NewDesign {
   name: Name,
   access_points: AccessPoints,
   note: Remark = "",
   bands: List<Band> = [:ghz_5],
-  figures: Choice = :today,
+  figures: Point = :present,
 }
 
-table Choice.point(self) -> Point {
-  :today         => Point {}
-  :date(date)    => Point { date }
-  :entry(number) => Point { entry: number }
-}
-
-table Choice.source(self) -> Source {
-  :today         => :today
+table source_of(point: Point) -> Source {
+  :present       => :today
   :date(date)    => :day(Day { date, end: past.end_of(date) })
   :entry(number) => :entry(number)
 }
@@ -41,7 +32,7 @@ pub view NewDesignDialog(shown: Viewed, on.close) {
   live ticked = @draft.bands.value() else []
   live bands = Band.all.filter(band => @ticked.has(band))
   live choice = @draft.figures.value()
-  live preview = Server.buildings.overview(shown.building, @choice?.point().as_of() else :now)
+  live preview = Server.buildings.overview(shown.building, @choice?.as_of() else :now)
 
   fn save(typed: NewDesign) {
     details = DesignDetails {
@@ -50,7 +41,7 @@ pub view NewDesignDialog(shown: Viewed, on.close) {
       note: typed.note,
     }
 
-    await Server.designs.record(@viewed, details, typed.bands, typed.figures.source())
+    await Server.designs.record(@viewed, details, typed.bands, source_of(typed.figures))
     toasts.show("The design is recorded.", kind: :success)
     on.close()
   }
@@ -80,24 +71,24 @@ pub view NewDesignDialog(shown: Viewed, on.close) {
         if @preview is some(overview) {
           <Preview overview={overview} bands={@bands}/>
         } else {
-          <NotLoadedNotice chosen={chosen.point()}/>
+          <NotLoadedNotice chosen={chosen}/>
         }
       }
       <NewerChanges
         viewed={edit @viewed}
         shown_version={@preview?.viewed.version else 0}
-        intent={if @choice is some(:today) { :record_design(@bands) } else { :add_new }}
+        intent={if @choice is some(:present) { :record_design(@bands) } else { :add_new }}
       />
       <Buttons label="Record design" on.cancel={on.close()}/>
     </form>
   </FormDialog>
 }
 
-view ChoiceFields(edit choice: Draft<Choice>, last_entry: Int) {
+view ChoiceFields(edit choice: Draft<Point>, last_entry: Int) {
   <label>
     "Figures"
     <select value={edit @choice}>
-      <option value="today">"In force now"</option>
+      <option value="present">"In force now"</option>
       <option value="date">"Of a past date"</option>
       <option value="entry">"Of a past entry"</option>
     </select>

@@ -16,8 +16,8 @@ view DesignScreen(
   date: time.Date? = none,
   entry: Int? = none,
 ) at "/buildings/{building}/designs/{design}" in Shell {
-  live sheet = await Server.designs.sheet(building, design, Point { date, entry }.as_of())
-  live point = Point { date, entry }
+  live sheet = await Server.designs.sheet(building, design, Point(date, entry).as_of())
+  live point = Point(date, entry)
   live bands = @sheet.design.bands
   live walls = @sheet.walls.map(grounds => WallFigures {
     name: grounds.wall.details.name,

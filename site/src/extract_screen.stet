@@ -21,10 +21,10 @@ view ExtractScreen(
   entry: Int? = none,
   edit readings: Bool = false,
 ) at "/buildings/{building}/extract" in Shell {
-  live overview = await Server.buildings.overview(building, Point { date, entry }.as_of())
-  live later = await Server.history.since(building, Point { date, entry }.as_of())
-  live grounds = await Server.extract.grounds(building, Point { date, entry }.as_of())
-  live point = Point { date, entry }
+  live overview = await Server.buildings.overview(building, Point(date, entry).as_of())
+  live later = await Server.history.since(building, Point(date, entry).as_of())
+  live grounds = await Server.extract.grounds(building, Point(date, entry).as_of())
+  live point = Point(date, entry)
 
   <title>"Wall losses at {@overview.details.name}"</title>
   <div class="row screen-only">

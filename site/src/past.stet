@@ -7,22 +7,30 @@ import ../../share/readings { Band }
 import ../../src/as_of { AsOf }
 import ../../src/history
 
-// A screen shows the end of a day, or else the register just after one entry, or else the present.
-pub data Point { date: time.Date? = none, entry: Int? = none }
+// A screen shows the present, the end of a day, or the register just after one entry.
+pub type Point = present | date(date: time.Date) | entry(entry: Int)
+
+// The point that an address asks for. If it has both a date and an entry, the date counts.
+pub table Point.new(date: time.Date?, entry: Int?) -> Point {
+  some(day) | _            => :date(day)
+  none      | some(number) => :entry(number)
+  none      | none         => :present
+}
+
+pub table Point.as_of(self) -> AsOf {
+  :present       => :now
+  :date(day)     => :before(end_of(day))
+  :entry(number) => :after_entry(number)
+}
 
 // The point that a reply is of. This undoes `as_of`.
 pub table Point.of(answered: AsOf) -> Point {
-  :now                 => Point {}
-  :before(end)         => Point { date: locale.local_date(end - 1ms) else time.date(end - 1ms) }
-  :after_entry(number) => Point { entry: number }
+  :now                 => :present
+  :before(end)         => :date(locale.local_date(end - 1ms) else time.date(end - 1ms))
+  :after_entry(number) => :entry(number)
 }
 
-pub fn Point.is_past(self) -> Bool { @date is not none or @entry is not none }
-
-pub fn Point.as_of(self) -> AsOf {
-  if @date is some(day) { return :before(end_of(day)) }
-  if @entry is some(number) { :after_entry(number) } else { :now }
-}
+pub fn Point.is_past(self) -> Bool { self is not :present }
 
 // If the browser doesn't know its zone, times are shown in UTC, so days end by that too.
 pub fn end_of(day: time.Date) -> Moment {
@@ -35,35 +43,33 @@ pub fn end_of(day: time.Date) -> Moment {
 }
 
 // An address can have a number that's past the last entry, which is `version`.
-fn Point.in_words(self, version: Int) -> Text {
-  if @date is some(day) { return "at the end of {locale.date(day, :long)}" }
-  if @entry is some(number) { "just after entry {min(number, version)}" } else { "now" }
+table Point.in_words(self, version: Int) -> Text {
+  :present       | _ => "now"
+  :date(_)       | _ => "at {@title()}"
+  :entry(number) | _ => "just after entry {min(number, version)}"
 }
 
-fn Point.title(self) -> Text {
-  if @date is some(day) { return "the end of {locale.date(day, :long)}" }
-  if @entry is some(number) { "entry {number}" } else { "the present" }
+table Point.title(self) -> Text {
+  :present       => "the present"
+  :date(day)     => "the end of {locale.date(day, :long)}"
+  :entry(number) => "entry {number}"
 }
 
-// Gives an address that stays at this point.
-pub fn Point.link(self, to: Href) -> Href {
-  if @date is some(day) { return "{to}?date={day}" }
-  if @entry is some(number) { "{to}?entry={number}" } else { to }
-}
-
-pub fn Point.link_to_band(self, wall: Href, band: Band) -> Href {
-  if @date is some(day) { return "{wall}?band={band.name}&date={day}" }
-  if @entry is some(number) { return "{wall}?band={band.name}&entry={number}" }
-  "{wall}?band={band.name}"
+// Gives an address that stays at this point. A wall's can also name the band to open at.
+pub table Point.link(self, to: Href, band: Band? = none) -> Href {
+  :present       | _ | none       => to
+  :date(day)     | _ | none       => "{to}?date={day}"
+  :entry(number) | _ | none       => "{to}?entry={number}"
+  :present       | _ | some(open) => "{to}?band={open.name}"
+  :date(day)     | _ | some(open) => "{to}?band={open.name}&date={day}"
+  :entry(number) | _ | some(open) => "{to}?band={open.name}&entry={number}"
 }
 
 // The address changes as soon as a point is chosen, and the screen only when its replies come.
 // Until then, this says so. `shown` is none on a screen that just has links to the past.
 pub view NotLoaded(shown: AsOf? = none) {
-  live chosen = Point {
-    date: time.Date.parse(router.query("date") else ""),
-    entry: router.query("entry")?.to_int(),
-  }
+  live chosen =
+    Point(time.Date.parse(router.query("date") else ""), router.query("entry")?.to_int())
 
   live is_awaited = match shown {
     some(point) => point != @chosen.as_of()
@@ -124,7 +130,7 @@ view ByTense(
   ended: view(),
   to_come: view(time.Date) = view(_day) {},
 ) {
-  if later_count == 0 and point.date is some(day) {
+  if later_count == 0 and point is :date(day) {
     <ByServersClock day={day} ended={ended} to_come={to_come}/>
   } else {
     ended()

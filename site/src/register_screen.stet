@@ -18,9 +18,8 @@ view RegisterScreen(
   edit date: time.Date? = none,
   edit entry: Int? = none,
 ) at "/buildings/{building}" in Shell {
-  live overview =
-    await Server.buildings.overview(building, Point { date: @date, entry: @entry }.as_of())
-  live later = await Server.history.since(building, Point { date: @date, entry: @entry }.as_of())
+  live overview = await Server.buildings.overview(building, Point(@date, @entry).as_of())
+  live later = await Server.history.since(building, Point(@date, @entry).as_of())
 
   // This screen stays while its date changes, so the replies can be of an earlier choice.
   live point = Point.of(@overview.point)

@@ -36,7 +36,7 @@ pub view RegisterTable(overview: Overview, point: Point) {
         <BandCell
           band={shown.bands[Int(band)]}
           axis={@axis}
-          href={point.link_to_band(to_wall, band)}
+          href={point.link(to_wall, band: band)}
         />
       } else {
         <a class="wall-name" href={point.link(to_wall)}>{row.name}</a>

@@ -61,7 +61,7 @@ fn columns(end: Point) -> List<data_table.Column> {
 }
 
 // `end` is the point that the figures have changed by.
-pub view ShiftTables(building: Str, shifts: Shifts, end: Point = Point {}) {
+pub view ShiftTables(building: Str, shifts: Shifts, end: Point = :present) {
   <div class="shifts">
     <ShiftTable building={building} shifts={shifts.changed} end={end} label="Changed figures"/>
   </div>
@@ -99,7 +99,7 @@ view ShiftTable(building: Str, shifts: [Shift], end: Point, label: Str) {
       shift = shifts.get(row.position) else return
       match field {
         "wall" => {
-          <a href={end.link_to_band("/buildings/{building}/walls/{shift.wall}", shift.band)}>
+          <a href={end.link("/buildings/{building}/walls/{shift.wall}", band: shift.band)}>
             {row.wall}
           </a>
           match shift.origin {

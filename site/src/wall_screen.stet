@@ -25,8 +25,8 @@ view WallScreen(
   date: time.Date? = none,
   entry: Int? = none,
 ) at "/buildings/{building}/walls/{wall}" in Shell {
-  live sheet = await Server.walls.sheet(building, wall, Point { date, entry }.as_of())
-  live point = Point { date, entry }
+  live sheet = await Server.walls.sheet(building, wall, Point(date, entry).as_of())
+  live point = Point(date, entry)
   live shown = @sheet.bands[Int(@band)]
   live revisions = @sheet.revisions.filter(it => it.band == @band)
 
