@@ -1,12 +1,13 @@
 // The team's buildings.
 import server/backend { Tx, User }
-import ./as_of { AsOf, entries_by }
+import ./as_of { AsOf }
 import ./comparison { ListedDesign }
 import ./entry { BuildingDetails, Reason, Stamp }
 import ./lines { Line }
 import ./register { Register }
-import ./state { May, State, Viewed }
+import ./state { State, Viewed }
 import ./summary { WallSummary }
+import ./vantage { Look, Vantage }
 
 // `review_count` is how many figures are waiting for the lead.
 pub data Listing {
@@ -47,36 +48,25 @@ fn listing(user: User, db: State, id: Str) -> Listing {
   }
 }
 
-// A page keeps one reply until the next comes, so it labels this by `point`, and not by what it
-// last asked for. `later_count` is how many entries are later than those that are shown.
 pub data Overview {
-  point: AsOf,
-  viewed: Viewed,
+  vantage: Vantage,
   details: BuildingDetails,
   is_sample: Bool,
   walls: List<WallSummary>,
   designs: List<ListedDesign>,
-  later_count: Int,
-  is_in_doubt: Bool,
   adoption_times: List<Moment>,  // including those of the later entries
-  may: May,
 }
 
 export query overview(user: User, db: State, building: Text, point: AsOf = :now) -> Overview {
-  entries = db.entries_of(user, building, named_at: point)
-  shown = Register.after(entries_by(entries, point))
+  Look { entries, shown, vantage } = Look(user, db, building, point)
   Overview {
-    point,
-    viewed: Viewed(building, shown),
+    vantage,
     // Before it was added, a building goes by its first name.
     details: if shown.version > 0 { shown.details } else { Register.after(entries[..1]).details },
     is_sample: db.is_sample(building),
     walls: summary.of_walls(shown),
     designs: comparison.listed(entries, shown),
-    later_count: entries.size - shown.version,
-    is_in_doubt: as_of.is_in_doubt(entries, point),
     adoption_times: entries.filter(it => it.change is :figure_adopted(_)).map(it => it.stamp.at),
-    may: May(user, point),
   }
 }
 

@@ -9,19 +9,17 @@ import ./entry {
 }
 import ./extract { Grounds }
 import ./register { Design, Register, stage }
-import ./state { May, State, Viewed }
+import ./state { State, Viewed }
+import ./vantage { Look, Vantage }
 
 // `walls` has every wall type that there was at the design's point, even one with no figure.
 pub data DesignSheet {
-  viewed: Viewed,
+  vantage: Vantage,
   building: BuildingDetails,
   is_sample: Bool,
   design: Design,
   is_out_of_date: Bool,
   walls: List<Grounds>,
-  later_count: Int,
-  is_in_doubt: Bool,
-  may: May,
 }
 
 export query sheet(
@@ -31,19 +29,15 @@ export query sheet(
   design: DesignId,
   point: AsOf = :now,
 ) -> DesignSheet {
-  entries = db.entries_of(user, building, named_at: point)
-  shown = Register.after(entries_by(entries, point))
+  Look { entries, shown, vantage } = Look(user, db, building, point)
   chosen = checks.existing_design(shown, design)
   DesignSheet {
-    viewed: Viewed(building, shown),
+    vantage,
     building: shown.details,
     is_sample: db.is_sample(building),
     design: chosen,
     is_out_of_date: comparison.is_out_of_date(entries, shown, chosen),
     walls: figures_of(entries, chosen),
-    later_count: entries.size - shown.version,
-    is_in_doubt: as_of.is_in_doubt(entries, point),
-    may: May(user, point),
   }
 }
 

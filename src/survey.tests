@@ -38,7 +38,9 @@ pub fn reading(far: Level, band: Band = :ghz_5) -> Reading {
 }
 
 // A view that's up to date.
-pub fn Survey.now(self) -> Viewed { @lena.send(Server.buildings.overview(@building)).viewed }
+pub fn Survey.now(self) -> Viewed {
+  @lena.send(Server.buildings.overview(@building)).vantage.viewed
+}
 
 pub fn Survey.measure(self, far: Level, band: Band = :ghz_5, wall: WallId = brick) {
   @sam.send(Server.pairs.add(@now(), wall, reading(far, band: band)))

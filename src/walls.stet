@@ -1,48 +1,42 @@
 // A building's wall types.
 import server/backend { Tx, User }
 import ../share/readings { Band }
-import ./as_of { AsOf, entries_by }
+import ./as_of { AsOf }
 import ./checks
 import ./entry { PairId, Reason, Split, WallDetails, WallId }
 import ./register { Pair, Register, Wall }
 import ./revisions { Revision }
-import ./state { May, State, Viewed }
+import ./state { State, Viewed }
 import ./summary { BandSummary }
+import ./vantage { Look, Vantage }
 
 pub data ListedPair { pair: Pair, may_correct: Bool }
 
 // All that's known about one wall type. `bands` has every band, in order.
 pub data Sheet {
-  viewed: Viewed,
+  vantage: Vantage,
   building_name: Text,
   wall: Wall,
   other_walls: List<Wall>,
   bands: List<BandSummary>,
   pairs: List<ListedPair>,
   revisions: List<Revision>,
-  later_count: Int,
-  is_in_doubt: Bool,
-  may: May,
 }
 
 export query sheet(user: User, db: State, building: Text, wall: WallId, point: AsOf) -> Sheet {
-  entries = db.entries_of(user, building, named_at: point)
-  (shown, may) = (Register.after(entries_by(entries, point)), May(user, point))
+  Look { shown, vantage, .. } = Look(user, db, building, point)
   checks.check_wall(shown, wall)
   Sheet {
-    viewed: Viewed(building, shown),
+    vantage,
     building_name: shown.details.name,
     wall: shown.wall(wall),
     other_walls: shown.walls.filter(it => it.id != wall),
     bands: summary.of_wall(shown, wall).bands,
     pairs: shown.pairs.filter(pair => pair.wall == wall).map(pair => ListedPair {
       pair,
-      may_correct: may.add and state.may_correct(user.id, user.role, pair),
+      may_correct: point is :now and state.may_correct(user.id, user.role, pair),
     }),
     revisions: Band.all.flat_map(band => revisions.of(shown, wall, band)),
-    later_count: entries.size - shown.version,
-    is_in_doubt: as_of.is_in_doubt(entries, point),
-    may,
   }
 }
 

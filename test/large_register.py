@@ -60,7 +60,7 @@ def fill(lead):
     building = lead.call("buildings/add", details={"name": "Hospital"})
 
     def look():
-        return lead.call("buildings/overview", building=building)["viewed"]
+        return lead.call("buildings/overview", building=building)["vantage"]["viewed"]
 
     for wall in range(1, WALLS + 1):
         lead.call("walls/add", viewed=look(), details={"name": f"Wall {wall}"})
@@ -89,7 +89,7 @@ def check(lead, viewed):
 def check_designs(lead, viewed):
     """Records designs on points all through the history. Only the last has today's figures."""
     building = viewed["building"]
-    latest = lead.call("buildings/overview", building=building)["viewed"]
+    latest = lead.call("buildings/overview", building=building)["vantage"]["viewed"]
     for number in range(1, DESIGNS):
         details = {"name": f"Design {number}", "access_points": number}
         source = {"entry": viewed["version"] - 4 * number}
@@ -114,7 +114,7 @@ def check_corrections(lead, building):
     def figures(point):
         return lead.timed("extract/grounds", building=building, point=point)
 
-    past = {"after_entry": lead.call("buildings/overview", building=building)["viewed"]["version"]}
+    past = {"after_entry": lead.call("buildings/overview", building=building)["vantage"]["viewed"]["version"]}
     before = figures(past)
     for number in range(1, CORRECTIONS + 1):
         name = f"{number}".rjust(100, "é")
@@ -132,14 +132,14 @@ def check_corrections(lead, building):
     lead.timed("designs/sheet", building=building, design=DESIGNS)
     lead.timed("designs/compare", building=building, design=DESIGNS, other=1)
     lead.timed("history/of_pair", building=building, pair=1, named_at=past)
-    viewed = lead.timed("buildings/overview", building=building)["viewed"]
+    viewed = lead.timed("buildings/overview", building=building)["vantage"]["viewed"]
     lead.timed("figures/adopt", viewed=viewed, wall=1, band="ghz_5", loss=3, reason="A margin")
 
 
 def time_long_lists(lead, building, ids):
     """Returns the seconds that each export that takes a list spends on this one."""
     first, latest = (
-        lead.call("buildings/overview", building=building, point=point)["viewed"]
+        lead.call("buildings/overview", building=building, point=point)["vantage"]["viewed"]
         for point in ({"after_entry": 1}, "now")
     )
     split = {"source": 1, "details": {"name": "Other"}, "pairs": ids, "reason": "Why"}

@@ -76,7 +76,7 @@ pub view NewDesignDialog(shown: Viewed, on.close) {
       }
       <NewerChanges
         viewed={edit @viewed}
-        shown_version={@preview?.viewed.version else 0}
+        shown_version={@preview?.vantage.viewed.version else 0}
         intent={if @choice is some(:present) { :record_design(@bands) } else { :add_new }}
       />
       <Buttons label="Record design" on.cancel={on.close()}/>
@@ -113,7 +113,7 @@ view Preview(overview: Overview, bands: [Band]) {
     figures: bands.map(band => it.bands[Int(band)].adopted),
   })
 
-  if overview.is_in_doubt { <ClockWarning/> }
+  <ClockWarning vantage={overview.vantage}/>
   if not bands.is_empty() and not @walls.is_empty() {
     <FiguresTable bands={bands} walls={@walls}/>
     if @walls.any(wall => wall.figures.any(it => (it?.pair_count else 0) == 0)) {
@@ -125,7 +125,7 @@ view Preview(overview: Overview, bands: [Band]) {
 }
 
 pub view CorrectDesignDialog(sheet: DesignSheet, on.close) {
-  var viewed = sheet.viewed
+  var viewed = sheet.vantage.viewed
   live id = sheet.design.id
 
   // allow(unchecked-edit): The server refuses the save if `viewed` is outdated.
@@ -153,7 +153,7 @@ pub view CorrectDesignDialog(sheet: DesignSheet, on.close) {
       <ReasonField hint="The earlier details stay in the history, beside this."/>
       <NewerChanges
         viewed={edit @viewed}
-        shown_version={sheet.viewed.version}
+        shown_version={sheet.vantage.viewed.version}
         intent={:edit_design(@id)}
       />
       <Buttons label="Save correction" on.cancel={on.close()}/>
@@ -162,7 +162,7 @@ pub view CorrectDesignDialog(sheet: DesignSheet, on.close) {
 }
 
 pub view WithdrawDesignDialog(sheet: DesignSheet, on.close) {
-  var viewed = sheet.viewed
+  var viewed = sheet.vantage.viewed
   live id = sheet.design.id
 
   <FormDialog title="Withdraw “{sheet.design.details.name}”" on.close={on.close()}>
@@ -178,7 +178,7 @@ pub view WithdrawDesignDialog(sheet: DesignSheet, on.close) {
       <ReasonField hint="Why does it no longer stand?"/>
       <NewerChanges
         viewed={edit @viewed}
-        shown_version={sheet.viewed.version}
+        shown_version={sheet.vantage.viewed.version}
         intent={:edit_design(@id)}
       />
       <Buttons label="Withdraw it" on.cancel={on.close()}/>

@@ -8,7 +8,7 @@ import ../../src/buildings { Overview }
 import ../../src/entry { DesignId }
 import ../../src/register { Design }
 import ./design_forms { NewDesignDialog }
-import ./past { Point }
+import ./past
 import ./tables
 import ./words
 
@@ -27,7 +27,7 @@ fn columns() -> List<data_table.Column> {
   ]
 }
 
-pub view DesignList(overview: Overview, point: Point) {
+pub view DesignList(overview: Overview) {
   var is_recording = false
   var query = tables.on_one_page
   live rows = List.filled_by(overview.designs.size, i => {
@@ -46,7 +46,7 @@ pub view DesignList(overview: Overview, point: Point) {
   <section class="designs stack">
     <header>
       <h2>"Designs"</h2>
-      if overview.may.decide {
+      if overview.vantage.may.decide {
         <button on.click={@is_recording = true}><Icon name={icons.plus}/>"Record a design"</button>
       }
     </header>
@@ -59,10 +59,7 @@ pub view DesignList(overview: Overview, point: Point) {
           design = listed.design
           match field {
             "name" => <div class="row">
-              <a
-                class="design-name"
-                href={point.link("/buildings/{overview.viewed.building}/designs/{design.id}")}
-              >
+              <a class="design-name" href={past.link(overview.vantage, :design(design.id))}>
                 {row.name}
               </a>
               if design.withdrawal is not none { <span class="badge">"Withdrawn"</span> }
@@ -77,16 +74,16 @@ pub view DesignList(overview: Overview, point: Point) {
       </data_table.Table>
 
       // A comparison has the designs' latest details, so the past doesn't offer one.
-      if overview.may.add {
+      if past.is_present(overview.vantage) {
         <CompareForm
-          building={overview.viewed.building}
+          building={overview.vantage.viewed.building}
           designs={overview.designs.map(it => it.design)}
         />
       }
     }
   </section>
   if @is_recording {
-    <NewDesignDialog shown={overview.viewed} on.close={@is_recording = false}/>
+    <NewDesignDialog shown={overview.vantage.viewed} on.close={@is_recording = false}/>
   }
 }
 

@@ -7,7 +7,7 @@ import ./design_figures { FiguresTable, WallFigures }
 import ./design_forms { CorrectDesignDialog, WithdrawDesignDialog }
 import ./extract_screen { WallGrounds }
 import ./layout { BackLink, Shell }
-import ./past { ClockWarning, NotLoaded, PastBanner, PastSentence, Point }
+import ./past { ClockWarning, NotLoaded, PastBanner, PastSentence }
 import ./words
 
 view DesignScreen(
@@ -16,31 +16,24 @@ view DesignScreen(
   date: time.Date? = none,
   entry: Int? = none,
 ) at "/buildings/{building}/designs/{design}" in Shell {
-  live sheet = await Server.designs.sheet(building, design, Point(date, entry).as_of())
-  live point = Point(date, entry)
+  live sheet = await Server.designs.sheet(building, design, past.asked_for(date, entry))
   live bands = @sheet.design.bands
   live walls = @sheet.walls.map(grounds => WallFigures {
     name: grounds.wall.details.name,
     figures: @bands.map(band => grounds.in_force.first_where(it => it.band == band)?.adopted),
   })
 
-  // The toolbar is keyed by this, so that going Back to the past closes its forms.
-  live is_present = @sheet.may.add
+  live is_present = past.is_present(@sheet.vantage)
 
   <title>"Design {words.design_name(@sheet.design)} · {@sheet.building.name}"</title>
-  <NotLoaded shown={@point.as_of()}/>
+  <NotLoaded shown={@sheet.vantage.point}/>
   <div class="stack screen-only">
-    <Toolbar sheet={@sheet} point={@point} key={@is_present}/>
-    <PastBanner
-      point={@point}
-      version={@sheet.viewed.version}
-      later_count={@sheet.later_count}
-      present="/buildings/{building}/designs/{design}"
-    />
+    <Toolbar sheet={@sheet} key={@is_present}/>
+    <PastBanner vantage={@sheet.vantage} present="/buildings/{building}/designs/{design}"/>
   </div>
   <article class="extract stack">
-    <Heading sheet={@sheet} point={@point}/>
-    if @sheet.is_in_doubt { <ClockWarning/> }
+    <Heading sheet={@sheet}/>
+    <ClockWarning vantage={@sheet.vantage}/>
     <FiguresTable bands={@bands} walls={@walls}/>
     for wall in @sheet.walls key wall.wall.id {
       if wall.in_force.is_empty() { continue }
@@ -49,16 +42,14 @@ view DesignScreen(
   </article>
 }
 
-view Toolbar(sheet: DesignSheet, point: Point) {
+view Toolbar(sheet: DesignSheet) {
   var is_correcting = false
   var is_withdrawing = false
 
   <div class="row">
-    <BackLink href={point.link("/buildings/{sheet.viewed.building}")}>
-      "Back to the register"
-    </BackLink>
+    <BackLink href={past.link(sheet.vantage, :register)}>"Back to the register"</BackLink>
     <div class="row end">
-      if sheet.may.decide and sheet.design.withdrawal is none {
+      if sheet.vantage.may.decide and sheet.design.withdrawal is none {
         <button class="ghost" on.click={@is_correcting = true}>
           <Icon name={icons.pencil}/>"Correct"
         </button>
@@ -66,10 +57,10 @@ view Toolbar(sheet: DesignSheet, point: Point) {
           <Icon name={icons.ban}/>"Withdraw"
         </button>
       }
-      if sheet.may.add {
+      if past.is_present(sheet.vantage) {
         <a
           class="button ghost"
-          href="/buildings/{sheet.viewed.building}/designs/{sheet.design.id}/compare"
+          href="/buildings/{sheet.vantage.viewed.building}/designs/{sheet.design.id}/compare"
         >
           <Icon name={icons.git_compare}/>"Compare with the present"
         </a>
@@ -85,14 +76,14 @@ view Toolbar(sheet: DesignSheet, point: Point) {
   }
 }
 
-view Heading(sheet: DesignSheet, point: Point) {
+view Heading(sheet: DesignSheet) {
   live design = sheet.design
 
   <hgroup>
     <h1>"Design {words.design_name(@design)} for {sheet.building.name}"</h1>
     <p>{words.whose_and_where(sheet.building)}</p>
     <p class="scope">
-      <PastSentence point={point} version={sheet.viewed.version} later_count={sheet.later_count}/>
+      <PastSentence vantage={sheet.vantage}/>
       "Recorded by {words.byline(@design.recorded)}."
       if sheet.is_sample { " {words.sample_notice}" }
     </p>

@@ -9,7 +9,7 @@ import ../../src/extract { Grounds }
 import ../../src/history
 import ../../src/revisions { Revision }
 import ./layout { BackLink, Shell }
-import ./past { ClockWarning, NotLoaded, PastSentence, Point }
+import ./past { ClockWarning, NotLoaded, PastSentence }
 import ./register_table { RegisterTable }
 import ./revision_list { BasisTable }
 import ./since { ShiftTables }
@@ -21,25 +21,24 @@ view ExtractScreen(
   entry: Int? = none,
   edit readings: Bool = false,
 ) at "/buildings/{building}/extract" in Shell {
-  live overview = await Server.buildings.overview(building, Point(date, entry).as_of())
-  live later = await Server.history.since(building, Point(date, entry).as_of())
-  live grounds = await Server.extract.grounds(building, Point(date, entry).as_of())
-  live point = Point(date, entry)
+  live overview = await Server.buildings.overview(building, past.asked_for(date, entry))
+  live later = await Server.history.since(building, past.asked_for(date, entry))
+  live grounds = await Server.extract.grounds(building, past.asked_for(date, entry))
 
   <title>"Wall losses at {@overview.details.name}"</title>
   <div class="row screen-only">
-    <BackLink href={@point.link("/buildings/{building}")}>"Back to the register"</BackLink>
+    <BackLink href={past.link(@overview.vantage, :register)}>"Back to the register"</BackLink>
     <label class="end">
       <input type="checkbox" checked={edit @readings}/>"Include the readings"
     </label>
     <button class="primary" on.click={Window.print()}><Icon name={icons.printer}/>"Print"</button>
   </div>
-  <NotLoaded shown={@overview.point}/>
+  <NotLoaded shown={@overview.vantage.point}/>
   <article class="extract stack">
-    <Heading overview={@overview} point={@point} last_entry={@grounds.last_entry}/>
-    if @overview.is_in_doubt { <ClockWarning/> }
-    <RegisterTable overview={@overview} point={@point}/>
-    if @overview.later_count > 0 {
+    <Heading overview={@overview} last_entry={@grounds.last_entry}/>
+    <ClockWarning vantage={@overview.vantage}/>
+    <RegisterTable overview={@overview}/>
+    if @overview.vantage.later_count > 0 {
       <section class="stack">
         <h2>"Figures changed since"</h2>
         <ShiftTables building={building} shifts={@later.shifts}/>
@@ -51,16 +50,12 @@ view ExtractScreen(
   </article>
 }
 
-view Heading(overview: Overview, point: Point, last_entry: Stamp?) {
+view Heading(overview: Overview, last_entry: Stamp?) {
   <hgroup>
     <h1>"Wall losses at {overview.details.name}"</h1>
     <p>{words.whose_and_where(overview.details)}</p>
     <p class="scope">
-      <PastSentence
-        point={point}
-        version={overview.viewed.version}
-        later_count={overview.later_count}
-      />
+      <PastSentence vantage={overview.vantage}/>
       if last_entry is some(stamp) {
         "Up to entry {stamp.number}, made {locale.date_time(stamp.at)}."
       }

@@ -22,7 +22,7 @@ pub view FigureCard(sheet: Sheet, band: BandSummary) {
         "{words.byline(adopted.stamp)}, on {words.pairs(adopted.pair_count)}"
       </small>
     }
-    if sheet.may.decide {
+    if sheet.vantage.may.decide {
       <button on.click={@is_adopting = true}>"Adopt a figure"</button>
     }
   </section>
@@ -49,7 +49,7 @@ pub view Figure(band: BandSummary) {
 
 view AdoptDialog(sheet: Sheet, band: BandSummary, on.close) {
   live wall = sheet.wall
-  var viewed = sheet.viewed
+  var viewed = sheet.vantage.viewed
 
   <FormDialog
     title="Adopt a figure for {@wall.details.name} at {band.band.label}"
@@ -81,7 +81,7 @@ view AdoptDialog(sheet: Sheet, band: BandSummary, on.close) {
       <ReasonField hint="What would you tell a client who asks why?"/>
       <NewerChanges
         viewed={edit @viewed}
-        shown_version={sheet.viewed.version}
+        shown_version={sheet.vantage.viewed.version}
         intent={:adopt_figure(@wall.id, band.band)}
       />
       <Buttons label="Adopt" on.cancel={on.close()}/>

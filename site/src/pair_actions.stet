@@ -12,7 +12,6 @@ import ./forms { Buttons, FormDialog, ReasonField }
 import ./line_views { Timeline }
 import ./newer_changes { NewerChanges }
 import ./pair_forms { ReadingFields }
-import ./past { Point }
 
 pub type PairAction = correct | set_aside | count_again | move | show_history
 
@@ -22,7 +21,7 @@ pub view PairMenu(sheet: Sheet, listed: ListedPair, on.choose: PairAction) {
     if listed.may_correct {
       <menus.MenuItem on.click={on.choose(:correct)}>"Correct"</menus.MenuItem>
     }
-    if sheet.may.decide {
+    if sheet.vantage.may.decide {
       if listed.pair.aside_reason is none {
         <menus.MenuItem on.click={on.choose(:set_aside)}>"Set aside"</menus.MenuItem>
       } else {
@@ -36,11 +35,11 @@ pub view PairMenu(sheet: Sheet, listed: ListedPair, on.choose: PairAction) {
   </menus.Menu>
 }
 
-pub view PairDialog(sheet: Sheet, point: Point, as_opened: Pair, chosen: PairAction, on.close) {
+pub view PairDialog(sheet: Sheet, as_opened: Pair, chosen: PairAction, on.close) {
   // The sheet loses a pair that leaves its wall, and a correction has to start from the latest
   // values.
-  live latest = Server.pairs.current(sheet.viewed.building, as_opened.id)
-  var first_view = sheet.viewed
+  live latest = Server.pairs.current(sheet.vantage.viewed.building, as_opened.id)
+  var first_view = sheet.vantage.viewed
   live pair = @latest?.pair else as_opened
   live shown = @latest?.viewed else @first_view
 
@@ -49,7 +48,7 @@ pub view PairDialog(sheet: Sheet, point: Point, as_opened: Pair, chosen: PairAct
     :set_aside => <SetAsideDialog shown={@shown} pair={@pair} on.close={on.close()}/>
     :count_again => <CountAgainDialog shown={@shown} pair={@pair} on.close={on.close()}/>
     :move => <MoveDialog sheet={sheet} shown={@shown} pair={@pair} on.close={on.close()}/>
-    :show_history => <HistoryDialog sheet={sheet} point={point} pair={@pair} on.close={on.close()}/>
+    :show_history => <HistoryDialog sheet={sheet} pair={@pair} on.close={on.close()}/>
   }
 }
 
@@ -154,7 +153,7 @@ view MoveDialog(sheet: Sheet, shown: Viewed, pair: Pair, on.close) {
       <ReasonField hint="Why does it belong there?"/>
       <NewerChanges
         viewed={edit @viewed}
-        shown_version={min(shown.version, sheet.viewed.version)}
+        shown_version={min(shown.version, sheet.vantage.viewed.version)}
         intent={:move_pair(pair.id, @destinations)}
       />
       <Buttons label="Move it" on.cancel={on.close()}/>
@@ -162,14 +161,16 @@ view MoveDialog(sheet: Sheet, shown: Viewed, pair: Pair, on.close) {
   </FormDialog>
 }
 
-view HistoryDialog(sheet: Sheet, point: Point, pair: Pair, on.close) {
-  live lines = Server.history.of_pair(sheet.viewed.building, pair.id, point.as_of())
+view HistoryDialog(sheet: Sheet, pair: Pair, on.close) {
+  live lines = Server.history.of_pair(sheet.vantage.viewed.building, pair.id, sheet.vantage.point)
 
   <dialog.Dialog aria-label="History of pair #{pair.id}" class="form-dialog" on.close={on.close()}>
     <div class="stack">
       <h2>"History of pair #{pair.id}"</h2>
       if @lines is some(found) {
-        <Timeline oldest_first={found.filter(it => it.stamp.number <= sheet.viewed.version)}/>
+        <Timeline
+          oldest_first={found.filter(it => it.stamp.number <= sheet.vantage.viewed.version)}
+        />
       }
       <div class="row"><button class="end" on.click={on.close()}>"Close"</button></div>
     </div>

@@ -10,7 +10,7 @@ import ./newer_changes { NewerChanges }
 
 // This stays open after a save, since a surveyor usually has several pairs to enter.
 pub view NewPairDialog(sheet: Sheet, band: Band, on.close) {
-  var viewed = sheet.viewed
+  var viewed = sheet.vantage.viewed
   var last_band = band
   var last_place = ""
   var draft = Draft<Reading>.blank().preset((edit new) => {
@@ -44,7 +44,7 @@ pub view NewPairDialog(sheet: Sheet, band: Band, on.close) {
       <ReadingFields reading={edit @draft}/>
       <NewerChanges
         viewed={edit @viewed}
-        shown_version={sheet.viewed.version}
+        shown_version={sheet.vantage.viewed.version}
         intent={:add_pair(sheet.wall.id)}
       />
       <footer>

@@ -7,7 +7,6 @@ import ../../share/spread { Spread }
 import ../../src/register { Pair }
 import ../../src/walls { ListedPair, Sheet }
 import ./pair_actions { PairAction, PairDialog, PairMenu }
-import ./past { Point }
 
 data PairRow { number: Int, reading: Reading, loss: Db, surveyor: Text }
 
@@ -36,7 +35,7 @@ fn columns() -> List<data_table.Column> {
   ]
 }
 
-pub view PairsSection(sheet: Sheet, band: Band, point: Point) {
+pub view PairsSection(sheet: Sheet, band: Band) {
   live in_band = sheet.pairs.filter(it => it.pair.reading.band == band)
   live table = data_table.table(
     @in_band.map(it => PairRow(it)),
@@ -85,13 +84,7 @@ pub view PairsSection(sheet: Sheet, band: Band, point: Point) {
   </section>
   if @opened is some((chosen, as_opened)) {
     // The dialog and its typing stay, even if someone takes the pair off this wall meanwhile.
-    <PairDialog
-      sheet={sheet}
-      point={point}
-      as_opened={as_opened}
-      chosen={chosen}
-      on.close={@opened = none}
-    />
+    <PairDialog sheet={sheet} as_opened={as_opened} chosen={chosen} on.close={@opened = none}/>
   }
 }
 

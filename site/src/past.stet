@@ -1,11 +1,14 @@
 // Which point in a register's past a screen shows. That's kept in the address, so it can be shared.
+// A screen only uses the address to ask for its replies. Whatever it draws goes by their `Vantage`.
 import icons { Icon }
 import locale
 import router
 import time
 import ../../share/readings { Band }
 import ../../src/as_of { AsOf }
+import ../../src/entry { DesignId, WallId }
 import ../../src/history
+import ../../src/vantage { Vantage }
 
 // A screen shows the present, the end of a day, or the register just after one entry.
 pub type Point = present | date(date: time.Date) | entry(entry: Int)
@@ -16,6 +19,9 @@ pub table Point.new(date: time.Date?, entry: Int?) -> Point {
   none      | some(number) => :entry(number)
   none      | none         => :present
 }
+
+// The same, in the form that a query takes.
+pub fn asked_for(date: time.Date?, entry: Int?) -> AsOf { Point(date, entry).as_of() }
 
 pub table Point.as_of(self) -> AsOf {
   :present       => :now
@@ -42,13 +48,6 @@ pub fn end_of(day: time.Date) -> Moment {
   day.start_of_day() + 24h
 }
 
-// An address can have a number that's past the last entry, which is `version`.
-table Point.in_words(self, version: Int) -> Text {
-  :present       | _ => "now"
-  :date(_)       | _ => "at {@title()}"
-  :entry(number) | _ => "just after entry {min(number, version)}"
-}
-
 table Point.title(self) -> Text {
   :present       => "the present"
   :date(day)     => "the end of {locale.date(day, :long)}"
@@ -64,6 +63,23 @@ pub table Point.link(self, to: Href, band: Band? = none) -> Href {
   :date(day)     | _ | some(open) => "{to}?band={open.name}&date={day}"
   :entry(number) | _ | some(open) => "{to}?band={open.name}&entry={number}"
 }
+
+// The screens of a building that can show the past.
+pub type Screen = register | extract | wall(WallId) | design(DesignId)
+
+// Gives the address of another screen, for the same building and point as a reply.
+pub fn link(vantage: Vantage, to: Screen) -> Href {
+  building: Href = "/buildings/{vantage.viewed.building}"
+  Point.of(vantage.point).link(match to {
+    :register => building
+    :extract => "{building}/extract"
+    :wall(id) => "{building}/walls/{id}"
+    :design(id) => "{building}/designs/{id}"
+  })
+}
+
+// Each part of a screen that has a form is keyed by this, so that going Back to the past closes it.
+pub fn is_present(vantage: Vantage) -> Bool { vantage.point is :now }
 
 // The address changes as soon as a point is chosen, and the screen only when its replies come.
 // Until then, this says so. `shown` is none on a screen that just has links to the past.
@@ -90,17 +106,17 @@ pub view NotLoadedNotice(chosen: Point, shown: Point? = none) {
   </div>
 }
 
-// `version` is the last entry that's shown, and `later_count` is how many follow it.
-pub view PastBanner(point: Point, version: Int, later_count: Int, present: Href) {
-  live since = if later_count == 0 { "no entry" } else { later_count.with_noun("entry", "entries") }
+pub view PastBanner(vantage: Vantage, present: Href) {
+  live count = vantage.later_count
+  live since = if @count == 0 { "no entry" } else { @count.with_noun("entry", "entries") }
 
-  if point.is_past() {
+  if not is_present(vantage) {
     <div class="past row" role="status">
       <Icon name={icons.history}/>
       <p>
-        <ByTense point={point} later_count={later_count}>
+        <ByTense vantage={vantage}>
           view ended() {
-            <strong>"As it stood {point.in_words(version)}."</strong>
+            <strong>"As it stood {in_words(vantage)}."</strong>
             " The register has had {@since} since."
           }
           view to_come(day) {
@@ -114,23 +130,28 @@ pub view PastBanner(point: Point, version: Int, later_count: Int, present: Href)
 }
 
 // The banner's counterpart in a printed heading.
-pub view PastSentence(point: Point, version: Int, later_count: Int) {
-  if point.is_past() {
-    <ByTense point={point} later_count={later_count}>
-      view ended() { "As the register stood {point.in_words(version)}. " }
+pub view PastSentence(vantage: Vantage) {
+  if not is_present(vantage) {
+    <ByTense vantage={vantage}>
+      view ended() { "As the register stood {in_words(vantage)}. " }
     </ByTense>
+  }
+}
+
+fn in_words(vantage: Vantage) -> Text {
+  point = Point.of(vantage.point)
+  match point {
+    :present => "now"
+    :date(_) => "at {point.title()}"
+    // An address can have a number that's past the last entry.
+    :entry(number) => "just after entry {min(number, vantage.viewed.version)}"
   }
 }
 
 // Even with no entry since, a past point has the names of its time. Only a date that hasn't ended
 // is the same as the present.
-view ByTense(
-  point: Point,
-  later_count: Int,
-  ended: view(),
-  to_come: view(time.Date) = view(_day) {},
-) {
-  if later_count == 0 and point is :date(day) {
+view ByTense(vantage: Vantage, ended: view(), to_come: view(time.Date) = view(_day) {}) {
+  if vantage.later_count == 0 and Point.of(vantage.point) is :date(day) {
     <ByServersClock day={day} ended={ended} to_come={to_come}/>
   } else {
     ended()
@@ -144,9 +165,11 @@ view ByServersClock(day: time.Date, ended: view(), to_come: view(time.Date)) {
   if @is_to_come == true { to_come(day) } else { ended() }
 }
 
-pub view ClockWarning() {
-  <p class="alert">
-    "The server's clock has been wrong, so this may not be how the register stood on that date. "
-    "Some of the entries that are left out are dated by then. The history has their true order."
-  </p>
+pub view ClockWarning(vantage: Vantage) {
+  if vantage.is_in_doubt {
+    <p class="alert">
+      "The server's clock has been wrong, so this may not be how the register stood on that date. "
+      "Some of the entries that are left out are dated by then. The history has their true order."
+    </p>
+  }
 }

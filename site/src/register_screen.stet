@@ -7,7 +7,7 @@ import ./building_forms { EditBuildingDialog }
 import ./date_choice { DateChoice }
 import ./design_list { DesignList }
 import ./layout { Shell }
-import ./past { ClockWarning, NotLoaded, PastBanner, Point }
+import ./past { ClockWarning, NotLoaded, PastBanner }
 import ./register_table { RegisterTable }
 import ./since { SinceSections }
 import ./wall_forms { NewWallDialog }
@@ -18,16 +18,11 @@ view RegisterScreen(
   edit date: time.Date? = none,
   edit entry: Int? = none,
 ) at "/buildings/{building}" in Shell {
-  live overview = await Server.buildings.overview(building, Point(@date, @entry).as_of())
-  live later = await Server.history.since(building, Point(@date, @entry).as_of())
+  live overview = await Server.buildings.overview(building, past.asked_for(@date, @entry))
+  live later = await Server.history.since(building, past.asked_for(@date, @entry))
+  live is_present = past.is_present(@overview.vantage)
 
-  // This screen stays while its date changes, so the replies can be of an earlier choice.
-  live point = Point.of(@overview.point)
-
-  // Each part that has a form is keyed by this, so that going Back to the past closes the form.
-  live is_present = @overview.may.add
-
-  <BuildingHeader overview={@overview} point={@point} key={@is_present}/>
+  <BuildingHeader overview={@overview} key={@is_present}/>
   <DateChoice
     date={@date}
     adopted={@overview.adoption_times}
@@ -36,30 +31,29 @@ view RegisterScreen(
       @entry = none
     }
   />
-  <NotLoaded shown={@overview.point}/>
-  <PastBanner
-    point={@point}
-    version={@overview.viewed.version}
-    later_count={@overview.later_count}
-    present="/buildings/{building}"
-  />
-  if @overview.is_in_doubt { <ClockWarning/> }
+  <NotLoaded shown={@overview.vantage.point}/>
+  <PastBanner vantage={@overview.vantage} present="/buildings/{building}"/>
+  <ClockWarning vantage={@overview.vantage}/>
   if @overview.walls.is_empty() {
     <div class="empty">
       <Icon name={icons.brick_wall}/>
       <h2>
-        if @point.is_past() { "No wall types had been added by then" } else { "No wall types yet" }
+        if @is_present { "No wall types yet" } else { "No wall types had been added by then" }
       </h2>
       <p>"Each kind of wall gets a row here, with its readings and its adopted figures."</p>
     </div>
   } else {
-    <RegisterTable overview={@overview} point={@point}/>
-    <DesignList overview={@overview} point={@point} key={@is_present}/>
+    <RegisterTable overview={@overview}/>
+    <DesignList overview={@overview} key={@is_present}/>
   }
-  if @later.point == @overview.point { <SinceSections building={building} since={@later}/> }
+
+  // This screen stays while its date changes, so its two replies can be of different choices.
+  if @later.point == @overview.vantage.point {
+    <SinceSections building={building} since={@later}/>
+  }
 }
 
-view BuildingHeader(overview: Overview, point: Point) {
+view BuildingHeader(overview: Overview) {
   var is_adding = false
   var is_editing = false
 
@@ -72,16 +66,16 @@ view BuildingHeader(overview: Overview, point: Point) {
         if overview.is_sample { " " <span class="badge">"Sample"</span> }
       </p>
     </hgroup>
-    if overview.may.decide {
+    if overview.vantage.may.decide {
       <button class="ghost" on.click={@is_editing = true}><Icon name={icons.pencil}/>"Edit"</button>
     }
-    <a class="button ghost" href="/buildings/{overview.viewed.building}/history">
+    <a class="button ghost" href="/buildings/{overview.vantage.viewed.building}/history">
       <Icon name={icons.scroll_text}/>"History"
     </a>
-    <a class="button ghost" href={point.link("/buildings/{overview.viewed.building}/extract")}>
+    <a class="button ghost" href={past.link(overview.vantage, :extract)}>
       <Icon name={icons.printer}/>"Extract"
     </a>
-    if overview.may.add {
+    if overview.vantage.may.add {
       <button class="primary" on.click={@is_adding = true}>
         <Icon name={icons.plus}/>"Add a wall type"
       </button>
@@ -89,12 +83,12 @@ view BuildingHeader(overview: Overview, point: Point) {
   </header>
   if @is_editing {
     <EditBuildingDialog
-      shown={overview.viewed}
+      shown={overview.vantage.viewed}
       details={overview.details}
       on.close={@is_editing = false}
     />
   }
   if @is_adding {
-    <NewWallDialog viewed={overview.viewed} on.close={@is_adding = false}/>
+    <NewWallDialog viewed={overview.vantage.viewed} on.close={@is_adding = false}/>
   }
 }

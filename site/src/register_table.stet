@@ -15,7 +15,8 @@ data WallRow { position: Int, name: Text }
 
 WallRow is fields.Fields
 
-pub view RegisterTable(overview: Overview, point: Point) {
+pub view RegisterTable(overview: Overview) {
+  live point = Point.of(overview.vantage.point)
   var query = tables.on_one_page
   live rows = List.filled_by(overview.walls.size, i => WallRow {
     position: i,
@@ -31,15 +32,15 @@ pub view RegisterTable(overview: Overview, point: Point) {
   <data_table.Table table={@table} label="Wall types" class="register">
     view cell(row, field) {
       shown = overview.walls.get(row.position) else return
-      to_wall: Href = "/buildings/{overview.viewed.building}/walls/{shown.wall.id}"
+      to_wall: Href = "/buildings/{overview.vantage.viewed.building}/walls/{shown.wall.id}"
       if Band.from_name(field) is some(band) {
         <BandCell
           band={shown.bands[Int(band)]}
           axis={@axis}
-          href={point.link(to_wall, band: band)}
+          href={@point.link(to_wall, band: band)}
         />
       } else {
-        <a class="wall-name" href={point.link(to_wall)}>{row.name}</a>
+        <a class="wall-name" href={@point.link(to_wall)}>{row.name}</a>
         <small>{shown.wall.details.construction}</small>
       }
     }

@@ -28,7 +28,7 @@ pub view NewWallDialog(viewed: Viewed, on.close) {
 }
 
 pub view EditWallDialog(sheet: Sheet, on.close) {
-  var viewed = sheet.viewed
+  var viewed = sheet.vantage.viewed
 
   // allow(unchecked-edit): The server refuses the save if `viewed` is outdated.
   var draft = Draft.of(sheet.wall.details)
@@ -46,7 +46,7 @@ pub view EditWallDialog(sheet: Sheet, on.close) {
       <ReasonField hint="The earlier details stay in the history, beside this."/>
       <NewerChanges
         viewed={edit @viewed}
-        shown_version={sheet.viewed.version}
+        shown_version={sheet.vantage.viewed.version}
         intent={:edit_wall(sheet.wall.id)}
       />
       <Buttons label="Save" on.cancel={on.close()}/>
@@ -56,7 +56,7 @@ pub view EditWallDialog(sheet: Sheet, on.close) {
 
 // This lists the pairs of every band, since a wall that differs in one differs in all.
 pub view SplitDialog(sheet: Sheet, on.close) {
-  var viewed = sheet.viewed
+  var viewed = sheet.vantage.viewed
   var draft = Draft<WallDetails>.blank()
   live source = sheet.wall.id
 
@@ -79,7 +79,7 @@ pub view SplitDialog(sheet: Sheet, on.close) {
       <ReasonField hint="How did it prove different?"/>
       <NewerChanges
         viewed={edit @viewed}
-        shown_version={sheet.viewed.version}
+        shown_version={sheet.vantage.viewed.version}
         intent={:split_wall(@source)}
       />
       <Buttons label="Split it off" on.cancel={on.close()}/>

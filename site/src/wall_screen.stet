@@ -11,7 +11,7 @@ import ./figure_card { FigureCard }
 import ./layout { BackLink, Shell }
 import ./pair_forms { NewPairDialog }
 import ./pairs_section { PairsSection }
-import ./past { ClockWarning, NotLoaded, PastBanner, Point }
+import ./past { ClockWarning, NotLoaded, PastBanner }
 import ./plot { Legend, Plot }
 import ./revision_list { RevisionList }
 import ./scale { Scale }
@@ -25,23 +25,18 @@ view WallScreen(
   date: time.Date? = none,
   entry: Int? = none,
 ) at "/buildings/{building}/walls/{wall}" in Shell {
-  live sheet = await Server.walls.sheet(building, wall, Point(date, entry).as_of())
-  live point = Point(date, entry)
+  live sheet = await Server.walls.sheet(building, wall, past.asked_for(date, entry))
   live shown = @sheet.bands[Int(@band)]
   live revisions = @sheet.revisions.filter(it => it.band == @band)
+  live is_present = past.is_present(@sheet.vantage)
 
-  // Each part that has a form is keyed by this, so that going Back to the past closes the form.
-  live is_present = @sheet.may.add
-
-  <WallHeader sheet={@sheet} band={@band} point={@point} key={@is_present}/>
-  <NotLoaded shown={@point.as_of()}/>
+  <WallHeader sheet={@sheet} band={@band} key={@is_present}/>
+  <NotLoaded shown={@sheet.vantage.point}/>
   <PastBanner
-    point={@point}
-    version={@sheet.viewed.version}
-    later_count={@sheet.later_count}
+    vantage={@sheet.vantage}
     present="/buildings/{building}/walls/{wall}?band={@band.name}"
   />
-  if @sheet.is_in_doubt { <ClockWarning/> }
+  <ClockWarning vantage={@sheet.vantage}/>
   <tabs.Tabs
     id="bands"
     aria-label="Band"
@@ -56,7 +51,7 @@ view WallScreen(
       <FigureCard sheet={@sheet} band={@shown} key={(@is_present, @band)}/>
       <SpreadCard band={@shown}/>
     </div>
-    <PairsSection sheet={@sheet} band={@band} point={@point} key={(@is_present, @band)}/>
+    <PairsSection sheet={@sheet} band={@band} key={(@is_present, @band)}/>
     if not @revisions.is_empty() {
       <section class="stack">
         <h2>"Every figure at {@band.label}"</h2>
@@ -66,7 +61,7 @@ view WallScreen(
   </tabs.Panel>
 }
 
-view WallHeader(sheet: Sheet, band: Band, point: Point) {
+view WallHeader(sheet: Sheet, band: Band) {
   live details = sheet.wall.details
   live source = sheet.other_walls.first_where(it => it.id == sheet.wall.split_from)
   var is_adding = false
@@ -76,29 +71,25 @@ view WallHeader(sheet: Sheet, band: Band, point: Point) {
   <title>"{@details.name} · {sheet.building_name}"</title>
   <header>
     <hgroup>
-      <BackLink href={point.link("/buildings/{sheet.viewed.building}")}>
-        {sheet.building_name}
-      </BackLink>
+      <BackLink href={past.link(sheet.vantage, :register)}>{sheet.building_name}</BackLink>
       <h1>{@details.name}</h1>
       <p>{@details.construction}</p>
       if @source is some(source) {
         <p>
           "Split off from "
-          <a href={point.link("/buildings/{sheet.viewed.building}/walls/{source.id}")}>
-            {source.details.name}
-          </a>
+          <a href={past.link(sheet.vantage, :wall(source.id))}>{source.details.name}</a>
         </p>
       }
     </hgroup>
-    if sheet.may.decide {
+    if sheet.vantage.may.decide {
       <button class="ghost" on.click={@is_editing = true}><Icon name={icons.pencil}/>"Edit"</button>
     }
-    if sheet.may.decide and not sheet.pairs.is_empty() {
+    if sheet.vantage.may.decide and not sheet.pairs.is_empty() {
       <button class="ghost" on.click={@is_splitting = true}>
         <Icon name={icons.split}/>"Split off a wall"
       </button>
     }
-    if sheet.may.add {
+    if sheet.vantage.may.add {
       <button class="primary" on.click={@is_adding = true}>
         <Icon name={icons.plus}/>"Add readings"
       </button>
