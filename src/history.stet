@@ -43,12 +43,19 @@ export query newer(user: User, db: State, viewed: Viewed, intent: Intent) -> Lis
   outdated.newer_lines(entries, viewed.version, intent)
 }
 
+// The entries that have touched a pair, up to number `version`. That's the last one that the screen
+// asking has shown, which can be behind even in the present.
 export query of_pair(
   user: User,
   db: State,
   building: Text,
   pair: PairId,
+  version: Int,
   named_at: AsOf = :now,
 ) -> List<Line> {
-  outdated.newer_lines(db.entries_of(user, building, named_at), 0, :edit_pair(pair))
+  entries = db.entries_of(user, building, named_at)
+  lines.of(
+    entries_by(entries, :after_entry(version)),
+    (before, next) => subjects.touched_by(before, next.change).has(:pair(pair)),
+  )
 }

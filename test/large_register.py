@@ -131,7 +131,7 @@ def check_corrections(lead, building):
     lead.timed("walls/sheet", building=building, wall=1, point="now")
     lead.timed("designs/sheet", building=building, design=DESIGNS)
     lead.timed("designs/compare", building=building, design=DESIGNS, other=1)
-    lead.timed("history/of_pair", building=building, pair=1, named_at=past)
+    lead.timed("history/of_pair", building=building, pair=1, version=past["after_entry"], named_at=past)
     viewed = lead.timed("buildings/overview", building=building)["vantage"]["viewed"]
     lead.timed("figures/adopt", viewed=viewed, wall=1, band="ghz_5", loss=3, reason="A margin")
 

@@ -1,12 +1,15 @@
 // The menu on each pair, and the dialogs that it opens.
+import calls
 import editing { Draft }
 import icons { Icon }
 import widgets/dialog
 import widgets/menus
+import ../../src/entry { PairId }
 import ../../src/history
 import ../../src/pairs
 import ../../src/register { Pair }
 import ../../src/state { Viewed }
+import ../../src/vantage { Vantage }
 import ../../src/walls { ListedPair, Sheet }
 import ./forms { Buttons, FormDialog, ReasonField }
 import ./line_views { Timeline }
@@ -48,7 +51,7 @@ pub view PairDialog(sheet: Sheet, as_opened: Pair, chosen: PairAction, on.close)
     :set_aside => <SetAsideDialog shown={@shown} pair={@pair} on.close={on.close()}/>
     :count_again => <CountAgainDialog shown={@shown} pair={@pair} on.close={on.close()}/>
     :move => <MoveDialog sheet={sheet} shown={@shown} pair={@pair} on.close={on.close()}/>
-    :show_history => <HistoryDialog sheet={sheet} pair={@pair} on.close={on.close()}/>
+    :show_history => <HistoryDialog vantage={sheet.vantage} pair={@pair} on.close={on.close()}/>
   }
 }
 
@@ -161,20 +164,23 @@ view MoveDialog(sheet: Sheet, shown: Viewed, pair: Pair, on.close) {
   </FormDialog>
 }
 
-view HistoryDialog(sheet: Sheet, pair: Pair, on.close) {
-  live lines = Server.history.of_pair(sheet.vantage.viewed.building, pair.id, sheet.vantage.point)
-
+view HistoryDialog(vantage: Vantage, pair: Pair, on.close) {
   <dialog.Dialog aria-label="History of pair #{pair.id}" class="form-dialog" on.close={on.close()}>
     <div class="stack">
       <h2>"History of pair #{pair.id}"</h2>
-      if @lines is some(found) {
-        <Timeline
-          oldest_first={found.filter(it => it.stamp.number <= sheet.vantage.viewed.version)}
-        />
-      }
+      <PairHistory vantage={vantage} pair={pair.id} key={vantage.point}/>
       <div class="row"><button class="end" on.click={on.close()}>"Close"</button></div>
     </div>
   </dialog.Dialog>
+}
+
+// Each new entry in the building makes this ask again, and what's listed stays meanwhile.
+view PairHistory(vantage: Vantage, pair: PairId) {
+  live viewed = vantage.viewed
+  live latest = Server.history.of_pair(@viewed.building, pair, @viewed.version, vantage.point)
+  live lines = calls.keep_previous(@latest)
+
+  if @lines.value is some(found) { <Timeline oldest_first={found}/> }
 }
 
 fn in_brief(pair: Pair) -> Text {
