@@ -2,18 +2,17 @@ import server/access_test { Customer }
 import server/scenarios { anonymous, wait }
 import server/two_worlds
 import ../share/readings { Band }
-import ./account { signed_in }
-import ./entry { BuildingDetails, Day, DesignDetails, PairId, WallDetails }
-import ./main { play }
-import ./mill { day_of, record }
-import ./naming { correct }
-import ./people { invited }
-import ./survey { Survey, brick, drywall, reading }
 import ./buildings
 import ./designs
-import ./walls
-import ./pairs
+import ./entry { BuildingDetails, Day, DesignDetails, PairId, WallDetails }
 import ./figures
+import ./main { play }
+import ./mill { day_of, record }
+import ./pairs
+import ./people
+import ./survey { Survey, brick, drywall, reading }
+import ./testing/team { correct_name, joined, listed, signed_in }
+import ./walls
 
 // This finds each export by itself. The whole team works on the same buildings, so it's here to
 // catch one that's open to a visitor, to someone who has left, or to a surveyor when it's the
@@ -28,7 +27,7 @@ test "each route keeps out those that it isn't for" with scenarios {
 test "only a lead can tell what someone's email address is" with scenarios {
   set_time_limit(5m)
   two_worlds.run(play, worlds => {
-    (lena, (sam, _)) = (signed_in("Lena"), invited("Sam"))
+    (lena, sam) = (signed_in("Lena"), joined("Sam"))
     _ = worlds.secretly_either(
       owner: lena,
       outsiders: [sam, anonymous()],
@@ -41,7 +40,8 @@ test "only a lead can tell what someone's email address is" with scenarios {
 test "a lead who is demoted can't adopt, and once disabled can't read, but their name stays"
     with scenarios {
   play(() => {
-    (mill, (max_lead, id)) = (Survey(), invited("Max", :lead))
+    (mill, max_lead) = (Survey(), joined("Max", :lead))
+    id = listed(mill.lena, "Max").id
     max_lead.send(Server.figures.adopt(mill.now(), brick, :ghz_5, 11, "Mine"))
     _ = mill.lena.send(Server.people.set_role(id, :surveyor))
     expect max_lead.send(Server.figures.adopt(mill.now(), brick, :ghz_5, 9, "Again")) fails e
@@ -79,12 +79,13 @@ const only_for_leads = """
 
 // This is called for each of two users, on one server.
 fn set_up_users(name: Str) -> Customer {
-  ((surveyor, _), (signed_out, _), lena) = (invited(name), invited("old-{name}"), signed_in("Lena"))
+  (surveyor, signed_out, lena) = (joined(name), joined("old-{name}"), signed_in("Lena"))
   expect signed_out.post("/_calls/sign_out", "").status() == 204
-  (disabled, disabled_id) = invited("gone-{name}", :lead)
-  _ = lena.send(Server.people.set_disabled(disabled_id, true))
-  correct(lena, "gone-{name}", "went-{name}")
-  (leaver, leaver_id) = invited("left-{name}", :lead)
+  disabled = joined("gone-{name}", :lead)
+  _ = lena.send(Server.people.set_disabled(listed(lena, "gone-{name}").id, true))
+  correct_name(lena, "gone-{name}", "went-{name}")
+  leaver = joined("left-{name}", :lead)
+  leaver_id = listed(lena, "left-{name}").id
   building = lena.send(Server.buildings.add(BuildingDetails { name: "{name} House" }))
   do_everything(Survey { lena: copy lena, sam: copy surveyor, building })
   Customer {

@@ -1,10 +1,10 @@
 import test_tabs { css, in_row, open_blank_tab }
 import server/scenarios { kill, move_clock, start, wait }
-import ./account { sign_in_by_form }
 import ./entry { Author, PairId, Stamp, WallDetails }
 import ./main { play }
 import ./pairs
 import ./survey { Survey, brick, reading }
+import ./testing/team { sign_in_by_form }
 import ./walls
 
 test "an entry that seems early isn't shown without those before it" {

@@ -1,9 +1,8 @@
 import test_tabs { css, in_row }
 import server/scenarios
-import ./account { signed_in }
 import ./main { play }
-import ./people { invited }
 import ./survey { Survey, drywall }
+import ./testing/team { joined, signed_in }
 
 with scenarios
 
@@ -16,7 +15,7 @@ test "the lead adds a building, which a surveyor can see but couldn't have added
     tab.click("Add building")
     expect tab.is_visible("No wall types yet")
 
-    (sam, _) = invited("Sam")
+    sam = joined("Sam")
     sams_tab = sam.open_tab("/")
     expect sams_tab.texts(css(".building h2")) == ["Mill House"]
     expect not sams_tab.is_visible("Add a building")

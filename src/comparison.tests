@@ -7,8 +7,8 @@ import ./figures
 import ./main { play }
 import ./mill { day_of, design_page, designed_mill, door, glass, record }
 import ./pairs
-import ./people { invited }
 import ./survey { Survey, brick, reading }
+import ./testing/team { joined }
 import ./walls
 
 with scenarios
@@ -37,7 +37,7 @@ test "two designs give the change in access points and its cause, and nothing fr
     site.sam.send(Server.pairs.correct(site.now(), 1, reading(-55), "Typo"))
     site.adopt(14, reason: "Damp")
     record(site, "B", 24)
-    invited("Lou", :lead).0.send(Server.figures.adopt(site.now(), brick, :ghz_5, 16, "Wetter"))
+    joined("Lou", :lead).send(Server.figures.adopt(site.now(), brick, :ghz_5, 16, "Wetter"))
     site.lena.send(Server.buildings.update(site.now(), BuildingDetails { name: "Lofts" }, "Sold"))
 
     (first, second) = each((1, 2), (2, 1))

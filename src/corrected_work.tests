@@ -7,11 +7,12 @@ import ./figures
 import ./history
 import ./main { play }
 import ./mill { design_page, record }
-import ./naming { Team, correct, joined_as }
+import ./naming { Team }
 import ./old_data { start_on_old_data }
 import ./pairs
 import ./samples
 import ./survey { Survey, brick, reading }
+import ./testing/team { correct_name, joined }
 
 with scenarios
 
@@ -26,7 +27,7 @@ test "a corrected name is on its owner's pairs, readings, history, extract and o
   play(() => {
     site = Team().mill
     (tab, before) = (site.sam.open_tab(site.page_of(brick)), site.now())
-    correct(site.lena, "Sam Pirce", "Sam Price")
+    correct_name(site.lena, "Sam Pirce", "Sam Price")
     wait(3s)
     expect tab.has_text(css(".shell > header"), "Sam Price")
     expect takers(tab) == ["Sam Price", "Sam Price"]
@@ -51,7 +52,7 @@ test "a corrected name is on its owner's pairs, readings, history, extract and o
 test "a lead's corrected name is on their figures, designs and comparisons" with test_tabs {
   play(() => {
     site = Team().mill
-    correct(site.lena, "Lena", "Lena Ortiz")
+    correct_name(site.lena, "Lena", "Lena Ortiz")
     tab = site.sam.open_tab("/")
     expect tab.is_visible("Lena Ortiz changed “Brick” at 5 GHz from 10.0 to 14.0 dB, on 2 pairs.")
     expect tab.is_visible("Last entry by Lena Ortiz, Mar 1, 2027")
@@ -73,7 +74,7 @@ test "a form that's open as its owner's name is corrected saves, and others stil
     tab.click("Correct")
     tab.type("Where", "Porch")
     tab.type("Reason", "Wrong room")
-    correct(site.lena, "Sam Pirce", "Sam Price")
+    correct_name(site.lena, "Sam Pirce", "Sam Price")
     wait(3s)
     expect tab.count(css(".newer")) == 0
     tab.click("Save correction")
@@ -90,7 +91,7 @@ test "a refusal and a figure's corrected readings have present names, and adopti
     site = Team().mill
     earlier = site.now()
     site.sam.send(Server.pairs.correct(earlier, PairId(1), reading(-50), "Typo"))
-    correct(site.lena, "Sam Pirce", "Sam Prise")
+    correct_name(site.lena, "Sam Pirce", "Sam Prise")
     expect site.lena.send(Server.figures.adopt(earlier, brick, :ghz_5, 11, "Why")) fails e
       and e.message
         == "Not saved. Since you opened this, Sam Prise has corrected pair #1 of “Brick”."
@@ -99,7 +100,7 @@ test "a refusal and a figure's corrected readings have present names, and adopti
       == ["Sam Prise"]
 
     site.adopt(11)
-    correct(site.lena, "Sam Prise", "Sam Price")
+    correct_name(site.lena, "Sam Prise", "Sam Price")
     tab = site.sam.open_tab("/buildings/{site.building}/extract?readings=true")
     expect tab.texts(css(".basis td:nth-child(6)"))
       == ["Sam Price, Mar 1, 2027, as corrected by Sam Price", "Sam Price, Mar 1, 2027"]
@@ -109,13 +110,13 @@ test "a refusal and a figure's corrected readings have present names, and adopti
 test "a sample's made-up person keeps a name that a real one shared" {
   play(() => {
     lena = Team().mill.lena
-    dev = joined_as(lena, "Dev Raman", "dev")
+    dev = joined("Dev Raman", mailbox: "dev")
     lena.send(Server.samples.load())
     harbour = lena.send(Server.buildings.list())
         .first_where(it => it.details.name == "Harbour House")
       else never
     Survey { lena: copy lena, sam: dev, building: harbour.id }.measure(-44)
-    correct(lena, "Dev Raman", "Dev Rahman")
+    correct_name(lena, "Dev Raman", "Dev Rahman")
     authors = lena.send(Server.history.whole(harbour.id)).lines.map(it => it.stamp.author.name)
     expect authors[authors.size - 2..] == ["Dev Raman", "Dev Rahman"]
     expect authors.count(name => name == "Dev Rahman") == 1
@@ -128,7 +129,7 @@ test "on data from before corrections, names are as they were until one is corre
     site = start_on_old_data()
     tab = site.sam.open_tab(site.page_of(brick))
     expect takers(tab) == ["Sam", "Sam", "Sam", "Sam"]
-    correct(site.lena, "Sam", "Sam Price")
+    correct_name(site.lena, "Sam", "Sam Price")
     wait(3s)
     expect takers(tab) == ["Sam Price", "Sam Price", "Sam Price", "Sam Price"]
     tab.visit("{site.page_of(brick)}?date=2027-03-01")
@@ -159,8 +160,8 @@ test "a later correction doesn't alter a past date or entry" with test_tabs {
     move_clock(24h)
     before = screens(site, past)
     expect before.all(it => it.contains("Lena")) and before[0].contains("Sam Pirce added pair #1")
-    correct(site.lena, "Sam Pirce", "Sam Price")
-    correct(site.lena, "Lena", "Lena Ortiz")
+    correct_name(site.lena, "Sam Pirce", "Sam Price")
+    correct_name(site.lena, "Lena", "Lena Ortiz")
     expect screens(site, past) == before
   })
 }
@@ -169,10 +170,10 @@ test "the past has the names of its time, and the changes since it have today's"
   play(() => {
     site = Team().mill
     move_clock(24h)
-    correct(site.lena, "Sam Pirce", "Sam Prise")
+    correct_name(site.lena, "Sam Pirce", "Sam Prise")
     record(site, "C", 18, source: :entry(5))
     move_clock(24h)
-    correct(site.lena, "Sam Prise", "Sam Price")
+    correct_name(site.lena, "Sam Prise", "Sam Price")
 
     tab = site.sam.open_tab("/")
     names = [

@@ -7,9 +7,9 @@ import ./entry { DesignDetails, PastPoint, WallDetails }
 import ./figures
 import ./main { play }
 import ./mill { day_of, design_page, designed_mill, record }
-import ./people { invited }
 import ./register { Design }
 import ./survey { Survey, brick }
+import ./testing/team { joined }
 import ./walls
 
 with scenarios
@@ -85,7 +85,7 @@ type Meanwhile = pair_and_other_band | adoption | new_wall
 test "an adoption in its bands or a new wall type stops a design, unless it's on a past entry"
     with test_tabs {
   play(() => {
-    (site, (lou, _)) = (designed_mill(), invited("Lou", :lead))
+    (site, lou) = (designed_mill(), joined("Lou", :lead))
     (change, is_past) = (each(Meanwhile.all), each(false, true))
     tab = begin_design_b(site)
     if is_past {
@@ -174,7 +174,7 @@ test "a correction keeps the earlier number in the history and the past, and out
     move_clock(24h)
     (tab, lous) = (
       site.lena.open_tab(design_page(site, 1)),
-      invited("Lou", :lead).0.open_tab(design_page(site, 1)),
+      joined("Lou", :lead).open_tab(design_page(site, 1)),
     )
     for (form, count) in [(lous, "21"), (tab, "19")] {
       form.click("Correct")

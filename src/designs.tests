@@ -8,8 +8,8 @@ import ./history
 import ./main { play }
 import ./mill { day_of, design_page, designed_mill, door, record }
 import ./pairs
-import ./people { invited }
 import ./survey { Survey, brick, reading }
+import ./testing/team { joined }
 import ./walls
 
 with scenarios
@@ -91,7 +91,7 @@ test "a date that carries the clock's warning is refused" {
 test "of two leads who record a B at the same moment, just one is saved" {
   play(() => {
     site = designed_mill()
-    (leads, viewed) = ([copy site.lena, invited("Lou", :lead).0], site.now())
+    (leads, viewed) = ([copy site.lena, joined("Lou", :lead)], site.now())
     simulate(only: [], () => {
       statuses = tasks.map_index(2, i => {
         leads[i].post_call(Server.designs.record(viewed, design_b, [:ghz_5])).status()
@@ -110,7 +110,7 @@ test "a design that races an adoption is refused, or else has the figure that th
     viewed = site.now()
     requests = [
       site.lena.new_call(Server.designs.record(viewed, design_b, [:ghz_5])),
-      invited("Lou", :lead).0.new_call(Server.figures.adopt(viewed, brick, :ghz_5, 16, "Why")),
+      joined("Lou", :lead).new_call(Server.figures.adopt(viewed, brick, :ghz_5, 16, "Why")),
     ]
 
     first = each(0, 1)

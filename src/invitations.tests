@@ -2,30 +2,21 @@
 import tasks
 import test_tabs { css }
 import server/scenarios { TestClient, anonymous, checkpoint, wait }
-import ./account { mailed_code, signed_in }
+import ./account
 import ./main { play }
 import ./old_data { maxs_code, mias_code, start_on_old_data }
-import ./people { Contact, id_of, invited }
+import ./people { Contact }
 import ./reset
 import ./roles { Role }
+import ./testing/team { invite, joined, link_works, listed, signed_in }
 
 with scenarios
 
-// Returns the code in their link.
-pub fn invite(lead: TestClient, name: Str, role: Role = :surveyor) -> Text {
-  since = checkpoint()
-  lead.send(Server.people.invite(name, "{name.lower_ascii()}@example.com", role))
-  mailed_code(name, since)
-}
-
-// Tries to choose a password by the link.
-pub fn link_works(code: Str) -> Bool {
-  anonymous().send(Server.reset.set_password(code, "a-password")) catch e {
-    expect e.code == "bad-link"
-    return false
-  }
-
-  true
+// Returns Lena, Lou, and the id of Lou's account.
+fn two_leads() -> (TestClient, TestClient, Text) {
+  (lena, lou) = (signed_in("Lena"), joined("Lou", :lead))
+  id = listed(lena, "Lou").id
+  (lena, lou, id)
 }
 
 // Everyone on Team, as "Ann", or as "Ann by Lena" if it shows who invited them.
@@ -38,7 +29,7 @@ fn team(lead: TestClient) -> List<Text> {
 
 test "Team shows who invited each person last, before and after they join" with test_tabs {
   play(() => {
-    (lena, lou) = (signed_in("Lena"), invited("Lou", :lead).0)
+    (lena, lou) = (signed_in("Lena"), joined("Lou", :lead))
     _ = invite(lena, "Max", :lead)
     code = invite(lou, "Max", :lead)
     tab = lena.open_tab("/people")
@@ -64,7 +55,7 @@ test "accounts from before inviters were recorded show none, until they're invit
 
 test "disabling a lead withdraws their invitations for good, and nobody else's" {
   play(() => {
-    (lena, (lou, lous_id)) = (signed_in("Lena"), invited("Lou", :lead))
+    (lena, lou, lous_id) = two_leads()
     lous_codes = [invite(lou, "Max", :lead), invite(lou, "Mia")]
     neds_code = invite(lena, "Ned")
     for is_disabled in [true, false] {
@@ -81,7 +72,7 @@ test "disabling a lead withdraws their invitations for good, and nobody else's" 
 
 test "making a lead a surveyor ends every link to their invitation, and frees its address and name" {
   play(() => {
-    (lena, (lou, lous_id)) = (signed_in("Lena"), invited("Lou", :lead))
+    (lena, lou, lous_id) = two_leads()
     old_code = invite(lou, "Max", :lead)
     _ = lena.send(Server.people.set_role(lous_id, :surveyor))
     expect not link_works(old_code)
@@ -100,7 +91,7 @@ test "making a lead a surveyor ends every link to their invitation, and frees it
 
 test "an invitation belongs to the lead who sent it last" {
   play(() => {
-    (lena, (lou, lous_id)) = (signed_in("Lena"), invited("Lou", :lead))
+    (lena, lou, lous_id) = two_leads()
     (role, is_lous) = (each(Role.all), each(false, true))
     senders = if is_lous { [copy lena, lou] } else { [lou, copy lena] }
     codes = senders.map(lead => invite(lead, "Max", role))
@@ -113,9 +104,9 @@ test "an invitation belongs to the lead who sent it last" {
 test "an invitation with no recorded sender lasts until any lead is removed" {
   play(() => {
     lena = start_on_old_data().lena
-    expect lena.send(Server.people.set_disabled(id_of(lena, "Sam"), true)) == []
+    expect lena.send(Server.people.set_disabled(listed(lena, "Sam").id, true)) == []
     expect link_works(mias_code)
-    expect lena.send(Server.people.set_role(id_of(lena, "Liz"), :surveyor))
+    expect lena.send(Server.people.set_role(listed(lena, "Liz").id, :surveyor))
       == [Contact { name: "Max", email: "max@example.com" }]
     expect not link_works(maxs_code)
     expect team(lena) == ["Lena", "Sam", "Liz", "Mia"]
@@ -125,7 +116,7 @@ test "an invitation with no recorded sender lasts until any lead is removed" {
 
 test "a lead who is refused a change to their own account keeps their invitations" {
   play(() => {
-    (lou, lous_id) = invited("Lou", :lead)
+    (_, lou, lous_id) = two_leads()
     code = invite(lou, "Max")
     expect lou.send(Server.people.set_disabled(lous_id, true)) fails e and e.kind is :forbidden
     expect lou.send(Server.people.set_role(lous_id, :surveyor)) fails e and e.kind is :forbidden
@@ -146,11 +137,11 @@ fn joins_as_lead(name: Str, code: Str) -> Bool {
 test "a lead can't make another's invitee a lead, so nobody joins on their say once they're removed"
     with test_tabs {
   play(() => {
-    (lena, (lou, lous_id)) = (signed_in("Lena"), invited("Lou", :lead))
+    (lena, lou, lous_id) = two_leads()
     (code, tab) = (invite(lena, "Eve"), lou.open_tab("/people"))
     tab.click("Make eve@example.com lead")
     expect tab.screen().contains(invite_again)
-    expect lou.send(Server.people.set_role(id_of(lou, "Eve"), :lead)) fails e
+    expect lou.send(Server.people.set_role(listed(lou, "Eve").id, :lead)) fails e
       and (e.kind, e.message) == (:forbidden, invite_again)
     expect lena.send(Server.people.set_disabled(lous_id, true)) == []
     expect not joins_as_lead("Eve", code)
@@ -159,7 +150,7 @@ test "a lead can't make another's invitee a lead, so nobody joins on their say o
 
 test "inviting someone again as a lead makes the invitation that lead's, and it goes with them" {
   play(() => {
-    (lena, (lou, lous_id)) = (signed_in("Lena"), invited("Lou", :lead))
+    (lena, lou, lous_id) = two_leads()
     codes = [invite(lena, "Eve"), invite(lou, "Eve", :lead)]
     expect team(lena)[2..] == ["Eve by Lou"]
     expect lena.send(Server.people.set_disabled(lous_id, true))
@@ -170,9 +161,9 @@ test "inviting someone again as a lead makes the invitation that lead's, and it 
 
 test "its sender can raise an invitation, and any lead can lower it or promote someone who joins" {
   play(() => {
-    (lena, lou) = (signed_in("Lena"), invited("Lou", :lead).0)
+    (lena, lou) = (signed_in("Lena"), joined("Lou", :lead))
     (code, is_lowered) = (invite(lena, "Eve"), each(false, true))
-    id = id_of(lena, "Eve")
+    id = listed(lena, "Eve").id
     _ = lena.send(Server.people.set_role(id, :lead))
     if is_lowered { _ = lou.send(Server.people.set_role(id, :surveyor)) }
     expect joins_as_lead("Eve", code) != is_lowered
@@ -185,7 +176,7 @@ test "an invitee with no recorded sender is only made a lead by being invited ag
   play(() => {
     lena = start_on_old_data().lena
     for lead in [copy lena, signed_in("Liz")] {
-      expect lead.send(Server.people.set_role(id_of(lead, "Mia"), :lead)) fails e
+      expect lead.send(Server.people.set_role(listed(lead, "Mia").id, :lead)) fails e
         and e.message == invite_again
     }
 
@@ -197,7 +188,7 @@ test "an invitee with no recorded sender is only made a lead by being invited ag
 
 test "the lead is told whose invitations were withdrawn, until they dismiss that" with test_tabs {
   play(() => {
-    (lena, lou, liz) = (signed_in("Lena"), invited("Lou", :lead).0, invited("Liz", :lead).0)
+    (lena, lou, liz) = (signed_in("Lena"), joined("Lou", :lead), joined("Liz", :lead))
     _ = [invite(lou, "Max", :lead), invite(lou, "Mia"), invite(lena, "Ned"), invite(liz, "Oz")]
     (tab, told) = (lena.open_tab("/people"), css("#withdrawn li"))
     tab.click("Disable lou@example.com")
@@ -222,7 +213,7 @@ test "the lead is told whose invitations were withdrawn, until they dismiss that
 
 test "the lead is told even if the reply is lost or late, and they've left Team" with test_tabs {
   play(() => {
-    _ = invite(invited("Lou", :lead).0, "Max")
+    _ = invite(joined("Lou", :lead), "Max")
     tab = signed_in("Lena").open_tab("/people")
     tab.set_network(each(:lost_reply(1), :late_request(5s)), only: "/_calls/people/set_")
     tab.click(each("Disable lou@example.com", "Make lou@example.com surveyor"))
@@ -238,7 +229,7 @@ test "the lead is told even if the reply is lost or late, and they've left Team"
 test "someone who accepts as their sender is disabled has joined or is gone, even after a crash" {
   set_time_limit(5m)
   play(() => {
-    (lena, (lou, lous_id)) = (signed_in("Lena"), invited("Lou", :lead))
+    (lena, lou, lous_id) = two_leads()
     code = invite(lou, "Max", :lead)
     disabling = Server.people.set_disabled(lous_id, true)
     requests = [
@@ -270,7 +261,7 @@ test "someone who accepts as their sender is disabled has joined or is gone, eve
 test "an invitation that's sent as its sender is removed doesn't outlast them" {
   set_time_limit(5m)
   play(() => {
-    (lena, (lou, lous_id)) = (signed_in("Lena"), invited("Lou", :lead))
+    (lena, lou, lous_id) = two_leads()
     requests = [
       lou.new_call(Server.people.invite("Max", "max@example.com", :lead)),
       if each(false, true) {
@@ -293,10 +284,10 @@ test "an invitation that's sent as its sender is removed doesn't outlast them" {
 test "an invitation that's raised as another lead sends it again has the role that they gave it" {
   set_time_limit(5m)
   play(() => {
-    (lena, lou) = (signed_in("Lena"), invited("Lou", :lead).0)
+    (lena, lou) = (signed_in("Lena"), joined("Lou", :lead))
     _ = invite(lou, "Eve")
     requests = [
-      lou.new_call(Server.people.set_role(id_of(lou, "Eve"), :lead)),
+      lou.new_call(Server.people.set_role(listed(lou, "Eve").id, :lead)),
       lena.new_call(Server.people.invite("Eve", "eve@example.com", :surveyor)),
     ]
 

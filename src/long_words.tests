@@ -4,14 +4,14 @@ import server/scenarios
 import ../share/readings { Band, Reading }
 import ./buildings
 import ./designs
-import ./pairs
-import ./people
-import ./naming { correct }
 import ./entry { BuildingDetails, DesignDetails, WallDetails, WallId }
 import ./main { play }
 import ./march { week_at_mill }
 import ./mill { record }
+import ./pairs
+import ./people
 import ./survey { Survey, brick, reading }
+import ./testing/team { correct_name }
 import ./walls
 
 with scenarios
@@ -83,8 +83,8 @@ fn word(letter: Str, size: Int) -> Text { "W".repeat(size - 1) + letter }
 fn longest_words() -> Survey {
   site = week_at_mill().mill
   (lena, reason, remark) = (copy site.lena, word("r", 500), word("m", 300))
-  correct(lena, "Lena", word("l", 100), reason: reason)
-  correct(lena, "Sam Pirce", word("s", 100), reason: reason)
+  correct_name(lena, "Lena", word("l", 100), reason: reason)
+  correct_name(lena, "Sam Pirce", word("s", 100), reason: reason)
   lena.send(Server.people.invite(word("i", 100), "{"w".repeat(60)}@example.com", :surveyor))
   building = BuildingDetails { name: word("b", 80), client: remark, address: remark }
   lena.send(Server.buildings.update(site.now(), building, reason))

@@ -1,12 +1,11 @@
 // The building that the scenes about designs start from.
 import time
 import ../share/readings { Band }
-import ./account { signed_in }
 import ./buildings
 import ./designs { Source }
 import ./entry { AccessPoints, BuildingDetails, Day, DesignDetails, Name, WallDetails, WallId }
-import ./people { invited }
 import ./survey { Survey }
+import ./testing/team { joined, signed_in }
 import ./walls
 
 pub const glass = WallId(2)
@@ -16,7 +15,7 @@ pub const door = WallId(3)
 // glass is an estimate of 3 dB, and the door has no figure. At 2.4 GHz, the brick is an estimate of
 // 6 dB. The last entry is Lena's design A, for 5 GHz with 18 access points.
 pub fn designed_mill() -> Survey {
-  (lena, (sam, _)) = (signed_in("Lena"), invited("Sam"))
+  (lena, sam) = (signed_in("Lena"), joined("Sam"))
   building = lena.send(Server.buildings.add(BuildingDetails { name: "Mill" }))
   site = Survey { lena, sam, building }
   for name in ["Brick", "Glass", "Door"] {

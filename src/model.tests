@@ -3,23 +3,22 @@
 import server/scenarios { TestClient, kill, start, wait }
 import ../share/readings { Band, Db }
 import ./as_of { AsOf }
+import ./buildings
 import ./comparison { ListedDesign }
 import ./designs { Source }
 import ./entry { BuildingDetails, DesignDetails, DesignId, PairId, WallDetails, WallId }
 import ./extract { Extract }
+import ./figures
+import ./history
 import ./main { play }
-import ./naming { correct }
-import ./people { invited }
+import ./pairs
 import ./register { Pair }
 import ./revisions { Revision, Support }
 import ./shifts { Shift }
 import ./state { Viewed }
 import ./summary { WallSummary }
 import ./survey { Survey, reading }
-import ./buildings
-import ./figures
-import ./history
-import ./pairs
+import ./testing/team { correct_name, joined }
 import ./walls
 
 table Person | title: Str {
@@ -380,7 +379,7 @@ fn plain_shift(shift: Shift) -> PlainShift {
 // Returns how each attempt was refused, if it was.
 fn compare(attempts: [Attempt], renamings: [Renaming] = []) -> List<Refusal?> {
   mill = Survey()
-  clients = [copy mill.lena, copy mill.sam, invited("Cy").0]
+  clients = [copy mill.lena, copy mill.sam, joined("Cy")]
   var models: List<Model> = [surveyed()], shown: List<Screens> = [Screens(mill, :now)]
   var authors = List<Person>(), refusals = List<Refusal?>()
   var names = Person.all.map(it => Text(it.title)), latest = copy shown[0]
@@ -388,7 +387,7 @@ fn compare(attempts: [Attempt], renamings: [Renaming] = []) -> List<Refusal?> {
     wait(1s)
     for Renaming { whose, .. } in renamings.filter(it => it.after == serial) {
       name: Text = "{names[Int(whose)]} II"
-      correct(mill.lena, names[Int(whose)], name)
+      correct_name(mill.lena, names[Int(whose)], name)
       names[Int(whose)] = name
       latest = Screens(mill, :now)
       expect_to_match(latest, models[models.size - 1], names)

@@ -1,11 +1,11 @@
 // Correcting a name on Team.
 import test_tabs { BrowserTab, css }
 import server/scenarios { TestClient, wait }
-import ./invitations { invite }
 import ./main { play }
-import ./naming { Team, correct, listed }
+import ./naming { Team }
 import ./people
 import ./restores { back_up, restore }
+import ./testing/team { correct_name, invite, listed }
 
 with scenarios, test_tabs
 
@@ -27,7 +27,7 @@ test "Team lists a person's corrections under them, oldest first" {
     tab.click("Save correction")
     expect tab.count(css("dialog")) == 0 and tab.screen().contains("Sam Price (sam@example.com)")
     wait(2m)
-    correct(lou, "Sam Price", "Sam Pirce", reason: "It was right")
+    correct_name(lou, "Sam Price", "Sam Pirce", reason: "It was right")
     wait(3s)
     expect tab.texts(sams("del")) == ["Sam Pirce", "Sam Price"]
     expect tab.texts(sams("ins")) == ["Sam Price", "Sam Pirce"]
@@ -118,11 +118,11 @@ test "a form that saw a correction which a restored backup has lost asks for a r
   play(() => {
     lena = Team().mill.lena
     backup = back_up()
-    correct(lena, "Sam Pirce", "Sam Price")
+    correct_name(lena, "Sam Pirce", "Sam Price")
     tab = filled_in(lena, "Sam Pierce")
     restore(backup)
     names = ["Sam Pirce", "Sammy", "Samuel"]
-    for i in 0..each(0..3) { correct(lena, names[i], Text(names[i + 1])) }
+    for i in 0..each(0..3) { correct_name(lena, names[i], Text(names[i + 1])) }
     wait(30s)
     expect tab.count(css(".newer")) == 0
     tab.click("Save correction")
@@ -136,8 +136,8 @@ test "the longest names and reasons fit on a phone" {
     Team { mill: site, lou, .. } = Team()
     tab = filled_in(site.lena, "Sam")
     tab.resize(390, 800)
-    correct(lou, "Lou", "L".repeat(100))
-    correct(lou, "Sam Pirce", "W".repeat(100), reason: "w".repeat(500))
+    correct_name(lou, "Lou", "L".repeat(100))
+    correct_name(lou, "Sam Pirce", "W".repeat(100), reason: "w".repeat(500))
     wait(3s)
     tab.click("Save correction")
     for part in ["html", "dialog", ".newer .corrections", ".list > li:last-child .corrections"] {

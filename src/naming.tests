@@ -1,15 +1,14 @@
 import tasks
 import server/scenarios { TestClient, anonymous, checkpoint, kill, start }
-import ./account { mailed_code, signed_in }
+import ./account
 import ./buildings
 import ./entry { BuildingDetails, WallDetails }
-import ./invitations { invite }
 import ./main { play }
 import ./mill { record }
-import ./people { Person, id_of, invited }
-import ./reset
+import ./people { Person }
 import ./state { UserName }
 import ./survey { Survey }
+import ./testing/team { correct_name, invite, joined, listed, signed_in }
 import ./walls
 
 with scenarios
@@ -20,9 +19,9 @@ pub data Team { mill: Survey, lou: TestClient, sue: TestClient }
 // Mill has eight entries. Sam took pairs 1 and 2 on the brick, at 5 GHz. Lena adopted 10 dB on them
 // and recorded design A, and then adopted 14 dB and recorded design B.
 pub fn Team.new() -> Team {
-  (lena, lou, sue) = (signed_in("Lena"), invited("Lou", :lead).0, invited("Sue").0)
+  (lena, lou, sue) = (signed_in("Lena"), joined("Lou", :lead), joined("Sue"))
   building = lena.send(Server.buildings.add(BuildingDetails { name: "Mill" }))
-  site = Survey { sam: joined_as(lena, "Sam Pirce", "sam"), lena, building }
+  site = Survey { sam: joined("Sam Pirce", mailbox: "sam"), lena, building }
   site.lena.send(Server.walls.add(site.now(), WallDetails { name: "Brick" }))
   site.measure(-49)
   site.measure(-51)
@@ -33,29 +32,12 @@ pub fn Team.new() -> Team {
   Team { mill: site, lou, sue }
 }
 
-pub fn joined_as(lead: TestClient, name: UserName, mailbox: Str) -> TestClient {
-  since = checkpoint()
-  lead.send(Server.people.invite(name, "{mailbox}@example.com", :surveyor))
-  anonymous().send(Server.reset.set_password(mailed_code(mailbox, since), "a-password"))
-  signed_in(mailbox)
-}
-
-pub fn listed(lead: TestClient, name: Str) -> Person {
-  everyone = lead.send(Server.people.list())
-  everyone.first_where(it => it.name == name) else panic("not listed")
-}
-
-// Corrects a name from a view that's up to date.
-pub fn correct(lead: TestClient, was: Str, name: UserName, reason: Reason = "Mistyped") {
-  lead.send(Server.people.correct_name(listed(lead, was).viewed, name, reason))
-}
-
 fn everyone(lead: TestClient) -> List<Text> { lead.send(Server.people.list()).map(it => it.name) }
 
 test "a lead corrects their own name, which the settings don't put back" {
   play(() => {
     lena = Team().mill.lena
-    correct(lena, "Lena", "Lena Ortiz")
+    correct_name(lena, "Lena", "Lena Ortiz")
     expect listed(lena, "Sue").inviter?.name == "Lena Ortiz"
     kill()
     start([])
@@ -71,13 +53,14 @@ test "a name has to differ, if only in case or spacing, and follows an invitatio
     _ = invite(lena, "Max")
     names: List<UserName> = [" sue ", "Sam Pirce", "\u{ad}", "Max"]
     for name in names {
-      expect correct(lena, "Sam Pirce", name) fails e and e.field == "name"
+      expect correct_name(lena, "Sam Pirce", name) fails e and e.field == "name"
     }
 
-    expect correct(lena, "Sam Pirce", "Sam", reason: "\u{200b}") fails e and e.field == "reason"
-    correct(lena, "Sam Pirce", "SAM PIRCE")
-    correct(lena, "SAM PIRCE", "SAM  PIRCE")
-    correct(lena, "SAM  PIRCE", "é".repeat(100))
+    expect correct_name(lena, "Sam Pirce", "Sam", reason: "\u{200b}") fails e
+      and e.field == "reason"
+    correct_name(lena, "Sam Pirce", "SAM PIRCE")
+    correct_name(lena, "SAM PIRCE", "SAM  PIRCE")
+    correct_name(lena, "SAM  PIRCE", "é".repeat(100))
     expect everyone(lena) == ["Lena", "Lou", "Sue", "é".repeat(100), "Max"]
   })
 }
@@ -92,7 +75,7 @@ test "only a lead corrects a name, and only that of someone who has joined" {
     }
 
     _ = invite(lena, "Max")
-    expect correct(lena, "Max", "Alex") fails e and e.kind is :invalid
+    expect correct_name(lena, "Max", "Alex") fails e and e.kind is :invalid
     expect lena.send(
       Server.people.correct_name(ViewedName { person: "sample" }, "Alex", "Why")
     ) fails e and e.kind is :not_found
@@ -104,9 +87,9 @@ test "a correction is outdated by another of that person's, even one that only c
   play(() => {
     Team { mill: site, lou, .. } = Team()
     (sam, sue) = (listed(lou, "Sam Pirce").viewed, listed(lou, "Sue").viewed)
-    correct(site.lena, "Sam Pirce", "SAM PIRCE")
-    correct(site.lena, "SAM PIRCE", "Sam Pirce")
-    correct(site.lena, "Lena", "Lee")
+    correct_name(site.lena, "Sam Pirce", "SAM PIRCE")
+    correct_name(site.lena, "SAM PIRCE", "Sam Pirce")
+    correct_name(site.lena, "Lena", "Lee")
     expect lou.send(Server.people.correct_name(sam, "Sam Pierce", "Why")) fails e
       and e.code == "outdated_view"
       and e.message
@@ -118,20 +101,20 @@ test "a correction is outdated by another of that person's, even one that only c
 test "a disabled person's name is corrected, and the old one can only go back to them" {
   play(() => {
     lena = Team().mill.lena
-    _ = lena.send(Server.people.set_disabled(id_of(lena, "Sam Pirce"), true))
-    correct(lena, "Sam Pirce", "Sam Price")
+    _ = lena.send(Server.people.set_disabled(listed(lena, "Sam Pirce").id, true))
+    correct_name(lena, "Sam Pirce", "Sam Price")
     expect listed(lena, "Sam Price").is_disabled
 
     taken = "Someone else has had that name. Add a surname or an initial."
     expect lena.send(Server.people.invite("sam pirce", "max@example.com", :surveyor)) fails e
       and (e.field, e.message) == (some("name"), taken)
-    expect correct(lena, "Sue", "sam pirce") fails e
+    expect correct_name(lena, "Sue", "sam pirce") fails e
       and (e.field, e.message) == (some("name"), taken)
 
-    correct(lena, "Sam Price", "Sam Pirce")
+    correct_name(lena, "Sam Price", "Sam Pirce")
     expect listed(lena, "Sam Pirce").corrections.map(it => (it.was, it.now))
       == [("Sam Pirce", "Sam Price"), ("Sam Price", "Sam Pirce")]
-    expect correct(lena, "Sue", "Sam Price") fails e and e.message == taken
+    expect correct_name(lena, "Sue", "Sam Price") fails e and e.message == taken
   })
 }
 
@@ -139,20 +122,20 @@ test "a name that the settings gave two leads goes back to either, but never to 
   play(() => {
     lena = Team().mill.lena
     is_corrected_first = each(false, true)
-    if is_corrected_first { correct(lena, "Lena", "Lena Ortiz") }
+    if is_corrected_first { correct_name(lena, "Lena", "Lena Ortiz") }
     kill()
     start(["ADMIN_EMAIL=rescue@example.com"])
     if not is_corrected_first {
-      expect correct(lena, "Lena", "LENA") fails e and e.field == "name"
-      correct(lena, "Lena", "Lena Ortiz")
+      expect correct_name(lena, "Lena", "LENA") fails e and e.field == "name"
+      correct_name(lena, "Lena", "Lena Ortiz")
     }
 
-    expect correct(lena, "Lena Ortiz", "Lena") fails e and e.field == "name"
-    correct(lena, "Lena", "LENA")
-    correct(lena, "LENA", "Rescue")
-    expect correct(lena, "Sue", "Lena") fails e and e.field == "name"
-    correct(lena, "Lena Ortiz", "Lena")
-    expect correct(lena, "Rescue", "Lena") fails e and e.field == "name"
+    expect correct_name(lena, "Lena Ortiz", "Lena") fails e and e.field == "name"
+    correct_name(lena, "Lena", "LENA")
+    correct_name(lena, "LENA", "Rescue")
+    expect correct_name(lena, "Sue", "Lena") fails e and e.field == "name"
+    correct_name(lena, "Lena Ortiz", "Lena")
+    expect correct_name(lena, "Rescue", "Lena") fails e and e.field == "name"
     expect everyone(lena) == ["Lena", "Lou", "Sue", "Sam Pirce", "Rescue"]
   })
 }
@@ -189,7 +172,7 @@ test "a lead who is demoted as they correct a name is either in time or refused"
     Team { mill: site, lou, .. } = Team()
     requests = [
       lou.new_call(Server.people.correct_name(listed(lou, "Sue").viewed, "Alex", "Why")),
-      site.lena.new_call(Server.people.set_role(id_of(lou, "Lou"), :surveyor)),
+      site.lena.new_call(Server.people.set_role(listed(lou, "Lou").id, :surveyor)),
     ]
 
     first = each(0, 1)
@@ -203,7 +186,8 @@ test "a lead who is demoted as they correct a name is either in time or refused"
 test "after a crash or a lost reply, a name and its correction are saved together or not at all" {
   set_time_limit(5m)
   play(() => {
-    (lena, _) = (signed_in("Lena"), invited("Sue"))
+    lena = signed_in("Lena")
+    _ = joined("Sue")
     request = lena.new_call(Server.people.correct_name(listed(lena, "Sue").viewed, "Alex", "Why"))
     reply = simulate(() => request.send())
     sue = copy lena.send(Server.people.list())[1]

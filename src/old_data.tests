@@ -8,9 +8,9 @@
 // - There's a second building, whose name is U+200B.
 import test_tabs { css, in_row }
 import server/scenarios { kill, main_host, move_clock, start }
-import ./account { signed_in }
 import ./main { play }
 import ./survey { Survey, brick }
+import ./testing/team { signed_in }
 
 with scenarios
 

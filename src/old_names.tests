@@ -10,16 +10,15 @@
 import test_tabs { css }
 import server/scenarios
 import ../share/readings { Reading }
-import ./account { signed_in }
+import ./account
 import ./buildings
 import ./designs
 import ./entry { DesignDetails, WallDetails, WallId }
-import ./invitations { link_works }
 import ./main { play }
-import ./naming { correct }
 import ./old_data { start_on }
 import ./pairs
 import ./survey { Survey, brick, reading }
+import ./testing/team { correct_name, link_works, signed_in }
 import ./walls
 
 with scenarios
@@ -47,7 +46,7 @@ test "names that look alike still work, can be put right, and stay on past dates
       site.adopt(12, wall: wall)
     }
 
-    correct(site.lena, "Lena\u{2800}", "Lou")
+    correct_name(site.lena, "Lena\u{2800}", "Lou")
     renamed = WallDetails { name: "Old brick" }
     site.lena.send(Server.walls.update(site.now(), second_brick, renamed, "Clearer"))
     expect lou.send(Server.account.me()).name == "Lou"
@@ -97,7 +96,7 @@ test "a name or a place that no longer passes has to at its next edit" {
     site.lena.send(Server.designs.withdraw(site.now(), 1, "Why"))
     site.lena.send(Server.pairs.set_aside(site.now(), 3, "Why"))
     site.lena.send(Server.walls.update(site.now(), 3, WallDetails { name: "Glass" }, "Why"))
-    correct(site.lena, "\u{2800}", "Sue")
+    correct_name(site.lena, "\u{2800}", "Sue")
     expect signed_in("Sue").send(Server.account.me()).name == "Sue"
   })
 }

@@ -1,13 +1,13 @@
 import tasks
 import test_tabs { BrowserTab, css }
 import server/scenarios { becomes_true, wait }
-import ./main { play }
-import ./pairs
-import ./people { invited }
-import ./state { Viewed }
-import ./survey { Survey, brick, drywall, reading }
 import ./entry { PairId, WallDetails }
 import ./figures
+import ./main { play }
+import ./pairs
+import ./state { Viewed }
+import ./survey { Survey, brick, drywall, reading }
+import ./testing/team { joined }
 import ./walls
 
 with scenarios
@@ -58,7 +58,7 @@ test "a caller can't claim to have seen entries that haven't been made" {
 test "of two leads who adopt at the same moment, exactly one succeeds" {
   play(() => {
     mill = Survey()
-    (leads, viewed) = ([copy mill.lena, invited("Max", :lead).0], mill.now())
+    (leads, viewed) = ([copy mill.lena, joined("Max", :lead)], mill.now())
     simulate(only: [], () => {
       replies = tasks.map_index(2, i => {
         leads[i].post_call(Server.figures.adopt(viewed, brick, :ghz_5, 11, "Lead {i}"))
@@ -106,7 +106,7 @@ test "a save that's overtaken is refused, shows the newer change, and keeps what
     with test_tabs {
   play(() => {
     mill = Survey()
-    tab = invited("Max", :lead).0.open_tab(mill.page_of(brick))
+    tab = joined("Max", :lead).open_tab(mill.page_of(brick))
     begin_adopting(tab)
     tab.set_network(:late_request(2s))
     tab.click("Adopt")

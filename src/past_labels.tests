@@ -4,8 +4,8 @@ import server/scenarios { move_clock, wait }
 import ./main { play }
 import ./march { week_at_mill }
 import ./mill { record }
-import ./naming { correct }
 import ./survey { brick }
+import ./testing/team { correct_name }
 
 with scenarios
 
@@ -13,7 +13,7 @@ test "a date or an entry with a name that was corrected later doesn't pass for t
     with test_tabs {
   play(() => {
     site = week_at_mill().mill
-    correct(site.lena, "Sam Pirce", "Sam Price")
+    correct_name(site.lena, "Sam Pirce", "Sam Price")
     (page, tab) = ("/buildings/{site.building}", site.sam.open_tab("/"))
     for screen in [copy page, site.page_of(brick)] {
       tab.visit("{screen}?date=2027-03-06")
@@ -49,7 +49,7 @@ test "every screen names a point that's past, whatever has or hasn't happened si
     move_clock(24h)
     match each(0..3) {
       0 => {}
-      1 => correct(site.lena, "Lena", "Lena Ortiz")
+      1 => correct_name(site.lena, "Lena", "Lena Ortiz")
       else => site.adopt(20)
     }
 

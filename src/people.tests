@@ -1,24 +1,11 @@
 import tasks
 import test_tabs { open_tab }
 import server/scenarios { TestClient, anonymous, checkpoint, kill, start }
-import ./account { Me, mailed_code, signed_in }
+import ./account { Me }
 import ./main { play }
 import ./people
 import ./reset
-import ./roles { Role }
-
-// Returns someone whom the lead has invited, and their account's id.
-pub fn invited(name: Str, role: Role = :surveyor) -> (TestClient, Text) {
-  (lena, since) = (signed_in("Lena"), checkpoint())
-  lena.send(Server.people.invite(name, "{name.lower_ascii()}@example.com", role))
-  anonymous().send(Server.reset.set_password(mailed_code(name, since), "a-password"))
-  (signed_in(name), id_of(lena, name))
-}
-
-pub fn id_of(lead: TestClient, name: Str) -> Text {
-  everyone = lead.send(Server.people.list())
-  copy (everyone.first_where(it => it.name == name) else panic("not listed")).id
-}
+import ./testing/team { joined, listed, mailed_code, signed_in }
 
 test "a lead invites another, demotes them, and disables them" with scenarios, test_tabs {
   play(() => {
@@ -41,7 +28,8 @@ test "a lead invites another, demotes them, and disables them" with scenarios, t
 
 test "a surveyor can't invite anyone, or make themselves a lead" with scenarios {
   play(() => {
-    (sam, id) = invited("Sam")
+    sam = joined("Sam")
+    id = listed(signed_in("Lena"), "Sam").id
     inviting = Server.people.invite("Cy", "cy@example.com", :surveyor)
     expect sam.send(inviting) fails e and e.kind is :forbidden
     expect sam.send(Server.people.set_role(id, :lead)) fails e and e.kind is :forbidden
@@ -50,8 +38,9 @@ test "a surveyor can't invite anyone, or make themselves a lead" with scenarios 
 
 test "a lead can disable another, even the first, but not themselves" with scenarios {
   play(() => {
-    ((ann, ann_id), first) = (invited("Ann", :lead), signed_in("Lena"))
-    _ = ann.send(Server.people.set_disabled(id_of(ann, "Lena"), true))
+    (ann, first) = (joined("Ann", :lead), signed_in("Lena"))
+    ann_id = listed(ann, "Ann").id
+    _ = ann.send(Server.people.set_disabled(listed(ann, "Lena").id, true))
     expect first.send(Server.people.list()) fails e and e.kind is :signed_out
     expect ann.send(Server.people.set_disabled(ann_id, true)) fails e and e.kind is :forbidden
   })
@@ -60,17 +49,17 @@ test "a lead can disable another, even the first, but not themselves" with scena
 test "a lead can't rename or remove someone who has joined, by way of an invitation"
     with scenarios {
   play(() => {
-    ((sam, id), lena) = (invited("Sam"), signed_in("Lena"))
+    (sam, lena) = (joined("Sam"), signed_in("Lena"))
     expect lena.send(Server.people.invite("Max", "Sam@example.com", :lead)) fails e
       and e.code == "taken"
-    expect lena.send(Server.people.withdraw(id)) fails e and e.code == "in_use"
+    expect lena.send(Server.people.withdraw(listed(lena, "Sam").id)) fails e and e.code == "in_use"
     expect sam.send(Server.account.me()) == Me { name: "Sam", is_lead: false }
   })
 }
 
 test "a lead can't invite an address of their own under a colleague's name" with scenarios {
   play(() => {
-    max_lead = invited("Max", :lead).0
+    max_lead = joined("Max", :lead)
     expect max_lead.send(Server.people.invite("Lena", "max2@example.com", :lead)) fails e
       and e.field == "name"
   })
@@ -106,10 +95,10 @@ test "the settings add no lead under a name that's blank or reversed, and the se
 
 test "two leads who remove each other at the same moment leave one lead" with scenarios {
   play(() => {
-    ((max_lead, max_id), lena) = (invited("Max", :lead), signed_in("Lena"))
+    (max_lead, lena) = (joined("Max", :lead), signed_in("Lena"))
     requests = [
-      lena.new_call(Server.people.set_role(max_id, :surveyor)),
-      max_lead.new_call(Server.people.set_disabled(id_of(lena, "Lena"), true)),
+      lena.new_call(Server.people.set_role(listed(lena, "Max").id, :surveyor)),
+      max_lead.new_call(Server.people.set_disabled(listed(lena, "Lena").id, true)),
     ]
 
     first = each(0, 1)

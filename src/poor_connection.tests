@@ -1,10 +1,9 @@
 // Looking back while replies are slow, or don't come.
 import test_tabs { BrowserTab, css, open_blank_tab }
 import server/scenarios { wait }
-import ./account { sign_in_by_form }
 import ./main { play }
 import ./march { week_at_mill }
-import ./naming { correct }
+import ./testing/team { correct_name, sign_in_by_form }
 
 with scenarios
 
@@ -215,7 +214,7 @@ fn labelled_place(tab: BrowserTab) -> Place? {
 
 fn look_back(steps: [Step]) {
   team = week_at_mill()
-  correct(team.mill.lena, "Sam Pirce", "Sam Price")
+  correct_name(team.mill.lena, "Sam Pirce", "Sam Price")
   tab = team.sue.open_tab("/buildings/{team.mill.building}")
   var behind = 0, ahead = 0  // at least this many pages, in the tab's history
   for step in steps {

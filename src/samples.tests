@@ -1,10 +1,9 @@
 import test_tabs { css, in_row }
 import server/scenarios
-import ./account { signed_in }
-import ./main { play }
-import ./people { invited }
-import ./survey { Survey }
 import ./buildings
+import ./main { play }
+import ./survey { Survey }
+import ./testing/team { joined, signed_in }
 
 with scenarios
 
@@ -18,7 +17,7 @@ test "each sample's entries are in the past, and in order" {
 
 test "only a lead loads the samples, and only once" with test_tabs {
   play(() => {
-    (lena, (sam, _)) = (signed_in("Lena"), invited("Sam"))
+    (lena, sam) = (signed_in("Lena"), joined("Sam"))
     expect sam.send(Server.samples.load()) fails e
       and e.message == "Only a lead can load the samples."
     expect not sam.open_tab("/").is_visible("Load sample buildings")

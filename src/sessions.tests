@@ -5,11 +5,11 @@
 // time passing", whether or not its sign-in has run out.
 import test_tabs { BrowserTab, css, open_tab }
 import server/scenarios { becomes_true, checkpoint, move_clock, wait }
-import ./account { sign_in_by_form, signed_in }
 import ./entry { PairId }
 import ./main { play }
 import ./pairs
 import ./survey { Survey, brick, reading }
+import ./testing/team { sign_in_by_form, signed_in }
 
 with scenarios
 

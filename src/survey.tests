@@ -1,14 +1,13 @@
 // A small survey, which most scenes start from.
 import server/scenarios { TestClient }
 import ../share/readings { Band, Level, Reading }
-import ./account { signed_in }
 import ./buildings
 import ./entry { BuildingDetails, Loss, Reason, WallDetails, WallId }
 import ./figures
 import ./pairs
-import ./people { invited }
 import ./state { Viewed }
 import ./summary { BandSummary }
+import ./testing/team { joined, signed_in }
 import ./walls
 
 pub const brick = WallId(1)
@@ -20,7 +19,7 @@ pub data Survey { lena: TestClient, sam: TestClient, building: Text }
 // Mill House has two wall types. Sam has measured the brick at 5 GHz, and pairs 1 to 3 show losses
 // of 10, 11.5 and 19 dB.
 pub fn Survey.new() -> Survey {
-  (lena, (sam, _)) = (signed_in("Lena"), invited("Sam"))
+  (lena, sam) = (signed_in("Lena"), joined("Sam"))
   building = lena.send(Server.buildings.add(BuildingDetails { name: "Mill House", client: "Acme" }))
   mill = Survey { lena, sam, building }
   for name in ["Brick", "Drywall"] {

@@ -1,14 +1,12 @@
 // Compares the real server with a plain model of NOTES.md, while leads invite, remove and restore
 // one another and correct names, and the people whom they invite join or don't.
 import server/scenarios { TestClient, anonymous, checkpoint, move_clock }
-import ./account { mailed_code, signed_in }
-import ./invitations { invite, link_works }
 import ./main { play }
-import ./naming { correct }
 import ./old_data { maxs_code, mias_code, start_on_old_data }
-import ./people { Contact, id_of }
+import ./people { Contact }
 import ./reset
 import ./roles { Role }
+import ./testing/team { correct_name, invite, link_works, listed, mailed_code, signed_in }
 
 with scenarios
 
@@ -133,13 +131,13 @@ fn Model.take_step(edit self, lead_name: Str, lead: TestClient, deed: Deed) {
     }
     :delete(guest) => {
       at = @accounts.find_where(it => it.name == guest.title and not it.has_joined) else return
-      lead.send(Server.people.withdraw(id_of(lead, guest.title)))
+      lead.send(Server.people.withdraw(listed(lead, guest.title).id))
       _ = @accounts.remove(at)
     }
     :set_role(whose, role) => {
       at = others[whose % others.size]
       was = copy @accounts[at]
-      setting = Server.people.set_role(id_of(lead, was.goes_by()), role)
+      setting = Server.people.set_role(listed(lead, was.goes_by()).id, role)
       if role is :lead and not was.has_joined and was.sender != lead_name {
         expect lead.send(setting) fails e and e.kind is :forbidden
         return
@@ -153,7 +151,7 @@ fn Model.take_step(edit self, lead_name: Str, lead: TestClient, deed: Deed) {
     :set_disabled(whose, is_disabled) => {
       at = others[whose % others.size]
       was = copy @accounts[at]
-      told = lead.send(Server.people.set_disabled(id_of(lead, was.goes_by()), is_disabled))
+      told = lead.send(Server.people.set_disabled(listed(lead, was.goes_by()).id, is_disabled))
       @accounts[at].is_disabled = is_disabled
       if is_disabled { @accounts[at].code = none }
       ended = if is_disabled { @end_say(was) } else { [] }
@@ -163,10 +161,10 @@ fn Model.take_step(edit self, lead_name: Str, lead: TestClient, deed: Deed) {
       at = whose % @accounts.size
       (was, name) = (copy @accounts[at], Text(alias.title))
       if was.has_joined and name != was.goes_by() and not @is_taken(name, was.name) {
-        correct(lead, was.goes_by(), name)
+        correct_name(lead, was.goes_by(), name)
         @accounts[at].corrected.push(name)
       } else {
-        expect correct(lead, was.goes_by(), name) fails e and e.kind is :invalid
+        expect correct_name(lead, was.goes_by(), name) fails e and e.kind is :invalid
       }
     }
   }

@@ -1,17 +1,18 @@
 // Text that's required has to have something in it to see.
 import test_tabs { BrowserTab, css }
 import server/scenarios
+import ../share/readings { Reading }
+import ./account
+import ./buildings
 import ./entry { BuildingDetails, PairId, WallDetails, WallId }
 import ./main { play }
-import ./account
-import ./naming { Team, joined_as }
-import ./people
+import ./naming { Team }
 import ./old_data { nameless_building, start_on_old_data }
-import ./buildings
 import ./pairs
-import ./walls
-import ../share/readings { Reading }
+import ./people
 import ./survey { Survey, brick, drywall, reading }
+import ./testing/team { joined }
+import ./walls
 
 with scenarios
 
@@ -139,7 +140,7 @@ test "a name in any alphabet is saved as it was typed, even with a joiner or a l
     mill = Survey()
     names: List<Text> = ["דנה", "Zoë O'Neil", "علی\u{200c}رضا", "\u{405}am"]
     for i, name in names {
-      expect joined_as(mill.lena, name, "guest{i}").send(Server.account.me()).name == name
+      expect joined(name, mailbox: "guest{i}").send(Server.account.me()).name == name
       mill.sam.send(Server.walls.add(mill.now(), WallDetails { name }))
     }
 
