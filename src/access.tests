@@ -7,10 +7,9 @@ import ./designs
 import ./entry { BuildingDetails, Day, DesignDetails, PairId, WallDetails }
 import ./figures
 import ./main { play }
-import ./mill { day_of, record }
 import ./pairs
 import ./people
-import ./survey { Survey, brick, drywall, reading }
+import ./testing/mills { Survey, brick, day_of, drywall, reading }
 import ./testing/team { correct_name, joined, listed, signed_in }
 import ./walls
 
@@ -114,13 +113,13 @@ fn do_everything(site: Survey) {
   site.lena.send(Server.walls.update(site.now(), brick, WallDetails { name: "Stone" }, "Wrong"))
   site.lena.send(Server.buildings.update(site.now(), BuildingDetails { name: "Hall" }, "Renamed"))
   for band in Band.all { site.adopt(11, band: band) }
-  record(site, "Plan", 9)
-  record(site, "Earlier plan", 9, bands: Band.all, source: :entry(site.now().version))
+  site.record("Plan", 9)
+  site.record("Earlier plan", 9, bands: Band.all, source: :entry(site.now().version))
 
   // February 28 has only just ended in Alaska.
   wait(1s)
   day = Day { ..day_of("2027-02-28"), end: site.now().at + 1ms }
-  record(site, "Yesterday's plan", 9, source: :day(day))
+  site.record("Yesterday's plan", 9, source: :day(day))
   site.lena.send(
     Server.designs.correct(site.now(), 1, DesignDetails { name: "Plan", access_points: 8 }, "Why")
   )

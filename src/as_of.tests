@@ -3,7 +3,7 @@ import server/scenarios { kill, move_clock, start, wait }
 import ./entry { Author, PairId, Stamp, WallDetails }
 import ./main { play }
 import ./pairs
-import ./survey { Survey, brick, reading }
+import ./testing/mills { Survey, brick, reading }
 import ./testing/team { sign_in_by_form }
 import ./walls
 

@@ -1,7 +1,7 @@
 import test_tabs { css, in_row }
 import server/scenarios
 import ./main { play }
-import ./survey { Survey, drywall }
+import ./testing/mills { Survey, drywall }
 import ./testing/team { joined, signed_in }
 
 with scenarios

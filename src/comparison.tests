@@ -5,9 +5,8 @@ import ./designs
 import ./entry { DesignDetails, WallDetails }
 import ./figures
 import ./main { play }
-import ./mill { day_of, design_page, designed_mill, door, glass, record }
 import ./pairs
-import ./survey { Survey, brick, reading }
+import ./testing/mills { Survey, brick, day_of, designed_mill, door, glass, reading }
 import ./testing/team { joined }
 import ./walls
 
@@ -15,7 +14,7 @@ with scenarios
 
 fn compared(site: Survey, design: Int, to: Int? = none) -> BrowserTab {
   query = if to is some(id) { "?to={id}" } else { "" }
-  site.sam.open_tab("{design_page(site, design)}/compare{query}")
+  site.sam.open_tab("{site.design_page(design)}/compare{query}")
 }
 
 // Each row's wall type, what that was then, its two figures and their change.
@@ -36,7 +35,7 @@ test "two designs give the change in access points and its cause, and nothing fr
     site = designed_mill()
     site.sam.send(Server.pairs.correct(site.now(), 1, reading(-55), "Typo"))
     site.adopt(14, reason: "Damp")
-    record(site, "B", 24)
+    site.record("B", 24)
     joined("Lou", :lead).send(Server.figures.adopt(site.now(), brick, :ghz_5, 16, "Wetter"))
     site.lena.send(Server.buildings.update(site.now(), BuildingDetails { name: "Lofts" }, "Sold"))
 
@@ -87,9 +86,9 @@ test "splits and renamings are followed, and a first or a missing figure comes l
       Server.walls.update(site.now(), glass, WallDetails { name: "Film glass" }, "Why")
     )
     site.adopt(9, wall: glass)
-    record(site, "B", 20)
+    site.record("B", 20)
     site.adopt(17, wall: wet)
-    record(site, "C", 24)
+    site.record("C", 24)
     site.lena.send(Server.walls.update(site.now(), wet, WallDetails { name: "Cellar" }, "Why"))
 
     film: List<Text> = ["Film glass", "Then called Glass", "3.0", "9.0", "+6.0"]
@@ -109,10 +108,10 @@ test "a design on a past date is compared from its own point" with test_tabs {
     site.adopt(12)
     move_clock(72h)
     site.adopt(14)
-    record(site, "B", 24)
+    site.record("B", 24)
     move_clock(96h)
     site.adopt(2, wall: door)
-    record(site, "Tender", 24, source: :day(day_of("2027-03-03")))
+    site.record("Tender", 24, source: :day(day_of("2027-03-03")))
     tab = compared(site, 2, to: 3)
     expect tab.texts(css("h1, .facts dd")) == ["From design “Tender” to “B”", "24 → 24", "None"]
     expect changes(tab) == ["Brick", "12.0", "14.0", "+2.0"]
@@ -125,8 +124,8 @@ test "only shared bands are compared, and the others are named" with test_tabs {
   play(() => {
     site = designed_mill()
     site.adopt(7, band: :ghz_2_4)
-    record(site, "B", 20, bands: [:ghz_2_4, :ghz_5])
-    record(site, "C", 12, bands: [:ghz_2_4])
+    site.record("B", 20, bands: [:ghz_2_4, :ghz_5])
+    site.record("C", 12, bands: [:ghz_2_4])
     tab = compared(site, 1, to: 2)
     expect tab.texts(css(".facts dd, .coverage"))
       == ["18 → 20", "+2", "Compared at 5 GHz. Only “B” covers 2.4 GHz."]
@@ -142,7 +141,7 @@ test "only shared bands are compared, and the others are named" with test_tabs {
 test "designs bear their corrected details, and a withdrawn one is labelled" with test_tabs {
   play(() => {
     site = designed_mill()
-    record(site, "B", 24)
+    site.record("B", 24)
     details = DesignDetails { name: "First", access_points: 19, note: "From the desk" }
     site.lena.send(Server.designs.correct(site.now(), 1, details, "Miscounted"))
     site.lena.send(Server.designs.withdraw(site.now(), 1, "Superseded"))
@@ -156,8 +155,8 @@ test "designs bear their corrected details, and a withdrawn one is labelled" wit
 test "a visitor who has a link sees nothing of a comparison or a design" with test_tabs {
   play(() => {
     site = designed_mill()
-    record(site, "Tender", 24)
-    tab = open_tab(design_page(site, 2) + each("", "/compare", "/compare?to=1"), browser: "visitor")
+    site.record("Tender", 24)
+    tab = open_tab(site.design_page(2) + each("", "/compare", "/compare?to=1"), browser: "visitor")
     expect tab.is_visible("Password")
     expect not tab.received_text().contains("Tender") and not tab.screen().contains("Mill")
   })
@@ -178,7 +177,7 @@ test "a surveyor chooses what to compare on the register, or from a design" with
     tab.click("Compare")
     expect tab.texts(css("h1")) == ["From design “A” to the present"]
 
-    record(site, "B", 24)
+    site.record("B", 24)
     site.lena.send(Server.designs.withdraw(site.now(), 1, "Superseded"))
     tab.visit("/buildings/{site.building}")
     tab.type("Design", "“B”")
@@ -221,9 +220,8 @@ test "a design is out of date just while a figure in its bands differs, as at th
     site.adopt(2, wall: door)
     expect marked(site) == ["A"] and is_building_marked(site)
     expect marked(site, query: "?date=2027-03-01") == []
-    expect site.sam.open_tab(design_page(site, 1)).is_visible("Out of date")
-    expect not site.sam.open_tab(design_page(site, 1) + "?date=2027-03-01")
-      .is_visible("Out of date")
+    expect site.sam.open_tab(site.design_page(1)).is_visible("Out of date")
+    expect not site.sam.open_tab(site.design_page(1) + "?date=2027-03-01").is_visible("Out of date")
   })
 }
 
@@ -234,9 +232,9 @@ test "the list of buildings goes by the last design in order that isn't withdraw
     site.adopt(12)
     move_clock(72h)
     site.adopt(14)
-    record(site, "B", 24)
+    site.record("B", 24)
     move_clock(96h)
-    record(site, "Tender", 20, source: :day(day_of("2027-03-03")))
+    site.record("Tender", 20, source: :day(day_of("2027-03-03")))
     expect marked(site) == ["A", "Tender"] and not is_building_marked(site)
 
     site.lena.send(Server.designs.withdraw(site.now(), 2, "Why"))

@@ -6,12 +6,10 @@ import ./entry { PairId }
 import ./figures
 import ./history
 import ./main { play }
-import ./mill { design_page, record }
-import ./naming { Team }
 import ./old_data { start_on_old_data }
 import ./pairs
 import ./samples
-import ./survey { Survey, brick, reading }
+import ./testing/mills { Survey, Team, brick, reading, redesigned_mill }
 import ./testing/team { correct_name, joined }
 
 with scenarios
@@ -25,7 +23,7 @@ fn takers(tab: BrowserTab) -> List<Text> {
 test "a corrected name is on its owner's pairs, readings, history, extract and open page"
     with test_tabs {
   play(() => {
-    site = Team().mill
+    site = redesigned_mill().mill
     (tab, before) = (site.sam.open_tab(site.page_of(brick)), site.now())
     correct_name(site.lena, "Sam Pirce", "Sam Price")
     wait(3s)
@@ -51,7 +49,7 @@ test "a corrected name is on its owner's pairs, readings, history, extract and o
 
 test "a lead's corrected name is on their figures, designs and comparisons" with test_tabs {
   play(() => {
-    site = Team().mill
+    site = redesigned_mill().mill
     correct_name(site.lena, "Lena", "Lena Ortiz")
     tab = site.sam.open_tab("/")
     expect tab.is_visible("Lena Ortiz changed “Brick” at 5 GHz from 10.0 to 14.0 dB, on 2 pairs.")
@@ -68,7 +66,7 @@ test "a lead's corrected name is on their figures, designs and comparisons" with
 test "a form that's open as its owner's name is corrected saves, and others still can't"
     with test_tabs {
   play(() => {
-    Team { mill: site, sue, .. } = Team()
+    Team { mill: site, sue, .. } = redesigned_mill()
     tab = site.sam.open_tab(site.page_of(brick))
     tab.click("Actions for pair #1")
     tab.click("Correct")
@@ -88,7 +86,7 @@ test "a form that's open as its owner's name is corrected saves, and others stil
 test "a refusal and a figure's corrected readings have present names, and adopting still works"
     with test_tabs {
   play(() => {
-    site = Team().mill
+    site = redesigned_mill().mill
     earlier = site.now()
     site.sam.send(Server.pairs.correct(earlier, PairId(1), reading(-50), "Typo"))
     correct_name(site.lena, "Sam Pirce", "Sam Prise")
@@ -109,7 +107,7 @@ test "a refusal and a figure's corrected readings have present names, and adopti
 
 test "a sample's made-up person keeps a name that a real one shared" {
   play(() => {
-    lena = Team().mill.lena
+    lena = redesigned_mill().mill.lena
     dev = joined("Dev Raman", mailbox: "dev")
     lena.send(Server.samples.load())
     harbour = lena.send(Server.buildings.list())
@@ -156,7 +154,7 @@ fn screens(site: Survey, past: Str) -> List<Text> {
 
 test "a later correction doesn't alter a past date or entry" with test_tabs {
   play(() => {
-    (site, past) = (Team().mill, each("?date=2027-03-01", "?entry=8"))
+    (site, past) = (redesigned_mill().mill, each("?date=2027-03-01", "?entry=8"))
     move_clock(24h)
     before = screens(site, past)
     expect before.all(it => it.contains("Lena")) and before[0].contains("Sam Pirce added pair #1")
@@ -168,10 +166,10 @@ test "a later correction doesn't alter a past date or entry" with test_tabs {
 
 test "the past has the names of its time, and the changes since it have today's" with test_tabs {
   play(() => {
-    site = Team().mill
+    site = redesigned_mill().mill
     move_clock(24h)
     correct_name(site.lena, "Sam Pirce", "Sam Prise")
-    record(site, "C", 18, source: :entry(5))
+    site.record("C", 18, source: :entry(5))
     move_clock(24h)
     correct_name(site.lena, "Sam Prise", "Sam Price")
 
@@ -188,7 +186,7 @@ test "the past has the names of its time, and the changes since it have today's"
 
     tab.visit("/buildings/{site.building}?entry=2")
     expect tab.texts(css(".since b")).filter(it => it != "Lena") == ["Sam Price", "Sam Price"]
-    tab.visit(design_page(site, 3))
+    tab.visit(site.design_page(3))
     expect tab.screen().contains("Sam Price") and not tab.screen().contains("Pirce")
   })
 }

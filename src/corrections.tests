@@ -4,7 +4,7 @@ import ../share/readings { Reading }
 import ./entry { PairId }
 import ./main { play }
 import ./pairs
-import ./survey { Survey, brick, drywall, reading }
+import ./testing/mills { Survey, brick, drywall, reading }
 
 with scenarios
 

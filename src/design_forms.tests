@@ -6,9 +6,8 @@ import ./designs
 import ./entry { DesignDetails, PastPoint, WallDetails }
 import ./figures
 import ./main { play }
-import ./mill { day_of, design_page, designed_mill, record }
 import ./register { Design }
-import ./survey { Survey, brick }
+import ./testing/mills { Survey, brick, day_of, designed_mill }
 import ./testing/team { joined }
 import ./walls
 
@@ -172,10 +171,8 @@ test "a correction keeps the earlier number in the history and the past, and out
   play(() => {
     site = designed_mill()
     move_clock(24h)
-    (tab, lous) = (
-      site.lena.open_tab(design_page(site, 1)),
-      joined("Lou", :lead).open_tab(design_page(site, 1)),
-    )
+    (tab, lous) =
+      (site.lena.open_tab(site.design_page(1)), joined("Lou", :lead).open_tab(site.design_page(1)))
     for (form, count) in [(lous, "21"), (tab, "19")] {
       form.click("Correct")
       form.type("Access points", count)
@@ -203,7 +200,7 @@ test "a correction keeps the earlier number in the history and the past, and out
 test "a withdrawn design is labelled, can't be edited, and frees its name" with test_tabs {
   play(() => {
     site = designed_mill()
-    tab = site.lena.open_tab(design_page(site, 1))
+    tab = site.lena.open_tab(site.design_page(1))
     tab.click("Withdraw")
     tab.type("Reason", "Wrong floor plan")
     tab.click("Withdraw it")
@@ -217,7 +214,7 @@ test "a withdrawn design is labelled, can't be edited, and frees its name" with 
     expect site.lena.send(Server.designs.withdraw(site.now(), 1, "Why")) fails e
       and e.message == "This design has been withdrawn."
 
-    record(site, "A", 20)
+    site.record("A", 20)
     tab.visit("/buildings/{site.building}")
     expect tab.texts(css(".design-name, .designs .badge")) == ["A", "Withdrawn", "A"]
     tab.click("History")
@@ -232,7 +229,7 @@ test "a withdrawn design is labelled, can't be edited, and frees its name" with 
 test "a surveyor can open a design, but can't correct or withdraw it" with test_tabs {
   play(() => {
     site = designed_mill()
-    tab = site.sam.open_tab(design_page(site, 1))
+    tab = site.sam.open_tab(site.design_page(1))
     expect tab.is_visible("Print")
       and not tab.is_visible("Correct")
       and not tab.is_visible("Withdraw")

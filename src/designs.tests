@@ -6,9 +6,8 @@ import ./entry { WallDetails }
 import ./figures
 import ./history
 import ./main { play }
-import ./mill { day_of, design_page, designed_mill, door, record }
 import ./pairs
-import ./survey { Survey, brick, reading }
+import ./testing/mills { Survey, brick, day_of, designed_mill, door, reading }
 import ./testing/team { joined }
 import ./walls
 
@@ -30,8 +29,8 @@ test "a design is an addition to the history, which only a lead makes" {
     expect site.sam.send(Server.designs.record(site.now(), design_b, [:ghz_5])) fails e
       and e.message == "Only a lead can record a design."
     move_clock(24h)
-    record(site, "B", 1, bands: [:ghz_5, :ghz_2_4, :ghz_5], source: :entry(9))
-    record(site, "C", 9999, source: :day(day_of("2027-03-01")))
+    site.record("B", 1, bands: [:ghz_5, :ghz_2_4, :ghz_5], source: :entry(9))
+    site.record("C", 9999, source: :day(day_of("2027-03-01")))
     expect told(site, 10) == [
       "Lena recorded the design “A”: Access points 18; Bands 5 GHz",
       "Lena recorded the design “B”: Access points 1; Bands 2.4 GHz, 5 GHz; Figures of entry 9",
@@ -41,7 +40,7 @@ test "a design is an addition to the history, which only a lead makes" {
 }
 
 fn refusal_of(site: Survey, source: Source) -> Text? {
-  record(site, "B", 24, source: source) catch e { return e.message }
+  site.record("B", 24, source: source) catch e { return e.message }
   none
 }
 
@@ -137,9 +136,9 @@ test "designs are listed by their points, and no earlier date lists a later reco
     site.adopt(12)
     move_clock(72h)
     site.adopt(14)
-    record(site, "B", 24, bands: [:ghz_2_4, :ghz_5])
+    site.record("B", 24, bands: [:ghz_2_4, :ghz_5])
     move_clock(96h)
-    record(site, "Tender", 20, source: :day(day_of("2027-03-03")))
+    site.record("Tender", 20, source: :day(day_of("2027-03-03")))
 
     tab = site.sam.open_tab("/buildings/{site.building}")
     expect tab.texts(css(".design-name")) == ["A", "Tender", "B"]
@@ -156,12 +155,12 @@ test "points with no entry between them go by time, and the same point goes as r
   play(() => {
     site = designed_mill()
     move_clock(96h)
-    record(site, "Today", 1)
-    record(site, "Third", 1, source: :day(day_of("2027-03-03")))
-    record(site, "Second", 1, source: :day(day_of("2027-03-02")))
-    record(site, "Second again", 1, source: :day(day_of("2027-03-02")))
-    record(site, "At A", 1, source: :entry(10))
-    record(site, "Before A", 1, source: :entry(9))
+    site.record("Today", 1)
+    site.record("Third", 1, source: :day(day_of("2027-03-03")))
+    site.record("Second", 1, source: :day(day_of("2027-03-02")))
+    site.record("Second again", 1, source: :day(day_of("2027-03-02")))
+    site.record("At A", 1, source: :entry(10))
+    site.record("Before A", 1, source: :entry(9))
     listed = site.sam.send(Server.buildings.overview(site.building)).designs
     expect listed.map(it => it.design.details.name)
       == ["Before A", "A", "At A", "Second", "Second again", "Third", "Today"]
@@ -176,7 +175,7 @@ test "a design shows its figures and their readings as they were, whatever is do
     site = designed_mill()
     tab = site.sam.open_tab("/buildings/{site.building}")
     tab.click("A")
-    expect tab.address() == design_page(site, 1)
+    expect tab.address() == site.design_page(1)
     expect tab.texts(css(".facts dd")) == ["18", "5 GHz", "Mar 1, 2027"]
     expect tab.texts(css(".design-figures td"))
       == ["Brick", "10.0 dB", "Glass", "3.0 dB Estimate", "Door", "No figure"]
@@ -207,12 +206,12 @@ test "a design on a past date has that date's figures, and says when it was reco
     move_clock(72h)
     site.adopt(14)
     move_clock(96h)
-    record(site, "Tender", 20, source: :day(day_of("2027-03-03")))
-    tab = site.sam.open_tab(design_page(site, 2))
+    site.record("Tender", 20, source: :day(day_of("2027-03-03")))
+    tab = site.sam.open_tab(site.design_page(2))
     expect tab.texts(css(".design-figures td"))[..2] == ["Brick", "12.0 dB"]
     expect tab.texts(css(".scope, .facts dd"))
       == ["Recorded by Lena, Mar 9, 2027.", "20", "5 GHz", "Mar 3, 2027"]
-    tab.visit(design_page(site, 2) + "?date=2027-03-08")
+    tab.visit(site.design_page(2) + "?date=2027-03-08")
     expect tab.is_visible("This building has no such design.")
   })
 }

@@ -3,7 +3,7 @@ import server/scenarios { wait }
 import ./entry { PairId }
 import ./main { play }
 import ./pairs
-import ./survey { Survey }
+import ./testing/mills { Survey }
 
 with scenarios
 

@@ -1,7 +1,7 @@
 import test_tabs { css, in_row }
 import server/scenarios
 import ./main { play }
-import ./survey { Survey, brick, drywall }
+import ./testing/mills { Survey, brick, drywall }
 
 with scenarios
 

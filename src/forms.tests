@@ -4,10 +4,10 @@ import server/scenarios { wait }
 import ../share/readings { Db }
 import ./entry { BuildingDetails, DesignDetails, PairId, WallDetails, WallId }
 import ./main { play }
-import ./survey { Survey, brick, drywall, reading }
 import ./buildings
 import ./designs
 import ./pairs
+import ./testing/mills { Survey, brick, drywall, reading }
 import ./walls
 import ./history
 

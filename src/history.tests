@@ -3,7 +3,7 @@ import server/scenarios
 import ./entry { PairId, WallDetails }
 import ./main { play }
 import ./pairs
-import ./survey { Survey, brick, drywall, reading }
+import ./testing/mills { Survey, brick, drywall, reading }
 import ./walls
 
 with scenarios

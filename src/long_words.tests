@@ -6,11 +6,9 @@ import ./buildings
 import ./designs
 import ./entry { BuildingDetails, DesignDetails, WallDetails, WallId }
 import ./main { play }
-import ./march { week_at_mill }
-import ./mill { record }
 import ./pairs
 import ./people
-import ./survey { Survey, brick, reading }
+import ./testing/mills { Survey, brick, reading, week_at_mill }
 import ./testing/team { correct_name }
 import ./walls
 
@@ -53,9 +51,9 @@ test "a link in a construction and a name of 80 letters stay clear of the figure
     site.lena.send(Server.walls.update(site.now(), brick, details, "Found it"))
     site.lena.send(Server.walls.add(site.now(), WallDetails { name }))
     site.adopt(3, wall: WallId(2))
-    record(site, "A", 18)
+    site.record("A", 18)
     site.adopt(5, wall: WallId(2))
-    record(site, "B", 24)
+    site.record("B", 24)
 
     pages: List<(Text, List<Text>)> = [
       ("", [construction, name]),

@@ -2,10 +2,8 @@
 import test_tabs { BrowserTab, css }
 import server/scenarios { move_clock, wait }
 import ./main { play }
-import ./march { week_at_mill }
-import ./mill { design_page, record }
-import ./survey { brick }
 import ./pairs
+import ./testing/mills { brick, week_at_mill }
 
 with scenarios, test_tabs
 
@@ -53,9 +51,9 @@ fn later_figure(tab: BrowserTab) -> List<Text> {
 test "a comparison links to each wall as it stood at the later point, and stays until that loads" {
   play(() => {
     site = week_at_mill().mill
-    record(site, "A", 18, source: :entry(5))
-    record(site, "B", 24, source: :entry(6))
-    tab = site.lena.open_tab("{design_page(site, 1)}/compare?to=2")
+    site.record("A", 18, source: :entry(5))
+    site.record("B", 24, source: :entry(6))
+    tab = site.lena.open_tab("{site.design_page(1)}/compare?to=2")
     expect later_figure(tab) == ["Later, dB", "14.0"]
 
     // The page asks again if it isn't answered, so each try has to be delayed.
@@ -78,9 +76,9 @@ test "a comparison links to each wall as it stood at the later point, and stays 
 test "a comparison with the present links to each wall as it is now" {
   play(() => {
     site = week_at_mill().mill
-    record(site, "A", 18, source: :entry(5))
-    record(site, "B", 24, source: :entry(6))
-    tab = site.lena.open_tab("{design_page(site, 1)}/compare")
+    site.record("A", 18, source: :entry(5))
+    site.record("B", 24, source: :entry(6))
+    tab = site.lena.open_tab("{site.design_page(1)}/compare")
     expect later_figure(tab) == ["Now, dB", "18.0"]
     tab.click("Brick")
     expect tab.address() == "{site.page_of(brick)}?band=ghz_5"
@@ -91,7 +89,7 @@ test "a comparison with the present links to each wall as it is now" {
 test "a design's page warns of the clock just on a date in doubt, and the past offers no change" {
   play(() => {
     site = week_at_mill().mill
-    record(site, "A", 18)
+    site.record("A", 18)
     move_clock(240h)
     site.measure(-50)
     move_clock(-240h)
@@ -100,7 +98,7 @@ test "a design's page warns of the clock just on a date in doubt, and the past o
 
     tab = site.lena.open_tab("/")
     for past in ["?date=2027-03-09", "?entry=8", ""] {
-      tab.visit(design_page(site, 1) + past)
+      tab.visit(site.design_page(1) + past)
       expect tab.texts(css(".design-figures td")) == ["Brick", "18.0 dB"]
       expect tab.screen().contains(clock_warning) == past.starts_with("?date")
       for in_the_present in ["Correct", "Withdraw", "Compare with the present", "Out of date"] {
@@ -113,7 +111,7 @@ test "a design's page warns of the clock just on a date in doubt, and the past o
 test "a past register lists its designs, but doesn't offer to compare or record one" {
   play(() => {
     site = week_at_mill().mill
-    record(site, "A", 18)
+    site.record("A", 18)
     move_clock(24h)
     tab = site.lena.open_tab("/")
     for past in ["?date=2027-03-08", ""] {

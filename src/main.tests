@@ -1,6 +1,6 @@
 // Scenes run the real main on a simulated network, disk and clock.
 import server/scenarios
-import ./survey { Survey }  // so that stet eval has it
+import ./testing/mills { Survey }  // so that stet eval has it
 
 // Starts the server and runs a scene. Lena is its first lead.
 pub fn play(scene: fn()) {

@@ -17,7 +17,7 @@ import ./revisions { Revision, Support }
 import ./shifts { Shift }
 import ./state { Viewed }
 import ./summary { WallSummary }
-import ./survey { Survey, reading }
+import ./testing/mills { Survey, reading }
 import ./testing/team { correct_name, joined }
 import ./walls
 

@@ -2,9 +2,9 @@
 import test_tabs { BrowserTab, css }
 import server/scenarios { TestClient, wait }
 import ./main { play }
-import ./naming { Team }
 import ./people
 import ./restores { back_up, restore }
+import ./testing/mills { Team, redesigned_mill }
 import ./testing/team { correct_name, invite, listed }
 
 with scenarios, test_tabs
@@ -22,7 +22,7 @@ fn sams(part: Str) -> Text { css(".list > li:nth-child(4) .corrections {part}") 
 
 test "Team lists a person's corrections under them, oldest first" {
   play(() => {
-    Team { mill: site, lou, .. } = Team()
+    Team { mill: site, lou, .. } = redesigned_mill()
     tab = filled_in(site.lena, "Sam Price")
     tab.click("Save correction")
     expect tab.count(css("dialog")) == 0 and tab.screen().contains("Sam Price (sam@example.com)")
@@ -40,7 +40,7 @@ test "Team lists a person's corrections under them, oldest first" {
 
 test "the form is offered for everyone who has joined, and starts with their name" {
   play(() => {
-    lena = Team().mill.lena
+    lena = redesigned_mill().mill.lena
     _ = invite(lena, "Max")
     _ = lena.send(Server.people.set_disabled(listed(lena, "Sue").id, true))
     tab = lena.open_tab("/people")
@@ -55,7 +55,7 @@ test "the form is offered for everyone who has joined, and starts with their nam
 
 test "a name or a reason is refused at its field, and the rest of the typing stays" {
   play(() => {
-    lena = Team().mill.lena
+    lena = redesigned_mill().mill.lena
     _ = invite(lena, "Max")
     tab = filled_in(lena, "Sam")
     taken = "Someone else has that name. Add a surname or an initial."
@@ -88,7 +88,7 @@ test "a name or a reason is refused at its field, and the rest of the typing sta
 
 test "an outdated form shows the newer correction and keeps its typing, even if it hadn't heard" {
   play(() => {
-    Team { mill: site, lou, .. } = Team()
+    Team { mill: site, lou, .. } = redesigned_mill()
     (lenas, lous) = (filled_in(site.lena, "Sam Price"), filled_in(lou, "Sam Pierce"))
     if each(false, true) {
       // The request that's already waiting has to be used up.
@@ -116,7 +116,7 @@ test "an outdated form shows the newer correction and keeps its typing, even if 
 
 test "a form that saw a correction which a restored backup has lost asks for a reload" {
   play(() => {
-    lena = Team().mill.lena
+    lena = redesigned_mill().mill.lena
     backup = back_up()
     correct_name(lena, "Sam Pirce", "Sam Price")
     tab = filled_in(lena, "Sam Pierce")
@@ -133,7 +133,7 @@ test "a form that saw a correction which a restored backup has lost asks for a r
 
 test "the longest names and reasons fit on a phone" {
   play(() => {
-    Team { mill: site, lou, .. } = Team()
+    Team { mill: site, lou, .. } = redesigned_mill()
     tab = filled_in(site.lena, "Sam")
     tab.resize(390, 800)
     correct_name(lou, "Lou", "L".repeat(100))

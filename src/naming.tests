@@ -1,42 +1,19 @@
 import tasks
 import server/scenarios { TestClient, anonymous, checkpoint, kill, start }
 import ./account
-import ./buildings
-import ./entry { BuildingDetails, WallDetails }
 import ./main { play }
-import ./mill { record }
 import ./people { Person }
 import ./state { UserName }
-import ./survey { Survey }
+import ./testing/mills { Survey, Team, redesigned_mill }
 import ./testing/team { correct_name, invite, joined, listed, signed_in }
-import ./walls
 
 with scenarios
-
-// Lena and Lou are leads, and Sue and "Sam Pirce" are surveyors.
-pub data Team { mill: Survey, lou: TestClient, sue: TestClient }
-
-// Mill has eight entries. Sam took pairs 1 and 2 on the brick, at 5 GHz. Lena adopted 10 dB on them
-// and recorded design A, and then adopted 14 dB and recorded design B.
-pub fn Team.new() -> Team {
-  (lena, lou, sue) = (signed_in("Lena"), joined("Lou", :lead), joined("Sue"))
-  building = lena.send(Server.buildings.add(BuildingDetails { name: "Mill" }))
-  site = Survey { sam: joined("Sam Pirce", mailbox: "sam"), lena, building }
-  site.lena.send(Server.walls.add(site.now(), WallDetails { name: "Brick" }))
-  site.measure(-49)
-  site.measure(-51)
-  site.adopt(10)
-  record(site, "A", 18)
-  site.adopt(14)
-  record(site, "B", 24)
-  Team { mill: site, lou, sue }
-}
 
 fn everyone(lead: TestClient) -> List<Text> { lead.send(Server.people.list()).map(it => it.name) }
 
 test "a lead corrects their own name, which the settings don't put back" {
   play(() => {
-    lena = Team().mill.lena
+    lena = redesigned_mill().mill.lena
     correct_name(lena, "Lena", "Lena Ortiz")
     expect listed(lena, "Sue").inviter?.name == "Lena Ortiz"
     kill()
@@ -49,7 +26,7 @@ test "a lead corrects their own name, which the settings don't put back" {
 
 test "a name has to differ, if only in case or spacing, and follows an invitation's rules" {
   play(() => {
-    lena = Team().mill.lena
+    lena = redesigned_mill().mill.lena
     _ = invite(lena, "Max")
     names: List<UserName> = [" sue ", "Sam Pirce", "\u{ad}", "Max"]
     for name in names {
@@ -67,7 +44,7 @@ test "a name has to differ, if only in case or spacing, and follows an invitatio
 
 test "only a lead corrects a name, and only that of someone who has joined" {
   play(() => {
-    Survey { lena, sam, .. } = Team().mill
+    Survey { lena, sam, .. } = redesigned_mill().mill
     for name in ["Sam Pirce", "Sue"] {
       correcting = Server.people.correct_name(listed(lena, name).viewed, "Alex", "Why")
       expect sam.send(correcting) fails e and e.kind is :forbidden
@@ -85,7 +62,7 @@ test "only a lead corrects a name, and only that of someone who has joined" {
 
 test "a correction is outdated by another of that person's, even one that only changed its case" {
   play(() => {
-    Team { mill: site, lou, .. } = Team()
+    Team { mill: site, lou, .. } = redesigned_mill()
     (sam, sue) = (listed(lou, "Sam Pirce").viewed, listed(lou, "Sue").viewed)
     correct_name(site.lena, "Sam Pirce", "SAM PIRCE")
     correct_name(site.lena, "SAM PIRCE", "Sam Pirce")
@@ -100,7 +77,7 @@ test "a correction is outdated by another of that person's, even one that only c
 
 test "a disabled person's name is corrected, and the old one can only go back to them" {
   play(() => {
-    lena = Team().mill.lena
+    lena = redesigned_mill().mill.lena
     _ = lena.send(Server.people.set_disabled(listed(lena, "Sam Pirce").id, true))
     correct_name(lena, "Sam Pirce", "Sam Price")
     expect listed(lena, "Sam Price").is_disabled
@@ -120,7 +97,7 @@ test "a disabled person's name is corrected, and the old one can only go back to
 
 test "a name that the settings gave two leads goes back to either, but never to both" {
   play(() => {
-    lena = Team().mill.lena
+    lena = redesigned_mill().mill.lena
     is_corrected_first = each(false, true)
     if is_corrected_first { correct_name(lena, "Lena", "Lena Ortiz") }
     kill()
@@ -145,7 +122,7 @@ test "a name that the settings gave two leads goes back to either, but never to 
 test "of two leads who give out one name, or correct one person, exactly one succeeds" {
   set_time_limit(5m)
   play(() => {
-    Team { mill: site, lou, .. } = Team()
+    Team { mill: site, lou, .. } = redesigned_mill()
     (sam, sue) = (listed(lou, "Sam Pirce").viewed, listed(lou, "Sue").viewed)
     requests = [
       site.lena.new_call(Server.people.correct_name(sam, "Alex", "Why")),
@@ -169,7 +146,7 @@ test "of two leads who give out one name, or correct one person, exactly one suc
 test "a lead who is demoted as they correct a name is either in time or refused" {
   set_time_limit(5m)
   play(() => {
-    Team { mill: site, lou, .. } = Team()
+    Team { mill: site, lou, .. } = redesigned_mill()
     requests = [
       lou.new_call(Server.people.correct_name(listed(lou, "Sue").viewed, "Alex", "Why")),
       site.lena.new_call(Server.people.set_role(listed(lou, "Lou").id, :surveyor)),

@@ -9,7 +9,7 @@
 import test_tabs { css, in_row }
 import server/scenarios { kill, main_host, move_clock, start }
 import ./main { play }
-import ./survey { Survey, brick }
+import ./testing/mills { Survey, brick }
 import ./testing/team { signed_in }
 
 with scenarios

@@ -17,7 +17,7 @@ import ./entry { DesignDetails, WallDetails, WallId }
 import ./main { play }
 import ./old_data { start_on }
 import ./pairs
-import ./survey { Survey, brick, reading }
+import ./testing/mills { Survey, brick, reading }
 import ./testing/team { correct_name, link_works, signed_in }
 import ./walls
 

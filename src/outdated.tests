@@ -6,7 +6,7 @@ import ./figures
 import ./main { play }
 import ./pairs
 import ./state { Viewed }
-import ./survey { Survey, brick, drywall, reading }
+import ./testing/mills { Survey, brick, drywall, reading }
 import ./testing/team { joined }
 import ./walls
 

@@ -3,7 +3,7 @@ import test_tabs { BrowserTab, css, in_row }
 import server/scenarios { kill, start, wait }
 import ../share/readings { Band }
 import ./main { play }
-import ./survey { Survey, brick, drywall, reading }
+import ./testing/mills { Survey, brick, drywall, reading }
 
 with scenarios
 

@@ -2,9 +2,7 @@
 import test_tabs { css }
 import server/scenarios { move_clock, wait }
 import ./main { play }
-import ./march { week_at_mill }
-import ./mill { record }
-import ./survey { brick }
+import ./testing/mills { brick, week_at_mill }
 import ./testing/team { correct_name }
 
 with scenarios
@@ -45,7 +43,7 @@ test "every screen names a point that's past, whatever has or hasn't happened si
   set_time_limit(5m)
   play(() => {
     site = week_at_mill().mill
-    record(site, "A", 18)
+    site.record("A", 18)
     move_clock(24h)
     match each(0..3) {
       0 => {}
@@ -75,7 +73,7 @@ test "today is the present until it ends, even on a screen that stays open" with
   set_time_limit(5m)
   play(() => {
     site = week_at_mill().mill
-    record(site, "A", 18)
+    site.record("A", 18)
     tab = site.sam.open_tab("/buildings/{site.building}{each(screens)}?date=2027-03-08")
     move_clock(14h)
     wait(5s)

@@ -2,7 +2,7 @@
 import test_tabs { BrowserTab, css, open_blank_tab }
 import server/scenarios { wait }
 import ./main { play }
-import ./march { week_at_mill }
+import ./testing/mills { week_at_mill }
 import ./testing/team { correct_name, sign_in_by_form }
 
 with scenarios

@@ -4,8 +4,7 @@ import server/scenarios
 import ./entry { WallDetails }
 import ./figures
 import ./main { play }
-import ./march { week_at_mill }
-import ./survey { brick }
+import ./testing/mills { brick, week_at_mill }
 import ./walls
 
 with scenarios

@@ -4,7 +4,7 @@ import ./entry { Author, Change, Split }
 import ./outdated
 import ./shifts
 import ./subjects
-import ./survey { reading }
+import ./testing/mills { reading }
 
 // The ids are few, so that steps often meet.
 pub type Few = Int where 1 <= it <= 3

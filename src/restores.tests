@@ -3,8 +3,8 @@
 import test_tabs
 import server/scenarios { kill, main_host, start, wait }
 import ./main { play }
-import ./survey { Survey, brick }
 import ./figures
+import ./testing/mills { Survey, brick }
 
 with scenarios
 

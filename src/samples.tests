@@ -2,7 +2,7 @@ import test_tabs { css, in_row }
 import server/scenarios
 import ./buildings
 import ./main { play }
-import ./survey { Survey }
+import ./testing/mills { Survey }
 import ./testing/team { joined, signed_in }
 
 with scenarios

@@ -8,7 +8,7 @@ import server/scenarios { becomes_true, checkpoint, move_clock, wait }
 import ./entry { PairId }
 import ./main { play }
 import ./pairs
-import ./survey { Survey, brick, reading }
+import ./testing/mills { Survey, brick, reading }
 import ./testing/team { sign_in_by_form, signed_in }
 
 with scenarios

@@ -2,7 +2,7 @@ import test_tabs { css }
 import server/scenarios { wait }
 import ./entry { PairId, WallDetails }
 import ./main { play }
-import ./survey { Survey, brick, drywall }
+import ./testing/mills { Survey, brick, drywall }
 import ./walls
 
 with scenarios

@@ -3,7 +3,7 @@ import server/scenarios { TestClient, wait }
 import ./entry { PairId, WallDetails, WallId }
 import ./main { play }
 import ./pairs
-import ./survey { Survey, brick, drywall }
+import ./testing/mills { Survey, brick, drywall }
 import ./walls
 
 with scenarios

@@ -3,7 +3,7 @@
 import server/scenarios
 import ./entry { Adoption, DesignDetails, Evidence, PairId, Recording, Split, WallDetails }
 import ./register { TypedName, spelled }
-import ./survey { brick, reading }
+import ./testing/mills { brick, reading }
 
 const mill_house = BuildingDetails { name: "Mill House" }
 

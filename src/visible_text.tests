@@ -6,11 +6,10 @@ import ./account
 import ./buildings
 import ./entry { BuildingDetails, PairId, WallDetails, WallId }
 import ./main { play }
-import ./naming { Team }
 import ./old_data { nameless_building, start_on_old_data }
 import ./pairs
 import ./people
-import ./survey { Survey, brick, drywall, reading }
+import ./testing/mills { Survey, brick, drywall, reading, redesigned_mill }
 import ./testing/team { joined }
 import ./walls
 
@@ -82,7 +81,7 @@ fn is_refused_at(tab: BrowserTab, label: Str, message: Str) -> Bool {
 test "a lead can't take a name that's drawn as a colleague's or as none, or invite one"
     with test_tabs {
   play(() => {
-    lou = Team().lou
+    lou = redesigned_mill().lou
     (before, tab) = (lou.send(Server.people.list()), lou.open_tab("/people"))
     tab.type("Their email", "max@example.com")
     for (name, message) in refused_names {

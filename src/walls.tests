@@ -1,7 +1,7 @@
 import test_tabs { css }
 import server/scenarios
 import ./main { play }
-import ./survey { Survey, brick }
+import ./testing/mills { Survey, brick }
 
 with scenarios
 
