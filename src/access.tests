@@ -97,32 +97,32 @@ fn set_up_users(name: Str) -> Customer {
 }
 
 // These calls show the test what a request that works looks like.
-fn do_everything(site: Survey) {
+fn do_everything(mill: Survey) {
   for name in ["Brick", "Drywall"] {
-    site.sam.send(Server.walls.add(site.now(), WallDetails { name }))
+    mill.sam.send(Server.walls.add(mill.now(), WallDetails { name }))
   }
 
-  for _ in 0..3 { site.measure(-50) }
-  site.sam.send(Server.pairs.correct(site.now(), PairId(1), reading(-51), "Typo"))
-  site.lena.send(Server.pairs.set_aside(site.now(), PairId(2), "Odd"))
-  site.lena.send(Server.pairs.count_again(site.now(), PairId(2), "Fine"))
-  site.lena.send(Server.pairs.move(site.now(), PairId(2), drywall, "Wrong wall"))
-  _ = site.lena.send(
-    Server.walls.split(site.now(), brick, WallDetails { name: "Flue" }, [3], "Thicker")
+  for _ in 0..3 { mill.measure(-50) }
+  mill.sam.send(Server.pairs.correct(mill.now(), PairId(1), reading(-51), "Typo"))
+  mill.lena.send(Server.pairs.set_aside(mill.now(), PairId(2), "Odd"))
+  mill.lena.send(Server.pairs.count_again(mill.now(), PairId(2), "Fine"))
+  mill.lena.send(Server.pairs.move(mill.now(), PairId(2), drywall, "Wrong wall"))
+  _ = mill.lena.send(
+    Server.walls.split(mill.now(), brick, WallDetails { name: "Flue" }, [3], "Thicker")
   )
-  site.lena.send(Server.walls.update(site.now(), brick, WallDetails { name: "Stone" }, "Wrong"))
-  site.lena.send(Server.buildings.update(site.now(), BuildingDetails { name: "Hall" }, "Renamed"))
-  for band in Band.all { site.adopt(11, band: band) }
-  site.record("Plan", 9)
-  site.record("Earlier plan", 9, bands: Band.all, source: :entry(site.now().version))
+  mill.lena.send(Server.walls.update(mill.now(), brick, WallDetails { name: "Stone" }, "Wrong"))
+  mill.lena.send(Server.buildings.update(mill.now(), BuildingDetails { name: "Hall" }, "Renamed"))
+  for band in Band.all { mill.adopt(11, band: band) }
+  mill.record("Plan", 9)
+  mill.record("Earlier plan", 9, bands: Band.all, source: :entry(mill.now().version))
 
   // February 28 has only just ended in Alaska.
   wait(1s)
-  day = Day { ..day_of("2027-02-28"), end: site.now().at + 1ms }
-  site.record("Yesterday's plan", 9, source: :day(day))
-  site.lena.send(
-    Server.designs.correct(site.now(), 1, DesignDetails { name: "Plan", access_points: 8 }, "Why")
+  day = Day { ..day_of("2027-02-28"), end: mill.now().at + 1ms }
+  mill.record("Yesterday's plan", 9, source: :day(day))
+  mill.lena.send(
+    Server.designs.correct(mill.now(), 1, DesignDetails { name: "Plan", access_points: 8 }, "Why")
   )
-  _ = site.sam.send(Server.designs.compare(site.building, 1, 2))
-  site.lena.send(Server.designs.withdraw(site.now(), 1, "Why"))
+  _ = mill.sam.send(Server.designs.compare(mill.building, 1, 2))
+  mill.lena.send(Server.designs.withdraw(mill.now(), 1, "Why"))
 }

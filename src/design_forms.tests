@@ -13,24 +13,24 @@ import ./walls
 
 with scenarios
 
-fn begin_design_b(site: Survey) -> BrowserTab {
-  tab = site.lena.open_tab("/buildings/{site.building}")
+fn begin_design_b(mill: Survey) -> BrowserTab {
+  tab = mill.lena.open_tab("/buildings/{mill.building}")
   tab.click("Record a design")
   tab.type("Name", "B")
   tab.type("Access points", "24")
   tab
 }
 
-fn saved_b(site: Survey) -> Design? {
-  listed = site.sam.send(Server.buildings.overview(site.building)).designs
+fn saved_b(mill: Survey) -> Design? {
+  listed = mill.sam.send(Server.buildings.overview(mill.building)).designs
   listed.map(it => it.design).first_where(it => it.details.name == "B")
 }
 
 test "the form points out estimates and missing figures, which don't stop it" with test_tabs {
   play(() => {
-    site = designed_mill()
-    site.adopt(14)
-    tab = begin_design_b(site)
+    mill = designed_mill()
+    mill.adopt(14)
+    tab = begin_design_b(mill)
     expect tab.texts(css("dialog td"))
       == ["Brick", "14.0 dB", "Glass", "3.0 dB Estimate", "Door", "No figure"]
     tab.click("2.4 GHz")
@@ -38,21 +38,21 @@ test "the form points out estimates and missing figures, which don't stop it" wi
     tab.type("Note", "For the tender")
     tab.click("Record design")
     expect tab.texts(css(".design-name")) == ["A", "B"]
-    design = saved_b(site) else never
+    design = saved_b(mill) else never
     expect design.bands == [:ghz_2_4, :ghz_5] and design.details.note == "For the tender"
-    expect not site.sam.open_tab("/buildings/{site.building}").is_visible("Record a design")
+    expect not mill.sam.open_tab("/buildings/{mill.building}").is_visible("Record a design")
   })
 }
 
 test "a design on a past date shows that date's figures, once the date has ended" with test_tabs {
   play(() => {
-    site = designed_mill()
+    mill = designed_mill()
     move_clock(24h)
-    site.adopt(12)
+    mill.adopt(12)
     move_clock(72h)
-    site.adopt(14)
+    mill.adopt(14)
     move_clock(96h)
-    tab = begin_design_b(site)
+    tab = begin_design_b(mill)
     tab.type("Figures", "Of a past date")
     refusals = [
       ("2027-03-09", "Choose a date that has ended."),
@@ -75,7 +75,7 @@ test "a design on a past date shows that date's figures, once the date has ended
     tab.type("At the end of", "2027-03-03")
     expect tab.texts(css("dialog td"))[..2] == ["Brick", "12.0 dB"]
     tab.click("Record design")
-    expect saved_b(site)?.past == PastPoint { entry: 11, day: day_of("2027-03-03") }
+    expect saved_b(mill)?.past == PastPoint { entry: 11, day: day_of("2027-03-03") }
   })
 }
 
@@ -84,9 +84,9 @@ type Meanwhile = pair_and_other_band | adoption | new_wall
 test "an adoption in its bands or a new wall type stops a design, unless it's on a past entry"
     with test_tabs {
   play(() => {
-    (site, lou) = (designed_mill(), joined("Lou", :lead))
+    (mill, lou) = (designed_mill(), joined("Lou", :lead))
     (change, is_past) = (each(Meanwhile.all), each(false, true))
-    tab = begin_design_b(site)
+    tab = begin_design_b(mill)
     if is_past {
       tab.type("Figures", "Of a past entry")
       tab.type("Just after entry", "9")
@@ -94,16 +94,16 @@ test "an adoption in its bands or a new wall type stops a design, unless it's on
 
     newer: List<Text> = match change {
       :pair_and_other_band => {
-        site.measure(-50)
-        lou.send(Server.figures.adopt(site.now(), brick, :ghz_2_4, 7, "Why"))
+        mill.measure(-50)
+        lou.send(Server.figures.adopt(mill.now(), brick, :ghz_2_4, 7, "Why"))
         []
       }
       :adoption => {
-        lou.send(Server.figures.adopt(site.now(), brick, :ghz_5, 16, "Why"))
+        lou.send(Server.figures.adopt(mill.now(), brick, :ghz_5, 16, "Why"))
         ["Lou changed “Brick” at 5 GHz from 10.0 to 16.0 dB, on 2 pairs"]
       }
       :new_wall => {
-        site.sam.send(Server.walls.add(site.now(), WallDetails { name: "Floor" }))
+        mill.sam.send(Server.walls.add(mill.now(), WallDetails { name: "Floor" }))
         ["Sam added the wall type “Floor”"]
       }
     }
@@ -111,13 +111,13 @@ test "an adoption in its bands or a new wall type stops a design, unless it's on
     wait(3s)
     tab.click("Record design")
     if not is_past and not newer.is_empty() {
-      expect saved_b(site) is none and tab.texts(css(".newer .deed")) == newer
+      expect saved_b(mill) is none and tab.texts(css(".newer .deed")) == newer
       expect tab.value("Name") == "B" and tab.value("Access points") == "24"
       tab.click("I've read this")
       tab.click("Record design")
     }
 
-    design = saved_b(site) else panic("B wasn't saved.")
+    design = saved_b(mill) else panic("B wasn't saved.")
     expect design.past?.entry == if is_past { 9 } else { none }
   })
 }
@@ -126,8 +126,8 @@ const out_of_range = "Enter a whole number from 1 to 9,999."
 
 test "a bad name or number is refused at its field, and the rest stays" with test_tabs {
   play(() => {
-    site = designed_mill()
-    tab = begin_design_b(site)
+    mill = designed_mill()
+    tab = begin_design_b(mill)
     mistakes = [
       ("Name", " a ", "This building already has a design called “A”."),
       ("Name", "\u{200b}", "Enter a name."),
@@ -146,21 +146,21 @@ test "a bad name or number is refused at its field, and the rest stays" with tes
       expect tab.value("Name") == "B" and tab.value("Access points") == "24"
     }
 
-    expect site.now().version == 10
+    expect mill.now().version == 10
   })
 }
 
 test "no band, or one with no figure at all, is refused at the bands" with test_tabs {
   play(() => {
-    site = designed_mill()
-    tab = begin_design_b(site)
+    mill = designed_mill()
+    tab = begin_design_b(mill)
     (box, message) =
       each(("5 GHz", "Tick at least one band."), ("6 GHz", "There's no figure to use at 6 GHz."))
     tab.click(css("dialog label", text: box))
     tab.click("Record design")
     expect tab.texts(css("fieldset .field-error, fieldset + .field-error")) == [message]
     expect tab.value("Name") == "B" and tab.value("Access points") == "24"
-    expect site.now().version == 10
+    expect mill.now().version == 10
   })
 }
 
@@ -169,10 +169,10 @@ test "no band, or one with no figure at all, is refused at the bands" with test_
 test "a correction keeps the earlier number in the history and the past, and outdates another's form"
     with test_tabs {
   play(() => {
-    site = designed_mill()
+    mill = designed_mill()
     move_clock(24h)
     (tab, lous) =
-      (site.lena.open_tab(site.design_page(1)), joined("Lou", :lead).open_tab(site.design_page(1)))
+      (mill.lena.open_tab(mill.design_page(1)), joined("Lou", :lead).open_tab(mill.design_page(1)))
     for (form, count) in [(lous, "21"), (tab, "19")] {
       form.click("Correct")
       form.type("Access points", count)
@@ -185,12 +185,12 @@ test "a correction keeps the earlier number in the history and the past, and out
     lous.click("Save correction")
     expect lous.texts(css(".newer .deed")) == ["Lena corrected the design “A”"]
     expect lous.value("Access points") == "21" and lous.value("Reason") == "Miscounted"
-    expect site.now().version == 11
+    expect mill.now().version == 11
 
-    tab.visit("/buildings/{site.building}/history")
+    tab.visit("/buildings/{mill.building}/history")
     expect tab.texts(css("tr:first-child .differences li, tr:first-child q"))
       == ["Access points 18 → 19", "Miscounted"]
-    tab.visit("/buildings/{site.building}?date=2027-03-01")
+    tab.visit("/buildings/{mill.building}?date=2027-03-01")
     expect tab.texts(css(".designs td:nth-child(2)")) == ["18"]
     tab.click("A")
     expect tab.texts(css(".facts dd"))[0] == "18" and not tab.is_visible("Correct")
@@ -199,8 +199,8 @@ test "a correction keeps the earlier number in the history and the past, and out
 
 test "a withdrawn design is labelled, can't be edited, and frees its name" with test_tabs {
   play(() => {
-    site = designed_mill()
-    tab = site.lena.open_tab(site.design_page(1))
+    mill = designed_mill()
+    tab = mill.lena.open_tab(mill.design_page(1))
     tab.click("Withdraw")
     tab.type("Reason", "Wrong floor plan")
     tab.click("Withdraw it")
@@ -209,13 +209,13 @@ test "a withdrawn design is labelled, can't be edited, and frees its name" with 
     expect not tab.is_visible("Correct") and not tab.is_visible("Withdraw")
 
     details = DesignDetails { name: "A", access_points: 19 }
-    expect site.lena.send(Server.designs.correct(site.now(), 1, details, "Why")) fails e
+    expect mill.lena.send(Server.designs.correct(mill.now(), 1, details, "Why")) fails e
       and e.message == "This design has been withdrawn."
-    expect site.lena.send(Server.designs.withdraw(site.now(), 1, "Why")) fails e
+    expect mill.lena.send(Server.designs.withdraw(mill.now(), 1, "Why")) fails e
       and e.message == "This design has been withdrawn."
 
-    site.record("A", 20)
-    tab.visit("/buildings/{site.building}")
+    mill.record("A", 20)
+    tab.visit("/buildings/{mill.building}")
     expect tab.texts(css(".design-name, .designs .badge")) == ["A", "Withdrawn", "A"]
     tab.click("History")
     expect tab.texts(css(".deed"))[..3] == [
@@ -228,15 +228,15 @@ test "a withdrawn design is labelled, can't be edited, and frees its name" with 
 
 test "a surveyor can open a design, but can't correct or withdraw it" with test_tabs {
   play(() => {
-    site = designed_mill()
-    tab = site.sam.open_tab(site.design_page(1))
+    mill = designed_mill()
+    tab = mill.sam.open_tab(mill.design_page(1))
     expect tab.is_visible("Print")
       and not tab.is_visible("Correct")
       and not tab.is_visible("Withdraw")
     details = DesignDetails { name: "A", access_points: 19 }
-    expect site.sam.send(Server.designs.correct(site.now(), 1, details, "Why")) fails e
+    expect mill.sam.send(Server.designs.correct(mill.now(), 1, details, "Why")) fails e
       and e.message == "Only a lead can correct a design."
-    expect site.sam.send(Server.designs.withdraw(site.now(), 1, "Why")) fails e
+    expect mill.sam.send(Server.designs.withdraw(mill.now(), 1, "Why")) fails e
       and e.message == "Only a lead can withdraw a design."
   })
 }

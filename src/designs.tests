@@ -16,8 +16,8 @@ with scenarios
 const design_b = DesignDetails { name: "B", access_points: 24 }
 
 // What the history says of each entry from this number on.
-fn told(site: Survey, first: Int) -> List<Text> {
-  site.sam.send(Server.history.whole(site.building)).lines[first - 1..].map(line => {
+fn told(mill: Survey, first: Int) -> List<Text> {
+  mill.sam.send(Server.history.whole(mill.building)).lines[first - 1..].map(line => {
     values = line.differences.map(it => "{it.label} {it.now}").join("; ")
     "{line.stamp.author.name} {line.deed}: {values}"
   })
@@ -25,13 +25,13 @@ fn told(site: Survey, first: Int) -> List<Text> {
 
 test "a design is an addition to the history, which only a lead makes" {
   play(() => {
-    site = designed_mill()
-    expect site.sam.send(Server.designs.record(site.now(), design_b, [:ghz_5])) fails e
+    mill = designed_mill()
+    expect mill.sam.send(Server.designs.record(mill.now(), design_b, [:ghz_5])) fails e
       and e.message == "Only a lead can record a design."
     move_clock(24h)
-    site.record("B", 1, bands: [:ghz_5, :ghz_2_4, :ghz_5], source: :entry(9))
-    site.record("C", 9999, source: :day(day_of("2027-03-01")))
-    expect told(site, 10) == [
+    mill.record("B", 1, bands: [:ghz_5, :ghz_2_4, :ghz_5], source: :entry(9))
+    mill.record("C", 9999, source: :day(day_of("2027-03-01")))
+    expect told(mill, 10) == [
       "Lena recorded the design “A”: Access points 18; Bands 5 GHz",
       "Lena recorded the design “B”: Access points 1; Bands 2.4 GHz, 5 GHz; Figures of entry 9",
       "Lena recorded the design “C”: Access points 9999; Bands 5 GHz; Figures of 2027-03-01",
@@ -39,58 +39,58 @@ test "a design is an addition to the history, which only a lead makes" {
   })
 }
 
-fn refusal_of(site: Survey, source: Source) -> Text? {
-  site.record("B", 24, source: source) catch e { return e.message }
+fn refusal_of(mill: Survey, source: Source) -> Text? {
+  mill.record("B", 24, source: source) catch e { return e.message }
   none
 }
 
 test "a past entry has to exist, and to have had a figure in each band" {
   play(() => {
-    site = designed_mill()
+    mill = designed_mill()
     for number in [Int.min_value(), 0, 11] {
-      expect refusal_of(site, :entry(number)) == "Enter a number from 1 to 10."
+      expect refusal_of(mill, :entry(number)) == "Enter a number from 1 to 10."
     }
 
-    expect refusal_of(site, :entry(6)) == "There's no figure to use at 5 GHz."
-    expect refusal_of(site, :entry(7)) is none
+    expect refusal_of(mill, :entry(6)) == "There's no figure to use at 5 GHz."
+    expect refusal_of(mill, :entry(7)) is none
   })
 }
 
 test "a date has to have ended for the lead, and come after the building" {
   play(() => {
-    (site, first) = (designed_mill(), day_of("2027-03-01"))
-    expect refusal_of(site, :day(first)) == "Choose a date that has ended."
-    expect refusal_of(site, :day(day_of("2027-02-28")))
+    (mill, first) = (designed_mill(), day_of("2027-03-01"))
+    expect refusal_of(mill, :day(first)) == "Choose a date that has ended."
+    expect refusal_of(mill, :day(day_of("2027-02-28")))
       == "This building hadn't been added by then."
-    expect refusal_of(site, :day(Day { ..day_of("2027-03-09"), end: site.now().at + 1ms }))
+    expect refusal_of(mill, :day(Day { ..day_of("2027-03-09"), end: mill.now().at + 1ms }))
       == "That date doesn't end then in any time zone."
 
     // It's past midnight in London, but not in New York.
     move_clock(16h)
-    expect refusal_of(site, :day(Day { ..first, end: first.end + 5h }))
+    expect refusal_of(mill, :day(Day { ..first, end: first.end + 5h }))
       == "Choose a date that has ended."
-    expect refusal_of(site, :day(first)) is none
+    expect refusal_of(mill, :day(first)) is none
   })
 }
 
 test "a date that carries the clock's warning is refused" {
   play(() => {
-    site = designed_mill()
+    mill = designed_mill()
     move_clock(240h)
-    site.measure(-50)
+    mill.measure(-50)
     move_clock(-240h)
-    site.adopt(12)
+    mill.adopt(12)
     move_clock(72h)
-    expect refusal_of(site, :day(day_of("2027-03-02")))
+    expect refusal_of(mill, :day(day_of("2027-03-02")))
       == "The server's clock has been wrong, so that date is in doubt. Choose an entry instead."
-    expect refusal_of(site, :entry(12)) is none
+    expect refusal_of(mill, :entry(12)) is none
   })
 }
 
 test "of two leads who record a B at the same moment, just one is saved" {
   play(() => {
-    site = designed_mill()
-    (leads, viewed) = ([copy site.lena, joined("Lou", :lead)], site.now())
+    mill = designed_mill()
+    (leads, viewed) = ([copy mill.lena, joined("Lou", :lead)], mill.now())
     simulate(only: [], () => {
       statuses = tasks.map_index(2, i => {
         leads[i].post_call(Server.designs.record(viewed, design_b, [:ghz_5])).status()
@@ -98,29 +98,29 @@ test "of two leads who record a B at the same moment, just one is saved" {
 
       expect statuses.sorted() == [200, 400]
       winner = if statuses[0] == 200 { "Lena" } else { "Lou" }
-      expect told(site, 11) == ["{winner} recorded the design “B”: Access points 24; Bands 5 GHz"]
+      expect told(mill, 11) == ["{winner} recorded the design “B”: Access points 24; Bands 5 GHz"]
     })
   })
 }
 
 test "a design that races an adoption is refused, or else has the figure that the lead saw" {
   play(() => {
-    site = designed_mill()
-    viewed = site.now()
+    mill = designed_mill()
+    viewed = mill.now()
     requests = [
-      site.lena.new_call(Server.designs.record(viewed, design_b, [:ghz_5])),
+      mill.lena.new_call(Server.designs.record(viewed, design_b, [:ghz_5])),
       joined("Lou", :lead).new_call(Server.figures.adopt(viewed, brick, :ghz_5, 16, "Why")),
     ]
 
     first = each(0, 1)
     simulate(only: [], () => {
       statuses = tasks.map_index(2, i => requests[(first + i) % 2].send().status())
-      expect site.shown().adopted?.loss == 16
+      expect mill.shown().adopted?.loss == 16
       if statuses[first] == 200 {
-        sheet = site.sam.send(Server.designs.sheet(site.building, 2))
+        sheet = mill.sam.send(Server.designs.sheet(mill.building, 2))
         expect sheet.walls[0].in_force.map(it => it.adopted.loss) == [10]
       } else {
-        expect statuses[first] == 400 and site.now().version == viewed.version + 1
+        expect statuses[first] == 400 and mill.now().version == viewed.version + 1
       }
     })
   })
@@ -131,16 +131,16 @@ test "a design that races an adoption is refused, or else has the figure that th
 test "designs are listed by their points, and no earlier date lists a later recording"
     with test_tabs {
   play(() => {
-    site = designed_mill()
+    mill = designed_mill()
     move_clock(24h)
-    site.adopt(12)
+    mill.adopt(12)
     move_clock(72h)
-    site.adopt(14)
-    site.record("B", 24, bands: [:ghz_2_4, :ghz_5])
+    mill.adopt(14)
+    mill.record("B", 24, bands: [:ghz_2_4, :ghz_5])
     move_clock(96h)
-    site.record("Tender", 20, source: :day(day_of("2027-03-03")))
+    mill.record("Tender", 20, source: :day(day_of("2027-03-03")))
 
-    tab = site.sam.open_tab("/buildings/{site.building}")
+    tab = mill.sam.open_tab("/buildings/{mill.building}")
     expect tab.texts(css(".design-name")) == ["A", "Tender", "B"]
     expect tab.texts(css(".designs td:nth-child(2)")) == ["18", "20", "24"]
     expect tab.texts(css(".designs td:nth-child(3)")) == ["5 GHz", "5 GHz", "2.4 GHz, 5 GHz"]
@@ -153,15 +153,15 @@ test "designs are listed by their points, and no earlier date lists a later reco
 
 test "points with no entry between them go by time, and the same point goes as recorded" {
   play(() => {
-    site = designed_mill()
+    mill = designed_mill()
     move_clock(96h)
-    site.record("Today", 1)
-    site.record("Third", 1, source: :day(day_of("2027-03-03")))
-    site.record("Second", 1, source: :day(day_of("2027-03-02")))
-    site.record("Second again", 1, source: :day(day_of("2027-03-02")))
-    site.record("At A", 1, source: :entry(10))
-    site.record("Before A", 1, source: :entry(9))
-    listed = site.sam.send(Server.buildings.overview(site.building)).designs
+    mill.record("Today", 1)
+    mill.record("Third", 1, source: :day(day_of("2027-03-03")))
+    mill.record("Second", 1, source: :day(day_of("2027-03-02")))
+    mill.record("Second again", 1, source: :day(day_of("2027-03-02")))
+    mill.record("At A", 1, source: :entry(10))
+    mill.record("Before A", 1, source: :entry(9))
+    listed = mill.sam.send(Server.buildings.overview(mill.building)).designs
     expect listed.map(it => it.design.details.name)
       == ["Before A", "A", "At A", "Second", "Second again", "Third", "Today"]
   })
@@ -172,10 +172,10 @@ test "points with no entry between them go by time, and the same point goes as r
 test "a design shows its figures and their readings as they were, whatever is done later"
     with test_tabs {
   play(() => {
-    site = designed_mill()
-    tab = site.sam.open_tab("/buildings/{site.building}")
+    mill = designed_mill()
+    tab = mill.sam.open_tab("/buildings/{mill.building}")
     tab.click("A")
-    expect tab.address() == site.design_page(1)
+    expect tab.address() == mill.design_page(1)
     expect tab.texts(css(".facts dd")) == ["18", "5 GHz", "Mar 1, 2027"]
     expect tab.texts(css(".design-figures td"))
       == ["Brick", "10.0 dB", "Glass", "3.0 dB Estimate", "Door", "No figure"]
@@ -184,14 +184,14 @@ test "a design shows its figures and their readings as they were, whatever is do
     expect tab.texts(css(".basis td:nth-child(4)")) == ["-49.0", "-51.0"]
     at_first = tab.texts(css(".design-figures, .extract section"))
 
-    site.sam.send(Server.pairs.correct(site.now(), 1, reading(-55), "Typo"))
-    site.lena.send(Server.pairs.set_aside(site.now(), 2, "Odd"))
-    site.adopt(14)
-    site.adopt(2, wall: door)
-    _ = site.lena.send(
-      Server.walls.split(site.now(), brick, WallDetails { name: "Wet" }, [1], "Why")
+    mill.sam.send(Server.pairs.correct(mill.now(), 1, reading(-55), "Typo"))
+    mill.lena.send(Server.pairs.set_aside(mill.now(), 2, "Odd"))
+    mill.adopt(14)
+    mill.adopt(2, wall: door)
+    _ = mill.lena.send(
+      Server.walls.split(mill.now(), brick, WallDetails { name: "Wet" }, [1], "Why")
     )
-    site.lena.send(Server.walls.update(site.now(), brick, WallDetails { name: "Stone" }, "Why"))
+    mill.lena.send(Server.walls.update(mill.now(), brick, WallDetails { name: "Stone" }, "Why"))
     tab.reload()
     expect tab.texts(css(".design-figures, .extract section")) == at_first
   })
@@ -200,18 +200,18 @@ test "a design shows its figures and their readings as they were, whatever is do
 test "a design on a past date has that date's figures, and says when it was recorded"
     with test_tabs {
   play(() => {
-    site = designed_mill()
+    mill = designed_mill()
     move_clock(24h)
-    site.adopt(12)
+    mill.adopt(12)
     move_clock(72h)
-    site.adopt(14)
+    mill.adopt(14)
     move_clock(96h)
-    site.record("Tender", 20, source: :day(day_of("2027-03-03")))
-    tab = site.sam.open_tab(site.design_page(2))
+    mill.record("Tender", 20, source: :day(day_of("2027-03-03")))
+    tab = mill.sam.open_tab(mill.design_page(2))
     expect tab.texts(css(".design-figures td"))[..2] == ["Brick", "12.0 dB"]
     expect tab.texts(css(".scope, .facts dd"))
       == ["Recorded by Lena, Mar 9, 2027.", "20", "5 GHz", "Mar 3, 2027"]
-    tab.visit(site.design_page(2) + "?date=2027-03-08")
+    tab.visit(mill.design_page(2) + "?date=2027-03-08")
     expect tab.is_visible("This building has no such design.")
   })
 }

@@ -43,17 +43,17 @@ fn overflowing(tab: BrowserTab) -> List<Text> {
 test "a link in a construction and a name of 80 letters stay clear of the figures" with test_tabs {
   set_time_limit(5m)
   play(() => {
-    (site, name) = (week_at_mill().mill, "W".repeat(80))
+    (mill, name) = (week_at_mill().mill, "W".repeat(80))
     construction = "Datasheet: https://www.example.com/documents/technical/"
       + "WhiteBook_C04_S02_GypWall_Single_Frame_2026.pdf"
-    site.adopt(6, band: :ghz_2_4)
+    mill.adopt(6, band: :ghz_2_4)
     details = WallDetails { name: "Brick", construction }
-    site.lena.send(Server.walls.update(site.now(), brick, details, "Found it"))
-    site.lena.send(Server.walls.add(site.now(), WallDetails { name }))
-    site.adopt(3, wall: WallId(2))
-    site.record("A", 18)
-    site.adopt(5, wall: WallId(2))
-    site.record("B", 24)
+    mill.lena.send(Server.walls.update(mill.now(), brick, details, "Found it"))
+    mill.lena.send(Server.walls.add(mill.now(), WallDetails { name }))
+    mill.adopt(3, wall: WallId(2))
+    mill.record("A", 18)
+    mill.adopt(5, wall: WallId(2))
+    mill.record("B", 24)
 
     pages: List<(Text, List<Text>)> = [
       ("", [construction, name]),
@@ -65,10 +65,10 @@ test "a link in a construction and a name of 80 letters stay clear of the figure
       ("/designs/1/compare?to=2", [name]),
     ]
 
-    tab = site.lena.open_tab("/")
+    tab = mill.lena.open_tab("/")
     show_on(tab, each(Medium.all))
     for (page, typed) in pages {
-      tab.visit("/buildings/{site.building}{page}")
+      tab.visit("/buildings/{mill.building}{page}")
       expect typed.all(text => tab.screen().contains(text))
       expect (page, overflowing(tab)) == (page, [])
     }
@@ -79,36 +79,36 @@ fn word(letter: Str, size: Int) -> Text { "W".repeat(size - 1) + letter }
 
 // Everything that can be typed is one word, of its greatest length.
 fn longest_words() -> Survey {
-  site = week_at_mill().mill
-  (lena, reason, remark) = (copy site.lena, word("r", 500), word("m", 300))
+  mill = week_at_mill().mill
+  (lena, reason, remark) = (copy mill.lena, word("r", 500), word("m", 300))
   correct_name(lena, "Lena", word("l", 100), reason: reason)
   correct_name(lena, "Sam Pirce", word("s", 100), reason: reason)
   lena.send(Server.people.invite(word("i", 100), "{"w".repeat(60)}@example.com", :surveyor))
   building = BuildingDetails { name: word("b", 80), client: remark, address: remark }
-  lena.send(Server.buildings.update(site.now(), building, reason))
+  lena.send(Server.buildings.update(mill.now(), building, reason))
   wall = WallDetails { name: word("w", 80), construction: remark }
-  lena.send(Server.walls.update(site.now(), brick, wall, reason))
+  lena.send(Server.walls.update(mill.now(), brick, wall, reason))
   measured = Reading { ..reading(-53), place: word("p", 80), note: remark }
-  site.sam.send(Server.pairs.add(site.now(), brick, measured))
-  site.sam.send(Server.pairs.add(site.now(), brick, measured))
-  site.sam.send(Server.pairs.correct(site.now(), 1, measured, reason))
-  site.adopt(12, reason: reason)
+  mill.sam.send(Server.pairs.add(mill.now(), brick, measured))
+  mill.sam.send(Server.pairs.add(mill.now(), brick, measured))
+  mill.sam.send(Server.pairs.correct(mill.now(), 1, measured, reason))
+  mill.adopt(12, reason: reason)
   first = DesignDetails { name: word("d", 80), access_points: 9999, note: remark }
-  for band in [Band.ghz_2_4, Band.ghz_6] { site.adopt(6, reason: reason, band: band) }
-  lena.send(Server.designs.record(site.now(), first, Band.all))
+  for band in [Band.ghz_2_4, Band.ghz_6] { mill.adopt(6, reason: reason, band: band) }
+  lena.send(Server.designs.record(mill.now(), first, Band.all))
 
-  lena.send(Server.pairs.set_aside(site.now(), 3, reason))
+  lena.send(Server.pairs.set_aside(mill.now(), 3, reason))
   split_off = WallDetails { ..wall, name: word("x", 80) }
-  site.adopt(
+  mill.adopt(
     20,
     reason: reason,
-    wall: lena.send(Server.walls.split(site.now(), brick, split_off, [4], reason)),
+    wall: lena.send(Server.walls.split(mill.now(), brick, split_off, [4], reason)),
   )
-  lena.send(Server.designs.record(site.now(), DesignDetails { ..first, name: word("e", 80) }, [
+  lena.send(Server.designs.record(mill.now(), DesignDetails { ..first, name: word("e", 80) }, [
     :ghz_5,
   ]))
-  lena.send(Server.designs.withdraw(site.now(), 1, reason))
-  site
+  lena.send(Server.designs.withdraw(mill.now(), 1, reason))
+  mill
 }
 
 // Each screen of a building, and what to press there.
@@ -134,10 +134,10 @@ const views: List<(Text, List<Text>)> = [
 test "the longest word in every field fits, on every screen and on paper" with test_tabs {
   set_time_limit(5m)
   play(() => {
-    site = longest_words()
-    var all_views = views.map(((page, presses)) => ("/buildings/{site.building}{page}", presses))
+    mill = longest_words()
+    var all_views = views.map(((page, presses)) => ("/buildings/{mill.building}{page}", presses))
     all_views.extend([("/", []), ("/people", []), ("/people", ["Correct name of sam@example.com"])])
-    (tab, medium) = (site.lena.open_tab("/"), each(Medium.all))
+    (tab, medium) = (mill.lena.open_tab("/"), each(Medium.all))
     for (page, presses) in all_views {
       show_on(tab, :desktop)
       tab.visit(page)

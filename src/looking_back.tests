@@ -16,8 +16,8 @@ fn figures(tab: BrowserTab) -> List<Text> {
 
 test "an address with both a date and an entry shows the date, and its links leave out the entry" {
   play(() => {
-    site = week_at_mill().mill
-    (page, tab) = ("/buildings/{site.building}", site.sam.open_tab("/"))
+    mill = week_at_mill().mill
+    (page, tab) = ("/buildings/{mill.building}", mill.sam.open_tab("/"))
     for screen in ["/walls/1", "/extract", ""] {
       tab.visit("{page}{screen}?date=2027-03-02&entry=7")
       expect figures(tab) == ["10.0 dB"] and tab.count(css(".not-loaded")) == 0
@@ -33,12 +33,12 @@ test "an address with both a date and an entry shows the date, and its links lea
 
 test "choosing a band keeps a wall's date, and going back to the present keeps its band" {
   play(() => {
-    site = week_at_mill().mill
-    tab = site.sam.open_tab("{site.page_of(brick)}?date=2027-03-02")
+    mill = week_at_mill().mill
+    tab = mill.sam.open_tab("{mill.page_of(brick)}?date=2027-03-02")
     tab.click(css("[role=tab]", showing: "6 GHz"))
     expect tab.has_text(css(".past p"), "As it stood {at_march_2}")
     tab.click("Back to the present")
-    expect tab.address() == "{site.page_of(brick)}?band=ghz_6"
+    expect tab.address() == "{mill.page_of(brick)}?band=ghz_6"
     expect tab.is_visible("Pairs at 6 GHz") and tab.count(css(".past")) == 0
   })
 }
@@ -50,10 +50,10 @@ fn later_figure(tab: BrowserTab) -> List<Text> {
 
 test "a comparison links to each wall as it stood at the later point, and stays until that loads" {
   play(() => {
-    site = week_at_mill().mill
-    site.record("A", 18, source: :entry(5))
-    site.record("B", 24, source: :entry(6))
-    tab = site.lena.open_tab("{site.design_page(1)}/compare?to=2")
+    mill = week_at_mill().mill
+    mill.record("A", 18, source: :entry(5))
+    mill.record("B", 24, source: :entry(6))
+    tab = mill.lena.open_tab("{mill.design_page(1)}/compare?to=2")
     expect later_figure(tab) == ["Later, dB", "14.0"]
 
     // The page asks again if it isn't answered, so each try has to be delayed.
@@ -67,7 +67,7 @@ test "a comparison links to each wall as it stood at the later point, and stays 
     }
 
     wait(2s)
-    expect tab.address() == "{site.page_of(brick)}?band=ghz_5&entry=6"
+    expect tab.address() == "{mill.page_of(brick)}?band=ghz_5&entry=6"
     expect tab.has_text(css(".past p"), "As it stood just after entry 6.")
     expect figures(tab) == ["14.0 dB"] and tab.count(css(".not-loaded")) == 0
   })
@@ -75,30 +75,30 @@ test "a comparison links to each wall as it stood at the later point, and stays 
 
 test "a comparison with the present links to each wall as it is now" {
   play(() => {
-    site = week_at_mill().mill
-    site.record("A", 18, source: :entry(5))
-    site.record("B", 24, source: :entry(6))
-    tab = site.lena.open_tab("{site.design_page(1)}/compare")
+    mill = week_at_mill().mill
+    mill.record("A", 18, source: :entry(5))
+    mill.record("B", 24, source: :entry(6))
+    tab = mill.lena.open_tab("{mill.design_page(1)}/compare")
     expect later_figure(tab) == ["Now, dB", "18.0"]
     tab.click("Brick")
-    expect tab.address() == "{site.page_of(brick)}?band=ghz_5"
+    expect tab.address() == "{mill.page_of(brick)}?band=ghz_5"
     expect figures(tab) == ["18.0 dB"] and tab.count(css(".past")) == 0
   })
 }
 
 test "a design's page warns of the clock just on a date in doubt, and the past offers no change" {
   play(() => {
-    site = week_at_mill().mill
-    site.record("A", 18)
+    mill = week_at_mill().mill
+    mill.record("A", 18)
     move_clock(240h)
-    site.measure(-50)
+    mill.measure(-50)
     move_clock(-240h)
-    site.adopt(20)
+    mill.adopt(20)
     move_clock(72h)
 
-    tab = site.lena.open_tab("/")
+    tab = mill.lena.open_tab("/")
     for past in ["?date=2027-03-09", "?entry=8", ""] {
-      tab.visit(site.design_page(1) + past)
+      tab.visit(mill.design_page(1) + past)
       expect tab.texts(css(".design-figures td")) == ["Brick", "18.0 dB"]
       expect tab.screen().contains(clock_warning) == past.starts_with("?date")
       for in_the_present in ["Correct", "Withdraw", "Compare with the present", "Out of date"] {
@@ -110,12 +110,12 @@ test "a design's page warns of the clock just on a date in doubt, and the past o
 
 test "a past register lists its designs, but doesn't offer to compare or record one" {
   play(() => {
-    site = week_at_mill().mill
-    site.record("A", 18)
+    mill = week_at_mill().mill
+    mill.record("A", 18)
     move_clock(24h)
-    tab = site.lena.open_tab("/")
+    tab = mill.lena.open_tab("/")
     for past in ["?date=2027-03-08", ""] {
-      tab.visit("/buildings/{site.building}{past}")
+      tab.visit("/buildings/{mill.building}{past}")
       expect tab.texts(css(".design-name")) == ["A"]
       for offer in ["Compare", "Record a design"] {
         expect tab.is_visible(offer) == past.is_empty()
@@ -126,15 +126,15 @@ test "a past register lists its designs, but doesn't offer to compare or record 
 
 test "the last five days with an adoption each have a button, which stays in the past" {
   play(() => {
-    site = week_at_mill().mill
-    site.adopt(19)
+    mill = week_at_mill().mill
+    mill.adopt(19)
     move_clock(24h)
-    site.adopt(20)
+    mill.adopt(20)
     move_clock(24h)
-    site.adopt(21)
-    site.adopt(22)
+    mill.adopt(21)
+    mill.adopt(22)
 
-    tab = site.lena.open_tab("/buildings/{site.building}")
+    tab = mill.lena.open_tab("/buildings/{mill.building}")
     days = [3, 5, 8, 9, 10].map(day => Text("Mar {day}, 2027"))
     expect tab.texts(css(".date-choice button")) == days
     tab.click(days[0])
@@ -147,15 +147,15 @@ test "the last five days with an adoption each have a button, which stays in the
 
 test "a pair's history goes no further than the wall's screen, even if that has fallen behind" {
   play(() => {
-    site = week_at_mill().mill
-    tab = site.lena.open_tab(site.page_of(brick))
+    mill = week_at_mill().mill
+    tab = mill.lena.open_tab(mill.page_of(brick))
     wait(3s)
 
     // The page hears of the new pair, and then of nothing more for a while.
     tab.set_network(:late_request(20s), only: "/_calls/live")
-    site.measure(-52)
+    mill.measure(-52)
     wait(3s)
-    site.lena.send(Server.pairs.set_aside(site.now(), 1, "Odd"))
+    mill.lena.send(Server.pairs.set_aside(mill.now(), 1, "Odd"))
     tab.click("Actions for pair #1")
     tab.click("Show its history")
     added = "Sam Pirce added pair #1 to “Brick”"

@@ -22,8 +22,8 @@ fn sams(part: Str) -> Text { css(".list > li:nth-child(4) .corrections {part}") 
 
 test "Team lists a person's corrections under them, oldest first" {
   play(() => {
-    Team { mill: site, lou, .. } = redesigned_mill()
-    tab = filled_in(site.lena, "Sam Price")
+    Team { mill, lou, .. } = redesigned_mill()
+    tab = filled_in(mill.lena, "Sam Price")
     tab.click("Save correction")
     expect tab.count(css("dialog")) == 0 and tab.screen().contains("Sam Price (sam@example.com)")
     wait(2m)
@@ -88,12 +88,12 @@ test "a name or a reason is refused at its field, and the rest of the typing sta
 
 test "an outdated form shows the newer correction and keeps its typing, even if it hadn't heard" {
   play(() => {
-    Team { mill: site, lou, .. } = redesigned_mill()
-    (lenas, lous) = (filled_in(site.lena, "Sam Price"), filled_in(lou, "Sam Pierce"))
+    Team { mill, lou, .. } = redesigned_mill()
+    (lenas, lous) = (filled_in(mill.lena, "Sam Price"), filled_in(lou, "Sam Pierce"))
     if each(false, true) {
       // The request that's already waiting has to be used up.
       lous.set_network(:late_request(20s), only: "/_calls/live")
-      site.measure(-50)
+      mill.measure(-50)
       wait(3s)
     }
 
@@ -133,8 +133,8 @@ test "a form that saw a correction which a restored backup has lost asks for a r
 
 test "the longest names and reasons fit on a phone" {
   play(() => {
-    Team { mill: site, lou, .. } = redesigned_mill()
-    tab = filled_in(site.lena, "Sam")
+    Team { mill, lou, .. } = redesigned_mill()
+    tab = filled_in(mill.lena, "Sam")
     tab.resize(390, 800)
     correct_name(lou, "Lou", "L".repeat(100))
     correct_name(lou, "Sam Pirce", "W".repeat(100), reason: "w".repeat(500))

@@ -62,11 +62,11 @@ test "only a lead corrects a name, and only that of someone who has joined" {
 
 test "a correction is outdated by another of that person's, even one that only changed its case" {
   play(() => {
-    Team { mill: site, lou, .. } = redesigned_mill()
+    Team { mill, lou, .. } = redesigned_mill()
     (sam, sue) = (listed(lou, "Sam Pirce").viewed, listed(lou, "Sue").viewed)
-    correct_name(site.lena, "Sam Pirce", "SAM PIRCE")
-    correct_name(site.lena, "SAM PIRCE", "Sam Pirce")
-    correct_name(site.lena, "Lena", "Lee")
+    correct_name(mill.lena, "Sam Pirce", "SAM PIRCE")
+    correct_name(mill.lena, "SAM PIRCE", "Sam Pirce")
+    correct_name(mill.lena, "Lena", "Lee")
     expect lou.send(Server.people.correct_name(sam, "Sam Pierce", "Why")) fails e
       and e.code == "outdated_view"
       and e.message
@@ -122,10 +122,10 @@ test "a name that the settings gave two leads goes back to either, but never to 
 test "of two leads who give out one name, or correct one person, exactly one succeeds" {
   set_time_limit(5m)
   play(() => {
-    Team { mill: site, lou, .. } = redesigned_mill()
+    Team { mill, lou, .. } = redesigned_mill()
     (sam, sue) = (listed(lou, "Sam Pirce").viewed, listed(lou, "Sue").viewed)
     requests = [
-      site.lena.new_call(Server.people.correct_name(sam, "Alex", "Why")),
+      mill.lena.new_call(Server.people.correct_name(sam, "Alex", "Why")),
       match each(0..3) {
         0 => lou.new_call(Server.people.correct_name(sue, "Alex", "Why"))
         1 => lou.new_call(Server.people.invite("Alex", "alex@example.com", :surveyor))
@@ -146,17 +146,17 @@ test "of two leads who give out one name, or correct one person, exactly one suc
 test "a lead who is demoted as they correct a name is either in time or refused" {
   set_time_limit(5m)
   play(() => {
-    Team { mill: site, lou, .. } = redesigned_mill()
+    Team { mill, lou, .. } = redesigned_mill()
     requests = [
       lou.new_call(Server.people.correct_name(listed(lou, "Sue").viewed, "Alex", "Why")),
-      site.lena.new_call(Server.people.set_role(listed(lou, "Lou").id, :surveyor)),
+      mill.lena.new_call(Server.people.set_role(listed(lou, "Lou").id, :surveyor)),
     ]
 
     first = each(0, 1)
     statuses =
       simulate(only: [], () => tasks.map_index(2, i => requests[(first + i) % 2].send().status()))
     expect statuses[first] is 200 | 403 and statuses[1 - first] == 200
-    expect everyone(site.lena).has("Alex") == (statuses[first] == 200)
+    expect everyone(mill.lena).has("Alex") == (statuses[first] == 200)
   })
 }
 

@@ -34,28 +34,28 @@ pub fn start_on_old_names() -> Survey {
   Survey { lena: signed_in("Lena"), sam: signed_in("Sam"), building }
 }
 
-fn wall_names(site: Survey) -> List<Text> {
-  site.sam.send(Server.buildings.overview(site.building)).walls.map(it => it.wall.details.name)
+fn wall_names(mill: Survey) -> List<Text> {
+  mill.sam.send(Server.buildings.overview(mill.building)).walls.map(it => it.wall.details.name)
 }
 
 test "names that look alike still work, can be put right, and stay on past dates" with test_tabs {
   play(() => {
-    (site, lou) = (start_on_old_names(), signed_in("Lou"))
+    (mill, lou) = (start_on_old_names(), signed_in("Lou"))
     for wall in [brick, second_brick, WallId(3)] {
-      lou.send(Server.pairs.add(site.now(), wall, reading(-52)))
-      site.adopt(12, wall: wall)
+      lou.send(Server.pairs.add(mill.now(), wall, reading(-52)))
+      mill.adopt(12, wall: wall)
     }
 
-    correct_name(site.lena, "Lena\u{2800}", "Lou")
+    correct_name(mill.lena, "Lena\u{2800}", "Lou")
     renamed = WallDetails { name: "Old brick" }
-    site.lena.send(Server.walls.update(site.now(), second_brick, renamed, "Clearer"))
+    mill.lena.send(Server.walls.update(mill.now(), second_brick, renamed, "Clearer"))
     expect lou.send(Server.account.me()).name == "Lou"
-    expect wall_names(site) == ["Brick", "Old brick", "\u{202e}ssalG"]
+    expect wall_names(mill) == ["Brick", "Old brick", "\u{202e}ssalG"]
 
-    tab = lou.open_tab("/buildings/{site.building}?date=2027-03-02")
+    tab = lou.open_tab("/buildings/{mill.building}?date=2027-03-02")
     expect tab.texts(css(".wall-name, .figure strong"))
       == ["Brick", "No figure", "10.0 dB", "No figure"]
-    tab.visit("/buildings/{site.building}/extract?date=2027-03-08")
+    tab.visit("/buildings/{mill.building}/extract?date=2027-03-08")
     expect tab.texts(css(".wall-name")) == ["Brick", "Brick\u{2800}", "\u{202e}ssalG"]
     expect tab.texts(css(".revisions strong, .revisions small")) == [
       "5 GHz: 18.0 dB",
@@ -79,24 +79,24 @@ test "an invitation that another lead had raised shows as a lead's on Team, and 
 
 test "a name or a place that no longer passes has to at its next edit" {
   play(() => {
-    site = start_on_old_names()
+    mill = start_on_old_names()
     for (wall, name) in [(1, "Brick"), (2, "Brick\u{2800}"), (3, "\u{202e}ssalG")] {
       details = WallDetails { name, construction: "215 mm" }
-      expect site.lena.send(Server.walls.update(site.now(), WallId(wall), details, "Why")) fails e
+      expect mill.lena.send(Server.walls.update(mill.now(), WallId(wall), details, "Why")) fails e
         and e.field == "name"
     }
 
     nowhere = Reading { ..reading(-48), place: "\u{2800}" }
-    expect site.lena.send(Server.pairs.correct(site.now(), 3, nowhere, "Why")) fails e
+    expect mill.lena.send(Server.pairs.correct(mill.now(), 3, nowhere, "Why")) fails e
       and e.field == "place"
     plan = DesignDetails { name: "\u{2066}A", access_points: 19 }
-    expect site.lena.send(Server.designs.correct(site.now(), 1, plan, "Why")) fails e
+    expect mill.lena.send(Server.designs.correct(mill.now(), 1, plan, "Why")) fails e
       and e.field == "name"
 
-    site.lena.send(Server.designs.withdraw(site.now(), 1, "Why"))
-    site.lena.send(Server.pairs.set_aside(site.now(), 3, "Why"))
-    site.lena.send(Server.walls.update(site.now(), 3, WallDetails { name: "Glass" }, "Why"))
-    correct_name(site.lena, "\u{2800}", "Sue")
+    mill.lena.send(Server.designs.withdraw(mill.now(), 1, "Why"))
+    mill.lena.send(Server.pairs.set_aside(mill.now(), 3, "Why"))
+    mill.lena.send(Server.walls.update(mill.now(), 3, WallDetails { name: "Glass" }, "Why"))
+    correct_name(mill.lena, "\u{2800}", "Sue")
     expect signed_in("Sue").send(Server.account.me()).name == "Sue"
   })
 }

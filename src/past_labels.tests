@@ -10,10 +10,10 @@ with scenarios
 test "a date or an entry with a name that was corrected later doesn't pass for the present"
     with test_tabs {
   play(() => {
-    site = week_at_mill().mill
-    correct_name(site.lena, "Sam Pirce", "Sam Price")
-    (page, tab) = ("/buildings/{site.building}", site.sam.open_tab("/"))
-    for screen in [copy page, site.page_of(brick)] {
+    mill = week_at_mill().mill
+    correct_name(mill.lena, "Sam Pirce", "Sam Price")
+    (page, tab) = ("/buildings/{mill.building}", mill.sam.open_tab("/"))
+    for screen in [copy page, mill.page_of(brick)] {
       tab.visit("{screen}?date=2027-03-06")
       expect tab.texts(css(".past p"))
         == ["As it stood at the end of March 6, 2027. The register has had no entry since."]
@@ -42,25 +42,25 @@ test "every screen names a point that's past, whatever has or hasn't happened si
     with test_tabs {
   set_time_limit(5m)
   play(() => {
-    site = week_at_mill().mill
-    site.record("A", 18)
+    mill = week_at_mill().mill
+    mill.record("A", 18)
     move_clock(24h)
     match each(0..3) {
       0 => {}
-      1 => correct_name(site.lena, "Lena", "Lena Ortiz")
-      else => site.adopt(20)
+      1 => correct_name(mill.lena, "Lena", "Lena Ortiz")
+      else => mill.adopt(20)
     }
 
     points = [
       ("date=2027-03-08", "at the end of March 8, 2027."),
       ("entry=8", "just after entry 8."),
-      ("entry=999", "just after entry {site.now().version}."),
+      ("entry=999", "just after entry {mill.now().version}."),
     ]
 
-    tab = site.sam.open_tab("/")
+    tab = mill.sam.open_tab("/")
     for (past, in_words) in points {
       for screen in screens {
-        tab.visit("/buildings/{site.building}{screen}?{past}")
+        tab.visit("/buildings/{mill.building}{screen}?{past}")
         labels = tab.texts(css(".past p, .scope"))
         expect not labels.is_empty() and labels.all(it => it.contains("stood {in_words}"))
         expect not labels.any(it => it.contains("now") or it.contains("present"))
@@ -72,9 +72,9 @@ test "every screen names a point that's past, whatever has or hasn't happened si
 test "today is the present until it ends, even on a screen that stays open" with test_tabs {
   set_time_limit(5m)
   play(() => {
-    site = week_at_mill().mill
-    site.record("A", 18)
-    tab = site.sam.open_tab("/buildings/{site.building}{each(screens)}?date=2027-03-08")
+    mill = week_at_mill().mill
+    mill.record("A", 18)
+    tab = mill.sam.open_tab("/buildings/{mill.building}{each(screens)}?date=2027-03-08")
     move_clock(14h)
     wait(5s)
     expect tab.texts(css(".past p")).all(it => it.ends_with("the register as it stands now."))

@@ -96,8 +96,8 @@ test "if two dates' replies come in the other order, the page ends on the last t
 test "the form for a design says that a date's figures haven't loaded, and shows no other's"
     with test_tabs {
   play(() => {
-    site = week_at_mill().mill
-    (tab, preview) = (site.lena.open_tab("/buildings/{site.building}"), css("dialog strong"))
+    mill = week_at_mill().mill
+    (tab, preview) = (mill.lena.open_tab("/buildings/{mill.building}"), css("dialog strong"))
     tab.click("Record a design")
     expect tab.texts(preview) == ["18.0 dB"]
     tab.set_network(:offline)
@@ -113,9 +113,9 @@ test "the form for a design says that a date's figures haven't loaded, and shows
 
 test "a date is labelled as it was chosen, wherever the reader is" with test_tabs {
   play(() => {
-    (site, tab) = (week_at_mill().mill, open_blank_tab())
+    (mill, tab) = (week_at_mill().mill, open_blank_tab())
     tab.set_time_zone(each("Pacific/Kiritimati", "America/Havana", "Etc/GMT+12"))
-    tab.visit("/buildings/{site.building}")
+    tab.visit("/buildings/{mill.building}")
     sign_in_by_form(tab, "sue", "a-password")
     dates = [
       ("2026-11-01", "November 1, 2026"), ("2026-10-31", "October 31, 2026"),
@@ -124,7 +124,7 @@ test "a date is labelled as it was chosen, wherever the reader is" with test_tab
     ]
 
     for (date, in_words) in dates {
-      tab.visit("/buildings/{site.building}?date={date}")
+      tab.visit("/buildings/{mill.building}?date={date}")
       expect shown(tab)
         == ["As it stood at the end of {in_words}. The register has had 7 entries since."]
     }

@@ -26,9 +26,9 @@ fn refusals_of(tab: BrowserTab, name: Str, reason: Str, save: Str) -> List<Text>
 test "a wall type's edit is refused for hidden characters, then its reason, then a name that's taken"
     with test_tabs {
   play(() => {
-    site = week_at_mill().mill
-    site.lena.send(Server.walls.add(site.now(), WallDetails { name: "Glass" }))
-    tab = site.lena.open_tab(site.page_of(2))
+    mill = week_at_mill().mill
+    mill.lena.send(Server.walls.add(mill.now(), WallDetails { name: "Glass" }))
+    tab = mill.lena.open_tab(mill.page_of(2))
     tab.click("Edit")
     expect refusals_of(tab, "Brick\u{202e}", blank, "Save") == [hidden_characters]
     expect refusals_of(tab, "Brick", blank, "Save") == [give_a_reason]
@@ -51,11 +51,11 @@ test "a person's new name is refused for hidden characters, then as taken, then 
 
 test "an adoption is refused for its sender's role, then as outdated, before its reason is read" {
   play(() => {
-    site = week_at_mill().mill
-    adopting = Server.figures.adopt(site.now(), brick, :ghz_5, 20, blank)
-    site.measure(-50)
-    expect site.lena.send(adopting) fails e
+    mill = week_at_mill().mill
+    adopting = Server.figures.adopt(mill.now(), brick, :ghz_5, 20, blank)
+    mill.measure(-50)
+    expect mill.lena.send(adopting) fails e
       and e.message == "Not saved. Since you opened this, Sam Pirce has added pair #3 to “Brick”."
-    expect site.sam.send(adopting) fails e and e.message == "Only a lead can adopt a figure."
+    expect mill.sam.send(adopting) fails e and e.message == "Only a lead can adopt a figure."
   })
 }

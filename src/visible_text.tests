@@ -187,19 +187,19 @@ test "its next correction has to give it a place" with test_tabs {
 test "a building with no name to see can be added to, and its next edit has to name it"
     with test_tabs {
   play(() => {
-    site = Survey { ..start_on_old_data(), building: nameless_building }
-    site.sam.send(Server.walls.add(site.now(), WallDetails { name: "Brick" }))
-    tab = site.lena.open_tab("/buildings/{site.building}")
+    mill = Survey { ..start_on_old_data(), building: nameless_building }
+    mill.sam.send(Server.walls.add(mill.now(), WallDetails { name: "Brick" }))
+    tab = mill.lena.open_tab("/buildings/{mill.building}")
     tab.click("Edit")
     tab.type("Client", "Acme")
     tab.type("Reason", "They've signed")
     tab.click("Save")
     expect tab.texts(css(".field-error")) == ["Enter a name of up to 80 characters."]
-    expect tab.is_focused("Name") and site.now().version == 2
+    expect tab.is_focused("Name") and mill.now().version == 2
 
     tab.type("Name", "Shed")
     tab.click("Save")
-    expect site.sam.send(Server.buildings.overview(site.building)).details
+    expect mill.sam.send(Server.buildings.overview(mill.building)).details
       == BuildingDetails { name: "Shed", client: "Acme" }
   })
 }
