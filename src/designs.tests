@@ -8,6 +8,7 @@ import ./history
 import ./main { play }
 import ./pairs
 import ./testing/mills { Survey, brick, day_of, designed_mill, door, reading }
+import ./testing/races { race }
 import ./testing/team { joined }
 import ./walls
 
@@ -107,22 +108,18 @@ test "a design that races an adoption is refused, or else has the figure that th
   play(() => {
     mill = designed_mill()
     viewed = mill.now()
-    requests = [
+    (recording, _) = race(
       mill.lena.new_call(Server.designs.record(viewed, design_b, [:ghz_5])),
       joined("Lou", :lead).new_call(Server.figures.adopt(viewed, brick, :ghz_5, 16, "Why")),
-    ]
+    )
 
-    first = each(0, 1)
-    simulate(only: [], () => {
-      statuses = tasks.map_index(2, i => requests[(first + i) % 2].send().status())
-      expect mill.shown().adopted?.loss == 16
-      if statuses[first] == 200 {
-        sheet = mill.sam.send(Server.designs.sheet(mill.building, 2))
-        expect sheet.walls[0].in_force.map(it => it.adopted.loss) == [10]
-      } else {
-        expect statuses[first] == 400 and mill.now().version == viewed.version + 1
-      }
-    })
+    expect mill.shown().adopted?.loss == 16
+    if recording.status() == 200 {
+      sheet = mill.sam.send(Server.designs.sheet(mill.building, 2))
+      expect sheet.walls[0].in_force.map(it => it.adopted.loss) == [10]
+    } else {
+      expect recording.status() == 400 and mill.now().version == viewed.version + 1
+    }
   })
 }
 

@@ -1,5 +1,5 @@
 // Whose an invitation is, and how long it lasts.
-import tasks
+import sim
 import test_tabs { css }
 import server/scenarios { TestClient, anonymous, checkpoint, wait }
 import ./account
@@ -8,6 +8,7 @@ import ./old_data { maxs_code, mias_code, start_on_old_data }
 import ./people { Contact }
 import ./reset
 import ./roles { Role }
+import ./testing/races { race }
 import ./testing/team { invite, joined, link_works, listed, signed_in }
 
 with scenarios
@@ -232,23 +233,21 @@ test "someone who accepts as their sender is disabled has joined or is gone, eve
     (lena, lou, lous_id) = two_leads()
     code = invite(lou, "Max", :lead)
     disabling = Server.people.set_disabled(lous_id, true)
-    requests = [
+    (acceptance, removal) = race(
       anonymous().new_call(Server.reset.set_password(code, "a-password")),
       lena.new_call(disabling),
-    ]
-
-    first = each(0, 1)
-    replies = simulate(() => tasks.map_index(2, i => requests[(first + i) % 2].send()))
+      faults: sim.FaultKind.all,
+    )
 
     // Lou is disabled along with his invitation, or neither has happened.
-    listed = lena.send(Server.people.list())
-    is_waiting = listed.any(it => it.is_invited)
-    if listed[1].is_disabled { expect not is_waiting } else { expect listed.size == 3 }
-    if replies[1 - first].end is :status(200) { expect listed[1].is_disabled }
+    everyone = lena.send(Server.people.list())
+    is_waiting = everyone.any(it => it.is_invited)
+    if everyone[1].is_disabled { expect not is_waiting } else { expect everyone.size == 3 }
+    if removal.end is :status(200) { expect everyone[1].is_disabled }
 
-    has_joined = listed.size == 3 and not is_waiting
-    if replies[first].end is :status(200) { expect has_joined }
-    if replies[first].end is :status(400) { expect not has_joined }
+    has_joined = everyone.size == 3 and not is_waiting
+    if acceptance.end is :status(200) { expect has_joined }
+    if acceptance.end is :status(400) { expect not has_joined }
 
     _ = lena.send(disabling)
     expect not link_works(code)
@@ -262,21 +261,16 @@ test "an invitation that's sent as its sender is removed doesn't outlast them" {
   set_time_limit(5m)
   play(() => {
     (lena, lou, lous_id) = two_leads()
-    requests = [
+    (invitation, removal) = race(
       lou.new_call(Server.people.invite("Max", "max@example.com", :lead)),
       if each(false, true) {
         lena.new_call(Server.people.set_disabled(lous_id, true))
       } else {
         lena.new_call(Server.people.set_role(lous_id, :surveyor))
       },
-    ]
+    )
 
-    first = each(0, 1)
-    simulate(only: [], () => {
-      statuses = tasks.map_index(2, i => requests[(first + i) % 2].send().status())
-      expect statuses[first] is 200 | 401 | 403 and statuses[1 - first] == 200
-    })
-
+    expect invitation.status() is 200 | 401 | 403 and removal.status() == 200
     expect team(lena) == ["Lena", "Lou by Lena"]
   })
 }
@@ -286,17 +280,12 @@ test "an invitation that's raised as another lead sends it again has the role th
   play(() => {
     (lena, lou) = (signed_in("Lena"), joined("Lou", :lead))
     _ = invite(lou, "Eve")
-    requests = [
+    (raising, resending) = race(
       lou.new_call(Server.people.set_role(listed(lou, "Eve").id, :lead)),
       lena.new_call(Server.people.invite("Eve", "eve@example.com", :surveyor)),
-    ]
+    )
 
-    first = each(0, 1)
-    simulate(only: [], () => {
-      statuses = tasks.map_index(2, i => requests[(first + i) % 2].send().status())
-      expect statuses[first] is 200 | 403 and statuses[1 - first] == 200
-    })
-
+    expect raising.status() is 200 | 403 and resending.status() == 200
     eve = copy lena.send(Server.people.list())[2]
     expect eve.inviter?.name == "Lena" and eve.role is :surveyor
   })

@@ -5,6 +5,7 @@ import ./main { play }
 import ./people { Person }
 import ./state { UserName }
 import ./testing/mills { Survey, Team, redesigned_mill }
+import ./testing/races { race }
 import ./testing/team { correct_name, invite, joined, listed, signed_in }
 
 with scenarios
@@ -124,21 +125,16 @@ test "of two leads who give out one name, or correct one person, exactly one suc
   play(() => {
     Team { mill, lou, .. } = redesigned_mill()
     (sam, sue) = (listed(lou, "Sam Pirce").viewed, listed(lou, "Sue").viewed)
-    requests = [
+    (lenas, lous) = race(
       mill.lena.new_call(Server.people.correct_name(sam, "Alex", "Why")),
       match each(0..3) {
         0 => lou.new_call(Server.people.correct_name(sue, "Alex", "Why"))
         1 => lou.new_call(Server.people.invite("Alex", "alex@example.com", :surveyor))
         else => lou.new_call(Server.people.correct_name(sam, "Alex", "Why"))
       },
-    ]
+    )
 
-    first = each(0, 1)
-    simulate(only: [], () => {
-      statuses = tasks.map_index(2, i => requests[(first + i) % 2].send().status())
-      expect statuses.sorted() == [200, 400]
-    })
-
+    expect (lenas.status(), lous.status()) is (200, 400) | (400, 200)
     expect everyone(lou).count(name => name == "Alex") == 1
   })
 }
@@ -147,16 +143,13 @@ test "a lead who is demoted as they correct a name is either in time or refused"
   set_time_limit(5m)
   play(() => {
     Team { mill, lou, .. } = redesigned_mill()
-    requests = [
+    (correction, demotion) = race(
       lou.new_call(Server.people.correct_name(listed(lou, "Sue").viewed, "Alex", "Why")),
       mill.lena.new_call(Server.people.set_role(listed(lou, "Lou").id, :surveyor)),
-    ]
+    )
 
-    first = each(0, 1)
-    statuses =
-      simulate(only: [], () => tasks.map_index(2, i => requests[(first + i) % 2].send().status()))
-    expect statuses[first] is 200 | 403 and statuses[1 - first] == 200
-    expect everyone(mill.lena).has("Alex") == (statuses[first] == 200)
+    expect correction.status() is 200 | 403 and demotion.status() == 200
+    expect everyone(mill.lena).has("Alex") == (correction.status() == 200)
   })
 }
 

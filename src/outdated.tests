@@ -7,6 +7,7 @@ import ./main { play }
 import ./pairs
 import ./state { Viewed }
 import ./testing/mills { Survey, brick, drywall, reading }
+import ./testing/races { race }
 import ./testing/team { joined }
 import ./walls
 
@@ -74,23 +75,19 @@ test "a figure that races a correction is refused, or else rests on what the lea
   play(() => {
     mill = Survey()
     viewed = mill.now()
-    requests = [
+    (adoption, _) = race(
       mill.lena.new_call(Server.figures.adopt(viewed, brick, :ghz_5, 11, "The median")),
       mill.sam.new_call(Server.pairs.correct(viewed, PairId(3), reading(-53), "Typo")),
-    ]
+    )
 
-    first = each(0, 1)
-    simulate(only: [], () => {
-      statuses = tasks.map_index(2, i => requests[(first + i) % 2].send().status())
-      sheet = mill.sam.send(Server.walls.sheet(mill.building, brick, :now))
-      expect mill.shown().losses == [10, 11.5, 13]
-      if sheet.revisions is [figure] {
-        expect statuses[first] == 200 and figure.adopted.stamp.number == viewed.version + 1
-        expect figure.basis.map(it => it.evidence.reading.loss()) == [10, 11.5, 19]
-      } else {
-        expect statuses[first] == 400
-      }
-    })
+    sheet = mill.sam.send(Server.walls.sheet(mill.building, brick, :now))
+    expect mill.shown().losses == [10, 11.5, 13]
+    if sheet.revisions is [figure] {
+      expect adoption.status() == 200 and figure.adopted.stamp.number == viewed.version + 1
+      expect figure.basis.map(it => it.evidence.reading.loss()) == [10, 11.5, 19]
+    } else {
+      expect adoption.status() == 400
+    }
   })
 }
 

@@ -5,6 +5,7 @@ import ./account { Me }
 import ./main { play }
 import ./people
 import ./reset
+import ./testing/races { race }
 import ./testing/team { joined, listed, mailed_code, signed_in }
 
 test "a lead invites another, demotes them, and disables them" with scenarios, test_tabs {
@@ -96,16 +97,12 @@ test "the settings add no lead under a name that's blank or reversed, and the se
 test "two leads who remove each other at the same moment leave one lead" with scenarios {
   play(() => {
     (max_lead, lena) = (joined("Max", :lead), signed_in("Lena"))
-    requests = [
+    _ = race(
       lena.new_call(Server.people.set_role(listed(lena, "Max").id, :surveyor)),
       max_lead.new_call(Server.people.set_disabled(listed(lena, "Lena").id, true)),
-    ]
+    )
 
-    first = each(0, 1)
-    simulate(only: [], () => {
-      _ = tasks.map_index(2, i => requests[(first + i) % 2].send().status())
-      leads = [copy lena, copy max_lead]
-      expect leads.count(it => it.post_call(Server.people.list()).status() == 200) == 1
-    })
+    leads = [copy lena, copy max_lead]
+    expect leads.count(it => it.post_call(Server.people.list()).status() == 200) == 1
   })
 }
