@@ -6,9 +6,9 @@ import ./entry { PairId }
 import ./figures
 import ./history
 import ./main { play }
-import ./old_data { start_on_old_data }
 import ./pairs
 import ./samples
+import ./testing/disks { start_on_old_data }
 import ./testing/mills { Survey, Team, brick, reading, redesigned_mill }
 import ./testing/team { correct_name, joined }
 

@@ -4,10 +4,10 @@ import test_tabs { css }
 import server/scenarios { TestClient, anonymous, checkpoint, wait }
 import ./account
 import ./main { play }
-import ./old_data { maxs_code, mias_code, start_on_old_data }
 import ./people { Contact }
 import ./reset
 import ./roles { Role }
+import ./testing/disks { maxs_code, mias_code, start_on_old_data }
 import ./testing/races { race }
 import ./testing/team { invite, joined, link_works, listed, signed_in }
 

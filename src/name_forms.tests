@@ -3,7 +3,7 @@ import test_tabs { BrowserTab, css }
 import server/scenarios { TestClient, wait }
 import ./main { play }
 import ./people
-import ./restores { back_up, restore }
+import ./testing/disks { back_up, restore }
 import ./testing/mills { Team, redesigned_mill }
 import ./testing/team { correct_name, invite, listed }
 

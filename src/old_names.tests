@@ -15,8 +15,8 @@ import ./buildings
 import ./designs
 import ./entry { DesignDetails, WallDetails, WallId }
 import ./main { play }
-import ./old_data { start_on }
 import ./pairs
+import ./testing/disks { start_on }
 import ./testing/mills { Survey, brick, reading }
 import ./testing/team { correct_name, link_works, signed_in }
 import ./walls
@@ -28,7 +28,7 @@ const eves_code = "c17744a226d4ece451ca8f90728e8d9n"
 const second_brick = WallId(2)
 
 // Replaces all of the scene's data, on March 10, and returns Mill.
-pub fn start_on_old_names() -> Survey {
+fn start_on_old_names() -> Survey {
   start_on(saved_files, days_on: 9)
   building = "0668a13e0d28681e6490eb8bdbcb34ed"
   Survey { lena: signed_in("Lena"), sam: signed_in("Sam"), building }

@@ -1,27 +1,13 @@
 // A backup is restored while a page is open, so entries that the page has seen are gone, and other
 // entries come to bear their numbers.
 import test_tabs
-import server/scenarios { kill, main_host, start, wait }
+import server/scenarios { wait }
 import ./main { play }
 import ./figures
+import ./testing/disks { back_up, restore }
 import ./testing/mills { Survey, brick }
 
 with scenarios
-
-pub type Backup = Map<Text, List<u8>>
-
-pub fn back_up() -> Backup {
-  kill()
-  backup = main_host().edit_disk(disk => copy disk.files)
-  start([])
-  backup
-}
-
-pub fn restore(backup: Backup) {
-  kill()
-  main_host().edit_disk(disk => { disk.files = copy backup })
-  start([])
-}
 
 test "a figure isn't adopted on a pair that has taken the place of the one that the lead saw" {
   play(() => {

@@ -2,8 +2,8 @@
 // would notice if a rule were weakened or removed.
 import server/scenarios
 import ./entry { Adoption, DesignDetails, Evidence, PairId, Recording, Split, WallDetails }
-import ./register { TypedName, spelled }
 import ./testing/mills { brick, reading }
+import ./testing/spellings { TypedName, spelled }
 
 const mill_house = BuildingDetails { name: "Mill House" }
 

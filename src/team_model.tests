@@ -2,10 +2,10 @@
 // one another and correct names, and the people whom they invite join or don't.
 import server/scenarios { TestClient, anonymous, checkpoint, move_clock }
 import ./main { play }
-import ./old_data { maxs_code, mias_code, start_on_old_data }
 import ./people { Contact }
 import ./reset
 import ./roles { Role }
+import ./testing/disks { maxs_code, mias_code, start_on_old_data }
 import ./testing/team { correct_name, invite, link_works, listed, mailed_code, signed_in }
 
 with scenarios

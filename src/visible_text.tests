@@ -6,9 +6,9 @@ import ./account
 import ./buildings
 import ./entry { BuildingDetails, PairId, WallDetails, WallId }
 import ./main { play }
-import ./old_data { nameless_building, start_on_old_data }
 import ./pairs
 import ./people
+import ./testing/disks { nameless_building, start_on_old_data }
 import ./testing/mills { Survey, brick, drywall, reading, redesigned_mill }
 import ./testing/team { joined }
 import ./walls
