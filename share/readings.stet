@@ -29,5 +29,5 @@ pub fn Reading.loss(self) -> Db {
 pub fn loss_between(near: Level, far: Level) -> Db { near - far }
 
 // Unlike `is_blank`, this lets a zero-width space through. Saved entries are read by it, so it
-// can't be made stricter. src/checks.stet asks more of a new entry.
+// can't be made stricter. src/text_rules.stet asks more of a new entry.
 pub fn has_words(text: Str) -> Bool { text.chars.any(c => not c.is_space()) }

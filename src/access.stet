@@ -14,7 +14,7 @@ pub fn State.is_sample(self, building: Str) -> Bool { @buildings.get(building)?.
 pub fn State.entries_of(self, _reader: User, building: Str, named_at: AsOf = :now) -> List<Entry> {
   entries = @history(building)
   corrected = @corrected_names(entries, named_at)
-  naming.renamed(entries, corrected)
+  name_history.renamed(entries, corrected)
 }
 
 // The entries with the names that they were saved with, for copying into a new one.
@@ -26,7 +26,7 @@ fn State.corrected_names(self, entries: [Entry], point: AsOf) -> Names {
   end = as_of.moment_of(entries, point)
   var found = Names()
   for id in Set.of(entries.map(it => it.stamp.author.id[..])) {
-    if naming.corrected_name(@corrections_of(id), end) is some(name) { found[id] = name }
+    if name_history.corrected_name(@corrections_of(id), end) is some(name) { found[id] = name }
   }
 
   found
@@ -194,7 +194,7 @@ pub fn may_correct(user_id: Str, rank: Int, pair: Pair) -> Bool {
 
 fn check_corrector(tx: Tx, pair: Pair, corrected: Names) {
   if not may_correct(tx.user_id, tx.role, pair) {
-    taker = naming.name_of(pair.taken.author, corrected)
+    taker = name_history.name_of(pair.taken.author, corrected)
     fail calls.forbidden("Only {taker} or a lead can correct this pair.")
   }
 }

@@ -1,8 +1,8 @@
 // Whether a change makes sense in a register, whoever makes it.
 import calls
 import ./entry { Change, DesignId, PairId, Recording, Split, WallDetails, WallId }
-import ./names
 import ./register { Design, Pair, Register }
+import ./text_rules
 
 spec fn names_what_exists(current: Register, change: Change) -> Bool {
   (walls, pairs) = (current.walls.size, current.pairs.size)
@@ -23,7 +23,7 @@ spec fn names_what_exists(current: Register, change: Change) -> Bool {
 }
 
 spec fn are_alike(one: WallDetails, other: WallDetails) -> Bool {
-  names.key_of(one.name) == names.key_of(other.name)
+  text_rules.key_of(one.name) == text_rules.key_of(other.name)
 }
 
 // Each name, place and reason that the change gives has something to see, and a wall type's or a
@@ -47,8 +47,8 @@ pub spec fn is_filled_in(change: Change) -> Bool {
   }
 }
 
-spec fn shows(text: Str) -> Bool { not names.key_of(text).is_empty() }
-spec fn is_plain(name: Str) -> Bool { shows(name) and not names.has_direction_control(name) }
+spec fn shows(text: Str) -> Bool { not text_rules.key_of(text).is_empty() }
+spec fn is_plain(name: Str) -> Bool { shows(name) and not text_rules.has_direction_control(name) }
 
 // Fails with words for the person if the change can't be made.
 pub fn check_fits(current: Register, change: Change) {
@@ -73,14 +73,14 @@ pub fn check_fits(current: Register, change: Change) {
   // A withdrawn design isn't edited, and no design is given the name of another that stands.
   claim if succeeds {
     every other in current.designs {
-      key = names.key_of(other.details.name)
+      key = text_rules.key_of(other.details.name)
       match change {
         :design_recorded(recording) =>
-          other.withdrawal is not none or key != names.key_of(recording.details.name)
+          other.withdrawal is not none or key != text_rules.key_of(recording.details.name)
         :design_corrected(id, _, _) | :design_withdrawn(id, _) if id == other.id =>
           other.withdrawal is none
         :design_corrected(_, details, _) =>
-          other.withdrawal is not none or key != names.key_of(details.name)
+          other.withdrawal is not none or key != text_rules.key_of(details.name)
         else => true
       }
     }
@@ -92,11 +92,11 @@ pub fn check_fits(current: Register, change: Change) {
       fail calls.invalid("This building has already been added.")
     }
     :building_edited(details, _) => check_differs(current.details, details)
-    :wall_added(details) => check_name_is_free(current, details.name)
+    :wall_added(details) => check_wall_name_is_free(current, details.name)
     :wall_edited(id, details, _) => {
       check_wall(current, id)
       check_differs(current.wall(id).details, details)
-      check_name_is_free(current, details.name, except: id)
+      check_wall_name_is_free(current, details.name, except: id)
     }
     :wall_split(split) => check_split(current, split)
     :pair_added(wall, _) => check_wall(current, wall)
@@ -126,25 +126,22 @@ fn check_filled_in(change: Change) {
 
   match change {
     :building_added(details) | :building_edited(details, _) =>
-      names.check_visible(details.name, "Enter a name of up to 80 characters.")
-    :wall_added(details) | :wall_edited(_, details, _) => names.check_plain(details.name)
-    :wall_split(split) => names.check_plain(split.details.name)
-    :design_recorded(recording) => names.check_plain(recording.details.name)
-    :design_corrected(_, details, _) => names.check_plain(details.name)
-    :pair_added(_, reading) | :pair_corrected(_, reading, _) => names.check_visible(
-      reading.place,
-      "Say where you measured, in up to 80 characters.",
-      field: "place",
-    )
+      text_rules.check_building_name(details.name)
+    :wall_added(details) | :wall_edited(_, details, _) => text_rules.check_name(details.name)
+    :wall_split(split) => text_rules.check_name(split.details.name)
+    :design_recorded(recording) => text_rules.check_name(recording.details.name)
+    :design_corrected(_, details, _) => text_rules.check_name(details.name)
+    :pair_added(_, reading) | :pair_corrected(_, reading, _) =>
+      text_rules.check_place(reading.place)
     :pair_set_aside(_, _) | :pair_counted_again(_, _) | :pair_moved(_, _, _) => {}
     :figure_adopted(_) | :design_withdrawn(_, _) => {}
   }
 
-  if change.reason() is some(reason) { names.check_reason(reason) }
+  if change.reason() is some(reason) { text_rules.check_reason(reason) }
 }
 
 fn check_split(current: Register, split: Split) {
-  check_name_is_free(current, split.details.name)
+  check_wall_name_is_free(current, split.details.name)
   if split.pairs.is_empty() {
     fail calls.invalid("Tick the pairs that were taken on the different wall.", field: "pairs")
   }
@@ -203,10 +200,10 @@ fn check_differs<T: Equal>(was: T, now: T) {
   if was == now { fail calls.invalid("You haven't changed anything.") }
 }
 
-fn check_name_is_free(current: Register, name: Str, except: WallId? = none) {
-  wanted = names.key_of(name)
+fn check_wall_name_is_free(current: Register, name: Str, except: WallId? = none) {
+  wanted = text_rules.key_of(name)
   for wall in current.walls {
-    if wall.id != except and names.key_of(wall.details.name) == wanted {
+    if wall.id != except and text_rules.key_of(wall.details.name) == wanted {
       fail calls.invalid(
         "This building already has a wall type called “{wall.details.name}”.",
         field: "name",
@@ -220,14 +217,14 @@ fn check_design_name_is_free(current: Register, name: Str, except: DesignId? = n
     every other in current.designs {
       other.id == except
         or other.withdrawal is not none
-        or names.key_of(other.details.name) != names.key_of(name)
+        or text_rules.key_of(other.details.name) != text_rules.key_of(name)
     }
   }
 
-  wanted = names.key_of(name)
+  wanted = text_rules.key_of(name)
   for design in current.designs {
     if design.id == except or design.withdrawal is not none { continue }
-    if names.key_of(design.details.name) == wanted {
+    if text_rules.key_of(design.details.name) == wanted {
       fail calls.invalid(
         "This building already has a design called “{design.details.name}”.",
         field: "name",

@@ -8,7 +8,7 @@ import ./as_seen {
 }
 import ./entry { Change, Entry }
 import ./lines { Line }
-import ./naming { Names }
+import ./name_history { Names }
 import ./register { Register, stage }
 import ./subjects { Intent, Subject, intent_of }
 
@@ -89,7 +89,7 @@ pub fn check_view(entries: [Entry], version: Int, change: Change, corrected: Nam
 
   newer = newer_lines(entries, version, intent_of(change))
   if newer.last() is some(newest) {
-    author = naming.name_of(newest.stamp.author, corrected)
+    author = name_history.name_of(newest.stamp.author, corrected)
     fail calls.invalid("Not saved. Since you opened this, {author} has {newest.deed}.")
       .with_code("outdated_view")
   }

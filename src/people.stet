@@ -11,11 +11,11 @@ import server/members
 import server/password_reset
 import ./account_mail
 import ./entry { Author, Reason, Stamp }
-import ./names
-import ./naming { ListedCorrection, NameCorrection, ViewedName }
+import ./name_history { ListedCorrection, NameCorrection, ViewedName }
 import ./roles
 import ./roles { Role }
 import ./state { database, State, UserName }
+import ./text_rules
 
 // If the role went to whoever came first, a stranger could take over a new server. If no lead can
 // sign in, a new ADMIN_EMAIL adds another, who can then disable the old ones.
@@ -30,7 +30,7 @@ pub fn add_first_lead() {
     Role.lead.rank(),
     (draft, lead) => {
       // This is only checked here, so that a name that's already saved doesn't stop a start.
-      names.check_plain(name) catch _ {
+      text_rules.check_name(name) catch _ {
         fail config.invalid("ADMIN_NAME", "set it to a visible name with no direction control")
       }
 
@@ -103,16 +103,15 @@ data Invitation { name: UserName, email: Text, role: Role }
 Invitation is backend.Change {
   fn save(self, staff: Staff, edit db: State, edit tx: Tx) {
     member = password_reset.invite(edit tx, @email, members.as_staff(staff), database)
-    check_name(db, member.id, @name)
+    check_may_be_named(db, member.id, @name)
     db.names.put(member.id, @name)
     db.inviters.put(member.id, tx.user_id)
     give_role(staff, db, edit tx, member.id, @role)
   }
 }
 
-// Fails unless this person may be given this name.
-fn check_name(db: State, id: Str, name: Str) {
-  names.check_plain(name)
+fn check_may_be_named(db: State, id: Str, name: Str) {
+  text_rules.check_name(name)
   if db.is_anothers_name(id, name) {
     fail calls.invalid("Someone else has that name. Add a surname or an initial.", field: "name")
   }
@@ -138,7 +137,9 @@ export mutation correct_name(
     db.names.row(viewed.person) == name and every other: Text {
       other == viewed.person
         or (db.names.row(other) == (old db).names.row(other)
-          and if db.names.row(other) is some(theirs) { names.key_of(theirs) != names.key_of(name) })
+          and if db.names.row(other) is some(theirs) {
+            text_rules.key_of(theirs) != text_rules.key_of(name)
+          })
     }
   }
 
@@ -148,14 +149,14 @@ export mutation correct_name(
     fail calls.invalid("They haven't joined. Invite them again instead.")
   }
 
-  naming.check_view(listed_corrections(db, id), viewed)
+  name_history.check_view(listed_corrections(db, id), viewed)
   was = db.name_of(id)
   if name == was {
     fail calls.invalid("That's already their name.", field: "name")
   }
 
-  check_name(db, id, name)
-  names.check_reason(reason)
+  check_may_be_named(db, id, name)
+  text_rules.check_reason(reason)
 
   number = db.name_corrections.count_under(id) + 1
   stamp = Stamp {

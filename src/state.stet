@@ -10,11 +10,11 @@ import server/store
 import ./as_of { AsOf }
 import ./checks
 import ./entry { Author, BuildingDetails, Change, Entry, Stamp }
-import ./names { has_direction_control, key_of }
-import ./naming { NameCorrection, Names }
+import ./name_history { NameCorrection, Names }
 import ./outdated { are_numbered, has_stayed_as_seen }
 import ./register { Pair, Register, stage }
 import ./roles { Role }
+import ./text_rules { has_direction_control, key_of }
 
 pub type UserName = Text
   where not it.is_blank() and it.char_count() <= 100, "Enter a name of up to 100 characters."
@@ -184,7 +184,8 @@ pub fn State.is_anothers_name(self, user_id: Str, name: Str) -> Bool {
 }
 
 // Old extracts and past dates still bear a name that's been corrected, so it stays with those who
-// have had it. There's more than one of them only if the settings added a lead under it.
+// have had it. Two people can have had one name, if the settings added a lead under it, or if an
+// earlier release saved two names that now count as the same.
 pub fn State.was_anothers_name(self, user_id: Str, name: Str) -> Bool {
   wanted = key_of(name)
   if key_of(@name_of(user_id)) == wanted { return false }

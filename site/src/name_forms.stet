@@ -1,6 +1,6 @@
 // Correcting a person's name, and the corrections that it has had.
 import locale
-import ../../src/naming { ListedCorrection }
+import ../../src/name_history { ListedCorrection }
 import ../../src/people { Person }
 import ./forms { Buttons, FormDialog, ReasonField }
 import ./layout { Field }
