@@ -1,11 +1,16 @@
 // Corrections of people's names. A saved entry keeps the name that its author had, and is given
 // the corrected one as it's read.
 import calls
+import json { Json }
+import ../share/viewed_name { ViewedName }
 import ./entry { Adoption, Author, Entry, Evidence, Reason, Stamp }
 import ./outdated
 
 // Each person's corrections are numbered from 1. The stamp's author is the lead who made it.
 pub data NameCorrection { stamp: Stamp, was: Text, now: Text, reason: Reason }
+
+// Team shows leads the whole of each, so a field that's added above is sent to them too.
+pub NameCorrection is Json
 
 // ## Reading
 
@@ -99,42 +104,24 @@ fn rename(edit stamp: Stamp, names: Names) {
 
 // ## Correcting
 
-// A correction as Team shows it. `lead` is the present name of whoever made it.
-pub data ListedCorrection {
-  key number: Int,
-  lead: Text,
-  at: Moment,
-  was: Text,
-  now: Text,
-  reason: Text,
-}
-
-// The person whom a lead was looking at, and the number and time of the last correction that they
-// were shown. The number is 0 if there was none.
-pub data ViewedName { person: Text, version: Int = 0, at: Moment = Moment.epoch() }
-
-pub fn ViewedName.new(person: Str, shown: [ListedCorrection]) -> ViewedName {
+pub fn view_of(person: Str, shown: [NameCorrection]) -> ViewedName {
   last = shown.last() else return ViewedName { person }
-  ViewedName { person, version: last.number, at: last.at }
+  ViewedName { person, version: last.stamp.number, at: last.stamp.at }
 }
 
 // This goes by the corrections since the view, so it notices one even if another has undone it.
-pub fn check_view(corrections: [ListedCorrection], viewed: ViewedName) {
+pub fn check_view(corrections: [NameCorrection], viewed: ViewedName) {
   // A view passes just if it's of the last correction, or there's none and it saw none.
-  claim if every i, it in corrections { it.number == i + 1 } {
-    succeeds
-      == (viewed.version == corrections.size
-        and if corrections.last() is some(last) { viewed.at == last.at })
-  }
+  claim succeeds
+    == (viewed.version == corrections.size
+      and if corrections.last() is some(last) { viewed.at == last.stamp.at })
 
-  if viewed.version != 0
-      and not corrections.any(it => it.number == viewed.version and it.at == viewed.at) {
-    fail calls.invalid(outdated.mismatch)
-  }
+  unseen_count = viewed.unseen_count(corrections.map(it => it.stamp.at))
+    else fail calls.invalid(outdated.mismatch)
 
-  if corrections.last() is some(newest) and newest.number != viewed.version {
+  if unseen_count > 0 and corrections.last() is some(newest) {
     deed = "corrected “{newest.was}” to “{newest.now}”"
-    fail calls.invalid("Not saved. Since you opened this, {newest.lead} has {deed}.")
+    fail calls.invalid("Not saved. Since you opened this, {newest.stamp.author.name} has {deed}.")
       .with_code("outdated_view")
   }
 }

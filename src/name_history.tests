@@ -21,7 +21,7 @@ test "a lead corrects their own name, which the settings don't put back" {
     start([])
     expect lena.send(Server.account.me()).name == "Lena Ortiz"
     [made] = listed(lena, "Lena Ortiz").corrections else panic("There should be one.")
-    expect (made.was, made.now, made.lead) == ("Lena", "Lena Ortiz", "Lena Ortiz")
+    expect (made.was, made.now, made.stamp.author.name) == ("Lena", "Lena Ortiz", "Lena Ortiz")
   })
 }
 

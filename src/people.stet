@@ -9,10 +9,10 @@ import server/backend { After, Staff, Tx }
 import server/config
 import server/members
 import server/password_reset
+import ../share/viewed_name { ViewedName }
 import ./account_mail
 import ./entry { Author, Reason, Stamp }
-import ./name_history { ListedCorrection, NameCorrection, ViewedName }
-import ./roles
+import ./name_history { NameCorrection }
 import ./roles { Role }
 import ./state { database, State, UserName }
 import ./text_rules
@@ -52,7 +52,7 @@ pub data Person {
   is_invited: Bool,
   is_disabled: Bool,
   may_change: Bool,
-  corrections: List<ListedCorrection>,
+  corrections: List<NameCorrection>,
   viewed: ViewedName,
 }
 
@@ -69,20 +69,16 @@ export query list(staff: Staff) -> List<Person> {
       is_disabled: member.disabled,
       may_change: member.id != staff.id,
       corrections,
-      viewed: ViewedName(member.id, corrections),
+      viewed: name_history.view_of(member.id, corrections),
     }
   })
 }
 
-fn listed_corrections(db: State, id: Str) -> List<ListedCorrection> {
-  db.corrections_of(id).map(it => ListedCorrection {
-    number: it.stamp.number,
-    lead: db.name_of(it.stamp.author.id),
-    at: it.stamp.at,
-    was: it.was,
-    now: it.now,
-    reason: it.reason,
-  })
+// Each bears the present name of the lead who made it.
+fn listed_corrections(db: State, id: Str) -> List<NameCorrection> {
+  var corrections = db.corrections_of(id)
+  for edit it in corrections { it.stamp.author.name = db.name_of(it.stamp.author.id) }
+  corrections
 }
 
 fn inviter_of(id: Str) -> Contact? {

@@ -1,6 +1,6 @@
 // Correcting a person's name, and the corrections that it has had.
 import locale
-import ../../src/name_history { ListedCorrection }
+import ../../src/name_history { NameCorrection }
 import ../../src/people { Person }
 import ./forms { Buttons, FormDialog, ReasonField }
 import ./layout { Field }
@@ -8,11 +8,10 @@ import ./newer_changes { NewerNotice }
 
 pub view CorrectNameDialog(person: Person, on.close) {
   var viewed = person.viewed
-  live newer = person.corrections.filter(it => it.number > @viewed.version)
 
   // If a restored backup has lost what the form saw, reading on mustn't let it save.
-  live is_same_history = @viewed.version == 0
-    or person.corrections.any(it => it.number == @viewed.version and it.at == @viewed.at)
+  live unseen_count = @viewed.unseen_count(person.corrections.map(it => it.stamp.at)) else 0
+  live newer = person.corrections[person.corrections.size - @unseen_count..]
 
   <FormDialog title="Correct {person.name}'s name" on.close={on.close()}>
     // allow(unchecked-edit): The server refuses the save if `viewed` is outdated.
@@ -26,7 +25,7 @@ pub view CorrectNameDialog(person: Person, on.close) {
       <p>"It changes on their earlier work too. A past date keeps the name that they had then."</p>
       <Field label="Name" name="name" value={person.name} required autocomplete="off"/>
       <ReasonField hint="The earlier name stays on Team, beside this."/>
-      if @is_same_history and not @newer.is_empty() {
+      if @unseen_count > 0 {
         <NewerNotice on.read={@viewed = person.viewed}>
           <Corrections oldest_first={@newer}/>
         </NewerNotice>
@@ -36,16 +35,16 @@ pub view CorrectNameDialog(person: Person, on.close) {
   </FormDialog>
 }
 
-pub view Corrections(oldest_first: [ListedCorrection]) {
+pub view Corrections(oldest_first: [NameCorrection]) {
   <ol class="corrections">
-    for correction in oldest_first {
+    for correction in oldest_first key correction.stamp.number {
       <li>
         <del>{correction.was}</del>
         " → "
         <ins>{correction.now}</ins>
         <q>{correction.reason}</q>
         <small class="muted">
-          "Corrected by {correction.lead}, {locale.date_time(correction.at)}"
+          "Corrected by {correction.stamp.author.name}, {locale.date_time(correction.stamp.at)}"
         </small>
       </li>
     }
