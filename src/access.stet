@@ -126,7 +126,7 @@ pub fn State.add_samples(edit self, edit tx: Tx, histories: [List<Entry>]) {
   // With this, the proof that entries bear their real authors needn't look into the samples.
   claim @has_only_gained_samples(old self)
 
-  if not roles.is_lead(tx.role) { fail calls.forbidden("Only a lead can load the samples.") }
+  if not is_lead(tx.role) { fail calls.forbidden("Only a lead can load the samples.") }
   if @buildings.all().values().any(it => it.is_sample) {
     fail calls.invalid("The samples have already been loaded.")
   }
@@ -161,11 +161,11 @@ fn State.append(edit self, tx: Tx, building: Str, change: Change) {
 pub data May { add: Bool, decide: Bool }
 
 pub fn May.new(user: User, point: AsOf) -> May {
-  May { add: point is :now, decide: point is :now and roles.is_lead(user.role) }
+  May { add: point is :now, decide: point is :now and is_lead(user.role) }
 }
 
 fn check_role(rank: Int, change: Change) {
-  if leads_job(change) is some(job) and not roles.is_lead(rank) {
+  if leads_job(change) is some(job) and not is_lead(rank) {
     fail calls.forbidden("Only a lead can {job}.")
   }
 }
@@ -189,7 +189,7 @@ table leads_job(change: Change) -> Literal? {
 }
 
 pub fn may_correct(user_id: Str, rank: Int, pair: Pair) -> Bool {
-  roles.is_lead(rank) or pair.taken.author.id == user_id
+  is_lead(rank) or pair.taken.author.id == user_id
 }
 
 fn check_corrector(tx: Tx, pair: Pair, corrected: Names) {

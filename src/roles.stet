@@ -11,8 +11,10 @@ pub table Role.rank(self) -> Int {
 
 pub fn is_lead(rank: Int) -> Bool { rank >= Role.lead.rank() }
 
-// The store's rules go by these ranks too, so they'd still be proved if a surveyor had a lead's.
+// The store's rules go by these ranks and `is_lead` too, so they'd still be proved if a surveyor
+// counted as a lead.
 claim Role.surveyor.rank() < Role.lead.rank()
+claim every rank: Int { is_lead(rank) != (rank < Role.lead.rank()) }
 claim every role: Role { with_rank(role.rank()) == role }
 
 pub fn with_rank(rank: Int) -> Role {

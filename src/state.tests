@@ -134,7 +134,7 @@ test "once someone has joined, only a correction changes their name, and that st
   expect rule_broken_in(tx, before, db => db.names.put(joined, "Ann"))
     == "once someone has joined, only a correction changes their name"
   expect rule_broken_in(tx, before, db => db.name_corrections.remove((joined, 1)))
-    == "nothing that's recorded is edited or erased"
+    == "no correction of a name is edited or erased"
 }
 
 test "an invitation bears its sender, who stays once it's accepted" with scenarios {
@@ -193,7 +193,7 @@ fn add_joined(edit tx: Tx, name: Str, role: Role) -> Text {
 }
 
 test "not even the lead can edit or erase what's recorded" {
-  rule = "nothing that's recorded is edited or erased"
+  rule = "no building or entry is edited or erased"
   expect broken_rule("lena", db => db.entries.remove(("mill", 1))) == rule
   expect broken_rule("lena", db => db.buildings.put("mill", Building { is_sample: true })) == rule
   expect rule == broken_rule("lena", db => {
