@@ -4,8 +4,7 @@ import router
 import ../../src/buildings
 import ../../src/entry { BuildingDetails }
 import ../../src/state { Viewed }
-import ./forms { Buttons, FormDialog, ReasonField }
-import ./layout { Field }
+import ./forms { Buttons, Field, FormDialog, ReasonField }
 import ./newer_changes { NewerChanges }
 
 pub view NewBuildingDialog(on.close) {

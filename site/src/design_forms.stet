@@ -1,24 +1,17 @@
 // The forms for designs.
 import editing { Draft }
 import widgets/toasts
-import ../../share/readings { Band, Remark }
+import ../../share/readings { Band }
 import ../../src/buildings { Overview }
 import ../../src/designs { DesignSheet, Source }
-import ../../src/entry { AccessPoints, Day, DesignDetails, Name }
+import ../../src/entry { Day, DesignDetails }
 import ../../src/state { Viewed }
 import ./design_figures { FiguresTable, WallFigures }
-import ./forms { Buttons, FormDialog, ReasonField }
-import ./layout { Field }
+import ./forms { Buttons, Field, FormDialog, ReasonField }
 import ./newer_changes { NewerChanges }
 import ./past { ClockWarning, NotLoadedNotice, Point }
 
-data NewDesign {
-  name: Name,
-  access_points: AccessPoints,
-  note: Remark = "",
-  bands: List<Band> = [:ghz_5],
-  figures: Point = :present,
-}
+data NewDesign { details: DesignDetails, bands: List<Band> = [:ghz_5], figures: Point = :present }
 
 table source_of(point: Point) -> Source {
   :present       => :today
@@ -35,29 +28,14 @@ pub view NewDesignDialog(shown: Viewed, on.close) {
   live preview = Server.buildings.overview(shown.building, @choice?.as_of() else :now)
 
   fn save(typed: NewDesign) {
-    details = DesignDetails {
-      name: typed.name,
-      access_points: typed.access_points,
-      note: typed.note,
-    }
-
-    await Server.designs.record(@viewed, details, typed.bands, source_of(typed.figures))
+    await Server.designs.record(@viewed, typed.details, typed.bands, source_of(typed.figures))
     toasts.show("The design is recorded.", kind: :success)
     on.close()
   }
 
   <FormDialog title="Record a design" on.close={on.close()}>
     <form edits={edit @draft} key={shown.building} on.submit={await save(form)}>
-      <div class="field-row">
-        <Field label="Name" value={edit @draft.name} required/>
-        <Field
-          label="Access points"
-          value={edit @draft.access_points}
-          inputmode="numeric"
-          required
-        />
-      </div>
-      <Field label="Note" value={edit @draft.note} placeholder="Optional"/>
+      <DesignFields details={edit @draft.details}/>
       <fieldset name="bands">
         <legend>"Bands"</legend>
         for band in Band.all {
@@ -82,6 +60,14 @@ pub view NewDesignDialog(shown: Viewed, on.close) {
       <Buttons label="Record design" on.cancel={on.close()}/>
     </form>
   </FormDialog>
+}
+
+view DesignFields(edit details: Draft<DesignDetails>) {
+  <div class="field-row">
+    <Field label="Name" value={edit @details.name} required/>
+    <Field label="Access points" value={edit @details.access_points} inputmode="numeric" required/>
+  </div>
+  <Field label="Note" value={edit @details.note} placeholder="Optional"/>
 }
 
 view ChoiceFields(edit choice: Draft<Point>, last_entry: Int) {
@@ -140,16 +126,7 @@ pub view CorrectDesignDialog(sheet: DesignSheet, on.close) {
         on.close()
       }
     >
-      <div class="field-row">
-        <Field label="Name" value={edit @draft.name} required/>
-        <Field
-          label="Access points"
-          value={edit @draft.access_points}
-          inputmode="numeric"
-          required
-        />
-      </div>
-      <Field label="Note" value={edit @draft.note} placeholder="Optional"/>
+      <DesignFields details={edit @draft}/>
       <ReasonField hint="The earlier details stay in the history, beside this."/>
       <NewerChanges
         viewed={edit @viewed}

@@ -5,7 +5,7 @@ import ../../src/designs { DesignSheet }
 import ../../src/entry { DesignId }
 import ./design_figures { FiguresTable, WallFigures }
 import ./design_forms { CorrectDesignDialog, WithdrawDesignDialog }
-import ./extract_screen { WallGrounds }
+import ./grounds { WallGrounds }
 import ./layout { BackLink, Shell }
 import ./past { ClockWarning, NotLoaded, PastBanner, PastSentence }
 import ./words

@@ -3,8 +3,7 @@ import widgets/toasts
 import ../../src/figures
 import ../../src/summary { BandSummary }
 import ../../src/walls { Sheet }
-import ./forms { Buttons, FormDialog, ReasonField }
-import ./layout { Field }
+import ./forms { Buttons, Field, FormDialog, ReasonField }
 import ./newer_changes { NewerChanges }
 import ./plot { Plot }
 import ./scale { Scale }

@@ -16,6 +16,10 @@ pub view Buttons(label: Str, on.cancel) {
   </footer>
 }
 
+// An input and its label. If what's typed is refused, Stet puts the reason after the label, inside
+// the div.
+pub view Field(label: Str, ...input) {<div><label>{label} <input .../></label></div>}
+
 pub view ReasonField(hint: Str) {
   <div><label>"Reason" <textarea name="reason" required placeholder={hint}></textarea></label></div>
 }

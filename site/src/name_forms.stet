@@ -2,8 +2,7 @@
 import locale
 import ../../src/name_history { NameCorrection }
 import ../../src/people { Person }
-import ./forms { Buttons, FormDialog, ReasonField }
-import ./layout { Field }
+import ./forms { Buttons, Field, FormDialog, ReasonField }
 import ./newer_changes { NewerNotice }
 
 pub view CorrectNameDialog(person: Person, on.close) {

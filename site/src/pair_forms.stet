@@ -4,8 +4,7 @@ import widgets/toasts
 import ../../share/readings { Band, Reading, loss_between }
 import ../../src/pairs
 import ../../src/walls { Sheet }
-import ./forms { FormDialog }
-import ./layout { Field }
+import ./forms { Field, FormDialog }
 import ./newer_changes { NewerChanges }
 
 // This stays open after a save, since a surveyor usually has several pairs to enter.

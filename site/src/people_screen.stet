@@ -2,7 +2,8 @@
 import avatar { Avatar }
 import ../../src/people { Contact, Person }
 import ../../src/roles { Role }
-import ./layout { Field, Shell }
+import ./forms { Field }
+import ./layout { Shell }
 import ./name_forms { CorrectNameDialog, Corrections }
 
 // This is outside the screen, so that the lead is still told if they leave it before the reply.

@@ -1,7 +1,8 @@
 // A form that asks for a link by email, and the form that a reset link or an invitation opens.
 import router
 import ../../src/reset
-import ./layout { Field, Layout }
+import ./forms { Field }
+import ./layout { Layout }
 
 view Doorway(children: view()) in Layout { <main class="flow narrow">children()</main> }
 

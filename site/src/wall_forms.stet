@@ -5,8 +5,7 @@ import ../../src/entry { WallDetails }
 import ../../src/register { Pair }
 import ../../src/state { Viewed }
 import ../../src/walls { Sheet }
-import ./forms { Buttons, FormDialog, ReasonField }
-import ./layout { Field }
+import ./forms { Buttons, Field, FormDialog, ReasonField }
 import ./newer_changes { NewerChanges }
 
 pub view NewWallDialog(viewed: Viewed, on.close) {
