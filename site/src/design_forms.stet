@@ -10,6 +10,7 @@ import ./design_figures { FiguresTable, WallFigures }
 import ./forms { Buttons, Field, FormDialog, ReasonField }
 import ./newer_changes { NewerChanges }
 import ./past { ClockWarning, NotLoadedNotice, Point }
+import ./reason_dialog { ReasonDialog, Wording }
 
 data NewDesign { details: DesignDetails, bands: List<Band> = [:ghz_5], figures: Point = :present }
 
@@ -141,24 +142,25 @@ pub view CorrectDesignDialog(sheet: DesignSheet, on.close) {
 pub view WithdrawDesignDialog(sheet: DesignSheet, on.close) {
   var viewed = sheet.vantage.viewed
   live id = sheet.design.id
+  live wording = Wording {
+    title: "Withdraw “{sheet.design.details.name}”",
+    hint: "Why does it no longer stand?",
+    button: "Withdraw it",
+  }
 
-  <FormDialog title="Withdraw “{sheet.design.details.name}”" on.close={on.close()}>
-    // allow(unchecked-edit): The server refuses the save if `viewed` is outdated.
-    <form
-      key={@id}
-      on.submit={
-        await Server.designs.withdraw(@viewed, @id, form)
-        on.close()
-      }
-    >
-      <p>"It will stay in the list, labelled as withdrawn. This can't be undone."</p>
-      <ReasonField hint="Why does it no longer stand?"/>
-      <NewerChanges
-        viewed={edit @viewed}
-        shown_version={sheet.vantage.viewed.version}
-        intent={:edit_design(@id)}
-      />
-      <Buttons label="Withdraw it" on.cancel={on.close()}/>
-    </form>
-  </FormDialog>
+  // allow(unchecked-edit): The server refuses the save if `viewed` is outdated.
+  <ReasonDialog
+    wording={@wording}
+    subject={Int(@id)}
+    viewed={edit @viewed}
+    shown_version={sheet.vantage.viewed.version}
+    intent={:edit_design(@id)}
+    on.submit={
+      await Server.designs.withdraw(@viewed, @id, form)
+      on.close()
+    }
+    on.close={on.close()}
+  >
+    <p>"It will stay in the list, labelled as withdrawn. This can't be undone."</p>
+  </ReasonDialog>
 }

@@ -15,6 +15,7 @@ import ./forms { Buttons, FormDialog, ReasonField }
 import ./line_views { Timeline }
 import ./newer_changes { NewerChanges }
 import ./pair_forms { ReadingFields }
+import ./reason_dialog { ReasonDialog, Wording }
 
 pub type PairAction = correct | set_aside | count_again | move | show_history
 
@@ -48,8 +49,12 @@ pub view PairDialog(sheet: Sheet, as_opened: Pair, chosen: PairAction, on.close)
 
   match chosen {
     :correct => <CorrectDialog shown={@shown} pair={@pair} on.close={on.close()}/>
-    :set_aside => <SetAsideDialog shown={@shown} pair={@pair} on.close={on.close()}/>
-    :count_again => <CountAgainDialog shown={@shown} pair={@pair} on.close={on.close()}/>
+    :set_aside | :count_again => <StandingDialog
+      shown={@shown}
+      pair={@pair}
+      sets_aside={chosen is :set_aside}
+      on.close={on.close()}
+    />
     :move => <MoveDialog sheet={sheet} shown={@shown} pair={@pair} on.close={on.close()}/>
     :show_history => <HistoryDialog vantage={sheet.vantage} pair={@pair} on.close={on.close()}/>
   }
@@ -82,86 +87,76 @@ view CorrectDialog(shown: Viewed, pair: Pair, on.close) {
   </FormDialog>
 }
 
-view SetAsideDialog(shown: Viewed, pair: Pair, on.close) {
+// Sets a pair aside, or else counts it again.
+view StandingDialog(shown: Viewed, pair: Pair, sets_aside: Bool, on.close) {
   var viewed = shown
+  live wording = if sets_aside {
+    Wording {
+      title: "Set aside pair #{pair.id}",
+      hint: "What was odd about it?",
+      button: "Set it aside",
+    }
+  } else {
+    Wording {
+      title: "Count pair #{pair.id} again",
+      hint: "Why should it count after all?",
+      button: "Count it again",
+    }
+  }
 
-  <FormDialog title="Set aside pair #{pair.id}" on.close={on.close()}>
-    // allow(unchecked-edit): The server refuses the save if `viewed` is outdated.
-    <form
-      key={pair.id}
-      on.submit={
+  // allow(unchecked-edit): The server refuses the save if `viewed` is outdated.
+  <ReasonDialog
+    wording={@wording}
+    subject={Int(pair.id)}
+    viewed={edit @viewed}
+    shown_version={shown.version}
+    intent={:edit_pair(pair.id)}
+    on.submit={
+      if sets_aside {
         await Server.pairs.set_aside(@viewed, pair.id, form)
-        on.close()
-      }
-    >
-      <p>
-        "{in_brief(pair)} It will stay in the list, but won't count in the spread or a new figure."
-      </p>
-      <ReasonField hint="What was odd about it?"/>
-      <NewerChanges
-        viewed={edit @viewed}
-        shown_version={shown.version}
-        intent={:edit_pair(pair.id)}
-      />
-      <Buttons label="Set it aside" on.cancel={on.close()}/>
-    </form>
-  </FormDialog>
-}
-
-view CountAgainDialog(shown: Viewed, pair: Pair, on.close) {
-  var viewed = shown
-
-  <FormDialog title="Count pair #{pair.id} again" on.close={on.close()}>
-    // allow(unchecked-edit): The server refuses the save if `viewed` is outdated.
-    <form
-      key={pair.id}
-      on.submit={
+      } else {
         await Server.pairs.count_again(@viewed, pair.id, form)
-        on.close()
       }
-    >
-      <p>{in_brief(pair)}</p>
-      <ReasonField hint="Why should it count after all?"/>
-      <NewerChanges
-        viewed={edit @viewed}
-        shown_version={shown.version}
-        intent={:edit_pair(pair.id)}
-      />
-      <Buttons label="Count it again" on.cancel={on.close()}/>
-    </form>
-  </FormDialog>
+
+      on.close()
+    }
+    on.close={on.close()}
+  >
+    <p>
+      {in_brief(pair)}
+      if sets_aside { " It will stay in the list, but won't count in the spread or a new figure." }
+    </p>
+  </ReasonDialog>
 }
 
 view MoveDialog(sheet: Sheet, shown: Viewed, pair: Pair, on.close) {
   var viewed = shown
   live destinations = sheet.other_walls.map(wall => wall.id)
+  live wording =
+    Wording { title: "Move pair #{pair.id}", hint: "Why does it belong there?", button: "Move it" }
 
-  <FormDialog title="Move pair #{pair.id}" on.close={on.close()}>
-    // allow(unchecked-edit): The server refuses the save if `viewed` is outdated.
-    <form
-      key={pair.id}
-      on.submit={
-        await Server.pairs.move(@viewed, pair.id, form)
-        on.close()
-      }
-    >
-      <p>{in_brief(pair)}</p>
-      <label>
-        "Move to"
-        <select name="to" required>
-          <option value="">"Choose a wall type"</option>
-          for wall in sheet.other_walls { <option value="{wall.id}">{wall.details.name}</option> }
-        </select>
-      </label>
-      <ReasonField hint="Why does it belong there?"/>
-      <NewerChanges
-        viewed={edit @viewed}
-        shown_version={min(shown.version, sheet.vantage.viewed.version)}
-        intent={:move_pair(pair.id, @destinations)}
-      />
-      <Buttons label="Move it" on.cancel={on.close()}/>
-    </form>
-  </FormDialog>
+  // allow(unchecked-edit): The server refuses the save if `viewed` is outdated.
+  <ReasonDialog
+    wording={@wording}
+    subject={Int(pair.id)}
+    viewed={edit @viewed}
+    shown_version={min(shown.version, sheet.vantage.viewed.version)}
+    intent={:move_pair(pair.id, @destinations)}
+    on.submit={
+      await Server.pairs.move(@viewed, pair.id, form)
+      on.close()
+    }
+    on.close={on.close()}
+  >
+    <p>{in_brief(pair)}</p>
+    <label>
+      "Move to"
+      <select name="to" required>
+        <option value="">"Choose a wall type"</option>
+        for wall in sheet.other_walls { <option value="{wall.id}">{wall.details.name}</option> }
+      </select>
+    </label>
+  </ReasonDialog>
 }
 
 view HistoryDialog(vantage: Vantage, pair: Pair, on.close) {
