@@ -183,6 +183,18 @@ test "each form refuses text that can't be seen, at its field, and keeps the res
   })
 }
 
+test "each form that takes a reason asks for one in its own words if that's left empty"
+    with test_tabs {
+  set_time_limit(5m)
+  play(() => {
+    form = each(Form.all.filter(it => typing(it).any(((label, _)) => label == "Reason")))
+    tab = filled_in(Survey(), form)
+    tab.type("Reason", "")
+    tab.click(form.saver)
+    expect tab.texts(css(".field-error")) == ["Give a reason, in up to 500 characters."]
+  })
+}
+
 table message_if_unseen(form: Form, label: Str) -> Text? {
   _              | "Reason" => "Give a reason, in up to 500 characters."
   _              | "Where"  => "Say where you measured, in up to 80 characters."

@@ -4,7 +4,7 @@ import editing { Draft }
 import icons { Icon }
 import widgets/dialog
 import widgets/menus
-import ../../src/entry { PairId }
+import ../../src/entry { PairId, Reason }
 import ../../src/history
 import ../../src/pairs
 import ../../src/register { Pair }
@@ -104,6 +104,15 @@ view StandingDialog(shown: Viewed, pair: Pair, sets_aside: Bool, on.close) {
     }
   }
 
+  // If the handler chose between these itself, an empty reason would get the browser's message.
+  fn save(reason: Reason) {
+    if sets_aside {
+      await Server.pairs.set_aside(@viewed, pair.id, reason)
+    } else {
+      await Server.pairs.count_again(@viewed, pair.id, reason)
+    }
+  }
+
   // allow(unchecked-edit): The server refuses the save if `viewed` is outdated.
   <ReasonDialog
     wording={@wording}
@@ -112,19 +121,16 @@ view StandingDialog(shown: Viewed, pair: Pair, sets_aside: Bool, on.close) {
     shown_version={shown.version}
     intent={:edit_pair(pair.id)}
     on.submit={
-      if sets_aside {
-        await Server.pairs.set_aside(@viewed, pair.id, form)
-      } else {
-        await Server.pairs.count_again(@viewed, pair.id, form)
-      }
-
+      await save(form)
       on.close()
     }
     on.close={on.close()}
   >
     <p>
       {in_brief(pair)}
-      if sets_aside { " It will stay in the list, but won't count in the spread or a new figure." }
+      if sets_aside {
+        " It will stay in the list, but won't count in the spread or a new figure."
+      }
     </p>
   </ReasonDialog>
 }
@@ -132,8 +138,11 @@ view StandingDialog(shown: Viewed, pair: Pair, sets_aside: Bool, on.close) {
 view MoveDialog(sheet: Sheet, shown: Viewed, pair: Pair, on.close) {
   var viewed = shown
   live destinations = sheet.other_walls.map(wall => wall.id)
-  live wording =
-    Wording { title: "Move pair #{pair.id}", hint: "Why does it belong there?", button: "Move it" }
+  live wording = Wording {
+    title: "Move pair #{pair.id}",
+    hint: "Why does it belong there?",
+    button: "Move it",
+  }
 
   // allow(unchecked-edit): The server refuses the save if `viewed` is outdated.
   <ReasonDialog
