@@ -3,34 +3,34 @@ import fields
 import extra/data_table
 import ../../share/readings { Band }
 import ../../src/summary { Adopted }
-import ./tables
+import ./tables { ItemTable }
 
 // `figures` has one for each of the table's bands, which is none if it's missing.
 pub data WallFigures { name: Text, figures: List<Adopted?> }
 
-// `position` is the wall's place in the list.
-data FiguresRow { position: Int, name: Text }
+data FiguresRow { name: Text }
 
 FiguresRow is fields.Fields
 
 pub view FiguresTable(bands: [Band], walls: [WallFigures]) {
-  var query = tables.on_one_page
-  live rows = List.filled_by(walls.size, i => FiguresRow { position: i, name: walls[i].name })
   live columns = [data_table.column("name", "Wall type", sortable: false, cell_class: "wrap")]
     + bands.map(band => data_table.column(band.name, band.label, has_data: false))
-  live table =
-    data_table.table(@rows, row => "{row.position}", @columns, @query, on.query: @query = value)
 
-  <data_table.Table table={@table} label="The design's figures" class="design-figures">
-    view cell(row, field) {
-      wall = walls.get(row.position) else return
+  <ItemTable
+    items={walls}
+    row_of={wall => FiguresRow { name: wall.name }}
+    columns={@columns}
+    label="The design's figures"
+    class="design-figures"
+  >
+    view cell(wall, field, _text) {
       if bands.find_where(band => band.name == field) is some(column) {
         <FigureCell figure={wall.figures[column]}/>
       } else {
-        {row.name}
+        {wall.name}
       }
     }
-  </data_table.Table>
+  </ItemTable>
 }
 
 view FigureCell(figure: Adopted?) {

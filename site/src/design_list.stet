@@ -5,17 +5,22 @@ import icons { Icon }
 import router
 import extra/data_table
 import ../../src/buildings { Overview }
+import ../../src/comparison { ListedDesign }
 import ../../src/entry { DesignId }
 import ../../src/register { Design }
 import ./design_forms { NewDesignDialog }
 import ./past
-import ./tables
+import ./tables { ItemTable }
 import ./words
 
-// `position` is the design's place in the overview.
-data DesignRow { position: Int, name: Text, bands: Text, access_points: Int }
+data DesignRow { name: Text, bands: Text, access_points: Int }
 
 DesignRow is fields.Fields
+
+fn DesignRow.new(listed: ListedDesign) -> DesignRow {
+  Design { details, bands, .. } = listed.design
+  DesignRow { name: details.name, bands: words.bands(bands), access_points: details.access_points }
+}
 
 // None sorts, since the order says which design is the earlier.
 fn columns() -> List<data_table.Column> {
@@ -29,19 +34,6 @@ fn columns() -> List<data_table.Column> {
 
 pub view DesignList(overview: Overview) {
   var is_recording = false
-  var query = tables.on_one_page
-  live rows = List.filled_by(overview.designs.size, i => {
-    design = overview.designs[i].design
-    DesignRow {
-      position: i,
-      name: design.details.name,
-      bands: words.bands(design.bands),
-      access_points: design.details.access_points,
-    }
-  })
-
-  live table =
-    data_table.table(@rows, row => "{row.position}", columns(), @query, on.query: @query = value)
 
   <section class="designs stack">
     <header>
@@ -53,14 +45,18 @@ pub view DesignList(overview: Overview) {
     if overview.designs.is_empty() {
       <p class="muted">"No design has been recorded."</p>
     } else {
-      <data_table.Table table={@table} label="Designs">
-        view cell(row, field) {
-          listed = overview.designs.get(row.position) else return
+      <ItemTable
+        items={overview.designs}
+        row_of={listed => DesignRow(listed)}
+        columns={columns()}
+        label="Designs"
+      >
+        view cell(listed, field, text) {
           design = listed.design
           match field {
             "name" => <div class="row">
               <a class="design-name" href={past.link(overview.vantage, :design(design.id))}>
-                {row.name}
+                {design.details.name}
               </a>
               if design.withdrawal is not none { <span class="badge">"Withdrawn"</span> }
               if listed.is_out_of_date { <span class="badge warning">"Out of date"</span> }
@@ -68,10 +64,10 @@ pub view DesignList(overview: Overview) {
             "point" => <div>
               {words.point_of(design)} <small>"Recorded by {words.byline(design.recorded)}"</small>
             </div>
-            else => "{@table.cell_text(row, field)}"
+            else => "{text}"
           }
         }
-      </data_table.Table>
+      </ItemTable>
 
       // A comparison has the designs' latest details, so the past doesn't offer one.
       if past.is_present(overview.vantage) {

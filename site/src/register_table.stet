@@ -8,30 +8,26 @@ import ./figure_card { Figure }
 import ./past { Point }
 import ./plot { Legend, Plot }
 import ./scale { Scale }
-import ./tables
+import ./tables { ItemTable }
 
-// `position` is the wall's place in the overview.
-data WallRow { position: Int, name: Text }
+data WallRow { name: Text }
 
 WallRow is fields.Fields
 
 pub view RegisterTable(overview: Overview) {
   live point = Point.of(overview.vantage.point)
-  var query = tables.on_one_page
-  live rows = List.filled_by(overview.walls.size, i => WallRow {
-    position: i,
-    name: overview.walls[i].wall.details.name,
-  })
-
-  live table =
-    data_table.table(@rows, row => "{row.position}", columns(), @query, on.query: @query = value)
 
   // Every plot has the same scale, so that walls can be compared by eye.
   live axis = Scale.for_bands(overview.walls.flat_map(it => it.bands))
 
-  <data_table.Table table={@table} label="Wall types" class="register">
-    view cell(row, field) {
-      shown = overview.walls.get(row.position) else return
+  <ItemTable
+    items={overview.walls}
+    row_of={shown => WallRow { name: shown.wall.details.name }}
+    columns={columns()}
+    label="Wall types"
+    class="register"
+  >
+    view cell(shown, field, _text) {
       to_wall: Href = "/buildings/{overview.vantage.viewed.building}/walls/{shown.wall.id}"
       if Band.from_name(field) is some(band) {
         <BandCell
@@ -40,11 +36,11 @@ pub view RegisterTable(overview: Overview) {
           href={@point.link(to_wall, band: band)}
         />
       } else {
-        <a class="wall-name" href={@point.link(to_wall)}>{row.name}</a>
+        <a class="wall-name" href={@point.link(to_wall)}>{shown.wall.details.name}</a>
         <small>{shown.wall.details.construction}</small>
       }
     }
-  </data_table.Table>
+  </ItemTable>
   <Legend/>
 }
 

@@ -6,7 +6,7 @@ import ../../src/history { Since }
 import ../../src/shifts { Shift, Shifts }
 import ./line_views { Timeline }
 import ./past { Point }
-import ./tables
+import ./tables { ItemTable }
 import ./words
 
 const lines_at_first = 12
@@ -32,22 +32,16 @@ pub view SinceSections(building: Str, since: Since) {
   }
 }
 
-// `position` is the shift's place in the list.
-data ShiftRow { position: Int, wall: Text, band: Text, was: Db?, now: Db?, change: Db? }
+data ShiftRow { wall: Text, band: Text, was: Db?, now: Db?, change: Db? }
 
 ShiftRow is fields.Fields
 
-fn ShiftRow.new(position: Int, shift: Shift) -> ShiftRow {
-  change = if shift.was is some(was) and shift.now is some(now) { now - was } else { none }
-  ShiftRow {
-    position,
-    wall: shift.wall_name,
-    band: shift.band.label,
-    was: shift.was,
-    now: shift.now,
-    change,
-  }
+fn ShiftRow.new(shift: Shift) -> ShiftRow {
+  Shift { wall_name, band, was, now, .. } = shift
+  ShiftRow { wall: wall_name, band: band.label, was, now, change: change_of(shift) }
 }
+
+fn change_of(shift: Shift) -> Db? { (try shift.now) - (try shift.was) }
 
 fn columns(end: Point) -> List<data_table.Column> {
   [
@@ -79,13 +73,10 @@ pub view ShiftTables(building: Str, shifts: Shifts, end: Point = :present) {
 }
 
 view ShiftTable(building: Str, shifts: [Shift], end: Point, label: Str) {
-  var query = tables.on_one_page
-  live rows = List.filled_by(shifts.size, i => ShiftRow(i, shifts[i]))
-  live table =
-    data_table.table(@rows, row => "{row.position}", columns(end), @query, on.query: @query = value)
-
-  <data_table.Table
-    table={@table}
+  <ItemTable
+    items={shifts}
+    row_of={shift => ShiftRow(shift)}
+    columns={columns(end)}
     label={label}
     empty={
       if end.is_past() {
@@ -95,26 +86,27 @@ view ShiftTable(building: Str, shifts: [Shift], end: Point, label: Str) {
       }
     }
   >
-    view cell(row, field) {
-      shift = shifts.get(row.position) else return
+    view cell(shift, field, text) {
       match field {
         "wall" => {
           <a href={end.link("/buildings/{building}/walls/{shift.wall}", band: shift.band)}>
-            {row.wall}
+            {shift.wall_name}
           </a>
           match shift.origin {
             some(origin) if origin.is_split_since => <small>"Then part of {origin.name}"</small>
-            some(origin) if origin.name != row.wall => <small>"Then called {origin.name}"</small>
+            some(origin) if origin.name != shift.wall_name => <small>
+              "Then called {origin.name}"
+            </small>
             else => {}
           }
         }
-        "now" if row.now is none => "No figure"
-        "change" => <strong>{change_in_words(row)}</strong>
+        "now" if shift.now is none => "No figure"
+        "change" => <strong>{change_in_words(shift)}</strong>
         "why" => <Steps shift={shift}/>
-        else => "{@table.cell_text(row, field)}"
+        else => "{text}"
       }
     }
-  </data_table.Table>
+  </ItemTable>
 }
 
 view Steps(shift: Shift) {
@@ -127,7 +119,7 @@ view Steps(shift: Shift) {
   </div>
 }
 
-fn change_in_words(row: ShiftRow) -> Text {
-  amount = row.change else return if row.was is none { "New" } else { "Missing" }
+fn change_in_words(shift: Shift) -> Text {
+  amount = change_of(shift) else return if shift.was is none { "New" } else { "Missing" }
   if amount == 0 { "None" } else if amount > 0 { "+{amount}" } else { "{amount}" }
 }
