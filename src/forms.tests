@@ -41,6 +41,7 @@ type Meanwhile =
   | figure_adopted
   | other_pair_set_aside
   | pair_corrected
+  | corrected_by_sam
   | pair_moved
   | design_corrected
 
@@ -53,6 +54,7 @@ table stopped_by(change: Meanwhile) -> List<Form> {
   :figure_adopted                   => [:split, :adopt, :record_design]
   :other_pair_set_aside             => [:split, :adopt]
   :pair_corrected or :pair_moved    => [:split, :correct, :set_aside, :count_again, :move, :adopt]
+  :corrected_by_sam                 => [:split, :correct, :set_aside, :count_again, :move, :adopt]
   :design_corrected                 => [:correct_design, :withdraw_design]
 }
 
@@ -112,6 +114,7 @@ fn make(mill: Survey, change: Meanwhile) {
     :figure_adopted => mill.adopt(11)
     :other_pair_set_aside => lena.send(Server.pairs.set_aside(now, PairId(1), "Why"))
     :pair_corrected => lena.send(Server.pairs.correct(now, PairId(3), reading(far), "Why"))
+    :corrected_by_sam => mill.sam.send(Server.pairs.correct(now, PairId(3), reading(far), "Why"))
     :pair_moved => lena.send(Server.pairs.move(now, PairId(3), glass, "Why"))
     :design_corrected => lena.send(Server.designs.correct(now, 1, plan(now.version), "Why"))
   }

@@ -156,26 +156,16 @@ fn expect_stopped_until_read(mill: Survey, tab: BrowserTab, save: Str) {
   expect mill.now().version == version + 1
 }
 
-test "each of the lead's forms for a pair is stopped by a newer correction" with test_tabs {
+test "a value that's typed in a correction stands, even if a newer one changed the same field"
+    with test_tabs {
   play(() => {
     mill = Survey()
-    (item, save) = each(
-      ("Correct", "Save correction"),
-      ("Set aside", "Set it aside"),
-      ("Count again", "Count it again"),
-      ("Move to another wall type", "Move it"),
-    )
-    if item == "Count again" {
-      mill.lena.send(Server.pairs.set_aside(mill.now(), PairId(3), "Odd"))
-    }
-
     tab = mill.lena.open_tab(mill.page_of(brick))
     tab.click("Actions for pair #3")
-    tab.click(item)
-    if item == "Correct" { tab.type("Far side, dBm", "-49") }
-    if save == "Move it" { tab.type("Move to", "Drywall") }
-    expect_stopped_until_read(mill, tab, save)
-    if item == "Correct" { expect mill.shown().losses == [10, 11.5, 9] }
+    tab.click("Correct")
+    tab.type("Far side, dBm", "-49")
+    expect_stopped_until_read(mill, tab, "Save correction")
+    expect mill.shown().losses == [10, 11.5, 9]
   })
 }
 

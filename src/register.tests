@@ -5,41 +5,6 @@ import ./shifts
 import ./subjects
 import ./testing/histories { Few, Step, change_for, history_of }
 
-test "no edit is accepted if what its author saw of its subject is no longer so" (
-  earlier: List<Step>,
-  unseen: List<Step>,
-) {
-  (seen, entries) = (Register.after(history_of(earlier)), history_of(earlier + unseen))
-  current = Register.after(entries)
-  for id in 1..=3 {
-    if is_accepted(entries, seen, :correct(id, :ghz_6)) {
-      expect seen.pair(PairId(id)) == current.pair(PairId(id))
-    }
-  }
-
-  for id in 1..=2 {
-    wall = WallId(id)
-    if is_accepted(entries, seen, :rename(id)) { expect seen.wall(wall) == current.wall(wall) }
-    for band in Band.all {
-      if not is_accepted(entries, seen, :adopt(id, band)) { continue }
-      expect seen.wall(wall) == current.wall(wall)
-      expect seen.counted(wall, band) == current.counted(wall, band)
-      expect seen.figure(wall, band) == current.figure(wall, band)
-    }
-  }
-}
-
-test "whatever is done to a pair stops every other edit of it from the view before" (
-  earlier: List<Step>,
-  unseen: List<Step>,
-  id: Few,
-) {
-  (seen, entries) = (Register.after(history_of(earlier)), history_of(earlier + unseen))
-  if seen.pair(PairId(id)) == Register.after(entries).pair(PairId(id)) { return }
-  edits: List<Step> = [:set_aside(id), :count_again(id), :move(id, 1), :split(id)]
-  expect not edits.any(step => is_accepted(entries, seen, step))
-}
-
 // The parts of a register that someone goes by when they make a change.
 data Sight {
   details: BuildingDetails? = none,
@@ -109,6 +74,19 @@ test "each edit is stopped by, and is shown, just the entries that altered what 
   earlier: Steps,
   unseen: Steps,
 ) {
+  try_every_edit(earlier, unseen)
+}
+
+// Long histories are slow, so fewer of these are tried.
+test "in a long history too, each edit is stopped by just what it goes by" (
+  earlier: List<Step>,
+  unseen: List<Step>,
+) {
+  set_time_limit(5m)
+  try_every_edit(earlier, unseen)
+}
+
+fn try_every_edit(earlier: [Step], unseen: [Step]) {
   (seen, entries) = (Register.after(history_of(earlier)), history_of(earlier + unseen))
   stages = List.filled_by(entries.size + 1, count => Register.after(entries[..count]))
   for step in every_step() {
