@@ -244,19 +244,3 @@ test "the list of buildings goes by the last design in order that isn't withdraw
     expect not is_building_marked(mill)
   })
 }
-
-test "the longest names and notes fit on a phone" with test_tabs {
-  play(() => {
-    mill = designed_mill()
-    mill.adopt(14, reason: "w".repeat(500))
-    details = DesignDetails { name: "W".repeat(80), access_points: 9999, note: "w".repeat(300) }
-    mill.lena.send(Server.designs.record(mill.now(), details, [:ghz_2_4, :ghz_5]))
-    mill.lena.send(Server.designs.withdraw(mill.now(), 2, "w".repeat(500)))
-    tab = mill.lena.open_tab("/")
-    tab.resize(390, 800)
-    for page in ["", "/designs/2", "/designs/2/compare", "/designs/2/compare?to=1"] {
-      tab.visit("/buildings/{mill.building}{page}")
-      expect tab.screen().contains(details.name) and not tab.overflows_horizontally(css("html"))
-    }
-  })
-}

@@ -26,7 +26,8 @@ fn saved_b(mill: Survey) -> Design? {
   listed.map(it => it.design).first_where(it => it.details.name == "B")
 }
 
-test "the form points out estimates and missing figures, which don't stop it" with test_tabs {
+test "the form for a design points out estimates and missing figures, which don't stop it"
+    with test_tabs {
   play(() => {
     mill = designed_mill()
     mill.adopt(14)
@@ -124,7 +125,7 @@ test "an adoption in its bands or a new wall type stops a design, unless it's on
 
 const out_of_range = "Enter a whole number from 1 to 9,999."
 
-test "a bad name or number is refused at its field, and the rest stays" with test_tabs {
+test "a design's bad name or number is refused at its field, and the rest stays" with test_tabs {
   play(() => {
     mill = designed_mill()
     tab = begin_design_b(mill)
@@ -150,7 +151,7 @@ test "a bad name or number is refused at its field, and the rest stays" with tes
   })
 }
 
-test "no band, or one with no figure at all, is refused at the bands" with test_tabs {
+test "a design with no band, or one with no figure at all, is refused at the bands" with test_tabs {
   play(() => {
     mill = designed_mill()
     tab = begin_design_b(mill)

@@ -45,7 +45,7 @@ fn refusal_of(mill: Survey, source: Source) -> Text? {
   none
 }
 
-test "a past entry has to exist, and to have had a figure in each band" {
+test "a design's past entry has to exist, and to have had a figure in each band" {
   play(() => {
     mill = designed_mill()
     for number in [Int.min_value(), 0, 11] {
@@ -57,7 +57,7 @@ test "a past entry has to exist, and to have had a figure in each band" {
   })
 }
 
-test "a date has to have ended for the lead, and come after the building" {
+test "a design's date has to have ended for the lead, and come after the building" {
   play(() => {
     (mill, first) = (designed_mill(), day_of("2027-03-01"))
     expect refusal_of(mill, :day(first)) == "Choose a date that has ended."
@@ -74,7 +74,7 @@ test "a date has to have ended for the lead, and come after the building" {
   })
 }
 
-test "a date that carries the clock's warning is refused" {
+test "a design can't use a date that carries the clock's warning" {
   play(() => {
     mill = designed_mill()
     move_clock(240h)
@@ -148,7 +148,7 @@ test "designs are listed by their points, and no earlier date lists a later reco
   })
 }
 
-test "points with no entry between them go by time, and the same point goes as recorded" {
+test "designs with no entry between their points go by time, and on one point as recorded" {
   play(() => {
     mill = designed_mill()
     move_clock(96h)

@@ -160,7 +160,7 @@ test "inviting someone again as a lead makes the invitation that lead's, and it 
   })
 }
 
-test "its sender can raise an invitation, and any lead can lower it or promote someone who joins" {
+test "an invitation's sender can raise it, and any lead can lower it or promote whoever joins" {
   play(() => {
     (lena, lou) = (signed_in("Lena"), joined("Lou", :lead))
     (code, is_lowered) = (invite(lena, "Eve"), each(false, true))
@@ -212,7 +212,8 @@ test "the lead is told whose invitations were withdrawn, until they dismiss that
   })
 }
 
-test "the lead is told even if the reply is lost or late, and they've left Team" with test_tabs {
+test "the lead is told of withdrawn invitations after a lost or late reply, and leaving Team"
+    with test_tabs {
   play(() => {
     _ = invite(joined("Lou", :lead), "Max")
     tab = signed_in("Lena").open_tab("/people")

@@ -1,6 +1,6 @@
 // Typed text wraps within its own column or heading, however long its words are.
 import test_tabs { BrowserTab, css }
-import server/scenarios
+import server/scenarios { wait }
 import ../share/readings { Band, Reading }
 import ./buildings
 import ./designs
@@ -8,7 +8,9 @@ import ./entry { BuildingDetails, DesignDetails, WallDetails, WallId }
 import ./main { play }
 import ./pairs
 import ./people
-import ./testing/mills { Survey, brick, reading, week_at_mill }
+import ./testing/mills {
+  Survey, Team, brick, designed_mill, reading, redesigned_mill, week_at_mill,
+}
 import ./testing/team { correct_name }
 import ./walls
 
@@ -148,6 +150,42 @@ test "the longest word in every field fits, on every screen and on paper" with t
       // No room is made by breaking the page's own short words.
       short = css("th, .brand, .figure strong span")
       if tab.is_visible(short) { expect tab.bounding_boxes(short).all(it => it.height < 45.0) }
+    }
+  })
+}
+
+test "a design with the longest name and note fits on a phone, and so do its comparisons"
+    with test_tabs {
+  play(() => {
+    mill = designed_mill()
+    mill.adopt(14, reason: "w".repeat(500))
+    details = DesignDetails { name: "W".repeat(80), access_points: 9999, note: "w".repeat(300) }
+    mill.lena.send(Server.designs.record(mill.now(), details, [:ghz_2_4, :ghz_5]))
+    mill.lena.send(Server.designs.withdraw(mill.now(), 2, "w".repeat(500)))
+    tab = mill.lena.open_tab("/")
+    tab.resize(390, 800)
+    for page in ["", "/designs/2", "/designs/2/compare", "/designs/2/compare?to=1"] {
+      tab.visit("/buildings/{mill.building}{page}")
+      expect tab.screen().contains(details.name) and not tab.overflows_horizontally(css("html"))
+    }
+  })
+}
+
+test "Team and an outdated form for a name fit on a phone, with the longest names and reasons"
+    with test_tabs {
+  play(() => {
+    Team { mill, lou, .. } = redesigned_mill()
+    tab = mill.lena.open_tab("/people")
+    tab.click("Correct name of sam@example.com")
+    tab.type("Name", "Sam")
+    tab.type("Reason", "Mistyped")
+    tab.resize(390, 800)
+    correct_name(lou, "Lou", "L".repeat(100))
+    correct_name(lou, "Sam Pirce", "W".repeat(100), reason: "w".repeat(500))
+    wait(3s)
+    tab.click("Save correction")
+    for part in ["html", "dialog", ".newer .corrections", ".list > li:last-child .corrections"] {
+      expect not tab.overflows_horizontally(css(part))
     }
   })
 }

@@ -38,7 +38,7 @@ test "Team lists a person's corrections under them, oldest first" {
   })
 }
 
-test "the form is offered for everyone who has joined, and starts with their name" {
+test "the form for a name is offered for everyone who has joined, and starts with their name" {
   play(() => {
     lena = redesigned_mill().mill.lena
     _ = invite(lena, "Max")
@@ -128,20 +128,5 @@ test "a form that saw a correction which a restored backup has lost asks for a r
     tab.click("Save correction")
     expect tab.is_visible("This page doesn't match the register. Reload it, and try again.")
     expect tab.value("Name") == "Sam Pierce"
-  })
-}
-
-test "the longest names and reasons fit on a phone" {
-  play(() => {
-    Team { mill, lou, .. } = redesigned_mill()
-    tab = filled_in(mill.lena, "Sam")
-    tab.resize(390, 800)
-    correct_name(lou, "Lou", "L".repeat(100))
-    correct_name(lou, "Sam Pirce", "W".repeat(100), reason: "w".repeat(500))
-    wait(3s)
-    tab.click("Save correction")
-    for part in ["html", "dialog", ".newer .corrections", ".list > li:last-child .corrections"] {
-      expect not tab.overflows_horizontally(css(part))
-    }
   })
 }

@@ -253,7 +253,8 @@ test "a screen has its label's figures and names, and says so if they aren't tho
 }
 
 // Generated steps might seldom get as far as some of these, so this makes sure.
-test "that holds for each way of choosing another point as the connection fails" with test_tabs {
+test "a screen stays true to its label, however another point is chosen as the connection fails"
+    with test_tabs {
   set_time_limit(5m)
   ways: List<(List<Move>, Move)> = [
     ([], :choose(:march_2)),

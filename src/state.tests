@@ -52,7 +52,7 @@ test "nobody is given another's name" {
   expect broken_rule("lena", db => db.names.put("cy", "Sam B.")) is none
 }
 
-test "that's just if it reads as another's does, however each was typed" (
+test "a person's name is another's just if it reads the same, however each was typed" (
   first: TypedName,
   second: TypedName,
 ) {
@@ -220,7 +220,7 @@ test "only a lead decides" {
     == "only a lead decides"
 }
 
-test "nor can a surveyor do the rest of the lead's jobs" {
+test "a surveyor can't edit, split, set aside or move anything, or touch a design" {
   details = WallDetails { name: "Stone" }
   plan = DesignDetails { name: "Plan", access_points: 9 }
   changes: List<Change> = [

@@ -217,7 +217,7 @@ test "whatever is done to an invitation, or to a lead, each way of removing Liz 
   })
 }
 
-// Nor might they often raise an invitation that has changed hands.
+// Generated steps might seldom raise an invitation that has changed hands.
 test "whoever has sent Mia's invitation, each lead's change to her role follows the model" {
   set_time_limit(5m)
   play(() => {
@@ -228,7 +228,7 @@ test "whoever has sent Mia's invitation, each lead's change to her role follows 
   })
 }
 
-// Nor might they often reach for a name that someone has given up.
+// Generated steps might seldom reach for a name that someone has given up.
 test "once Sam has been Ned, each correction and invitation follows the model" {
   set_time_limit(5m)
   play(() => {

@@ -37,7 +37,7 @@ test "just nine characters are direction controls" {
 
 // ## The text in an entry
 
-test "a name is refused just if it reads as another's does, however each was typed" (
+test "a wall type's name is refused just if it reads as another's does, however each was typed" (
   first: TypedName,
   second: TypedName,
 ) {
@@ -55,7 +55,7 @@ test "a name is refused just if it reads as another's does, however each was typ
   }
 }
 
-test "so is a design's, unless the other has been withdrawn" (
+test "a design's name is refused just if it reads as that of another that isn't withdrawn" (
   first: TypedName,
   second: TypedName,
   is_withdrawn: Bool,

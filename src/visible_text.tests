@@ -165,7 +165,7 @@ test "a pair with no place to see can be adopted on, set aside and moved" {
   })
 }
 
-test "its next correction has to give it a place" with test_tabs {
+test "a pair with no place to see has to be given one at its next correction" with test_tabs {
   play(() => {
     mill = start_on_old_data()
     (before, tab) = (mill.now(), mill.lena.open_tab(mill.page_of(brick)))
