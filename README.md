@@ -1,100 +1,85 @@
 # Wall Signal Loss Register
 
-A survey team's register of how much wireless signal each kind of wall absorbs, with who changed each figure and why.
+This is a survey team's register of how much wireless signal each kind of wall absorbs. It keeps who changed each figure and why, so that when a client asks why a design now needs more access points, you can show them.
 
-Surveyors enter pairs of readings from the two sides of a wall, and see their spread beside the adopted figure at 2.4, 5 and 6 GHz. The lead sets aside odd pairs, splits off walls that prove different, and adopts figures. A lead also records each design, on today's figures or those of a past date or entry. When a client asks why a design has grown, compare it with the earlier one. That gives the change in access points, and then the figures that moved between the two, largest first, with their authors and reasons. A design can be compared with the present too, and any past date shows the register as it stood and what has changed since. The register, a design and a comparison each print as an extract.
+Surveyors enter pairs of readings, taken on the two sides of a wall. A lead looks at their spread, sets aside odd pairs, splits off walls that prove different, and adopts a figure for each wall type at 2.4, 5 and 6 GHz. The lead also records each design, with its number of access points and the figures that it used. Every such change is a numbered *entry* in its building's history.
 
-On Team, a lead can correct anyone's name once they've joined. Their earlier work then bears the new name, except in a view of the past, which has the names of its time, and says which date or entry it's of.
+## Try it: why does Harbour House need six more access points?
 
-## Starting it
+1. With Stet and Node 22.15 or later installed, start the server from this folder. The first build can take a few minutes, and the data goes in data/.
 
-    ADMIN_NAME="Ann Lee" ADMIN_EMAIL=ann@example.com ADMIN_PASSWORD=a-long-password stet run
+       ADMIN_NAME="Ann Lee" ADMIN_EMAIL=ann@example.com ADMIN_PASSWORD=a-long-password stet run
 
-Open http://127.0.0.1:8080 and sign in as that lead. Press "Load sample buildings", open Harbour House, and press Compare under its two designs, or choose one of the dates above its register. Invite surveyors under Team. Until mail is set up, `stet run` prints their links.
+2. Open http://127.0.0.1:8080, and sign in with that address and password.
+3. Press "Load sample buildings", and open Harbour House. Its register has five wall types, each with its adopted figures beside the spread of its readings. Under that are two designs, "Desk study" and "Post-survey".
+4. Press Compare, under the designs. You'll see that the access points went from 18 to 24, and then the nine figures that changed, largest first, each with its author and reason.
 
-To check it, run `stet prove` and `stet test --scripts`. The tests need Node 22.15 or later, Python 3.9, and Chromium for the printed and phone layouts.
+The first rows answer the client. "Acoustic partition" was taken for part of "Office partition", and loses 14.5 dB at 6 GHz where the desk study allowed 5. "Meeting room glass" went from 4 to 11 dB, because "The glass has a metallic privacy film that isn't on the drawings." Marta Okafor adopted both figures. Print gives you this page for the client, and a wall's name leads to its readings.
 
-## How sure its rules are
+Back on the register, choose a date under "As it stood on" to see it as it was then, with who has changed what since. Extract gives a copy of the register to print. To bring in a colleague, invite them under Team, where you can also correct someone's name. Until mail is set up, `stet run` prints each invitation's link.
 
-[NOTES.md](NOTES.md) has the rules and the open questions.
+## What's proved, and what's only tested
 
-An entry is one change in a building's history. A form's view is the register as it stood when the form was opened, or when its user last pressed "I've read this".
+[NOTES.md](NOTES.md) has the rules. `stet prove` checks the proofs, and `stet test --scripts` runs the tests, which also need Python 3.9 and Chromium.
 
-**Proved of every save**
-- No entry is edited or erased, and nor is a correction of a name.
-- Anyone who isn't a lead can only record a new wall type, a new pair or a correction of a pair. So only a lead adopts a figure, or records, corrects or withdraws a design.
-- Only a lead records a correction of a name, and that adds no entry to any building.
-- Each entry is saved with its author's name and the server's time, apart from a sample's made-up history.
-- An edit to a building is saved only if what it relies on hasn't changed since its view, even if the change was then undone. src/as_seen.stet says what each edit relies on. A view of entries that a restored backup has lost is refused too. That a form sends the view that its values came from is only tested.
-- No edit gives a wall type another's name, or a design the name of one that isn't withdrawn. None changes a withdrawn design.
-- No edit is about a wall type, a pair, a design or an entry that doesn't exist. A split only takes pairs that are on its wall.
-- A new entry's reason, place, or name for a building, a wall type or a design isn't blank, and a wall type's or a design's name has no direction control, apart from a sample's made-up history.
-- A design can use a past date only if that date has ended and carries no clock warning.
-- An invitee is only made a lead by the invitation's recorded sender.
-- Correcting a name gives that person the name, and changes nobody else's. Nobody else on the team has it at that moment.
+**These are proved of every save.**
+- No entry, and no correction of a name, is ever edited or erased.
+- In a building, anyone who isn't a lead can only add a wall type, add a pair or correct a pair. So only a lead adopts a figure or touches a design. Only a lead records a correction of a name, too.
+- Each new entry bears its author's name and the server's time. Its reason, place or name isn't blank. A sample's made-up history is the exception to both.
+- An edit to a building is saved only if what it relies on hasn't changed since the version that it was sent from, even if the change was then undone.
+- No edit is about something that doesn't exist, changes a withdrawn design, or gives a wall type or a design a name that's in use. A design can only use a date that has ended and carries no warning about the clock.
+- Correcting a name changes nobody else's, and nobody else has the new one. Only an invitation's sender can make its invitee a lead.
 
-**Proved of how a register is worked out from its entries**
-- Only an adoption adds a figure, and no entry alters an earlier one or the readings that it rested on. The figure in force is the newest for its wall and band.
-- No pair is lost, or credited to someone else. Only a correction changes its reading, and only a move or a split changes its wall. Only setting it aside or counting it again changes whether it counts, so a correction can't bring it back.
-- The pairs that count are just those of that wall and band that aren't set aside, each once and as it now reads.
-- A pair's loss is its near reading less its far one. A spread's count, lowest, highest and median are right.
-- No wall type is lost, and only an edit of it changes its details.
-- No design is lost, and its bands and the point whose figures it uses never change. Only a correction changes its details, and a withdrawal is never undone.
-- A design has the wall types of its point, with just the figures that were then in force in its bands, and their readings. What it says had become of each pair is only tested.
-- A comparison has the two that were chosen, with the earlier figures first. It lists every figure that differs in their shared bands, with both values, and calls no other one changed. A wall that was split off meanwhile is compared with the one that it was part of. The rest is only tested: the rows' order, names and adoptions, that no unchanged figure is left out, and the change in access points. So are the order of a building's designs, and which are out of date.
+**These are proved of how a register is worked out from its entries.**
+- Only an adoption adds a figure, and no entry alters an earlier figure or the readings that it rested on. The newest is the one in force.
+- No pair, wall type or design is lost, and each changes only by an entry that's meant to change it.
+- The pairs that count are just those of that wall and band that aren't set aside. Their losses, and their spread's count, lowest, highest and median, are right.
+- A design has just the figures that were in force at its point. A comparison lists every figure that differs in the bands that both designs have, and calls no other one changed.
 - A past date has just the entries that are dated by its end, or else carries a warning. Entries and corrections of names that are dated later don't alter it.
-- Showing corrected names changes nothing else in an entry, and reaches the readings under a figure too. In the present, a person goes by their last correction.
-- An edit from an up-to-date view is never refused as outdated. Nor is one whose user has read the newer changes that its form listed. That unrelated changes don't stop it is only tested.
-- The check for an outdated correction of a name passes just if the form has seen that person's latest correction, if any.
+- Showing corrected names changes nothing else in an entry.
+- An edit from an up-to-date view is never refused as outdated.
 
-**Where those proofs stop**
-- That the queries, forms and screens use the second list's rules correctly is only tested. That includes showing each person under the name of the right time, and running the check on a correction of a name.
-- Which names count as the same, which text counts as blank, and which characters are direction controls, are only tested. Look-alike letters from other alphabets are accepted, so "Ѕam" with a Cyrillic "Ѕ" can stand beside "Sam". Names that an earlier release saved aren't checked until they're edited.
-- When a date ends for its reader, and which entry a design's point is, are only tested. Dates also rest on the server's clock (see below).
-- The rules on outdated views rest on entries and corrections being numbered in order, which is checked at each save. That a save reads the right entries from the store is only tested.
-- The proofs trust Stet's store, and don't cover rows that another release saved, or a call that panics. New code in src/access.stet could get round the checks on an edit by writing with `put`, which only test/no_put.sh looks for.
+**These aren't proved, but the server checks them on every save.** Entries are numbered in order, which the proofs about outdated views rest on. A figure rests on exactly the pairs that count, and a surveyor corrects only their own. A name that a lead gives someone can be seen and isn't another's, and a correction of it bears its real author and time. An open invitation's recorded sender is still a lead.
 
-**Checked as each change is saved:** a figure rests on exactly the pairs that count, a surveyor corrects only their own pairs, only a lead names people, a person's new name isn't blank and has no direction control, no invitation or correction gives anyone a name that's another's, or that only others have had, and entries are numbered in order. Once someone has joined, their name only changes with a correction, which is numbered in order and bears both names, its real author and its time. An invitation's recorded sender is the lead who saved it, can't be changed once it's accepted, and until then is a lead who isn't disabled. That each new invitation has one is only tested.
+**Everything else is only tested.** That includes all that the screens show, whether the queries and forms use the proved parts correctly, keeping out visitors, managing the team, accepting valid changes and keeping what was typed. It also includes which names count as the same, which text counts as blank, when a date ends for its reader, which entry a design's point is, a comparison's order, reasons and change in access points, which designs are out of date, and that a save reads the right entries from the store. The tests compare the server with plain models, and try people acting at once, crashes, lost replies and data from earlier releases.
 
-**Only tested:** keeping what was typed, keeping out visitors, managing the team, accepting valid changes, refusing a design's band that has no figure, and everything that the screens show. Besides examples, people acting at once, lost replies and crashes:
-- src/model.tests compares the server with a plain model while three people work from views of various ages and have their names corrected, and then looks back at every past point, opens every design and compares every two.
-- src/register.tests tries every kind of edit against generated runs of unseen entries.
-- src/forms.tests tries each of the twelve editing forms against twelve newer changes, on a page that has fallen behind, and with Back to a past date.
-- src/team_model.tests compares Team, every mailed link and the list of withdrawn invitations with a plain model, while leads invite, promote and remove one another and correct names. src/invitations.tests has someone accept as their sender is disabled, with crashes.
-- src/naming.tests has two leads give out one name at once, src/name_forms.tests tries the form on Team, and src/corrected_work.tests reads a corrected name back from the screens, present and past.
-- src/old_data.tests starts the server on data from before senders and designs were recorded, which also has text that can't be seen. src/old_names.tests does so with names that no longer pass.
-- src/poor_connection.tests looks back by dates, links and Back on a slow or dead connection, and checks each screen against its own label. src/past_labels.tests has each screen name its point, with no entry since.
-- src/long_words.tests puts the longest word in every field, and measures the screens at widths of 1280 and 390, and with their print styles at A4's width.
-- src/sessions.tests has a sign-in run out under a form with typing in it, and src/restores.tests restores a backup under one.
+The proofs trust Stet's store, and don't cover rows that another release saved, or a call that panics. New code could get round the checks on an edit by writing with `put`, which only test/no_put.sh looks for.
+
+## Limits
+
+- **A wall with many readings is slow.** With 500 pairs and 20 adoptions in one band, it takes 6 to 9 seconds to open in a browser.
+- **The server slows as a history grows,** since it replays the entries for each screen. It answers in under a tenth of a second for a building with 2,250 pairs and 500 designs, but that leaves out the browser's time.
+- **Team doesn't say that an invitation's mail failed.** The server's log does.
+- **Escape closes a form and drops its typing.**
+- **Between two Hebrew names, the history's arrow points backwards.** The old name is still the one that's struck out.
+- **Look-alike letters count as different,** so "Ѕam" with a Cyrillic "Ѕ" can stand beside "Sam".
+- **Past dates rest on the server's clock,** and nobody can redate an entry, so putting the clock right doesn't mend those that were made meanwhile.
+  - A fast clock hides an entry, and all that follow it, from every date before the one that it was given. Such a date only carries a warning once it lacks an entry that's dated in time for it.
+  - A slow clock can add an entry to a date that had already ended, with no warning. If the building has had an entry since that date, the date stays as it was, and carries the warning.
+  - Either can show a corrected name too early or too late, with no warning, even when you look back by entry number. Otherwise entry numbers stay right, and so do a design's figures.
+
+## Putting it online
+
+Run `stet release --verify --target x86_64-linux-gnu` and then `stet deploy docker`, which adds a Dockerfile and out/backup. Ship everything in out/, and give it these settings. `stet doc DEPLOY BACKUPS` has the rest.
+- HOST=0.0.0.0 serves other machines, and PORT is 8080 by default. HOSTS lists the names that people call it by, separated by commas. The server refuses any other, apart from an address or a local name such as localhost.
+- STET_BEHIND_PROXY=https says that a proxy in front of it handles TLS. With no proxy, set it to `none`. Passwords and cookies then travel unencrypted.
+- DATA is the folder that it saves in, which has to be on a disk that lasts. After the first start, set DATA_THERE=1, so that it won't start empty if that disk is missing.
+- ADMIN_NAME, ADMIN_EMAIL and ADMIN_PASSWORD add the first lead, and without them nobody can sign in. The name is "Lead surveyor" by default, and can later only be changed on Team. Use an address that's theirs, since its mail can reset the password. If no lead can sign in, start with a new address to add another, and change ADMIN_NAME with it unless it's the same person.
+- SMTP is the mail relay's HOST:PORT, and SMTP_LOGIN is user:password@HOST if it needs a login. MAIL_FROM is the sender's address, and SITE_URL is where a mail's links lead.
+
+**Keep the clock right,** as with NTP, and check it before starting on a new or restored machine.
+
+**Back up** with `out/backup --from FOLDER --to NEW_FOLDER`, and never with cp.
+
+**Take a backup before you upgrade.** An earlier release won't start once the data has something that it didn't know of: an invitation's sender, a design (even a sample's) or a corrected name. A page that's left open over an upgrade may ask to be reloaded. Then check Team if the earlier release did either of these:
+- If it didn't record who sent an invitation, look for those with no inviter, and delete any that you don't recognise. One from a lead who had already been removed still works, until the next is.
+- If it let any lead make an invitee a lead, those invitations still admit a lead, even if whoever raised them has been removed. Ask the inviter of each "lead, invited" whether they meant that, and otherwise make the person a surveyor or delete the invitation. Check the leads who have already joined too.
 
 ## The code
 
-A building is saved as a list of entries (src/entry.stet), and each screen is worked out by replaying them (src/register.stet). The rules are in src/state.stet, every read and write goes through src/access.stet, and src/subjects.stet says which changes make a view outdated. A design names the entry whose figures it uses, and src/comparison.stet replays up to that. Saved entries keep the names that they were made under, and src/naming.stet puts the corrected ones on them as they're read. The page is in site/, and share/ has the arithmetic that both sides use.
-
-Replaying takes longer as the history grows. For a building with 2,250 pairs, the queries that were timed took up to 35 ms. With 500 designs, its register took 23 ms, a design 12 ms and a comparison 4 ms. The list of buildings replays them all, which took 45 ms for 200 buildings of 150 pairs each, and it replays a building with designs once more, up to the last. After 1,000 corrections of the name on all its entries, the large building's history took about 20 ms more, and a correction 28 ms. Each save also goes through the team's accounts. With 8,500 invitations out, a save took 6 ms, and disabling their sender took 170 ms.
+The server is in src/, the page is in site/, and share/ has what both use. [AGENTS.md](AGENTS.md) says where to find things and how to change them.
 
 The page uses Stet's look, data tables, dialogs, tabs, menus, toasts, avatars and icons. Three parts that might fit are left out:
 - extra/diff_view is for documents, and a change here is a few short values.
 - widgets/combobox hides its options until it's opened, and a lead who splits a wall has to compare all its pairs.
 - widgets/tooltips would be no help on a phone or on paper, so each plot has its numbers beside it.
-
-## Putting it online
-
-For a hosting service, run `stet release --verify --target x86_64-linux-gnu` and then `stet deploy docker`, which adds a Dockerfile and out/backup. Ship everything in out/, and give it these settings. `stet doc DEPLOY BACKUPS` has the rest.
-- HOST=0.0.0.0 serves other machines, and PORT is 8080 by default. HOSTS lists the names that people call it by, separated by commas, such as notes.example.com or a router's nas.lan or nas.fritz.box. The server refuses any other, apart from an address or a local name such as localhost.
-- STET_BEHIND_PROXY=https says that a proxy in front of it handles TLS. With no proxy, as on a local network, set it to `none`. Passwords and cookies then travel unencrypted.
-- DATA is the folder that it saves in, which has to be on a disk that lasts. After the first start, set DATA_THERE=1, so that it won't start empty if that disk is missing. Back it up with `out/backup --from FOLDER --to NEW_FOLDER`, and never with cp.
-- ADMIN_NAME, ADMIN_EMAIL and ADMIN_PASSWORD add the first lead. Without them the server starts, but nobody can sign in. The name goes on their entries, and is "Lead surveyor" by default. Once they've been added, it can only be changed on Team. Use an address that's theirs, since its mail can reset the password. Starting with a new address adds another lead, which is the way back in if none can sign in. Change ADMIN_NAME with it, unless it's the same person. Leads can demote or disable each other.
-- SMTP is the mail relay's HOST:PORT, and SMTP_LOGIN is user:password@HOST if it needs a login. MAIL_FROM is the sender's address, and SITE_URL is where a mail's links lead.
-
-**After upgrading from a release that didn't record who sent an invitation,** look on Team for invitations with no inviter, and delete any that you don't recognise. One from a lead who had already been removed still works, until the next is. Take a backup first, since the earlier release won't start once a new invitation is saved.
-
-**After upgrading from a release that let any lead make an invitee a lead,** check the invitations that were raised before then. Nothing recorded who raised one, so it still admits a lead, even if they've been removed. On Team, ask the inviter of each "lead, invited" whether they meant that, and otherwise make the person a surveyor or delete the invitation. Check the leads who have already joined too.
-
-**Take a backup before upgrading from a release without designs,** since that release won't start once one is saved, even a sample's. The same goes for a release that can't correct names, once one is corrected.
-
-**Keep the server's clock right,** as with NTP, and check it before starting on a new or restored machine. Each entry bears that clock's time, and nobody can redate one, so putting the clock right doesn't mend the entries that were made meanwhile.
-- **A fast clock** dates an entry too late. A past date stops at a building's first entry that's dated after it, so that entry and all that follow it are missing from every date before its own. Such a date carries a warning once it lacks an entry that's dated in time for it.
-- **A slow clock** dates an entry too early, so it can appear in a date that had already ended, and change what that date shows, with no warning. If the building has had an entry since that date, the date stays as it was, and carries the warning.
-
-Either way the entries keep their order, and looking back by entry number, from a building's history, still works. A design keeps the figures that it was recorded with, and can be recorded on an entry if a date carries the warning. The names in a view of the past do go by the clock, even by entry number, so a wrong one can show a correction too early or too late, with no warning.
